@@ -1,0 +1,131 @@
+// The register of a case: its filing and its orders, in the order that they were entered. This is
+// the only place where numbers are given, and nothing is ever taken out of it.
+import json { Json }
+import time { Date }
+import ./chronology { Conflict, first_conflict, flaw_at }
+import ./number { Number, Place, Side }
+import ./order { Act, Entrant, Order, Party }
+
+pub type Refusal =
+  | conflict(Conflict)
+  | out_of_numbers
+  // A second filing, a cancelled one, people on an order that brings none, or a changed number.
+  | malformed
+
+pub type Register { pub readonly orders: List<Order> }
+  claim begins_with_filing(@orders)
+  // allow(slow-guard): Even a very large suit has only some hundreds of parties.
+  claim has_unique_numbers(@orders)
+  claim has_heirs_beneath(@orders)
+  claim every at in 0..@orders.size { flaw_at(@orders, at) is none }
+
+pub Register is Json
+
+fn begins_with_filing(orders: [Order]) -> Bool {
+  [filing, ..] = orders else return false
+  filing.act == :filing and not filing.is_cancelled and orders[1..].all(it => it.act != :filing)
+}
+
+// No number belongs to two people, whether they're living, dead, struck out or cancelled.
+spec fn has_unique_numbers(orders: [Order]) -> Bool {
+  every i, order in orders {
+    every j, other in orders {
+      every x, party in order.newcomers {
+        every y, rival in other.newcomers { party.number != rival.number or (i, x) == (j, y) }
+      }
+    }
+  }
+}
+
+// A successor is directly beneath the one they replace, and nobody else is beneath anyone.
+spec fn has_heirs_beneath(orders: [Order]) -> Bool {
+  every order in orders {
+    every party in order.newcomers { party.number.predecessor() == order.act.replaced() }
+  }
+}
+
+pub fn Register.file(date: Date, parties: [Entrant]) -> Register {
+  var orders: List<Order> = [Order { date, act: :filing }]
+  bring_in(edit orders, 0, parties)
+  check(orders)
+  Register { orders }
+}
+
+pub fn Register.filed_on(self) -> Date { @orders[0].date }
+
+// Enters a new order, and numbers the people that it brings.
+pub fn Register.record(edit self, date: Date, act: Act, note: Str, entrants: [Entrant]) {
+  claim if fails { identical(self, old self) }
+  claim if succeeds {
+    @orders.last() is some(made)
+      and @orders == old @orders + [made]
+      and (made.date, made.act, made.is_cancelled) == (date, act, false)
+      and made.newcomers.map(party => party.person) == entrants.map(entrant => entrant.person)
+  }
+
+  if act == :filing { fail Refusal.malformed }
+  var orders = @orders + [Order { date, act, note }]
+  bring_in(edit orders, @orders.size, entrants)
+  check(orders)
+  @orders = orders
+}
+
+// Corrects, cancels or restores an order, and numbers anyone who was left out of it. Everyone who
+// has a number keeps it.
+pub fn Register.revise(edit self, at: Size, revised: Order, omitted: [Entrant]) {
+  require at < @orders.size
+  claim if fails { identical(self, old self) }
+  claim @orders.size == old @orders.size
+  claim every other in 0..@orders.size { other == at or @orders[other] == (old @orders)[other] }
+  claim every x, party in (old @orders)[at].newcomers {
+    @orders[at].newcomers.get(x)?.number == party.number
+  }
+
+  if not is_revision(revised, @orders[at]) { fail Refusal.malformed }
+  var orders = @orders
+  orders[at] = revised
+  bring_in(edit orders, at, omitted)
+  check(orders)
+  @orders = orders
+}
+
+fn is_revision(revised: Order, original: Order) -> Bool {
+  revised.kind() == original.kind()
+    and revised.act.subject() == original.act.subject()
+    and revised.numbers() == original.numbers()
+    and not (revised.is_cancelled and revised.act == :filing)
+}
+
+fn check(orders: [Order]) {
+  if first_conflict(orders) is some(conflict) { fail Refusal.conflict(conflict) }
+}
+
+fn bring_in(edit orders: List<Order>, at: Size, entrants: [Entrant]) {
+  require at < orders.size
+
+  for entrant in entrants {
+    if not orders[at].kind().brings_parties() { fail Refusal.malformed }
+    number =
+      next_number(orders, entrant.side, orders[at].act.replaced()) else fail Refusal.out_of_numbers
+    orders[at].newcomers.push(Party { number, person: entrant.person })
+  }
+}
+
+// The number after the highest that has ever been given on a side, or beneath a predecessor.
+pub fn next_number(orders: [Order], side: Side, predecessor: Number?) -> Number? {
+  claim if result is some(number) {
+    number.predecessor() == predecessor and orders.all(order => not order.brings(number))
+  }
+
+  highest = orders
+      .flat_map(order => order.numbers())
+      .filter(
+        given => given.predecessor() == predecessor
+          and (predecessor is not none or given.side == side)
+      )
+      .map(given => given.place())
+      .max()
+    else 0
+  place = try Place.of(highest + 1)
+  if predecessor is some(deceased) { deceased.heir(place) } else { Number { side, serial: place } }
+}

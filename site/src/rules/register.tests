@@ -1,0 +1,128 @@
+import json
+import ./chronology { Flaw }
+import ./fixtures { day, defendant, entrants, plain_suit, plaintiff }
+
+fn Register.add(edit self, date: Str, name: Str) {
+  @record(day(date), :addition, "", entrants(:second, [name]))
+}
+
+fn Register.substitute(edit self, date: Str, deceased: Number, heirs: [Str]) {
+  @record(day(date), :substitution(deceased, none), "", entrants(deceased.side, heirs))
+}
+
+fn Register.cancel(edit self, at: Size) {
+  @revise(at, Order { ..@orders[at], is_cancelled: true }, [])
+}
+
+fn Register.labels(self, at: Size) -> List<Text> { @orders[at].numbers().map(it => it.label()) }
+
+// What's wrong once the act is added to the register, and with which order.
+fn conflict_after(register: Register, date: Str, act: Act) -> (Size, Flaw)? {
+  var changed = copy register
+  heirs = if act is :substitution(_, _) { entrants(:second, ["Heir"]) } else { [] }
+  changed.record(day(date), act, "", heirs) catch refusal {
+    :conflict(conflict) = refusal else panic("refused for another reason")
+    return (conflict.at, conflict.flaw)
+  }
+
+  none
+}
+
+test "each side is numbered from 1" {
+  expect plain_suit().labels(0) == ["1", "1", "2", "3", "4", "5"]
+}
+
+test "the number of someone who was struck out isn't given again" {
+  var register = plain_suit()
+  register.record(day("2001-01-01"), :striking_out(defendant(5)), "", [])
+  register.add("2002-01-01", "Gopal")
+  expect register.labels(2) == ["6"]
+}
+
+test "the numbers of a cancelled order aren't given again" {
+  var register = plain_suit()
+  register.add("2001-01-01", "Gopal")
+  register.cancel(1)
+  register.add("2002-01-01", "Hari")
+  expect register.labels(2) == ["7"]
+}
+
+test "an old order that's typed in late moves nobody's number" {
+  var register = plain_suit()
+  register.add("2010-01-01", "Gopal")
+  register.add("2005-01-01", "Hari")
+  expect (register.labels(1), register.labels(2)) == (["6"], ["7"])
+}
+
+test "heirs go beneath the deceased, and later ones carry on the lettering" {
+  var register = plain_suit()
+  register.substitute("2001-01-01", defendant(2), ["Gita", "Hari"])
+  register.substitute("2002-01-01", defendant(2, branch: [1]), ["Indu", "Jai"])
+  register.substitute("2003-01-01", defendant(2), ["Kamla"])
+  register.add("2004-01-01", "Lata")
+  expect register.labels(1) == ["2(a)", "2(b)"]
+  expect register.labels(2) == ["2(a)(i)", "2(a)(ii)"]
+  expect (register.labels(3), register.labels(4)) == (["2(c)"], ["6"])
+}
+
+test "someone left out of the filing takes the next number that's free" {
+  var register = plain_suit()
+  register.add("2001-01-01", "Gopal")
+  register.revise(0, copy register.orders[0], entrants(:second, ["Hari"]))
+  expect register.labels(0).last() == "7"
+}
+
+test "an order has to make sense on its date" {
+  var register = plain_suit()
+  register.add("2005-01-01", "Gopal")
+  register.substitute("2006-01-01", defendant(2), ["Hari"])
+  register.record(day("2007-01-01"), :striking_out(defendant(3)), "", [])
+
+  expect conflict_after(register, "1999-12-31", :striking_out(defendant(1))) == (4, :before_filing)
+  expect conflict_after(register, "2004-12-31", :striking_out(defendant(6))) == (4, :not_on_record)
+  expect conflict_after(register, "2005-01-01", :striking_out(defendant(6))) is none
+  expect conflict_after(register, "2008-01-01", :striking_out(plaintiff(2))) == (4, :not_on_record)
+  expect conflict_after(register, "2008-01-01", :majority(defendant(1))) == (4, :not_a_minor)
+  expect conflict_after(register, "2008-01-01", :death(defendant(1), day("2008-01-02")))
+    == (4, :death_after_order)
+  expect conflict_after(register, "2008-01-01", :guardianship(defendant(2), "Uma"))
+    == (4, :cannot_follow(2))
+  expect conflict_after(register, "2007-01-01", :substitution(defendant(3), none))
+    == (4, :cannot_follow(3))
+}
+
+test "an old order can't make nonsense of a later one" {
+  var register = plain_suit()
+  register.substitute("2006-01-01", defendant(2), ["Hari"])
+  expect conflict_after(register, "2003-01-01", :striking_out(defendant(2)))
+    == (1, :cannot_follow(2))
+  expect conflict_after(register, "2003-01-01", :death(defendant(2), none)) is none
+}
+
+test "an order that another depends on can't be cancelled" {
+  var register = plain_suit()
+  register.add("2001-01-01", "Gopal")
+  register.substitute("2002-01-01", defendant(6), ["Hari"])
+  expect register.cancel(1) fails Refusal.conflict(Conflict { at: 2, flaw: :not_on_record })
+  expect register.cancel(0) fails Refusal.malformed
+  register.cancel(2)
+  register.cancel(1)
+}
+
+test "a correction can't drop anyone or change a number" {
+  var register = plain_suit(), filing = copy register.orders[0]
+  filing.newcomers[5].number = defendant(9)
+  expect register.revise(0, filing, []) fails Refusal.malformed
+  filing.newcomers.truncate(5)
+  expect register.revise(0, filing, []) fails Refusal.malformed
+}
+
+test "a saved register is only read if it keeps the rules" {
+  var register = plain_suit()
+  register.substitute("2001-01-01", defendant(2), ["Gita"])
+  saved = json.encode(register)
+  expect json.try_decode<Register>(saved) == register
+  expect json.try_decode<Register>(saved.replace(`"serial":5`, `"serial":4`)) is none
+  expect json.try_decode<Register>(saved.replace(`2,"branch":[1]`, `3,"branch":[1]`)) is none
+  expect json.try_decode<Register>(saved.replace("2001-01-01", "1990-01-01")) is none
+}
