@@ -1,0 +1,20 @@
+// A case: where it's pending, what its sides are called, and its register.
+import json { Json }
+import ./number { Number, Side }
+import ./register { Register }
+
+pub table Proceeding | label: Str | first: Str   | second: Str {
+  suit               | "Suit"     | "plaintiff"  | "defendant"
+  appeal             | "Appeal"   | "appellant"  | "respondent"
+  petition           | "Petition" | "petitioner" | "respondent"
+}
+
+pub data Case { court: Text, case_number: Text, proceeding: Proceeding, register: Register }
+pub Case is Json
+
+pub fn Proceeding.title(self, side: Side) -> Text {
+  if side == :first { @first } else { @second }
+}
+
+// As in "defendant 2(a)".
+pub fn Proceeding.cite(self, number: Number) -> Text { "{@title(number.side)} {number.label()}" }

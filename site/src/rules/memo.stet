@@ -1,0 +1,116 @@
+// The heading in the words of a memo of parties. The screen, the clipboard and the file for Word
+// are all made from a Memo, so they say the same thing.
+import time { Date }
+import unicode
+import ./case { Case }
+import ./english { capitalized, dotted }
+import ./heading { Line, lines_on }
+import ./number { Side }
+
+// `remarks` are what the orders have changed, which a typist would enter in red ink.
+pub data Entry { line: Line, description: Text, remarks: List<Text> }
+
+pub data Block { side: Side, entries: List<Entry>, title: Text }
+
+pub data Memo { court: Text, case_number: Text, title: Text, as_on: Text, blocks: List<Block> }
+
+pub fn memo_on(case: Case, date: Date) -> Memo {
+  lines = lines_on(case.register, date)
+  is_amended = lines.any(line => line.arrival.act != :filing or not line.history.is_empty())
+  Memo {
+    court: unicode.upper(case.court),
+    case_number: case.case_number,
+    title: if is_amended { "Amended memo of parties" } else { "Memo of parties" },
+    as_on: "As on {dotted(date)}",
+    blocks: Side.all.map(side => block_for(case, side, lines)),
+  }
+}
+
+fn block_for(case: Case, side: Side, lines: [Line]) -> Block {
+  entries = lines.filter(line => line.number.side == side).map(line => {
+    Entry { line, description: description(line), remarks: remarks(line, lines) }
+  })
+
+  ending = if entries.size == 1 { "" } else { "s" }
+  Block { side, entries, title: capitalized(case.proceeding.title(side)) + ending }
+}
+
+// What follows the name. A minor is described so until an order says otherwise.
+fn description(line: Line) -> Text {
+  var parts: List<Text> = [line.person.particulars]
+  if not line.is_gone() and line.capacity() is :minor(guardian) {
+    parts.push(
+      if guardian.is_blank() {
+        "minor"
+      } else {
+        "minor, through {protector(line.number.side)} {guardian}"
+      }
+    )
+  }
+
+  parts.filter(part => not part.is_blank()).join(", ")
+}
+
+// A minor sues by a next friend, and defends by a guardian for the suit.
+pub fn protector(side: Side) -> Text {
+  if side == :first { "next friend" } else { "guardian ad litem" }
+}
+
+fn remarks(line: Line, lines: [Line]) -> List<Text> {
+  var said = List<Text>()
+  if line.arrival.act == :addition { said.push(by_order("Added", line.arrival.date)) }
+  if is_late_heir(line, lines) { said.push(by_order("Brought on record", line.arrival.date)) }
+  if capacity_remark(line) is some(remark) { said.push(remark) }
+  if death_remark(line) is some(remark) { said.push(remark) }
+  if line.first_step(:striking_out) is some(step) { said.push(by_order("Struck out", step.date)) }
+  said
+}
+
+fn by_order(what: Str, date: Date) -> Text { "{what} by order dated {dotted(date)}" }
+
+// The remark on the deceased gives the date for the first heirs, so only later ones need their own.
+fn is_late_heir(line: Line, lines: [Line]) -> Bool {
+  lines.any(other => {
+    other.number == line.number.predecessor()
+      and other.first_step(:substitution)?.date != line.arrival.date
+  })
+}
+
+fn capacity_remark(line: Line) -> Text? {
+  if line.is_gone() { return none }
+  step = try line.history.last_where(it => it.kind() is :guardianship | :majority)
+  if step.kind() == :majority { return by_order("Declared major", step.date) }
+  by_order("{capitalized(protector(line.number.side))} appointed", step.date)
+}
+
+fn death_remark(line: Line) -> Text? {
+  death = try line.death()
+  died = if line.died_on() is some(date) { "Died on {dotted(date)}" } else { "Since deceased" }
+  if line.first_step(:substitution) is some(step) {
+    return by_order("{died}; legal representatives substituted", step.date)
+  }
+
+  by_order("{died}; death recorded", death.date)
+}
+
+// The name and its description, as one run of text.
+pub fn Entry.wording(self) -> Text {
+  name: Text = @line.person.name
+  if @description.is_empty() { name } else { "{name}, {@description}" }
+}
+
+pub fn Memo.plain_text(self) -> Text {
+  top = [@court, @case_number, @title.upper_ascii(), @as_on].filter(line => not line.is_blank())
+  "{top.join("\n")}\n\n{@blocks.map(block_text).join("\nVersus\n\n")}"
+}
+
+fn block_text(block: Block) -> Text {
+  var text = ""
+  for entry in block.entries {
+    indent = "    ".repeat(entry.line.number.branch.size)
+    text.add("{indent}{entry.line.number.label()}. {entry.wording()}\n")
+    for remark in entry.remarks { text.add("{indent}    ({remark})\n") }
+  }
+
+  "{text}... {block.title}\n"
+}

@@ -1,0 +1,71 @@
+import ./example { example_case }
+import ./fixtures { day, defendant, entrants, plain_suit }
+
+test "the example's heading after its last order" {
+  expect memo_on(example_case(), day("2025-01-01")).plain_text() == """
+    IN THE COURT OF THE CIVIL JUDGE, SENIOR DIVISION, DEVGAON
+    Regular Civil Suit No. 214 of 1998
+    AMENDED MEMO OF PARTIES
+    As on 01.01.2025
+
+    1. Savitribai Jadhav, w/o Ganpat Jadhav, r/o Devgaon
+        (Died on 02.07.2015; legal representatives substituted by order dated 14.09.2015)
+        1(a). Sunanda Kale, daughter, r/o Devgaon
+        1(b). Prakash Jadhav, son, r/o Devgaon
+    2. Mahadev Patil, s/o Tukaram Patil, r/o Wadgaon
+    ... Plaintiffs
+
+    Versus
+
+    1. Shankar Patil, s/o Tukaram Patil, r/o Wadgaon
+    2. Ramrao Patil, s/o Tukaram Patil, r/o Wadgaon
+        (Died on 21.03.2004; legal representatives substituted by order dated 10.06.2004)
+        2(a). Parvati Patil, widow, r/o Wadgaon
+        2(b). Vijay Patil, son, r/o Wadgaon
+            (Died on 08.05.2021; legal representatives substituted by order dated 04.10.2021)
+            2(b)(i). Rekha Patil, widow, r/o Wadgaon
+            2(b)(ii). Aarav Patil, son, r/o Wadgaon, minor
+        2(c). Anil Patil, son, r/o Wadgaon
+            (Declared major by order dated 06.02.2012)
+    3. Kamala Deshmukh, w/o Baburao Deshmukh, r/o Nimbhore
+    4. The Tahsildar, Devgaon taluka
+        (Struck out by order dated 19.11.2008)
+    5. Yusuf Shaikh, s/o Karim Shaikh, r/o Wadgaon
+        (Died on 27.01.2024; death recorded by order dated 11.03.2024)
+    6. Devgaon Farmers' Co-operative Bank, through its manager
+        (Added by order dated 16.07.2001)
+    ... Defendants
+
+    """
+}
+
+test "a heading isn't called amended until an order amends it" {
+  expect memo_on(example_case(), day("2001-07-15")).title == "Memo of parties"
+  expect memo_on(example_case(), day("2001-07-16")).title == "Amended memo of parties"
+}
+
+test "a minor is shown with their guardian" {
+  text = memo_on(example_case(), day("2005-01-01")).plain_text()
+  expect text.contains(
+    "Anil Patil, son, r/o Wadgaon, minor, through guardian ad litem Parvati Patil\n"
+  )
+  expect text.contains("(Guardian ad litem appointed by order dated 02.08.2004)")
+}
+
+test "an heir who comes later has a date of their own" {
+  var register = plain_suit()
+  register.record(day("2001-01-01"), :substitution(defendant(1), none), "", entrants(:second, [
+    "G",
+  ]))
+  register.record(day("2002-02-02"), :substitution(defendant(1), none), "", entrants(:second, [
+    "H",
+  ]))
+  case = Case { court: "", case_number: "", proceeding: :appeal, register }
+  blocks = memo_on(case, day("2003-01-01")).blocks
+  expect blocks.map(block => block.title) == ["Appellant", "Respondents"]
+  expect blocks[1].entries[..3].map(entry => entry.remarks.join("|")) == [
+    "Since deceased; legal representatives substituted by order dated 01.01.2001",
+    "",
+    "Brought on record by order dated 02.02.2002",
+  ]
+}
