@@ -53,6 +53,16 @@ pub fn Register.file(date: Date, parties: [Entrant]) -> Register {
 
 pub fn Register.filed_on(self) -> Date { @orders[0].date }
 
+// The dates on which the heading changes, earliest first.
+pub fn Register.dates(self) -> List<Date> {
+  var dates = Set<Date>()
+  for order in @orders {
+    if not order.is_cancelled { dates.add(order.date) }
+  }
+
+  dates.keys().sorted()
+}
+
 // Enters a new order, and numbers the people that it brings.
 pub fn Register.record(edit self, date: Date, act: Act, note: Str, entrants: [Entrant]) {
   claim if fails { identical(self, old self) }

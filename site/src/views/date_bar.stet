@@ -1,0 +1,68 @@
+// Chooses the date that everything below it is as on.
+import icons { Icon }
+import time { Date }
+import ../calendar
+import ../rules/english { dotted }
+import ../rules/register { Register }
+
+pub view DateBar(register: Register) {
+  live dates = register.dates()
+  live previous = @dates.last_where(date => date < calendar.as_on)
+  live next = @dates.first_where(date => date > calendar.as_on)
+
+  <section class="date-bar" aria-label="Date">
+    <div class="controls">
+      <label for="as-on">"As on"</label>
+      <input id="as-on" type="date" value={calendar.as_on} on.change={calendar.go_to(value)}/>
+      <Step to={@previous} aria-label="Previous order"><Icon name={icons.chevron_left}/></Step>
+      <Step to={@next} aria-label="Next order"><Icon name={icons.chevron_right}/></Step>
+      <button disabled={calendar.as_on == calendar.today} on.click={calendar.go_to_today()}>
+        "Today"
+      </button>
+    </div>
+    <Timeline from={register.filed_on()} dates={@dates}/>
+  </section>
+}
+
+view Step(to: Date?, children: view(), ...button) {
+  <button
+    class="icon"
+    disabled={to is none}
+    on.click={if to is some(date) { calendar.go_to(date) }}
+    ...
+  >
+    children()
+  </button>
+}
+
+view Timeline(from: Date, dates: List<Date>) {
+  live days = max(1, time.days_between(from, calendar.today))
+
+  <div class="timeline">
+    <div class="ticks">
+      for date in dates key date {
+        <button
+          class="plain tick"
+          class.passed={date <= calendar.as_on}
+          style.left="{min(100.0, F64(time.days_between(from, date)) * 100.0 / F64(@days))}%"
+          tabindex="-1"
+          aria-label="Go to {dotted(date)}"
+          data-tip={dotted(date)}
+          on.click={calendar.go_to(date)}
+        ></button>
+      }
+    </div>
+    <input
+      type="range"
+      aria-label="Timeline"
+      aria-valuetext={dotted(calendar.as_on)}
+      min="0"
+      max={@days}
+      value={time.days_between(from, calendar.as_on).clamp(0, @days)}
+      on.input={if from.plus_days(value) is some(date) { calendar.go_to(date) }}
+    />
+    <div class="ends" aria-hidden="true">
+      <span>"Filed {dotted(from)}"</span><span>"Today"</span>
+    </div>
+  </div>
+}

@@ -1,0 +1,42 @@
+// The heading, as it would be typed.
+import ../rules/memo { Block, Entry, Memo }
+
+pub view Paper(memo: Memo) {
+  <article class="paper" aria-label="Heading">
+    <header>
+      <p class="court">{memo.court}</p>
+      <p>{memo.case_number}</p>
+      <h2>{memo.title}</h2>
+      <p class="as-on">{memo.as_on}</p>
+    </header>
+    for block in memo.blocks key block.side {
+      if block.side == :second { <p class="versus">"Versus"</p> }
+      <Parties block={block}/>
+    }
+  </article>
+}
+
+view Parties(block: Block) {
+  <ol class="side-{block.side.name}" aria-label={block.title}>
+    for entry in block.entries key entry.line.number { <Party entry={entry}/> }
+  </ol>
+  <p class="title">"… {block.title}"</p>
+}
+
+view Party(entry: Entry) {
+  line = entry.line
+
+  <li
+    data-standing={line.standing().name}
+    style.margin-inline-start="{line.number.branch.size * 24}px"
+  >
+    <span class="label">"{line.number.label()}."</span>
+    <div>
+      <p class="who">
+        <b>{line.person.name}</b>
+        if not entry.description.is_empty() { ", {entry.description}" }
+      </p>
+      for i, remark in entry.remarks key i { <p class="remark">{remark}</p> }
+    </div>
+  </li>
+}
