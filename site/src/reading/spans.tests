@@ -1,0 +1,59 @@
+fn shown(listing: Listing?) -> Text {
+  spans = listing?.spans else return "nothing"
+  spans
+    .map(it => if it.from == it.to {
+      it.from.label()
+    } else {
+      "{it.from.label()}..{it.to.label()}"
+    })
+    .join(" ")
+}
+
+fn read(list: Str, is_plural: Bool = true) -> Text {
+  shown(numbered_list(Tokens(list), 0, :second, is_plural))
+}
+
+test "lists and ranges, in figures or words" {
+  expect read(each("2 to 5", "two to five", "2-5", "2 – 5", "02 through 05", "2 up to No. 5"))
+    == "2..5"
+  expect read(each("1, 3 and 7", "1,3,7", "one, three, and seven", "1 & 3 and/or 7")) == "1 3 7"
+  expect read("1 to 3, 5 and 8 to 10 shall pay") == "1..3 5 8..10"
+  expect read("twenty-one to twenty-five") == "21..25"
+  expect read("1 to 5 to two buyers") == "1..5 2"
+  expect read("3 onwards") == "3..9999"
+  expect read("3 & Ors.") == "3 1..9999"
+}
+
+test "heirs, however they're written" {
+  expect read(each("2(a)", "2 (A)", "2a", "2-A", "2/1", "2(1)", "2[a]", "two (a)")) == "2(a)"
+  expect read(each("2(a) to 2(c)", "2(a) to (c)", "2A-2C", "2/1 to 2/3")) == "2(a)..2(c)"
+  expect read("2(b)(i), (ii) and (c)") == "2(b)(i) 2(b)(ii) 2(c)"
+  expect read(each("2 (a minor)", "2 (LR)", "2 a farmer", "2's")) == "2"
+}
+
+test "a list goes on past a name or a remark" {
+  expect read("1 (Ram Lal), 2 (since deceased) and 4") == "1 2 4"
+  expect read("2, Smt. Devi Bai, and No. 4") == "2 4"
+  expect read("2 Ram Lal to 5 Farid") == "2..5"
+  expect read("2 herein and 4") == "2 4"
+}
+
+test "a list stops at what isn't a party's number" {
+  expect read(each("2, 12.03.2020", "2 and 50,000", "2 to pay 5", "2 and\n\n3. Costs")) == "2"
+  expect read("5 to one Ram Lal") == "5"
+  expect read("3, 5 lakh", is_plural: false) == "3"
+  expect read("2 and 3 share the well") == "2 3"
+  expect read(each("12.03.2020", "0", "shall")) == "nothing"
+}
+
+test "ordinals" {
+  list = Tokens("2nd, the 4th and sixth to ninth defendants")
+  expect shown(ordinal_list(list, 0, :second)) == "2 4 6..9"
+}
+
+type Early = Int where 1 <= it <= 99
+
+test "every label reads back as its number" (serial: Place, branch: List<Early>) {
+  number = Number { side: :first, serial, branch: branch.map(place => Place(place)) }
+  expect number_at(Tokens(number.label()), 0, :first)?.0 == number
+}
