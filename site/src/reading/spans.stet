@@ -111,7 +111,9 @@ fn after_aside(tokens: Tokens, at: Int) -> Int {
   start = tokens.skip(at, [",", "-"])
   var next = start
   while is_part_of_name(tokens, next) { next = tokens.skip(next + 1, ["."]) }
-  if next > start { next } else { tokens.skip(at, ["herein"]) }
+
+  // The dash of "Annexure-5" or "D-5" doesn't begin a range.
+  if next > start and tokens.text(next) != "-" { next } else { tokens.skip(at, ["herein"]) }
 }
 
 fn is_part_of_name(tokens: Tokens, at: Int) -> Bool {

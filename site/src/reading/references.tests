@@ -1,0 +1,166 @@
+import ../rules/fixtures { day, entrants, plain_suit }
+import ../rules/number { Number }
+
+fn suit() -> Case {
+  Case { court: "", case_number: "", proceeding: :suit, register: plain_suit() }
+}
+
+fn tag(number: Number) -> Text {
+  "{if number.side == :first { "P" } else { "D" }}{number.label()}"
+}
+
+// What each reference is taken to mean.
+fn read(draft: Str, case: Case = suit()) -> Text {
+  references_in(draft, case)
+    .map(reference => {
+      if reference.form is not :numbered | :named { return "{reference.form.name}" }
+      reference.spans
+        .map(it => if it.from == it.to { tag(it.from) } else { "{tag(it.from)}..{tag(it.to)}" })
+        .join(" ")
+    })
+    .join("; ")
+}
+
+fn quoted(draft: Str) -> List<Text> {
+  references_in(draft, suit()).map(it => draft[it.start..it.end])
+}
+
+test "the many ways to write one defendant" {
+  draft = each(
+    "defendant No. 2",
+    "Defendant no.2's share",
+    "DEFENDANT NUMBER TWO",
+    "defendant-2",
+    "defendant#2",
+    "Deft. No. 2",
+    "deft. 2",
+    "defendant.2",
+    "the defendent No:2",
+    "the 2nd defendant",
+    "the second defendant",
+    "defendant at Sl. No. 2",
+    "defendant\nNo. 2",
+    "D2",
+    "D-2",
+    "D.2",
+    "d2",
+    "defendant D2",
+    "co-defendant 2",
+    "defendant(s) No(s). 2",
+  )
+  expect read(draft) == "D2"
+}
+
+test "the many ways to write a range" {
+  draft = each(
+    "defendants two to five",
+    "Defendant Nos. 2 to 5",
+    "defendants no's 2–5",
+    "D2 to D5",
+    "D2-D5",
+    "D-2 to 5",
+    "D-2-D-5",
+    "the 2nd to 5th defendants",
+    "defendant No. 2 to defendant No. 5",
+    "the second defendant to the fifth defendant",
+    "Defts. 2 to 5",
+    "defendants D2 to D5",
+  )
+  expect read(draft) == "D2..D5"
+}
+
+test "a payment down the list, or across it, isn't a range" {
+  expect read("paid by defendant 5 to defendant 2") == "D5; D2"
+  expect read("paid by plaintiff 1 to defendant 2") == "P1; D2"
+  expect read("D-2, D-5") == "D2; D5"
+  expect read("paid by defendants 1 to 3 to defendant 5") == "D1..D3; D5"
+}
+
+test "a reference knows just which words it is" {
+  expect quoted("On “notice”, the 2nd defendant and Plaintiff Nos. 1(a) to (c) met D3 to D5.")
+    == ["2nd defendant", "Plaintiff Nos. 1(a) to (c)", "D3 to D5"]
+}
+
+test "a reference inside a list doesn't hide the rest of it" {
+  expect read("defendants 1 (father of defendant 3), 2 (Farid) and 4") == "D1 D2 D4; D3; D5"
+}
+
+test "exhibits, witnesses and citations aren't parties" {
+  expect read("Ex. D2, Exs. P1 to P4 and D3, Exh.D-5, Annexure P-2, PW1, D.W.2, p. 12, C.R.P. 4")
+    == ""
+  expect read("On Ex. D1, D2 has signed.") == "D2"
+  appeal = Case { ..suit(), proceeding: :appeal }
+  expect read("I.A. 7 under O.22 R.4 by A1 against R-3", case: appeal) == "P1; D3"
+}
+
+test "a title without a number means the whole side" {
+  draft = each(
+    "all the defendants",
+    "the defendant no longer",
+    "allot the plaintiff two acres",
+    "the plaintiffs 1/3rd share",
+    "pay the plaintiff 50,000",
+    "for the plaintiff.\n2. Costs",
+  )
+  expect read(draft) == "general"
+}
+
+test "a number that can't be read isn't passed over" {
+  expect read(each("defendant No. ___", "defendant Nos. II to V", "defendant no 0")) == "unreadable"
+}
+
+test "a numbered title that the case doesn't use is noticed" {
+  expect read("respondent No. 2, and the respondents") == "other_title"
+}
+
+test "names are found whatever their honorifics and punctuation" {
+  var case = suit()
+  people = entrants(:second, ["Smt. K.R. Uma alias Umadevi", "Bhim", "Farid", "The State"])
+  case.register.record(day("2001-01-01"), :addition, "", people)
+  expect read("K R Uma, or Umadevi", case: case) == "D6; D6"
+  expect read("BHIM RAO and Bhim", case: case) == "D1; D7"
+  expect read("Farid's land", case: case) == "D5 D8"
+  expect read("The State must state why", case: case) == "D9"
+}
+
+table Piece | text: Str {
+  title     | "defendants"
+  short     | "D"
+  marker    | "No."
+  two       | "2"
+  five      | "five"
+  second    | "second"
+  range     | "to"
+  dash      | "-"
+  comma     | ","
+  heir      | "(a)"
+  open      | "("
+  close     | ")"
+  exhibit   | "Ex."
+  name      | "Farid"
+  space     | " "
+  gap       | "\n\n"
+  hindi     | "वादी"
+}
+
+test "no mention of a side is ever passed over" (pieces: List<(Piece, Bool)>) {
+  draft = pieces
+    .map(((piece, is_spaced)) => if is_spaced { "{piece.text} " } else { "{piece.text}" })
+    .join("")
+  references = references_in(draft, suit())
+  for token in Tokens(draft).all {
+    if token.text != "defendants" { continue }
+
+    // In "defendants D2", the reference is the short form that follows the title.
+    expect references.any(it => {
+      it.start <= token.start < it.end
+        or (it.start >= token.end and draft[it.start..].starts_with("D"))
+    })
+  }
+}
+
+test "any text can be read" (draft: Text) {
+  for reference in references_in(draft, suit()) {
+    expect not draft[reference.start..reference.end].is_empty()
+  }
+}
