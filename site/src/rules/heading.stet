@@ -22,6 +22,9 @@ pub fn lines_on(register: Register, date: Date) -> List<Line> {
 
   // A party is shown as gone just if an order made by that date says so.
   claim every line in result { line.is_gone() == is_gone(register, line.number, date) }
+  claim every number: Number {
+    if is_gone(register, number, date) { result.any(line => line.number == number) }
+  }
 
   lines_from(register.orders.filter(order => order.is_in_force(date)))
 }

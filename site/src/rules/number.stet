@@ -13,8 +13,8 @@ pub data Number { side: Side, serial: Place, branch: List<Place> = [] }
 pub Number is Json
 
 // The number at `place` beneath this one.
-pub fn Number.heir(self, place: Place) -> Number {
-  claim result.predecessor() == self
+pub fn Number.heir(take self, place: Place) -> Number {
+  claim result.predecessor() == old self
 
   Number { ..self, branch: @branch + [place] }
 }
@@ -83,6 +83,9 @@ pub fn Span.only(number: Number) -> Span { Span { from: number, to: number } }
 pub fn Span.whole(side: Side) -> Span {
   Span { from: Number { side, serial: 1 }, to: Number { side, serial: last_place } }
 }
+
+// Whether it runs on to the end of its side, as "3 onwards" does.
+pub fn Span.is_open(self) -> Bool { @to.serial == last_place }
 
 pub fn Span.is_backwards(self) -> Bool { @to.sort_key() < @from.sort_key() }
 

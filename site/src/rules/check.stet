@@ -1,0 +1,137 @@
+// Decides what a judge has to be told about a reference.
+import time { Date }
+import ./heading { Line, is_gone, lines_on }
+import ./number { Number, Place, Span }
+import ./order { Order }
+import ./reference { Reference }
+import ./register { Register }
+
+// Anything that needs attention, other than a party who's gone.
+pub type Concern =
+  // The party had died by the date, though the order that says so came later.
+  | died_unrecorded(Number, died_on: Date, recorded_on: Date)
+  | no_guardian(Number)
+  | not_yet_party(Number, joins_on: Date)
+  | retired(Number)
+  | no_such_party(Number)
+  | backwards(Span)
+  | unreadable
+  | other_title
+
+// `covered` has the lines of the heading that the reference includes, and `gone` has those of them
+// who have died or been struck out.
+pub data Finding {
+  reference: Reference,
+  covered: List<Line>,
+  gone: List<Line>,
+  concerns: List<Concern>,
+}
+
+// Words such as "the defendants" often mean only those who remain, so they get a milder flag.
+pub type Verdict = flagged | queried | clear
+
+pub fn Finding.verdict(self) -> Verdict {
+  if @gone.is_empty() and @concerns.is_empty() { return :clear }
+  if @reference.form == :general { :queried } else { :flagged }
+}
+
+pub fn check(register: Register, date: Date, references: [Reference]) -> List<Finding> {
+  claim result.map(finding => finding.reference) == references
+
+  // A party is reported as gone just if the reference includes them, and an order says so.
+  claim every finding in result {
+    every number: Number {
+      finding.gone.any(line => line.number == number)
+        == (finding.reference.includes(number) and is_gone(register, number, date))
+    }
+  }
+
+  lines = lines_on(register, date)
+  references.map(reference => finding_for(reference, lines, register.orders, date))
+}
+
+// The harm to prevent: a range such as "two to five" passing as clear with someone gone inside it.
+pub proof fn no_range_hides_anyone(
+  register: Register,
+  date: Date,
+  range: Reference,
+  party: Number,
+  low: Place,
+  high: Place,
+) {
+  require range.spans.has(Span {
+    from: Number { side: party.side, serial: low },
+    to: Number { side: party.side, serial: high },
+  })
+
+  require low <= party.serial <= high and is_gone(register, party, date)
+
+  claim check(register, date, [range]).all(finding => finding.verdict() != :clear)
+}
+
+fn finding_for(reference: Reference, lines: [Line], orders: [Order], date: Date) -> Finding {
+  claim result.reference == reference
+  claim every line in result.gone {
+    lines.has(line) and reference.includes(line.number) and line.is_gone()
+  }
+
+  claim every line in lines {
+    if reference.includes(line.number) and line.is_gone() { result.gone.has(line) }
+  }
+
+  covered = lines.filter(line => reference.includes(line.number))
+  doubts = covered.filter_map(line => doubt_about(line, orders, date))
+  concerns = doubts + absences(reference, orders, date) + slips(reference, orders)
+  Finding { reference, covered, gone: covered.filter(line => line.is_gone()), concerns }
+}
+
+// What may be wrong with a party who's still on record.
+fn doubt_about(line: Line, orders: [Order], date: Date) -> Concern? {
+  if line.is_gone() { return none }
+  for order in orders {
+    if order.is_cancelled or order.act.subject() != line.number { continue }
+    if order.act.died_on() is some(died_on) and died_on <= date {
+      return :died_unrecorded(line.number, died_on, order.date)
+    }
+  }
+
+  if line.lacks_guardian() { :no_guardian(line.number) } else { none }
+}
+
+// The numbers in a reference that have been given, but aren't in the heading. A party's future
+// heirs don't count, and nor do future parties when the words just mean everyone.
+fn absences(reference: Reference, orders: [Order], date: Date) -> List<Concern> {
+  orders.filter(order => not order.is_in_force(date)).flat_map(order => {
+    meant = order.numbers().filter(number => reference.spans.any(it => is_singled_out(number, it)))
+    meant.map(number => {
+      if order.is_cancelled { Concern.retired(number) } else { :not_yet_party(number, order.date) }
+    })
+  })
+}
+
+fn is_singled_out(number: Number, span: Span) -> Bool {
+  if span.is_open() {
+    return number == span.from and span != Span.whole(number.side)
+  }
+
+  is_through_predecessor = number.predecessor() is some(above) and span.includes(above)
+  number == span.to or (span.includes(number) and not is_through_predecessor)
+}
+
+// What's wrong with the way that a reference is written.
+fn slips(reference: Reference, orders: [Order]) -> List<Concern> {
+  if reference.form == :unreadable { return [:unreadable] }
+  if reference.form == :other_title { return [:other_title] }
+  if reference.form != :numbered { return [] }
+
+  var found = List<Concern>()
+  for span in reference.spans {
+    if span.is_backwards() { found.push(:backwards(span)) }
+    for end in [span.from, if span.is_open() { span.from } else { span.to }] {
+      is_given = orders.any(order => order.brings(end))
+      if not is_given and not found.has(:no_such_party(end)) { found.push(:no_such_party(end)) }
+    }
+  }
+
+  found
+}
