@@ -17,3 +17,19 @@
   --green-ink: light-dark(#1f6a4f, #86d3b2);
   --green-wash: light-dark(#d9eedf, #1d4234);
 }
+
+/* Two columns, each under a bar with its title and its buttons. */
+.spread { display: grid; grid-template-columns: minmax(0, 7fr) minmax(0, 5fr); gap: 2rem; align-items: start }
+.spread > section { display: grid; gap: 0.75rem; grid-template-columns: minmax(0, 1fr) }
+
+.bar { display: flex; flex-wrap: wrap; align-items: center; gap: 0.25rem; min-height: 2.25rem }
+.bar h2 { margin: 0 auto 0 0; font-size: 1.15rem; letter-spacing: 0 }
+
+@media (width < 56rem) {
+  .spread { grid-template-columns: minmax(0, 1fr) }
+}
+
+@media print {
+  .spread, .spread > section { display: block }
+  .bar, .screen-only, .spread > .screen-only { display: none }
+}

@@ -1,9 +1,7 @@
 import widgets/tooltips
-import ./calendar
 import ./rules/example { example_case }
-import ./rules/memo { memo_on }
 import ./views/date_bar { DateBar }
-import ./views/paper { Paper }
+import ./views/heading_screen { HeadingScreen }
 
 view Page() {
   var case = example_case()
@@ -11,7 +9,7 @@ view Page() {
   <main>
     <h1>"Amended List of Parties"</h1>
     <DateBar register={@case.register}/>
-    <Paper memo={memo_on(@case, calendar.as_on)}/>
+    <HeadingScreen case={@case}/>
     <tooltips.Tooltips/>
   </main>
 }

@@ -32,3 +32,25 @@ test "a page that's left open overnight moves to the new day" {
   wait(24h)
   expect tab.is_visible("As on 02.03.2027")
 }
+
+test "the orders are listed by date, and those after the heading's date are set apart" {
+  tab = open_tab("/")
+  expect tab.texts(css(".summary"))[..5] == [
+    "2 plaintiffs against 5 defendants",
+    "Defendant 6, Devgaon Farmers' Co-operative Bank",
+    "Defendant 2, Ramrao Patil, by 2(a) Parvati Patil, 2(b) Vijay Patil and 2(c) Anil Patil",
+    "Parvati Patil, as guardian ad litem of defendant 2(c), Anil Patil",
+    "Defendant 4, The Tahsildar",
+  ]
+  expect tab.count(css(".divider")) == 0
+  tab.click("Heading as on 14.09.2015")
+  expect tab.is_visible("After 14.09.2015, so not in this heading")
+  expect tab.texts(css(".later b")) == ["Heirs substituted", "Death recorded"]
+}
+
+test "there's no heading before the filing" {
+  tab = open_tab("/")
+  look_at(tab, "1998-04-19")
+  expect tab.is_visible("There's no heading before the case was filed, on 20.04.1998.")
+  expect defendants(tab).is_empty()
+}

@@ -18,3 +18,9 @@ pub fn Proceeding.title(self, side: Side) -> Text {
 
 // As in "defendant 2(a)".
 pub fn Proceeding.cite(self, number: Number) -> Text { "{@title(number.side)} {number.label()}" }
+
+// As in "defendant 2(a), Parvati Patil".
+pub fn Case.identify(self, number: Number) -> Text {
+  cited = @proceeding.cite(number)
+  if @register.party(number) is some(party) { "{cited}, {party.person.name}" } else { cited }
+}

@@ -53,6 +53,14 @@ pub fn Register.file(date: Date, parties: [Entrant]) -> Register {
 
 pub fn Register.filed_on(self) -> Date { @orders[0].date }
 
+pub fn Register.party(self, number: Number) -> Party? {
+  for order in @orders {
+    if order.newcomers.first_where(party => party.number == number) is some(party) { return party }
+  }
+
+  none
+}
+
 // The dates on which the heading changes, earliest first.
 pub fn Register.dates(self) -> List<Date> {
   var dates = Set<Date>()

@@ -1,0 +1,48 @@
+// Puts a case's orders into words.
+import ./case { Case }
+import ./english { capitalized, listed }
+import ./memo { protector }
+import ./number { Side }
+import ./order { Kind, Order }
+
+// `at` is the order's position in the register.
+pub data Item { key at: Size, order: Order, summary: Text }
+
+pub table caption(kind: Kind) -> Str {
+  :filing       => "Case filed"
+  :addition     => "Party added"
+  :substitution => "Heirs substituted"
+  :death        => "Death recorded"
+  :striking_out => "Party struck out"
+  :guardianship => "Guardian appointed"
+  :majority     => "Minor declared major"
+}
+
+// The orders by date, whichever was typed first.
+pub fn docket(case: Case) -> List<Item> {
+  var items = List<Item>()
+  for at, order in case.register.orders {
+    items.push(Item { at, order, summary: capitalized(summary(case, order)) })
+  }
+
+  items.sorted_by(item => item.order.date)
+}
+
+fn summary(case: Case, order: Order) -> Text {
+  match order.act {
+    :filing => Side.all.map(side => head_count(case, order, side)).join(" against ")
+    :addition => listed(order.numbers().map(number => case.identify(number)))
+    :substitution(deceased, _) => {
+      heirs = order.newcomers.map(heir => "{heir.number.label()} {heir.person.name}")
+      "{case.identify(deceased)}, by {listed(heirs)}"
+    }
+    :guardianship(minor, guardian) =>
+      "{guardian}, as {protector(minor.side)} of {case.identify(minor)}"
+    :death(party, _) | :striking_out(party) | :majority(party) => case.identify(party)
+  }
+}
+
+fn head_count(case: Case, order: Order, side: Side) -> Text {
+  title = case.proceeding.title(side)
+  order.newcomers.count(party => party.number.side == side).with_noun(title, "{title}s")
+}
