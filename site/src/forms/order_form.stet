@@ -1,0 +1,108 @@
+// The form for an order, and how it becomes a change to the register.
+import time { Date }
+import ../rules/case { Case }
+import ../rules/chronology { may_follow }
+import ../rules/heading { Line, lines_on }
+import ../rules/number { Number, Side }
+import ../rules/order { Act, Entrant, Kind, Name, Order }
+import ../rules/register { next_number }
+import ./people { People, Problem, Row, read_rows, rows_of, tidy }
+import ./refusals { changed_elsewhere, explain }
+
+// The order that a form is correcting, as it was when the form opened.
+pub data Original { at: Size, order: Order }
+
+// Fields that the kind of order doesn't use are kept, in case the typist goes back, but not saved.
+pub data OrderForm {
+  kind: Kind,
+  date: Date? = none,
+  subject: Number? = none,
+  died_on: Date? = none,
+  guardian: Text = "",
+  side: Side = :second,
+  rows: List<Row> = [Row { id: 0 }],
+  note: Text = "",
+  original: Original? = none,
+}
+
+pub fn OrderForm.correcting(at: Size, order: Order) -> OrderForm {
+  OrderForm {
+    kind: order.kind(),
+    date: order.date,
+    subject: order.act.subject(),
+    died_on: order.act.died_on(),
+    guardian: if order.act is :guardianship(_, name) { name } else { "" },
+    side: order.newcomers.first()?.number.side else :second,
+    rows: rows_of(order.newcomers),
+    note: order.note,
+    original: Original { at, order },
+  }
+}
+
+// Whether an order of this kind could be made about the party next.
+pub fn can_apply(kind: Kind, line: Line) -> Bool {
+  if kind is :filing | :addition { return false }
+  line.history.all(step => may_follow(step.kind(), kind))
+    and (kind != :majority or line.capacity() != :adult)
+}
+
+pub fn OrderForm.candidates(self, case: Case, today: Date) -> List<Line> {
+  lines_on(case.register, @date else today).filter(line => can_apply(@kind, line))
+}
+
+// The number that the first new person on the form will get.
+pub fn OrderForm.next_number(self, case: Case) -> Number? {
+  predecessor: Number? = if @kind == :substitution { try @subject } else { none }
+  next_number(case.register.orders, @side, predecessor)
+}
+
+pub fn OrderForm.save(self, edit case: Case, today: Date) {
+  date = @date else fail Problem { text: "Enter the date of the order." }
+  if date > today {
+    fail Problem { text: "An order can't be dated after today." }
+  }
+
+  act = @act()
+  noun = if @kind == :substitution { "heir" } else { case.proceeding.title(@side) }
+  people = if @kind.brings_parties() { read_rows(@rows, noun) } else { People {} }
+  entrants =
+    people.unnumbered.map(person => Entrant { side: act.subject()?.side else @side, person })
+  order = Order { date, act, note: tidy(@note), newcomers: people.numbered }
+
+  if @original is some(original) {
+    revise(
+      edit case,
+      original,
+      Order { ..order, is_cancelled: original.order.is_cancelled },
+      entrants,
+    )
+  } else {
+    case.register.record(date, act, order.note, entrants) catch refusal {
+      fail explain(refusal, case, case.register.orders.size, order)
+    }
+  }
+}
+
+fn OrderForm.act(self) -> Act {
+  if @kind is :filing | :addition { return :addition }
+  subject = @subject else fail Problem { text: "Choose the party from the list." }
+  match @kind {
+    :substitution => :substitution(subject, @died_on)
+    :death => :death(subject, @died_on)
+    :striking_out => :striking_out(subject)
+    :majority => :majority(subject)
+    else => :guardianship(subject, Name.of(tidy(@guardian))
+      else fail Problem { text: "Enter the guardian's name." })
+  }
+}
+
+// It's refused if the order is no longer as the typist saw it.
+pub fn revise(edit case: Case, original: Original, revised: Order, omitted: [Entrant]) {
+  if case.register.orders.get(original.at) != original.order {
+    fail Problem { text: changed_elsewhere }
+  }
+
+  case.register.revise(original.at, revised, omitted) catch refusal {
+    fail explain(refusal, case, original.at, revised)
+  }
+}
