@@ -25,6 +25,9 @@
 .bar { display: flex; flex-wrap: wrap; align-items: center; gap: 0.25rem; min-height: 2.25rem }
 .bar h2 { margin: 0 auto 0 0; font-size: 1.15rem; letter-spacing: 0 }
 
+/* Fields of a form, side by side where there's room. */
+.pair { display: grid; grid-template-columns: repeat(auto-fill, minmax(min(16rem, 100%), 1fr)); gap: 0.75rem }
+
 @media (width < 56rem) {
   .spread { grid-template-columns: minmax(0, 1fr) }
 }

@@ -1,15 +1,17 @@
+import widgets/dialog
+import widgets/toasts
 import widgets/tooltips
-import ./rules/example { example_case }
+import ./desk
 import ./views/date_bar { DateBar }
 import ./views/heading_screen { HeadingScreen }
 
 view Page() {
-  var case = example_case()
-
   <main>
     <h1>"Amended List of Parties"</h1>
-    <DateBar register={@case.register}/>
-    <HeadingScreen case={@case}/>
+    <DateBar register={desk.case.register}/>
+    <HeadingScreen case={desk.case}/>
+    <dialog.ConfirmDialog/>
+    <toasts.ToastList/>
     <tooltips.Tooltips/>
   </main>
 }

@@ -12,3 +12,24 @@ pub fn look_at(tab: BrowserTab, date: Str) {
   tab.type("As on", date)
   tab.press("enter")
 }
+
+pub fn pick_party(tab: BrowserTab, typed: Str) {
+  tab.type("Party", typed)
+  tab.press("enter")
+}
+
+// Opens the form for an order and begins to fill it. `party` is blank for an addition.
+pub fn begin_order(tab: BrowserTab, kind: Str, date: Str, party: Str) {
+  tab.click("Record an order")
+  tab.click(kind)
+  tab.type("Date of the order", date)
+  if not party.is_empty() { pick_party(tab, party) }
+}
+
+pub fn add_defendant(tab: BrowserTab, date: Str, number: Int, name: Str) {
+  begin_order(tab, "Add a party", date, "")
+  tab.type("Name of defendant {number}", name)
+  tab.click("Save order")
+}
+
+pub fn problem(tab: BrowserTab) -> Text { tab.texts(css("form [role=alert]")).join("") }

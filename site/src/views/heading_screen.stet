@@ -1,12 +1,16 @@
 // The heading, beside the orders that made it.
+import icons { Icon }
 import ../calendar
+import ../forms/order_form { OrderForm }
 import ../rules/case { Case }
 import ../rules/english { dotted }
 import ../rules/memo { memo_on }
+import ./order_dialog { OrderDialog }
 import ./orders { Orders }
 import ./paper { Paper }
 
 pub view HeadingScreen(case: Case) {
+  var order_form: OrderForm? = none
   live memo = memo_on(case, calendar.as_on)
   live filed_on = case.register.filed_on()
 
@@ -20,8 +24,16 @@ pub view HeadingScreen(case: Case) {
       }
     </section>
     <section class="screen-only" aria-labelledby="orders-title">
-      <header class="bar"><h2 id="orders-title">"Orders"</h2></header>
+      <header class="bar">
+        <h2 id="orders-title">"Orders"</h2>
+        <button class="primary" on.click={@order_form = OrderForm { kind: :substitution }}>
+          <Icon name={icons.plus}/>"Record an order"
+        </button>
+      </header>
       <Orders case={case}/>
     </section>
   </div>
+  if @order_form is some(form) {
+    <OrderDialog case={case} initial={form} on.close={@order_form = none}/>
+  }
 }

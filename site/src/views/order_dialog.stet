@@ -1,0 +1,131 @@
+// The form for a new order, or for correcting one.
+import widgets/toasts
+import ../calendar
+import ../desk
+import ../forms/order_form { OrderForm }
+import ../rules/case { Case }
+import ../rules/english { capitalized, dotted }
+import ../rules/number { Side }
+import ../rules/order { Kind }
+import ./form_dialog { FormDialog }
+import ./orders { KindIcon }
+import ./party_picker { PartyPicker }
+import ./people_fields { PeopleFields }
+
+pub const order_kinds: List<Kind> = [
+  :substitution, :death, :addition, :striking_out, :guardianship, :majority,
+]
+
+pub table command(kind: Kind) -> Str {
+  :filing       => "File the case"
+  :addition     => "Add a party"
+  :substitution => "Substitute heirs"
+  :death        => "Record a death"
+  :striking_out => "Strike out"
+  :guardianship => "Appoint a guardian"
+  :majority     => "Declare major"
+}
+
+pub view OrderDialog(case: Case, initial: OrderForm, on.close) {
+  var form = initial
+  var problem: Text? = none
+  live is_new = initial.original is none
+
+  fn save() {
+    (filled, today) = (@form, calendar.today)
+    desk.change(it => filled.save(edit it, today)) catch refused {
+      @problem = refused.text
+      return
+    }
+
+    // Otherwise the heading on the screen wouldn't have the order that was just saved.
+    date = filled.date else today
+    if date > calendar.as_on { calendar.go_to_today() }
+    toasts.show("Saved the order dated {dotted(date)}.", kind: :success)
+    on.close()
+  }
+
+  <FormDialog
+    title={if @is_new { "Record an order" } else { "Correct an order" }}
+    accept="Save order"
+    problem={@problem}
+    is_changed={OrderForm { ..@form, kind: initial.kind } != initial}
+    on.save={save()}
+    on.close={on.close()}
+  >
+    if @is_new {
+      <KindChoice kind={edit @form.kind} on.choose={@problem = none}/>
+    }
+    <div class="pair">
+      <label>"Date of the order" <input type="date" autofocus value={edit @form.date}/></label>
+      <label>"Note (optional)" <input placeholder="I.A. No. 12" value={edit @form.note}/></label>
+    </div>
+    <Details case={case} form={edit @form}/>
+  </FormDialog>
+}
+
+view KindChoice(edit kind: Kind, on.choose) {
+  <fieldset class="kinds">
+    <legend class="sr-only">"What the order does"</legend>
+    for choice in order_kinds {
+      <label>
+        <input
+          type="radio"
+          name="kind"
+          checked={@kind == choice}
+          on.change={
+            @kind = choice
+            on.choose()
+          }
+        />
+        <KindIcon kind={choice}/>
+        {command(choice)}
+      </label>
+    }
+  </fieldset>
+}
+
+// The fields that depend on the kind of order.
+view Details(case: Case, edit form: OrderForm) {
+  live side = if @form.kind == :addition { @form.side } else { @form.subject?.side else :second }
+
+  <div class="pair">
+    if @form.kind == :addition {
+      <label>
+        "Added as"
+        <select disabled={@form.original is not none} value={edit @form.side}>
+          for choice in Side.all {
+            <option value={choice.name}>{capitalized(case.proceeding.title(choice))}</option>
+          }
+        </select>
+      </label>
+    } else if @form.original is not none and @form.subject is some(subject) {
+      <label>"Party" <input disabled value={capitalized(case.identify(subject))}/></label>
+    } else {
+      <PartyPicker
+        case={case}
+        lines={@form.candidates(case, calendar.today)}
+        chosen={edit @form.subject}
+      />
+    }
+    if @form.kind.records_death() {
+      <label>"Date of death (optional)" <input type="date" value={edit @form.died_on}/></label>
+    }
+    if @form.kind == :guardianship {
+      <label>"Guardian's name" <input value={edit @form.guardian}/></label>
+    }
+  </div>
+  if @form.kind.brings_parties() {
+    <fieldset>
+      <legend>
+        if @form.kind == :addition { "Who is added" } else { "Legal representatives" }
+      </legend>
+      <PeopleFields
+        rows={edit @form.rows}
+        noun={if @form.kind == :addition { case.proceeding.title(@side) } else { "heir" }}
+        side={@side}
+        next={@form.next_number(case)}
+      />
+    </fieldset>
+  }
+}

@@ -1,0 +1,103 @@
+import test_tabs { css, open_tab }
+import ../steps { add_defendant, begin_order, defendants, look_at, marked, problem }
+
+with test_tabs
+
+test "heirs are numbered beneath the deceased, and are still there after a reload" {
+  tab = open_tab("/")
+  begin_order(tab, "Substitute heirs", "2026-02-03", "kamala")
+  tab.type("Date of death (optional)", "2025-12-25")
+  tab.type("Name of heir 3(a)", "Nitin Deshmukh")
+  tab.click("Another heir")
+  expect tab.is_focused("Name of heir 3(b)")
+  tab.type("Name of heir 3(b)", "Isha Deshmukh")
+  tab.click("Heir 3(b) is a minor")
+  tab.type("Guardian ad litem of heir 3(b)", "Nitin Deshmukh")
+  tab.click("Save order")
+  tab.reload()
+
+  expect defendants(tab)[7..] == ["3.", "3(a).", "3(b).", "4.", "5.", "6."]
+  expect tab.is_visible("Isha Deshmukh, minor, through guardian ad litem Nitin Deshmukh")
+  expect tab.is_visible(
+    "Died on 25.12.2025; legal representatives substituted by order dated 03.02.2026"
+  )
+}
+
+test "a number isn't reused after the last defendant is struck out" {
+  tab = open_tab("/")
+  begin_order(tab, "Strike out", "2026-01-01", "D6")
+  tab.click("Save order")
+  add_defendant(tab, "2026-01-02", 7, "Gopal Naik")
+  expect marked(tab, "struck_out") == ["4.", "6."] and defendants(tab).last() == "7."
+}
+
+test "a plaintiff can be added, and a guardian appointed" {
+  tab = open_tab("/")
+  begin_order(tab, "Add a party", "2026-01-01", "")
+  tab.type("Added as", "Plaintiff")
+  tab.type("Name of plaintiff 3", "Leela Patil")
+  tab.click("Save order")
+  begin_order(tab, "Appoint a guardian", "2026-01-02", "aarav")
+  tab.type("Guardian's name", "Rekha Patil")
+  tab.click("Save order")
+  expect tab.texts(css(".side-first .label")).last() == "3."
+  expect tab.is_visible(
+    "Aarav Patil, son, r/o Wadgaon, minor, through guardian ad litem Rekha Patil"
+  )
+}
+
+test "a refused order keeps what was typed, and changes nothing" {
+  tab = open_tab("/")
+  begin_order(tab, "Strike out", "2003-01-01", "D2")
+  tab.click("Save order")
+  expect problem(tab).starts_with("That conflicts with the order dated 10.06.2004")
+  expect tab.value("Party") == "Defendant 2, Ramrao Patil" and marked(tab, "struck_out") == ["4."]
+}
+
+test "typing over a chosen party unchooses them" {
+  tab = open_tab("/")
+  begin_order(tab, "Strike out", "2026-01-01", "D1")
+  tab.type("Party", "somebody else")
+  tab.click("Save order")
+  expect problem(tab) == "Choose the party from the list."
+}
+
+test "heirs typed before the kind of order was changed aren't saved" {
+  tab = open_tab("/")
+  begin_order(tab, "Substitute heirs", "2026-01-01", "D3")
+  tab.type("Name of heir 3(a)", "Nitin Deshmukh")
+  tab.click("Record a death")
+  tab.click("Save order")
+  expect marked(tab, "deceased").has("3.") and not defendants(tab).has("3(a).")
+}
+
+test "Escape asks before it loses a half-filled form" {
+  tab = open_tab("/")
+  tab.click("Record an order")
+  tab.press("escape")
+  expect not tab.is_visible("Save order")
+  begin_order(tab, "Add a party", "2026-01-01", "")
+  tab.press("escape")
+  tab.click("Keep typing")
+  expect tab.value("Date of the order") == "2026-01-01"
+  tab.click("Close")
+  tab.click("Discard")
+  expect not tab.is_visible("Save order") and defendants(tab).last() == "6."
+}
+
+test "the page moves to today if the new order is later than the heading on the screen" {
+  tab = open_tab("/")
+  look_at(tab, "2000-01-01")
+  add_defendant(tab, "2026-01-02", 7, "Gopal Naik")
+  expect tab.is_visible("As on 01.03.2027")
+}
+
+test "two tabs that each add a defendant give them different numbers" {
+  (one, other) = (open_tab("/"), open_tab("/"))
+  begin_order(one, "Add a party", "2026-01-01", "")
+  one.type("Name of defendant 7", "Gopal Naik")
+  add_defendant(other, "2026-01-02", 7, "Hari Naik")
+  expect one.value("Name of defendant 8") == "Gopal Naik"
+  one.click("Save order")
+  expect other.texts(css(".side-second .who"))[11..] == ["Hari Naik", "Gopal Naik"]
+}
