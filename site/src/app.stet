@@ -4,10 +4,11 @@ import widgets/tooltips
 import ./desk
 import ./views/date_bar { DateBar }
 import ./views/heading_screen { HeadingScreen }
+import ./views/top_bar { TopBar }
 
 view Page() {
   <main>
-    <h1>"Amended List of Parties"</h1>
+    <TopBar/>
     <DateBar register={desk.case.register}/>
     <HeadingScreen case={desk.case}/>
     <dialog.ConfirmDialog/>

@@ -40,7 +40,8 @@ fn describe(conflict: Conflict, case: Case, orders: [Order], is_own: Bool) -> Te
 
   who = orders[conflict.at].act.subject().map(number => case.identify(number)) else "the party"
   if is_own { return "On {date}, {who}, was {state}." }
-  "That conflicts with the order dated {date}, when {who}, would be {state}."
+  would_be = if state.strip_prefix("not ") is some(rest) { "not be {rest}" } else { "be {state}" }
+  "That conflicts with the order dated {date}, when {who}, would {would_be}."
 }
 
 table outcome(kind: Kind) -> Str {

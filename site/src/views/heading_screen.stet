@@ -1,12 +1,14 @@
 // The heading, beside the orders that made it.
 import icons { Icon }
+import widgets/menus { Menu, MenuItem }
 import ../calendar
-import ../forms/order_form { OrderForm }
+import ../forms/order_form { OrderForm, can_apply }
 import ../rules/case { Case }
 import ../rules/english { dotted }
+import ../rules/heading { Line }
 import ../rules/memo { memo_on }
-import ./order_dialog { OrderDialog }
-import ./orders { Orders }
+import ./order_dialog { OrderDialog, command, order_kinds }
+import ./orders { KindIcon, Orders }
 import ./paper { Paper }
 
 pub view HeadingScreen(case: Case) {
@@ -20,7 +22,11 @@ pub view HeadingScreen(case: Case) {
       if calendar.as_on < @filed_on {
         <p class="empty">"There's no heading before the case was filed, on {dotted(@filed_on)}."</p>
       } else {
-        <Paper memo={@memo}/>
+        <Paper memo={@memo}>
+          view buttons(line) {
+            <PartyMenu case={case} line={line} on.begin={@order_form = value}/>
+          }
+        </Paper>
       }
     </section>
     <section class="screen-only" aria-labelledby="orders-title">
@@ -30,10 +36,26 @@ pub view HeadingScreen(case: Case) {
           <Icon name={icons.plus}/>"Record an order"
         </button>
       </header>
-      <Orders case={case}/>
+      <Orders case={case} on.correct={@order_form = OrderForm.correcting(value.at, value.order)}/>
     </section>
   </div>
   if @order_form is some(form) {
     <OrderDialog case={case} initial={form} on.close={@order_form = none}/>
+  }
+}
+
+// Begins an order about one party, from their line of the heading.
+view PartyMenu(case: Case, line: Line, on.begin: OrderForm) {
+  live kinds = order_kinds.filter(kind => can_apply(kind, line))
+
+  if not @kinds.is_empty() {
+    <Menu class="ghost icon small" aria-label="Order about {case.proceeding.cite(line.number)}">
+      view label() { <Icon name={icons.ellipsis}/> }
+      for kind in @kinds {
+        <MenuItem on.click={on.begin(OrderForm { kind, subject: line.number })}>
+          <KindIcon kind={kind}/>"{command(kind)}…"
+        </MenuItem>
+      }
+    </Menu>
   }
 }

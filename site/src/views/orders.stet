@@ -1,12 +1,16 @@
 // The case's orders, from the filing down.
 import icons { Icon }
+import widgets/menus { Menu, MenuItem }
+import widgets/toasts
 import ../calendar
+import ../desk
+import ../forms/order_form { Original, revise }
 import ../rules/case { Case }
 import ../rules/docket { Item, caption, docket }
 import ../rules/english { dotted }
-import ../rules/order { Kind }
+import ../rules/order { Kind, Order }
 
-pub view Orders(case: Case) {
+pub view Orders(case: Case, on.correct: Original) {
   live items = docket(case)
   live first_later = @items.first_where(item => item.order.date > calendar.as_on)?.at
 
@@ -15,12 +19,12 @@ pub view Orders(case: Case) {
       if item.at == @first_later {
         <li class="divider">"After {dotted(calendar.as_on)}, so not in this heading"</li>
       }
-      <OrderRow item={item}/>
+      <OrderRow item={item} on.correct={on.correct(value)}/>
     }
   </ol>
 }
 
-view OrderRow(item: Item) {
+view OrderRow(item: Item, on.correct: Original) {
   order = item.order
 
   <li
@@ -45,7 +49,41 @@ view OrderRow(item: Item) {
       <p class="summary">{item.summary}</p>
       if not order.note.is_empty() { <p class="note">{order.note}</p> }
     </div>
+    if order.kind() != :filing {
+      <OrderMenu original={Original { at: item.at, order }} on.correct={on.correct(value)}/>
+    }
   </li>
+}
+
+view OrderMenu(original: Original, on.correct: Original) {
+  order = original.order
+
+  <Menu class="ghost icon" aria-label="Change: {caption(order.kind())}, {dotted(order.date)}">
+    view label() { <Icon name={icons.ellipsis}/> }
+    <MenuItem on.click={on.correct(original)}><Icon name={icons.pencil}/>"Correct…"</MenuItem>
+    if order.is_cancelled {
+      <MenuItem on.click={set_cancelled(original, false)}>
+        <Icon name={icons.rotate_ccw}/>"Restore"
+      </MenuItem>
+    } else {
+      <MenuItem on.click={set_cancelled(original, true)}>
+        <Icon name={icons.ban}/>"Cancel this order"
+      </MenuItem>
+    }
+  </Menu>
+}
+
+fn set_cancelled(original: Original, is_cancelled: Bool) {
+  desk.change(
+    case => revise(edit case, original, Order { ..original.order, is_cancelled }, [])
+  ) catch refused {
+    toasts.show(refused.text, kind: :error, duration: 12s)
+    return
+  }
+
+  if is_cancelled and not original.order.newcomers.is_empty() {
+    toasts.show("Cancelled. The numbers that it gave won't be given to anyone else.")
+  }
 }
 
 pub view KindIcon(kind: Kind) {

@@ -41,6 +41,13 @@ li:not([data-standing="on_record"]) .who { color: var(--muted-foreground) }
 li:not([data-standing="on_record"]) .label { color: var(--red-ink) }
 li[data-standing="struck_out"] .who { text-decoration: line-through var(--red-ink) }
 
+.buttons { margin-block: -0.25rem; font: var(--font-size) var(--font-sans) }
+
+@media (hover: hover) {
+  li:hover { background: color-mix(in srgb, var(--paper-edge) 35%, transparent) }
+  li:not(:hover, :focus-within) .buttons > :global(button) { opacity: 0.4 }
+}
+
 .title { font-weight: 700; text-align: end }
 .versus { margin-block: 0.25rem 0.5rem; font-style: italic; text-align: center }
 

@@ -1,7 +1,9 @@
 // The heading, as it would be typed.
-import ../rules/memo { Block, Entry, Memo }
+import ../rules/heading { Line }
+import ../rules/memo { Entry, Memo }
 
-pub view Paper(memo: Memo) {
+// `buttons` is drawn at the end of each party's line, and isn't printed.
+pub view Paper(memo: Memo, buttons: view(Line)) {
   <article class="paper" aria-label="Heading">
     <header>
       <p class="court">{memo.court}</p>
@@ -11,19 +13,17 @@ pub view Paper(memo: Memo) {
     </header>
     for block in memo.blocks key block.side {
       if block.side == :second { <p class="versus">"Versus"</p> }
-      <Parties block={block}/>
+      <ol class="side-{block.side.name}" aria-label={block.title}>
+        for entry in block.entries key entry.line.number {
+          <Party entry={entry}>buttons(entry.line)</Party>
+        }
+      </ol>
+      <p class="title">"… {block.title}"</p>
     }
   </article>
 }
 
-view Parties(block: Block) {
-  <ol class="side-{block.side.name}" aria-label={block.title}>
-    for entry in block.entries key entry.line.number { <Party entry={entry}/> }
-  </ol>
-  <p class="title">"… {block.title}"</p>
-}
-
-view Party(entry: Entry) {
+view Party(entry: Entry, children: view()) {
   line = entry.line
 
   <li
@@ -38,5 +38,6 @@ view Party(entry: Entry) {
       </p>
       for i, remark in entry.remarks key i { <p class="remark">{remark}</p> }
     </div>
+    <span class="buttons screen-only">children()</span>
   </li>
 }
