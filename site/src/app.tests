@@ -14,7 +14,7 @@ test "the page opens on the example's heading as it stands today" {
 
 test "a heading has only the orders made by its date" {
   tab = open_tab("/")
-  look_at(tab, "2004-06-09")
+  look_at(tab, "09.06.2004")
   expect defendants(tab) == ["1.", "2.", "3.", "4.", "5.", "6."]
   expect tab.texts(css(".remark")) == ["Added by order dated 16.07.2001"]
   tab.click("Next order")
@@ -50,7 +50,14 @@ test "the orders are listed by date, and those after the heading's date are set 
 
 test "there's no heading before the filing" {
   tab = open_tab("/")
-  look_at(tab, "1998-04-19")
+  look_at(tab, "19.04.1998")
   expect tab.is_visible("There's no heading before the case was filed, on 20.04.1998.")
   expect defendants(tab).is_empty()
+}
+
+test "a date that can't be read is put back, with a word of help" {
+  tab = open_tab("/")
+  look_at(tab, "06/25/2004")
+  expect tab.value("As on") == "01.03.2027"
+  expect tab.is_visible("Enter the date as day, month and year, such as 25.01.2004.")
 }

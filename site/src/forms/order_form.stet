@@ -2,10 +2,12 @@
 import time { Date }
 import ../rules/case { Case }
 import ../rules/chronology { may_follow }
+import ../rules/english { dotted }
 import ../rules/heading { Line, lines_on }
 import ../rules/number { Number, Side }
 import ../rules/order { Act, Entrant, Kind, Name, Order }
 import ../rules/register { next_number }
+import ./dates { past_date, read_date }
 import ./people { People, Problem, Row, read_rows, rows_of, tidy }
 import ./refusals { changed_elsewhere, explain }
 
@@ -15,9 +17,9 @@ pub data Original { at: Size, order: Order }
 // Fields that the kind of order doesn't use are kept, in case the typist goes back, but not saved.
 pub data OrderForm {
   kind: Kind,
-  date: Date? = none,
+  date: Text = "",
   subject: Number? = none,
-  died_on: Date? = none,
+  died_on: Text = "",
   guardian: Text = "",
   side: Side = :second,
   rows: List<Row> = [Row { id: 0 }],
@@ -28,9 +30,9 @@ pub data OrderForm {
 pub fn OrderForm.correcting(at: Size, order: Order) -> OrderForm {
   OrderForm {
     kind: order.kind(),
-    date: order.date,
+    date: dotted(order.date),
     subject: order.act.subject(),
-    died_on: order.act.died_on(),
+    died_on: order.act.died_on().map(date => dotted(date)) else "",
     guardian: if order.act is :guardianship(_, name) { name } else { "" },
     side: order.newcomers.first()?.number.side else :second,
     rows: rows_of(order.newcomers),
@@ -47,7 +49,7 @@ pub fn can_apply(kind: Kind, line: Line) -> Bool {
 }
 
 pub fn OrderForm.candidates(self, case: Case, today: Date) -> List<Line> {
-  lines_on(case.register, @date else today).filter(line => can_apply(@kind, line))
+  lines_on(case.register, read_date(@date) else today).filter(line => can_apply(@kind, line))
 }
 
 // The number that the first new person on the form will get.
@@ -57,12 +59,8 @@ pub fn OrderForm.next_number(self, case: Case) -> Number? {
 }
 
 pub fn OrderForm.save(self, edit case: Case, today: Date) {
-  date = @date else fail Problem { text: "Enter the date of the order." }
-  if date > today {
-    fail Problem { text: "An order can't be dated after today." }
-  }
-
-  act = @act()
+  date = past_date(@date, "the date of the order", today)
+  act = @act(today)
   noun = if @kind == :substitution { "heir" } else { case.proceeding.title(@side) }
   people = if @kind.brings_parties() { read_rows(@rows, noun) } else { People {} }
   entrants =
@@ -83,17 +81,21 @@ pub fn OrderForm.save(self, edit case: Case, today: Date) {
   }
 }
 
-fn OrderForm.act(self) -> Act {
+fn OrderForm.act(self, today: Date) -> Act {
   if @kind is :filing | :addition { return :addition }
   subject = @subject else fail Problem { text: "Choose the party from the list." }
   match @kind {
-    :substitution => :substitution(subject, @died_on)
-    :death => :death(subject, @died_on)
+    :substitution => :substitution(subject, @date_of_death(today))
+    :death => :death(subject, @date_of_death(today))
     :striking_out => :striking_out(subject)
     :majority => :majority(subject)
     else => :guardianship(subject, Name.of(tidy(@guardian))
       else fail Problem { text: "Enter the guardian's name." })
   }
+}
+
+fn OrderForm.date_of_death(self, today: Date) -> Date? {
+  if @died_on.is_blank() { none } else { past_date(@died_on, "the date of death", today) }
 }
 
 // It's refused if the order is no longer as the typist saw it.

@@ -10,7 +10,7 @@ fn outcome(form: OrderForm) -> Text {
 }
 
 fn striking(number: Number, date: Str) -> OrderForm {
-  OrderForm { kind: :striking_out, date: day(date), subject: number }
+  OrderForm { kind: :striking_out, date, subject: number }
 }
 
 fn correcting(at: Size) -> OrderForm {
@@ -18,8 +18,10 @@ fn correcting(at: Size) -> OrderForm {
 }
 
 test "a form that's half filled says what's missing" {
-  date = day("2027-03-01")
-  expect outcome(OrderForm { kind: :death }) == "Enter the date of the order."
+  date = "01.03.2027"
+  expect outcome(OrderForm { kind: :death }).starts_with("Enter the date of the order as day")
+  expect outcome(OrderForm { kind: :death, date, subject: defendant(1), died_on: "2020" })
+    .starts_with("Enter the date of death as day")
   expect outcome(OrderForm { kind: :death, date }) == "Choose the party from the list."
   expect outcome(OrderForm { kind: :addition, date }) == "Enter at least one defendant."
   expect outcome(OrderForm { kind: :guardianship, date, subject: defendant(1) })
@@ -27,15 +29,16 @@ test "a form that's half filled says what's missing" {
 }
 
 test "an order that makes no sense says why" {
-  expect outcome(striking(defendant(1), "2027-03-01")) == "saved"
-  expect outcome(striking(defendant(1), "2027-03-02")) == "An order can't be dated after today."
-  expect outcome(striking(defendant(1), "1998-04-19"))
+  expect outcome(striking(defendant(1), "01.03.2027")) == "saved"
+  expect outcome(striking(defendant(1), "02.03.2027"))
+    == "That can't be the date of the order, since it's after today."
+  expect outcome(striking(defendant(1), "19.04.1998"))
     == "An order can't be dated before the filing, on 20.04.1998."
-  expect outcome(striking(defendant(2, branch: [1]), "2003-01-01"))
+  expect outcome(striking(defendant(2, branch: [1]), "01.01.2003"))
     == "On 01.01.2003, defendant 2(a), Parvati Patil, was not on record."
-  expect outcome(striking(defendant(4), "2010-01-01"))
+  expect outcome(striking(defendant(4), "01.01.2010"))
     == "On 01.01.2010, defendant 4, The Tahsildar, was already struck out by the order dated 19.11.2008."
-  expect outcome(striking(defendant(2), "2003-01-01"))
+  expect outcome(striking(defendant(2), "01.01.2003"))
     == "That conflicts with the order dated 10.06.2004, when defendant 2, Ramrao Patil, would be already struck out by the order dated 01.01.2003."
 }
 

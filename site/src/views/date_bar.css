@@ -11,7 +11,7 @@
 
 .controls { display: flex; align-items: center; gap: 0.4rem }
 .controls label { white-space: nowrap; font-weight: 600 }
-.controls input { width: 9.5rem; min-width: 0 }
+.controls input { width: 7rem; min-width: 0 }
 
 .timeline { flex: 1 1 18rem; display: grid }
 .timeline input { width: 100%; height: 1rem; min-height: 0; margin: 0 }

@@ -1,7 +1,9 @@
 // Chooses the date that everything below it is as on.
 import icons { Icon }
 import time { Date }
+import widgets/toasts
 import ../calendar
+import ../forms/dates { read_date }
 import ../rules/english { dotted }
 import ../rules/register { Register }
 
@@ -13,7 +15,13 @@ pub view DateBar(register: Register) {
   <section class="date-bar" aria-label="Date">
     <div class="controls">
       <label for="as-on">"As on"</label>
-      <input id="as-on" type="date" value={calendar.as_on} on.change={calendar.go_to(value)}/>
+      <input
+        id="as-on"
+        inputmode="decimal"
+        autocomplete="off"
+        value={dotted(calendar.as_on)}
+        on.change={go_to_typed(value)}
+      />
       <Step to={@previous} aria-label="Previous order"><Icon name={icons.chevron_left}/></Step>
       <Step to={@next} aria-label="Next order"><Icon name={icons.chevron_right}/></Step>
       <button disabled={calendar.as_on == calendar.today} on.click={calendar.go_to_today()}>
@@ -22,6 +30,14 @@ pub view DateBar(register: Register) {
     </div>
     <Timeline from={register.filed_on()} dates={@dates}/>
   </section>
+}
+
+fn go_to_typed(typed: Str) {
+  if read_date(typed) is some(date) {
+    calendar.go_to(date)
+  } else {
+    toasts.show("Enter the date as day, month and year, such as 25.01.2004.", kind: :warning)
+  }
 }
 
 view Step(to: Date?, children: view(), ...button) {

@@ -2,11 +2,13 @@
 import widgets/toasts
 import ../calendar
 import ../desk
+import ../forms/dates { read_date }
 import ../forms/order_form { OrderForm }
 import ../rules/case { Case }
 import ../rules/english { capitalized, dotted }
 import ../rules/number { Side }
 import ../rules/order { Kind }
+import ./date_field { DateField }
 import ./form_dialog { FormDialog }
 import ./orders { KindIcon }
 import ./party_picker { PartyPicker }
@@ -39,7 +41,7 @@ pub view OrderDialog(case: Case, initial: OrderForm, on.close) {
     }
 
     // Otherwise the heading on the screen wouldn't have the order that was just saved.
-    date = filled.date else today
+    date = read_date(filled.date) else today
     if date > calendar.as_on { calendar.go_to_today() }
     toasts.show("Saved the order dated {dotted(date)}.", kind: :success)
     on.close()
@@ -57,7 +59,7 @@ pub view OrderDialog(case: Case, initial: OrderForm, on.close) {
       <KindChoice kind={edit @form.kind} on.choose={@problem = none}/>
     }
     <div class="pair">
-      <label>"Date of the order" <input type="date" autofocus value={edit @form.date}/></label>
+      <DateField label="Date of the order" autofocus text={edit @form.date}/>
       <label>"Note (optional)" <input placeholder="I.A. No. 12" value={edit @form.note}/></label>
     </div>
     <Details case={case} form={edit @form}/>
@@ -109,7 +111,7 @@ view Details(case: Case, edit form: OrderForm) {
       />
     }
     if @form.kind.records_death() {
-      <label>"Date of death (optional)" <input type="date" value={edit @form.died_on}/></label>
+      <DateField label="Date of death (optional)" text={edit @form.died_on}/>
     }
     if @form.kind == :guardianship {
       <label>"Guardian's name" <input value={edit @form.guardian}/></label>

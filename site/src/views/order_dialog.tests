@@ -5,8 +5,8 @@ with test_tabs
 
 test "heirs are numbered beneath the deceased, and are still there after a reload" {
   tab = open_tab("/")
-  begin_order(tab, "Substitute heirs", "2026-02-03", "kamala")
-  tab.type("Date of death (optional)", "2025-12-25")
+  begin_order(tab, "Substitute heirs", "03.02.2026", "kamala")
+  tab.type("Date of death (optional)", "25.12.2025")
   tab.type("Name of heir 3(a)", "Nitin Deshmukh")
   tab.click("Another heir")
   expect tab.is_focused("Name of heir 3(b)")
@@ -25,19 +25,19 @@ test "heirs are numbered beneath the deceased, and are still there after a reloa
 
 test "a number isn't reused after the last defendant is struck out" {
   tab = open_tab("/")
-  begin_order(tab, "Strike out", "2026-01-01", "D6")
+  begin_order(tab, "Strike out", "01.01.2026", "D6")
   tab.click("Save order")
-  add_defendant(tab, "2026-01-02", 7, "Gopal Naik")
+  add_defendant(tab, "02.01.2026", 7, "Gopal Naik")
   expect marked(tab, "struck_out") == ["4.", "6."] and defendants(tab).last() == "7."
 }
 
 test "a plaintiff can be added, and a guardian appointed" {
   tab = open_tab("/")
-  begin_order(tab, "Add a party", "2026-01-01", "")
+  begin_order(tab, "Add a party", "01.01.2026", "")
   tab.type("Added as", "Plaintiff")
   tab.type("Name of plaintiff 3", "Leela Patil")
   tab.click("Save order")
-  begin_order(tab, "Appoint a guardian", "2026-01-02", "aarav")
+  begin_order(tab, "Appoint a guardian", "02.01.2026", "aarav")
   tab.type("Guardian's name", "Rekha Patil")
   tab.click("Save order")
   expect tab.texts(css(".side-first .label")).last() == "3."
@@ -48,7 +48,7 @@ test "a plaintiff can be added, and a guardian appointed" {
 
 test "a refused order keeps what was typed, and changes nothing" {
   tab = open_tab("/")
-  begin_order(tab, "Strike out", "2003-01-01", "D2")
+  begin_order(tab, "Strike out", "01.01.2003", "D2")
   tab.click("Save order")
   expect problem(tab).starts_with("That conflicts with the order dated 10.06.2004")
   expect tab.value("Party") == "Defendant 2, Ramrao Patil" and marked(tab, "struck_out") == ["4."]
@@ -56,7 +56,7 @@ test "a refused order keeps what was typed, and changes nothing" {
 
 test "typing over a chosen party unchooses them" {
   tab = open_tab("/")
-  begin_order(tab, "Strike out", "2026-01-01", "D1")
+  begin_order(tab, "Strike out", "01.01.2026", "D1")
   tab.type("Party", "somebody else")
   tab.click("Save order")
   expect problem(tab) == "Choose the party from the list."
@@ -64,7 +64,7 @@ test "typing over a chosen party unchooses them" {
 
 test "heirs typed before the kind of order was changed aren't saved" {
   tab = open_tab("/")
-  begin_order(tab, "Substitute heirs", "2026-01-01", "D3")
+  begin_order(tab, "Substitute heirs", "01.01.2026", "D3")
   tab.type("Name of heir 3(a)", "Nitin Deshmukh")
   tab.click("Record a death")
   tab.click("Save order")
@@ -76,10 +76,10 @@ test "Escape asks before it loses a half-filled form" {
   tab.click("Record an order")
   tab.press("escape")
   expect not tab.is_visible("Save order")
-  begin_order(tab, "Add a party", "2026-01-01", "")
+  begin_order(tab, "Add a party", "01.01.2026", "")
   tab.press("escape")
   tab.click("Keep typing")
-  expect tab.value("Date of the order") == "2026-01-01"
+  expect tab.value("Date of the order") == "01.01.2026"
   tab.click("Close")
   tab.click("Discard")
   expect not tab.is_visible("Save order") and defendants(tab).last() == "6."
@@ -87,16 +87,16 @@ test "Escape asks before it loses a half-filled form" {
 
 test "the page moves to today if the new order is later than the heading on the screen" {
   tab = open_tab("/")
-  look_at(tab, "2000-01-01")
-  add_defendant(tab, "2026-01-02", 7, "Gopal Naik")
+  look_at(tab, "01.01.2000")
+  add_defendant(tab, "02.01.2026", 7, "Gopal Naik")
   expect tab.is_visible("As on 01.03.2027")
 }
 
 test "two tabs that each add a defendant give them different numbers" {
   (one, other) = (open_tab("/"), open_tab("/"))
-  begin_order(one, "Add a party", "2026-01-01", "")
+  begin_order(one, "Add a party", "01.01.2026", "")
   one.type("Name of defendant 7", "Gopal Naik")
-  add_defendant(other, "2026-01-02", 7, "Hari Naik")
+  add_defendant(other, "02.01.2026", 7, "Hari Naik")
   expect one.value("Name of defendant 8") == "Gopal Naik"
   one.click("Save order")
   expect other.texts(css(".side-second .who"))[11..] == ["Hari Naik", "Gopal Naik"]

@@ -25,7 +25,7 @@ test "an order can't be moved to after one that depends on it" {
   tab = open_tab("/")
   tab.click(ramrao_replaced)
   tab.click("Correct…")
-  tab.type("Date of the order", "2005-01-01")
+  tab.type("Date of the order", "01.01.2005")
   tab.click("Save order")
   expect problem(tab)
     == "That conflicts with the order dated 02.08.2004, when defendant 2(c), Anil Patil, would not be on record."
@@ -35,7 +35,7 @@ test "a cancelled order leaves the heading but keeps its number" {
   tab = open_tab("/")
   tab.click(bank_added)
   tab.click("Cancel this order")
-  add_defendant(tab, "2026-01-01", 7, "Gopal Naik")
+  add_defendant(tab, "01.01.2026", 7, "Gopal Naik")
   expect defendants(tab)[9..] == ["5.", "7."]
   tab.click(bank_added)
   tab.click("Restore")
@@ -56,7 +56,7 @@ test "an order can be begun from a party's line" {
   tab.click("Order about defendant 5")
   expect tab.texts(css("[role=menuitem]")) == ["Substitute heirs…", "Strike out…"]
   tab.click("Substitute heirs…")
-  tab.type("Date of the order", "2024-06-03")
+  tab.type("Date of the order", "03.06.2024")
   tab.type("Name of heir 5(a)", "Salma Shaikh")
   tab.click("Save order")
   expect tab.is_visible(
@@ -67,7 +67,7 @@ test "an order can be begun from a party's line" {
 test "Undo takes back an entry, and Redo makes it again" {
   tab = open_tab("/")
   expect tab.is_disabled("Undo")
-  begin_order(tab, "Strike out", "2026-01-01", "D1")
+  begin_order(tab, "Strike out", "01.01.2026", "D1")
   tab.click("Save order")
   tab.click("Undo")
   expect marked(tab, "struck_out") == ["4."]
@@ -77,8 +77,8 @@ test "Undo takes back an entry, and Redo makes it again" {
 
 test "Undo can't erase what another tab has entered" {
   (one, other) = (open_tab("/"), open_tab("/"))
-  add_defendant(one, "2026-01-01", 7, "Gopal Naik")
+  add_defendant(one, "01.01.2026", 7, "Gopal Naik")
   expect one.is_enabled("Undo")
-  add_defendant(other, "2026-01-02", 8, "Hari Naik")
+  add_defendant(other, "02.01.2026", 8, "Hari Naik")
   expect one.is_disabled("Undo")
 }
