@@ -28,6 +28,8 @@
 /* Fields of a form, side by side where there's room. */
 .pair { display: grid; grid-template-columns: repeat(auto-fill, minmax(min(16rem, 100%), 1fr)); gap: 0.75rem }
 
+.pair.three { grid-template-columns: repeat(auto-fit, minmax(min(11rem, 100%), 1fr)) }
+
 @media (width < 56rem) {
   .spread { grid-template-columns: minmax(0, 1fr) }
 }

@@ -2,15 +2,35 @@ import widgets/dialog
 import widgets/toasts
 import widgets/tooltips
 import ./desk
+import ./forms/case_form { CaseForm }
+import ./views/case_dialog { CaseDialog }
+import ./views/case_list { CaseList }
 import ./views/date_bar { DateBar }
 import ./views/heading_screen { HeadingScreen }
 import ./views/top_bar { TopBar }
 
 view Page() {
+  var is_starting_case = false
+
   <main>
-    <TopBar/>
-    <DateBar register={desk.case.register}/>
-    <HeadingScreen case={desk.case}/>
+    <TopBar on.new={@is_starting_case = true}/>
+    if desk.is_damaged {
+      <p class="alert danger" role="alert">
+        "The cases saved in this browser couldn't be read, so the example is shown in their place."
+      </p>
+    }
+    if desk.case is some(case) {
+      <DateBar register={case.register}/>
+      <HeadingScreen key={desk.open_id} case={case}/>
+    } else {
+      <section class="card stack no-case">
+        <h2>"No case is open"</h2>
+        <CaseList on.new={@is_starting_case = true}/>
+      </section>
+    }
+    if @is_starting_case {
+      <CaseDialog initial={CaseForm {}} on.close={@is_starting_case = false}/>
+    }
     <dialog.ConfirmDialog/>
     <toasts.ToastList/>
     <tooltips.Tooltips/>

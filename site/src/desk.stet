@@ -1,32 +1,65 @@
-// The case that's open, which is saved in the browser.
+// The typist's cases, which are saved in the browser, and the one that's open.
 import json { Json }
 import storage
 import extra/undo
+import ./calendar
 import ./forms/people { Problem }
+import ./forms/refusals { changed_elsewhere }
 import ./rules/case { Case }
 import ./rules/example { example_case }
 
-data Shelf { case: Case }
+const example_id = 1
+
+data Shelf { cases: Map<Int, Case>, next_id: Int }
 Shelf is Json
 
 // Undo would erase what another tab has entered, so a change there ends the history.
-live shelf = storage.slot(
-  "cases",
-  Shelf { case: example_case() },
-  area: :unsent,
-  on.outside_change: @history.clear(),
-)
+live shelf =
+  storage.slot("cases", first_shelf(), area: :unsent, on.outside_change: @history.clear())
 
 var history = undo.History<Case>.new(max_steps: 100)
 
-pub live case = @shelf.value.case
+// A tab begins with the case that was opened last, and then goes its own way.
+live last_opened = storage.slot("last-opened", example_id)
+pub var open_id = @last_opened.value
+
+pub live cases = @shelf.value.cases
+pub live case: Case? = @cases.get(@open_id)
+pub live is_damaged = @shelf.is_unreadable
 pub live can_undo = @history.can_undo()
 pub live can_redo = @history.can_redo()
 
+fn first_shelf() -> Shelf {
+  Shelf { cases: Map.of([example_case()], it => (example_id, it)), next_id: example_id + 1 }
+}
+
+pub fn open(id: Int) {
+  if id == @open_id { return }
+  @open_id = id
+  @last_opened.set(id)
+  @history.clear()
+  calendar.go_to_today()
+}
+
+pub fn add(added: Case) {
+  open(@shelf.change(it => {
+    it.cases[it.next_id] = added
+    it.next_id += 1
+    it.next_id - 1
+  }))
+}
+
+pub fn remove(id: Int) {
+  @shelf.change(it => it.cases.retain((other, _) => other != id))
+  if id == @open_id { @history.clear() }
+}
+
 pub fn change(make_change: pure fn(edit Case) fails Problem) {
+  id = @open_id
   before = @shelf.change(it => {
-    was = copy it.case
-    make_change(edit it.case)
+    edit changing = it.cases.get(id) else fail Problem { text: changed_elsewhere }
+    was = copy changing
+    make_change(edit changing)
     was
   })
 
@@ -34,11 +67,16 @@ pub fn change(make_change: pure fn(edit Case) fails Problem) {
 }
 
 pub fn undo_change() {
-  var restored = copy @case
-  if @history.undo(edit restored) { @shelf.change(it => it.case = copy restored) }
+  var restored = copy (@case else return)
+  if @history.undo(edit restored) { put_back(restored) }
 }
 
 pub fn redo_change() {
-  var restored = copy @case
-  if @history.redo(edit restored) { @shelf.change(it => it.case = copy restored) }
+  var restored = copy (@case else return)
+  if @history.redo(edit restored) { put_back(restored) }
+}
+
+fn put_back(restored: Case) {
+  id = @open_id
+  @shelf.change(it => it.cases[id] = restored)
 }

@@ -33,3 +33,15 @@ pub fn add_defendant(tab: BrowserTab, date: Str, number: Int, name: Str) {
 }
 
 pub fn problem(tab: BrowserTab) -> Text { tab.texts(css("form [role=alert]")).join("") }
+
+// Asha against Bhim and Chandan, filed in 2010.
+pub fn start_case(tab: BrowserTab) {
+  tab.click("New case")
+  tab.type("Case number", "O.S. 5/2010")
+  tab.type("Date of filing", "1.2.2010")
+  tab.type("Name of plaintiff 1", "Asha")
+  tab.type("Name of defendant 1", "Bhim")
+  tab.click("Another defendant")
+  tab.type("Name of defendant 2", "Chandan")
+  tab.click("Save case")
+}

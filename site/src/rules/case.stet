@@ -24,3 +24,12 @@ pub fn Case.identify(self, number: Number) -> Text {
   cited = @proceeding.cite(number)
   if @register.party(number) is some(party) { "{cited}, {party.person.name}" } else { cited }
 }
+
+// As in "Savitribai Jadhav v. Shankar Patil".
+pub fn Case.short_title(self) -> Text {
+  originals = @register.orders[0].newcomers
+  Side.all
+    .filter_map(side => originals.first_where(party => party.number.side == side))
+    .map(party => "{party.person.name}")
+    .join(" v. ")
+}

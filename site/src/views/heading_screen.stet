@@ -2,19 +2,30 @@
 import icons { Icon }
 import widgets/menus { Menu, MenuItem }
 import ../calendar
-import ../forms/order_form { OrderForm, can_apply }
+import ../forms/case_form { CaseForm }
+import ../forms/order_form { OrderForm, Original, can_apply }
 import ../rules/case { Case }
 import ../rules/english { dotted }
 import ../rules/heading { Line }
 import ../rules/memo { memo_on }
+import ./case_dialog { CaseDialog }
 import ./order_dialog { OrderDialog, command, order_kinds }
 import ./orders { KindIcon, Orders }
 import ./paper { Paper }
 
 pub view HeadingScreen(case: Case) {
   var order_form: OrderForm? = none
+  var case_form: CaseForm? = none
   live memo = memo_on(case, calendar.as_on)
   live filed_on = case.register.filed_on()
+
+  fn correct(original: Original) {
+    if original.order.kind() == :filing {
+      @case_form = CaseForm.correcting(case)
+    } else {
+      @order_form = OrderForm.correcting(original.at, original.order)
+    }
+  }
 
   <div class="spread">
     <section aria-labelledby="heading-title">
@@ -36,9 +47,12 @@ pub view HeadingScreen(case: Case) {
           <Icon name={icons.plus}/>"Record an order"
         </button>
       </header>
-      <Orders case={case} on.correct={@order_form = OrderForm.correcting(value.at, value.order)}/>
+      <Orders case={case} on.correct={correct(value)}/>
     </section>
   </div>
+  if @case_form is some(form) {
+    <CaseDialog initial={form} on.close={@case_form = none}/>
+  }
   if @order_form is some(form) {
     <OrderDialog case={case} initial={form} on.close={@order_form = none}/>
   }

@@ -49,9 +49,7 @@ view OrderRow(item: Item, on.correct: Original) {
       <p class="summary">{item.summary}</p>
       if not order.note.is_empty() { <p class="note">{order.note}</p> }
     </div>
-    if order.kind() != :filing {
-      <OrderMenu original={Original { at: item.at, order }} on.correct={on.correct(value)}/>
-    }
+    <OrderMenu original={Original { at: item.at, order }} on.correct={on.correct(value)}/>
   </li>
 }
 
@@ -65,7 +63,7 @@ view OrderMenu(original: Original, on.correct: Original) {
       <MenuItem on.click={set_cancelled(original, false)}>
         <Icon name={icons.rotate_ccw}/>"Restore"
       </MenuItem>
-    } else {
+    } else if order.kind() != :filing {
       <MenuItem on.click={set_cancelled(original, true)}>
         <Icon name={icons.ban}/>"Cancel this order"
       </MenuItem>

@@ -1,0 +1,98 @@
+import test_tabs { BrowserTab, css, open_tab }
+import ../steps { add_defendant, defendants, problem, start_case }
+
+with test_tabs
+
+const example = "Regular Civil Suit No. 214 of 1998"
+
+fn correct_filing(tab: BrowserTab, date: Str) {
+  tab.click("Change: Case filed, {date}")
+  tab.click("Correct…")
+}
+
+test "a new case opens with its own heading, and is the one open after a reload" {
+  tab = open_tab("/")
+  start_case(tab)
+  tab.reload()
+  expect tab.texts(css(".paper h2")) == ["Memo of parties"]
+  expect tab.texts(css(".paper .who")) == ["Asha", "Bhim", "Chandan"]
+  expect tab.texts(css(".paper .title")) == ["… Plaintiff", "… Defendants"]
+  tab.click("Cases")
+  expect tab.is_visible("Asha v. Bhim · 0 orders")
+  tab.click("Open {example}")
+  expect defendants(tab).size == 11
+}
+
+test "a half-filled case says what's missing, in its own titles" {
+  tab = open_tab("/")
+  tab.click("New case")
+  tab.click("Save case")
+  expect problem(tab) == "Enter the case number."
+  tab.type("Case number", "R.A. 9/2020")
+  tab.type("Date of filing", "01.01.2020")
+  tab.type("Kind of case", "Appeal")
+  tab.type("Name of appellant 1", "Asha")
+  tab.click("Save case")
+  expect problem(tab) == "Enter at least one respondent."
+}
+
+test "the original list can be retyped until the first order, and not after" {
+  tab = open_tab("/")
+  start_case(tab)
+  correct_filing(tab, "01.02.2010")
+  tab.click("Remove defendant 1")
+  tab.click("Save case")
+  expect tab.texts(css(".side-second li")) == ["1. Chandan"]
+
+  add_defendant(tab, "01.01.2011", 2, "Devi")
+  correct_filing(tab, "01.02.2010")
+  tab.click("Another defendant")
+  expect tab.is_visible("Remove defendant 3") and not tab.is_visible("Remove defendant 1")
+  tab.type("Name of defendant 1", "Chandan Lal")
+  tab.type("Name of defendant 3", "Bhim")
+  tab.click("Save case")
+  expect tab.texts(css(".side-second .who")) == ["Chandan Lal", "Devi", "Bhim"]
+}
+
+test "the filing can't be moved to after an order" {
+  tab = open_tab("/")
+  correct_filing(tab, "20.04.1998")
+  tab.type("Date of filing", "01.01.2002")
+  tab.click("Save case")
+  expect problem(tab) == "The case can't have been filed after its order dated 16.07.2001."
+}
+
+test "retyping the list can't erase an order that another tab has just recorded" {
+  one = open_tab("/")
+  start_case(one)
+  correct_filing(one, "01.02.2010")
+  other = open_tab("/")
+  add_defendant(other, "01.01.2011", 3, "Devi")
+  one.click("Save case")
+  expect problem(one).starts_with("This case has been changed in another tab.")
+}
+
+test "each tab keeps to its own case, and Undo stays with one case" {
+  (one, other) = (open_tab("/"), open_tab("/"))
+  add_defendant(one, "01.01.2026", 7, "Gopal")
+  start_case(one)
+  expect one.is_disabled("Undo")
+  expect defendants(one).size == 2 and defendants(other).size == 12
+}
+
+test "deleting the last case leaves a way to begin" {
+  tab = open_tab("/")
+  tab.click("Cases")
+  tab.click("Delete {example}")
+  tab.click("Delete")
+  tab.reload()
+  expect tab.is_visible("There are no cases in this browser.")
+  tab.click("Add the example")
+  expect defendants(tab).size == 11
+}
+
+test "saved cases that can't be read are reported" {
+  tab = open_tab("/")
+  tab.store(:unsent, "cases", "\{")
+  expect tab.has_text(css("[role=alert]"), "couldn't be read")
+}
