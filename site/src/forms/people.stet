@@ -1,6 +1,6 @@
 // The lines of a form on which people are entered, as they are while half typed.
 import unicode
-import ../rules/number { Number, Place }
+import ../rules/number { Number }
 import ../rules/order { Name, Party, Person }
 
 // A sentence that tells the typist what to put right.
@@ -40,20 +40,10 @@ pub fn labels(rows: [Row], next: Number?) -> List<Text> {
   var found = List<Text>(), free = next
   for row in rows {
     found.push((row.number else free).map(number => number.label()) else "")
-    if row.number is none { free = following(free) }
+    if row.number is none { free = free?.following() }
   }
 
   found
-}
-
-fn following(number: Number?) -> Number? {
-  current = try number
-  place = try Place.of(current.place() + 1)
-  if current.predecessor() is some(above) {
-    above.heir(place)
-  } else {
-    Number { ..current, serial: place }
-  }
 }
 
 // Those who have numbers, and those who are to get them.

@@ -5,6 +5,20 @@ import ./number { Number, Place, Side }
 import ./order { Act, Capacity, Entrant, Person }
 import ./register { Register }
 
+pub const example_draft = """
+  ORDER ON I.A. No. 31
+
+  1. Plaintiff No. 2 applies for a commissioner to measure Gat No. 88. He relies on the village map, Ex. P1, and on the sale deed, Ex. D2.
+
+  2. Defendants 1 and 3 have no objection. The 4th defendant has filed no reply, and Yusuf Shaikh claims to have bought two acres of the land.
+
+  3. The application is allowed. Defendants two to five shall give the commissioner access to the land on 15 days' notice.
+
+  4. Plaintiff Nos. 1(a) and (b) shall deposit Rs. 15,000 towards the commissioner's fee. Issue notice to D6 and D7.
+
+  5. The defendants may file objections to the report within 30 days.
+  """
+
 pub fn example_case() -> Case {
   Case {
     court: "In the Court of the Civil Judge, Senior Division, Devgaon",

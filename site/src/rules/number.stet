@@ -28,6 +28,12 @@ pub fn Number.predecessor(self) -> Number? {
 // Its place among the numbers that share its predecessor.
 pub fn Number.place(self) -> Place { @branch.last() else @serial }
 
+// The next number that shares its predecessor.
+pub fn Number.following(self) -> Number? {
+  place = try Place.of(@place() + 1)
+  if @predecessor() is some(above) { above.heir(place) } else { Number { ..self, serial: place } }
+}
+
 // Whether this is `other`, or is anywhere beneath it.
 pub fn Number.is_within(self, other: Number) -> Bool {
   @side == other.side

@@ -1,0 +1,84 @@
+// Puts a finding into sentences for the judge.
+import ../rules/case { Case }
+import ../rules/check { Concern, Finding }
+import ../rules/english { capitalized, dotted, listed }
+import ../rules/heading { Line }
+import ../rules/memo { protector }
+import ../rules/number { Number }
+
+// `lines` is the whole heading, since a party's heirs may be outside the reference.
+pub fn reasons(finding: Finding, case: Case, lines: [Line]) -> List<Text> {
+  sentences = finding.gone.map(line => fate(line, case, lines))
+    + finding.concerns.map(it => describe(it, case))
+  sentences.map(sentence => capitalized(sentence))
+}
+
+fn fate(line: Line, case: Case, lines: [Line]) -> Text {
+  who = case.identify(line.number)
+  if line.first_step(:striking_out) is some(step) {
+    return "{who}, was struck out by order dated {dotted(step.date)}."
+  }
+
+  died = if line.died_on() is some(date) { "died on {dotted(date)}" } else { "has died" }
+  heirs = lines.filter(it => it.number.predecessor() == line.number).map(it => it.number.label())
+  if heirs.is_empty() {
+    return "{who}, {died}, and no legal representative is on record."
+  }
+
+  "{who}, {died}, and was succeeded by {listed(heirs)}."
+}
+
+fn describe(concern: Concern, case: Case) -> Text {
+  titles = case.proceeding
+  match concern {
+    :died_unrecorded(number, died_on, recorded_on) => "{case.identify(number)}, died on {dotted(died_on)}, though that wasn't recorded until {dotted(recorded_on)}."
+    :no_guardian(number) =>
+      "{case.identify(number)}, is a minor with no {protector(number.side)} on record."
+    :not_yet_party(number, date) =>
+      "{case.identify(number)}, didn't become a party until {dotted(date)}."
+    :retired(number) => "the order that brought in {case.identify(number)}, has been cancelled."
+    :no_such_party(number) => "there is no {titles.cite(number)} in this case."
+    :backwards(span) => "the range runs backwards, from {span.from.label()} to {span.to.label()}."
+    :unreadable => "the number couldn't be read, so it could be anyone on that side."
+    :other_title =>
+      "this case has {titles.first}s and {titles.second}s, so that number couldn't be checked."
+  }
+}
+
+// What's unsettled in the heading itself, whether or not a draft mentions it.
+pub fn loose_ends(case: Case, lines: [Line]) -> List<Text> {
+  lines.filter_map(line => {
+    if line.lacks_guardian() {
+      return capitalized(describe(:no_guardian(line.number), case))
+    }
+
+    if line.standing() != :deceased or line.first_step(:substitution) is not none { return none }
+    capitalized(fate(line, case, lines))
+  })
+}
+
+// Those who remain within a numbered reference, as in "defendants 1, 2(a) to 2(c) and 5". It's none
+// if nobody's gone, if nobody remains, or if the numbers are in doubt.
+pub fn remainder(finding: Finding, case: Case) -> Text? {
+  if finding.reference.form != :numbered or finding.gone.is_empty() { return none }
+  if finding.concerns.any(concern => concern is not :no_guardian(_)) { return none }
+  remaining = finding.covered.filter(line => not line.is_gone()).map(line => line.number)
+  title = case.proceeding.title((try remaining.first()).side)
+  "{title}{if remaining.size == 1 { "" } else { "s" }} {listed(runs(remaining).flat_map(run => run_labels(run)))}"
+}
+
+// Groups the numbers that follow one another beneath one predecessor.
+fn runs(numbers: [Number]) -> List<List<Number>> {
+  var found = List<List<Number>>()
+  for at, number in numbers {
+    if at == 0 or numbers[at - 1].following() != number { found.push([]) }
+    found[found.size - 1].push(number)
+  }
+
+  found
+}
+
+fn run_labels(run: [Number]) -> List<Text> {
+  if run.size < 3 { return run.map(number => number.label()) }
+  ["{run[0].label()} to {run[run.size - 1].label()}"]
+}

@@ -1,0 +1,119 @@
+// The check of a whole draft: what needs attention, and how to mark the text.
+import time { Date }
+import unicode
+import ../reading/references { references_in }
+import ../rules/case { Case }
+import ../rules/check { Finding, Verdict, check }
+import ../rules/english { capitalized }
+import ../rules/heading { Line, lines_on }
+import ./advice { loose_ends, reasons, remainder }
+
+// A reference that needs attention. `paragraph` is the draft's own number for where it stands, and
+// `times` counts the general references to one side, which are listed only once.
+pub data Point {
+  finding: Finding,
+  quote: Text,
+  paragraph: Int?,
+  reasons: List<Text>,
+  remainder: Text?,
+  times: Int = 1,
+}
+
+// A stretch of the draft, with the worst verdict of the references that it's in.
+pub data Piece { key start: Size, text: Text, verdict: Verdict? }
+
+pub data Review {
+  findings: List<Finding>,
+  points: List<Point>,
+  pieces: List<Piece>,
+  loose_ends: List<Text>,
+}
+
+pub fn review(case: Case, date: Date, draft: Str) -> Review {
+  lines = lines_on(case.register, date)
+  findings = check(case.register, date, references_in(draft, case))
+  Review {
+    points: points(findings, draft, case, lines),
+    pieces: pieces(findings, draft),
+    loose_ends: loose_ends(case, lines),
+    findings,
+  }
+}
+
+pub fn Review.count(self, verdict: Verdict) -> Int {
+  @findings.count(it => it.verdict() == verdict)
+}
+
+// The flagged ones come first, and each kind is in the order of the draft.
+fn points(findings: [Finding], draft: Str, case: Case, lines: [Line]) -> List<Point> {
+  var found = List<Point>()
+  for finding in findings {
+    if finding.verdict() == :clear { continue }
+    if found.find_where(point => is_repeat(finding, point.finding)) is some(at) {
+      found[at].times += 1
+    } else {
+      found.push(point_for(finding, draft, case, lines))
+    }
+  }
+
+  found.sorted_by(point => Int(point.finding.verdict()))
+}
+
+fn is_repeat(one: Finding, other: Finding) -> Bool {
+  one.verdict() == :queried
+    and other.verdict() == :queried
+    and one.reference.spans == other.reference.spans
+}
+
+fn point_for(finding: Finding, draft: Str, case: Case, lines: [Line]) -> Point {
+  reference = finding.reference
+  quote = unicode.words(draft[reference.start..reference.end]).join(" ")
+
+  // The capital of "Defendants 2 to 5" is kept, but that of "D2" says nothing about the sentence.
+  has_capital = quote.size > 1 and quote[0] is 'A'..='Z' and quote[1] is 'a'..='z'
+  Point {
+    finding,
+    paragraph: paragraph_at(draft, reference.start),
+    reasons: reasons(finding, case, lines),
+    remainder: remainder(finding, case).map(it => if has_capital { capitalized(it) } else { it }),
+    quote,
+  }
+}
+
+// The number of the nearest line above that begins as "3. " or "3) " does.
+fn paragraph_at(draft: Str, position: Size) -> Int? {
+  for line in reverse draft[..position].lines() {
+    (opening, some(_)) = line.trim_start().replace("\t", " ").cut(' ') else continue
+    figure = opening.strip_suffix(".") else (opening.strip_suffix(")") else continue)
+    if figure.size <= 3 and figure.parse_digits(10) is some(number) { return number }
+  }
+
+  none
+}
+
+fn pieces(findings: [Finding], draft: Str) -> List<Piece> {
+  var edges: List<Size> = [0, draft.size]
+  for finding in findings { edges += [finding.reference.start, finding.reference.end] }
+  edges.sort()
+
+  var found = List<Piece>()
+  for at in 1..edges.size {
+    (start, end) = (edges[at - 1], edges[at])
+    if start == end { continue }
+    var worst: Verdict? = none
+    for finding in findings {
+      if not (finding.reference.start <= start < finding.reference.end) { continue }
+      if Int(finding.verdict()) <= Int(worst else :clear) { worst = finding.verdict() }
+    }
+
+    found.push(Piece { start, text: draft[start..end], verdict: worst })
+  }
+
+  found
+}
+
+// The draft with those who remain in place of the reference.
+pub fn Point.reworded(self, draft: Str) -> Text? {
+  reference = @finding.reference
+  "{draft[..reference.start]}{try @remainder}{draft[reference.end..]}"
+}
