@@ -10,6 +10,7 @@
   /* Pleadings are typed on pale green ledger paper, and amended in red ink. */
   --paper: light-dark(#f6f9ec, #1d241e);
   --paper-edge: light-dark(#d5dcc2, #354036);
+  --paper-shadow: 0 1px 2px #0001, 0 8px 24px -12px #0004;
   --red-ink: light-dark(#b0281a, #ff9d8a);
   --red-wash: light-dark(#fbdcd5, #5a241c);
   --amber-ink: light-dark(#835400, #f2c261);
@@ -20,6 +21,7 @@
 
 /* Two columns, each under a bar with its title and its buttons. */
 .spread { display: grid; grid-template-columns: minmax(0, 7fr) minmax(0, 5fr); gap: 2rem; align-items: start }
+.spread.even { grid-template-columns: repeat(2, minmax(0, 1fr)) }
 .spread > section { display: grid; gap: 0.75rem; grid-template-columns: minmax(0, 1fr) }
 
 .bar { display: flex; flex-wrap: wrap; align-items: center; gap: 0.25rem; min-height: 2.25rem }
@@ -31,10 +33,11 @@
 .pair.three { grid-template-columns: repeat(auto-fit, minmax(min(11rem, 100%), 1fr)) }
 
 @media (width < 56rem) {
-  .spread { grid-template-columns: minmax(0, 1fr) }
+  .spread, .spread.even { grid-template-columns: minmax(0, 1fr) }
 }
 
 @media print {
-  .spread, .spread > section { display: block }
+  .spread, .spread.even { grid-template-columns: repeat(2, minmax(0, 1fr)) }
+.spread > section { display: block }
   .bar, .screen-only, .spread > .screen-only { display: none }
 }

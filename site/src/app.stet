@@ -2,12 +2,12 @@ import widgets/dialog
 import widgets/toasts
 import widgets/tooltips
 import ./desk
+import ./drafting
 import ./forms/case_form { CaseForm }
 import ./views/case_dialog { CaseDialog }
 import ./views/case_list { CaseList }
-import ./views/date_bar { DateBar }
-import ./views/heading_screen { HeadingScreen }
 import ./views/top_bar { TopBar }
+import ./views/workspace { Workspace }
 
 view Page() {
   var is_starting_case = false
@@ -19,9 +19,8 @@ view Page() {
         "The cases saved in this browser couldn't be read, so the example is shown in their place."
       </p>
     }
-    if desk.case is some(case) {
-      <DateBar register={case.register}/>
-      <HeadingScreen key={desk.open_id} case={case}/>
+    if desk.case is some(case) and drafting.checked is some(checked) {
+      <Workspace key={desk.open_id} case={case} checked={checked}/>
     } else {
       <section class="card stack no-case">
         <h2>"No case is open"</h2>

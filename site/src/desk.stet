@@ -8,7 +8,7 @@ import ./forms/refusals { changed_elsewhere }
 import ./rules/case { Case }
 import ./rules/example { example_case }
 
-const example_id = 1
+pub const example_id = 1
 
 data Shelf { cases: Map<Int, Case>, next_id: Int }
 Shelf is Json

@@ -4,7 +4,7 @@ import unicode
 import ../reading/references { references_in }
 import ../rules/case { Case }
 import ../rules/check { Finding, Verdict, check }
-import ../rules/english { capitalized }
+import ../rules/english { capitalized, listed }
 import ../rules/heading { Line, lines_on }
 import ./advice { loose_ends, reasons, remainder }
 
@@ -42,6 +42,17 @@ pub fn review(case: Case, date: Date, draft: Str) -> Review {
 
 pub fn Review.count(self, verdict: Verdict) -> Int {
   @findings.count(it => it.verdict() == verdict)
+}
+
+// As in "9 references checked: 4 need attention, 1 means a whole side and 4 are in order."
+pub fn Review.tally(self) -> Text {
+  parts = Verdict.all.filter(verdict => @count(verdict) > 0).map(verdict => match verdict {
+    :flagged => @count(verdict).with_noun("needs attention", "need attention")
+    :queried => @count(verdict).with_noun("means a whole side", "mean a whole side")
+    :clear => @count(verdict).with_noun("is in order", "are in order")
+  })
+
+  "{@findings.size.with_noun("reference", "references")} checked: {listed(parts)}."
 }
 
 // The flagged ones come first, and each kind is in the order of the draft.
@@ -110,6 +121,17 @@ fn pieces(findings: [Finding], draft: Str) -> List<Piece> {
   }
 
   found
+}
+
+// As in "Paragraph 5, and 2 more times".
+pub fn Point.whereabouts(self) -> Text {
+  place = @paragraph.map(number => "Paragraph {number}")
+  if @times == 1 { return place else "" }
+  if place is some(first) {
+    "{first}, and {(@times - 1).with_noun("more time", "more times")}"
+  } else {
+    "{@times} times"
+  }
 }
 
 // The draft with those who remain in place of the reference.

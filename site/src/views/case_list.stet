@@ -2,8 +2,8 @@
 import icons { Icon }
 import widgets/dialog
 import ../desk
+import ../drafting
 import ../rules/case { Case }
-import ../rules/example { example_case }
 
 pub view CaseList(on.open, on.new) {
   <div class="stack">
@@ -18,7 +18,7 @@ pub view CaseList(on.open, on.new) {
       <button
         class="ghost"
         on.click={
-          desk.add(example_case())
+          drafting.add_example()
           on.open()
         }
       >
@@ -57,13 +57,13 @@ view CaseRow(id: Int, case: Case, on.open) {
 }
 
 fn delete(id: Int, case: Case) {
-  detail = "Its parties and orders will be erased from this browser. This can't be undone."
+  detail = "Its parties, orders and draft will be erased from this browser. This can't be undone."
   if await dialog.confirm(
     "Delete {case.case_number}?",
     detail: detail,
     accept: "Delete",
     is_destructive: true,
   ) {
-    desk.remove(id)
+    drafting.remove_with_case(id)
   }
 }

@@ -6,7 +6,7 @@
   font-size: 1rem;
   line-height: 1.4;
   overflow-wrap: anywhere;
-  box-shadow: 0 1px 2px #0001, 0 8px 24px -12px #0004;
+  box-shadow: var(--paper-shadow);
 
   /* The double rule down the margin of ledger paper. */
   --rule: color-mix(in srgb, var(--red-ink) 40%, transparent);

@@ -1,0 +1,116 @@
+// A draft order, beside the references in it that need attention.
+import icons { Icon }
+import widgets/toasts
+import ../calendar
+import ../desk
+import ../drafting
+import ../review/review { Piece, Point, Review }
+import ../rules/case { Case }
+import ../rules/english { dotted }
+import ./point_card { PointCard }
+
+pub view DraftScreen(case: Case, checked: Review) {
+  live later_orders =
+    case.register.orders[1..].count(it => not it.is_cancelled and it.date > calendar.as_on)
+
+  <div class="spread even">
+    <section class="pinned" aria-labelledby="draft-title">
+      <header class="bar">
+        <h2 id="draft-title">"Draft"</h2>
+        <button
+          class="ghost"
+          disabled={drafting.draft.is_empty()}
+          on.click={replace_draft("", "Cleared the draft.")}
+        >
+          <Icon name={icons.eraser}/>"Clear"
+        </button>
+      </header>
+      <Editor pieces={checked.pieces}/>
+      <p class="legend">
+        <mark data-verdict="flagged">"Needs attention"</mark>
+        <mark data-verdict="queried">"Means a whole side"</mark>
+        <mark data-verdict="clear">"In order"</mark>
+        "Unmarked words weren't read as a reference."
+      </p>
+    </section>
+    <section aria-labelledby="points-title">
+      <header class="bar"><h2 id="points-title">"For the judge's attention"</h2></header>
+      if @later_orders > 0 {
+        <p class="alert warning">
+          "This is checked as on {dotted(calendar.as_on)}, which leaves out {@later_orders.with_noun("later order", "later orders")}."
+        </p>
+      }
+      <p role="status" class="tally" class.empty={checked.points.is_empty()}>
+        {tally(checked, drafting.draft)}
+      </p>
+      for point in checked.points key point.finding.reference {
+        <PointCard point={point} on.find={find(point)} on.reword={reword(point)}/>
+      }
+    </section>
+  </div>
+}
+
+fn tally(checked: Review, draft: Str) -> Text {
+  if draft.is_blank() {
+    return "Paste a draft order, and each reference to a party will be checked."
+  }
+
+  if checked.findings.is_empty() {
+    return "No reference to a party was found. Only English is read."
+  }
+
+  checked.tally()
+}
+
+// The textarea's own text is clear, and lies exactly over a marked copy.
+view Editor(pieces: List<Piece>) {
+  <div class="editor">
+    <div class="layers">
+      <div class="marked" aria-hidden="true">
+        for piece in pieces {
+          if piece.verdict is some(verdict) {
+            <mark id="piece-{piece.start}" data-verdict={verdict.name}>{piece.text}</mark>
+          } else {
+            {piece.text}
+          }
+        }
+        "\n"
+      </div>
+      <textarea
+        id="draft"
+        aria-label="Draft order"
+        placeholder="Paste or type the draft order here."
+        spellcheck="false"
+        value={drafting.draft}
+        on.input={drafting.set_draft(value)}
+      ></textarea>
+    </div>
+  </div>
+}
+
+fn find(point: Point) {
+  reference = point.finding.reference
+  Window.focus("draft")
+  Window.place_caret("draft", drafting.draft[..reference.end])
+  Window.scroll_into_view("piece-{reference.start}")
+}
+
+fn reword(point: Point) {
+  if point.reworded(drafting.draft) is some(reworded) {
+    replace_draft(reworded, "Reworded “{point.quote}”.")
+  }
+}
+
+// Undo does nothing once the draft has moved on, since it would erase what was typed since.
+action replace_draft(replacement: Text, notice: Text) {
+  restart if running
+
+  (case_id, before) = (desk.open_id, copy drafting.draft)
+  drafting.set_draft(replacement)
+  if not await toasts.show_with_button(notice, "Put it back") { return }
+  if desk.open_id == case_id and drafting.draft == replacement {
+    drafting.set_draft(before)
+  } else {
+    toasts.show("The draft has changed since then, so it was left as it is.", kind: :warning)
+  }
+}

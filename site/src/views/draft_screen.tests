@@ -1,0 +1,92 @@
+import test_tabs { BrowserTab, css, open_tab }
+import ../steps { begin_order, look_at, start_case }
+
+with test_tabs
+
+fn open_draft() -> BrowserTab {
+  tab = open_tab("/")
+  tab.click("Check a draft")
+  tab
+}
+
+fn marks(tab: BrowserTab, verdict: Str) -> List<Text> {
+  tab.texts(css(".marked [data-verdict={verdict}]"))
+}
+
+test "the example draft is marked, counted and listed" {
+  tab = open_draft()
+  expect marks(tab, "flagged") == ["4th defendant", "Yusuf Shaikh", "Defendants two to five", "D7"]
+  expect marks(tab, "queried") == ["defendants"]
+  expect marks(tab, "clear")
+    == ["Plaintiff No. 2", "Defendants 1 and 3", "Plaintiff Nos. 1(a) and (b)", "D6"]
+  expect tab.is_visible(
+    "9 references checked: 4 need attention, 1 means a whole side and 4 are in order."
+  )
+  expect tab.texts(css("[role=tab] .badge")) == ["4"]
+  expect tab.texts(css(".point small"))
+    == ["Paragraph 2", "Paragraph 2", "Paragraph 3", "Paragraph 4", "Paragraph 5"]
+}
+
+test "someone gone from the middle of a range is flagged" {
+  tab = open_draft()
+  tab.type("Draft order", "Costs against defendants three to six.")
+  expect tab.texts(css(".covered li")) == ["3", "4", "5", "6"]
+  expect tab.texts(css(".covered [data-standing=on_record]")) == ["3", "6"]
+  expect tab.texts(css(".reasons li")) == [
+    "Defendant 4, The Tahsildar, was struck out by order dated 19.11.2008.",
+    "Defendant 5, Yusuf Shaikh, died on 27.01.2024, and no legal representative is on record.",
+  ]
+}
+
+test "an earlier date changes the check, and the page warns of it" {
+  tab = open_draft()
+  tab.type("Draft order", "Costs against defendants three to six.")
+  look_at(tab, "18.11.2008")
+  expect tab.is_visible("1 reference checked: 1 is in order.")
+  expect tab.is_visible("This is checked as on 18.11.2008, which leaves out 5 later orders.")
+}
+
+test "a new order is checked against the draft at once" {
+  tab = open_tab("/")
+  begin_order(tab, "Record a death", "01.01.2026", "D3")
+  tab.click("Save order")
+  tab.click("Check a draft")
+  expect marks(tab, "flagged")[0] == "Defendants 1 and 3"
+}
+
+test "those who remain can be put in the draft, and taken out again" {
+  tab = open_draft()
+  tab.type("Draft order", "“Defendants 3 to 6” shall pay.")
+  tab.click("Use in place of “Defendants 3 to 6”")
+  expect tab.value("Draft order") == "“Defendants 3 and 6” shall pay."
+    and tab.count(css(".point")) == 0
+  tab.click("Put it back")
+  expect tab.value("Draft order") == "“Defendants 3 to 6” shall pay."
+}
+
+test "putting a cleared draft back doesn't erase a new one" {
+  tab = open_draft()
+  tab.click("Clear")
+  expect tab.is_visible("Paste a draft order, and each reference to a party will be checked.")
+  tab.type("Draft order", "Adjourned.")
+  tab.click("Put it back")
+  expect tab.value("Draft order") == "Adjourned."
+  expect tab.is_visible("No reference to a party was found. Only English is read.")
+}
+
+test "a reference's card leads to the draft" {
+  tab = open_draft()
+  tab.click("Find “D7” in the draft")
+  expect tab.is_focused("Draft order")
+}
+
+test "each case keeps its own draft" {
+  tab = open_tab("/")
+  start_case(tab)
+  tab.click("Check a draft")
+  expect tab.value("Draft order") == ""
+  tab.type("Draft order", "Notice to D3.")
+  tab.reload()
+  tab.click("Check a draft")
+  expect tab.texts(css(".reasons li")) == ["There is no defendant 3 in this case."]
+}

@@ -1,0 +1,35 @@
+// One reference that needs attention, with everyone whom it includes.
+import ../review/review { Point }
+
+pub view PointCard(point: Point, on.find, on.reword) {
+  <article class="point" data-verdict={point.finding.verdict().name}>
+    <header>
+      <h3>
+        <button class="plain" aria-label="Find “{point.quote}” in the draft" on.click={on.find()}>
+          "“{point.quote}”"
+        </button>
+      </h3>
+      <small>{point.whereabouts()}</small>
+    </header>
+    if point.finding.covered.size > 1 {
+      <ul class="covered" aria-label="Parties included">
+        for line in point.finding.covered key line.number {
+          <li data-standing={line.standing().name} data-tip={line.person.name}>
+            {line.number.label()}
+          </li>
+        }
+      </ul>
+    }
+    <ul class="reasons">
+      for i, reason in point.reasons key i { <li>{reason}</li> }
+    </ul>
+    if point.remainder is some(remainder) {
+      <footer>
+        <p>"Those who remain: " <b>{remainder}</b></p>
+        <button class="small" aria-label="Use in place of “{point.quote}”" on.click={on.reword()}>
+          "Use in the draft"
+        </button>
+      </footer>
+    }
+  </article>
+}
