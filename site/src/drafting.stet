@@ -1,19 +1,29 @@
 // The draft order of each case, and the check of the one that's open.
+import json { Json }
 import storage
 import ./calendar
 import ./desk
 import ./review/review { Review, review }
 import ./rules/example { example_case, example_draft }
 
-// Drafts are kept apart from the cases, so that typing doesn't rewrite every register.
-live drafts = storage.slot("drafts", Map.of([example_draft], it => (desk.example_id, Text(it))))
+data Drafts { by_case: Map<Int, Text> }
+Drafts is Json
 
-pub live draft: Text = @drafts.value.get(desk.open_id) else ""
+// Drafts are kept apart from the cases, so that typing doesn't rewrite every register.
+live drafts = storage.slot("drafts", first_drafts())
+
+pub live draft: Text = @drafts.value.by_case.get(desk.open_id) else ""
 pub live checked: Review? = desk.case.map(case => review(case, calendar.as_on, @draft))
+
+fn first_drafts() -> Drafts {
+  var by_case = Map<Int, Text>()
+  by_case[desk.example_id] = example_draft
+  Drafts { by_case }
+}
 
 pub fn set_draft(text: Str) {
   id = desk.open_id
-  @drafts.change(it => it[id] = text)
+  @drafts.change(it => it.by_case[id] = text)
 }
 
 pub fn add_example() {
@@ -23,5 +33,5 @@ pub fn add_example() {
 
 pub fn remove_with_case(id: Int) {
   desk.remove(id)
-  @drafts.change(it => it.retain((other, _) => other != id))
+  @drafts.change(it => it.by_case.retain((other, _) => other != id))
 }

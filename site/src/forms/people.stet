@@ -39,8 +39,12 @@ pub fn unused_id(rows: [Row]) -> Int { (rows.map(row => row.id).max() else 0) + 
 pub fn labels(rows: [Row], next: Number?) -> List<Text> {
   var found = List<Text>(), free = next
   for row in rows {
-    found.push((row.number else free).map(number => number.label()) else "")
-    if row.number is none { free = free?.following() }
+    if row.number is some(number) {
+      found.push(number.label())
+    } else {
+      found.push(free?.label() else "")
+      free = free?.following()
+    }
   }
 
   found

@@ -4,7 +4,7 @@ import unicode
 import ../reading/references { references_in }
 import ../rules/case { Case }
 import ../rules/check { Finding, Verdict, check }
-import ../rules/english { capitalized, listed }
+import ../rules/english { capitalized, dotted, listed }
 import ../rules/heading { Line, lines_on }
 import ./advice { loose_ends, reasons, remainder }
 
@@ -22,7 +22,9 @@ pub data Point {
 // A stretch of the draft, with the worst verdict of the references that it's in.
 pub data Piece { key start: Size, text: Text, verdict: Verdict? }
 
+// `caution` is there if the date leaves out some of the case's orders.
 pub data Review {
+  caution: Text?,
   findings: List<Finding>,
   points: List<Point>,
   pieces: List<Piece>,
@@ -33,11 +35,18 @@ pub fn review(case: Case, date: Date, draft: Str) -> Review {
   lines = lines_on(case.register, date)
   findings = check(case.register, date, references_in(draft, case))
   Review {
+    caution: caution(case, date),
     points: points(findings, draft, case, lines),
     pieces: pieces(findings, draft),
     loose_ends: loose_ends(case, lines),
     findings,
   }
+}
+
+fn caution(case: Case, date: Date) -> Text? {
+  later = case.register.orders[1..].count(order => not order.is_cancelled and order.date > date)
+  if later == 0 { return none }
+  "This is checked as on {dotted(date)}, which leaves out {later.with_noun("later order", "later orders")}."
 }
 
 pub fn Review.count(self, verdict: Verdict) -> Int {
@@ -46,6 +55,10 @@ pub fn Review.count(self, verdict: Verdict) -> Int {
 
 // As in "9 references checked: 4 need attention, 1 means a whole side and 4 are in order."
 pub fn Review.tally(self) -> Text {
+  if @findings.is_empty() {
+    return "No reference to a party was found. Only English is read."
+  }
+
   parts = Verdict.all.filter(verdict => @count(verdict) > 0).map(verdict => match verdict {
     :flagged => @count(verdict).with_noun("needs attention", "need attention")
     :queried => @count(verdict).with_noun("means a whole side", "mean a whole side")

@@ -98,19 +98,3 @@ pub fn Entry.wording(self) -> Text {
   name: Text = @line.person.name
   if @description.is_empty() { name } else { "{name}, {@description}" }
 }
-
-pub fn Memo.plain_text(self) -> Text {
-  top = [@court, @case_number, @title.upper_ascii(), @as_on].filter(line => not line.is_blank())
-  "{top.join("\n")}\n\n{@blocks.map(block_text).join("\nVersus\n\n")}"
-}
-
-fn block_text(block: Block) -> Text {
-  var text = ""
-  for entry in block.entries {
-    indent = "    ".repeat(entry.line.number.branch.size)
-    text.add("{indent}{entry.line.number.label()}. {entry.wording()}\n")
-    for remark in entry.remarks { text.add("{indent}    ({remark})\n") }
-  }
-
-  "{text}... {block.title}\n"
-}

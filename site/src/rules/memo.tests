@@ -1,22 +1,24 @@
+import ../output/documents { heading_paragraphs, plain_text }
 import ./example { example_case }
 import ./fixtures { day, defendant, entrants, plain_suit }
 
+fn example_text(date: Str) -> Text {
+  plain_text(heading_paragraphs(memo_on(example_case(), day(date))))
+}
+
 test "the example's heading after its last order" {
-  expect memo_on(example_case(), day("2025-01-01")).plain_text() == """
+  expect example_text("2025-01-01") == """
     IN THE COURT OF THE CIVIL JUDGE, SENIOR DIVISION, DEVGAON
     Regular Civil Suit No. 214 of 1998
     AMENDED MEMO OF PARTIES
     As on 01.01.2025
-
     1. Savitribai Jadhav, w/o Ganpat Jadhav, r/o Devgaon
         (Died on 02.07.2015; legal representatives substituted by order dated 14.09.2015)
         1(a). Sunanda Kale, daughter, r/o Devgaon
         1(b). Prakash Jadhav, son, r/o Devgaon
     2. Mahadev Patil, s/o Tukaram Patil, r/o Wadgaon
     ... Plaintiffs
-
     Versus
-
     1. Shankar Patil, s/o Tukaram Patil, r/o Wadgaon
     2. Ramrao Patil, s/o Tukaram Patil, r/o Wadgaon
         (Died on 21.03.2004; legal representatives substituted by order dated 10.06.2004)
@@ -45,7 +47,7 @@ test "a heading isn't called amended until an order amends it" {
 }
 
 test "a minor is shown with their guardian" {
-  text = memo_on(example_case(), day("2005-01-01")).plain_text()
+  text = example_text("2005-01-01")
   expect text.contains(
     "Anil Patil, son, r/o Wadgaon, minor, through guardian ad litem Parvati Patil\n"
   )

@@ -1,17 +1,15 @@
 // A draft order, beside the references in it that need attention.
 import icons { Icon }
 import widgets/toasts
-import ../calendar
 import ../desk
 import ../drafting
 import ../review/review { Piece, Point, Review }
 import ../rules/case { Case }
-import ../rules/english { dotted }
+import ./note_dialog { NoteDialog }
 import ./point_card { PointCard }
 
 pub view DraftScreen(case: Case, checked: Review) {
-  live later_orders =
-    case.register.orders[1..].count(it => not it.is_cancelled and it.date > calendar.as_on)
+  var shows_note = false
 
   <div class="spread even">
     <section class="pinned" aria-labelledby="draft-title">
@@ -34,32 +32,28 @@ pub view DraftScreen(case: Case, checked: Review) {
       </p>
     </section>
     <section aria-labelledby="points-title">
-      <header class="bar"><h2 id="points-title">"For the judge's attention"</h2></header>
-      if @later_orders > 0 {
-        <p class="alert warning">
-          "This is checked as on {dotted(calendar.as_on)}, which leaves out {@later_orders.with_noun("later order", "later orders")}."
-        </p>
-      }
+      <header class="bar">
+        <h2 id="points-title">"For the judge's attention"</h2>
+        <button class="primary" disabled={drafting.draft.is_blank()} on.click={@shows_note = true}>
+          <Icon name={icons.gavel}/>"Make the note"
+        </button>
+      </header>
+      if checked.caution is some(text) { <p class="alert warning">{text}</p> }
       <p role="status" class="tally" class.empty={checked.points.is_empty()}>
-        {tally(checked, drafting.draft)}
+        if drafting.draft.is_blank() {
+          "Paste a draft order, and each reference to a party will be checked."
+        } else {
+          {checked.tally()}
+        }
       </p>
       for point in checked.points key point.finding.reference {
         <PointCard point={point} on.find={find(point)} on.reword={reword(point)}/>
       }
     </section>
   </div>
-}
-
-fn tally(checked: Review, draft: Str) -> Text {
-  if draft.is_blank() {
-    return "Paste a draft order, and each reference to a party will be checked."
+  if @shows_note {
+    <NoteDialog case={case} checked={checked} on.close={@shows_note = false}/>
   }
-
-  if checked.findings.is_empty() {
-    return "No reference to a party was found. Only English is read."
-  }
-
-  checked.tally()
 }
 
 // The textarea's own text is clear, and lies exactly over a marked copy.

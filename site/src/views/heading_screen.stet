@@ -4,6 +4,7 @@ import widgets/menus { Menu, MenuItem }
 import ../calendar
 import ../forms/case_form { CaseForm }
 import ../forms/order_form { OrderForm, Original, can_apply }
+import ../output/documents { file_name, heading_paragraphs }
 import ../rules/case { Case }
 import ../rules/english { dotted }
 import ../rules/heading { Line }
@@ -11,6 +12,7 @@ import ../rules/memo { memo_on }
 import ./case_dialog { CaseDialog }
 import ./order_dialog { OrderDialog, command, order_kinds }
 import ./orders { KindIcon, Orders }
+import ./output_buttons { OutputButtons }
 import ./paper { Paper }
 
 pub view HeadingScreen(case: Case) {
@@ -29,7 +31,16 @@ pub view HeadingScreen(case: Case) {
 
   <div class="spread">
     <section aria-labelledby="heading-title">
-      <header class="bar"><h2 id="heading-title">"Heading"</h2></header>
+      <header class="bar">
+        <h2 id="heading-title">"Heading"</h2>
+        if calendar.as_on >= @filed_on {
+          <OutputButtons
+            what="heading"
+            paragraphs={heading_paragraphs(@memo)}
+            file_name={file_name(case.case_number, "heading {dotted(calendar.as_on)}.rtf")}
+          />
+        }
+      </header>
       if calendar.as_on < @filed_on {
         <p class="empty">"There's no heading before the case was filed, on {dotted(@filed_on)}."</p>
       } else {
