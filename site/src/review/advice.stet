@@ -52,8 +52,7 @@ pub fn loose_ends(case: Case, lines: [Line]) -> List<Text> {
       return capitalized(describe(:no_guardian(line.number), case))
     }
 
-    if line.standing() != :deceased or line.first_step(:substitution) is not none { return none }
-    capitalized(fate(line, case, lines))
+    if line.lacks_heirs() { capitalized(fate(line, case, lines)) } else { none }
   })
 }
 

@@ -110,6 +110,10 @@ pub fn Line.capacity(self) -> Capacity {
   capacity
 }
 
+pub fn Line.lacks_heirs(self) -> Bool {
+  @standing() == :deceased and @first_step(:substitution) is none
+}
+
 pub fn Line.lacks_guardian(self) -> Bool {
   not @is_gone() and @capacity() is :minor(guardian) and guardian.is_blank()
 }

@@ -6,6 +6,7 @@ import ../calendar
 import ../forms/dates { read_date }
 import ../rules/english { dotted }
 import ../rules/register { Register }
+import ./scale { Scale }
 
 pub view DateBar(register: Register) {
   live dates = register.dates()
@@ -52,7 +53,7 @@ view Step(to: Date?, children: view(), ...button) {
 }
 
 view Timeline(from: Date, dates: List<Date>) {
-  live days = max(1, time.days_between(from, calendar.today))
+  live scale = Scale { from, to: calendar.today }
 
   <div class="timeline">
     <div class="ticks">
@@ -60,7 +61,7 @@ view Timeline(from: Date, dates: List<Date>) {
         <button
           class="plain tick"
           class.passed={date <= calendar.as_on}
-          style.left="{min(100.0, F64(time.days_between(from, date)) * 100.0 / F64(@days))}%"
+          style.left="{@scale.percent(date)}%"
           tabindex="-1"
           aria-label="Go to {dotted(date)}"
           data-tip={dotted(date)}
@@ -73,8 +74,8 @@ view Timeline(from: Date, dates: List<Date>) {
       aria-label="Timeline"
       aria-valuetext={dotted(calendar.as_on)}
       min="0"
-      max={@days}
-      value={time.days_between(from, calendar.as_on).clamp(0, @days)}
+      max={@scale.days()}
+      value={@scale.offset(calendar.as_on)}
       on.input={if from.plus_days(value) is some(date) { calendar.go_to(date) }}
     />
     <div class="ends" aria-hidden="true">

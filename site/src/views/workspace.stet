@@ -5,10 +5,12 @@ import ../rules/case { Case }
 import ./date_bar { DateBar }
 import ./draft_screen { DraftScreen }
 import ./heading_screen { HeadingScreen }
+import ./lifelines_screen { LifelinesScreen }
 
 table Screen | label: Str {
   heading    | "Heading and orders"
   draft      | "Check a draft"
+  lifelines  | "Lifelines"
 }
 
 pub view Workspace(case: Case, checked: Review) {
@@ -35,6 +37,7 @@ pub view Workspace(case: Case, checked: Review) {
     match @screen {
       :heading => <HeadingScreen case={case}/>
       :draft => <DraftScreen case={case} checked={checked}/>
+      :lifelines => <LifelinesScreen case={case}/>
     }
   </Panel>
 }
