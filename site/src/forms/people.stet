@@ -72,7 +72,7 @@ pub fn read_rows(rows: [Row], noun: Str) -> People {
   people
 }
 
-fn Row.is_blank(self) -> Bool {
+pub fn Row.is_blank(self) -> Bool {
   @number is none and not @is_minor and tidy(@name).is_empty() and tidy(@particulars).is_empty()
 }
 

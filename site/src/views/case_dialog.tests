@@ -96,3 +96,16 @@ test "saved cases that can't be read are reported" {
   tab.store(:unsent, "cases", "\{")
   expect tab.has_text(css("[role=alert]"), "couldn't be read")
 }
+
+test "a list can be pasted, and a missed party put in its place" {
+  tab = open_tab("/")
+  tab.click("New case")
+  tab.type("Case number", "O.S. 5/2010")
+  tab.type("Date of filing", "1.2.2010")
+  tab.type("Name of plaintiff 1", "Asha")
+  tab.paste("Name of defendant 1", "1. Bhim s/o Gopal\n2. Devi, widow")
+  tab.click("Insert a line above defendant 2")
+  tab.type("Name of defendant 2", "Chandan")
+  tab.click("Save case")
+  expect tab.texts(css(".side-second li")) == ["1. Bhim, s/o Gopal", "2. Chandan", "3. Devi, widow"]
+}

@@ -3,7 +3,7 @@
 
 .person {
   display: grid;
-  grid-template-columns: minmax(3.5rem, auto) minmax(0, 4fr) minmax(0, 5fr) auto 2.25rem;
+  grid-template-columns: minmax(3.5rem, auto) minmax(0, 4fr) minmax(0, 5fr) auto 4rem;
   align-items: center;
   gap: 0.4rem 0.5rem;
 }
@@ -11,9 +11,10 @@
 .label { font: 700 1rem var(--font-serif); color: var(--primary-text) }
 .minor { display: flex; align-items: center; gap: 0.35rem; margin: 0; font-weight: 400 }
 .guardian { grid-column: 2 / 4 }
+.tools { grid-area: 1 / 5; display: flex }
 
 @media (width < 40rem) {
-  .person { grid-template-columns: minmax(2rem, auto) minmax(0, 1fr) 2.25rem; margin-bottom: 0.5rem }
-  .particulars, .minor, .guardian { grid-column: 2 }
-  .person > button { grid-area: 1 / 3 }
+  .person { grid-template-columns: minmax(2rem, auto) minmax(0, 1fr) 4rem; margin-bottom: 0.5rem }
+  .particulars, .minor, .guardian { grid-column: 2 / 4 }
+  .tools { grid-area: 1 / 3 }
 }

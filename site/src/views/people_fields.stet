@@ -1,5 +1,6 @@
 // A numbered line of fields for each person.
 import icons { Icon }
+import ../forms/pasting { with_pasted }
 import ../forms/people { Row, labels, unused_id }
 import ../rules/english { capitalized }
 import ../rules/memo { protector }
@@ -10,60 +11,78 @@ pub view PeopleFields(edit rows: List<Row>, noun: Str, side: Side, next: Number?
   var newest: Int? = none
   live numbers = labels(@rows, next)
 
-  fn add_row() {
+  fn insert_row(at: Size) {
     id = unused_id(@rows)
-    @rows.push(Row { id })
+    @rows.insert(at, Row { id })
     @newest = id
+  }
+
+  fn paste(at: Size, event: TextEvent) {
+    @rows = with_pasted(@rows, at, event.text) else return
+    event.prevent_default()
   }
 
   <div class="people" tabindex="-1">
     for at, row in @rows {
       label = @numbers.get(at) else ""
       who = "{noun} {if label.is_empty() { "on line {at + 1}" } else { label }}"
-      <div class="person" role="group" aria-label={capitalized(who)}>
+      <div class="person" role="group" aria-label={capitalized(who)} on.paste={paste(at, event)}>
         <span class="label">{label}</span>
-        <input
-          aria-label="Name of {who}"
-          placeholder="Name"
-          autofocus={row.id == @newest}
-          value={edit @rows[at].name}
-        />
-        <input
-          class="particulars"
-          aria-label="Particulars of {who}"
-          placeholder="Parentage, age and address"
-          value={edit @rows[at].particulars}
-        />
-        <label class="minor">
-          <input
-            type="checkbox"
-            aria-label="{capitalized(who)} is a minor"
-            checked={edit @rows[at].is_minor}
-          />
-          "Minor"
-        </label>
+        <PersonFields row={edit @rows[at]} who={who} side={side} is_newest={row.id == @newest}/>
         if row.number is none and @rows.size > 1 {
-          <button
-            type="button"
-            class="ghost icon"
-            aria-label="Remove {who}"
-            on.click={@rows.retain(it => it.id != row.id)}
-          >
-            <Icon name={icons.x}/>
-          </button>
-        }
-        if row.is_minor {
-          <input
-            class="guardian"
-            aria-label="{capitalized(protector(side))} of {who}"
-            placeholder="{capitalized(protector(side))}, if already named"
-            value={edit @rows[at].guardian}
-          />
+          <span class="tools">
+            <button
+              type="button"
+              class="ghost icon"
+              aria-label="Insert a line above {who}"
+              data-tip="Insert a line above"
+              on.click={insert_row(at)}
+            >
+              <Icon name={icons.between_horizontal_start}/>
+            </button>
+            <button
+              type="button"
+              class="ghost icon"
+              aria-label="Remove {who}"
+              data-tip="Remove"
+              on.click={@rows.retain(it => it.id != row.id)}
+            >
+              <Icon name={icons.x}/>
+            </button>
+          </span>
         }
       </div>
     }
-    <button type="button" class="ghost small" on.click={add_row()}>
+    <button type="button" class="ghost small" on.click={insert_row(@rows.size)}>
       <Icon name={icons.plus}/>"Another {noun}"
     </button>
   </div>
+}
+
+view PersonFields(edit row: Row, who: Str, side: Side, is_newest: Bool) {
+  <input
+    aria-label="Name of {who}"
+    placeholder="Name, or paste a whole list"
+    autofocus={is_newest}
+    value={edit @row.name}
+  />
+  <input
+    class="particulars"
+    aria-label="Particulars of {who}"
+    placeholder="Parentage, age and address"
+    value={edit @row.particulars}
+  />
+  <label class="minor">
+    <input type="checkbox" aria-label="{capitalized(who)} is a minor" checked={edit @row.is_minor}/>
+    "Minor"
+  </label>
+  if @row.is_minor {
+    role = capitalized(protector(side))
+    <input
+      class="guardian"
+      aria-label="{role} of {who}"
+      placeholder="{role}, if already named"
+      value={edit @row.guardian}
+    />
+  }
 }
