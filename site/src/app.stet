@@ -16,7 +16,7 @@ view Page() {
     <TopBar on.new={@is_starting_case = true}/>
     if desk.is_damaged {
       <p class="alert danger" role="alert">
-        "The cases saved in this browser couldn't be read, so the example is shown in their place."
+        "The cases saved in this browser couldn't be read. You can open a backup from Cases."
       </p>
     }
     if desk.case is some(case) and drafting.checked is some(checked) {

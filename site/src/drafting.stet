@@ -4,7 +4,8 @@ import storage
 import ./calendar
 import ./desk
 import ./review/review { Review, review }
-import ./rules/example { example_case, example_draft }
+import ./rules/case { Case }
+import ./rules/example { example_draft }
 
 data Drafts { by_case: Map<Int, Text> }
 Drafts is Json
@@ -12,7 +13,7 @@ Drafts is Json
 // Drafts are kept apart from the cases, so that typing doesn't rewrite every register.
 live drafts = storage.slot("drafts", first_drafts())
 
-pub live draft: Text = @drafts.value.by_case.get(desk.open_id) else ""
+pub live draft = draft_of(desk.open_id)
 pub live checked: Review? = desk.case.map(case => review(case, calendar.as_on, @draft))
 
 fn first_drafts() -> Drafts {
@@ -21,14 +22,16 @@ fn first_drafts() -> Drafts {
   Drafts { by_case }
 }
 
+pub fn draft_of(id: Int) -> Text { @drafts.value.by_case.get(id) else "" }
+
 pub fn set_draft(text: Str) {
   id = desk.open_id
   @drafts.change(it => it.by_case[id] = text)
 }
 
-pub fn add_example() {
-  desk.add(example_case())
-  set_draft(example_draft)
+pub fn add_with_draft(case: Case, text: Str) {
+  desk.add(case)
+  set_draft(text)
 }
 
 pub fn remove_with_case(id: Int) {

@@ -1,6 +1,7 @@
 // The form for a new case, or for correcting one's filing.
 import ../calendar
 import ../desk
+import ../drafting
 import ../forms/case_form { CaseForm, has_fixed_numbers }
 import ../forms/people { Row }
 import ../rules/case { Proceeding }
@@ -62,7 +63,7 @@ pub view CaseDialog(initial: CaseForm, on.close) {
 fn store(form: CaseForm) {
   today = calendar.today
   if form.original is none {
-    desk.add(form.read(today))
+    drafting.add_with_draft(form.read(today), "")
   } else {
     desk.change(case => form.save(edit case, today))
   }

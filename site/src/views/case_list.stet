@@ -1,24 +1,43 @@
 // The cases that this browser keeps.
 import icons { Icon }
+import uploads { FileButton }
 import widgets/dialog
+import ../backup { download_backup, open_backup }
 import ../desk
 import ../drafting
 import ../rules/case { Case }
+import ../rules/example { example_case, example_draft }
 
 pub view CaseList(on.open, on.new) {
+  action restore(file: File) {
+    queue if running
+
+    if await open_backup(file) { await on.open() }
+  }
+
   <div class="stack">
     if desk.cases.is_empty() { <p class="empty">"There are no cases in this browser."</p> }
     <ul class="list" tabindex="-1" aria-label="Cases">
       for id, case in desk.cases key id { <CaseRow id={id} case={case} on.open={on.open()}/> }
     </ul>
+    <p class="muted">
+      "Cases are kept only in this browser, so download a backup of any that matter."
+    </p>
     <div class="row">
       <button class="primary" on.click={on.new()}>
         <Icon name={icons.plus}/>"Start a new case"
       </button>
+      <FileButton
+        accept=".json,application/json"
+        multiple={false}
+        on.files={if value.first() is some(file) { restore(file) }}
+      >
+        <Icon name={icons.upload}/>"Open a backup"
+      </FileButton>
       <button
         class="ghost"
         on.click={
-          drafting.add_example()
+          drafting.add_with_draft(example_case(), example_draft)
           on.open()
         }
       >
@@ -44,6 +63,14 @@ view CaseRow(id: Int, case: Case, on.open) {
       <small>
         "{case.short_title()} · {(case.register.orders.size - 1).with_noun("order", "orders")}"
       </small>
+    </button>
+    <button
+      class="ghost icon"
+      aria-label="Back up {case.case_number}"
+      data-tip="Download a backup"
+      on.click={download_backup(id, case)}
+    >
+      <Icon name={icons.download}/>
     </button>
     <button
       class="ghost icon"

@@ -1,0 +1,41 @@
+import test_tabs { BrowserTab, css, open_tab }
+import ./steps { add_defendant, defendants }
+
+with test_tabs
+
+// The example with a seventh defendant and a draft of its own.
+fn downloaded() -> Text {
+  tab = open_tab("/")
+  add_defendant(tab, "01.01.2026", 7, "Gopal Naik")
+  tab.click("Check a draft")
+  tab.type("Draft order", "Notice to D7.")
+  tab.click("Cases")
+  tab.click("Back up Regular Civil Suit No. 214 of 1998")
+  tab.downloads()[0].text()
+}
+
+fn open_elsewhere(contents: Str) -> BrowserTab {
+  tab = open_tab("/", browser: "another computer")
+  tab.add_file("case.json", "application/json", contents.bytes)
+  tab.click("Cases")
+  tab.type(css("input[type=file]"), "case.json")
+  tab
+}
+
+test "a backup opens on another computer, beside the cases there" {
+  tab = open_elsewhere(downloaded())
+  expect defendants(tab).last() == "7."
+  tab.click("Check a draft")
+  expect tab.value("Draft order") == "Notice to D7."
+  tab.click("Cases")
+  expect tab.texts(css(".choice small")) == [
+    "Savitribai Jadhav v. Shankar Patil · 8 orders",
+    "Savitribai Jadhav v. Shankar Patil · 9 orders",
+  ]
+}
+
+test "a backup that has been edited to reuse a number is refused" {
+  tab = open_elsewhere(downloaded().replace(`"serial":7`, `"serial":4`))
+  expect tab.is_visible("“case.json” isn't a backup from this page, or it's damaged.")
+  expect tab.count(css(".choice")) == 1
+}
