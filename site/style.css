@@ -19,6 +19,9 @@
   --green-wash: light-dark(#d9eedf, #1d4234);
 }
 
+/* The look narrows paragraphs for reading, which would put centered ones off center. */
+p { max-width: none }
+
 /* Two columns, each under a bar with its title and its buttons. */
 .spread { display: grid; grid-template-columns: minmax(0, 7fr) minmax(0, 5fr); gap: 2rem; align-items: start }
 .spread.even { grid-template-columns: repeat(2, minmax(0, 1fr)) }

@@ -1,5 +1,5 @@
 import test_tabs { css, open_tab, wait }
-import ./steps { defendants, look_at, marked }
+import ./steps { defendants, look_at, marked, start_case }
 
 with test_tabs
 
@@ -60,4 +60,39 @@ test "a date that can't be read is put back, with a word of help" {
   look_at(tab, "06/25/2004")
   expect tab.value("As on") == "01.03.2027"
   expect tab.is_visible("Enter the date as day, month and year, such as 25.01.2004.")
+}
+
+test "what's outstanding follows the date" {
+  tab = open_tab("/")
+  look_at(tab, "01.08.2004")
+  expect tab.texts(css(".loose-ends p"))
+    == ["Defendant 2(c), Anil Patil, is a minor with no guardian ad litem on record."]
+  tab.click("Next order")
+  expect tab.count(css(".loose-ends")) == 0
+}
+
+test "only the example is called one" {
+  tab = open_tab("/")
+  expect tab.is_visible("Example")
+  start_case(tab)
+  expect not tab.is_visible("Example")
+}
+
+test "every screen fits a phone" {
+  tab = open_tab("/")
+  tab.resize(360, 740)
+  for screen in ["Lifelines", "Check a draft", "Heading and orders"] {
+    tab.click(screen)
+    expect not tab.overflows_horizontally(css("html"))
+  }
+
+  tab.click("Record an order")
+  expect not tab.overflows_horizontally(css("dialog"))
+}
+
+test "clicking and typing at random never breaks the page" {
+  set_time_limit(120s)
+  tab = open_tab("/")
+  tab.click(each("Heading and orders", "Check a draft", "Record an order", "New case"))
+  tab.run_random_steps(60)
 }

@@ -15,7 +15,7 @@ import ./orders { KindIcon, Orders }
 import ./output_buttons { OutputButtons }
 import ./paper { Paper }
 
-pub view HeadingScreen(case: Case) {
+pub view HeadingScreen(case: Case, loose_ends: List<Text>) {
   var order_form: OrderForm? = none
   var case_form: CaseForm? = none
   live memo = memo_on(case, calendar.as_on)
@@ -58,6 +58,12 @@ pub view HeadingScreen(case: Case) {
           <Icon name={icons.plus}/>"Record an order"
         </button>
       </header>
+      if not loose_ends.is_empty() {
+        <div class="loose-ends">
+          <h3>"Outstanding on {dotted(calendar.as_on)}"</h3>
+          for text in loose_ends { <p>{text}</p> }
+        </div>
+      }
       <Orders case={case} on.correct={correct(value)}/>
     </section>
   </div>

@@ -1,4 +1,6 @@
-.kinds { display: grid; grid-template-columns: repeat(auto-fit, minmax(10.5rem, 1fr)); gap: 0.4rem }
+.kinds { display: grid; grid-template-columns: repeat(3, 1fr); gap: 0.4rem }
+
+@media (width < 40rem) { .kinds { grid-template-columns: 1fr 1fr } }
 
 .kinds label {
   position: relative;

@@ -89,7 +89,7 @@ pub view KindIcon(kind: Kind) {
     :filing => <Icon name={icons.file_text}/>
     :addition => <Icon name={icons.user_plus}/>
     :substitution => <Icon name={icons.git_fork}/>
-    :death => <Icon name={icons.flower}/>
+    :death => <Icon name={icons.user_x}/>
     :striking_out => <Icon name={icons.strikethrough}/>
     :guardianship => <Icon name={icons.shield}/>
     :majority => <Icon name={icons.user_check}/>

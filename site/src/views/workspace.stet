@@ -2,6 +2,7 @@
 import widgets/tabs { Panel, Tabs }
 import ../review/review { Review }
 import ../rules/case { Case }
+import ../rules/example { example_case }
 import ./date_bar { DateBar }
 import ./draft_screen { DraftScreen }
 import ./heading_screen { HeadingScreen }
@@ -15,8 +16,20 @@ table Screen | label: Str {
 
 pub view Workspace(case: Case, checked: Review) {
   var screen = Screen.heading
+  live is_example = case == example_case()
   live flagged = checked.count(:flagged)
 
+  <p class="case screen-only">
+    <b>{case.case_number}</b>
+    if @is_example {
+      <span class="badge">"Example"</span>
+      <span>
+        "This suit is made up. Drag the timeline to watch its heading change, or check its draft."
+      </span>
+    } else {
+      <span>{case.short_title()}</span>
+    }
+  </p>
   <DateBar register={case.register}/>
   <Tabs
     id="screens"
@@ -35,7 +48,7 @@ pub view Workspace(case: Case, checked: Review) {
   </Tabs>
   <Panel id="screens">
     match @screen {
-      :heading => <HeadingScreen case={case}/>
+      :heading => <HeadingScreen case={case} loose_ends={checked.loose_ends}/>
       :draft => <DraftScreen case={case} checked={checked}/>
       :lifelines => <LifelinesScreen case={case}/>
     }
