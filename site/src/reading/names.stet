@@ -8,6 +8,8 @@ const prefixes: [Str; 13] = [
   "the", "shri", "sri", "smt", "shrimati", "kumari", "km", "mr", "mrs", "ms", "dr", "late", "m / s",
 ]
 
+const name_endings: [Str; 6] = ["(", ",", "s / o", "d / o", "w / o", "r / o"]
+
 data Spelling { words: List<Text>, number: Number }
 
 // Where two names fit, the longer is meant. If several parties have that name, it refers to all.
@@ -77,7 +79,7 @@ fn spellings_by_first_word(register: Register) -> Map<Text, List<Spelling>> {
 fn aliases(name: Str) -> List<List<Text>> {
   tokens = Tokens(name)
   var found = List<List<Text>>(), words = List<Text>(), at = 0
-  while at < tokens.all.size and not tokens.is_any(at, ["(", ","]) {
+  while at < tokens.all.size and tokens.after_any(at, name_endings) is none {
     if words.is_empty() and tokens.after_any(at, prefixes) is some(next) {
       at = next
       continue

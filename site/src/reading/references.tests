@@ -64,6 +64,7 @@ test "the many ways to write a range" {
     "defendant No. 2 to defendant No. 5",
     "the second defendant to the fifth defendant",
     "Defts. 2 to 5",
+    "D.Nos.2 to 5",
     "defendants D2 to D5",
   )
   expect read(draft) == "D2..D5"
@@ -72,7 +73,7 @@ test "the many ways to write a range" {
 test "a payment down the list, or across it, isn't a range" {
   expect read("paid by defendant 5 to defendant 2") == "D5; D2"
   expect read("paid by plaintiff 1 to defendant 2") == "P1; D2"
-  expect read("D-2, D-5") == "D2; D5"
+  expect read(each("D-2, D-5", "D2/D5")) == "D2; D5"
   expect read("paid by defendants 1 to 3 to defendant 5") == "D1..D3; D5"
 }
 
@@ -106,6 +107,7 @@ test "a title without a number means the whole side" {
 }
 
 test "a number that can't be read isn't passed over" {
+  expect read(each("defendants 1 and IV", "D1 to ___", "defendants 3 to\n\n6")) == "unreadable"
   expect read(each("defendant No. ___", "defendant Nos. II to V", "defendant no 0")) == "unreadable"
 }
 
@@ -115,7 +117,8 @@ test "a numbered title that the case doesn't use is noticed" {
 
 test "names are found whatever their honorifics and punctuation" {
   var case = suit()
-  people = entrants(:second, ["Smt. K.R. Uma alias Umadevi", "Bhim", "Farid", "The State"])
+  people =
+    entrants(:second, ["Smt. K.R. Uma alias Umadevi", "Bhim s/o Gopal", "Farid", "The State"])
   case.register.record(day("2001-01-01"), :addition, "", people)
   expect read("K R Uma, or Umadevi", case: case) == "D6; D6"
   expect read("BHIM RAO and Bhim", case: case) == "D1; D7"

@@ -1,3 +1,5 @@
+import ../rules/number { Place }
+
 fn shown(listing: Listing?) -> Text {
   spans = listing?.spans else return "nothing"
   spans
@@ -17,6 +19,8 @@ test "lists and ranges, in figures or words" {
   expect read(each("2 to 5", "two to five", "2-5", "2 – 5", "02 through 05", "2 up to No. 5"))
     == "2..5"
   expect read(each("1, 3 and 7", "1,3,7", "one, three, and seven", "1 & 3 and/or 7")) == "1 3 7"
+  expect read(each("1; 3; 7", "1 3 and also 7", "1, and, 3 along with No. 7")) == "1 3 7"
+  expect read(each("2 -- 5", "2 ~ 5", "2 until 5")) == "2..5"
   expect read("1 to 3, 5 and 8 to 10 shall pay") == "1..3 5 8..10"
   expect read("twenty-one to twenty-five") == "21..25"
   expect read("1 to 5 to two buyers") == "1..5 2"
@@ -27,6 +31,9 @@ test "lists and ranges, in figures or words" {
 test "heirs, however they're written" {
   expect read(each("2(a)", "2 (A)", "2a", "2-A", "2/1", "2(1)", "2[a]", "two (a)")) == "2(a)"
   expect read(each("2(a) to 2(c)", "2(a) to (c)", "2A-2C", "2/1 to 2/3")) == "2(a)..2(c)"
+  expect read(each("2(a to c)", "2(a-c)", "2A to C")) == "2(a)..2(c)"
+  expect read("2a, b and c") == "2(a) 2(b) 2(c)"
+  expect read(each("2(a) and P.W.1", "2(a), s/o Ram", "2(a) and a clerk")) == "2(a)"
   expect read("2(b)(i), (ii) and (c)") == "2(b)(i) 2(b)(ii) 2(c)"
   expect read(each("2 (a minor)", "2 (LR)", "2 a farmer", "2's")) == "2"
 }
@@ -40,7 +47,7 @@ test "a list goes on past a name or a remark" {
 
 test "a list stops at what isn't a party's number" {
   expect read(each("2, 12.03.2020", "2 and 50,000", "2 to pay 5", "2 and\n\n3. Costs")) == "2"
-  expect read("5 to one Ram Lal") == "5"
+  expect read(each("5 to one Ram Lal", "5 to 2nd plaintiff")) == "5"
   expect read("3, 5 lakh", is_plural: false) == "3"
   expect read("2 and 3 share the well") == "2 3"
   expect read(each("12.03.2020", "0", "shall")) == "nothing"

@@ -1,0 +1,53 @@
+// The words that come between and around the numbers of a list.
+import ./tokens { Tokens }
+
+const range_words: [Str; 9] = ["to", "-", "~", "through", "thru", "till", "until", "upto", "up to"]
+
+const list_words: [Str; 10] = [
+  ",", ";", "&", "and / or", "and", "or", "also", "as also", "as well as", "along with",
+]
+
+const longest_aside = 24
+
+// A run of such words, as in ", and also". `next` is the position after it.
+pub data Joiner { is_range: Bool, next: Int }
+
+pub fn joiner_at(tokens: Tokens, at: Int) -> Joiner? {
+  var joiner = Joiner { is_range: false, next: at }
+  loop {
+    if tokens.after_any(joiner.next, range_words) is some(next) {
+      joiner = Joiner { is_range: true, next }
+    } else {
+      joiner.next = tokens.after_any(joiner.next, list_words) else break
+    }
+  }
+
+  if joiner.next > at { joiner } else { none }
+}
+
+// Steps over "No.", "Nos", "at serial number" and the like.
+pub fn after_marker(tokens: Tokens, at: Int) -> Int {
+  start = tokens.skip(tokens.skip(at, ["at"]), ["serial", "sl .", "sl", "sr .", "sr", "s ."])
+  next = tokens.after_any(start, ["no", "nos", "number", "numbers", "#"]) else return at
+  tokens.skip(tokens.skip(tokens.skip(next, ["( s )", "' s", ". s"]), ["."]), [": -", ":", "-"])
+}
+
+// Steps over what's said of one party, as in "2 (since deceased) and 3" or "2, Ram Lal, and 3".
+pub fn after_aside(tokens: Tokens, at: Int) -> Int {
+  if tokens.text(at) == "(" {
+    for close in at..at + longest_aside {
+      if tokens.text(close) == ")" { return close + 1 }
+    }
+  }
+
+  start = tokens.skip(at, [",", "-"])
+  var next = start
+  while is_part_of_name(tokens, next) { next = tokens.skip(next + 1, ["."]) }
+
+  // The dash of "Annexure-5" or "D-5" doesn't begin a range.
+  if next > start and tokens.text(next) != "-" { next } else { tokens.skip(at, ["herein"]) }
+}
+
+pub fn is_part_of_name(tokens: Tokens, at: Int) -> Bool {
+  tokens.is_capitalized(at) and joiner_at(tokens, at) is none
+}

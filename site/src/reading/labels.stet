@@ -1,0 +1,98 @@
+// Reads one party's number. Each reader returns the position after it too.
+import ../rules/number { Number, Place, Side, Span, place_label }
+import ./joiners { is_part_of_name, joiner_at }
+import ./numerals { cardinal, ordinal }
+import ./titles { is_title }
+import ./tokens { Tokens }
+
+const most_heirs = 99
+
+// A number with its branch, in any of the styles 2(a)(i), 2a, 2-A and 2/1.
+pub fn number_at(tokens: Tokens, at: Int, side: Side) -> (Number, Int)? {
+  (serial, next) = try cardinal(tokens, at)
+  with_branch(tokens, next, Number { side, serial: try Place.of(serial) })
+}
+
+fn with_branch(tokens: Tokens, at: Int, stem: Number) -> (Number, Int) {
+  var number = stem, next = at
+  while place_at(tokens, next, number.branch.size) is some((place, end)) {
+    (number, next) = (number.heir(place), end)
+  }
+
+  (number, next)
+}
+
+pub fn ordinal_number(tokens: Tokens, at: Int, side: Side) -> (Number, Int)? {
+  (serial, next) = try ordinal(tokens, at)
+  (Number { side, serial: try Place.of(serial) }, next)
+}
+
+// A number that follows another in a list. After 2(a)(i), "(ii)" is 2(a)(ii), and "(b)" is 2(b).
+pub fn later_number(tokens: Tokens, at: Int, previous: Number) -> (Number, Int)? {
+  // Orders speak of a sale "to one Ram Lal", or "to 2nd plaintiff".
+  if tokens.text(at) == "one" and is_part_of_name(tokens, at + 1) { return none }
+  if ordinal(tokens, at) is some((_, next)) and is_title(tokens, next) { return none }
+
+  for depth in reverse 0..previous.branch.size {
+    (place, next) =
+      bracketed_place(tokens, at, depth) else (bare_place(tokens, at, depth) else continue)
+    stem = Number { ..previous, branch: previous.branch[..depth] }
+    return with_branch(tokens, next, stem.heir(place))
+  }
+
+  number_at(tokens, at, previous.side)
+}
+
+// The "(a to c)" of "2(a to c)".
+pub fn range_of_heirs(tokens: Tokens, at: Int, stem: Number) -> (Span, Int)? {
+  joiner = try joiner_at(tokens, at + 2)
+  if tokens.text(at) != "(" or not joiner.is_range or tokens.text(joiner.next + 1) != ")" {
+    return none
+  }
+
+  first = try read_place(tokens.text(at + 1), stem.branch.size)
+  last = try read_place(tokens.text(joiner.next), stem.branch.size)
+  (Span { from: stem.heir(first), to: stem.heir(last) }, joiner.next + 2)
+}
+
+fn place_at(tokens: Tokens, at: Int, depth: Size) -> (Place, Int)? {
+  if tokens.text(at) == "(" { return bracketed_place(tokens, at, depth) }
+  mark = tokens.text(at)
+  label_at = tokens.skip(at, ["/", "-"])
+  if not tokens.is_attached(at) or not tokens.is_attached(label_at) { return none }
+
+  // "2-5" is a range, and in "D2-D5" or "D2/D5" the letter begins another number.
+  if tokens.has_shape(label_at, :figure) and mark != "/" { return none }
+  if label_at > at and is_initial(tokens, label_at) { return none }
+  (try read_place(tokens.text(label_at), depth), label_at + 1)
+}
+
+fn bracketed_place(tokens: Tokens, at: Int, depth: Size) -> (Place, Int)? {
+  if tokens.text(at) != "(" or tokens.text(at + 2) != ")" { return none }
+  (try read_place(tokens.text(at + 1), depth), at + 3)
+}
+
+// The "c" of "2a to c". An "a" or an "I" there is an ordinary word.
+fn bare_place(tokens: Tokens, at: Int, depth: Size) -> (Place, Int)? {
+  if not tokens.has_shape(at, :word) or tokens.is_any(at, ["a", "i"]) or is_initial(tokens, at) {
+    return none
+  }
+
+  (try read_place(tokens.text(at), depth), at + 1)
+}
+
+// Whether the letter only begins something, such as "D-5", "P.W.1" or "s/o".
+fn is_initial(tokens: Tokens, at: Int) -> Bool {
+  tokens.has_shape(at, :word)
+    and (tokens.has_shape(tokens.skip(at + 1, ["-"]), :figure)
+      or (tokens.is_any(at + 1, [".", "/"]) and tokens.is_attached(at + 2)))
+}
+
+// Figures are accepted at any depth, since some courts write 2(1) or 2/1 for 2(a).
+fn read_place(label: Str, depth: Size) -> Place? {
+  for place in 1..=most_heirs {
+    if label == place_label(depth, place) or label == "{place}" { return place }
+  }
+
+  none
+}
