@@ -20,7 +20,7 @@ pub data Point {
 }
 
 // A stretch of the draft, with the worst verdict of the references that it's in.
-pub data Piece { key start: Size, text: Text, verdict: Verdict? }
+pub data Piece { start: Size, text: Text, verdict: Verdict? }
 
 // `caution` is there if the date leaves out some of the case's orders.
 pub data Review {

@@ -1,5 +1,5 @@
 import ../rules/example { example_case, example_draft }
-import ../rules/fixtures { day, defendant, plain_suit }
+import ../rules/fixtures { day, defendant, entrants, plain_suit }
 
 fn reviewed(draft: Str, case: Case = example_case()) -> Review {
   review(case, day("2025-01-01"), draft)
@@ -63,4 +63,23 @@ test "loose ends are listed whatever the draft says" {
     "Defendant 2(b)(ii), Aarav Patil, is a minor with no guardian ad litem on record.",
     "Defendant 5, Yusuf Shaikh, died on 27.01.2024, and no legal representative is on record.",
   ]
+}
+
+test "a long draft in a suit against a whole village" {
+  var register = plain_suit()
+  register.record(
+    day("2001-01-01"),
+    :addition,
+    "",
+    entrants(:second, List<Str>.filled(195, "Villager")),
+  )
+  for serial in 10..=200 by 10 {
+    register.record(day("2002-01-01"), :death(defendant(serial), none), "", [])
+  }
+
+  // Of the ranges 1 to 5, 6 to 10 and so on, every second one ends in someone who has died.
+  draft = List.filled_by(40, i => "Notice to defendants {i * 5 + 1} to {i * 5 + 5}.").join("\n")
+  found = reviewed(draft, case: Case { ..example_case(), register })
+  expect (found.count(:flagged), found.count(:clear)) == (20, 20)
+  expect found.points.last()?.remainder == "defendants 196 to 199"
 }

@@ -18,7 +18,7 @@ fn stretches(line: Line, today: Date) -> List<Stretch> {
   dates = [line.arrival.date] + line.history.map(step => step.date)
   var found = List<Stretch>()
   for at, from in dates {
-    phase = phase_of(Line { ..line, history: line.history[..at] }) else break
+    phase = phase_of(Line { ..line, history: copy line.history[..at] }) else break
     to = dates.get(at + 1) else today
     if found.last()?.phase == phase {
       found[found.size - 1].to = to

@@ -46,7 +46,8 @@ pub view DraftScreen(case: Case, checked: Review) {
           {checked.tally()}
         }
       </p>
-      for point in checked.points key point.finding.reference {
+      // The keys are positions, since a key that held an offset would change at each keystroke.
+      for i, point in checked.points key i {
         <PointCard point={point} on.find={find(point)} on.reword={reword(point)}/>
       }
     </section>
@@ -61,7 +62,7 @@ view Editor(pieces: List<Piece>) {
   <div class="editor">
     <div class="layers">
       <div class="marked" aria-hidden="true">
-        for piece in pieces {
+        for i, piece in pieces key i {
           if piece.verdict is some(verdict) {
             <mark id="piece-{piece.start}" data-verdict={verdict.name}>{piece.text}</mark>
           } else {
