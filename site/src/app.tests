@@ -45,6 +45,7 @@ test "the orders are listed by date, and those after the heading's date are set 
   expect tab.count(css(".divider")) == 0
   tab.click("Heading as on 14.09.2015")
   expect tab.is_visible("After 14.09.2015, so not in this heading")
+  expect tab.texts(css(".divider + .order .link")) == ["04.10.2021"]
   expect tab.texts(css(".later b")) == ["Heirs substituted", "Death recorded"]
 }
 

@@ -68,3 +68,11 @@ test "only those whom an order could be about are offered" {
   offered = OrderForm { kind: :majority }.candidates(example_case(), day("2027-03-01"))
   expect offered.map(line => line.number.label()) == ["2(b)(ii)"]
 }
+
+test "correcting a cancelled order doesn't restore it" {
+  var case = example_case()
+  case.register.revise(1, Order { ..case.register.orders[1], is_cancelled: true }, [])
+  form = OrderForm { ..OrderForm.correcting(1, case.register.orders[1]), note: "Recalled" }
+  form.save(edit case, day("2027-03-01"))
+  expect case.register.orders[1].is_cancelled and case.register.orders[1].note == "Recalled"
+}

@@ -1,4 +1,5 @@
 import ../rules/example { example_case, example_draft }
+import ../rules/order { Order }
 import ../rules/fixtures { day, defendant, entrants, plain_suit }
 
 fn reviewed(draft: Str, case: Case = example_case()) -> Review {
@@ -82,4 +83,11 @@ test "a long draft in a suit against a whole village" {
   found = reviewed(draft, case: Case { ..example_case(), register })
   expect (found.count(:flagged), found.count(:clear)) == (20, 20)
   expect found.points.last()?.remainder == "defendants 196 to 199"
+}
+
+test "a death that was entered by mistake and cancelled raises no flag or caution" {
+  var case = example_case()
+  case.register.revise(8, Order { ..case.register.orders[8], is_cancelled: true }, [])
+  found = review(case, day("2024-02-01"), "defendant 5")
+  expect found.count(:clear) == 1 and found.caution is none
 }

@@ -31,6 +31,8 @@ pub data Finding {
 pub type Verdict = flagged | queried | clear
 
 pub fn Finding.verdict(self) -> Verdict {
+  claim if not @gone.is_empty() { result != :clear }
+
   if @gone.is_empty() and @concerns.is_empty() { return :clear }
   if @reference.form == :general { :queried } else { :flagged }
 }

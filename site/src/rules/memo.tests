@@ -1,6 +1,6 @@
 import ../output/documents { heading_paragraphs, plain_text }
 import ./example { example_case }
-import ./fixtures { day, defendant, entrants, plain_suit }
+import ./fixtures { day, defendant, entrants, plain_suit, plaintiff }
 
 fn example_text(date: Str) -> Text {
   plain_text(heading_paragraphs(memo_on(example_case(), day(date))))
@@ -70,4 +70,17 @@ test "an heir who comes later has a date of their own" {
     "",
     "Brought on record by order dated 02.02.2002",
   ]
+}
+
+test "a minor plaintiff has a next friend" {
+  var case = example_case()
+  case.register.record(
+    day("2016-01-01"),
+    :guardianship(plaintiff(1, branch: [2]), "Sunanda"),
+    "",
+    [],
+  )
+  entry = memo_on(case, day("2016-01-01")).blocks[0].entries[2]
+  expect entry.wording() == "Prakash Jadhav, son, r/o Devgaon, minor, through next friend Sunanda"
+  expect entry.remarks == ["Next friend appointed by order dated 01.01.2016"]
 }

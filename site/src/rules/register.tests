@@ -126,3 +126,15 @@ test "a saved register is only read if it keeps the rules" {
   expect json.try_decode<Register>(saved.replace(`2,"branch":[1]`, `3,"branch":[1]`)) is none
   expect json.try_decode<Register>(saved.replace("2001-01-01", "1990-01-01")) is none
 }
+
+test "a cancelled order doesn't stand in the way of another" {
+  var register = plain_suit()
+  register.record(day("2001-01-01"), :striking_out(defendant(2)), "", [])
+  register.cancel(1)
+  register.substitute("2002-01-01", defendant(2), ["Gita"])
+  restored = Order { ..register.orders[1], is_cancelled: false }
+  expect register.revise(1, restored, []) fails Refusal.conflict(Conflict {
+    at: 2,
+    flaw: :cannot_follow(1),
+  })
+}

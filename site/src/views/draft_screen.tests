@@ -52,6 +52,7 @@ test "a new order is checked against the draft at once" {
   tab.click("Save order")
   tab.click("Check a draft")
   expect marks(tab, "flagged")[0] == "Defendants 1 and 3"
+  expect tab.texts(css("[role=tab] .badge")) == ["5"]
 }
 
 test "those who remain can be put in the draft, and taken out again" {
@@ -89,4 +90,15 @@ test "each case keeps its own draft" {
   tab.reload()
   tab.click("Check a draft")
   expect tab.texts(css(".reasons li")) == ["There is no defendant 3 in this case."]
+}
+
+test "deleting a case erases its draft, and no other" {
+  tab = open_tab("/")
+  start_case(tab)
+  tab.click("Check a draft")
+  tab.type("Draft order", "Notice to D3.")
+  tab.click("Cases")
+  tab.click("Delete Regular Civil Suit No. 214 of 1998")
+  tab.click("Delete")
+  expect tab.stored(:local, "drafts") == `{"by_case":[[2,"Notice to D3."]]}`
 }
