@@ -91,3 +91,33 @@ test "a death that was entered by mistake and cancelled raises no flag or cautio
   found = review(case, day("2024-02-01"), "defendant 5")
   expect found.count(:clear) == 1 and found.caution is none
 }
+
+// Each reference, with the gone parties that it reports.
+fn reported(draft: Str) -> List<Text> {
+  reviewed(draft).findings.map(finding => {
+    gone = finding.gone.map(line => line.number.label()).join(" ")
+    quote = draft[finding.reference.start..finding.reference.end]
+    "{quote}: {if finding.verdict() == :clear { "in order" } else { gone }}"
+  })
+}
+
+test "a list goes on after “nor”, in figures or ordinals" {
+  expect reported(
+    "Neither defendant No.3 nor No.4 has appeared. Neither the 4th nor the 3rd defendant has replied."
+  ) == ["defendant No.3 nor No.4: 4", "4th nor the 3rd defendant: 4"]
+}
+
+test "a list goes on after “together with”, and after “and” whatever follows" {
+  expect reported(
+    "Defendants 1 and 3 together with 5 shall pay. Defendant No.1 and 4 share the well."
+  ) == ["Defendants 1 and 3 together with 5: 5", "Defendant No.1 and 4: 4"]
+}
+
+test "“and two others” needs attention for the same reasons as “and others”" {
+  draft = "Defendant No.1 and two others are absent."
+  expect reported(draft) == ["Defendant No.1 and two others: 2 2(b) 4 5"]
+  reasons = reviewed(draft).points[0].reasons
+  expect reasons == reviewed("Defendant No.1 and others are absent.").points[0].reasons
+  expect reasons.last()
+    == "Defendant 2(b)(ii), Aarav Patil, is a minor with no guardian ad litem on record."
+}
