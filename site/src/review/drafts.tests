@@ -1,0 +1,125 @@
+// Writes drafts about parties who are chosen first, and expects the check to find just those. They
+// are for the example suit, where defendants 2, 4 and 5 are gone.
+import ../rules/check { Finding }
+import ../rules/example { example_case }
+import ../rules/fixtures { day }
+import ./review { review }
+
+table Party | figure: Str | word: Str | ordinal: Str | is_gone: Bool {
+  shankar   | "1"         | "one"     | "1st"        | false
+  ramrao    | "2"         | "two"     | "second"     | true
+  kamala    | "3"         | "three"   | "third"      | false
+  tahsildar | "4"         | "four"    | "4th"        | true
+  yusuf     | "5"         | "five"    | "5th"        | true
+  bank      | "6"         | "six"     | "sixth"      | false
+}
+
+table Opening | text: Str {
+  singular    | "Defendant No."
+  bare        | "defendant "
+  plural      | "Defendants "
+  short       | "D"
+}
+
+// After a conjunction, a number is a party whatever word follows it.
+table Link | text: Str         | is_conjunction: Bool {
+  plain    | " and "           | true
+  sign     | " & "             | true
+  either   | " or "            | true
+  neither  | " nor "           | true
+  serial   | ", and "          | true
+  clause   | "; and "          | true
+  comma    | ", "              | false
+  also     | ", so also "      | false
+  together | " together with " | false
+  along    | " along with "    | false
+  closed   | " alongwith "     | false
+}
+
+type Style = figure | word | marked | named
+
+data Item { link: Link, party: Party, style: Style }
+
+fn Item.text(self) -> Text {
+  number = match @style {
+    :figure => "{@party.figure}"
+    :word => "{@party.word}"
+    :marked => "No.{@party.figure}"
+    :named => "{@party.figure} (since served)"
+  }
+
+  "{@link.text}{number}"
+}
+
+type Items = List<Item> where it.size <= 4
+
+data Written { opening: Opening, first: Party, rest: Items }
+
+fn Written.text(self) -> Text {
+  "{@opening.text}{@first.figure}{@rest.map(item => item.text()).join("")}"
+}
+
+fn Written.parties(self) -> List<Party> { [@first] + @rest.map(item => item.party) }
+
+fn findings(draft: Str) -> List<Finding> {
+  review(example_case(), day("2025-01-01"), draft).findings
+}
+
+// Whether it takes in just these parties, and is in order just if none of them is gone.
+fn is_about(finding: Finding, parties: [Party]) -> Bool {
+  covered = finding.covered.filter(line => line.number.branch.is_empty())
+  covered.all(line => line.number.side == :second)
+    and covered.map(line => line.number.label())
+      == Party.all.filter(party => parties.has(party)).map(party => "{party.figure}")
+    and (finding.verdict() == :clear) == parties.all(party => not party.is_gone)
+}
+
+fn is_one_reference(draft: Str, parties: [Party]) -> Bool {
+  findings(draft) is [only] and is_about(only, parties)
+}
+
+test "a list takes in everyone who is written in it" (list: Written) {
+  expect is_one_reference("{list.text()} shall pay.", list.parties())
+}
+
+test "a list of ordinals does too" (first: Party, rest: Items, has_articles: Bool) {
+  article = if has_articles { "the " } else { "" }
+  later = rest.map(item => "{item.link.text}{article}{item.party.ordinal}").join("")
+  parties = [first] + rest.map(item => item.party)
+  expect is_one_reference("The {first.ordinal}{later} defendant shall pay.", parties)
+}
+
+test "after a conjunction, a number is a party whatever word follows" (list: Written, last: Item) {
+  if not last.link.is_conjunction { return }
+  for following in [
+    "share the well", "acres away", "per their counsel", "other than as heirs", "Ram Lal",
+    "may appeal", "May appeal", "MAY APPEAL", "march on", "Jan Mohammad", "rupees 500 each",
+    "Rs. 500 each",
+  ] {
+    draft = "{list.text()}{last.text()} {following}."
+    expect is_one_reference(draft, list.parties() + [last.party])
+  }
+}
+
+test "a date, a percentage or a sum is never a party" (list: Written, link: Link) {
+  for figure in [
+    "4.05.2020", "4/5/20", "4-5-2020", "4 March 2020", "4th May", "4th day of Sept., 2020", "4%",
+    "4.5 %", "4 per cent", "four percent", "4,000", "4,50,000", "50,000", "4 lakh", "400/-",
+    "four thousand", "400 rupees",
+  ] {
+    expect is_one_reference("{list.text()}{link.text}{figure} and so on.", list.parties())
+  }
+}
+
+test "however many others there are, they could be anyone" (list: Written, count: u16) {
+  for others in [
+    "and others", "and another", "& Anr.", "and {count} others", "& {count} Ors.", "and one other",
+    "and three others", "and twenty-one others", "and one hundred and five others",
+    "and 1,200 others", "and two thousand others", "together with three others",
+  ] {
+    for gap in [" ", ", "] {
+      expect is_one_reference("{list.text()}{gap}{others} are absent.", Party.all)
+      expect is_one_reference("The {list.first.ordinal} defendant{gap}{others} left.", Party.all)
+    }
+  }
+}
