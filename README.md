@@ -57,6 +57,8 @@ It reads English: "defendants two to five", "Deft. Nos. 1, 3 & 4", "the 2nd defe
 flags a number that isn't a party's on that date, a backwards range, a minor with no guardian, and
 someone who had died by the date though the order came later.
 
+- A list of numbers or ordinals goes on after a comma, "and", "&", "or", "nor", "also", "so also",
+  "as well as", "along with", "alongwith" and "together with".
 - "The defendants" includes the whole side, so it gets a milder flag once anyone on it is gone.
 - Where words could be read two ways, it prefers a needless flag. "Sold by D2 to D5" is taken as a
   range, and "the heirs of defendant 2" is flagged.

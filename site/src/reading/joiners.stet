@@ -7,16 +7,21 @@ const list_words: [Str; 10] = [
   ",", ";", "&", "and / or", "and", "or", "also", "as also", "as well as", "along with",
 ]
 
+// These don't carry on a list of exhibits, since the D4 of "Exs. P1 and P2, nor D4" may be a party.
+const party_list_words: [Str; 4] = ["nor", "so also", "together with", "alongwith"]
+
 const longest_aside = 24
 
 // A run of such words, as in ", and also". `next` is the position after it.
 pub data Joiner { is_range: Bool, next: Int }
 
-pub fn joiner_at(tokens: Tokens, at: Int) -> Joiner? {
+pub fn joiner_at(tokens: Tokens, at: Int, is_of_parties: Bool = true) -> Joiner? {
   var joiner = Joiner { is_range: false, next: at }
   loop {
     if tokens.after_any(joiner.next, range_words) is some(next) {
       joiner = Joiner { is_range: true, next }
+    } else if is_of_parties and tokens.after_any(joiner.next, party_list_words) is some(next) {
+      joiner.next = next
     } else {
       joiner.next = tokens.after_any(joiner.next, list_words) else break
     }

@@ -90,6 +90,7 @@ test "exhibits, witnesses and citations aren't parties" {
   expect read("Ex. D2, Exs. P1 to P4 and D3, Exh.D-5, Annexure P-2, PW1, D.W.2, p. 12, C.R.P. 4")
     == ""
   expect read("On Ex. D1, D2 has signed.") == "D2"
+  expect read("P.W.1 hasn't proved Exs. P1 and P2, nor D2 his title.") == "D2"
   appeal = Case { ..suit(), proceeding: :appeal }
   expect read("I.A. 7 under O.22 R.4 by A1 against R-3", case: appeal) == "P1; D3"
 }
