@@ -59,6 +59,9 @@ someone who had died by the date though the order came later.
 
 - A list of numbers or ordinals goes on after a comma, "and", "&", "or", "nor", "also", "so also",
   "as well as", "along with", "alongwith" and "together with".
+- In a list, a number after "and", "&", "or" or "nor" is a party whatever word follows, even in
+  "defendant 3 and two acres" or "and one Ram Lal". A date, a percentage or a sum never is, as in
+  "4.05.2020", "4th March", "4 per cent", "50,000", "5 lakh" or "500 rupees".
 - "The defendants" includes the whole side, so it gets a milder flag once anyone on it is gone.
 - Where words could be read two ways, it prefers a needless flag. "Sold by D2 to D5" is taken as a
   range, and "the heirs of defendant 2" is flagged.

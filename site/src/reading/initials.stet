@@ -46,7 +46,8 @@ pub fn after_exhibits(tokens: Tokens, at: Int) -> Int? {
 
   start = after_marker(tokens, tokens.skip(at + 1, [".", "-"]))
   var end = try after_initial(tokens, start) + 1
-  while joiner_at(tokens, end, is_of_parties: false) is some(joiner) and (is_plural or joiner.is_range) {
+  while joiner_at(tokens, end, is_of_parties: false) is some(joiner)
+      and (is_plural or joiner.is_range) {
     end = (after_initial(tokens, joiner.next) else break) + 1
   }
 

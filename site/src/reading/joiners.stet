@@ -10,16 +10,19 @@ const list_words: [Str; 10] = [
 // These don't carry on a list of exhibits, since the D4 of "Exs. P1 and P2, nor D4" may be a party.
 const party_list_words: [Str; 4] = ["nor", "so also", "together with", "alongwith"]
 
+const conjunctions: [Str; 4] = ["and", "&", "or", "nor"]
+
 const longest_aside = 24
 
 // A run of such words, as in ", and also". `next` is the position after it.
-pub data Joiner { is_range: Bool, next: Int }
+pub data Joiner { is_range: Bool, next: Int, has_conjunction: Bool = false }
 
 pub fn joiner_at(tokens: Tokens, at: Int, is_of_parties: Bool = true) -> Joiner? {
   var joiner = Joiner { is_range: false, next: at }
   loop {
+    if tokens.is_any(joiner.next, conjunctions) { joiner.has_conjunction = true }
     if tokens.after_any(joiner.next, range_words) is some(next) {
-      joiner = Joiner { is_range: true, next }
+      joiner = Joiner { ..joiner, is_range: true, next }
     } else if is_of_parties and tokens.after_any(joiner.next, party_list_words) is some(next) {
       joiner.next = next
     } else {
@@ -28,6 +31,11 @@ pub fn joiner_at(tokens: Tokens, at: Int, is_of_parties: Bool = true) -> Joiner?
   }
 
   if joiner.next > at { joiner } else { none }
+}
+
+// Whether there's more to it than punctuation.
+pub fn Joiner.is_worded(self, tokens: Tokens) -> Bool {
+  @has_conjunction or tokens.has_shape(@next - 1, :word)
 }
 
 // Steps over "No.", "Nos", "at serial number" and the like.

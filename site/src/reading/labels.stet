@@ -1,8 +1,7 @@
 // Reads one party's number. Each reader returns the position after it too.
 import ../rules/number { Number, Place, Side, Span, place_label }
-import ./joiners { is_part_of_name, joiner_at }
+import ./joiners { joiner_at }
 import ./numerals { cardinal, ordinal }
-import ./titles { is_title }
 import ./tokens { Tokens }
 
 const most_heirs = 99
@@ -29,10 +28,6 @@ pub fn ordinal_number(tokens: Tokens, at: Int, side: Side) -> (Number, Int)? {
 
 // A number that follows another in a list. After 2(a)(i), "(ii)" is 2(a)(ii), and "(b)" is 2(b).
 pub fn later_number(tokens: Tokens, at: Int, previous: Number) -> (Number, Int)? {
-  // Orders speak of a sale "to one Ram Lal", or "to 2nd plaintiff".
-  if tokens.text(at) == "one" and is_part_of_name(tokens, at + 1) { return none }
-  if ordinal(tokens, at) is some((_, next)) and is_title(tokens, next) { return none }
-
   for depth in reverse 0..previous.branch.size {
     (place, next) =
       bracketed_place(tokens, at, depth) else (bare_place(tokens, at, depth) else continue)

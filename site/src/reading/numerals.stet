@@ -68,7 +68,7 @@ pub fn is_longer_figure(tokens: Tokens, at: Int) -> Bool {
   }
 }
 
-fn is_joined_to_figure(tokens: Tokens, at: Int) -> Bool {
+pub fn is_joined_to_figure(tokens: Tokens, at: Int) -> Bool {
   tokens.is_attached(at + 1) and tokens.is_attached(at + 2) and tokens.has_shape(at + 2, :figure)
 }
 

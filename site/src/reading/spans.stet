@@ -2,9 +2,11 @@
 // ways, it takes the one that covers more parties, since a needless flag costs less than a missed
 // one.
 import ../rules/number { Number, Side, Span, last_place }
-import ./joiners { Joiner, after_aside, after_marker, joiner_at }
+import ./amounts { after_thousands, is_date_or_amount }
+import ./joiners { Joiner, after_aside, after_marker, is_part_of_name, joiner_at }
 import ./labels { later_number, number_at, ordinal_number, range_of_heirs }
-import ./numerals { is_longer_figure, is_unit }
+import ./numerals { is_longer_figure, is_unit, ordinal }
+import ./titles { is_title }
 import ./tokens { Tokens }
 
 // `next` is the position after the list. One that's cut short ends in something unreadable.
@@ -47,7 +49,7 @@ fn Listing.take_range_of_heirs(edit self, tokens: Tokens) {
 }
 
 // Takes in the end of a range or another item, if one follows `at`. After a plural title, a comma
-// may have been left out. After a singular one, "3, 5 lakh" is one party and a sum.
+// may have been left out. After a singular one, "3, 5 acres" is one party and an area.
 fn Listing.take_number(edit self, tokens: Tokens, at: Int, is_plural: Bool) -> Bool {
   is_run_on = is_plural and at == @next and tokens.has_shape(at, :figure)
   joiner = if is_run_on {
@@ -58,13 +60,32 @@ fn Listing.take_number(edit self, tokens: Tokens, at: Int, is_plural: Bool) -> B
 
   start = after_marker(tokens, joiner.next)
   (number, next) = later_number(tokens, start, @last().to) else return false
-  if not joiner.is_range {
-    if is_longer_figure(tokens, start) { return false }
-    if not is_plural and (is_unit(tokens, next) or tokens.text(at) == ";") { return false }
+  if is_never_party(tokens, start, joiner) { return false }
+  if joiner.is_range or not joiner.has_conjunction {
+    // Orders speak of a sale "to one Ram Lal".
+    if tokens.text(start) == "one" and is_part_of_name(tokens, start + 1) { return false }
   }
 
-  @join(joiner, number, next)
+  if not (is_plural or joiner.is_range or joiner.has_conjunction) {
+    if is_unit(tokens, next) or tokens.text(at) == ";" { return false }
+  }
+
+  // The "th" of "3 and 4th" goes with its figure.
+  has_ending = ordinal(tokens, start)?.1 == next + 1 and tokens.is_attached(next)
+  @join(joiner, number, if has_ending { next + 1 } else { next })
   true
+}
+
+// Whether the number here is no part of the list, even after "and".
+fn is_never_party(tokens: Tokens, at: Int, joiner: Joiner) -> Bool {
+  // The ordinals of "to 2nd plaintiff" have a title of their own.
+  if ordinal_list(tokens, at, :first) is some(list) and is_title(tokens, list.next) { return true }
+  if is_date_or_amount(tokens, at) { return true }
+  if joiner.is_range { return false }
+
+  // "And 4,500" is a sum, but "1,4,120" and "Nos.4,120" are lists.
+  is_longer_figure(tokens, at)
+    or (at == joiner.next and joiner.is_worded(tokens) and after_thousands(tokens, at) is not none)
 }
 
 fn Listing.take_ending(edit self, tokens: Tokens, side: Side) {

@@ -43,6 +43,7 @@ test "a list goes on past a name or a remark" {
   expect read("2, Smt. Devi Bai, and No. 4") == "2 4"
   expect read("2 Ram Lal to 5 Farid") == "2..5"
   expect read("2 herein and 4") == "2 4"
+  expect read("1, 2 St. Xavier School and 4") == "1 2 4"
 }
 
 test "a list stops at what isn't a party's number" {
@@ -51,6 +52,20 @@ test "a list stops at what isn't a party's number" {
   expect read("3, 5 lakh", is_plural: false) == "3"
   expect read("2 and 3 share the well") == "2 3"
   expect read(each("12.03.2020", "0", "shall")) == "nothing"
+}
+
+test "after a singular title, only a conjunction outweighs the word after a number" {
+  expect read(each("3 and 5 acres", "3; and 5", "3 and also 5 share"), is_plural: false) == "3 5"
+  expect read(each("3, 5 acres", "3; 5", "3 together with 5 acres"), is_plural: false) == "3"
+  expect read("3 and 4th and 5th", is_plural: false) == "3 4 5"
+  expect read("3 and 4th and 5th plaintiffs", is_plural: false) == "3"
+  expect read("3 and one Ram Lal", is_plural: false) == "3 1"
+}
+
+test "a comma in a figure makes it a sum only where a list is unlikely" {
+  expect read(each("1 and 4,500", "1 together with 4,25,500", "1 - 4,000", "1 to 4%")) == "1"
+  expect read(each("1,4,120", "1 and Nos.4,120")) == "1 4 120"
+  expect read("1 to 4,120") == "1..4 120"
 }
 
 test "ordinals" {
