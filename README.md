@@ -62,6 +62,8 @@ someone who had died by the date though the order came later.
 - In a list, a number after "and", "&", "or" or "nor" is a party whatever word follows, even in
   "defendant 3 and two acres" or "and one Ram Lal". A date, a percentage or a sum never is, as in
   "4.05.2020", "4th March", "4 per cent", "50,000", "5 lakh" or "500 rupees".
+- "And others", "and another" and "and two others", with any number, take in the whole side. So does
+  "along with two others".
 - "The defendants" includes the whole side, so it gets a milder flag once anyone on it is gone.
 - Where words could be read two ways, it prefers a needless flag. "Sold by D2 to D5" is taken as a
   range, and "the heirs of defendant 2" is flagged.

@@ -52,6 +52,14 @@ fn is_amount(tokens: Tokens, at: Int) -> Bool {
     or (tokens.text(next) == "rupees" and cardinal(tokens, next + 1) is none)
 }
 
+// The position after a whole number of any size, in figures or words.
+pub fn after_count(tokens: Tokens, at: Int) -> Int? {
+  if tokens.has_shape(at, :figure) { return after_thousands(tokens, at) else at + 1 }
+  (_, next) = try cardinal(tokens, at)
+  rest_at = tokens.after_any(next, ["thousand and", "thousand"]) else return next
+  cardinal(tokens, rest_at)?.1 else next + 1
+}
+
 // The position after a figure with commas in it, such as "4,500" or "1,25,500".
 pub fn after_thousands(tokens: Tokens, at: Int) -> Int? {
   if not tokens.has_shape(at, :figure) or tokens.text(at).size > 2 { return none }

@@ -90,8 +90,13 @@ fn numbered_mention(first: Int, resume: Int, listing: Listing) -> Mention {
 fn numbers_around(tokens: Tokens, at: Int, title: Title) -> Listing? {
   side = title.side else :first
   before = ordinal_list(tokens, at, side) else return numbers_after(tokens, title, side)
-  after = numbers_after(tokens, title, side) else Listing { spans: [], next: title.end }
-  Listing { ..after, spans: before.spans + after.spans }
+  if numbers_after(tokens, title, side) is some(after) {
+    return Listing { ..after, spans: before.spans + after.spans }
+  }
+
+  var listing = Listing { ..before, next: title.end }
+  _ = listing.take_others(tokens, side)
+  listing
 }
 
 // Without a "No.", the number may be a quantity, as in "allot the plaintiff two acres".

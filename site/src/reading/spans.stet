@@ -2,7 +2,7 @@
 // ways, it takes the one that covers more parties, since a needless flag costs less than a missed
 // one.
 import ../rules/number { Number, Side, Span, last_place }
-import ./amounts { after_thousands, is_date_or_amount }
+import ./amounts { after_count, after_thousands, is_date_or_amount }
 import ./joiners { Joiner, after_aside, after_marker, is_part_of_name, joiner_at }
 import ./labels { later_number, number_at, ordinal_number, range_of_heirs }
 import ./numerals { is_longer_figure, is_unit, ordinal }
@@ -19,6 +19,7 @@ pub fn numbered_list(tokens: Tokens, at: Int, side: Side, is_plural: Bool) -> Li
   var listing = Listing { spans: [Span.only(first)], next: after_first }
   loop {
     listing.take_range_of_heirs(tokens)
+    if listing.take_others(tokens, side) { return listing }
     if listing.take_number(tokens, listing.next, is_plural) { continue }
     if not listing.take_number(tokens, after_aside(tokens, listing.next), is_plural) { break }
   }
@@ -88,12 +89,34 @@ fn is_never_party(tokens: Tokens, at: Int, joiner: Joiner) -> Bool {
     or (at == joiner.next and joiner.is_worded(tokens) and after_thousands(tokens, at) is not none)
 }
 
+// "And others" could be anyone on the side, however many it says there are.
+pub fn Listing.take_others(edit self, tokens: Tokens, side: Side) -> Bool {
+  @next = after_others(tokens, @next)
+    else (after_others(tokens, after_aside(tokens, @next)) else return false)
+  @spans.push(Span.whole(side))
+  true
+}
+
+// The position after "and others", "& Anr." or "along with two others", if that comes next.
+fn after_others(tokens: Tokens, at: Int) -> Int? {
+  joiner = try joiner_at(tokens, at)
+  if joiner.is_range or not joiner.is_worded(tokens) { return none }
+  if tokens.is_any(joiner.next - 1, ["and", "&"])
+      and tokens.is_any(joiner.next, ["others", "ors", "another", "anr"]) {
+    return joiner.next + 1
+  }
+
+  if tokens.after_any(joiner.next, ["one other", "1 other"]) is some(next)
+      and tokens.text(next) != "than" {
+    return next
+  }
+
+  tokens.after_any(try after_count(tokens, joiner.next), ["others", "ors"])
+}
+
 fn Listing.take_ending(edit self, tokens: Tokens, side: Side) {
   if tokens.after_any(@next, ["onwards", "onward", "et seq"]) is some(next) {
     @spans[@spans.size - 1].to = Number { side, serial: last_place }
-    @next = next
-  } else if tokens.after_any(@next, ["and others", "& others", "and ors", "& ors"]) is some(next) {
-    @spans.push(Span.whole(side))
     @next = next
   } else if joiner_at(tokens, @next) is some(joiner) and breaks_off(tokens, joiner) {
     @is_cut_short = true

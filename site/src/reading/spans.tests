@@ -26,6 +26,9 @@ test "lists and ranges, in figures or words" {
   expect read("1 to 5 to two buyers") == "1..5 2"
   expect read("3 onwards") == "3..9999"
   expect read("3 & Ors.") == "3 1..9999"
+  expect read("3 and 1 other than as heirs") == "3 1"
+  expect read("3, Ram Lal, and two others") == "3 1..9999"
+  expect read(each("3, others being absent", "3 or others claiming through her")) == "3"
 }
 
 test "heirs, however they're written" {
