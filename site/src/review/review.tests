@@ -121,3 +121,16 @@ test "“and two others” needs attention for the same reasons as “and others
   expect reasons.last()
     == "Defendant 2(b)(ii), Aarav Patil, is a minor with no guardian ad litem on record."
 }
+
+test "a “Nos.” later in the sentence is a reference of its own" {
+  draft = "Defendant Nos.1 and 3 are served and Nos.4 and 5 are not."
+  expect reported(draft) == ["Defendant Nos.1 and 3: in order", "Nos.4 and 5: 4 5"]
+  expect review(example_case(), day("2008-01-01"), draft).tally()
+    == "2 references checked: 2 are in order."
+}
+
+test "land, interest, rules and exhibits have numbers that aren't parties'" {
+  expect reported(
+    "Defendant No.3 holds Gat No. 2 and No. 4. Pay defendants 1 and 3 together with 4% interest under O.21 R.4, as Ex.R4 shows."
+  ) == ["Defendant No.3: in order", "defendants 1 and 3: in order"]
+}
