@@ -123,3 +123,51 @@ test "however many others there are, they could be anyone" (list: Written, count
     }
   }
 }
+
+table Lead  | text: Str {
+  comma     | ", "
+  semicolon | "; "
+  joined    | " and "
+  contrary  | ", but "
+  meanwhile | " while "
+}
+
+// What may come between a reference and a later "No.", and whether that's still a defendant's.
+table Between | text: Str                                     | keeps_side: Bool {
+  served      | " appeared"                                   | true
+  wrapped     | " appeared\nin person"                        | true
+  denial      | " had no objection, and no one else came"     | true
+  answer      | " said no. It is recorded"                    | true
+  general     | " met the plaintiffs"                         | true
+  stray       | " appeared. No.1 did not, nor No.3 in person" | true
+  paragraph   | " appeared.\n\nCosts are due"                 | false
+  land        | " sold Gat No. 88"                            | false
+  plot        | " sold plot no. A-12"                         | false
+  petition    | " filed I.A. No. IV"                          | false
+  exhibit     | " signed Exhibit No. D2"                      | false
+}
+
+data Clause { between: Between, lead: Lead, first: Party, second: Party? }
+
+fn Clause.parties(self) -> List<Party> {
+  if @second is some(second) { [@first, second] } else { [@first] }
+}
+
+fn Clause.text(self) -> Text {
+  numbers = @parties().map(party => "{party.figure}").join(" and ")
+  "{@between.text}{@lead.text}{if @second is none { "No." } else { "Nos. " }}{numbers}"
+}
+
+type Clauses = List<Clause> where it.size <= 4
+
+test "each later “No.” is a defendant's, until something else comes between" (
+  list: Written,
+  clauses: Clauses,
+) {
+  draft = "Plaintiff No.2 says {list.text()}{clauses.map(it => it.text()).join("")} did not."
+  followed = clauses[..clauses.find_where(it => not it.between.keeps_side) else clauses.size]
+  expected = [list.parties()] + followed.map(clause => clause.parties())
+  found = findings(draft).filter(finding => finding.reference.form != :general)
+  expect found.size == 1 + expected.size
+  for at, parties in expected { expect is_about(found[at + 1], parties) }
+}
