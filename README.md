@@ -64,11 +64,25 @@ someone who had died by the date though the order came later.
   "4.05.2020", "4th March", "4 per cent", "50,000", "5 lakh" or "500 rupees".
 - "And others", "and another" and "and two others", with any number, take in the whole side. So does
   "along with two others".
+- A "No." or "Nos." outside any list begins a reference if it's straight after a comma, a semicolon,
+  "and", "but" or "while". It's to the side of the last numbered reference, unless a blank line or
+  the "No." of something else, such as "Gat No. 88", has come between them.
 - "The defendants" includes the whole side, so it gets a milder flag once anyone on it is gone.
 - Where words could be read two ways, it prefers a needless flag. "Sold by D2 to D5" is taken as a
   range, and "the heirs of defendant 2" is flagged.
-- It can't follow "he", "the parties", part of a name, or a bare "No. 4" later in a sentence. Every
-  reference that it did read is marked, so read the unmarked words yourself.
+
+Every reference that it did read is marked, so read the unmarked words yourself. It still doesn't
+follow:
+
+- "he", "the parties", part of a name, or "or others";
+- a number that's cut off from its list and has no "No.", as in "defendant 3 is served and 4 is
+  not", "defendant 3 and the 4th" or "the 3rd defendant nor the 4th";
+- any other "No.", as in "No. 4 is absent" at the start of a sentence, "against No. 4", or "he has
+  not come, nor No. 4". One that follows a word such as "against" is taken for the "No." of something
+  else, so those after it aren't followed either;
+- a bare number or "No." in brackets inside a list, though it's under the list's mark;
+- after a singular title, a number that looks like a quantity and has no "and", "&", "or" or "nor"
+  before it, as in "defendant 1 together with 4 share the well".
 
 ## Choices where the brief is silent
 

@@ -77,7 +77,7 @@ fn bare_place(tokens: Tokens, at: Int, depth: Size) -> (Place, Int)? {
 }
 
 // Whether the letter only begins something, such as "D-5", "P.W.1" or "s/o".
-fn is_initial(tokens: Tokens, at: Int) -> Bool {
+pub fn is_initial(tokens: Tokens, at: Int) -> Bool {
   tokens.has_shape(at, :word)
     and (tokens.has_shape(tokens.skip(at + 1, ["-"]), :figure)
       or (tokens.is_any(at + 1, [".", "/"]) and tokens.is_attached(at + 2)))

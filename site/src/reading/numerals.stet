@@ -54,6 +54,12 @@ fn below_hundred(tokens: Tokens, at: Int, last_small: [Str], last_tens: [Str]) -
   (try last_small.find(tokens.text(at)) + 1, at + 1)
 }
 
+// A lone "I" is an ordinary word.
+pub fn is_roman(tokens: Tokens, at: Int) -> Bool {
+  text = tokens.text(at)
+  tokens.is_capitalized(at) and text != "i" and text.bytes.all(it => it is 'i' | 'v' | 'x')
+}
+
 // Whether the figure here only begins a date, a decimal or a sum such as 50,000.
 pub fn is_longer_figure(tokens: Tokens, at: Int) -> Bool {
   if not is_joined_to_figure(tokens, at) { return false }

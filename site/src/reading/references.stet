@@ -5,6 +5,7 @@ import ../rules/reference { Form, Reference }
 import ./initials { after_exhibits, short_form_at }
 import ./joiners { after_marker, joiner_at }
 import ./labels { number_at }
+import ./markers { changes_subject, loose_marker_at }
 import ./names { named_references }
 import ./numerals { is_unit }
 import ./spans { Listing, numbered_list, ordinal_list }
@@ -27,7 +28,8 @@ fn titled_references(tokens: Tokens, proceeding: Proceeding) -> List<Reference> 
   while at < tokens.all.size {
     if after_exhibits(tokens, at) is some(next) {
       at = next
-    } else if mention_at(tokens, at, proceeding) is some(mention) {
+    } else if (mention_at(tokens, at, proceeding) else loose_mention(tokens, at, mentions))
+        is some(mention) {
       at = mention.resume
       add_mention(edit mentions, mention, tokens)
     } else {
@@ -70,20 +72,37 @@ fn continues_range(before: Mention, after: Mention, tokens: Tokens) -> Bool {
 
 fn mention_at(tokens: Tokens, at: Int, proceeding: Proceeding) -> Mention? {
   if short_form_at(tokens, at, proceeding) is some((side, figure_at)) {
-    return numbered_mention(at, figure_at, try numbered_list(tokens, figure_at, side, false))
+    return numbered_mention(at, figure_at, side, try numbered_list(tokens, figure_at, side, false))
   }
 
   title = try title_at(tokens, ordinal_list(tokens, at, :first)?.next else at, proceeding)
   listing =
     numbers_around(tokens, at, title) else return bare_mention(tokens, at, title, proceeding)
-  mention = numbered_mention(at, title.end, listing)
-  if title.side is none { Mention { ..mention, form: :other_title, spans: [] } } else { mention }
+  numbered_mention(at, title.end, title.side, listing)
 }
 
-fn numbered_mention(first: Int, resume: Int, listing: Listing) -> Mention {
+// `side` is none for a title that the case doesn't use.
+fn numbered_mention(first: Int, resume: Int, side: Side?, listing: Listing) -> Mention {
   mention = Mention { first, next: listing.next, resume, form: :numbered, spans: listing.spans }
+  known = side else return Mention { ..mention, form: :other_title, spans: [] }
   if not listing.is_cut_short { return mention }
-  Mention { ..mention, form: :unreadable, spans: [Span.whole(listing.spans[0].from.side)] }
+  Mention { ..mention, form: :unreadable, spans: [Span.whole(known)] }
+}
+
+// A "No." outside any list is to the side of the last numbered reference before it.
+fn loose_mention(tokens: Tokens, at: Int, earlier: [Mention]) -> Mention? {
+  list_at = try loose_marker_at(tokens, at)
+  numbered = earlier.filter(it => it.form != :general)
+  last = try numbered.max_by(it => it.next)
+  if last.next >= at { return none }
+  for between in last.next..at {
+    if changes_subject(tokens, between) { return none }
+  }
+
+  side = last.spans.first()?.from.side
+  listing = numbered_list(tokens, list_at, side else :first, tokens.text(at) == "nos")
+    else Listing { spans: [Span.whole(side else :first)], next: list_at, is_cut_short: true }
+  numbered_mention(at, list_at, side, listing)
 }
 
 // The ordinals before a title, together with the numbers after it.

@@ -86,6 +86,19 @@ test "a reference inside a list doesn't hide the rest of it" {
   expect read("defendants 1 (father of defendant 3), 2 (Farid) and 4") == "D1 D2 D4; D3; D5"
 }
 
+test "a later “No.” takes after the last numbered reference" {
+  expect read("D1 met plaintiff 1, who left, but No. 2 stayed") == "D1; P1; P2"
+  expect read("defendants 1 (son of plaintiff 1) and 3 came, but No. 4 did not") == "D1 D3; P1; D4"
+  expect read("The 3rd defendant and No. 4") == "D3; D4"
+  expect read("Defendant No.1, No.4 share the well") == "D1; D4"
+  expect read("Gat No. 88 is D1's, while no. four to six claim it") == "D1; D4..D6"
+  expect read("D1 came, but No. ___ did not, and No. 4 left") == "D1; unreadable; D4"
+  expect read("D1 and respondent 2 came, but No. 4 did not") == "D1; other_title; other_title"
+  expect read("defendants 1 and No. ___") == "unreadable"
+  expect read("The defendants came, but No. 4 did not") == "general"
+  expect read(each("D1 came. No. 4 did not", "D1 came\n\nand No. 4 did not")) == "D1"
+}
+
 test "exhibits, witnesses and citations aren't parties" {
   expect read("Ex. D2, Exs. P1 to P4 and D3, Exh.D-5, Annexure P-2, PW1, D.W.2, p. 12, C.R.P. 4")
     == ""

@@ -5,7 +5,7 @@ import ../rules/number { Number, Side, Span, last_place }
 import ./amounts { after_count, after_thousands, is_date_or_amount }
 import ./joiners { Joiner, after_aside, after_marker, is_part_of_name, joiner_at }
 import ./labels { later_number, number_at, ordinal_number, range_of_heirs }
-import ./numerals { is_longer_figure, is_unit, ordinal }
+import ./numerals { is_longer_figure, is_roman, is_unit, ordinal }
 import ./titles { is_title }
 import ./tokens { Tokens }
 
@@ -127,11 +127,8 @@ fn Listing.take_ending(edit self, tokens: Tokens, side: Side) {
 // Whether a list goes on to a blank or a Roman numeral, or a range is broken by a paragraph's end.
 fn breaks_off(tokens: Tokens, joiner: Joiner) -> Bool {
   at = after_marker(tokens, joiner.next)
-  text = tokens.text(at)
-  is_roman =
-    tokens.is_capitalized(at) and text != "i" and text.bytes.all(it => it is 'i' | 'v' | 'x')
   is_broken = tokens.text(at - 1) == "to" and tokens.has_shape(at, :blank_line)
-  text == "_" or is_roman or is_broken
+  tokens.text(at) == "_" or is_roman(tokens, at) or is_broken
 }
 
 // The list that comes before a title, as in "the 2nd, 4th and sixth to ninth defendants".

@@ -93,8 +93,12 @@ fn point_for(finding: Finding, draft: Str, case: Case, lines: [Line]) -> Point {
   reference = finding.reference
   quote = unicode.words(draft[reference.start..reference.end]).join(" ")
 
-  // The capital of "Defendants 2 to 5" is kept, but that of "D2" says nothing about the sentence.
-  has_capital = quote.size > 1 and quote[0] is 'A'..='Z' and quote[1] is 'a'..='z'
+  // The capital of "Defendants 2 to 5" is kept, but that of "D2" or "No. 2" says nothing about the
+  // sentence.
+  has_capital = quote.size > 1
+    and quote[0] is 'A'..='Z'
+    and quote[1] is 'a'..='z'
+    and not quote.starts_with("No")
   Point {
     finding,
     paragraph: paragraph_at(draft, reference.start),

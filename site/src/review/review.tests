@@ -127,6 +127,8 @@ test "a “Nos.” later in the sentence is a reference of its own" {
   expect reported(draft) == ["Defendant Nos.1 and 3: in order", "Nos.4 and 5: 4 5"]
   expect review(example_case(), day("2008-01-01"), draft).tally()
     == "2 references checked: 2 are in order."
+  expect reviewed("D1 is served, but Nos.3 to 6 are not.").points[0].remainder
+    == "defendants 3 and 6"
 }
 
 test "land, interest, rules and exhibits have numbers that aren't parties'" {
