@@ -136,3 +136,16 @@ test "land, interest, rules and exhibits have numbers that aren't parties'" {
     "Defendant No.3 holds Gat No. 2 and No. 4. Pay defendants 1 and 3 together with 4% interest under O.21 R.4, as Ex.R4 shows."
   ) == ["Defendant No.3: in order", "defendants 1 and 3: in order"]
 }
+
+test "a suit has no R4 to check, and says so" {
+  found = reviewed("R4 is absent.")
+  expect found.tally() == "1 reference checked: 1 needs attention."
+  expect found.points[0].reasons
+    == ["This case has plaintiffs and defendants, so that number couldn't be checked."]
+}
+
+test "an R4 that's near the word “order” is still a party" {
+  draft = each("ORDER\n\nR4 is absent.", "Set aside the order against R4.")
+  expect reviewed(draft).count(:flagged) == 1
+  expect reviewed(draft, case: Case { ..example_case(), proceeding: :appeal }).count(:flagged) == 1
+}
