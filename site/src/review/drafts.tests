@@ -1,8 +1,10 @@
 // Writes drafts about parties who are chosen first, and expects the check to find just those. They
 // are for the example suit, where defendants 2, 4 and 5 are gone.
-import ../rules/check { Finding }
+import ../rules/case { Case, Proceeding }
+import ../rules/check { Concern, Finding, Verdict }
 import ../rules/example { example_case }
 import ../rules/fixtures { day }
+import ../rules/heading { Line }
 import ./review { review }
 
 table Party | figure: Str | word: Str | ordinal: Str | is_gone: Bool {
@@ -170,4 +172,25 @@ test "each later “No.” is a defendant's, until something else comes between"
   found = findings(draft).filter(finding => finding.reference.form != :general)
   expect found.size == 1 + expected.size
   for at, parties in expected { expect is_about(found[at + 1], parties) }
+}
+
+// Each reference's verdict, with everyone whom it covers and anything else that's wrong with it.
+fn outcomes(draft: Str, proceeding: Proceeding) -> List<(Verdict, List<Line>, List<Concern>)> {
+  review(Case { ..example_case(), proceeding }, day("2025-01-01"), draft).findings
+    .map(finding => (finding.verdict(), finding.covered, finding.concerns))
+}
+
+test "R4 is checked just as “respondent No.4” is, in any kind of case" (
+  proceeding: Proceeding,
+  first: Party,
+  rest: Items,
+) {
+  numbers = "{first.figure}{rest.map(item => item.text()).join("")}"
+  for before in ["", "Heard. ", "ORDER\n\n", "By this order, ", "The order against ", "s/o Ram, "] {
+    expected = outcomes("{before}respondent No.{numbers} is absent.", proceeding)
+    expect expected.size == 1
+    for short in ["R", "R-", "R.", "r"] {
+      expect outcomes("{before}{short}{numbers} is absent.", proceeding) == expected
+    }
+  }
 }
