@@ -67,6 +67,8 @@ someone who had died by the date though the order came later.
 - A "No." or "Nos." outside any list begins a reference if it's straight after a comma, a semicolon,
   "and", "but" or "while". It's to the side of the last numbered reference, unless a blank line or
   the "No." of something else, such as "Gat No. 88", has come between them.
+- A suit has no respondents, so "Respondent No.4", "R4" and "R3 to R6" are flagged as numbers that
+  couldn't be checked. "Ex.R4" and rules such as "O.22 R.4" are passed over.
 - "The defendants" includes the whole side, so it gets a milder flag once anyone on it is gone.
 - Where words could be read two ways, it prefers a needless flag. "Sold by D2 to D5" is taken as a
   range, and "the heirs of defendant 2" is flagged.

@@ -2,12 +2,15 @@
 import ../rules/case { Proceeding }
 import ../rules/number { Side }
 import ./joiners { after_marker, joiner_at }
+import ./numerals { cardinal }
 import ./tokens { Tokens }
 
-// The side whose initial is here, and where its number begins.
-pub fn short_form_at(tokens: Tokens, at: Int, proceeding: Proceeding) -> (Side, Int)? {
+// The side whose initial is here, and where its number begins. There's no side for the "R4" of a
+// suit, whose applications have respondents that the register knows nothing of.
+pub fn short_form_at(tokens: Tokens, at: Int, proceeding: Proceeding) -> (Side?, Int)? {
   figure_at = try after_initial(tokens, at)
-  side = try Side.all.first_where(side => proceeding.title(side).starts_with(tokens.text(at)))
+  side = Side.all.first_where(it => proceeding.title(it).starts_with(tokens.text(at)))
+  if side is none and (tokens.text(at) != "r" or may_be_rule(tokens, at)) { return none }
   if is_in_citation(tokens, at) { none } else { (side, figure_at) }
 }
 
@@ -31,9 +34,28 @@ fn is_in_citation(tokens: Tokens, at: Int) -> Bool {
     and tokens.is_attached(at)
     and tokens.has_shape(at - 2, :word)
     and tokens.text(at - 2).size == 1
-  follows_initial
-    or (tokens.text(at) == "r" and tokens.is_any(at - 2, ["o", "order"]))
-    or (tokens.text(at) == "r" and tokens.after(at - 3, "o .") is not none)
+  follows_initial or (tokens.text(at) == "r" and follows_order(tokens, at))
+}
+
+// Whether this comes straight after "O.22" or "Order XXII", and not "order against".
+fn follows_order(tokens: Tokens, at: Int) -> Bool {
+  has_number = cardinal(tokens, at - 1) is not none
+    or (tokens.has_shape(at - 1, :word)
+      and tokens.text(at - 1).bytes.all(it => it is 'i' | 'v' | 'x' | 'l' | 'a'))
+  has_number and (tokens.is_any(at - 2, ["o", "order"]) or tokens.after(at - 3, "o .") is not none)
+}
+
+// The looser citations "O.22, R.4", "Or.22 R.4" and "O.39 R.1 and R.2". They're only passed over
+// in a suit, since elsewhere that could hide a respondent who has died.
+fn may_be_rule(tokens: Tokens, at: Int) -> Bool {
+  if tokens.text(at + 1) != "." { return false }
+  var first = at
+  while tokens.is_any(first - 1, ["and", "&"]) and tokens.after(first - 4, "r .") is not none {
+    first -= 4
+  }
+
+  next = if tokens.text(first - 1) == "," { first - 1 } else { first }
+  follows_order(tokens, next) or tokens.after_any(next - 3, ["or .", "ord ."]) is not none
 }
 
 // Exhibits are marked as parties are, as in "Ex. D2" and "Exs. P1 to P4 and D3". Only a plural

@@ -53,6 +53,8 @@ fn add_mention(edit mentions: List<Mention>, mention: Mention, tokens: Tokens) {
     range.spans[range.spans.size - 1].to = mention.spans[0].to
     range.spans.extend(mention.spans[1..])
     range.next = mention.next
+  } else if mentions.last() is some(last) and continues_respondents(last, mention, tokens) {
+    mentions[mentions.size - 1].next = mention.next
   } else {
     mentions.push(mention)
   }
@@ -70,9 +72,18 @@ fn continues_range(before: Mention, after: Mention, tokens: Tokens) -> Bool {
     and low.to.sort_key() < high.from.sort_key()
 }
 
+// In a suit, "R3 to R6" is one reference too, though it has no parties to compare.
+fn continues_respondents(before: Mention, after: Mention, tokens: Tokens) -> Bool {
+  joiner = joiner_at(tokens, before.next) else return false
+  joiner.is_range
+    and joiner.next == after.first
+    and [before, after].all(it => it.form == :other_title and tokens.text(it.first) == "r")
+}
+
 fn mention_at(tokens: Tokens, at: Int, proceeding: Proceeding) -> Mention? {
   if short_form_at(tokens, at, proceeding) is some((side, figure_at)) {
-    return numbered_mention(at, figure_at, side, try numbered_list(tokens, figure_at, side, false))
+    listing = try numbered_list(tokens, figure_at, side else :first, false)
+    return numbered_mention(at, figure_at, side, listing)
   }
 
   title = try title_at(tokens, ordinal_list(tokens, at, :first)?.next else at, proceeding)

@@ -127,6 +127,31 @@ test "a number that can't be read isn't passed over" {
 
 test "a numbered title that the case doesn't use is noticed" {
   expect read("respondent No. 2, and the respondents") == "other_title"
+  expect read(each("R4", "respondent R-4", "R3 to R6", "R.3 to 6")) == "other_title"
+  expect quoted("Notice to R3 to R6, and R8.") == ["R3 to R6", "R8"]
+  expect read("A1 and B2") == ""
+}
+
+test "in a suit, a rule or an exhibit isn't a respondent" {
+  draft = each(
+    "O.22 R.4",
+    "Order XLI R.5",
+    "O.XXIIA R4",
+    "O.22, R.4",
+    "Or.22 R.4",
+    "O.39 R.1 & R.2",
+    "Ex.R4",
+    "Exs. R1 to R4",
+    "F.I.R. 4",
+  )
+  expect read(draft) == ""
+  expect read(each("Under O.22, R4 is deleted", "O.22 R.4. R.5 is dead")) == "other_title"
+}
+
+test "an appeal or a petition has respondents of its own" {
+  case = Case { ..suit(), proceeding: each(Proceeding.appeal, :petition) }
+  expect read("R3 to R5, under O.22 R.4, and D2", case: case) == "D3..D5"
+  expect read("Under O.22, R.4 is deleted", case: case) == "D4"
 }
 
 test "names are found whatever their honorifics and punctuation" {
