@@ -109,3 +109,39 @@ test "a list can be pasted, and a missed party put in its place" {
   tab.click("Save case")
   expect tab.texts(css(".side-second li")) == ["1. Bhim, s/o Gopal", "2. Chandan", "3. Devi, widow"]
 }
+
+fn new_case() -> BrowserTab {
+  tab = open_tab("/")
+  tab.click("New case")
+  tab
+}
+
+// What the form has for each defendant.
+fn typed_defendants(tab: BrowserTab) -> List<Text> {
+  List.filled_by(tab.count(css(".person[aria-label^=Defendant]")), at => {
+    "{tab.value("Name of defendant {at + 1}")}|{tab.value("Particulars of defendant {at + 1}")}"
+  })
+}
+
+test "a pasted list is refused if anyone would get another number" {
+  tab = new_case()
+  tab.type("Name of plaintiff 1", "Asha")
+  tab.paste("Name of defendant 1", "1. Bhim Rao\n2. Chandan Lal\n4. Devi Bai")
+  expect typed_defendants(tab) == ["|"]
+  expect problem(tab) == "Nothing was pasted. At “4. Devi Bai”, the number 3 was expected."
+
+  tab.paste("Name of defendant 1", "1. Bhim Rao\n2. Chandan Lal\n2(a). Gita\n3. Devi Bai")
+  expect typed_defendants(tab) == ["|"]
+  expect problem(tab)
+    == "Nothing was pasted. “2(a). Gita” has an heir's number, and heirs are entered by an order."
+
+  tab.paste("Name of defendant 1", "1. Bhim Rao\n2. Chandan Lal\n3. Devi Bai")
+  expect typed_defendants(tab) == ["Bhim Rao|", "Chandan Lal|", "Devi Bai|"]
+  expect problem(tab) == "" and tab.value("Name of plaintiff 1") == "Asha"
+}
+
+test "a list from a table has a tab after each number" {
+  tab = new_case()
+  tab.paste("Name of defendant 1", "1\tBhim Rao\nr/o Wadgaon\n2\tChandan Lal\nr/o Devgaon")
+  expect typed_defendants(tab) == ["Bhim Rao|r/o Wadgaon", "Chandan Lal|r/o Devgaon"]
+}
