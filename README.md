@@ -10,7 +10,7 @@ RTF files haven't been opened in Word itself.
 ## Using it
 
 The first visit opens a made-up partition suit. Press **New case** for your own, where a whole list
-of parties can be pasted into a name field. Dates are typed with the day first.
+of parties can be pasted into a name field, as "Pasting a list" says. Dates are typed with the day first.
 
 - **As on** sets the date for everything below it. Type one, or drag the timeline.
 - **Heading and orders** has the memo of parties, to copy, print or download for Word (as RTF).
@@ -44,7 +44,8 @@ read, it's proved that the parties reported as gone are just those whom it inclu
 died or been struck out by an order made by the date, and that it's then never marked as in order.
 It's proved that a range such as "two to five" includes everyone between its ends, with their heirs.
 Who falls inside a range of heirs, such as "2(a) to (c)", is only tested. **Finding the references
-in a draft, and reading their numbers, is only tested,** as is all that the page draws.
+in a draft, and reading their numbers, is only tested,** on examples and on drafts that are generated
+from chosen parties. All that the page draws is only tested too.
 
 Whether the orders make sense in the order of their dates is checked on every change. So nobody can
 be struck out before they joined, or succeeded after they were struck out. That a sensible order is
@@ -85,6 +86,20 @@ follow:
 - a bare number or "No." in brackets inside a list, though it's under the list's mark;
 - after a singular title, a number that looks like a quantity and has no "and", "&", "or" or "nor"
   before it, as in "defendant 1 together with 4 share the well".
+
+## Pasting a list
+
+A list that's pasted into a blank line of a form fills a row for each person. A line's number is a
+figure followed by a full stop, a bracket or a tab. In a numbered list, a line without one goes on
+with the address above it, even "12 Temple Road" or "12/1 Temple Road".
+
+**In the original list, a paste is refused if anyone would get a number other than the one beside
+them,** or if a line is an heir's, such as "2(a). Gita", or "(a) Gita" beneath a number. Nothing is
+filled in, and the form quotes the first such line. That goes for a single line too, and for a paste
+into a name that's in use. This is only tested. Inserting or removing a line afterwards renumbers
+those below it, as the form shows.
+
+In the form for an order, people get the next free numbers, whatever is written beside them.
 
 ## Choices where the brief is silent
 

@@ -1,41 +1,85 @@
 // Turns a list of parties that's pasted from a plaint into rows of the form.
-import ./people { Row, tidy, unused_id }
+import ../rules/number { Number, last_place }
+import ./pasted_lines { PastedLine, pasted_lines }
+import ./people { Problem, Row, labels, tidy, unused_id }
 
-// The rows with the pasted people in place of the blank one at `at`. It's none if the paste should
-// go into the field as usual, since it's a single line or the row is in use.
+// An order's rows, with the pasted people in place of the blank one at `at`. It's none if the paste
+// should go into the field as usual, since it's a single line or the row is in use.
 pub fn with_pasted(rows: [Row], at: Size, pasted: Str) -> List<Row>? {
-  lines = pasted.lines().map(line => tidy(line)).filter(line => not line.is_empty())
+  lines = pasted_lines(pasted)
   if lines.size < 2 or not (try rows.get(at)).is_blank() { return none }
 
-  var added = List<Row>()
-  for offset, entry in entries(lines) {
-    (name, particulars) = split_name(entry)
-    added.push(Row { id: unused_id(rows) + offset, name, particulars })
+  // Here a number only shows where an entry begins, so anything doubtful is left in the text.
+  plain = lines.map(line => {
+    is_numbered = lines[0].has_short_number and line.has_short_number
+    if is_numbered { line } else { PastedLine { text: line.text, rest: line.text } }
+  })
+
+  with_entries(rows, at, entries(plain))
+}
+
+// The same for the original list, where the numbers are the plaint's own. So it's refused if anyone
+// would get another, even from a single line or in a name that's in use.
+pub fn with_originals(
+  rows: [Row],
+  at: Size,
+  pasted: Str,
+  next: Number?,
+  is_in_name: Bool,
+) -> List<Row>? {
+  lines = pasted_lines(pasted)
+  has_number = (try lines.first()).serial is not none
+  fills_rows = (try rows.get(at)).is_blank() and (lines.size > 1 or (is_in_name and has_number))
+  if not fills_rows and not is_in_name { return none }
+
+  var due = labels(rows, next)[at].to_int() else last_place + 1
+  for index, line in lines {
+    if fills_rows and index > 0 and begins_entry(line, lines) { due += 1 }
+    check_number(line, due, has_number)
   }
 
-  rows[..at] + added + rows[at + 1..]
+  if fills_rows { with_entries(rows, at, entries(lines)) } else { none }
+}
+
+fn check_number(line: PastedLine, due: Int, is_list_numbered: Bool) {
+  if line.has_heirs_number
+      or (line.is_lettered() and (is_list_numbered or line.serial is not none)) {
+    fail Problem {
+      text: "Nothing was pasted. “{line.text}” has an heir's number, and heirs are entered by an order.",
+    }
+  }
+
+  if line.serial is some(serial) and serial != due {
+    fail Problem { text: "Nothing was pasted. At “{line.text}”, the number {due} was expected." }
+  }
 }
 
 // In a numbered list, a line without a number goes on with the address above it.
-fn entries(lines: [Text]) -> List<Text> {
-  if after_number(lines[0]) is none { return lines }
+fn begins_entry(line: PastedLine, list: [PastedLine]) -> Bool {
+  line.serial is not none or list[0].serial is none
+}
+
+fn entries(lines: [PastedLine]) -> List<Text> {
   var found = List<Text>()
   for line in lines {
-    if after_number(line) is some(rest) {
-      found.push(rest)
+    if begins_entry(line, lines) {
+      found.push(line.rest)
     } else {
-      found[found.size - 1].add(" {line}")
+      found[found.size - 1].add(" {line.text}")
     }
   }
 
   found
 }
 
-fn after_number(line: Str) -> Text? {
-  unbracketed = line.strip_prefix("(") else line
-  digits = unbracketed.bytes.find_where(byte => not byte.is_digit()) else return none
-  if digits is not 1..=3 or unbracketed[digits] is not '.' | ')' { return none }
-  unbracketed[digits + 1..].trim()
+fn with_entries(rows: [Row], at: Size, pasted: [Text]) -> List<Row> {
+  var added = List<Row>()
+  for offset, entry in pasted {
+    (name, particulars) = split_name(entry)
+    added.push(Row { id: unused_id(rows) + offset, name, particulars })
+  }
+
+  rows[..at] + added + rows[at + 1..]
 }
 
 // The name ends at a comma, or at "s/o" and the like.
@@ -57,3 +101,7 @@ expect pasted_people("1.\tAsha W/o Gopal,\n12 Temple Road\n(2) Bhim")
   == ["Asha|W/o Gopal, 12 Temple Road", "Bhim|"]
 
 expect pasted_people("Asha, farmer").is_empty()
+
+expect pasted_people("7\tAsha\nr/o Wadgaon\n9\tBhim") == ["Asha|r/o Wadgaon", "Bhim|"]
+expect pasted_people("2(a). Gita\n3. Sita") == ["2(a). Gita|", "3. Sita|"]
+expect pasted_people("1. Asha, born in\n1998. Wadgaon") == ["Asha|born in 1998. Wadgaon"]

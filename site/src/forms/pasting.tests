@@ -1,5 +1,5 @@
 import ../rules/example { example_case }
-import ../rules/fixtures { day }
+import ../rules/fixtures { day, defendant }
 import ./case_form { CaseForm }
 
 table Style | before: Str | after: Str {
@@ -80,11 +80,13 @@ test "whoever is pasted into the original list gets the number beside them, or n
     if written.is_heir() or written.serial(first + at) != first + at { wrong.push(tidy(line)) }
   }
 
-  form.second = with_pasted(form.second, form.second.size - 1, pasted) else {
-    expect not wrong.is_empty()
+  next = form.next_number(:second)
+  filled = with_originals(form.second, form.second.size - 1, pasted, next, true) catch refused {
+    expect not wrong.is_empty() and refused.text.contains("“{wrong[0]}”")
     return
   }
 
+  form.second = filled else panic("the list wasn't taken")
   expect wrong.is_empty()
   saved = form.read(day("2027-03-01")).register.orders[0].newcomers
   for at, written in list {
@@ -92,4 +94,39 @@ test "whoever is pasted into the original list gets the number beside them, or n
     expect party.number.label() == "{first + at}"
     expect party.person.name.starts_with("Person {first + at}")
   }
+}
+
+// What comes of a paste beside defendant 2, who may have a name already.
+fn outcome(pasted: Str, name: Str = "", is_in_name: Bool = true) -> Text {
+  rows: List<Row> = [Row { id: 0, name: "Bhim" }, Row { id: 1, name }]
+  filled = with_originals(rows, 1, pasted, defendant(1), is_in_name) catch refused {
+    return refused.text.replace("Nothing was pasted. ", "")
+  }
+
+  (filled else return "as usual")[1..].map(row => row.name).join("|")
+}
+
+test "every line's number counts, though the first line has none" {
+  expect outcome("Chandan\n3. Devi") == "Chandan|Devi"
+  expect outcome("Defendants\n2. Chandan") == "At “2. Chandan”, the number 3 was expected."
+  expect outcome("२. Chandan\n४. Devi") == "At “४. Devi”, the number 3 was expected."
+}
+
+test "so does a single line's, or one that goes into a name in use" {
+  expect outcome("2. Chandan") == "Chandan"
+  expect outcome("4. Devi", name: each("", "Dev")) == "At “4. Devi”, the number 2 was expected."
+  expect outcome("2. Chandan\n3. Devi", name: "C") == "At “3. Devi”, the number 2 was expected."
+}
+
+test "an heir is refused however the number is written" {
+  heir = each("2(a) Gita", "2-A. Gita", "(2a) Gita", "(a) Gita", "iv) Gita", "3. (a) Gita")
+  expect outcome("2. Chandan\n{heir}")
+    == "“{heir}” has an heir's number, and heirs are entered by an order."
+}
+
+test "lists without numbers, and particulars, aren't checked" {
+  expect outcome("Chandan\n3M India\n(a) Devi") == "Chandan|3M India|(a) Devi"
+  expect outcome("2. (Smt.) Devi\n(minor)\n3. A. Kumar") == "(Smt.) Devi (minor)|A. Kumar"
+  expect outcome(each("Chandan", "", " \n")) == "as usual"
+  expect outcome("12. Temple Road", name: each("", "Devi"), is_in_name: false) == "as usual"
 }

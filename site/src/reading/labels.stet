@@ -83,6 +83,11 @@ pub fn is_initial(tokens: Tokens, at: Int) -> Bool {
       or (tokens.is_any(at + 1, [".", "/"]) and tokens.is_attached(at + 2)))
 }
 
+// Whether it could be the "a" of 2(a), or the "iv" of 2(a)(iv).
+pub fn is_heir_label(label: Str) -> Bool {
+  read_place(label, 0) is not none or read_place(label, 1) is not none
+}
+
 // Figures are accepted at any depth, since some courts write 2(1) or 2/1 for 2(a).
 fn read_place(label: Str, depth: Size) -> Place? {
   for place in 1..=most_heirs {

@@ -14,8 +14,10 @@ import ./people_fields { PeopleFields }
 pub view CaseDialog(initial: CaseForm, on.close) {
   var form = initial
   var problem: Text? = none
+  var refused_paste: Text? = none
 
   fn save() {
+    @refused_paste = none
     store(@form) catch refused {
       @problem = refused.text
       return
@@ -27,7 +29,7 @@ pub view CaseDialog(initial: CaseForm, on.close) {
   <FormDialog
     title={if initial.original is none { "New case" } else { "Correct the filing" }}
     accept="Save case"
-    problem={@problem}
+    problem={if @refused_paste is none { @problem } else { @refused_paste }}
     is_changed={@form != initial}
     on.save={save()}
     on.close={on.close()}
@@ -48,8 +50,18 @@ pub view CaseDialog(initial: CaseForm, on.close) {
       </label>
       <DateField label="Date of filing" text={edit @form.filed_on}/>
     </div>
-    <SideFields form={@form} side={:first} rows={edit @form.first}/>
-    <SideFields form={@form} side={:second} rows={edit @form.second}/>
+    <SideFields
+      form={@form}
+      side={:first}
+      rows={edit @form.first}
+      on.check_paste={@refused_paste = value}
+    />
+    <SideFields
+      form={@form}
+      side={:second}
+      rows={edit @form.second}
+      on.check_paste={@refused_paste = value}
+    />
     <p class="muted">
       if initial.original is some(case) and has_fixed_numbers(case) {
         "This case has orders, so its numbers are fixed. Anyone who was left out takes the next one that's free."
@@ -69,11 +81,18 @@ fn store(form: CaseForm) {
   }
 }
 
-view SideFields(form: CaseForm, side: Side, edit rows: List<Row>) {
+view SideFields(form: CaseForm, side: Side, edit rows: List<Row>, on.check_paste: Text?) {
   title = form.proceeding.title(side)
 
   <fieldset>
     <legend>"{capitalized(title)}s"</legend>
-    <PeopleFields rows={edit @rows} noun={title} side={side} next={form.next_number(side)}/>
+    <PeopleFields
+      rows={edit @rows}
+      noun={title}
+      side={side}
+      next={form.next_number(side)}
+      is_original
+      on.check_paste={on.check_paste(value)}
+    />
   </fieldset>
 }

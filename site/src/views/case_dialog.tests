@@ -145,3 +145,12 @@ test "a list from a table has a tab after each number" {
   tab.paste("Name of defendant 1", "1\tBhim Rao\nr/o Wadgaon\n2\tChandan Lal\nr/o Devgaon")
   expect typed_defendants(tab) == ["Bhim Rao|r/o Wadgaon", "Chandan Lal|r/o Devgaon"]
 }
+
+test "a refused paste leaves a name that was typed, and an address isn't refused" {
+  tab = new_case()
+  tab.type("Name of defendant 1", "Bhim")
+  tab.paste("Name of defendant 1", "4. Devi Bai")
+  expect problem(tab) == "Nothing was pasted. At “4. Devi Bai”, the number 1 was expected."
+  tab.paste("Particulars of defendant 1", "12. Temple Road")
+  expect problem(tab) == "" and typed_defendants(tab) == ["Bhim|12. Temple Road"]
+}

@@ -101,3 +101,14 @@ test "two tabs that each add a defendant give them different numbers" {
   one.click("Save order")
   expect other.texts(css(".side-second .who"))[11..] == ["Hari Naik", "Gopal Naik"]
 }
+
+test "a list that's pasted into an order takes the next free numbers, whatever its own are" {
+  tab = open_tab("/")
+  begin_order(tab, "Add a party", "01.01.2026", "")
+  tab.paste("Name of defendant 7", "1\tGopal\nr/o Wadgaon\n3. Hari")
+  tab.click("Save order")
+  expect tab.texts(css(".side-second li"))[11..] == [
+    "7. Gopal, r/o Wadgaon Added by order dated 01.01.2026",
+    "8. Hari Added by order dated 01.01.2026",
+  ]
+}

@@ -1,13 +1,21 @@
 // A numbered line of fields for each person.
 import icons { Icon }
-import ../forms/pasting { with_pasted }
+import ../forms/pasting { with_originals, with_pasted }
 import ../forms/people { Row, labels, unused_id }
 import ../rules/english { capitalized }
 import ../rules/memo { protector }
 import ../rules/number { Number, Side }
 
-// `noun` is what one of these people is called, and `next` is the first number that's free.
-pub view PeopleFields(edit rows: List<Row>, noun: Str, side: Side, next: Number?) {
+// `noun` is what one of these people is called, and `next` is the first number that's free. In
+// the original list, `on.check_paste` hears why each paste was refused, or none if it wasn't.
+pub view PeopleFields(
+  edit rows: List<Row>,
+  noun: Str,
+  side: Side,
+  next: Number?,
+  is_original: Bool = false,
+  on.check_paste: Text?,
+) {
   var newest: Int? = none
   live numbers = labels(@rows, next)
 
@@ -17,8 +25,20 @@ pub view PeopleFields(edit rows: List<Row>, noun: Str, side: Side, next: Number?
     @newest = id
   }
 
-  fn paste(at: Size, event: TextEvent) {
-    @rows = with_pasted(@rows, at, event.text) else return
+  fn paste(at: Size, event: TextEvent, is_in_name: Bool) {
+    event.stop_propagation()
+    filled = if is_original {
+      with_originals(@rows, at, event.text, next, is_in_name) catch refused {
+        event.prevent_default()
+        on.check_paste(refused.text)
+        return
+      }
+    } else {
+      with_pasted(@rows, at, event.text)
+    }
+
+    on.check_paste(none)
+    @rows = filled else return
     event.prevent_default()
   }
 
@@ -26,9 +46,9 @@ pub view PeopleFields(edit rows: List<Row>, noun: Str, side: Side, next: Number?
     for at, row in @rows {
       label = @numbers.get(at) else ""
       who = "{noun} {if label.is_empty() { "on line {at + 1}" } else { label }}"
-      <div class="person" role="group" aria-label={capitalized(who)} on.paste={paste(at, event)}>
+      <div class="person" role="group" aria-label={capitalized(who)} on.paste={paste(at, event, false)}>
         <span class="label">{label}</span>
-        <PersonFields row={edit @rows[at]} who={who} side={side} is_newest={row.id == @newest}/>
+        <PersonFields row={edit @rows[at]} who={who} side={side} is_newest={row.id == @newest} on.paste_name={paste(at, value, true)}/>
         if row.number is none and @rows.size > 1 {
           <span class="tools">
             <button
@@ -59,12 +79,13 @@ pub view PeopleFields(edit rows: List<Row>, noun: Str, side: Side, next: Number?
   </div>
 }
 
-view PersonFields(edit row: Row, who: Str, side: Side, is_newest: Bool) {
+view PersonFields(edit row: Row, who: Str, side: Side, is_newest: Bool, on.paste_name: TextEvent) {
   <input
     aria-label="Name of {who}"
     placeholder="Name, or paste a whole list"
     autofocus={is_newest}
     value={edit @row.name}
+    on.paste={on.paste_name(event)}
   />
   <input
     class="particulars"
