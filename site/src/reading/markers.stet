@@ -1,7 +1,7 @@
 // Reads a "No." that has no title before it, as in "Defendant 3 is served, but No. 4 is not".
 import ./joiners { after_marker, joiner_at }
 import ./labels { is_initial }
-import ./numerals { cardinal, is_roman }
+import ./numerals { cardinal, is_roman, is_unit }
 import ./tokens { Tokens }
 
 const leads: [Str; 5] = [",", ";", "and", "but", "while"]
@@ -21,12 +21,20 @@ pub fn changes_subject(tokens: Tokens, at: Int) -> Bool {
 fn after_no(tokens: Tokens, at: Int) -> Int? {
   if not tokens.is_any(at, ["no", "nos"]) { return none }
   next = after_marker(tokens, at)
-  if tokens.has_shape(next, :figure) or tokens.text(at) == "nos" { return next }
+  if tokens.text(at) == "nos" { return next }
+  if tokens.has_shape(next, :figure) { return if is_denial(tokens, at) { none } else { next } }
   has_number = cardinal(tokens, next) is not none
     or tokens.text(next) == "_"
     or is_roman(tokens, next)
     or is_initial(tokens, next)
   if has_number and next > at + 1 { next } else { none }
+}
+
+// As in "but no 15 days' notice" or "has no 7/12 extract".
+fn is_denial(tokens: Tokens, at: Int) -> Bool {
+  tokens.has_shape(at + 1, :figure)
+    and not tokens.is_capitalized(at)
+    and (is_unit(tokens, at + 2) or tokens.is_any(at - 1, ["has", "have", "had", "is", "was"]))
 }
 
 // Whether there's no word before this "No." for it to belong to, as there is in "Gat No. 88".

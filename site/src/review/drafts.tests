@@ -135,18 +135,19 @@ table Lead  | text: Str {
 }
 
 // What may come between a reference and a later "No.", and whether that's still a defendant's.
-table Between | text: Str                                     | keeps_side: Bool {
-  served      | " appeared"                                   | true
-  wrapped     | " appeared\nin person"                        | true
-  denial      | " had no objection, and no one else came"     | true
-  answer      | " said no. It is recorded"                    | true
-  general     | " met the plaintiffs"                         | true
-  stray       | " appeared. No.1 did not, nor No.3 in person" | true
-  paragraph   | " appeared.\n\nCosts are due"                 | false
-  land        | " sold Gat No. 88"                            | false
-  plot        | " sold plot no. A-12"                         | false
-  petition    | " filed I.A. No. IV"                          | false
-  exhibit     | " signed Exhibit No. D2"                      | false
+table Between | text: Str                                         | keeps_side: Bool {
+  served      | " appeared"                                       | true
+  wrapped     | " appeared\nin person"                            | true
+  denial      | " had no objection, and no one else came"         | true
+  figures     | " has no 7/12 extract, and no 4% interest is due" | true
+  answer      | " said no. It is recorded"                        | true
+  general     | " met the plaintiffs"                             | true
+  stray       | " appeared. No.1 did not, nor No.3 in person"     | true
+  paragraph   | " appeared.\n\nCosts are due"                     | false
+  land        | " sold Gat No. 88"                                | false
+  plot        | " sold plot no. A-12"                             | false
+  petition    | " filed I.A. No. IV"                              | false
+  exhibit     | " signed Exhibit No. D2"                          | false
 }
 
 data Clause { between: Between, lead: Lead, first: Party, second: Party? }
