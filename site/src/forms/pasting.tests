@@ -130,3 +130,9 @@ test "lists without numbers, and particulars, aren't checked" {
   expect outcome(each("Chandan", "", " \n")) == "as usual"
   expect outcome("12. Temple Road", name: each("", "Devi"), is_in_name: false) == "as usual"
 }
+
+test "the longest list is checked to its last line" {
+  list = List.filled_by(last_place - 2, at => "{at + 2}\tVillager").join("\n")
+  expect outcome("{list}\n9999\tZoya").ends_with("|Villager|Zoya")
+  expect outcome("{list}\n9998. Zoya") == "At “9998. Zoya”, the number 9999 was expected."
+}

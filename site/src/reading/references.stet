@@ -103,9 +103,8 @@ fn numbered_mention(first: Int, resume: Int, side: Side?, listing: Listing) -> M
 // A "No." outside any list is to the side of the last numbered reference before it.
 fn loose_mention(tokens: Tokens, at: Int, earlier: [Mention]) -> Mention? {
   list_at = try loose_marker_at(tokens, at)
-  numbered = earlier.filter(it => it.form != :general)
-  last = try numbered.max_by(it => it.next)
-  if last.next >= at { return none }
+  last = try earlier.max_by(it => (it.form != :general, it.next))
+  if last.form == :general or last.next >= at { return none }
   for between in last.next..at {
     if changes_subject(tokens, between) { return none }
   }
