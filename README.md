@@ -62,7 +62,8 @@ someone who had died by the date though the order came later.
   "as well as", "along with", "alongwith" and "together with".
 - In a list, a number after "and", "&", "or" or "nor" is a party whatever word follows, even in
   "defendant 3 and two acres" or "and one Ram Lal". A date, a percentage or a sum never is, as in
-  "4.05.2020", "4th March", "4 per cent", "50,000", "5 lakh" or "500 rupees".
+  "4.05.2020", "4th March", "4 per cent", "50,000", "5 lakh" or "500 rupees". A figure that only
+  might be one is still a party, as in "and 4 May" with no year, or "and 5000".
 - "And others", "and another" and "and two others", with any number, take in the whole side. So does
   "along with two others".
 - A "No." or "Nos." outside any list begins a reference if it's straight after a comma, a semicolon,
@@ -81,8 +82,8 @@ follow:
 - a number that's cut off from its list and has no "No.", as in "defendant 3 is served and 4 is
   not", "defendant 3 and the 4th" or "the 3rd defendant nor the 4th";
 - any other "No.", as in "No. 4 is absent" at the start of a sentence, "against No. 4", or "he has
-  not come, nor No. 4". One that follows a word such as "against" is taken for the "No." of something
-  else, so those after it aren't followed either;
+  not come, nor No. 4". "Against No. 4" looks like the "No." of something else, so those after it
+  aren't followed either;
 - a bare number or "No." in brackets inside a list, though it's under the list's mark;
 - after a singular title, a number that looks like a quantity and has no "and", "&", "or" or "nor"
   before it, as in "defendant 1 together with 4 share the well".
@@ -90,8 +91,9 @@ follow:
 ## Pasting a list
 
 A list that's pasted into a blank line of a form fills a row for each person. A line's number is a
-figure followed by a full stop, a bracket or a tab. In a numbered list, a line without one goes on
-with the address above it, even "12 Temple Road" or "12/1 Temple Road".
+figure followed by a full stop, a bracket or a tab. A space alone isn't enough, since "4 Devi Bai"
+can't be told from "12 Temple Road". In a numbered list, a line without a number goes on with the
+address above it.
 
 **In the original list, a paste is refused if anyone would get a number other than the one beside
 them,** or if a line is an heir's, such as "2(a). Gita", or "(a) Gita" beneath a number. Nothing is
