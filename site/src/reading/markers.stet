@@ -22,7 +22,10 @@ fn after_no(tokens: Tokens, at: Int) -> Int? {
   if not tokens.is_any(at, ["no", "nos"]) { return none }
   next = after_marker(tokens, at)
   if tokens.text(at) == "nos" { return next }
-  if tokens.has_shape(next, :figure) { return if is_denial(tokens, at) { none } else { next } }
+  if tokens.has_shape(next, :figure) {
+    return if is_denial(tokens, at) { none } else { next }
+  }
+
   has_number = cardinal(tokens, next) is not none
     or tokens.text(next) == "_"
     or is_roman(tokens, next)

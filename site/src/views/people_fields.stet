@@ -46,9 +46,20 @@ pub view PeopleFields(
     for at, row in @rows {
       label = @numbers.get(at) else ""
       who = "{noun} {if label.is_empty() { "on line {at + 1}" } else { label }}"
-      <div class="person" role="group" aria-label={capitalized(who)} on.paste={paste(at, event, false)}>
+      <div
+        class="person"
+        role="group"
+        aria-label={capitalized(who)}
+        on.paste={paste(at, event, false)}
+      >
         <span class="label">{label}</span>
-        <PersonFields row={edit @rows[at]} who={who} side={side} is_newest={row.id == @newest} on.paste_name={paste(at, value, true)}/>
+        <PersonFields
+          row={edit @rows[at]}
+          who={who}
+          side={side}
+          is_newest={row.id == @newest}
+          on.paste_name={paste(at, value, true)}
+        />
         if row.number is none and @rows.size > 1 {
           <span class="tools">
             <button
