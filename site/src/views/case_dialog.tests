@@ -1,5 +1,5 @@
 import test_tabs { BrowserTab, css, open_tab }
-import ../steps { add_defendant, defendants, problem, start_case }
+import ../steps { add_defendant, begin_order, defendants, problem, start_case }
 
 with test_tabs
 
@@ -153,4 +153,45 @@ test "a refused paste leaves a name that was typed, and an address isn't refused
   expect problem(tab) == "Nothing was pasted. At “4. Devi Bai”, the number 1 was expected."
   tab.paste("Particulars of defendant 1", "12. Temple Road")
   expect problem(tab) == "" and typed_defendants(tab) == ["Bhim|12. Temple Road"]
+}
+
+// Fills in the rest of a new case, and saves it.
+fn save_case(tab: BrowserTab) {
+  tab.type("Case number", "O.S. 5/2010")
+  tab.type("Date of filing", "1.2.2010")
+  tab.type("Name of plaintiff 1", "Asha")
+  tab.click("Save case")
+}
+
+test "a pasted name ends with its line, so a draft finds the dead man" {
+  tab = new_case()
+  tab.paste(
+    "Name of defendant 1",
+    "1. Bhim Rao\nAge 45 years, Occ. Agriculture,\nR/o Wadgaon\n2. Chandan Lal\nDevgaon",
+  )
+  expect typed_defendants(tab)
+    == ["Bhim Rao|Age 45 years, Occ. Agriculture, R/o Wadgaon", "Chandan Lal|Devgaon"]
+
+  save_case(tab)
+  begin_order(tab, "Record a death", "01.01.2026", "D1")
+  tab.click("Save order")
+  tab.click("Check a draft")
+  tab.type("Draft order", "Bhim Rao shall hand over possession.")
+  expect tab.is_visible("1 reference checked: 1 needs attention.")
+  expect tab.texts(css(".reasons li"))
+    == ["Defendant 1, Bhim Rao, has died, and no legal representative is on record."]
+}
+
+test "a pasted name ends at a tab, and may be on the line after its number" {
+  tab = new_case()
+  tab.paste("Name of defendant 1", "1\tBhim Rao\t45\tWadgaon\n2.\nChandan Lal\nDevgaon")
+  expect typed_defendants(tab) == ["Bhim Rao|45 Wadgaon", "Chandan Lal|Devgaon"]
+}
+
+test "one row of a table is split too, unless it's pasted into the particulars" {
+  tab = new_case()
+  tab.paste("Name of defendant 1", "Bhim Rao\t45\tWadgaon\n")
+  tab.click("Another defendant")
+  tab.paste("Particulars of defendant 2", "Farmer\tDevgaon")
+  expect typed_defendants(tab) == ["Bhim Rao|45 Wadgaon", "|Farmer\tDevgaon"]
 }

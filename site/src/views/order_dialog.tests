@@ -112,3 +112,11 @@ test "a list that's pasted into an order takes the next free numbers, whatever i
     "8. Hari Added by order dated 01.01.2026",
   ]
 }
+
+test "one row of a table can be pasted into an order" {
+  tab = open_tab("/")
+  begin_order(tab, "Add a party", "01.01.2026", "")
+  tab.paste("Name of defendant 7", each("Gopal Naik\t45\tWadgaon", "1\tGopal Naik\t45\tWadgaon"))
+  expect tab.value("Name of defendant 7") == "Gopal Naik"
+  expect tab.value("Particulars of defendant 7") == "45 Wadgaon"
+}
