@@ -1,0 +1,100 @@
+// Sets out people who are chosen first as a plaint would, and follows them from the paste to the
+// check of a draft.
+import ../review/review { review }
+import ../rules/case { Case }
+import ../rules/fixtures { day, defendant, entrants }
+import ../rules/order { Entrant }
+import ../rules/register { Register }
+import ./pasting { with_originals, with_pasted }
+import ./people { Row, read_rows, tidy }
+
+const names: [Str; 4] = ["Bhim Rao", "Smt. Devi Bai", "X.Y.Z.", "रामलाल पाटील"]
+
+table Numbering | before: Str | after: Str {
+  stop          | ""          | ". "
+  bracket       | "("         | ")\t"
+  both          | ""          | ". \t "
+  column        | "\t"        | "\t\t"
+  alone         | ""          | ".\n"
+  spaced        | ""          | "\t\r\n \r\n"
+}
+
+table Gap | text: Str {
+  line    | "\n"
+  blank   | " \r\n\r\n"
+  tab     | "\t"
+  column  | " \t\t"
+  comma   | ",\n"
+  indent  | "\n\t"
+  soft    | "\u{b}"
+}
+
+table Detail | text: Str {
+  age        | "Age 45 years"
+  figure     | "45 yrs"
+  village    | "Wadgaon"
+  street     | "12 Temple Road, Pune"
+  father     | "s/o Gopal"
+  remark     | "(through its manager)"
+}
+
+type Details = List<(Gap, Detail)> where it.size <= 3
+
+data Written { numbering: Numbering, details: Details }
+
+fn Written.after_name(self) -> Text {
+  @details.map(((gap, detail)) => "{gap.text}{detail.text}").join("")
+}
+
+type Plaint = List<Written> where 2 <= it.size <= 4
+
+fn rows_from(plaint: Plaint, is_original: Bool) -> List<Row> {
+  var pasted = ""
+  for at, written in plaint {
+    number = "{written.numbering.before}{at + 1}{written.numbering.after}"
+    pasted.add("{number}{names[at]}{written.after_name()}\n")
+  }
+
+  blank: List<Row> = [Row { id: 0 }]
+  filled = if is_original {
+    with_originals(blank, 0, pasted, defendant(1), true)
+  } else {
+    with_pasted(blank, 0, pasted)
+  }
+
+  filled else panic("the list wasn't taken")
+}
+
+test "a name is pasted alone, and all that follows it is its particulars" (
+  plaint: Plaint,
+  is_original: Bool,
+) {
+  rows = rows_from(plaint, is_original)
+  expect rows.map(row => row.name) == names[..plaint.size].map(name => "{name}")
+  for at, written in plaint {
+    following = written.after_name()
+    expect rows[at].particulars == tidy(following.strip_prefix(",") else following)
+  }
+}
+
+test "whoever is gone is flagged by name, whatever followed the name in the paste" (
+  plaint: Plaint,
+  is_original: Bool,
+  has_died: Bool,
+) {
+  people = read_rows(rows_from(plaint, is_original), "defendant").unnumbered
+  parties = entrants(:first, ["Asha"]) + people.map(person => Entrant { side: :second, person })
+  for at in 0..plaint.size {
+    gone = defendant(at + 1)
+    var register = Register.file(day("2000-01-01"), parties)
+    register.record(
+      day("2001-01-01"),
+      if has_died { :death(gone, none) } else { :striking_out(gone) },
+      "",
+      [],
+    )
+    case = Case { court: "", case_number: "", proceeding: :suit, register }
+    found = review(case, day("2002-01-01"), "{names[at]} shall hand over possession.").findings
+    expect found.map(finding => finding.gone.map(line => line.number)) == [[gone]]
+  }
+}
