@@ -93,7 +93,15 @@ follow:
 A list that's pasted into a blank line of a form fills a row for each person. A line's number is a
 figure followed by a full stop, a bracket or a tab. A space alone isn't enough, since "4 Devi Bai"
 can't be told from "12 Temple Road". In a numbered list, a line without a number goes on with the
-address above it.
+address above it. If a number is alone on its line, the name is on the next.
+
+**A pasted name ends at the end of its line or at a tab,** or sooner at a comma, "s/o", "d/o", "w/o"
+or "r/o". The rest goes into the particulars, so no word is lost but the serial numbers. **A long
+name that wraps onto a second line is cut short,** so mend it in the form. All this is only tested.
+
+One row of a table, pasted into the name on a blank line of the form, is split in the same way. Any
+other single line with no number to check goes into the field as it is, and so does a paste into a
+line of the form that's in use. Move any address out of such a name, or a draft won't find it.
 
 **In the original list, a paste is refused if anyone would get a number other than the one beside
 them,** or if a line is an heir's, such as "2(a). Gita", or "(a) Gita" beneath a number. Nothing is

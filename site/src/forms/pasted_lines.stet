@@ -4,9 +4,11 @@ import ../reading/tokens { Tokens }
 import ../rules/number { last_place }
 import ./people { tidy }
 
-// `rest` is the text without its number. A short number has up to three of the digits 0 to 9.
+// `text` is for quoting. `written` still has its tabs, and `rest` is that without its number. A
+// short number has up to three of the digits 0 to 9.
 pub data PastedLine {
   text: Text,
+  written: Text,
   rest: Text,
   serial: Int? = none,
   has_short_number: Bool = false,
@@ -18,7 +20,7 @@ pub fn pasted_lines(pasted: Str) -> List<PastedLine> {
 }
 
 fn read_line(written: Str) -> PastedLine {
-  line = PastedLine { text: tidy(written), rest: tidy(written) }
+  line = PastedLine { text: tidy(written), written, rest: written }
   tokens = Tokens(written)
   at = tokens.skip(0, ["("])
   if not tokens.has_shape(at, :figure) { return line }
@@ -32,7 +34,7 @@ fn read_line(written: Str) -> PastedLine {
   if serial > last_place { return line }
   has_short_number =
     figure.size <= 3 and (line.text.strip_prefix("(") else line.text).starts_with(figure)
-  PastedLine { ..line, rest: tidy(written[end..]), serial, has_short_number }
+  PastedLine { ..line, rest: written[end..], serial, has_short_number }
 }
 
 // As in "2(a)" or "2/1.". With nothing to close it, "12/1" or "2-B" is a door.
@@ -48,6 +50,8 @@ fn end_of_number(written: Str, tokens: Tokens, next: Int) -> Size? {
   end = tokens.all[next - 1].end
   if written[end..tokens.all.get(next)?.start else written.size].has('\t') { end } else { none }
 }
+
+pub fn PastedLine.is_lone_number(self) -> Bool { @serial is not none and tidy(@rest).is_empty() }
 
 // Whether it goes on as "(a) Gita" does, which beneath or after a number is an heir.
 pub fn PastedLine.is_lettered(self) -> Bool {

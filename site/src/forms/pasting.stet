@@ -1,18 +1,23 @@
 // Turns a list of parties that's pasted from a plaint into rows of the form.
 import ../rules/number { Number, last_place }
 import ./pasted_lines { PastedLine, pasted_lines }
-import ./people { Problem, Row, labels, tidy, unused_id }
+import ./pasted_names { cells_of, split_name }
+import ./people { Problem, Row, labels, unused_id }
 
 // An order's rows, with the pasted people in place of the blank one at `at`. It's none if the paste
-// should go into the field as usual, since it's a single line or the row is in use.
-pub fn with_pasted(rows: [Row], at: Size, pasted: Str) -> List<Row>? {
+// should go into the field as usual, since it's not a list or the row is in use.
+pub fn with_pasted(rows: [Row], at: Size, pasted: Str, is_in_name: Bool) -> List<Row>? {
   lines = pasted_lines(pasted)
-  if lines.size < 2 or not (try rows.get(at)).is_blank() { return none }
+  if not is_list(lines, is_in_name) or not (try rows.get(at)).is_blank() { return none }
 
   // Here a number only shows where an entry begins, so anything doubtful is left in the text.
   plain = lines.map(line => {
-    is_numbered = lines[0].has_short_number and line.has_short_number
-    if is_numbered { line } else { PastedLine { text: line.text, rest: line.text } }
+    is_numbered = line.has_short_number and (lines[0].has_short_number or line.is_lone_number())
+    if is_numbered {
+      line
+    } else {
+      PastedLine { text: line.text, written: line.written, rest: line.written }
+    }
   })
 
   with_entries(rows, at, entries(plain))
@@ -29,16 +34,22 @@ pub fn with_originals(
 ) -> List<Row>? {
   lines = pasted_lines(pasted)
   has_number = (try lines.first()).serial is not none
-  fills_rows = (try rows.get(at)).is_blank() and (lines.size > 1 or (is_in_name and has_number))
+  fills_rows =
+    (try rows.get(at)).is_blank() and (is_list(lines, is_in_name) or (is_in_name and has_number))
   if not fills_rows and not is_in_name { return none }
 
   var due = labels(rows, next)[at].to_int() else last_place + 1
   for index, line in lines {
-    if fills_rows and index > 0 and begins_entry(line, lines) { due += 1 }
+    if fills_rows and index > 0 and begins_entry(lines, index) { due += 1 }
     check_number(line, due, has_number)
   }
 
   if fills_rows { with_entries(rows, at, entries(lines)) } else { none }
+}
+
+// In a name, one row of a table is a list too.
+fn is_list(lines: [PastedLine], is_in_name: Bool) -> Bool {
+  lines.size > 1 or (is_in_name and lines is [only] and cells_of(only.written).size > 1)
 }
 
 fn check_number(line: PastedLine, due: Int, is_list_numbered: Bool) {
@@ -54,18 +65,20 @@ fn check_number(line: PastedLine, due: Int, is_list_numbered: Bool) {
   }
 }
 
-// In a numbered list, a line without a number goes on with the address above it.
-fn begins_entry(line: PastedLine, list: [PastedLine]) -> Bool {
-  line.serial is not none or list[0].serial is none
+// In a numbered list, a line without a number goes on with the address above it. In any list, a
+// number that's alone has its name on the next line.
+fn begins_entry(list: [PastedLine], at: Size) -> Bool {
+  if at == 0 or list[at].serial is not none { return true }
+  list[0].serial is none and not list[at - 1].is_lone_number()
 }
 
 fn entries(lines: [PastedLine]) -> List<Text> {
   var found = List<Text>()
-  for line in lines {
-    if begins_entry(line, lines) {
+  for at, line in lines {
+    if begins_entry(lines, at) {
       found.push(line.rest)
     } else {
-      found[found.size - 1].add(" {line.text}")
+      found[found.size - 1].add("\n{line.written}")
     }
   }
 
@@ -82,16 +95,8 @@ fn with_entries(rows: [Row], at: Size, pasted: [Text]) -> List<Row> {
   rows[..at] + added + rows[at + 1..]
 }
 
-// The name ends at a comma, or at "s/o" and the like.
-fn split_name(entry: Str) -> (Text, Text) {
-  lower = entry.lower_ascii()
-  end = [",", " s/o", " d/o", " w/o", " r/o"].filter_map(mark => lower.bytes.find_bytes(mark)).min()
-    else entry.size
-  (tidy(entry[..end]), tidy(entry[end..].strip_prefix(",") else entry[end..]))
-}
-
 fn pasted_people(pasted: Str) -> List<Text> {
-  (with_pasted([Row { id: 0 }], 0, pasted) else []).map(row => "{row.name}|{row.particulars}")
+  (with_pasted([Row { id: 0 }], 0, pasted, true) else []).map(row => "{row.name}|{row.particulars}")
 }
 
 expect pasted_people("Asha\r\n\r\nBhim Rao, farmer, Wadgaon\n")
@@ -105,3 +110,5 @@ expect pasted_people("Asha, farmer").is_empty()
 expect pasted_people("7\tAsha\nr/o Wadgaon\n9\tBhim") == ["Asha|r/o Wadgaon", "Bhim|"]
 expect pasted_people("2(a). Gita\n3. Sita") == ["2(a). Gita|", "3. Sita|"]
 expect pasted_people("1. Asha, born in\n1998. Wadgaon") == ["Asha|born in 1998. Wadgaon"]
+expect pasted_people("Asha\t40\n2.\nBhim\nChandan") == ["Asha|40", "Bhim|", "Chandan|"]
+expect pasted_people("1.\n2.\nBhim") == ["|", "Bhim|"]

@@ -1,6 +1,7 @@
 import ../rules/example { example_case }
 import ../rules/fixtures { day, defendant }
 import ./case_form { CaseForm }
+import ./people { tidy }
 
 table Style | before: Str | after: Str {
   stop      | ""          | ". "
@@ -92,7 +93,7 @@ test "whoever is pasted into the original list gets the number beside them, or n
   for at, written in list {
     party = saved[saved.size - list.size + at]
     expect party.number.label() == "{first + at}"
-    expect party.person.name.starts_with("Person {first + at}")
+    expect party.person.name == "Person {first + at}"
   }
 }
 
@@ -118,6 +119,11 @@ test "so does a single line's, or one that goes into a name in use" {
   expect outcome("2. Chandan\n3. Devi", name: "C") == "At “3. Devi”, the number 2 was expected."
 }
 
+test "a number that's alone on its line takes the name below it, and is checked" {
+  expect outcome("Chandan\n3.\nDevi\n4. Eshwar") == "Chandan|Devi|Eshwar"
+  expect outcome("2.\nChandan\n4.\nDevi") == "At “4.”, the number 3 was expected."
+}
+
 test "an heir is refused however the number is written" {
   heir = each("2(a) Gita", "2-A. Gita", "(2a) Gita", "(a) Gita", "iv) Gita", "3. (a) Gita")
   expect outcome("2. Chandan\n{heir}")
@@ -126,7 +132,7 @@ test "an heir is refused however the number is written" {
 
 test "lists without numbers, and particulars, aren't checked" {
   expect outcome("Chandan\n3M India\n(a) Devi") == "Chandan|3M India|(a) Devi"
-  expect outcome("2. (Smt.) Devi\n(minor)\n3. A. Kumar") == "(Smt.) Devi (minor)|A. Kumar"
+  expect outcome("2. (Smt.) Devi\n(minor)\n3. A. Kumar") == "(Smt.) Devi|A. Kumar"
   expect outcome(each("Chandan", "", " \n")) == "as usual"
   expect outcome("12. Temple Road", name: each("", "Devi"), is_in_name: false) == "as usual"
 }

@@ -59,7 +59,7 @@ fn rows_from(plaint: Plaint, is_original: Bool) -> List<Row> {
   filled = if is_original {
     with_originals(blank, 0, pasted, defendant(1), true)
   } else {
-    with_pasted(blank, 0, pasted)
+    with_pasted(blank, 0, pasted, true)
   }
 
   filled else panic("the list wasn't taken")

@@ -34,7 +34,7 @@ pub view PeopleFields(
         return
       }
     } else {
-      with_pasted(@rows, at, event.text)
+      with_pasted(@rows, at, event.text, is_in_name)
     }
 
     on.check_paste(none)
