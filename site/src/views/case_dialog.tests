@@ -195,3 +195,25 @@ test "one row of a table is split too, unless it's pasted into the particulars" 
   tab.paste("Particulars of defendant 2", "Farmer\tDevgaon")
   expect typed_defendants(tab) == ["Bhim Rao|45 Wadgaon", "|Farmer\tDevgaon"]
 }
+
+test "a name that's typed with a father or an age is kept, and found by the part before them" {
+  tab = new_case()
+  typed: List<Text> = ["Bhim Rao Son of Ram Rao", "Chandan Lal Age: 40", "Devi Bai"]
+  for at, name in typed {
+    if at > 0 { tab.click("Another defendant") }
+    tab.type("Name of defendant {at + 1}", name)
+  }
+
+  save_case(tab)
+  for party in ["D1", "D2"] {
+    begin_order(tab, "Strike out", "01.01.2026", party)
+    tab.click("Save order")
+  }
+
+  expect tab.texts(css(".side-second .who")) == typed
+  tab.click("Check a draft")
+  tab.type("Draft order", "Bhim Rao, Chandan Lal and Devi Bai are absent.")
+  expect tab.is_visible("3 references checked: 2 need attention and 1 is in order.")
+  expect tab.texts(css(".marked [data-verdict=flagged]")) == ["Bhim Rao", "Chandan Lal"]
+  expect tab.texts(css(".marked [data-verdict=clear]")) == ["Devi Bai"]
+}

@@ -120,3 +120,22 @@ test "one row of a table can be pasted into an order" {
   expect tab.value("Name of defendant 7") == "Gopal Naik"
   expect tab.value("Particulars of defendant 7") == "45 Wadgaon"
 }
+
+test "a pasted name ends before “widow of” or an age, but not at its very start" {
+  tab = open_tab("/")
+  begin_order(tab, "Add a party", "01.01.2026", "")
+  tab.paste(
+    "Name of defendant 7",
+    "Gita Bai widow of Bhim Rao\nMohan Rao AGED about 20\nShanti Old Age Home, Pune\nWidow of Ram Lal",
+  )
+  rows = List.filled_by(tab.count(css(".person")), at => {
+    "{tab.value("Name of defendant {at + 7}")}|{tab.value("Particulars of defendant {at + 7}")}"
+  })
+
+  expect rows == [
+    "Gita Bai|widow of Bhim Rao",
+    "Mohan Rao|AGED about 20",
+    "Shanti Old Age Home|Pune",
+    "Widow of Ram Lal|",
+  ]
+}
