@@ -3,12 +3,16 @@
 import ../review/review { review }
 import ../rules/case { Case }
 import ../rules/fixtures { day, defendant, entrants }
-import ../rules/order { Entrant }
+import ../rules/order { Act, Entrant }
 import ../rules/register { Register }
 import ./pasting { with_originals, with_pasted }
 import ./people { Row, read_rows, tidy }
 
-const names: [Str; 4] = ["Bhim Rao", "Smt. Devi Bai", "X.Y.Z.", "रामलाल पाटील"]
+// Some have words that would end a name if they stood elsewhere.
+const names: [Str; 8] = [
+  "Bhim Rao", "Smt. Devi Bai", "X.Y.Z.", "रामलाल पाटील", "Widow of Ram Lal", "The Son of Hari",
+  "Shanti Old Age Home", "Johnson of Village 12",
+]
 
 table Numbering | before: Str | after: Str {
   stop          | ""          | ". "
@@ -38,15 +42,30 @@ table Detail | text: Str {
   remark     | "(through its manager)"
 }
 
-type Details = List<(Gap, Detail)> where it.size <= 3
-
-data Written { numbering: Numbering, details: Details }
-
-fn Written.after_name(self) -> Text {
-  @details.map(((gap, detail)) => "{gap.text}{detail.text}").join("")
+// What may follow a name on its own line. Some of them wrap, or run into the next column.
+table Phrase | text: Str {
+  missing    | ""
+  son        | " son of Gopal"
+  daughter   | " Daughter Of Gopal"
+  wife       | " WIFE  OF Gopal, farmer"
+  widow      | " (widow of Gopal)"
+  resident   | " resident\nof Wadgaon"
+  hyphened   | " son-of Gopal"
+  age        | " Age 45"
+  colon      | " age:- ४५ years"
+  aged       | " AGED, about forty s/o Gopal"
+  column     | " Age\t45 yrs"
 }
 
-type Plaint = List<Written> where 2 <= it.size <= 4
+type Details = List<(Gap, Detail)> where it.size <= 3
+
+data Written { numbering: Numbering, phrase: Phrase, details: Details }
+
+fn Written.after_name(self) -> Text {
+  "{@phrase.text}{@details.map(((gap, detail)) => "{gap.text}{detail.text}").join("")}"
+}
+
+type Plaint = List<Written> where 2 <= it.size <= 8
 
 fn rows_from(plaint: Plaint, is_original: Bool) -> List<Row> {
   var pasted = ""
@@ -77,24 +96,33 @@ test "a name is pasted alone, and all that follows it is its particulars" (
   }
 }
 
+// Each party in turn dies or is struck out, and a draft then names them.
+fn expect_each_flagged(rows: [Row], has_died: Bool) {
+  people = read_rows(rows, "defendant").unnumbered
+  parties = entrants(:first, ["Asha"]) + people.map(person => Entrant { side: :second, person })
+  for at in 0..rows.size {
+    gone = defendant(at + 1)
+    act: Act = if has_died { :death(gone, none) } else { :striking_out(gone) }
+    var register = Register.file(day("2000-01-01"), parties)
+    register.record(day("2001-01-01"), act, "", [])
+    case = Case { court: "", case_number: "", proceeding: :suit, register }
+    found = review(case, day("2002-01-01"), "{names[at]} shall hand over possession.").findings
+    expect found.map(finding => finding.gone.map(line => line.number)) == [[gone]]
+  }
+}
+
 test "whoever is gone is flagged by name, whatever followed the name in the paste" (
   plaint: Plaint,
   is_original: Bool,
   has_died: Bool,
 ) {
-  people = read_rows(rows_from(plaint, is_original), "defendant").unnumbered
-  parties = entrants(:first, ["Asha"]) + people.map(person => Entrant { side: :second, person })
-  for at in 0..plaint.size {
-    gone = defendant(at + 1)
-    var register = Register.file(day("2000-01-01"), parties)
-    register.record(
-      day("2001-01-01"),
-      if has_died { :death(gone, none) } else { :striking_out(gone) },
-      "",
-      [],
-    )
-    case = Case { court: "", case_number: "", proceeding: :suit, register }
-    found = review(case, day("2002-01-01"), "{names[at]} shall hand over possession.").findings
-    expect found.map(finding => finding.gone.map(line => line.number)) == [[gone]]
-  }
+  rows = rows_from(plaint, is_original)
+  expect rows.size == plaint.size
+  expect_each_flagged(rows, has_died)
+}
+
+test "so is someone whose name was typed with a father or an age" {
+  phrase = each(Phrase.all)
+  rows = List.filled_by(names.size, id => Row { id, name: "{names[id]}{phrase.text}" })
+  expect_each_flagged(rows, each(true, false))
 }
