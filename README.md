@@ -71,6 +71,8 @@ someone who had died by the date though the order came later.
   the "No." of something else, such as "Gat No. 88", has come between them.
 - A suit has no respondents, so "Respondent No.4", "R4" and "R3 to R6" are flagged as numbers that
   couldn't be checked. "Ex.R4" and rules such as "O.22 R.4" are passed over.
+- A name that was typed or saved with "s/o", "son of", "aged 45" or the like in it stays as it is in
+  the heading, and is found by the part before those words. "Pasting a list" has them all.
 - "The defendants" includes the whole side, so it gets a milder flag once anyone on it is gone.
 - Where words could be read two ways, it prefers a needless flag. "Sold by D2 to D5" is taken as a
   range, and "the heirs of defendant 2" is flagged.
@@ -96,8 +98,12 @@ can't be told from "12 Temple Road". In a numbered list, a line without a number
 address above it. If a number is alone on its line, the name is on the next.
 
 **A pasted name ends at the end of its line or at a tab,** or sooner at a comma, "s/o", "d/o", "w/o"
-or "r/o". The rest goes into the particulars, so no word is lost but the serial numbers. **A long
-name that wraps onto a second line is cut short,** so mend it in the form. All this is only tested.
+or "r/o". It also ends before "son of", "daughter of", "wife of", "widow of" and "resident of", and
+before "age" or "aged" if a figure or "about" comes next, whatever punctuation is between. These are
+whole words, in any capitals. They don't count at the start of a name, even after "The" or "Smt.",
+so "Widow of Ram Lal" is kept whole. The rest goes into the particulars, so no word is lost but the
+serial numbers. **A long name that wraps onto a second line is cut short,** so mend it in the form.
+All this is only tested.
 
 One row of a table, pasted into the name on a blank line of the form, is split in the same way. Any
 other single line with no number to check goes into the field as it is, and so does a paste into a

@@ -1,5 +1,6 @@
 // Tells a pasted person's name from the particulars that follow it.
 import ../reading/labels { is_heir_label }
+import ../reading/names { description_at }
 import ../reading/tokens { Tokens }
 import ./people { tidy }
 
@@ -13,7 +14,7 @@ pub fn cells_of(written: Str) -> List<Text> {
   tabbed.split('\t').list().map(cell => tidy(cell)).filter(cell => not cell.is_empty())
 }
 
-// The name ends with its line or column, at a comma, or at "s/o" and the like.
+// The name ends with its line or column, at a comma, or at "s/o", "son of" and the like.
 pub fn split_name(written: Str) -> (Text, Text) {
   cells = cells_of(written)
   if cells.is_empty() { return ("", "") }
@@ -21,11 +22,22 @@ pub fn split_name(written: Str) -> (Text, Text) {
   cell_end = cells[..name_cell + 1].join(" ").size
 
   entry = cells.join(" ")
-  lower = entry.lower_ascii()
-  marks = [",", " s/o", " d/o", " w/o", " r/o"].filter_map(mark => lower.bytes.find_bytes(mark))
-  end = min(cell_end, marks.min() else cell_end)
+  end = min(cell_end, min(mark_start(entry), description_start(entry)))
   rest = entry[end..].trim()
   (tidy(entry[..end]), tidy(rest.strip_prefix(",") else rest))
+}
+
+fn mark_start(entry: Str) -> Size {
+  lower = entry.lower_ascii()
+  [",", " s/o", " d/o", " w/o", " r/o"].filter_map(mark => lower.bytes.find_bytes(mark)).min()
+    else entry.size
+}
+
+// The bracket of "(aged 45)" goes with its words. They may run on into the next cell.
+fn description_start(entry: Str) -> Size {
+  tokens = Tokens(entry)
+  at = description_at(tokens) else return entry.size
+  tokens.all[if tokens.text(at - 1) == "(" { at - 1 } else { at }].start
 }
 
 // A bullet, or a number such as "3." or "(a)" that was left in the text, is no name by itself.
@@ -39,6 +51,12 @@ fn is_label(cell: Str) -> Bool {
 test "a bullet or a doubtful number doesn't take the place of the name" {
   label = each("•", "3", "3.", "2(a)", "2-A.", "(A)", "iv.", "१)")
   expect split_name("{label}\tGita\t40") == ("{label} Gita", "40")
+}
+
+test "only whole words end a name, and only once it has begun" {
+  name = each("Ram & Son Offset", "Ram Aged Aboutt", "Age 60 Club", "2(a). Widow of Ram", "Old Age")
+  expect split_name(name) == (name, "")
+  expect split_name("Widow of Ram Lal aged 60") == ("Widow of Ram Lal", "aged 60")
 }
 
 expect split_name("3M\tPune") == ("3M", "Pune")

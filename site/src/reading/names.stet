@@ -2,6 +2,7 @@
 import ../rules/number { Number, Span }
 import ../rules/reference { Reference }
 import ../rules/register { Register }
+import ./labels { is_heir_label }
 import ./tokens { Tokens }
 
 const prefixes: [Str; 13] = [
@@ -9,6 +10,8 @@ const prefixes: [Str; 13] = [
 ]
 
 const name_endings: [Str; 6] = ["(", ",", "s / o", "d / o", "w / o", "r / o"]
+
+const relations: [Str; 5] = ["son", "daughter", "wife", "widow", "resident"]
 
 data Spelling { words: List<Text>, number: Number }
 
@@ -78,8 +81,9 @@ fn spellings_by_first_word(register: Register) -> Map<Text, List<Spelling>> {
 // "Smt. Devi Bai alias Devamma (widow)" is known as "devi bai" and as "devamma".
 fn aliases(name: Str) -> List<List<Text>> {
   tokens = Tokens(name)
+  end = description_at(tokens) else tokens.all.size
   var found = List<List<Text>>(), words = List<Text>(), at = 0
-  while at < tokens.all.size and tokens.after_any(at, name_endings) is none {
+  while at < end and tokens.after_any(at, name_endings) is none {
     if words.is_empty() and tokens.after_any(at, prefixes) is some(next) {
       at = next
       continue
@@ -96,4 +100,37 @@ fn aliases(name: Str) -> List<List<Text>> {
 
   found.push(words)
   found.filter(alias => not alias.is_empty())
+}
+
+// Where "son of", "aged 45" or the like follows a name. At its start, as in "Widow of Ram Lal",
+// such words are all the name that there is.
+pub fn description_at(name: Tokens) -> Int? {
+  for at in first_word_at(name) + 1..name.all.size {
+    if begins_description(name, at) { return at }
+  }
+
+  none
+}
+
+// Steps over what only leads up to a name, such as "The", "Smt.", "3." or "(a)".
+fn first_word_at(name: Tokens) -> Int {
+  var at = 0
+  while at < name.all.size {
+    is_label = name.text(at + 1) == ")" and is_heir_label(name.text(at))
+    if is_label or not name.has_shape(at, :word) {
+      at += 1
+    } else {
+      at = name.after_any(at, prefixes) else break
+    }
+  }
+
+  at
+}
+
+fn begins_description(tokens: Tokens, at: Int) -> Bool {
+  if tokens.is_any(at, relations) { return tokens.text(tokens.skip(at + 1, ["-"])) == "of" }
+  if not tokens.is_any(at, ["age", "aged"]) { return false }
+  var next = at + 1
+  while tokens.has_shape(next, :mark) { next += 1 }
+  tokens.has_shape(next, :figure) or tokens.text(next) == "about"
 }
