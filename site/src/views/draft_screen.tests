@@ -102,3 +102,15 @@ test "deleting a case erases its draft, and no other" {
   tab.click("Delete")
   expect tab.stored(:local, "drafts") == `{"by_case":[[2,"Notice to D3."]]}`
 }
+
+test "those who remain are copied, and the draft stays as the judge worded it" {
+  tab = open_draft()
+  draft = "Issue notice to the LRs of defendant No.2."
+  tab.type("Draft order", draft)
+  expect marks(tab, "flagged") == ["defendant No.2"]
+  expect tab.texts(css(".point footer button")) == ["Copy"]
+  tab.click("Copy those who remain in “defendant No.2”")
+  expect tab.copied() == "defendants 2(a), 2(b)(i), 2(b)(ii) and 2(c)"
+  expect tab.is_visible("Copied those who remain.")
+  expect tab.value("Draft order") == draft
+}
