@@ -18,7 +18,7 @@ pub view DraftScreen(case: Case, checked: Review) {
         <button
           class="ghost"
           disabled={drafting.draft.is_empty()}
-          on.click={replace_draft("", "Cleared the draft.")}
+          on.click={clear_draft()}
         >
           <Icon name={icons.eraser}/>"Clear"
         </button>
@@ -58,7 +58,7 @@ pub view DraftScreen(case: Case, checked: Review) {
 }
 
 // The textarea's own text is clear, and lies exactly over a marked copy.
-view Editor(pieces: List<Piece>) {
+pub view Editor(pieces: List<Piece>) {
   <div class="editor">
     <div class="layers">
       <div class="marked" aria-hidden="true">
@@ -89,6 +89,8 @@ fn find(point: Point) {
   Window.place_caret("draft", drafting.draft[..reference.end])
   Window.scroll_into_view("piece-{reference.start}")
 }
+
+pub fn clear_draft() { replace_draft("", "Cleared the draft.") }
 
 fn reword(point: Point) {
   if point.reworded(drafting.draft) is some(reworded) {
