@@ -47,6 +47,10 @@ Who falls inside a range of heirs, such as "2(a) to (c)", is only tested. **Find
 in a draft, and reading their numbers, is only tested,** on examples and on drafts that are generated
 from chosen parties. All that the page draws is only tested too.
 
+**The check never changes a word of the draft.** The compiler checks that the one function that sets
+a draft is reached only from the typing box, from Clear with its "Put it back", and from adding a
+case. What each of those puts there is only tested.
+
 Whether the orders make sense in the order of their dates is checked on every change. So nobody can
 be struck out before they joined, or succeeded after they were struck out. That a sensible order is
 accepted is only tested.
@@ -76,6 +80,11 @@ someone who had died by the date though the order came later.
 - "The defendants" includes the whole side, so it gets a milder flag once anyone on it is gone.
 - Where words could be read two ways, it prefers a needless flag. "Sold by D2 to D5" is taken as a
   range, and "the heirs of defendant 2" is flagged.
+
+Where a numbered reference includes someone who's gone, "Those who remain" lists the rest, and its
+**Copy** button puts those words on the clipboard. **It only tells who's on record, and the sentence
+may rightly be about the dead,** as in "notice to the LRs of defendant No.2". The wording is the
+judge's.
 
 Every reference that it did read is marked, so read the unmarked words yourself. It still doesn't
 follow:

@@ -6,12 +6,16 @@ import ./drafting
 import ./forms/case_form { CaseForm }
 import ./views/case_dialog { CaseDialog }
 import ./views/case_list { CaseList }
-import ./views/draft_screen { Editor, clear_draft }
+import ./views/draft_screen { Editor }
 import ./views/top_bar { TopBar }
 import ./views/workspace { Workspace }
 
 // The wording is the judge's. Once a case has been added, only typing and Clear change its draft.
-claim never uses drafting.set_draft except [Editor, clear_draft, drafting.add_with_draft]
+claim never uses drafting.set_draft except [
+  Editor,
+  draft_screen.clear_draft,
+  drafting.add_with_draft,
+]
 
 view Page() {
   var is_starting_case = false

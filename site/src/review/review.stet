@@ -150,9 +150,3 @@ pub fn Point.whereabouts(self) -> Text {
     "{@times} times"
   }
 }
-
-// The draft with those who remain in place of the reference.
-pub fn Point.reworded(self, draft: Str) -> Text? {
-  reference = @finding.reference
-  "{draft[..reference.start]}{try @remainder}{draft[reference.end..]}"
-}

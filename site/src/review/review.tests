@@ -40,11 +40,11 @@ test "three or more who remain in a row are given as a range" {
   expect reviewed("D1 to D9", case: case).points[0].remainder is none
 }
 
-test "a rewording covers just those who remained, and nobody who's gone" {
+test "“those who remain” reads as just those who remain, and nobody who's gone" {
   (low, high) = (each(1..=6), each(1..=6))
   draft = "Notice to defendants {low} to {high} forthwith."
   point = reviewed(draft).points.first() else return
-  [after] = reviewed(point.reworded(draft) else return).findings else panic("not one reference")
+  [after] = reviewed(point.remainder else return).findings else panic("not one reference")
   expect after.covered == point.finding.covered.filter(line => not line.is_gone())
 }
 

@@ -15,11 +15,7 @@ pub view DraftScreen(case: Case, checked: Review) {
     <section class="pinned" aria-labelledby="draft-title">
       <header class="bar">
         <h2 id="draft-title">"Draft"</h2>
-        <button
-          class="ghost"
-          disabled={drafting.draft.is_empty()}
-          on.click={clear_draft()}
-        >
+        <button class="ghost" disabled={drafting.draft.is_empty()} on.click={clear_draft()}>
           <Icon name={icons.eraser}/>"Clear"
         </button>
       </header>
@@ -48,7 +44,7 @@ pub view DraftScreen(case: Case, checked: Review) {
       </p>
       // The keys are positions, since a key that held an offset would change at each keystroke.
       for i, point in checked.points key i {
-        <PointCard point={point} on.find={find(point)} on.reword={reword(point)}/>
+        <PointCard point={point} on.find={find(point)}/>
       }
     </section>
   </div>
@@ -90,22 +86,14 @@ fn find(point: Point) {
   Window.scroll_into_view("piece-{reference.start}")
 }
 
-pub fn clear_draft() { replace_draft("", "Cleared the draft.") }
-
-fn reword(point: Point) {
-  if point.reworded(drafting.draft) is some(reworded) {
-    replace_draft(reworded, "Reworded “{point.quote}”.")
-  }
-}
-
 // Undo does nothing once the draft has moved on, since it would erase what was typed since.
-action replace_draft(replacement: Text, notice: Text) {
+pub action clear_draft() {
   restart if running
 
   (case_id, before) = (desk.open_id, copy drafting.draft)
-  drafting.set_draft(replacement)
-  if not await toasts.show_with_button(notice, "Put it back") { return }
-  if desk.open_id == case_id and drafting.draft == replacement {
+  drafting.set_draft("")
+  if not await toasts.show_with_button("Cleared the draft.", "Put it back") { return }
+  if desk.open_id == case_id and drafting.draft.is_empty() {
     drafting.set_draft(before)
   } else {
     toasts.show("The draft has changed since then, so it was left as it is.", kind: :warning)

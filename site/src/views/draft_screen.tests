@@ -55,12 +55,11 @@ test "a new order is checked against the draft at once" {
   expect tab.texts(css("[role=tab] .badge")) == ["5"]
 }
 
-test "those who remain can be put in the draft, and taken out again" {
+test "a cleared draft can be put back" {
   tab = open_draft()
   tab.type("Draft order", "“Defendants 3 to 6” shall pay.")
-  tab.click("Use in place of “Defendants 3 to 6”")
-  expect tab.value("Draft order") == "“Defendants 3 and 6” shall pay."
-    and tab.count(css(".point")) == 0
+  tab.click("Clear")
+  expect tab.value("Draft order") == "" and tab.count(css(".point")) == 0
   tab.click("Put it back")
   expect tab.value("Draft order") == "“Defendants 3 to 6” shall pay."
 }

@@ -1,15 +1,17 @@
 // The ways to take a document off the page.
 import icons { Icon }
-import widgets/toasts
 import ../output/documents { plain_text }
 import ../output/rtf { Paragraph, rtf }
+import ./copying { copy_text }
 
 // `what` is as in "heading". Printing takes whatever is on the screen, which has to be the same.
 pub view OutputButtons(what: Str, paragraphs: List<Paragraph>, file_name: Str) {
   <button
     class="ghost"
     aria-label="Copy the {what}"
-    on.click={await copy_text(plain_text(paragraphs), what)}
+    on.click={
+      await copy_text(plain_text(paragraphs), "the {what}", "Download it for Word instead.")
+    }
   >
     <Icon name={icons.clipboard}/>"Copy"
   </button>
@@ -23,12 +25,4 @@ pub view OutputButtons(what: Str, paragraphs: List<Paragraph>, file_name: Str) {
   <button class="ghost" aria-label="Print the {what}" on.click={Window.print()}>
     <Icon name={icons.printer}/>"Print"
   </button>
-}
-
-fn copy_text(text: Text, what: Text) {
-  if await Clipboard.write(text) {
-    toasts.show("Copied the {what}.", kind: :success)
-  } else {
-    toasts.show("This browser wouldn't copy it. Download it for Word instead.", kind: :error)
-  }
 }

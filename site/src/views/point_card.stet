@@ -1,7 +1,9 @@
 // One reference that needs attention, with everyone whom it includes.
+import icons { Icon }
 import ../review/review { Point }
+import ./copying { copy_text }
 
-pub view PointCard(point: Point, on.find, on.reword) {
+pub view PointCard(point: Point, on.find) {
   <article class="point" data-verdict={point.finding.verdict().name}>
     <header>
       <h3>
@@ -26,8 +28,12 @@ pub view PointCard(point: Point, on.find, on.reword) {
     if point.remainder is some(remainder) {
       <footer>
         <p>"Those who remain: " <b>{remainder}</b></p>
-        <button class="small" aria-label="Use in place of “{point.quote}”" on.click={on.reword()}>
-          "Use in the draft"
+        <button
+          class="small"
+          aria-label="Copy those who remain in “{point.quote}”"
+          on.click={await copy_text(remainder, "those who remain", "Select the words instead.")}
+        >
+          <Icon name={icons.clipboard}/>"Copy"
         </button>
       </footer>
     }
