@@ -113,3 +113,21 @@ test "those who remain are copied, and the draft stays as the judge worded it" {
   expect tab.is_visible("Copied those who remain.")
   expect tab.value("Draft order") == draft
 }
+
+test "nobody is said to remain of “and another”, on the page or in the note" {
+  tab = open_draft()
+  tab.type(
+    "Draft order",
+    "Defendant No.1 and another are set ex parte. Defendant Nos.3 to 6 shall pay.",
+  )
+  expect tab.is_visible("2 references checked: 2 need attention.")
+  expect marks(tab, "flagged") == ["Defendant No.1 and another", "Defendant Nos.3 to 6"]
+  expect tab.texts(css(".point footer p")) == ["Those who remain: Defendants 3 and 6"]
+  tab.click("Make the note")
+  note = tab.texts(css("dialog .note p"))
+  expect note.filter(line => line.contains("“") or line.contains("Those who remain")) == [
+    "1. “Defendant No.1 and another”",
+    "2. “Defendant Nos.3 to 6”",
+    "Those who remain: Defendants 3 and 6.",
+  ]
+}
