@@ -2,6 +2,7 @@
 // are for the example suit, where defendants 2, 4 and 5 are gone.
 import ../rules/case { Case, Proceeding }
 import ../rules/check { Concern, Finding, Verdict }
+import ../rules/english { listed }
 import ../rules/example { example_case }
 import ../rules/fixtures { day }
 import ../rules/heading { Line }
@@ -113,17 +114,60 @@ test "a date, a percentage or a sum is never a party" (list: Written, link: Link
   }
 }
 
-test "however many others there are, they could be anyone" (list: Written, count: u16) {
-  for others in [
+fn other_people(count: u16) -> List<Text> {
+  [
     "and others", "and another", "& Anr.", "and {count} others", "& {count} Ors.", "and one other",
     "and three others", "and twenty-one others", "and one hundred and five others",
     "and 1,200 others", "and two thousand others", "together with three others",
-  ] {
+  ]
+}
+
+test "however many others there are, they could be anyone" (list: Written, count: u16) {
+  for others in other_people(count) {
     for gap in [" ", ", "] {
       expect is_one_reference("{list.text()}{gap}{others} are absent.", Party.all)
       expect is_one_reference("The {list.first.ordinal} defendant{gap}{others} left.", Party.all)
     }
   }
+}
+
+fn Party.on_record(self) -> List<Text> {
+  if self == :ramrao { return ["2(a)", "2(b)(i)", "2(b)(ii)", "2(c)"] }
+  if @is_gone { [] } else { ["{@figure}"] }
+}
+
+fn remainders(draft: Str) -> List<Text> {
+  review(example_case(), day("2025-01-01"), draft).points.filter_map(point => point.remainder)
+}
+
+test "“those who remain” has only people whom the words point to" (list: Written) {
+  parties = list.parties()
+  living = Party.all.filter(party => parties.has(party)).flat_map(party => party.on_record())
+  said = remainders("{list.text()} shall pay.")
+  if living.is_empty() or parties.all(party => not party.is_gone) {
+    expect said.is_empty()
+  } else {
+    expect said.map(words => "{words.cut(' ').1 else ""}") == [listed(living)]
+  }
+
+  for others in other_people(2) {
+    expect remainders("{list.text()} {others} shall pay.").is_empty()
+  }
+}
+
+test "however a reference is put together, “and others” leaves it unknown who remains" {
+  words = each(
+    "Defendants 3 to 6",
+    "The 3rd and 4th defendants",
+    "The 3rd defendant to the 6th defendant",
+    "D3 to D6",
+    "D1 is served, but Nos. 3 to 6",
+    "Defendants 3 and 4, Ram Lal,",
+    "Defendants 1 onwards",
+    "Defendants 3 onwards",
+  )
+  expect remainders("{words} shall pay.").size == 1
+  for others in other_people(2) { expect remainders("{words} {others} shall pay.").is_empty() }
 }
 
 table Lead  | text: Str {
