@@ -84,7 +84,8 @@ someone who had died by the date though the order came later.
 Where a numbered reference includes someone who's gone, "Those who remain" lists the rest, and its
 **Copy** button puts those words on the clipboard. **It only tells who's on record, and the sentence
 may rightly be about the dead,** as in "notice to the LRs of defendant No.2". The wording is the
-judge's.
+judge's. A reference with "and others", in any of its forms, has no such list on the page or in the
+note, since nobody knows who was meant.
 
 Every reference that it did read is marked, so read the unmarked words yourself. It still doesn't
 follow:

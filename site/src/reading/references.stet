@@ -21,7 +21,14 @@ pub fn references_in(draft: Str, case: Case) -> List<Reference> {
 
 // A reference whose ends are positions among the tokens. The search goes on from `resume`, which
 // is just after its title, so that it also finds a reference inside this one.
-data Mention { first: Int, next: Int, resume: Int, form: Form, spans: List<Span> = [] }
+data Mention {
+  first: Int,
+  next: Int,
+  resume: Int,
+  form: Form,
+  spans: List<Span> = [],
+  has_others: Bool = false,
+}
 
 fn titled_references(tokens: Tokens, proceeding: Proceeding) -> List<Reference> {
   var mentions = List<Mention>(), at = 0
@@ -42,6 +49,7 @@ fn titled_references(tokens: Tokens, proceeding: Proceeding) -> List<Reference> 
     end: tokens.all[it.next - 1].end,
     form: it.form,
     spans: it.spans,
+    has_others: it.has_others,
   })
 }
 
@@ -53,6 +61,7 @@ fn add_mention(edit mentions: List<Mention>, mention: Mention, tokens: Tokens) {
     range.spans[range.spans.size - 1].to = mention.spans[0].to
     range.spans.extend(mention.spans[1..])
     range.next = mention.next
+    range.has_others = mention.has_others
   } else if mentions.last() is some(last) and continues_respondents(last, mention, tokens) {
     mentions[mentions.size - 1].next = mention.next
   } else {
@@ -94,7 +103,15 @@ fn mention_at(tokens: Tokens, at: Int, proceeding: Proceeding) -> Mention? {
 
 // `side` is none for a title that the case doesn't use.
 fn numbered_mention(first: Int, resume: Int, side: Side?, listing: Listing) -> Mention {
-  mention = Mention { first, next: listing.next, resume, form: :numbered, spans: listing.spans }
+  mention = Mention {
+    first,
+    next: listing.next,
+    resume,
+    form: :numbered,
+    spans: listing.spans,
+    has_others: listing.has_others,
+  }
+
   known = side else return Mention { ..mention, form: :other_title, spans: [] }
   if not listing.is_cut_short { return mention }
   Mention { ..mention, form: :unreadable, spans: [Span.whole(known)] }

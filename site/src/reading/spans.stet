@@ -10,7 +10,12 @@ import ./titles { is_title }
 import ./tokens { Tokens }
 
 // `next` is the position after the list. One that's cut short ends in something unreadable.
-pub data Listing { spans: List<Span>, next: Int, is_cut_short: Bool = false }
+pub data Listing {
+  spans: List<Span>,
+  next: Int,
+  is_cut_short: Bool = false,
+  has_others: Bool = false,
+}
 
 // The list that follows a title.
 pub fn numbered_list(tokens: Tokens, at: Int, side: Side, is_plural: Bool) -> Listing? {
@@ -94,6 +99,7 @@ pub fn Listing.take_others(edit self, tokens: Tokens, side: Side) -> Bool {
   @next = after_others(tokens, @next)
     else (after_others(tokens, after_aside(tokens, @next)) else return false)
   @spans.push(Span.whole(side))
+  @has_others = true
   true
 }
 
@@ -118,6 +124,7 @@ fn Listing.take_ending(edit self, tokens: Tokens, side: Side) {
   if tokens.after_any(@next, ["onwards", "onward", "et seq"]) is some(next) {
     @spans[@spans.size - 1].to = Number { side, serial: last_place }
     @next = next
+    _ = @take_others(tokens, side)
   } else if joiner_at(tokens, @next) is some(joiner) and breaks_off(tokens, joiner) {
     @is_cut_short = true
     @next = joiner.next

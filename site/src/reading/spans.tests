@@ -25,6 +25,7 @@ test "lists and ranges, in figures or words" {
   expect read("twenty-one to twenty-five") == "21..25"
   expect read("1 to 5 to two buyers") == "1..5 2"
   expect read("3 onwards") == "3..9999"
+  expect read("3 onwards and others") == "3..9999 1..9999"
   expect read("3 & Ors.") == "3 1..9999"
   expect read("3 and 1 other than as heirs") == "3 1"
   expect read("3, Ram Lal, and two others") == "3 1..9999"

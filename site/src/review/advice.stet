@@ -57,9 +57,11 @@ pub fn loose_ends(case: Case, lines: [Line]) -> List<Text> {
 }
 
 // Those who remain within a numbered reference, as in "defendants 1, 2(a) to 2(c) and 5". It's none
-// if nobody's gone, if nobody remains, or if the numbers are in doubt.
+// if nobody's gone, if nobody remains, if the numbers are in doubt, or if nobody knows who the
+// "others" are.
 pub fn remainder(finding: Finding, case: Case) -> Text? {
   if finding.reference.form != :numbered or finding.gone.is_empty() { return none }
+  if finding.reference.has_others { return none }
   if finding.concerns.any(concern => concern is not :no_guardian(_)) { return none }
   remaining = finding.covered.filter(line => not line.is_gone()).map(line => line.number)
   title = case.proceeding.title((try remaining.first()).side)
