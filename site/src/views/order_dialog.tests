@@ -139,3 +139,14 @@ test "a pasted name ends before “widow of” or an age, but not at its very st
     "Widow of Ram Lal|",
   ]
 }
+
+test "a pasted name ends with its line, though the rest of its row was filled in first" {
+  tab = open_tab("/")
+  begin_order(tab, "Add a party", "01.01.2026", "")
+  tab.click("Defendant 7 is a minor")
+  tab.type("Particulars of defendant 7", "student,")
+  tab.paste("Name of defendant 7", each("Gopal Naik\nWadgaon", "1.\tGopal Naik\tWadgaon"))
+  expect tab.value("Name of defendant 7") == "Gopal Naik"
+  expect tab.value("Particulars of defendant 7") == "student, Wadgaon"
+  expect tab.is_checked("Defendant 7 is a minor") and tab.count(css(".person")) == 1
+}
