@@ -115,9 +115,10 @@ so "Widow of Ram Lal" is kept whole. The rest goes into the particulars, so no w
 serial numbers. **A long name that wraps onto a second line is cut short,** so mend it in the form.
 All this is only tested.
 
-One row of a table, pasted into the name on a blank line of the form, is split in the same way. Any
-other single line with no number to check goes into the field as it is, and so does a paste into a
-line of the form that's in use. Move any address out of such a name, or a draft won't find it.
+One row of a table that's pasted into a name is split in the same way. So is a paste that replaces
+the whole name of someone already on the form, and then the rest is added to their particulars.
+Any other single line with no number to check goes into the field as it is, and so does a paste
+into part of a name. Move any address out of such a name, or a draft may not find it.
 
 **In the original list, a paste is refused if anyone would get a number other than the one beside
 them,** or if a line is an heir's, such as "2(a). Gita", or "(a) Gita" beneath a number. Nothing is

@@ -2,7 +2,7 @@
 import ../rules/number { Number, last_place }
 import ./pasted_lines { PastedLine, pasted_lines }
 import ./pasted_names { cells_of, split_name }
-import ./people { Problem, Row, labels, unused_id }
+import ./people { Problem, Row, labels, tidy, unused_id }
 
 // An order's rows, with the pasted people in place of the blank one at `at`. It's none if the paste
 // should go into the field as usual, since it's not a list or the row is in use.
@@ -45,6 +45,16 @@ pub fn with_originals(
   }
 
   if fills_rows { with_entries(rows, at, entries(lines)) } else { none }
+}
+
+// A row that's in use holds one person. If a list takes the place of its whole name, what follows
+// the pasted name is added to its particulars.
+pub fn with_name(row: Row, pasted: Str, selection: (Int, Int)?) -> Row? {
+  lines = pasted_lines(pasted)
+  replaces_name = tidy(row.name).is_empty() or selection == (0, row.name.size)
+  if not replaces_name or not is_list(lines, true) { return none }
+  (name, rest) = split_name("{lines[0].rest}\n{lines[1..].map(line => line.text).join("\n")}")
+  Row { ..row, name, particulars: tidy("{row.particulars} {rest}") }
 }
 
 // In a name, one row of a table is a list too.

@@ -1,7 +1,6 @@
 import ../rules/example { example_case }
 import ../rules/fixtures { day, defendant }
 import ./case_form { CaseForm }
-import ./people { tidy }
 
 table Style | before: Str | after: Str {
   stop      | ""          | ". "
@@ -135,6 +134,14 @@ test "lists without numbers, and particulars, aren't checked" {
   expect outcome("2. (Smt.) Devi\n(minor)\n3. A. Kumar") == "(Smt.) Devi|A. Kumar"
   expect outcome(each("Chandan", "", " \n")) == "as usual"
   expect outcome("12. Temple Road", name: each("", "Devi"), is_in_name: false) == "as usual"
+}
+
+test "a paste over a whole name is split, and one into part of it isn't" {
+  row = Row { id: 3, number: defendant(4), name: "भीम", particulars: "farmer," }
+  expect with_name(row, "Bhim Rao\nWadgaon\t45", (0, 9))
+    == Row { ..row, name: "Bhim Rao", particulars: "farmer, Wadgaon 45" }
+  expect with_name(row, "Rao\nWadgaon", each((9, 9), (0, 3))) is none
+  expect with_name(row, "Bhim Rao, Wadgaon", (0, 9)) is none
 }
 
 test "the longest list is checked to its last line" {

@@ -1,6 +1,6 @@
 // A numbered line of fields for each person.
 import icons { Icon }
-import ../forms/pasting { with_originals, with_pasted }
+import ../forms/pasting { with_name, with_originals, with_pasted }
 import ../forms/people { Row, labels, unused_id }
 import ../rules/english { capitalized }
 import ../rules/memo { protector }
@@ -38,7 +38,13 @@ pub view PeopleFields(
     }
 
     on.check_paste(none)
-    @rows = filled else return
+    if filled is some(all_rows) {
+      @rows = all_rows
+    } else {
+      if not is_in_name { return }
+      @rows[at] = with_name(@rows[at], event.text, event.selection) else return
+    }
+
     event.prevent_default()
   }
 
