@@ -85,7 +85,8 @@ Where a numbered reference includes someone who's gone, "Those who remain" lists
 **Copy** button puts those words on the clipboard. **It only tells who's on record, and the sentence
 may rightly be about the dead,** as in "notice to the LRs of defendant No.2". The wording is the
 judge's. A reference with "and others", in any of its forms, has no such list on the page or in the
-note, since nobody knows who was meant.
+note, since nobody knows who was meant. All this is only tested, and the notice that a browser
+refused to copy was only tried by hand.
 
 Every reference that it did read is marked, so read the unmarked words yourself. It still doesn't
 follow:
@@ -111,9 +112,10 @@ address above it. If a number is alone on its line, the name is on the next.
 or "r/o". It also ends before "son of", "daughter of", "wife of", "widow of" and "resident of", and
 before "age" or "aged" if a figure or "about" comes next, whatever punctuation is between. These are
 whole words, in any capitals. They don't count at the start of a name, even after "The" or "Smt.",
-so "Widow of Ram Lal" is kept whole. The rest goes into the particulars, so no word is lost but the
-serial numbers. **A long name that wraps onto a second line is cut short,** so mend it in the form.
-All this is only tested.
+so "Widow of Ram Lal" is kept whole. They do count if they run on into the next line or column, so
+"Home for the Aged" above "12 Temple Road" ends before "Aged". The rest goes into the particulars,
+so no word is lost but the serial numbers. **A long name that wraps onto a second line is cut
+short,** so mend it in the form. All this is only tested.
 
 One row of a table that's pasted into a name is split in the same way. So is a paste that replaces
 the whole name of someone already on the form, and then the rest is added to their particulars.
@@ -126,7 +128,9 @@ filled in, and the form quotes the first such line. That goes for a single line 
 into a name that's in use. This is only tested. Inserting or removing a line afterwards renumbers
 those below it, as the form shows.
 
-In the form for an order, people get the next free numbers, whatever is written beside them.
+In the form for an order, people get the next free numbers, whatever is written beside them. A
+doubtful number, such as an heir's "2(a)" or one in a list whose first line has none, stays in front
+of the name, even with a tab between. Delete it there, or a draft won't find that name.
 
 ## Choices where the brief is silent
 
@@ -144,7 +148,7 @@ In the form for an order, people get the next free numbers, whatever is written 
 
 | In site/src | |
 |-|-|
-| rules/ | Numbers, the register, the heading and the check, with all of the claims |
+| rules/ | Numbers, the register, the heading and the check, with every claim but the one about the draft, which is in app.stet |
 | reading/ | From a draft's text to its references |
 | review/, output/ | The findings in words, and the documents that leave the page |
 | forms/ | From what's typed to a change in the register |
