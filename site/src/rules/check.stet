@@ -71,6 +71,24 @@ pub proof fn no_range_hides_anyone(
   claim check(register, date, [range]).all(finding => finding.verdict() != :clear)
 }
 
+// The same harm among heirs, as with 2(b) or 2(b)(i) in "2(a) to (c)".
+pub proof fn no_range_of_heirs_hides_anyone(
+  register: Register,
+  date: Date,
+  range: Reference,
+  deceased: Number,
+  party: Number,
+  low: Place,
+  middle: Place,
+  high: Place,
+) {
+  require range.spans.has(Span { from: deceased.heir(low), to: deceased.heir(high) })
+  require low <= middle <= high and party.is_within(deceased.heir(middle))
+  require is_gone(register, party, date)
+
+  claim check(register, date, [range]).all(finding => finding.verdict() != :clear)
+}
+
 fn finding_for(reference: Reference, lines: [Line], orders: [Order], date: Date) -> Finding {
   claim result.reference == reference
   claim every line in result.gone {

@@ -14,7 +14,7 @@ pub Number is Json
 
 // The number at `place` beneath this one.
 pub fn Number.heir(take self, place: Place) -> Number {
-  claim result.predecessor() == old self
+  claim result.predecessor() == old self and result.place() == place
 
   Number { ..self, branch: @branch + [place] }
 }
@@ -42,8 +42,30 @@ pub fn Number.is_within(self, other: Number) -> Bool {
     and @branch[..other.branch.size] == other.branch
 }
 
+// Someone is within their own number, and within all that the one they replace is within.
+pub proof fn within_follows_succession(number: Number, other: Number) {
+  claim number.is_within(other)
+    == (number == other or (number.predecessor() is some(above) and above.is_within(other)))
+}
+
 // A heading is in the order of these keys, which puts heirs straight after the one they replace.
 pub fn Number.sort_key(self) -> (Int, Int, List<Place>) { (Int(@side), @serial, @branch) }
+
+// The order of a heading: by side and serial, and then each heir after the one they replace, and
+// after all who are beneath an earlier heir.
+pub spec fn Number.comes_before(self, other: Number) -> Bool {
+  if @side != other.side { return @side == :first }
+  if @serial != other.serial { return @serial < other.serial }
+  any depth in 0..other.branch.size {
+    depth <= @branch.size
+      and @branch[..depth] == other.branch[..depth]
+      and (depth == @branch.size or @branch[depth] < other.branch[depth])
+  }
+}
+
+pub proof fn keys_are_in_heading_order(one: Number, other: Number) {
+  claim (one.sort_key() < other.sort_key()) == one.comes_before(other)
+}
 
 pub fn Number.label(self) -> Text {
   var label = "{@serial}"
@@ -84,16 +106,26 @@ fn roman(place: Place) -> Text {
 // The numbers from `from` to `to` in a heading's order, with all who are numbered beneath `to`.
 pub data Span { from: Number, to: Number }
 
-pub fn Span.only(number: Number) -> Span { Span { from: number, to: number } }
+pub fn Span.only(number: Number) -> Span {
+  claim every other: Number { result.includes(other) == other.is_within(number) }
+
+  Span { from: number, to: number }
+}
 
 pub fn Span.whole(side: Side) -> Span {
+  claim every number: Number { result.includes(number) == (number.side == side) }
+
   Span { from: Number { side, serial: 1 }, to: Number { side, serial: last_place } }
 }
 
 // Whether it runs on to the end of its side, as "3 onwards" does.
 pub fn Span.is_open(self) -> Bool { @to.serial == last_place }
 
-pub fn Span.is_backwards(self) -> Bool { @to.sort_key() < @from.sort_key() }
+pub fn Span.is_backwards(self) -> Bool {
+  claim result == @to.comes_before(@from)
+
+  @to.sort_key() < @from.sort_key()
+}
 
 // A span that's written backwards, as in "5 to 2", still includes everyone between its ends.
 pub fn Span.includes(self, number: Number) -> Bool {
@@ -105,6 +137,22 @@ pub fn Span.includes(self, number: Number) -> Bool {
       == (number.side == @from.side
         and min(@from.serial, @to.serial) <= number.serial <= max(@from.serial, @to.serial))
   }
+
+  // A range of heirs, such as "2(a) to (c)", includes just those heirs and everyone beneath them.
+  claim if @from.predecessor() is some(above) and @to.predecessor() == above {
+    result
+      == (number.is_within(above)
+        and number.branch.get(above.branch.size) is some(place)
+        and min(@from.place(), @to.place()) <= place <= max(@from.place(), @to.place()))
+  }
+
+  // Any range, such as "2(b)(ii) to 4", includes all who stand between its ends in a heading, and
+  // all who are beneath either end. It includes nobody else.
+  claim result
+    == (number.is_within(@from)
+      or number.is_within(@to)
+      or (@from.comes_before(number) and number.comes_before(@to))
+      or (@to.comes_before(number) and number.comes_before(@from)))
 
   is_between(number, @from, @to) or is_between(number, @to, @from)
 }

@@ -19,5 +19,7 @@ pub data Reference {
 }
 
 pub fn Reference.includes(self, number: Number) -> Bool {
+  claim result == any span in @spans { span.includes(number) }
+
   @spans.any(span => span.includes(number))
 }
