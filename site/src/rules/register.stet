@@ -3,7 +3,8 @@
 import json { Json }
 import time { Date }
 import ./chronology { Conflict, first_conflict, flaw_at }
-import ./number { Number, Place, Side }
+import ./number { Number, Place, Side, last_place }
+import ./numbering { are_numbered_in_turn, has_room, is_in_series, last_after, last_given }
 import ./order { Act, Entrant, Order, Party }
 
 pub type Refusal =
@@ -45,6 +46,12 @@ spec fn has_heirs_beneath(orders: [Order]) -> Bool {
 }
 
 pub fn Register.file(date: Date, parties: [Entrant]) -> Register {
+  claim if succeeds {
+    result.orders is [filing]
+      and filing.date == date
+      and are_numbered_in_turn(filing.newcomers, [], none, parties)
+  }
+
   var orders: List<Order> = [Order { date, act: :filing }]
   bring_in(edit orders, 0, parties)
   check(orders)
@@ -79,6 +86,7 @@ pub fn Register.record(edit self, date: Date, act: Act, note: Str, entrants: [En
       and @orders == old @orders + [made]
       and (made.date, made.act, made.is_cancelled) == (date, act, false)
       and made.newcomers.map(party => party.person) == entrants.map(entrant => entrant.person)
+      and are_numbered_in_turn(made.newcomers, old @orders, act.replaced(), entrants)
   }
 
   if act == :filing { fail Refusal.malformed }
@@ -97,6 +105,19 @@ pub fn Register.revise(edit self, at: Size, revised: Order, omitted: [Entrant]) 
   claim every other in 0..@orders.size { other == at or @orders[other] == (old @orders)[other] }
   claim every x, party in (old @orders)[at].newcomers {
     @orders[at].newcomers.get(x)?.number == party.number
+  }
+
+  claim if succeeds {
+    kept = revised.newcomers.size
+    @orders[at] == Order { ..revised, newcomers: @orders[at].newcomers }
+      and @orders[at].newcomers.size >= kept
+      and @orders[at].newcomers[..kept] == revised.newcomers
+      and are_numbered_in_turn(
+        @orders[at].newcomers[kept..],
+        old @orders,
+        revised.act.replaced(),
+        omitted,
+      )
   }
 
   if not is_revision(revised, @orders[at]) { fail Refusal.malformed }
@@ -118,10 +139,47 @@ fn check(orders: [Order]) {
   if first_conflict(orders) is some(conflict) { fail Refusal.conflict(conflict) }
 }
 
+// Whether the one difference is that the order at `at` has more people at the end of its list.
+spec fn only_adds_parties(before: [Order], after: [Order], at: Size) -> Bool {
+  at < before.size == after.size
+    and (every other in 0..after.size { other == at or after[other] == before[other] })
+    and after[at] == Order { ..before[at], newcomers: after[at].newcomers }
+    and after[at].newcomers.size >= before[at].newcomers.size
+    and after[at].newcomers[..before[at].newcomers.size] == before[at].newcomers
+}
+
 fn bring_in(edit orders: List<Order>, at: Size, entrants: [Entrant]) {
   require at < orders.size
+  spec predecessor = (old orders)[at].act.replaced()
+  spec kept = (old orders)[at].newcomers.size
+  claim succeeds
+    == (entrants.is_empty()
+      or ((old orders)[at].kind().brings_parties() and has_room(old orders, predecessor, entrants)))
+  claim if has_unique_numbers(old orders) { has_unique_numbers(orders) }
+  claim if has_heirs_beneath(old orders) { has_heirs_beneath(orders) }
+  claim if succeeds {
+    only_adds_parties(old orders, orders, at)
+      and are_numbered_in_turn(orders[at].newcomers[kept..], old orders, predecessor, entrants)
+  }
 
-  for entrant in entrants {
+  for x, entrant in entrants {
+    invariant only_adds_parties(old orders, orders, at)
+    invariant orders[at].newcomers.size == kept + x
+    invariant x == 0 or orders[at].kind().brings_parties()
+    invariant every side: Side {
+      last_given(orders, side, predecessor)
+        == last_after(old orders, side, predecessor, entrants[..x])
+    }
+
+    invariant are_numbered_in_turn(
+      orders[at].newcomers[kept..],
+      old orders,
+      predecessor,
+      entrants[..x],
+    )
+    invariant if has_unique_numbers(old orders) { has_unique_numbers(orders) }
+    invariant if has_heirs_beneath(old orders) { has_heirs_beneath(orders) }
+
     if not orders[at].kind().brings_parties() { fail Refusal.malformed }
     number =
       next_number(orders, entrant.side, orders[at].act.replaced()) else fail Refusal.out_of_numbers
@@ -134,6 +192,13 @@ pub fn next_number(orders: [Order], side: Side, predecessor: Number?) -> Number?
   claim if result is some(number) {
     number.predecessor() == predecessor and orders.all(order => not order.brings(number))
   }
+
+  claim if result is some(number) {
+    is_in_series(number, side, predecessor)
+      and number.place() == last_given(orders, side, predecessor) + 1
+  }
+
+  claim (result is none) == (last_given(orders, side, predecessor) == last_place)
 
   highest = orders
       .flat_map(order => order.numbers())
