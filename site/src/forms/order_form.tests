@@ -42,6 +42,22 @@ test "an order that makes no sense says why" {
     == "That conflicts with the order dated 10.06.2004, when defendant 2, Ramrao Patil, would be already struck out by the order dated 01.01.2003."
 }
 
+test "an order about the dead, or about a grown party's minority, says why it can't be made" {
+  date = "01.03.2027"
+  expect outcome(OrderForm { kind: :death, date, subject: defendant(5) })
+    == "On 01.03.2027, defendant 5, Yusuf Shaikh, was already recorded as deceased by the order dated 11.03.2024."
+  expect outcome(OrderForm { kind: :majority, date, subject: defendant(1) })
+    == "On 01.03.2027, defendant 1, Shankar Patil, was not a minor."
+  expect outcome(OrderForm { kind: :majority, date, subject: defendant(2, branch: [3]) })
+    == "On 01.03.2027, defendant 2(c), Anil Patil, was already declared major by the order dated 06.02.2012."
+  expect outcome(OrderForm {
+    kind: :death,
+    date: "01.01.2020",
+    subject: defendant(1),
+    died_on: "02.01.2020",
+  }) == "The date of death can't be after the date of the order."
+}
+
 test "saving a correction that changes nothing leaves the case as it was" {
   at = each(1..9)
   var case = example_case()

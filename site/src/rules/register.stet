@@ -2,10 +2,10 @@
 // the only place where numbers are given, and nothing is ever taken out of it.
 import json { Json }
 import time { Date }
-import ./chronology { Conflict, first_conflict, flaw_at }
+import ./chronology { Conflict, first_conflict, fits, flaw_at, makes_sense }
 import ./number { Number, Place, Side, last_place }
 import ./numbering { are_numbered_in_turn, has_room, is_in_series, last_after, last_given }
-import ./order { Act, Entrant, Order, Party }
+import ./order { Act, Entrant, Order, Party, kind_of }
 
 pub type Refusal =
   | conflict(Conflict)
@@ -46,6 +46,7 @@ spec fn has_heirs_beneath(orders: [Order]) -> Bool {
 }
 
 pub fn Register.file(date: Date, parties: [Entrant]) -> Register {
+  claim succeeds == (parties.size > 0 and has_room([], none, parties))
   claim if succeeds {
     result.orders is [filing]
       and filing.date == date
@@ -80,6 +81,12 @@ pub fn Register.dates(self) -> List<Date> {
 
 // Enters a new order, and numbers the people that it brings.
 pub fn Register.record(edit self, date: Date, act: Act, note: Str, entrants: [Entrant]) {
+  // Every sensible order is accepted, even an old one that's typed in late, and no other is.
+  claim succeeds
+    == (act != :filing
+      and kind_of(act).brings_parties() == (entrants.size > 0)
+      and has_room(old @orders, act.replaced(), entrants)
+      and fits(old @orders, date, act))
   claim if fails { identical(self, old self) }
   claim if succeeds {
     @orders.last() is some(made)
@@ -100,6 +107,20 @@ pub fn Register.record(edit self, date: Date, act: Act, note: Str, entrants: [En
 // has a number keeps it.
 pub fn Register.revise(edit self, at: Size, revised: Order, omitted: [Entrant]) {
   require at < @orders.size
+
+  // A correction is accepted if it keeps its party and numbers, and the orders still make sense.
+  spec was = (old @orders)[at]
+  claim if revised.kind() == was.kind()
+      and revised.act.subject() == was.act.subject()
+      and revised.numbers() == was.numbers()
+      and not (at == 0 and revised.is_cancelled)
+      and makes_sense((old @orders).with_item_at(at, revised))
+      and (omitted.is_empty()
+        or (revised.kind().brings_parties()
+          and has_room(old @orders, revised.act.replaced(), omitted))) {
+    succeeds
+  }
+
   claim if fails { identical(self, old self) }
   claim @orders.size == old @orders.size
   claim every other in 0..@orders.size { other == at or @orders[other] == (old @orders)[other] }
@@ -123,7 +144,14 @@ pub fn Register.revise(edit self, at: Size, revised: Order, omitted: [Entrant]) 
   if not is_revision(revised, @orders[at]) { fail Refusal.malformed }
   var orders = @orders
   orders[at] = revised
+  prove every side: Side {
+    last_given(orders, side, revised.act.replaced())
+      == last_given(@orders, side, revised.act.replaced())
+  }
+
+  spec corrected = orders
   bring_in(edit orders, at, omitted)
+  proof more_parties_still_make_sense(corrected, orders, at)
   check(orders)
   @orders = orders
 }
@@ -146,6 +174,15 @@ spec fn only_adds_parties(before: [Order], after: [Order], at: Size) -> Bool {
     and after[at] == Order { ..before[at], newcomers: after[at].newcomers }
     and after[at].newcomers.size >= before[at].newcomers.size
     and after[at].newcomers[..before[at].newcomers.size] == before[at].newcomers
+}
+
+proof fn more_parties_still_make_sense(before: [Order], after: [Order], at: Size) {
+  require only_adds_parties(before, after, at)
+
+  claim if makes_sense(before) { makes_sense(after) }
+  prove every i, order in before {
+    every x, party in order.newcomers { after[i].newcomers[x] == party }
+  }
 }
 
 fn bring_in(edit orders: List<Order>, at: Size, entrants: [Entrant]) {

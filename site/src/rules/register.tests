@@ -138,3 +138,16 @@ test "a cancelled order doesn't stand in the way of another" {
     flaw: :cannot_follow(1),
   })
 }
+
+test "the last number is given, and then a side is full" {
+  saved = json.encode(plain_suit()).replace(`"serial":5`, `"serial":9998`)
+  var register = json.try_decode<Register>(saved) else panic("not read")
+  two = entrants(:second, ["Gopal", "Hari"])
+  expect register.record(day("2001-01-01"), :addition, "", two) fails Refusal.out_of_numbers
+  register.add("2001-01-01", "Gopal")
+  expect register.labels(1) == ["9999"]
+  expect register.add("2002-01-01", "Hari") fails Refusal.out_of_numbers
+  register.substitute("2002-01-01", defendant(9999), ["Hari"])
+  register.record(day("2002-01-01"), :addition, "", entrants(:first, ["Indu"]))
+  expect (register.labels(2), register.labels(3)) == (["9999(a)"], ["2"])
+}
