@@ -1,6 +1,7 @@
 // Whether a case's orders make sense in the order of their dates. Old orders are often typed in
 // late, so a new one has to fit with those after it as well as those before.
 import time { Date }
+import ./number { Number }
 import ./order { Act, Kind, Order, kind_of }
 
 // What's wrong with an order. A number here is the position of another order in the list.
@@ -86,6 +87,17 @@ pub spec fn fits(orders: [Order], date: Date, act: Act) -> Bool {
         and later.date > date {
       may_follow(kind_of(act), later.kind())
     }
+  }
+}
+
+pub proof fn succeeded_are_never_struck_out(orders: [Order], at: Int, party: Number) {
+  require every i in 0..orders.size { flaw_at(orders, i) is none }
+  require 0 <= at < orders.size
+    and not orders[at].is_cancelled
+    and orders[at].act.replaced() == party
+
+  claim every i, other in orders { other.is_cancelled or other.act != :striking_out(party) } by {
+    prove flaw_at(orders, i) is none and flaw_at(orders, at) is none
   }
 }
 

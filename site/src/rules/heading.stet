@@ -1,8 +1,9 @@
 // The list of parties as it stood on a date.
 import time { Date }
-import ./number { Number, Side }
-import ./order { Act, Capacity, Kind, Order, Party, Person, kind_of }
-import ./register { Register }
+import ./chronology { succeeded_are_never_struck_out }
+import ./number { Number, Side, keys_are_in_heading_order }
+import ./order { Act, Capacity, Kind, Name, Order, Party, Person, kind_of }
+import ./register { Register, has_unique_numbers }
 
 pub type Standing = on_record | deceased | struck_out
 
@@ -26,7 +27,61 @@ pub fn lines_on(register: Register, date: Date) -> List<Line> {
     if is_gone(register, number, date) { result.any(line => line.number == number) }
   }
 
-  lines_from(register.orders.filter(order => order.is_in_force(date)))
+  // The lines are in the order of their numbers, so no number is listed twice.
+  claim every later in 0..result.size {
+    every earlier in 0..later { result[earlier].number.comes_before(result[later].number) }
+  }
+
+  claim result.all_distinct(line => line.number)
+
+  // Each has the name, particulars and date of the order that brought the party on record, and
+  // every order about them that was made by the date.
+  claim every line in result {
+    is_from_orders(
+      line,
+      register.orders.filter(order => not order.is_cancelled and order.date <= date),
+    )
+  }
+
+  found = lines_from(register.orders.filter(order => order.is_in_force(date)))
+  spec unsorted = found
+  lines = in_heading_order(found)
+  proof permutation_has_same_items(lines, unsorted)
+  proof permutation_distinct(lines, unsorted, line => line.number)
+  prove every number: Number {
+    lines.any(line => line.number == number) == unsorted.any(line => line.number == number)
+  }
+
+  prove lines.all_distinct(line => line.number)
+  prove every later in 0..lines.size {
+    every earlier in 0..later { lines[earlier].number.comes_before(lines[later].number) }
+  } by {
+    prove lines[earlier].number != lines[later].number
+    keys_are_in_heading_order(lines[earlier].number, lines[later].number)
+  }
+
+  lines
+}
+
+pub spec fn is_from_orders(line: Line, orders: [Order]) -> Bool {
+  has_arrival = any order in orders {
+    order.newcomers.has(Party { number: line.number, person: line.person })
+      and line.arrival == Step { date: order.date, act: order.act }
+  }
+
+  has_arrival and is_history(line.history, line.number, orders)
+}
+
+// The orders about a party, oldest first. Those of one date are in the order that they were
+// entered.
+spec fn is_history(history: [Step], number: Number, orders: [Order]) -> Bool {
+  keeps_ties(
+    history,
+    orders
+      .filter(order => order.act.subject() == number)
+      .map(order => Step { date: order.date, act: order.act }),
+    (a, b) => a.date < b.date,
+  ) and history.sorted((a, b) => a.date < b.date)
 }
 
 // Whether an order made by the date has recorded the party's death, or struck them out.
@@ -51,6 +106,95 @@ pub proof fn later_orders_change_nothing(one: Register, other: Register, date: D
   claim lines_on(one, date) == lines_on(other, date)
 }
 
+// The harm to prevent: a child shown with a guardian whom a later order has replaced, because the
+// orders were typed out of turn.
+pub proof fn latest_guardian_is_shown(
+  register: Register,
+  date: Date,
+  at: Size,
+  minor: Number,
+  guardian: Name,
+) {
+  require at < register.orders.size and register.orders[at].act == :guardianship(minor, guardian)
+  require not register.orders[at].is_cancelled and register.orders[at].date <= date
+  require every i, other in register.orders {
+    if i != at
+        and not other.is_cancelled
+        and other.date <= date
+        and (other.act is :guardianship(party, _) | :majority(party))
+        and party == minor {
+      other.date < register.orders[at].date
+    }
+  }
+
+  claim every line in lines_on(register, date) {
+    if line.number == minor { line.capacity() == :minor(guardian) }
+  } by {
+    history_is_complete(register, date, line)
+    spec appointment = Step { date: register.orders[at].date, act: register.orders[at].act }
+    prove line.history.has(appointment)
+    prove every step in line.history {
+      if step.act is :guardianship(_, _) | :majority(_) {
+        step == appointment or step.date < appointment.date
+      }
+    }
+  }
+}
+
+// Nor may an heir be listed while the one whom they replace is missing, living or struck out.
+pub proof fn heirs_follow_a_death(register: Register, date: Date, heir: Line, above: Number) {
+  spec lines = lines_on(register, date)
+
+  require lines.has(heir) and heir.number.predecessor() == above
+
+  claim any line in lines { line.number == above }
+  claim every line in lines {
+    if line.number == above { line.standing() == :deceased }
+  } by {
+    history_is_complete(register, date, line)
+  }
+
+  prove any order in register.orders {
+    not order.is_cancelled and order.date <= date and order.act.replaced() == above
+  }
+
+  prove is_gone(register, above, date)
+  prove every at, order in register.orders {
+    if not order.is_cancelled and order.act.replaced() == above {
+      every other in register.orders { other.is_cancelled or other.act != :striking_out(above) }
+    }
+  } by {
+    succeeded_are_never_struck_out(register.orders, at, above)
+  }
+}
+
+proof fn history_is_complete(register: Register, date: Date, line: Line) {
+  require is_history(
+    line.history,
+    line.number,
+    register.orders.filter(order => not order.is_cancelled and order.date <= date),
+  )
+
+  claim every step in line.history {
+    any order in register.orders {
+      not order.is_cancelled
+        and order.date <= date
+        and order.act.subject() == line.number
+        and step == Step { date: order.date, act: order.act }
+    }
+  }
+
+  claim every order in register.orders {
+    if not order.is_cancelled and order.date <= date and order.act.subject() == line.number {
+      line.history.has(Step { date: order.date, act: order.act })
+    }
+  }
+
+  claim every later in 0..line.history.size {
+    every earlier in 0..later { line.history[earlier].date <= line.history[later].date }
+  }
+}
+
 fn lines_from(orders: [Order]) -> List<Line> {
   claim every line in result { orders.any(order => order.brings(line.number)) }
   claim every order in orders {
@@ -61,13 +205,28 @@ fn lines_from(orders: [Order]) -> List<Line> {
     line.is_gone() == orders.any(it => removes(it.act, line.number))
   }
 
-  orders
-    .flat_map(order => order.newcomers.map(party => line_for(party, order, orders)))
-    .sorted_by(line => line.number.sort_key())
+  claim every line in result { is_from_orders(line, orders) }
+  claim if has_unique_numbers(orders) { result.all_distinct(line => line.number) }
+
+  orders.flat_map(order => order.newcomers.map(party => line_for(party, order, orders)))
+}
+
+fn in_heading_order(take lines: List<Line>) -> List<Line> {
+  claim is_permutation(result, old lines)
+  claim every later in 0..result.size {
+    every earlier in 0..later {
+      not (result[later].number.sort_key() < result[earlier].number.sort_key())
+    }
+  }
+
+  lines.sorted_by(line => line.number.sort_key())
 }
 
 fn line_for(party: Party, brought_by: Order, orders: [Order]) -> Line {
   claim result.is_gone() == orders.any(order => removes(order.act, party.number))
+  claim (result.number, result.person) == (party.number, party.person)
+  claim result.arrival == Step { date: brought_by.date, act: brought_by.act }
+  claim is_history(result.history, party.number, orders)
 
   history = orders.filter(order => order.act.subject() == party.number).map(step_of)
   Line {
@@ -91,6 +250,8 @@ pub fn Line.death(self) -> Step? { @history.first_where(step => step.kind().reco
 pub fn Line.died_on(self) -> Date? { @history.filter_map(step => step.act.died_on()).last() }
 
 pub fn Line.standing(self) -> Standing {
+  claim (result == :struck_out) == any step in @history { step.act is :striking_out(_) }
+
   if @first_step(:striking_out) is not none { return :struck_out }
   if @death() is not none { :deceased } else { :on_record }
 }
@@ -98,6 +259,19 @@ pub fn Line.standing(self) -> Standing {
 pub fn Line.is_gone(self) -> Bool { @standing() != :on_record }
 
 pub fn Line.capacity(self) -> Capacity {
+  // The last order about a guardian or a majority decides. Without one, it's as the party joined.
+  claim if @history.last_where(step => step.act is :guardianship(_, _) | :majority(_))
+      is some(step) {
+    result
+      == if step.act is :guardianship(_, guardian) {
+        Capacity.minor(guardian)
+      } else {
+        Capacity.adult
+      }
+  } else {
+    result == @person.capacity
+  }
+
   var capacity = @person.capacity
   for step in @history {
     match step.act {

@@ -65,6 +65,7 @@ pub spec fn Number.comes_before(self, other: Number) -> Bool {
 
 pub proof fn keys_are_in_heading_order(one: Number, other: Number) {
   claim (one.sort_key() < other.sort_key()) == one.comes_before(other)
+  claim one == other or one.sort_key() < other.sort_key() or other.sort_key() < one.sort_key()
 }
 
 pub fn Number.label(self) -> Text {

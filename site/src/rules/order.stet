@@ -75,9 +75,26 @@ pub fn Act.died_on(self) -> Date? {
   }
 }
 
+// The other claims are written in terms of these helpers, so each act's answers are pinned here.
+pub proof fn acts_say_what_they_hold(party: Number, date: Date?, guardian: Name) {
+  claim facts(:filing) == (:filing, true, none, none, none)
+  claim facts(:addition) == (:addition, true, none, none, none)
+  claim facts(:substitution(party, date)) == (:substitution, true, party, party, date)
+  claim facts(:death(party, date)) == (:death, false, party, none, date)
+  claim facts(:striking_out(party)) == (:striking_out, false, party, none, none)
+  claim facts(:guardianship(party, guardian)) == (:guardianship, false, party, none, none)
+  claim facts(:majority(party)) == (:majority, false, party, none, none)
+}
+
+spec fn facts(act: Act) -> (Kind, Bool, Number?, Number?, Date?) {
+  (kind_of(act), kind_of(act).brings_parties(), act.subject(), act.replaced(), act.died_on())
+}
+
 pub fn Order.is_in_force(self, on: Date) -> Bool { not @is_cancelled and @date <= on }
 
 pub fn Order.brings(self, number: Number) -> Bool {
+  claim result == any party in @newcomers { party.number == number }
+
   @newcomers.any(party => party.number == number)
 }
 

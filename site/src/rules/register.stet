@@ -28,7 +28,7 @@ fn begins_with_filing(orders: [Order]) -> Bool {
 }
 
 // No number belongs to two people, whether they're living, dead, struck out or cancelled.
-spec fn has_unique_numbers(orders: [Order]) -> Bool {
+pub spec fn has_unique_numbers(orders: [Order]) -> Bool {
   every i, order in orders {
     every j, other in orders {
       every x, party in order.newcomers {
