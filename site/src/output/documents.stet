@@ -1,20 +1,77 @@
 // The two documents that leave the page: the heading, and the note for the judge.
+import time { Date }
 import ../review/review { Point, Review }
-import ../rules/memo { Entry, Memo }
+import ../rules/case { Case }
+import ../rules/heading { lines_on }
+import ../rules/memo { Block, Entry, Memo, memo_on }
+import ../rules/number { Number }
+import ../rules/order { Order, Party }
 import ./rtf { Paragraph }
 
 pub fn heading_paragraphs(memo: Memo) -> List<Paragraph> {
-  var paragraphs = top(memo, memo.title)
-  for block in memo.blocks {
-    if block.side == :second {
-      paragraphs.push(Paragraph { text: "Versus", alignment: :center })
-    }
+  // Beneath its top are all the entries of each side, in order, and nothing else but the titles.
+  claim result == top(memo, memo.title) + memo.blocks.flat_map(block => block_paragraphs(block))
+  claim every block in memo.blocks { has_lines(result, block.entries) }
 
-    paragraphs += block.entries.flat_map(entry => entry_paragraphs(entry))
-    paragraphs.push(Paragraph { bold: "... {block.title}", alignment: :right })
+  top(memo, memo.title) + memo.blocks.flat_map(block => block_paragraphs(block))
+}
+
+fn block_paragraphs(block: Block) -> List<Paragraph> {
+  spec opening = if block.side == :second { 1 } else { 0 }
+  claim result.size > opening
+    and result[opening..result.size - 1] == block.entries.flat_map(entry => entry_paragraphs(entry))
+  claim block.side == :first or result[0].text == "Versus"
+  claim result[result.size - 1].bold == "... {block.title}"
+  claim has_lines(result, block.entries)
+
+  var paragraphs = List<Paragraph>()
+  if block.side == :second {
+    paragraphs.push(Paragraph { text: "Versus", alignment: :center })
   }
 
+  paragraphs += block.entries.flat_map(entry => entry_paragraphs(entry))
+  paragraphs.push(Paragraph { bold: "... {block.title}", alignment: :right })
   paragraphs
+}
+
+// The harm to prevent: a party who's on record being left out of the heading that's filed.
+pub proof fn nobody_is_left_out(case: Case, date: Date, order: Order, party: Party) {
+  spec memo = memo_on(case, date)
+
+  require case.register.orders.has(order) and not order.is_cancelled and order.date <= date
+  require order.newcomers.has(party)
+
+  claim any paragraph in heading_paragraphs(memo) {
+    is_line_of(paragraph, party.number, party.person.name)
+  }
+
+  spec lines = lines_on(case.register, date)
+  prove any line in lines { line.number == party.number }
+  prove every line in lines {
+    if line.number == party.number { line.person == party.person }
+  }
+
+  spec block = memo.blocks[Int(party.number.side)]
+  prove block.side == party.number.side
+  prove any line in block.entries.map(entry => entry.line) {
+    line.number == party.number and line.person == party.person
+  }
+
+  prove any entry in block.entries {
+    entry.line.number == party.number and entry.line.person == party.person
+  }
+}
+
+spec fn has_lines(paragraphs: [Paragraph], entries: [Entry]) -> Bool {
+  every entry in entries {
+    any paragraph in paragraphs {
+      is_line_of(paragraph, entry.line.number, entry.line.person.name)
+    }
+  }
+}
+
+spec fn is_line_of(paragraph: Paragraph, number: Number, name: Str) -> Bool {
+  paragraph.bold == "{number.label()}. " and paragraph.text.starts_with(name)
 }
 
 fn top(memo: Memo, title: Str) -> List<Paragraph> {
@@ -28,6 +85,14 @@ fn top(memo: Memo, title: Str) -> List<Paragraph> {
 }
 
 fn entry_paragraphs(entry: Entry) -> List<Paragraph> {
+  claim result.size == 1 + entry.remarks.size
+  claim result[0].bold == "{entry.line.number.label()}. " and result[0].text == entry.wording()
+  claim is_line_of(result[0], entry.line.number, entry.line.person.name)
+  claim result[0].is_struck == (entry.line.standing() == :struck_out)
+  claim every i, remark in entry.remarks {
+    result[i + 1].bold == "" and result[i + 1].text == "({remark})"
+  }
+
   depth = entry.line.number.branch.size
   party = Paragraph {
     bold: "{entry.line.number.label()}. ",

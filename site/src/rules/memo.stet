@@ -5,6 +5,7 @@ import unicode
 import ./case { Case }
 import ./english { capitalized, dotted }
 import ./heading { Line, lines_on }
+import ./memo_wording { description_due, on_capacity, on_death, on_joining, remarks_due }
 import ./number { Side }
 
 // `remarks` are what the orders have changed, which a typist would enter in red ink.
@@ -15,6 +16,24 @@ pub data Block { side: Side, entries: List<Entry>, title: Text }
 pub data Memo { court: Text, case_number: Text, title: Text, as_on: Text, blocks: List<Block> }
 
 pub fn memo_on(case: Case, date: Date) -> Memo {
+  spec listed = lines_on(case.register, date)
+
+  // Each side has all of its lines, in their order, however many generations there are.
+  claim result.blocks.map(block => block.side) == [Side.first, Side.second]
+  claim every block in result.blocks {
+    block.entries.map(entry => entry.line) == listed.filter(line => line.number.side == block.side)
+  }
+
+  // Each line has the guardian and the dated remarks that its orders call for, and no others.
+  claim every block in result.blocks {
+    every entry in block.entries {
+      entry.description == description_due(entry.line)
+        and entry.remarks == remarks_due(entry.line, listed)
+    }
+  }
+
+  claim result.as_on == "As on {dotted(date)}"
+
   lines = lines_on(case.register, date)
   is_amended = lines.any(line => line.arrival.act != :filing or not line.history.is_empty())
   Memo {
@@ -27,6 +46,13 @@ pub fn memo_on(case: Case, date: Date) -> Memo {
 }
 
 fn block_for(case: Case, side: Side, lines: [Line]) -> Block {
+  claim result.side == side
+  claim result.entries.map(entry => entry.line) == lines.filter(line => line.number.side == side)
+  claim every entry in result.entries {
+    entry.description == description_due(entry.line)
+      and entry.remarks == remarks_due(entry.line, lines)
+  }
+
   entries = lines.filter(line => line.number.side == side).map(line => {
     Entry { line, description: description(line), remarks: remarks(line, lines) }
   })
@@ -37,6 +63,8 @@ fn block_for(case: Case, side: Side, lines: [Line]) -> Block {
 
 // What follows the name. A minor is described so until an order says otherwise.
 fn description(line: Line) -> Text {
+  claim result == description_due(line)
+
   var parts: List<Text> = [line.person.particulars]
   if not line.is_gone() and line.capacity() is :minor(guardian) {
     parts.push(
@@ -48,6 +76,9 @@ fn description(line: Line) -> Text {
     )
   }
 
+  prove parts.size == 1 or (parts.size == 2 and parts[1][0] == 'm' and not parts[1].is_blank())
+  prove parts.filter(part => not part.is_blank())
+    == if parts[0].is_blank() { parts[1..] } else { parts }
   parts.filter(part => not part.is_blank()).join(", ")
 }
 
@@ -57,11 +88,16 @@ pub fn protector(side: Side) -> Text {
 }
 
 fn remarks(line: Line, lines: [Line]) -> List<Text> {
+  claim result == remarks_due(line, lines)
+
   var said = List<Text>()
   if line.arrival.act == :addition { said.push(by_order("Added", line.arrival.date)) }
   if is_late_heir(line, lines) { said.push(by_order("Brought on record", line.arrival.date)) }
+  prove said == on_joining(line, lines)
   if capacity_remark(line) is some(remark) { said.push(remark) }
+  prove said == on_joining(line, lines) + on_capacity(line)
   if death_remark(line) is some(remark) { said.push(remark) }
+  prove said == on_joining(line, lines) + on_capacity(line) + on_death(line)
   if line.first_step(:striking_out) is some(step) { said.push(by_order("Struck out", step.date)) }
   said
 }
@@ -77,6 +113,8 @@ fn is_late_heir(line: Line, lines: [Line]) -> Bool {
 }
 
 fn capacity_remark(line: Line) -> Text? {
+  claim on_capacity(line) == if result is some(remark) { [remark] } else { [] }
+
   if line.is_gone() { return none }
   step = try line.history.last_where(it => it.kind() is :guardianship | :majority)
   if step.kind() == :majority { return by_order("Declared major", step.date) }
@@ -84,6 +122,8 @@ fn capacity_remark(line: Line) -> Text? {
 }
 
 fn death_remark(line: Line) -> Text? {
+  claim on_death(line) == if result is some(remark) { [remark] } else { [] }
+
   death = try line.death()
   died = if line.died_on() is some(date) { "Died on {dotted(date)}" } else { "Since deceased" }
   if line.first_step(:substitution) is some(step) {
@@ -95,6 +135,13 @@ fn death_remark(line: Line) -> Text? {
 
 // The name and its description, as one run of text.
 pub fn Entry.wording(self) -> Text {
+  claim result
+    == if @description == "" {
+      "{@line.person.name}"
+    } else {
+      "{@line.person.name}, {@description}"
+    }
+
   name: Text = @line.person.name
   if @description.is_empty() { name } else { "{name}, {@description}" }
 }
