@@ -32,6 +32,10 @@ pub data Review {
 }
 
 pub fn review(case: Case, date: Date, draft: Str) -> Review {
+  claim result.findings == check(case.register, date, references_in(draft, case))
+  claim are_points_of(result.points, result.findings, draft, case, lines_on(case.register, date))
+  claim are_pieces_of(result.pieces, result.findings, draft)
+
   lines = lines_on(case.register, date)
   findings = check(case.register, date, references_in(draft, case))
   Review {
@@ -41,6 +45,73 @@ pub fn review(case: Case, date: Date, draft: Str) -> Review {
     loose_ends: loose_ends(case, lines),
     findings,
   }
+}
+
+// Whether every finding that isn't clear is among the points, and nothing else is. Each flagged one
+// has a point of its own, and a queried one may share that of another which is about the same side.
+pub spec fn are_points_of(
+  points: [Point],
+  findings: [Finding],
+  draft: Str,
+  case: Case,
+  lines: [Line],
+) -> Bool {
+  (every finding in findings {
+    finding.verdict() == :clear or any point in points { stands_for(point.finding, finding) }
+  })
+    and (every point in points {
+      findings.has(point.finding)
+        and point.finding.verdict() != :clear
+        and explains(point, draft, case, lines)
+    })
+    and points.sum(point => point.times) == findings.count(finding => finding.verdict() != :clear)
+}
+
+pub spec fn stands_for(listed: Finding, finding: Finding) -> Bool {
+  listed == finding
+    or (listed.verdict() == :queried
+      and finding.verdict() == :queried
+      and listed.reference.spans == finding.reference.spans)
+}
+
+spec fn explains(point: Point, draft: Str, case: Case, lines: [Line]) -> Bool {
+  reference = point.finding.reference
+  reference.start <= reference.end <= draft.size
+    and is_utf8(draft.bytes[reference.start..reference.end])
+    and point.quote == unicode.words(draft[reference.start..reference.end]).join(" ")
+    and point.reasons == reasons(point.finding, case, lines)
+}
+
+// Whether the pieces are the whole draft, in order, and each has the worst verdict of the
+// references that any of it lies in.
+pub spec fn are_pieces_of(pieces: [Piece], findings: [Finding], draft: Str) -> Bool {
+  covers(pieces, draft, draft.size) and every piece in pieces { is_marked(piece, findings) }
+}
+
+spec fn covers(pieces: [Piece], draft: Str, end: Int) -> Bool {
+  0 <= end <= draft.size
+    and pieces.flat_map(piece => piece.text.bytes) == draft.bytes[..end]
+    and (every i, piece in pieces { piece.start == pieces[..i].sum(earlier => earlier.text.size) })
+    and every at in 0..end {
+      any piece in pieces { piece.start <= at < piece.start + piece.text.size }
+    }
+}
+
+spec fn is_marked(piece: Piece, findings: [Finding]) -> Bool {
+  every at in piece.start..piece.start + piece.text.size {
+    is_worst_at(piece.verdict, findings, at)
+  }
+}
+
+spec fn is_worst_at(verdict: Verdict?, findings: [Finding], at: Int) -> Bool {
+  (every finding in findings {
+    if finding.reference.start <= at < finding.reference.end {
+      verdict is some(shown) and Int(shown) <= Int(finding.verdict())
+    }
+  })
+    and (verdict is none or any finding in findings {
+      finding.reference.start <= at < finding.reference.end and verdict == finding.verdict()
+    })
 }
 
 fn caution(case: Case, date: Date) -> Text? {
@@ -70,6 +141,8 @@ pub fn Review.tally(self) -> Text {
 
 // The flagged ones come first, and each kind is in the order of the draft.
 fn points(findings: [Finding], draft: Str, case: Case, lines: [Line]) -> List<Point> {
+  claim are_points_of(result, findings, draft, case, lines)
+
   var found = List<Point>()
   for finding in findings {
     if finding.verdict() == :clear { continue }
@@ -90,6 +163,8 @@ fn is_repeat(one: Finding, other: Finding) -> Bool {
 }
 
 fn point_for(finding: Finding, draft: Str, case: Case, lines: [Line]) -> Point {
+  claim result.finding == finding and result.times == 1 and explains(result, draft, case, lines)
+
   reference = finding.reference
   quote = unicode.words(draft[reference.start..reference.end]).join(" ")
 
@@ -120,24 +195,63 @@ fn paragraph_at(draft: Str, position: Size) -> Int? {
 }
 
 fn pieces(findings: [Finding], draft: Str) -> List<Piece> {
+  claim are_pieces_of(result, findings, draft)
+
   var edges: List<Size> = [0, draft.size]
-  for finding in findings { edges += [finding.reference.start, finding.reference.end] }
+  for at, finding in findings {
+    invariant edges.has(0) and edges.has(draft.size)
+    invariant every done in findings[..at] {
+      edges.has(done.reference.start) and edges.has(done.reference.end)
+    }
+
+    edges += [finding.reference.start, finding.reference.end]
+  }
+
   edges.sort()
+  prove edges.has(0) and edges.has(draft.size)
+  prove every it in findings {
+    edges.has(it.reference.start) and edges.has(it.reference.end)
+  }
+
+  prove every j in 0..edges.size {
+    every i in 0..j { edges[i] <= edges[j] }
+  }
+
+  prove edges[0] == 0 and edges[edges.size - 1] >= draft.size
 
   var found = List<Piece>()
   for at in 1..edges.size {
+    invariant covers(found, draft, edges[at - 1])
+    invariant found.sum(piece => piece.text.size) == edges[at - 1]
+    invariant every piece in found { is_marked(piece, findings) }
+
     (start, end) = (edges[at - 1], edges[at])
     if start == end { continue }
-    var worst: Verdict? = none
-    for finding in findings {
-      if not (finding.reference.start <= start < finding.reference.end) { continue }
-      if Int(finding.verdict()) <= Int(worst else :clear) { worst = finding.verdict() }
+    prove every edge in edges { edge <= start or edge >= end }
+    prove every it in findings {
+      not (start < it.reference.start < end) and not (start < it.reference.end < end)
     }
 
-    found.push(Piece { start, text: draft[start..end], verdict: worst })
+    piece = Piece { start, text: draft[start..end], verdict: worst_at(findings, start) }
+    prove is_marked(piece, findings)
+    found.push(piece)
   }
 
   found
+}
+
+fn worst_at(findings: [Finding], position: Size) -> Verdict? {
+  claim is_worst_at(result, findings, position)
+
+  var worst: Verdict? = none
+  for at, finding in findings {
+    invariant is_worst_at(worst, findings[..at], position)
+
+    if not (finding.reference.start <= position < finding.reference.end) { continue }
+    if Int(finding.verdict()) <= Int(worst else :clear) { worst = finding.verdict() }
+  }
+
+  worst
 }
 
 // As in "Paragraph 5, and 2 more times".

@@ -32,6 +32,8 @@ pub type Verdict = flagged | queried | clear
 
 pub fn Finding.verdict(self) -> Verdict {
   claim if not @gone.is_empty() { result != :clear }
+  claim (result == :clear) == (@gone.is_empty() and @concerns.is_empty())
+  claim if result != :clear { (result == :queried) == (@reference.form == :general) }
 
   if @gone.is_empty() and @concerns.is_empty() { return :clear }
   if @reference.form == :general { :queried } else { :flagged }
