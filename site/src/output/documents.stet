@@ -1,8 +1,9 @@
 // The two documents that leave the page: the heading, and the note for the judge.
 import time { Date }
-import ../review/review { Point, Review }
+import ../review/advice { is_about }
+import ../review/review { Point, Review, review }
 import ../rules/case { Case }
-import ../rules/heading { lines_on }
+import ../rules/heading { is_gone, lines_on }
 import ../rules/memo { Block, Entry, Memo, memo_on }
 import ../rules/number { Number }
 import ../rules/order { Order, Party }
@@ -106,23 +107,67 @@ fn entry_paragraphs(entry: Entry) -> List<Paragraph> {
 }
 
 pub fn note_paragraphs(memo: Memo, review: Review) -> List<Paragraph> {
+  // Every point is there under its own number, with all of its reasons straight after it.
+  claim every i, point in review.points {
+    any at in 0..result.size { has_point_at(result, at, i + 1, point) }
+  }
+
+  claim every point in review.points {
+    every reason in point.reasons {
+      any paragraph in result { paragraph.text == reason }
+    }
+  }
+
+  claim every text in review.loose_ends { result.any(paragraph => paragraph.text == text) }
+  claim if review.caution is some(text) { result.any(paragraph => paragraph.text == text) }
+
   var paragraphs = top(memo, "References for the judge's attention")
   if review.caution is some(text) { paragraphs.push(Paragraph { text, is_red: true }) }
   paragraphs.push(Paragraph { text: review.tally() })
-  for at, point in review.points { paragraphs += point_paragraphs(at + 1, point) }
+  spec var starts: [Int] = []
+  for at, point in review.points {
+    invariant starts.size == at
+      and every i in 0..at { has_point_at(paragraphs, starts[i], i + 1, review.points[i]) }
+
+    spec starts += [paragraphs.size]
+    paragraphs += point_paragraphs(at + 1, point)
+  }
+
   if not review.loose_ends.is_empty() {
     paragraphs.push(Paragraph { bold: "Outstanding in the case" })
   }
 
-  paragraphs + review.loose_ends.map(text => Paragraph { text, depth: 1 })
+  paragraphs += review.loose_ends.map(text => Paragraph { text, depth: 1 })
+  prove every i, point in review.points { has_point_at(paragraphs, starts[i], i + 1, point) }
+  paragraphs
+}
+
+spec fn has_point_at(paragraphs: [Paragraph], at: Int, position: Int, point: Point) -> Bool {
+  0 <= at
+    and at + point.reasons.size < paragraphs.size
+    and paragraphs[at].bold == "{position}. “{point.quote}”"
+    and every i, reason in point.reasons { paragraphs[at + 1 + i].text == reason }
 }
 
 fn point_paragraphs(position: Int, point: Point) -> List<Paragraph> {
+  claim has_point_at(result, 0, position, point)
+
   place = if point.whereabouts().is_empty() { "" } else { " ({point.whereabouts().lower_ascii()})" }
   var details = point.reasons
   if point.remainder is some(remainder) { details.push("Those who remain: {remainder}.") }
   [Paragraph { bold: "{position}. “{point.quote}”", text: place }]
     + details.map(text => Paragraph { text, depth: 1 })
+}
+
+// The harm to prevent, from end to end: a reference that was read includes someone who's gone, and
+// the judge's note doesn't name them.
+pub proof fn judge_is_told(case: Case, date: Date, draft: Str, memo: Memo, party: Number) {
+  require is_gone(case.register, party, date)
+
+  claim if review(case, date, draft) returns checked
+      and checked.findings.any(finding => finding.reference.includes(party)) {
+    any paragraph in note_paragraphs(memo, checked) { is_about(paragraph.text, case, party) }
+  }
 }
 
 pub fn plain_text(paragraphs: [Paragraph]) -> Text {

@@ -8,12 +8,24 @@ import ../rules/number { Number }
 
 // `lines` is the whole heading, since a party's heirs may be outside the reference.
 pub fn reasons(finding: Finding, case: Case, lines: [Line]) -> List<Text> {
+  // There's a sentence for each concern, and one that names each party who's gone.
+  claim result.size == finding.gone.size + finding.concerns.size
+  claim every i, line in finding.gone { is_about(result[i], case, line.number) }
+
   sentences = finding.gone.map(line => fate(line, case, lines))
     + finding.concerns.map(it => describe(it, case))
   sentences.map(sentence => capitalized(sentence))
 }
 
+// Whether the sentence begins as "Defendant 2(a), Parvati Patil" does.
+pub spec fn is_about(sentence: Str, case: Case, number: Number) -> Bool {
+  opaque
+  sentence.starts_with(capitalized(case.identify(number)))
+}
+
 fn fate(line: Line, case: Case, lines: [Line]) -> Text {
+  claim result.starts_with(case.identify(line.number))
+
   who = case.identify(line.number)
   if line.first_step(:striking_out) is some(step) {
     return "{who}, was struck out by order dated {dotted(step.date)}."

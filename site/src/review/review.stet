@@ -5,8 +5,10 @@ import ../reading/references { references_in }
 import ../rules/case { Case }
 import ../rules/check { Finding, Verdict, check }
 import ../rules/english { capitalized, dotted, listed }
-import ../rules/heading { Line, lines_on }
-import ./advice { loose_ends, reasons, remainder }
+import ../rules/heading { Line, is_gone, lines_on }
+import ../rules/number { Number }
+import ../rules/reference { Reference }
+import ./advice { is_about, loose_ends, reasons, remainder }
 
 // A reference that needs attention. `paragraph` is the draft's own number for where it stands, and
 // `times` counts the general references to one side, which are listed only once.
@@ -32,12 +34,36 @@ pub data Review {
 }
 
 pub fn review(case: Case, date: Date, draft: Str) -> Review {
+  claim result.findings.map(finding => finding.reference) == references_in(draft, case)
   claim result.findings == check(case.register, date, references_in(draft, case))
-  claim are_points_of(result.points, result.findings, draft, case, lines_on(case.register, date))
+  claim are_points_of(result.points, result.findings, case)
+  claim every point in result.points { quotes(point, draft) }
   claim are_pieces_of(result.pieces, result.findings, draft)
+
+  // The harm to prevent: a reference includes someone who's gone, and part of it is left unmarked
+  // or marked as in order, or no point names them.
+  claim every finding in result.findings {
+    every party: Number {
+      if finding.reference.includes(party) and is_gone(case.register, party, date) {
+        is_marked_as_doubtful(finding.reference, result.pieces, draft)
+          and any point in result.points {
+            any reason in point.reasons { is_about(reason, case, party) }
+          }
+      }
+    }
+  } by {
+    gone_party_is_shown(result, finding, party, case, date, draft)
+  }
 
   lines = lines_on(case.register, date)
   findings = check(case.register, date, references_in(draft, case))
+  prove every party: Number {
+    every it in findings {
+      it.gone.any(line => line.number == party)
+        == (it.reference.includes(party) and is_gone(case.register, party, date))
+    }
+  }
+
   Review {
     caution: caution(case, date),
     points: points(findings, draft, case, lines),
@@ -47,44 +73,94 @@ pub fn review(case: Case, date: Date, draft: Str) -> Review {
   }
 }
 
+spec fn is_marked_as_doubtful(reference: Reference, pieces: [Piece], draft: Str) -> Bool {
+  every at in reference.start..min(reference.end, draft.size) {
+    any piece in pieces {
+      piece.start <= at < piece.start + piece.text.size
+        and piece.verdict is some(:flagged | :queried)
+    }
+  }
+}
+
+proof fn gone_party_is_shown(
+  checked: Review,
+  finding: Finding,
+  party: Number,
+  case: Case,
+  date: Date,
+  draft: Str,
+) {
+  require checked.findings.has(finding)
+  require every it in checked.findings {
+    it.gone.any(line => line.number == party)
+      == (it.reference.includes(party) and is_gone(case.register, party, date))
+  }
+
+  require are_points_of(checked.points, checked.findings, case)
+  require are_pieces_of(checked.pieces, checked.findings, draft)
+
+  claim if finding.reference.includes(party) and is_gone(case.register, party, date) {
+    is_marked_as_doubtful(finding.reference, checked.pieces, draft)
+      and any point in checked.points {
+        any reason in point.reasons { is_about(reason, case, party) }
+      }
+  }
+
+  if finding.reference.includes(party) and is_gone(case.register, party, date) {
+    prove finding.verdict() != :clear
+    prove is_marked_as_doubtful(finding.reference, checked.pieces, draft)
+    prove any point in checked.points { point.finding.reference.spans == finding.reference.spans }
+    prove every point in checked.points {
+      if point.finding.reference.spans == finding.reference.spans {
+        any reason in point.reasons { is_about(reason, case, party) }
+      }
+    } by {
+      prove point.finding.reference.includes(party)
+      prove checked.findings.has(point.finding)
+      prove point.finding.gone.any(line => line.number == party)
+      prove every i, line in point.finding.gone { is_about(point.reasons[i], case, line.number) }
+      if point.finding.gone.find_where(line => line.number == party) is some(i) {
+        prove is_about(point.reasons[i], case, party)
+      }
+    }
+  }
+}
+
 // Whether every finding that isn't clear is among the points, and nothing else is. Each flagged one
 // has a point of its own, and a queried one may share that of another which is about the same side.
-pub spec fn are_points_of(
-  points: [Point],
-  findings: [Finding],
-  draft: Str,
-  case: Case,
-  lines: [Line],
-) -> Bool {
+spec fn are_points_of(points: [Point], findings: [Finding], case: Case) -> Bool {
   (every finding in findings {
     finding.verdict() == :clear or any point in points { stands_for(point.finding, finding) }
   })
     and (every point in points {
-      findings.has(point.finding)
-        and point.finding.verdict() != :clear
-        and explains(point, draft, case, lines)
+      findings.has(point.finding) and point.finding.verdict() != :clear and explains(point, case)
     })
     and points.sum(point => point.times) == findings.count(finding => finding.verdict() != :clear)
 }
 
-pub spec fn stands_for(listed: Finding, finding: Finding) -> Bool {
+spec fn stands_for(listed: Finding, finding: Finding) -> Bool {
   listed == finding
     or (listed.verdict() == :queried
       and finding.verdict() == :queried
       and listed.reference.spans == finding.reference.spans)
 }
 
-spec fn explains(point: Point, draft: Str, case: Case, lines: [Line]) -> Bool {
+// Whether it has a sentence for each concern, and one that names each party who's gone.
+spec fn explains(point: Point, case: Case) -> Bool {
+  point.reasons.size == point.finding.gone.size + point.finding.concerns.size
+    and every i, line in point.finding.gone { is_about(point.reasons[i], case, line.number) }
+}
+
+spec fn quotes(point: Point, draft: Str) -> Bool {
   reference = point.finding.reference
   reference.start <= reference.end <= draft.size
     and is_utf8(draft.bytes[reference.start..reference.end])
     and point.quote == unicode.words(draft[reference.start..reference.end]).join(" ")
-    and point.reasons == reasons(point.finding, case, lines)
 }
 
 // Whether the pieces are the whole draft, in order, and each has the worst verdict of the
 // references that any of it lies in.
-pub spec fn are_pieces_of(pieces: [Piece], findings: [Finding], draft: Str) -> Bool {
+spec fn are_pieces_of(pieces: [Piece], findings: [Finding], draft: Str) -> Bool {
   covers(pieces, draft, draft.size) and every piece in pieces { is_marked(piece, findings) }
 }
 
@@ -141,7 +217,8 @@ pub fn Review.tally(self) -> Text {
 
 // The flagged ones come first, and each kind is in the order of the draft.
 fn points(findings: [Finding], draft: Str, case: Case, lines: [Line]) -> List<Point> {
-  claim are_points_of(result, findings, draft, case, lines)
+  claim are_points_of(result, findings, case)
+  claim every point in result { quotes(point, draft) }
 
   var found = List<Point>()
   for finding in findings {
@@ -163,7 +240,10 @@ fn is_repeat(one: Finding, other: Finding) -> Bool {
 }
 
 fn point_for(finding: Finding, draft: Str, case: Case, lines: [Line]) -> Point {
-  claim result.finding == finding and result.times == 1 and explains(result, draft, case, lines)
+  claim result.finding == finding
+    and result.times == 1
+    and explains(result, case)
+    and quotes(result, draft)
 
   reference = finding.reference
   quote = unicode.words(draft[reference.start..reference.end]).join(" ")

@@ -21,6 +21,15 @@ pub fn Proceeding.cite(self, number: Number) -> Text { "{@title(number.side)} {n
 
 // As in "defendant 2(a), Parvati Patil".
 pub fn Case.identify(self, number: Number) -> Text {
+  claim result.starts_with("{@proceeding.title(number.side)} {number.label()}")
+  claim every order in @register.orders {
+    every party in order.newcomers {
+      if party.number == number {
+        result == "{@proceeding.title(number.side)} {number.label()}, {party.person.name}"
+      }
+    }
+  }
+
   cited = @proceeding.cite(number)
   if @register.party(number) is some(party) { "{cited}, {party.person.name}" } else { cited }
 }
