@@ -1,7 +1,7 @@
 // Decides what a judge has to be told about a reference.
 import time { Date }
 import ./heading { Line, is_gone, lines_on }
-import ./number { Number, Place, Span }
+import ./number { Number, Place, Span, last_place }
 import ./order { Order }
 import ./reference { Reference }
 import ./register { Register }
@@ -50,8 +50,82 @@ pub fn check(register: Register, date: Date, references: [Reference]) -> List<Fi
     }
   }
 
+  spec listed = lines_on(register, date)
+  claim every finding in result {
+    finding.covered == listed.filter(line => finding.reference.includes(line.number))
+  }
+
+  // Nor is it in order if it includes someone who had died by the date, though the order came
+  // later, or a minor with no guardian, or if its numbers are wrong or couldn't be checked.
+  claim every finding in result {
+    if is_doubtful(finding.reference, listed, register.orders, date) { finding.verdict() != :clear }
+  }
+
+  // Nor if it gives the number of someone who joined later, or whose order was cancelled.
+  claim every finding in result {
+    if names_someone_absent(finding.reference, register.orders, date) {
+      finding.verdict() != :clear
+    }
+  }
+
+  // If there's none of that, and everyone whom it could mean is on record, then it's in order.
+  claim every finding in result {
+    if not is_doubtful(finding.reference, listed, register.orders, date)
+        and means_nobody_absent(finding.reference, register.orders, date) {
+      finding.verdict() == :clear
+    }
+  }
+
   lines = lines_on(register, date)
   references.map(reference => finding_for(reference, lines, register.orders, date))
+}
+
+spec fn is_doubtful(reference: Reference, lines: [Line], orders: [Order], date: Date) -> Bool {
+  is_miswritten(reference, orders) or any line in lines {
+    reference.includes(line.number)
+      and (line.is_gone() or had_died(line.number, orders, date) or has_no_guardian(line))
+  }
+}
+
+spec fn had_died(number: Number, orders: [Order], date: Date) -> Bool {
+  any order in orders {
+    not order.is_cancelled
+      and order.act.subject() == number
+      and order.act.died_on() is some(died_on)
+      and died_on <= date
+  }
+}
+
+spec fn has_no_guardian(line: Line) -> Bool {
+  line.capacity() is :minor(guardian) and guardian.is_blank()
+}
+
+spec fn is_miswritten(reference: Reference, orders: [Order]) -> Bool {
+  reference.form is :unreadable | :other_title
+    or (reference.form == :numbered and any span in reference.spans { is_bad_span(span, orders) })
+}
+
+// Whether it runs backwards, or begins or ends at a number that was never given.
+spec fn is_bad_span(span: Span, orders: [Order]) -> Bool {
+  span.is_backwards()
+    or not (any order in orders { order.brings(span.from) })
+    or (span.to.serial != last_place and not (any order in orders { order.brings(span.to) }))
+}
+
+spec fn names_someone_absent(reference: Reference, orders: [Order], date: Date) -> Bool {
+  any span in reference.spans {
+    span.to.serial != last_place and not span.is_backwards() and any order in orders {
+      (order.is_cancelled or order.date > date)
+        and (order.brings(span.from) or order.brings(span.to))
+    }
+  }
+}
+
+spec fn means_nobody_absent(reference: Reference, orders: [Order], date: Date) -> Bool {
+  every order in orders {
+    (not order.is_cancelled and order.date <= date)
+      or every party in order.newcomers { not reference.includes(party.number) }
+  }
 }
 
 // The harm to prevent: a range such as "two to five" passing as clear with someone gone inside it.
@@ -101,6 +175,14 @@ fn finding_for(reference: Reference, lines: [Line], orders: [Order], date: Date)
     if reference.includes(line.number) and line.is_gone() { result.gone.has(line) }
   }
 
+  claim result.covered == lines.filter(line => reference.includes(line.number))
+  claim if names_someone_absent(reference, orders, date) { result.verdict() != :clear }
+  claim if is_doubtful(reference, lines, orders, date) { result.verdict() != :clear }
+  claim if not is_doubtful(reference, lines, orders, date)
+      and means_nobody_absent(reference, orders, date) {
+    result.verdict() == :clear
+  }
+
   covered = lines.filter(line => reference.includes(line.number))
   doubts = covered.filter_map(line => doubt_about(line, orders, date))
   concerns = doubts + absences(reference, orders, date) + slips(reference, orders)
@@ -109,6 +191,9 @@ fn finding_for(reference: Reference, lines: [Line], orders: [Order], date: Date)
 
 // What may be wrong with a party who's still on record.
 fn doubt_about(line: Line, orders: [Order], date: Date) -> Concern? {
+  claim (result is not none)
+    == (not line.is_gone() and (had_died(line.number, orders, date) or has_no_guardian(line)))
+
   if line.is_gone() { return none }
   for order in orders {
     if order.is_cancelled or order.act.subject() != line.number { continue }
@@ -123,6 +208,9 @@ fn doubt_about(line: Line, orders: [Order], date: Date) -> Concern? {
 // The numbers in a reference that have been given, but aren't in the heading. A party's future
 // heirs don't count, and nor do future parties when the words just mean everyone.
 fn absences(reference: Reference, orders: [Order], date: Date) -> List<Concern> {
+  claim if means_nobody_absent(reference, orders, date) { result.is_empty() }
+  claim if names_someone_absent(reference, orders, date) { not result.is_empty() }
+
   orders.filter(order => not order.is_in_force(date)).flat_map(order => {
     meant = order.numbers().filter(number => reference.spans.any(it => is_singled_out(number, it)))
     meant.map(number => {
@@ -132,6 +220,13 @@ fn absences(reference: Reference, orders: [Order], date: Date) -> List<Concern> 
 }
 
 fn is_singled_out(number: Number, span: Span) -> Bool {
+  claim if result { span.includes(number) }
+  claim if span.to.serial != last_place
+      and not span.is_backwards()
+      and (number == span.from or number == span.to) {
+    result
+  }
+
   if span.is_open() {
     return number == span.from and span != Span.whole(number.side)
   }
@@ -142,6 +237,8 @@ fn is_singled_out(number: Number, span: Span) -> Bool {
 
 // What's wrong with the way that a reference is written.
 fn slips(reference: Reference, orders: [Order]) -> List<Concern> {
+  claim result.is_empty() == not is_miswritten(reference, orders)
+
   if reference.form == :unreadable { return [:unreadable] }
   if reference.form == :other_title { return [:other_title] }
   if reference.form != :numbered { return [] }
