@@ -7,6 +7,8 @@ import ./forms/case_form { CaseForm }
 import ./views/case_dialog { CaseDialog }
 import ./views/case_list { CaseList }
 import ./views/draft_screen { Editor }
+import ./views/order_dialog { OrderDialog }
+import ./views/orders
 import ./views/top_bar { TopBar }
 import ./views/workspace { Workspace }
 
@@ -16,6 +18,9 @@ claim never uses drafting.set_draft except [
   draft_screen.clear_draft,
   drafting.add_with_draft,
 ]
+
+// Apart from Undo and Redo, a case is changed only by these, through forms that keep its numbers.
+claim never uses desk.change except [case_dialog.store, OrderDialog, orders.set_cancelled]
 
 view Page() {
   var is_starting_case = false

@@ -4,7 +4,7 @@ import ../rules/case { Case, Proceeding }
 import ../rules/english { dotted }
 import ../rules/number { Number, Side }
 import ../rules/order { Entrant, Order, Party }
-import ../rules/register { Register, next_number }
+import ../rules/register { Register, keeps_numbers, next_number }
 import ./dates { past_date }
 import ./order_form { Original, revise }
 import ./people { Problem, Row, read_rows, rows_of, tidy }
@@ -89,6 +89,9 @@ fn with_corrected_filing(
 
 // Saves a correction over the case that it was begun from.
 pub fn CaseForm.save(self, edit case: Case, today: Date) {
+  claim if (old case).register.orders.size > 1 { keeps_numbers((old case).register, case.register) }
+  claim if fails { identical(case, old case) }
+
   if @original != case { fail Problem { text: changed_elsewhere } }
   case = @read(today)
 }

@@ -6,7 +6,7 @@ import ../rules/english { dotted }
 import ../rules/heading { Line, lines_on }
 import ../rules/number { Number, Side }
 import ../rules/order { Act, Entrant, Kind, Name, Order }
-import ../rules/register { next_number }
+import ../rules/register { keeps_numbers, next_number }
 import ./dates { past_date, read_date }
 import ./people { People, Problem, Row, read_rows, rows_of, tidy }
 import ./refusals { changed_elsewhere, explain }
@@ -59,6 +59,9 @@ pub fn OrderForm.next_number(self, case: Case) -> Number? {
 }
 
 pub fn OrderForm.save(self, edit case: Case, today: Date) {
+  claim keeps_numbers((old case).register, case.register)
+  claim if fails { identical(case, old case) }
+
   date = past_date(@date, "the date of the order", today)
   act = @act(today)
   noun = if @kind == :substitution { "heir" } else { case.proceeding.title(@side) }
@@ -100,6 +103,9 @@ fn OrderForm.date_of_death(self, today: Date) -> Date? {
 
 // It's refused if the order is no longer as the typist saw it.
 pub fn revise(edit case: Case, original: Original, revised: Order, omitted: [Entrant]) {
+  claim keeps_numbers((old case).register, case.register)
+  claim if fails { identical(case, old case) }
+
   if case.register.orders.get(original.at) != original.order {
     fail Problem { text: changed_elsewhere }
   }

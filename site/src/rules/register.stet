@@ -19,6 +19,7 @@ pub type Register { pub readonly orders: List<Order> }
   claim has_unique_numbers(@orders)
   claim has_heirs_beneath(@orders)
   claim every at in 0..@orders.size { flaw_at(@orders, at) is none }
+  claim every method { keeps_numbers(old self, self) }
 
 pub Register is Json
 
@@ -42,6 +43,14 @@ pub spec fn has_unique_numbers(orders: [Order]) -> Bool {
 spec fn has_heirs_beneath(orders: [Order]) -> Bool {
   every order in orders {
     every party in order.newcomers { party.number.predecessor() == order.act.replaced() }
+  }
+}
+
+// Whether every number that has been given is still where it was, in the order that gave it. Since
+// no number appears twice, it then can't have gone to anyone else's entry.
+pub spec fn keeps_numbers(before: Register, after: Register) -> Bool {
+  after.orders.size >= before.orders.size and every at, order in before.orders {
+    every x, party in order.newcomers { after.orders[at].newcomers.get(x)?.number == party.number }
   }
 }
 
