@@ -1,4 +1,5 @@
 import ../output/documents { heading_paragraphs, plain_text }
+import ./drawn_cases { Drawn, Story, date_in, last_year, long_line }
 import ./example { example_case }
 import ./fixtures { day, defendant, entrants, plain_suit, plaintiff }
 
@@ -84,3 +85,38 @@ test "a minor plaintiff has a next friend" {
   expect entry.wording() == "Prakash Jadhav, son, r/o Devgaon, minor, through next friend Sunanda"
   expect entry.remarks == ["Next friend appointed by order dated 01.01.2016"]
 }
+
+// Each party's line of the heading that's copied, and whether a remark says that they're gone.
+fn typed_lines(drawn: Drawn, year: Int) -> List<(Text, Bool)> {
+  var found = List<(Text, Bool)>()
+  for line in plain_text(heading_paragraphs(memo_on(drawn.case, date_in(year)))).lines() {
+    if line.trim().starts_with("(Since deceased") or line.trim().starts_with("(Struck out") {
+      found[found.size - 1].1 = true
+    } else if line == "Versus" or line.trim()[0].is_digit() {
+      found.push((line, false))
+    }
+  }
+
+  found
+}
+
+fn expected_lines(drawn: Drawn, year: Int, side: Side) -> List<(Text, Bool)> {
+  drawn.members.filter(it => it.side == side and it.is_listed(year)).map(it => {
+    ("{"    ".repeat(it.path.size - 1)}{it.label()}. {it.name}", it.is_gone(year))
+  })
+}
+
+fn expect_every_heading(drawn: Drawn) {
+  for year in 0..=last_year {
+    expect typed_lines(drawn, year)
+      == expected_lines(drawn, year, :first)
+        + [("Versus", false)]
+        + expected_lines(drawn, year, :second)
+  }
+}
+
+test "any case's heading agrees with a plain list of its people, on every date" (story: Story) {
+  expect_every_heading(story.drawn())
+}
+
+test "five generations of heirs are all in the heading" { expect_every_heading(long_line()) }
