@@ -58,8 +58,16 @@ fn place_at(tokens: Tokens, at: Int, depth: Size) -> (Place, Int)? {
 
   // "2-5" is a range, and in "D2-D5" or "D2/D5" the letter begins another number.
   if tokens.has_shape(label_at, :figure) and mark != "/" { return none }
-  if label_at > at and is_initial(tokens, label_at) { return none }
+  begins_range = depth == 0 and mark == "-" and is_heir_before_dash(tokens, label_at)
+  if label_at > at and is_initial(tokens, label_at) and not begins_range { return none }
   (try read_place(tokens.text(label_at), depth), label_at + 1)
+}
+
+// The first "A" of "2-A – 2-C" or "2-A-4". The second "D" of "D-2-D-5" only repeats the first.
+fn is_heir_before_dash(tokens: Tokens, at: Int) -> Bool {
+  initial_at = if tokens.is_any(at - 3, ["-", "."]) { at - 4 } else { at - 3 }
+  is_repeated = tokens.text(initial_at) == tokens.text(at) and tokens.is_attached(at + 1)
+  tokens.text(at + 1) == "-" and not is_repeated
 }
 
 fn bracketed_place(tokens: Tokens, at: Int, depth: Size) -> (Place, Int)? {

@@ -35,6 +35,8 @@ fn titled_references(tokens: Tokens, proceeding: Proceeding) -> List<Reference> 
   while at < tokens.all.size {
     if after_exhibits(tokens, at) is some(next) {
       at = next
+    } else if mentions.last() is some(last) and at < last.next and is_heirs_letter(tokens, at) {
+      at += 1
     } else if (mention_at(tokens, at, proceeding) else loose_mention(tokens, at, mentions))
         is some(mention) {
       at = mention.resume
@@ -51,6 +53,16 @@ fn titled_references(tokens: Tokens, proceeding: Proceeding) -> List<Reference> 
     spans: it.spans,
     has_others: it.has_others,
   })
+}
+
+// Inside a list, the "A-2" of "2A-2C" or "2-A – 2-C" isn't an appellant.
+fn is_heirs_letter(tokens: Tokens, at: Int) -> Bool {
+  joined_at = if tokens.text(at - 1) == "-" { at - 1 } else { at }
+  tokens.text(at).size == 1
+    and tokens.text(at + 1) == "-"
+    and tokens.has_shape(joined_at - 1, :figure)
+    and tokens.is_attached(joined_at)
+    and tokens.is_attached(at)
 }
 
 // "D2 to D5" and "the 2nd defendant to the 5th defendant" are each one range. So is "sold by D2 to

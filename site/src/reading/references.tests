@@ -206,3 +206,26 @@ test "any text can be read" (draft: Text) {
     expect not draft[reference.start..reference.end].is_empty()
   }
 }
+
+test "a dash after an heir's letter begins a range, and the list goes on" {
+  draft = each(
+    "defendants 2-A – 2-C and 5",
+    "defendants 2-A-2-C and 5",
+    "D2-A-2-C and 5",
+    "D-2-A – 2-C and 5",
+  )
+  expect read(draft) == "D2(a)..D2(c) D5"
+  expect read(each("defendants 2-D-5", "D2-D – 5")) == "D2(d)..D5"
+}
+
+test "a letter that repeats a list's own initial isn't an heir's" {
+  expect read(each("D-2-D-5", "D2-D-5", "D.2-D-5", "D-2 – D-5")) == "D2..D5"
+  expect read("A2-A-4", case: Case { ..suit(), proceeding: :appeal }) == "P2..P4"
+}
+
+test "an heir's letter before a dash isn't the initial of another party" {
+  appeal = Case { ..suit(), proceeding: :appeal }
+  expect read(each("respondents 2A-2C", "respondents 2-A – 2-C"), case: appeal) == "D2(a)..D2(c)"
+  expect read("plaintiffs 2D-2F") == "P2(d)..P2(f)"
+  expect read("defendants 1 (D2-D-4) and 5") == "D1 D5; D2..D4"
+}
