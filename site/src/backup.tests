@@ -1,4 +1,5 @@
 import test_tabs { BrowserTab, css, open_tab }
+import ./rules/example { example_case }
 import ./steps { add_defendant, defendants }
 
 with test_tabs
@@ -38,4 +39,12 @@ test "a backup that has been edited to reuse a number is refused" {
   tab = open_elsewhere(downloaded().replace(`"serial":7`, `"serial":4`))
   expect tab.is_visible("“case.json” isn't a backup from this page, or it's damaged.")
   expect tab.count(css(".choice")) == 1
+}
+
+// Cases are kept for decades. This file has every kind of order, as it was saved in January 2027.
+const old_backup: [u8] = embed "golden/backup.json"
+
+test "a backup that was made by an earlier version still opens as the same case" {
+  backup = json.try_decode<Backup>(old_backup.utf8_lossy())
+  expect backup == Backup { case: example_case(), draft: "Notice to D5." }
 }
