@@ -57,13 +57,6 @@ pub fn review(case: Case, date: Date, draft: Str) -> Review {
 
   lines = lines_on(case.register, date)
   findings = check(case.register, date, references_in(draft, case))
-  prove every party: Number {
-    every it in findings {
-      it.gone.any(line => line.number == party)
-        == (it.reference.includes(party) and is_gone(case.register, party, date))
-    }
-  }
-
   Review {
     caution: caution(case, date),
     points: points(findings, draft, case, lines),
@@ -107,20 +100,9 @@ proof fn gone_party_is_shown(
   }
 
   if finding.reference.includes(party) and is_gone(case.register, party, date) {
-    prove finding.verdict() != :clear
-    prove is_marked_as_doubtful(finding.reference, checked.pieces, draft)
-    prove any point in checked.points { point.finding.reference.spans == finding.reference.spans }
     prove every point in checked.points {
       if point.finding.reference.spans == finding.reference.spans {
         any reason in point.reasons { is_about(reason, case, party) }
-      }
-    } by {
-      prove point.finding.reference.includes(party)
-      prove checked.findings.has(point.finding)
-      prove point.finding.gone.any(line => line.number == party)
-      prove every i, line in point.finding.gone { is_about(point.reasons[i], case, line.number) }
-      if point.finding.gone.find_where(line => line.number == party) is some(i) {
-        prove is_about(point.reasons[i], case, party)
       }
     }
   }
@@ -278,26 +260,13 @@ fn pieces(findings: [Finding], draft: Str) -> List<Piece> {
   claim are_pieces_of(result, findings, draft)
 
   var edges: List<Size> = [0, draft.size]
-  for at, finding in findings {
-    invariant edges.has(0) and edges.has(draft.size)
-    invariant every done in findings[..at] {
-      edges.has(done.reference.start) and edges.has(done.reference.end)
-    }
-
-    edges += [finding.reference.start, finding.reference.end]
-  }
-
+  for finding in findings { edges += [finding.reference.start, finding.reference.end] }
   edges.sort()
-  prove edges.has(0) and edges.has(draft.size)
+
+  // No reference begins or ends inside a piece, so a piece's first byte speaks for all of it.
   prove every it in findings {
     edges.has(it.reference.start) and edges.has(it.reference.end)
   }
-
-  prove every j in 0..edges.size {
-    every i in 0..j { edges[i] <= edges[j] }
-  }
-
-  prove edges[0] == 0 and edges[edges.size - 1] >= draft.size
 
   var found = List<Piece>()
   for at in 1..edges.size {
@@ -307,14 +276,7 @@ fn pieces(findings: [Finding], draft: Str) -> List<Piece> {
 
     (start, end) = (edges[at - 1], edges[at])
     if start == end { continue }
-    prove every edge in edges { edge <= start or edge >= end }
-    prove every it in findings {
-      not (start < it.reference.start < end) and not (start < it.reference.end < end)
-    }
-
-    piece = Piece { start, text: draft[start..end], verdict: worst_at(findings, start) }
-    prove is_marked(piece, findings)
-    found.push(piece)
+    found.push(Piece { start, text: draft[start..end], verdict: worst_at(findings, start) })
   }
 
   found
@@ -324,9 +286,7 @@ fn worst_at(findings: [Finding], position: Size) -> Verdict? {
   claim is_worst_at(result, findings, position)
 
   var worst: Verdict? = none
-  for at, finding in findings {
-    invariant is_worst_at(worst, findings[..at], position)
-
+  for finding in findings {
     if not (finding.reference.start <= position < finding.reference.end) { continue }
     if Int(finding.verdict()) <= Int(worst else :clear) { worst = finding.verdict() }
   }

@@ -56,7 +56,6 @@ pub fn lines_on(register: Register, date: Date) -> List<Line> {
   prove every later in 0..lines.size {
     every earlier in 0..later { lines[earlier].number.comes_before(lines[later].number) }
   } by {
-    prove lines[earlier].number != lines[later].number
     keys_are_in_heading_order(lines[earlier].number, lines[later].number)
   }
 
@@ -131,13 +130,6 @@ pub proof fn latest_guardian_is_shown(
     if line.number == minor { line.capacity() == :minor(guardian) }
   } by {
     history_is_complete(register, date, line)
-    spec appointment = Step { date: register.orders[at].date, act: register.orders[at].act }
-    prove line.history.has(appointment)
-    prove every step in line.history {
-      if step.act is :guardianship(_, _) | :majority(_) {
-        step == appointment or step.date < appointment.date
-      }
-    }
   }
 }
 
@@ -158,7 +150,6 @@ pub proof fn heirs_follow_a_death(register: Register, date: Date, heir: Line, ab
     not order.is_cancelled and order.date <= date and order.act.replaced() == above
   }
 
-  prove is_gone(register, above, date)
   prove every at, order in register.orders {
     if not order.is_cancelled and order.act.replaced() == above {
       every other in register.orders { other.is_cancelled or other.act != :striking_out(above) }
