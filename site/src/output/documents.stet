@@ -9,6 +9,8 @@ import ../rules/number { Number }
 import ../rules/order { Order, Party }
 import ./rtf { Paragraph }
 
+part proofs/documents
+
 pub fn heading_paragraphs(memo: Memo) -> List<Paragraph> {
   // Beneath its top are all the entries of each side, in order, and nothing else but the titles.
   claim result == top(memo, memo.title) + memo.blocks.flat_map(block => block_paragraphs(block))
@@ -33,34 +35,6 @@ fn block_paragraphs(block: Block) -> List<Paragraph> {
   paragraphs += block.entries.flat_map(entry => entry_paragraphs(entry))
   paragraphs.push(Paragraph { bold: "... {block.title}", alignment: :right })
   paragraphs
-}
-
-// The harm to prevent: a party who's on record being left out of the heading that's filed.
-pub proof fn nobody_is_left_out(case: Case, date: Date, order: Order, party: Party) {
-  spec memo = memo_on(case, date)
-
-  require case.register.orders.has(order) and not order.is_cancelled and order.date <= date
-  require order.newcomers.has(party)
-
-  claim any paragraph in heading_paragraphs(memo) {
-    is_line_of(paragraph, party.number, party.person.name)
-  }
-
-  spec lines = lines_on(case.register, date)
-  prove any line in lines { line.number == party.number }
-  prove every line in lines {
-    if line.number == party.number { line.person == party.person }
-  }
-
-  spec block = memo.blocks[Int(party.number.side)]
-  prove block.side == party.number.side
-  prove any line in block.entries.map(entry => entry.line) {
-    line.number == party.number and line.person == party.person
-  }
-
-  prove any entry in block.entries {
-    entry.line.number == party.number and entry.line.person == party.person
-  }
 }
 
 spec fn has_lines(paragraphs: [Paragraph], entries: [Entry]) -> Bool {
@@ -157,17 +131,6 @@ fn point_paragraphs(position: Int, point: Point) -> List<Paragraph> {
   if point.remainder is some(remainder) { details.push("Those who remain: {remainder}.") }
   [Paragraph { bold: "{position}. “{point.quote}”", text: place }]
     + details.map(text => Paragraph { text, depth: 1 })
-}
-
-// The harm to prevent, from end to end: a reference that was read includes someone who's gone, and
-// the judge's note doesn't name them.
-pub proof fn judge_is_told(case: Case, date: Date, draft: Str, memo: Memo, party: Number) {
-  require is_gone(case.register, party, date)
-
-  claim if review(case, date, draft) returns checked
-      and checked.findings.any(finding => finding.reference.includes(party)) {
-    any paragraph in note_paragraphs(memo, checked) { is_about(paragraph.text, case, party) }
-  }
 }
 
 pub fn plain_text(paragraphs: [Paragraph]) -> Text {

@@ -7,8 +7,11 @@ import ../rules/check { Finding, Verdict, check }
 import ../rules/english { capitalized, dotted, listed }
 import ../rules/heading { Line, is_gone, lines_on }
 import ../rules/number { Number }
-import ../rules/reference { Reference }
 import ./advice { is_about, loose_ends, reasons, remainder }
+import ./showing {
+  are_pieces_of, are_points_of, covers, explains, gone_party_is_shown, is_marked,
+  is_marked_as_doubtful, is_worst_at, quotes,
+}
 
 // A reference that needs attention. `paragraph` is the draft's own number for where it stands, and
 // `times` counts the general references to one side, which are listed only once.
@@ -36,6 +39,8 @@ pub data Review {
 pub fn review(case: Case, date: Date, draft: Str) -> Review {
   claim result.findings.map(finding => finding.reference) == references_in(draft, case)
   claim result.findings == check(case.register, date, references_in(draft, case))
+
+  // Every finding that isn't clear reaches the points, and every finding is marked in the draft.
   claim are_points_of(result.points, result.findings, case)
   claim every point in result.points { quotes(point, draft) }
   claim are_pieces_of(result.pieces, result.findings, draft)
@@ -64,112 +69,6 @@ pub fn review(case: Case, date: Date, draft: Str) -> Review {
     loose_ends: loose_ends(case, lines),
     findings,
   }
-}
-
-spec fn is_marked_as_doubtful(reference: Reference, pieces: [Piece], draft: Str) -> Bool {
-  every at in reference.start..min(reference.end, draft.size) {
-    any piece in pieces {
-      piece.start <= at < piece.start + piece.text.size
-        and piece.verdict is some(:flagged | :queried)
-    }
-  }
-}
-
-proof fn gone_party_is_shown(
-  checked: Review,
-  finding: Finding,
-  party: Number,
-  case: Case,
-  date: Date,
-  draft: Str,
-) {
-  require checked.findings.has(finding)
-  require every it in checked.findings {
-    it.gone.any(line => line.number == party)
-      == (it.reference.includes(party) and is_gone(case.register, party, date))
-  }
-
-  require are_points_of(checked.points, checked.findings, case)
-  require are_pieces_of(checked.pieces, checked.findings, draft)
-
-  claim if finding.reference.includes(party) and is_gone(case.register, party, date) {
-    is_marked_as_doubtful(finding.reference, checked.pieces, draft)
-      and any point in checked.points {
-        any reason in point.reasons { is_about(reason, case, party) }
-      }
-  }
-
-  if finding.reference.includes(party) and is_gone(case.register, party, date) {
-    prove every point in checked.points {
-      if point.finding.reference.spans == finding.reference.spans {
-        any reason in point.reasons { is_about(reason, case, party) }
-      }
-    }
-  }
-}
-
-// Whether every finding that isn't clear is among the points, and nothing else is. Each flagged one
-// has a point of its own, and a queried one may share that of another which is about the same side.
-spec fn are_points_of(points: [Point], findings: [Finding], case: Case) -> Bool {
-  (every finding in findings {
-    finding.verdict() == :clear or any point in points { stands_for(point.finding, finding) }
-  })
-    and (every point in points {
-      findings.has(point.finding) and point.finding.verdict() != :clear and explains(point, case)
-    })
-    and points.sum(point => point.times) == findings.count(finding => finding.verdict() != :clear)
-}
-
-spec fn stands_for(listed: Finding, finding: Finding) -> Bool {
-  listed == finding
-    or (listed.verdict() == :queried
-      and finding.verdict() == :queried
-      and listed.reference.spans == finding.reference.spans)
-}
-
-// Whether it has a sentence for each concern, and one that names each party who's gone.
-spec fn explains(point: Point, case: Case) -> Bool {
-  point.reasons.size == point.finding.gone.size + point.finding.concerns.size
-    and every i, line in point.finding.gone { is_about(point.reasons[i], case, line.number) }
-}
-
-spec fn quotes(point: Point, draft: Str) -> Bool {
-  reference = point.finding.reference
-  reference.start <= reference.end <= draft.size
-    and is_utf8(draft.bytes[reference.start..reference.end])
-    and point.quote == unicode.words(draft[reference.start..reference.end]).join(" ")
-}
-
-// Whether the pieces are the whole draft, in order, and each has the worst verdict of the
-// references that any of it lies in.
-spec fn are_pieces_of(pieces: [Piece], findings: [Finding], draft: Str) -> Bool {
-  covers(pieces, draft, draft.size) and every piece in pieces { is_marked(piece, findings) }
-}
-
-spec fn covers(pieces: [Piece], draft: Str, end: Int) -> Bool {
-  0 <= end <= draft.size
-    and pieces.flat_map(piece => piece.text.bytes) == draft.bytes[..end]
-    and (every i, piece in pieces { piece.start == pieces[..i].sum(earlier => earlier.text.size) })
-    and every at in 0..end {
-      any piece in pieces { piece.start <= at < piece.start + piece.text.size }
-    }
-}
-
-spec fn is_marked(piece: Piece, findings: [Finding]) -> Bool {
-  every at in piece.start..piece.start + piece.text.size {
-    is_worst_at(piece.verdict, findings, at)
-  }
-}
-
-spec fn is_worst_at(verdict: Verdict?, findings: [Finding], at: Int) -> Bool {
-  (every finding in findings {
-    if finding.reference.start <= at < finding.reference.end {
-      verdict is some(shown) and Int(shown) <= Int(finding.verdict())
-    }
-  })
-    and (verdict is none or any finding in findings {
-      finding.reference.start <= at < finding.reference.end and verdict == finding.verdict()
-    })
 }
 
 fn caution(case: Case, date: Date) -> Text? {

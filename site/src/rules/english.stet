@@ -7,6 +7,8 @@ pub fn dotted(date: Date) -> Text {
 }
 
 pub fn capitalized(text: Str) -> Text {
+  claim result.bytes.equals_no_case_ascii(text)
+
   if text.is_empty() or text[0] is not 'a'..='z' { return text }
   text[..1].upper_ascii() + text[1..]
 }
