@@ -229,3 +229,17 @@ test "“those who remain” of any list reads back as just the living in it" (
   findings = review(drawn.case, date_in(year), point.remainder else return).findings
   expect findings.map(it => (names(it), it.verdict())) == [(living, Verdict.clear)]
 }
+
+test "everyone in five generations is found by name" {
+  drawn = long_line()
+  for party in drawn.members {
+    passage = Passage {
+      text: party.name,
+      members: drawn.members.filter(it => it.is_beneath(party.side, party.path)),
+    }
+
+    [finding] =
+      review(drawn.case, date_in(last_year), party.name).findings else panic("not one reference")
+    expect_finding(finding, passage, last_year)
+  }
+}

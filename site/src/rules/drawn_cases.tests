@@ -18,21 +18,31 @@ pub data Member {
 }
 
 pub type Few = Int where 1 <= it <= 3
-pub type Pick = Int where 0 <= it <= 59
+pub type Pick = Int where 0 <= it <= 69
 pub type Change = heirs(Few) | addition(Side) | death | striking_out | mistake(Few)
 
-// `back` counts from the newest person, so that small numbers make long lines of succession. The
-// order is dated `delay` years after they joined, less one, so orders are often typed out of turn.
+// `back` counts from the newest person. The order is dated `delay` years after they joined, less
+// one, so orders are often typed out of turn.
 pub data Event { change: Change, back: Pick, delay: Few }
 
 pub type Events = List<Event> where it.size <= 8
 pub type Crowd = Int where 1 <= it <= 24
-pub data Story { proceeding: Proceeding, plaintiffs: Few, defendants: Crowd, events: Events }
+pub type Generations = Int where 0 <= it <= 5
+
+// Before its events, a story has some `generations` of heirs beneath the original party `founder`.
+pub data Story {
+  proceeding: Proceeding,
+  plaintiffs: Few,
+  defendants: Crowd,
+  founder: Pick,
+  generations: Generations,
+  events: Events,
+}
 
 // `members` are in the order of a heading.
 pub data Drawn { case: Case, members: List<Member> }
 
-pub const last_year = 16
+pub const last_year = 21
 
 pub fn date_in(year: Int) -> Date { day("{2000 + year}-06-15") }
 
@@ -47,6 +57,14 @@ pub fn Story.drawn(self) -> Drawn {
   }
 
   for party in parties { drawn.enlist(party.side, [], 0, false) }
+  for generation in 0..@generations {
+    drawn.apply(Event {
+      change: :heirs(2),
+      back: if generation == 0 { @founder } else { 1 },
+      delay: 2,
+    })
+  }
+
   for event in @events { drawn.apply(event) }
   drawn
 }
@@ -55,7 +73,7 @@ const given_names: [Str; 10] = [
   "Asha", "Bhim", "Chandan", "Devi", "Eshwar", "Farid", "Gita", "Hari", "Indu", "Jai",
 ]
 
-const surnames: [Str; 6] = ["Rao", "Lal", "Naik", "Khan", "Patil", "Singh"]
+const surnames: [Str; 7] = ["Rao", "Lal", "Naik", "Khan", "Patil", "Singh", "Das"]
 
 fn name_at(at: Int) -> Text { "{given_names[at % 10]} {surnames[at / 10]}" }
 
@@ -137,9 +155,14 @@ pub fn Member.label(self) -> Text { "{@path[0]}{@brackets()}" }
 
 // Two plaintiffs and twelve defendants, with five generations beneath defendant 2.
 pub fn long_line() -> Drawn {
-  first = Event { change: :heirs(2), back: 10, delay: 2 }
-  later = List.filled(4, Event { change: :heirs(2), back: 1, delay: 2 })
-  Story { proceeding: :suit, plaintiffs: 2, defendants: 12, events: [first] + later }.drawn()
+  Story {
+    proceeding: :suit,
+    plaintiffs: 2,
+    defendants: 12,
+    founder: 10,
+    generations: 5,
+    events: [],
+  }.drawn()
 }
 
 expect long_line().members[3..14].map(member => member.label()) == [
