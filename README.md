@@ -23,37 +23,74 @@ of parties can be pasted into a name field, as "Pasting a list" says. Dates are 
 ## The rules, and how far they're checked
 
 **A number is never reused.** It's proved that no two people in a case's register share a number,
-counting the dead, the struck out and those in cancelled orders. It's also proved that recording an
-order leaves all earlier entries as they were, and that correcting or cancelling one keeps every
-number. A saved case or a backup that has a number twice is refused as it's read.
+counting the dead, the struck out and those in cancelled orders, and that anyone who's added gets the
+one after the highest ever given on their side. It's proved that recording an order leaves
+all earlier entries as they were, and that once a case has an order, saving either form or
+cancelling an order keeps every number. The compiler checks that the function which saves a change
+to a case is reached only from the two forms and an order's menu. A saved case or a backup that has a
+number twice is refused as it's read. That a form shows the numbers which people then get is only
+tested.
 
 Two things replace the register itself, so that a typing slip can't put it out of step with the
 court's file. Undo goes back to before an entry was typed, which frees that entry's numbers. And the
 original list can be retyped until the first order is recorded. Both are only tested.
 
 **Successors are numbered beneath the one they replace,** as 2(a) and then 2(a)(i). It's proved that
-each heir's number is directly beneath the deceased's, and that nobody else is beneath anyone. The
-lettering, and the order of the lines in a heading, are only tested.
+each heir takes the next place directly beneath the deceased, that nobody else is beneath anyone,
+and that on any date an heir is listed only if the one they replace is listed as deceased. Writing
+those places as letters and Roman numerals is only tested.
 
-**A heading reflects only the orders made by its date.** It's proved that the list for a date has
-just the people brought on record by then, that it shows someone as gone just if such an order says
-so, and that later or cancelled orders make no difference to it. Its wording is only tested.
+**A heading reflects only the orders made by its date.** All this is proved:
+
+- The list for a date has just the people brought on record by then. Each is there once, in the
+  order of their numbers, with heirs after the one they replace.
+- Each line has the name and particulars that its order gives. It shows someone as gone just if an
+  order made by the date says so, and later or cancelled orders make no difference to it.
+- A living minor has the guardian whom the latest order appoints, whichever was typed first. Each
+  line has the remarks that its orders call for, with their dates, and no others.
+- The memo has every line under its own side, to any number of generations, and so do the paragraphs
+  that are copied or downloaded, each with its remarks.
+
+The proofs stop at those paragraphs, and at the memo that the page draws. Drawing it, writing it as
+plain text or RTF, the way a date is written, and the titles are only tested. The tests compare
+generated cases with a plain list of their people, and read five generations back from the page.
 
 **Any reference that includes a deceased or removed party is flagged.** Once a reference has been
-read, it's proved that the parties reported as gone are just those whom it includes and who have
-died or been struck out by an order made by the date, and that it's then never marked as in order.
-It's proved that a range such as "two to five" includes everyone between its ends, with their heirs.
-Who falls inside a range of heirs, such as "2(a) to (c)", is only tested. **Finding the references
-in a draft, and reading their numbers, is only tested,** on examples and on drafts that are generated
-from chosen parties. All that the page draws is only tested too.
+read, all this is proved:
+
+- A range such as "two to five", "2(a) to (c)" or "2(b)(ii) to 4" includes its ends, all who stand
+  between them in a heading, and all who are numbered beneath either end. It includes nobody else.
+- The parties reported as gone are just those whom it includes and who have died or been struck out
+  by an order made by the date. Each is named in a point for the judge, and in the note.
+- It isn't in order if it includes anyone who's gone, anyone who had died by the date though the
+  order came later, or a minor with no guardian. Nor is it if a range runs backwards, or if a number
+  that's written couldn't be checked, was never given, or isn't a party's on that date. Flagging
+  someone who isn't yet or never was a party, inside a range or in "3 onwards", is only tested.
+- It is in order if there's none of that, and it includes nobody who joined later or whose order was
+  cancelled.
+- Every reference that isn't in order reaches the points, however many there are. Only general ones
+  such as "the defendants" may share a point. Each point quotes its words and has a sentence for
+  each thing that's wrong, and the note has every point with all of those sentences.
+- The marked copy is the whole draft, and each part has the worst verdict of the references it's in.
+
+**Finding the references in a draft, and reading their numbers, is only tested,** on examples and on
+generated drafts. Those have lists, ranges, heirs and names, on both sides of generated suits,
+appeals and petitions. What a sentence says beyond the party's number and name is only tested, and so
+are the paragraph numbers, the tally, the order of the points and what's outstanding in the case. So
+is all that the page draws, with up to 120 points.
 
 **The check never changes a word of the draft.** The compiler checks that the one function that sets
 a draft is reached only from the typing box, from Clear with its "Put it back", and from adding a
 case. What each of those puts there is only tested.
 
-Whether the orders make sense in the order of their dates is checked on every change. So nobody can
-be struck out before they joined, or succeeded after they were struck out. That a sensible order is
-accepted is only tested.
+**The orders make sense in the order of their dates.** That's checked on every change, so nobody can
+be struck out before they joined, or succeeded after they were struck out. It's proved that the
+register accepts a new order just if it makes sense on its date, leaves the later ones making sense,
+and needs no number past 9,999. It's proved that it accepts any correction that does the same and
+keeps its kind, party and numbers. Turning what's typed into an order is only tested.
+
+The proofs are about calls that finish. That no draft or case makes the page stop with an error is
+only tested.
 
 ## What the check reads
 
@@ -77,6 +114,8 @@ someone who had died by the date though the order came later.
   couldn't be checked. "Ex.R4" and rules such as "O.22 R.4" are passed over.
 - A name that was typed or saved with "s/o", "son of", "aged 45" or the like in it stays as it is in
   the heading, and is found by the part before those words. "Pasting a list" has them all.
+- A dash after an heir's letter begins a range, as in "2-A – 2-C" or "2A-4". If the letter repeats
+  the list's own initial, as in "A2-A-4", it's read as appellants 2 to 4, which takes in more.
 - "The defendants" includes the whole side, so it gets a milder flag once anyone on it is gone.
 - Where words could be read two ways, it prefers a needless flag. "Sold by D2 to D5" is taken as a
   range, and "the heirs of defendant 2" is flagged.
@@ -148,11 +187,16 @@ of the name, even with a tab between. Delete it there, or a draft won't find tha
 
 | In site/src | |
 |-|-|
-| rules/ | Numbers, the register, the heading and the check, with every claim but the one about the draft, which is in app.stet |
+| rules/ | Numbers, the register, the heading and the check |
 | reading/ | From a draft's text to its references |
 | review/, output/ | The findings in words, and the documents that leave the page |
 | forms/ | From what's typed to a change in the register |
 | views/ | What's drawn. The state is in desk.stet, drafting.stet and calendar.stet |
+
+Each claim is beside the code that it's about, and the two about the whole page are in app.stet.
+`stet prove --list-claims` lists them. Longer definitions are in rules/numbering.stet,
+rules/memo_wording.stet and review/showing.stet. They're written apart from the code on purpose, so
+change both when a rule changes. rules/drawn_cases.tests generates cases for any test that needs one.
 
 It uses Stet's look, icons, dialogs, menus, tabs, toasts, tooltips, combobox, file button and undo.
 These parts were left:
