@@ -1,8 +1,28 @@
 // Turns a list of parties that's pasted from a plaint into rows of the form.
+import ../rules/case { Proceeding }
 import ../rules/number { Number, last_place }
 import ./pasted_lines { PastedLine, pasted_lines }
 import ./pasted_names { cells_of, split_name }
 import ./people { Problem, Row, labels, tidy, unused_id }
+
+// Whom a form lists.
+pub type ListKind = originals | additions | heirs(Proceeding)
+
+// `at` is the row that it goes into, and `selection` is what it replaces in that row's field.
+pub data Paste { text: Text, at: Size, is_in_name: Bool = true, selection: (Int, Int)? = none }
+
+// The rows after a paste, where `next` is the first number that's free. It's none if the paste
+// should go into the field as usual, and fails with a Problem if nothing may be filled in.
+pub fn after_paste(rows: [Row], paste: Paste, kind: ListKind, next: Number?) -> List<Row>? {
+  filled = match kind {
+    :originals => with_originals(rows, paste.at, paste.text, next, paste.is_in_name)
+    :additions | :heirs(_) => with_pasted(rows, paste.at, paste.text, paste.is_in_name)
+  }
+
+  if filled is not none or not paste.is_in_name { return filled }
+  renamed = try with_name(rows[paste.at], paste.text, paste.selection)
+  rows[..paste.at] + [renamed] + rows[paste.at + 1..]
+}
 
 // An order's rows, with the pasted people in place of the blank one at `at`. It's none if the paste
 // should go into the field as usual, since it's not a list or the row is in use.
@@ -49,7 +69,7 @@ pub fn with_originals(
 
 // A row that's in use holds one person. If a list takes the place of its whole name, what follows
 // the pasted name is added to its particulars.
-pub fn with_name(row: Row, pasted: Str, selection: (Int, Int)?) -> Row? {
+fn with_name(row: Row, pasted: Str, selection: (Int, Int)?) -> Row? {
   lines = pasted_lines(pasted)
   replaces_name = tidy(row.name).is_empty() or selection == (0, row.name.size)
   if not replaces_name or not is_list(lines, true) { return none }

@@ -91,7 +91,7 @@ view SideFields(form: CaseForm, side: Side, edit rows: List<Row>, on.check_paste
       noun={title}
       side={side}
       next={form.next_number(side)}
-      is_original
+      kind={:originals}
       on.check_paste={on.check_paste(value)}
     />
   </fieldset>

@@ -127,6 +127,7 @@ view Details(case: Case, edit form: OrderForm) {
         noun={if @form.kind == :addition { case.proceeding.title(@side) } else { "heir" }}
         side={@side}
         next={@form.next_number(case)}
+        kind={if @form.kind == :addition { :additions } else { :heirs(case.proceeding) }}
       />
     </fieldset>
   }

@@ -1,19 +1,19 @@
 // A numbered line of fields for each person.
 import icons { Icon }
-import ../forms/pasting { with_name, with_originals, with_pasted }
+import ../forms/pasting { ListKind, Paste, after_paste }
 import ../forms/people { Row, labels, unused_id }
 import ../rules/english { capitalized }
 import ../rules/memo { protector }
 import ../rules/number { Number, Side }
 
-// `noun` is what one of these people is called, and `next` is the first number that's free. In
-// the original list, `on.check_paste` hears why each paste was refused, or none if it wasn't.
+// `noun` is what one of these people is called, and `next` is the first number that's free.
+// `on.check_paste` hears why each paste was refused, or none if it wasn't.
 pub view PeopleFields(
   edit rows: List<Row>,
   noun: Str,
   side: Side,
   next: Number?,
-  is_original: Bool = false,
+  kind: ListKind,
   on.check_paste: Text?,
 ) {
   var newest: Int? = none
@@ -27,24 +27,15 @@ pub view PeopleFields(
 
   fn paste(at: Size, event: TextEvent, is_in_name: Bool) {
     event.stop_propagation()
-    filled = if is_original {
-      with_originals(@rows, at, event.text, next, is_in_name) catch refused {
-        event.prevent_default()
-        on.check_paste(refused.text)
-        return
-      }
-    } else {
-      with_pasted(@rows, at, event.text, is_in_name)
+    pasted = Paste { text: event.text, at, is_in_name, selection: event.selection }
+    filled = after_paste(@rows, pasted, kind, next) catch refused {
+      event.prevent_default()
+      on.check_paste(refused.text)
+      return
     }
 
     on.check_paste(none)
-    if filled is some(all_rows) {
-      @rows = all_rows
-    } else {
-      if not is_in_name { return }
-      @rows[at] = with_name(@rows[at], event.text, event.selection) else return
-    }
-
+    @rows = filled else return
     event.prevent_default()
   }
 
