@@ -1,0 +1,193 @@
+// Sets out heirs who are chosen first as an order would, and follows them from the paste to the
+// register and the check of a draft.
+import ../review/review { review }
+import ../rules/example { example_case }
+import ../rules/fixtures { day, defendant }
+import ../rules/number { Number, Place }
+import ./order_form { OrderForm }
+import ./pasting { ListKind, Paste, after_paste }
+import ./people { Problem, Row, tidy }
+
+const names: [Str; 5] = ["Gita Bai", "A. Rohan Patil", "Smt. Neha", "रामलाल पाटील", "V.K. Rao"]
+
+// The labels of the first two generations, written out so as not to rely on the code's.
+const parts: List<List<Text>> = [
+  "a b c d e f g h i j k l".words().list().map(part => "{part}"),
+  "i ii iii iv v vi vii viii ix x xi xii".words().list().map(part => "{part}"),
+]
+
+// In the example, 3 has no heirs yet, 2 has three, and 2(b) has two.
+type Deceased = kamala | ramrao | vijay
+
+table first_heir(deceased: Deceased) -> Number {
+  :kamala => defendant(3, branch: [1])
+  :ramrao => defendant(2, branch: [4])
+  :vijay  => defendant(2, branch: [2, 3])
+}
+
+// How a number is written, with `before` and `after` around each of its parts.
+table Style | title: Str       | before: Str | after: Str {
+  bracketed | ""               | "("         | ")"
+  capitals  | ""               | " ("        | ")"
+  square    | ""               | "["         | "]"
+  figures   | ""               | "("         | ")"
+  slashed   | ""               | "/"         | ""
+  dashed    | ""               | "-"         | ""
+  joined    | ""               | ""          | ""
+  short     | "D-"             | "("         | ")"
+  titled    | "Defendant No. " | "("         | ")"
+  enclosed  | ""               | "("         | ")"
+  bare      | ""               | ""          | ""
+  plain     | ""               | ""          | ""
+}
+
+fn Style.write(self, number: Number) -> Text {
+  var written = List<Text>()
+  for depth, place in number.branch {
+    part = match self {
+      :figures | :slashed | :plain => "{place}"
+      :capitals | :dashed | :joined => parts[depth][place - 1].upper_ascii()
+      else => parts[depth][place - 1]
+    }
+
+    written.push(if self == :joined and depth > 0 { "({part})" } else { "{@before}{part}{@after}" })
+  }
+
+  if self is :enclosed | :bare | :plain { return written[written.size - 1] }
+  "{@title}{number.serial}{written.join("")}"
+}
+
+table Closer | text: Str {
+  stop       | ". "
+  tight      | "."
+  bracket    | ") "
+  tab        | "\t"
+  both       | ".\t"
+  alone      | ".\r\n"
+  space      | " "
+}
+
+table Address | text: Str {
+  missing     | ""
+  relation    | ", widow"
+  column      | "\t45\tWadgaon"
+  wrapped     | ",\nw/o late Suresh, aged 60,\n\nr/o Wadgaon"
+  street      | "\n12 Temple Road\np.o. Devgaon"
+  door        | "\n12/1, Temple Road\n411001."
+  flat        | "\n2-B Temple Road\n(minor)"
+  born        | "\nborn on\n12.03.1960"
+  guardian    | "\nthrough\nA. Kumar"
+}
+
+// Most lines have the right number, or hardly any list would be accepted.
+type Slip = Int where 0 <= it <= 30
+
+data Written { style: Style, closer: Closer, address: Address, slip: Slip }
+
+// A slip in the serial can only be seen in a whole number, and none in a plain figure.
+fn Written.number(self, due: Number) -> Number {
+  above = due.predecessor() else panic("not an heir")
+  match @slip {
+    28 if due.place() > 1 => above.heir(due.place() - 1)
+    29 => above.heir(due.place() + 1)
+    30 => Number { ..due, serial: 5 }
+    else => due
+  }
+}
+
+fn Written.is_wrong(self, due: Number) -> Bool {
+  @style != :plain and @style.write(@number(due)) != @style.write(due)
+}
+
+// A space only closes a number that ends in a bracket.
+fn Written.entry(self, due: Number, name: Str) -> Text {
+  closer = if @closer == :space and @style.after.is_empty() { Closer.stop } else { @closer }
+  "{@style.write(@number(due))}{closer.text}{name}{@address.text}"
+}
+
+fn Written.particulars(self) -> Text { tidy(@address.text.trim_prefix(",")) }
+
+fn expect_quoted(refusal: Str, entry: Str, due: Number) {
+  expect refusal.contains("“{tidy(entry.lines()[0])}”") and refusal.contains(" {due.label()} ")
+}
+
+type Heirs = List<Written> where 1 <= it.size <= 5
+type Typed = Int where 0 <= it <= 2
+
+test "an heir who's pasted with a number is saved with that number and every word, or nobody is" (
+  list: Heirs,
+  deceased: Deceased,
+  typed: Typed,
+) {
+  // One plain figure isn't a list, and has no number to check.
+  if list is [only] and only.style == :plain { return }
+
+  var case = example_case()
+  (first, today) = (first_heir(deceased), day("2027-03-01"))
+  above = first.predecessor() else panic("not an heir")
+  due = List.filled_by(list.size, at => above.heir(Place(first.place() + typed + at)))
+  entries = List.filled_by(list.size, at => list[at].entry(due[at], names[at]))
+  wrong = List.filled_by(list.size, at => list[at].is_wrong(due[at])).find(true)
+
+  rows = List.filled_by(typed + 1, id => Row { id, name: if id < typed { "Typed" } else { "" } })
+  form = OrderForm { kind: :substitution, date: "01.03.2027", subject: above }
+  paste = Paste { text: entries.join("\n"), at: typed }
+  filled = after_paste(rows, paste, :heirs(:suit), form.next_number(case)) catch refused {
+    at = wrong else panic("a right list was refused: {refused.text}")
+    expect_quoted(refused.text, entries[at], due[at])
+    return
+  }
+
+  expect wrong is none and filled is not none
+  OrderForm { ..form, rows: filled else [] }.save(edit case, today)
+  saved = case.register.orders[case.register.orders.size - 1].newcomers[typed..]
+  expect saved.map(party => party.number) == due
+  for at, party in saved {
+    expect party.person.name == names[at] and party.person.particulars == list[at].particulars()
+    found = review(case, today, "{names[at]} shall pay.").findings
+    expect found.map(finding => finding.reference.spans.map(span => span.from)) == [[due[at]]]
+  }
+}
+
+test "a paste over an heir's name has that heir's number and nobody else's, or changes nothing" (
+  written: Written,
+  other: Written?,
+  is_saved: Bool,
+) {
+  if written.style == :plain or other?.style == :plain { return }
+
+  // A saved heir keeps 2(b)(iii), whichever number is free.
+  (due, next) = (defendant(2, branch: [2, 3]), defendant(2, branch: [2, 4]))
+  row = Row { id: 0, number: if is_saved { due } else { none }, name: "Gita", particulars: "son," }
+  entry = written.entry(due, "Gita Bai")
+  second = other.map(it => it.entry(next, "Mohan Rao"))
+  paste = Paste { text: "{entry}\n{second else ""}", at: 0, selection: (0, 4) }
+  filled = after_paste(
+    [row],
+    paste,
+    :heirs(:suit),
+    if is_saved { next } else { due },
+  ) catch refused {
+    quoted = if written.is_wrong(due) { entry } else { second else panic("{refused.text}") }
+    expect_quoted(refused.text, quoted, due)
+    return
+  }
+
+  expect not written.is_wrong(due) and other is none
+  expect filled
+    == [Row { ..row, name: "Gita Bai", particulars: tidy("son, {written.particulars()}") }]
+}
+
+test "nobody with a whole heir's number is taken for a party in their own right" (
+  written: Written,
+  deceased: Deceased,
+  is_original: Bool,
+  is_first: Bool,
+) {
+  if written.style is :enclosed | :bare | :plain { return }
+
+  entry = written.entry(first_heir(deceased), "Gita Bai")
+  paste = Paste { text: if is_first { entry } else { "7. Gopal\n{entry}" }, at: 0 }
+  kind: ListKind = if is_original { :originals } else { :additions }
+  expect after_paste([Row { id: 0 }], paste, kind, defendant(7)) fails Problem { .. }
+}
