@@ -1,61 +1,116 @@
-// Reads the number at the start of a pasted line, such as "4.", "(4)", or "4" and a tab.
-import ../reading/labels { is_heir_label, number_at }
+// Reads the number at the start of a pasted line, such as "4.", "(4)", "4" and a tab, or "3(a)".
+import ../reading/labels { is_heir_label }
+import ../reading/numerals { is_joined_to_figure }
 import ../reading/tokens { Tokens }
-import ../rules/number { last_place }
+import ../rules/number { Number, last_place }
+import ./pasted_names { with_breaks_as }
+import ./pasted_numbers { HeirsNumber, end_of_number, last_part, whole_number }
 import ./people { tidy }
 
 // `text` is for quoting. `written` still has its tabs, and `rest` is that without its number. A
-// short number has up to three of the digits 0 to 9.
+// short number is a serial of up to three digits, which an order's form takes for one.
 pub data PastedLine {
   text: Text,
   written: Text,
   rest: Text,
   serial: Int? = none,
   has_short_number: Bool = false,
-  has_heirs_number: Bool = false,
+  heirs_number: HeirsNumber? = none,
 }
 
 pub fn pasted_lines(pasted: Str) -> List<PastedLine> {
-  pasted.lines().map(line => read_line(line)).filter(line => not line.text.is_empty())
+  read_lines(pasted, written => read_line(written, Tokens(written)))
 }
 
-fn read_line(written: Str) -> PastedLine {
-  line = PastedLine { text: tidy(written), written, rest: written }
+// The same for the form for heirs, where `next` is the first number that's free.
+pub fn heirs_lines(pasted: Str, next: Number?) -> List<PastedLine> {
+  without_doubtful_numbers(read_lines(pasted, written => read_heirs_line(written, next)))
+}
+
+// A word processor's other breaks only begin a line if an heir's number comes next.
+fn read_lines(pasted: Str, read_one: fn(Str) -> PastedLine) -> List<PastedLine> {
+  var found = List<Text>()
+  for line in pasted.lines() {
+    for at, piece in with_breaks_as(line, "\u{b}").split_text("\u{b}") {
+      if at == 0 or read_one(piece).heirs_number is not none {
+        found.push(piece)
+      } else {
+        found[found.size - 1].add("\u{b}{piece}")
+      }
+    }
+  }
+
+  found.map(line => read_one(line)).filter(line => not line.text.is_empty())
+}
+
+// In an order, a figure only shows where an entry begins, so a doubtful one stays in the text.
+pub fn without_doubtful_numbers(lines: [PastedLine]) -> List<PastedLine> {
+  lines.map(line => {
+    is_in_numbered_list = lines[0].has_short_number or lines[0].heirs_number is not none
+    is_sure = line.has_short_number and (is_in_numbered_list or line.is_lone_number())
+    if is_sure or line.heirs_number is not none { line } else { unnumbered(line.written) }
+  })
+}
+
+fn unnumbered(written: Str) -> PastedLine {
+  PastedLine { text: tidy(written), written, rest: written }
+}
+
+// Among heirs, a last part is a number too, and so is a figure in any script, but not a date.
+fn read_heirs_line(written: Str, next: Number?) -> PastedLine {
   tokens = Tokens(written)
+  line = read_line(written, tokens)
+  if line.heirs_number is not none { return line }
+  if last_part(written, tokens, next) is some((heirs_number, rest)) {
+    return PastedLine { ..unnumbered(written), rest, heirs_number }
+  }
+
+  is_date = is_joined_to_figure(tokens, 0) and is_joined_to_figure(tokens, 2)
+  PastedLine {
+    ..line,
+    has_short_number: line.serial is some(serial) and serial < 1000 and not is_date,
+  }
+}
+
+fn read_line(written: Str, tokens: Tokens) -> PastedLine {
+  line = unnumbered(written)
+  if whole_number(written, tokens, 0) is some((heirs_number, rest)) {
+    return PastedLine { ..line, rest, heirs_number }
+  }
+
   at = tokens.skip(0, ["("])
   if not tokens.has_shape(at, :figure) { return line }
-
-  end = end_of_number(written, tokens, at + 1)
-    else return PastedLine { ..line, has_heirs_number: is_heirs_number(written, tokens, at) }
+  end = end_of_number(written, tokens, at + 1) else return line
 
   // A longer figure is a PIN code.
   figure = tokens.text(at)
   serial = figure.to_int() else return line
   if serial > last_place { return line }
+  if heir_after_serial(written, tokens, serial, end) is some((heirs_number, rest)) {
+    return PastedLine { ..line, rest, heirs_number }
+  }
+
   has_short_number =
     figure.size <= 3 and (line.text.strip_prefix("(") else line.text).starts_with(figure)
   PastedLine { ..line, rest: written[end..], serial, has_short_number }
 }
 
-// As in "2(a)" or "2/1.". With nothing to close it, "12/1" or "2-B" is a door.
-fn is_heirs_number(written: Str, tokens: Tokens, at: Int) -> Bool {
-  (number, next) = number_at(tokens, at, :first) else return false
-  not number.branch.is_empty()
-    and (tokens.text(next - 1) == ")" or end_of_number(written, tokens, next) is not none)
+// "3. (a)" is 3(a), and so is the "3(a)" after a table's own serial number.
+fn heir_after_serial(written: Str, tokens: Tokens, serial: Int, end: Size) -> (HeirsNumber, Text)? {
+  at = try tokens.all.find_where(token => token.start >= end)
+  if not is_letter_at(tokens, at) { return whole_number(written, tokens, at) }
+  joined = "{serial}{written[tokens.all[at].start..]}"
+  whole_number(joined, Tokens(joined), 0)
 }
 
-// Where the rest of the line begins, if a full stop, a bracket or a tab closes the number.
-fn end_of_number(written: Str, tokens: Tokens, next: Int) -> Size? {
-  if tokens.is_any(next, [".", ")"]) and tokens.is_attached(next) { return tokens.all[next].end }
-  end = tokens.all[next - 1].end
-  if written[end..tokens.all.get(next)?.start else written.size].has('\t') { end } else { none }
-}
+pub fn PastedLine.is_numbered(self) -> Bool { @serial is not none or @heirs_number is not none }
 
-pub fn PastedLine.is_lone_number(self) -> Bool { @serial is not none and tidy(@rest).is_empty() }
+pub fn PastedLine.is_lone_number(self) -> Bool { @is_numbered() and tidy(@rest).is_empty() }
 
 // Whether it goes on as "(a) Gita" does, which beneath or after a number is an heir.
-pub fn PastedLine.is_lettered(self) -> Bool {
-  tokens = Tokens(@rest)
-  at = tokens.skip(0, ["("])
+pub fn PastedLine.is_lettered(self) -> Bool { is_letter_at(Tokens(@rest), 0) }
+
+fn is_letter_at(tokens: Tokens, start: Int) -> Bool {
+  at = tokens.skip(start, ["("])
   tokens.has_shape(at, :word) and tokens.text(at + 1) == ")" and is_heir_label(tokens.text(at))
 }

@@ -9,9 +9,14 @@ const breaks: [Str; 7] = ["\n", "\r", "\u{b}", "\u{c}", "\u{85}", "\u{2028}", "\
 
 // What's written between the tabs and the ends of lines. None of them is empty.
 pub fn cells_of(written: Str) -> List<Text> {
-  var tabbed: Text = written
-  for mark in breaks { tabbed = tabbed.replace(mark, "\t") }
-  tabbed.split('\t').list().map(cell => tidy(cell)).filter(cell => not cell.is_empty())
+  cells = with_breaks_as(written, "\t").split('\t').list().map(cell => tidy(cell))
+  cells.filter(cell => not cell.is_empty())
+}
+
+pub fn with_breaks_as(written: Str, replacement: Str) -> Text {
+  var replaced: Text = written
+  for mark in breaks { replaced = replaced.replace(mark, replacement) }
+  replaced
 }
 
 // The name ends with its line or column, at a comma, or at "s/o", "son of" and the like.

@@ -81,7 +81,8 @@ test "whoever is pasted into the original list gets the number beside them, or n
   }
 
   next = form.next_number(:second)
-  filled = with_originals(form.second, form.second.size - 1, pasted, next, true) catch refused {
+  paste = Paste { text: pasted, at: form.second.size - 1 }
+  filled = after_paste(form.second, paste, :originals, next) catch refused {
     expect not wrong.is_empty() and refused.text.contains("“{wrong[0]}”")
     return
   }
@@ -99,7 +100,8 @@ test "whoever is pasted into the original list gets the number beside them, or n
 // What comes of a paste beside defendant 2, who may have a name already.
 fn outcome(pasted: Str, name: Str = "", is_in_name: Bool = true) -> Text {
   rows: List<Row> = [Row { id: 0, name: "Bhim" }, Row { id: 1, name }]
-  filled = with_originals(rows, 1, pasted, defendant(1), is_in_name) catch refused {
+  paste = Paste { text: pasted, at: 1, is_in_name }
+  filled = after_paste(rows, paste, :originals, defendant(1)) catch refused {
     return refused.text.replace("Nothing was pasted. ", "")
   }
 
@@ -138,10 +140,12 @@ test "lists without numbers, and particulars, aren't checked" {
 
 test "a paste over a whole name is split, and one into part of it isn't" {
   row = Row { id: 3, number: defendant(4), name: "भीम", particulars: "farmer," }
-  expect with_name(row, "Bhim Rao\nWadgaon\t45", (0, 9))
+  expect with_name(row, pasted_lines("Bhim Rao\nWadgaon\t45"), (0, 9))
     == Row { ..row, name: "Bhim Rao", particulars: "farmer, Wadgaon 45" }
-  expect with_name(row, "Rao\nWadgaon", each((9, 9), (0, 3))) is none
-  expect with_name(row, "Bhim Rao, Wadgaon", (0, 9)) is none
+  expect with_name(row, pasted_lines("4.\nBhim Rao\t45"), (0, 9))
+    == Row { ..row, name: "Bhim Rao", particulars: "farmer, 45" }
+  expect with_name(row, pasted_lines("Rao\nWadgaon"), each((9, 9), (0, 3))) is none
+  expect with_name(row, pasted_lines("Bhim Rao, Wadgaon"), (0, 9)) is none
 }
 
 test "the longest list is checked to its last line" {

@@ -36,18 +36,22 @@ pub fn rows_of(parties: [Party]) -> List<Row> {
 pub fn unused_id(rows: [Row]) -> Int { (rows.map(row => row.id).max() else 0) + 1 }
 
 // The number that each row has or will get, given the next one that's free.
-pub fn labels(rows: [Row], next: Number?) -> List<Text> {
-  var found = List<Text>(), free = next
+pub fn row_numbers(rows: [Row], next: Number?) -> List<Number?> {
+  var found = List<Number?>(), free = next
   for row in rows {
-    if row.number is some(number) {
-      found.push(number.label())
+    if row.number is not none {
+      found.push(row.number)
     } else {
-      found.push(free?.label() else "")
+      found.push(free)
       free = free?.following()
     }
   }
 
   found
+}
+
+pub fn labels(rows: [Row], next: Number?) -> List<Text> {
+  row_numbers(rows, next).map(number => number?.label() else "")
 }
 
 // Those who have numbers, and those who are to get them.

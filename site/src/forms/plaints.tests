@@ -5,7 +5,7 @@ import ../rules/case { Case }
 import ../rules/fixtures { day, defendant, entrants }
 import ../rules/order { Act, Entrant }
 import ../rules/register { Register }
-import ./pasting { with_originals, with_pasted }
+import ./pasting { ListKind, Paste, after_paste }
 import ./people { Row, read_rows, tidy }
 
 // Some have words that would end a name if they stood elsewhere.
@@ -74,13 +74,8 @@ fn rows_from(plaint: Plaint, is_original: Bool) -> List<Row> {
     pasted.add("{number}{names[at]}{written.after_name()}\n")
   }
 
-  blank: List<Row> = [Row { id: 0 }]
-  filled = if is_original {
-    with_originals(blank, 0, pasted, defendant(1), true)
-  } else {
-    with_pasted(blank, 0, pasted, true)
-  }
-
+  kind: ListKind = if is_original { :originals } else { :additions }
+  filled = after_paste([Row { id: 0 }], Paste { text: pasted, at: 0 }, kind, defendant(1))
   filled else panic("the list wasn't taken")
 }
 

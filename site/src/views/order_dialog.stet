@@ -31,9 +31,18 @@ pub table command(kind: Kind) -> Str {
 pub view OrderDialog(case: Case, initial: OrderForm, on.close) {
   var form = initial
   var problem: Text? = none
+  var refused_paste: Text? = none
   live is_new = initial.original is none
 
+  // Another party or kind of order has other numbers.
+  task forget_refused_paste {
+    restart on @form.kind, @form.subject
+
+    @refused_paste = none
+  }
+
   fn save() {
+    @refused_paste = none
     (filled, today) = (@form, calendar.today)
     desk.change(it => filled.save(edit it, today)) catch refused {
       @problem = refused.text
@@ -50,7 +59,7 @@ pub view OrderDialog(case: Case, initial: OrderForm, on.close) {
   <FormDialog
     title={if @is_new { "Record an order" } else { "Correct an order" }}
     accept="Save order"
-    problem={@problem}
+    problem={if @refused_paste is none { @problem } else { @refused_paste }}
     is_changed={OrderForm { ..@form, kind: initial.kind } != initial}
     on.save={save()}
     on.close={on.close()}
@@ -62,7 +71,7 @@ pub view OrderDialog(case: Case, initial: OrderForm, on.close) {
       <DateField label="Date of the order" autofocus text={edit @form.date}/>
       <label>"Note (optional)" <input placeholder="I.A. No. 12" value={edit @form.note}/></label>
     </div>
-    <Details case={case} form={edit @form}/>
+    <Details case={case} form={edit @form} on.check_paste={@refused_paste = value}/>
   </FormDialog>
 }
 
@@ -88,7 +97,7 @@ view KindChoice(edit kind: Kind, on.choose) {
 }
 
 // The fields that depend on the kind of order.
-view Details(case: Case, edit form: OrderForm) {
+view Details(case: Case, edit form: OrderForm, on.check_paste: Text?) {
   live side = if @form.kind == :addition { @form.side } else { @form.subject?.side else :second }
 
   <div class="pair">
@@ -128,6 +137,7 @@ view Details(case: Case, edit form: OrderForm) {
         side={@side}
         next={@form.next_number(case)}
         kind={if @form.kind == :addition { :additions } else { :heirs(case.proceeding) }}
+        on.check_paste={on.check_paste(value)}
       />
     </fieldset>
   }

@@ -23,7 +23,7 @@ test "an heir's number is left out of the name, so a draft finds her" {
   expect heirs(tab) == ["3(a)|Gita Bai|widow", "3(b)|Mohan Rao|son"]
 
   tab.click("Save order")
-  expect tab.texts(css(".side-second li"))[8].starts_with("3(a). Gita Bai, widow ")
+  expect tab.texts(css(".side-second li"))[8] == "3(a). Gita Bai, widow"
   tab.click("Check a draft")
   tab.type("Draft order", "Gita Bai shall pay.")
   expect tab.is_visible("1 reference checked: 1 is in order.")
