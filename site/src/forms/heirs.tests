@@ -1,9 +1,10 @@
 // Sets out heirs who are chosen first as an order would, and follows them from the paste to the
 // register and the check of a draft.
 import ../review/review { review }
+import ../rules/case { Proceeding }
 import ../rules/example { example_case }
 import ../rules/fixtures { day, defendant }
-import ../rules/number { Number, Place }
+import ../rules/number { Number, Place, last_place }
 import ./order_form { OrderForm }
 import ./pasting { ListKind, Paste, after_paste }
 import ./people { Problem, Row, tidy }
@@ -190,4 +191,98 @@ test "nobody with a whole heir's number is taken for a party in their own right"
   paste = Paste { text: if is_first { entry } else { "7. Gopal\n{entry}" }, at: 0 }
   kind: ListKind = if is_original { :originals } else { :additions }
   expect after_paste([Row { id: 0 }], paste, kind, defendant(7)) fails Problem { .. }
+}
+
+// What comes of a paste into the only row of a form, whose number is `next`.
+fn outcome(
+  paste: Paste,
+  next: Number? = defendant(3, branch: [1]),
+  name: Str = "",
+  proceeding: Proceeding = :suit,
+) -> Text {
+  filled = after_paste([Row { id: 0, name }], paste, :heirs(proceeding), next) catch refused {
+    return refused.text.replace("Nothing was pasted. ", "")
+  }
+
+  (filled else return "as usual").map(row => "{row.name}|{row.particulars}").join("; ")
+}
+
+fn pasting(text: Str) -> Paste { Paste { text, at: 0 } }
+
+test "the rarer ways to write a number are read too" {
+  number = each(
+    "three (a)",
+    "(3a).",
+    "(a))",
+    "A)",
+    "A\t",
+    "3.(a)",
+    "3\t(a)",
+    "7\t3(a)",
+    "३-A.",
+    "Deft.3a.",
+  )
+  expect outcome(pasting("{number} Gita")) == "Gita|"
+}
+
+test "a title has to be that of the heir's side" {
+  expect outcome(pasting("R3(a). Gita"), proceeding: :appeal) == "Gita|"
+  line = each("P3(a). Gita", "Plaintiff 3(a). Gita", "R3(a). Gita")
+  expect outcome(pasting(line)) == "At “{line}”, the number 3(a) was due."
+}
+
+test "a number of another generation is refused" {
+  line = each("(i) Gita", "iv. Gita", "II. Gita", "3(a)(i) Gita")
+  expect outcome(pasting(line)) == "At “{line}”, the number 3(a) was due."
+  expect outcome(pasting("(c) Neha"), next: defendant(2, branch: [2, 3]))
+    == "At “(c) Neha”, the number 2(b)(iii) was due."
+}
+
+test "a figure in brackets is only an heir's number where the heading writes one so" {
+  third = defendant(2, branch: [2, 1, 1])
+  expect outcome(pasting("(2) Gita\n(5) Mohan")) == "Gita|; Mohan|"
+  expect outcome(pasting(each("(1) Gita\n(2) Mohan", "2. Gita\n5. Mohan")), next: third)
+    == "Gita|; Mohan|"
+  expect outcome(pasting("(2) Gita"), next: third)
+    == "At “(2) Gita”, the number 2(b)(i)(1) was due."
+}
+
+test "a line without a number only goes on with the heir above if the first line has one" {
+  expect outcome(pasting("Gita\n(b)\nMohan\nNeha\n3(d). Anil")) == "Gita|; Mohan|; Neha|; Anil|"
+  expect outcome(pasting("Gita\nr/o Wadgaon\n(b) Mohan"))
+    == "At “(b) Mohan”, the number 3(c) was due."
+  expect outcome(pasting("१. Gita\nWadgaon\n(b) Mohan\n९. Neha")) == "Gita|Wadgaon; Mohan|; Neha|"
+}
+
+test "an heir may begin after any kind of line break" {
+  mark = each("\r", "\u{b}", "\u{2028}")
+  expect outcome(pasting("3(a). Gita{mark}Wadgaon{mark}(b) Mohan")) == "Gita|Wadgaon; Mohan|"
+}
+
+test "what isn't an heir's number stays in the name" {
+  expect outcome(pasting("3/1 Gita\n3B Mohan\n3. Neha")) == "3/1 Gita|; 3B Mohan|; 3. Neha|"
+  expect outcome(pasting(each("3/1 Gita", "1. Gita", "A. Gita", "", " \n"))) == "as usual"
+  expect outcome(pasting("1. Gita\n2. Mohan"), next: none) == "Gita|; Mohan|"
+}
+
+test "a paste into part of a name is checked but not split, and one into the particulars is left" {
+  expect outcome(pasting("3(a). Bai"), name: "Gita") == "as usual"
+  expect outcome(pasting("5(a). Bai"), name: "Gita") == "At “5(a). Bai”, the number 3(a) was due."
+  expect outcome(Paste { ..pasting("5(a). Temple Road"), is_in_name: false }) == "as usual"
+  expect outcome(Paste { ..pasting("(a) Gita\n(c) Mohan"), is_in_name: false })
+    == "At “(c) Mohan”, the number 3(b) was due."
+}
+
+test "a row that's in use doesn't take a second heir, even one with its number" {
+  second = each("3(b). Mohan", "3(a). Mohan")
+  expect outcome(Paste { ..pasting("3(a). Gita\n{second}"), selection: (0, 4) }, name: "Gita")
+    == "“{second}” begins another heir, and only 3(a) was due here. Paste a list into a blank line."
+}
+
+test "the longest list of heirs is checked to its last line" {
+  list = List.filled_by(98, at => "3/{at + 1}. Villager").join("\n")
+  expect outcome(pasting("{list}\n3/99. Zoya")).ends_with("Villager|; Zoya|")
+  expect outcome(pasting("{list}\n3/98. Zoya")) == "At “3/98. Zoya”, the number 3(uuuu) was due."
+  expect outcome(pasting("Gita\n(a) Zoya"), next: defendant(3, branch: [last_place]))
+    == "At “(a) Zoya”, the list would be numbered past 9999."
 }
