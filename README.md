@@ -153,8 +153,8 @@ before "age" or "aged" if a figure or "about" comes next, whatever punctuation i
 whole words, in any capitals. They don't count at the start of a name, even after "The" or "Smt.",
 so "Widow of Ram Lal" is kept whole. They do count if they run on into the next line or column, so
 "Home for the Aged" above "12 Temple Road" ends before "Aged". The rest goes into the particulars,
-so no word is lost but the serial numbers. **A long name that wraps onto a second line is cut
-short,** so mend it in the form. All this is only tested.
+so no word is lost but the numbers. **A long name that wraps onto a second line is cut short,**
+so mend it in the form. All this is only tested.
 
 One row of a table that's pasted into a name is split in the same way. So is a paste that replaces
 the whole name of someone already on the form, and then the rest is added to their particulars.
@@ -167,9 +167,43 @@ filled in, and the form quotes the first such line. That goes for a single line 
 into a name that's in use. This is only tested. Inserting or removing a line afterwards renumbers
 those below it, as the form shows.
 
-In the form for an order, people get the next free numbers, whatever is written beside them. A
-doubtful number, such as an heir's "2(a)" or one in a list whose first line has none, stays in front
-of the name, even with a tab between. Delete it there, or a draft won't find that name.
+In the form for an order, people with plain figures get the next free numbers, whatever the figures
+are. A doubtful figure, such as one of four digits or one in a list whose first line has no number,
+stays in the text, even with a tab after it. Delete it from a name, or a draft won't find that name.
+The form for adding parties refuses a line with a whole heir's number, as the original list does.
+
+### Pasting heirs
+
+**An heir who's pasted with an heir's number gets that number on the form, or nothing is filled
+in.** The form then quotes the first such line and gives the number that was due, or asks for the
+party if none is chosen yet. A paste that's accepted loses no word but the numbers. Both rules are
+only tested, on examples and on generated lists that are followed to the register and a draft.
+
+- A line has an heir's number if it begins with one that's closed by a full stop, a bracket or a
+  tab. It may be whole, as a draft would write it: "3(a)", "3A", "3-A", "3/1", "D3(a)" or "Defendant
+  No. 3(a)". It may be the last part alone, as in "(a)", "a)", "a." or "(ii)".
+- "3. (a)" is 3(a), and so is a "3(a)" that follows a table's own serial number. "(2)" is a plain
+  figure, except among heirs whom the heading numbers in that way, as 2(b)(i)(2).
+- Such a line begins an heir, and its number is left out of the name. If the first line has a number
+  of any kind, a line without one goes on with the heir above. Otherwise each line is an heir.
+- A single line is checked too, and so is a paste over a whole name, also in a correction. A row
+  that's in use holds one heir, so a paste that goes on to a second heir's number is refused there.
+  A paste into part of a name is checked in the same way, but goes in as it is, number and all.
+
+These are its limits:
+
+- "3/1 Gita" and "3A Gita", with only a space, aren't taken as numbers, since "12/1 Temple Road" is
+  an address. Nor is one that a draft couldn't use, such as "3(iv)" or an heir after the 99th. Nor
+  is one after a bullet, or in the middle of a line. Such a line stays in a name, or goes on with
+  the heir above, and isn't checked. In a list, "3.1 Gita" has the plain figure 3, and leaves the 1.
+- A capital and a full stop, as in "A. Rohan", is an initial, even in a list that's lettered A., B.
+  and C. "p.o. Wadgaon" has no number either, and nor has a date such as "12.03.1960".
+- Any other line that begins as a number does is taken for one, such as "12/1. Temple Road" or
+  "(M)". Join it to the line above, and paste again.
+- A single line with a plain figure, such as "1. Gita", goes into the name as it is.
+- Numbers are checked as they're pasted. Choosing another party afterwards, or inserting or removing
+  a line above, renumbers the heirs, as the form shows.
+- Typed and saved names stay as they are, so correct one that has a number in it by hand.
 
 ## Choices where the brief is silent
 
