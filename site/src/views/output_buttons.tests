@@ -58,3 +58,10 @@ test "a printout has the heading and none of the controls" {
   expect not controls.any(control => tab.is_visible(control))
   expect tab.is_visible("Amended memo of parties")
 }
+
+test "a printed heading is as wide as the sheet" {
+  tab = open_tab("/")
+  tab.resize(794, 1123)
+  tab.set_printing(true)
+  expect tab.bounding_box(css(".paper")).width == 794.0
+}
