@@ -65,3 +65,22 @@ test "a printed heading is as wide as the sheet" {
   tab.set_printing(true)
   expect tab.bounding_box(css(".paper")).width == 794.0
 }
+
+test "whatever has a Print button is centered on any sheet, with lines of full length" {
+  tab = open_tab("/")
+  is_note = each(false, true)
+  if is_note {
+    tab.click("Check a draft")
+    tab.click("Make the note")
+  }
+
+  tab.set_printing(true)
+
+  // A5, A4, and A4 on its side, where a line needn't be any longer.
+  for width in [559, 794, 1123] {
+    tab.resize(width, 800)
+    printed = tab.bounding_box(css(if is_note { "dialog .note" } else { ".paper" }))
+    (left, right) = (printed.x, F64(width) - printed.x - printed.width)
+    expect left == right and left >= 0.0 and printed.width >= F64(min(width, 794) - 64)
+  }
+}
