@@ -40,7 +40,6 @@ p { max-width: none }
 }
 
 @media print {
-  .spread, .spread.even { grid-template-columns: repeat(2, minmax(0, 1fr)) }
-.spread > section { display: block }
+  .spread, .spread > section { display: block }
   .bar, .screen-only, .spread > .screen-only { display: none }
 }
