@@ -217,3 +217,19 @@ test "a name that's typed with a father or an age is kept, and found by the part
   expect tab.texts(css(".marked [data-verdict=flagged]")) == ["Bhim Rao", "Chandan Lal"]
   expect tab.texts(css(".marked [data-verdict=clear]")) == ["Devi Bai"]
 }
+
+test "the browser asks before a reload loses a half-typed form, and only then" {
+  (opener, field) =
+    each(("New case", "Name of defendant 1"), ("Record an order", "Note (optional)"))
+  tab = open_tab("/")
+  tab.click(opener)
+  tab.reload()
+  start_case(tab)
+  tab.reload()
+  expect tab.browser_messages().is_empty()
+
+  tab.click(opener)
+  tab.type(field, "Bhim Rao")
+  tab.reload()
+  expect tab.browser_messages() == ["Leave site?"]
+}
