@@ -1,7 +1,8 @@
 // The frame that the page's forms share.
+import router
 import widgets/dialog
 
-// A click outside does nothing, and Escape asks first if anything would be lost.
+// A click outside does nothing, and Escape or a reload asks first if anything would be lost.
 pub view FormDialog(
   title: Str,
   accept: Str,
@@ -11,6 +12,12 @@ pub view FormDialog(
   on.save,
   on.close,
 ) {
+  task guard_the_page {
+    run while is_changed
+
+    await router.ask_before_leaving("Discard what you've typed?")
+  }
+
   action leave() {
     skip if running
 
