@@ -149,3 +149,24 @@ test "an R4 that's near the word “order” is still a party" {
   expect reviewed(draft).count(:flagged) == 1
   expect reviewed(draft, case: Case { ..example_case(), proceeding: :appeal }).count(:flagged) == 1
 }
+
+// A plain suit in which a sixth defendant, with this name, has died.
+fn mourning(name: Str) -> Case {
+  var register = plain_suit()
+  register.record(day("2001-01-01"), :addition, "", entrants(:second, [name]))
+  register.record(day("2002-01-01"), :death(defendant(6), none), "", [])
+  Case { ..example_case(), register }
+}
+
+test "the ligatures of a PDF hide nobody, in a draft or in a name" {
+  expect reported("Defendants three to ﬁve shall pay.") == ["Defendants three to ﬁve: 4 5"]
+  expect reported("Plaintiﬀ No.1 shall pay.") == ["Plaintiﬀ No.1: 1"]
+  expect reported("The ﬁfth and sixth defendants") == ["ﬁfth and sixth defendants: 5"]
+  expect reviewed("Rafiq Khan shall pay.", case: mourning("Raﬁq Khan")).count(:flagged) == 1
+}
+
+test "nor does another keyboard's way of typing a letter or a dash" {
+  expect reviewed("\u{91c}\u{93c}हीर खान", case: mourning("\u{95b}हीर खान")).count(:flagged) == 1
+  dash = each("\u{ff0d}", "\u{fe63}", "\u{2e3a}")
+  expect reported("Defendants 3{dash}6") == ["Defendants 3{dash}6: 4 5"]
+}
