@@ -4,7 +4,8 @@ import unicode
 // A blank line is a token, so that a reference can run over a line's end but not a paragraph's.
 pub type Shape = word | figure | mark | blank_line
 
-// `text` is in lower case, with any kind of dash as "-" and any script's digits in ASCII.
+// `text` is in lower case, with any kind of dash as "-" and any script's digits in ASCII. Its
+// letters are taken apart, so that a PDF's ligature "ﬁ" is "fi".
 pub data Token { shape: Shape, text: Text, start: Size, end: Size, is_lower: Bool = false }
 
 pub type Tokens { pub readonly all: List<Token> }
@@ -48,20 +49,21 @@ fn token_for(char: Char, start: Size, end: Size) -> Token {
   }
 
   if unicode.is_letter(char) or unicode.mark_category(char) is not none {
-    text = "{unicode.lower_char(char)}"
+    text = unicode.lower_simple(unicode.nfkd("{char}"))
     return Token { shape: :word, text, start, end, is_lower: unicode.is_lower(char) }
   }
 
-  Token { shape: :mark, text: "{plain_mark(char)}", start, end }
+  mark = if unicode.category(char) == :dash_punctuation { '-' } else { plain_mark(char) }
+  Token { shape: :mark, text: "{mark}", start, end }
 }
 
 // Word processors swap these marks for others as people type.
 table plain_mark(char: Char) -> Char {
-  '\u{2010}'..='\u{2015}' or '\u{2212}' => '-'
-  '\u{2018}' or '\u{2019}'              => '\''
-  '['                                   => '('
-  ']'                                   => ')'
-  else                                  => char
+  '\u{2212}'               => '-'
+  '\u{2018}' or '\u{2019}' => '\''
+  '['                      => '('
+  ']'                      => ')'
+  else                     => char
 }
 
 // Past either end of the draft, this is empty.
