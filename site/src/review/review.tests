@@ -170,3 +170,22 @@ test "nor does another keyboard's way of typing a letter or a dash" {
   dash = each("\u{ff0d}", "\u{fe63}", "\u{2e3a}")
   expect reported("Defendants 3{dash}6") == ["Defendants 3{dash}6: 4 5"]
 }
+
+test "a range is read to its end, past a remark or a change of style" {
+  range = each(
+    "Defendant No.3 (since served) to defendant No.6",
+    "Defendant No.3 herein to defendant No.6",
+    "Defendant Nos. 3rd to 6th",
+    "Defendants 3 to the 6th",
+    "3rd defendant to No.6",
+    "3rd defendant onwards",
+    "3rd (since served) to 6th defendants",
+  )
+  expect reported("{range} shall pay.") == ["{range}: 4 5"]
+}
+
+test "a list of ordinals isn't taken for its last one alone" {
+  expect reported("The 4th (since deleted) and 6th defendants")
+    == ["4th (since deleted) and 6th defendants: 4"]
+  expect reviewed(each("The 3 to 6th defendants", "The 4 and 6th defendants")).count(:flagged) == 1
+}
