@@ -239,3 +239,77 @@ test "R4 is checked just as “respondent No.4” is, in any kind of case" (
     }
   }
 }
+
+// How one end of a range is written, with `before` and `after` around its number.
+table End       | before: Str       | after: Str {
+  titled        | "defendant No."   | ""
+  short         | "D"               | ""
+  ordinal       | "the "            | " defendant"
+  titled_ending | "defendant Nos. " | ""
+  figure        | ""                | ""
+  word          | ""                | ""
+  marked        | "No. "            | ""
+  bare_ordinal  | ""                | ""
+  with_article  | "the "            | ""
+}
+
+fn End.text(self, party: Party) -> Text {
+  number = match self {
+    :ordinal | :bare_ordinal | :with_article => "{party.ordinal}"
+    :titled_ending => "{party.figure}{["st", "nd", "rd", "th", "th", "th"][Int(party)]}"
+    :word => "{party.word}"
+    else => "{party.figure}"
+  }
+
+  "{@before}{number}{@after}"
+}
+
+const remarks: [Str; 5] = ["", " (since served)", ", Smt. Devi Bai,", " herein", " (son of P2)"]
+
+// Whether the first reference is about just these, and the only other is the one in the remark.
+fn is_read_past(remark: Str, draft: Str, parties: [Party]) -> Bool {
+  found = findings(draft)
+  is_about(found.first() else return false, parties)
+    and found[1..].flat_map(it => it.covered.map(line => "{line.person.name}"))
+      == if remark.contains("P2") { ["Mahadev Patil"] } else { [] }
+}
+
+test "a range takes in all between its ends, however each is written and whatever is said of it" (
+  low: Party,
+  high: Party,
+  far: End,
+) {
+  if Int(low) >= Int(high) { return }
+  between = Party.all.filter(party => Int(low) <= Int(party) <= Int(high))
+  for remark in remarks {
+    for near in [End.titled, :short, :ordinal, :titled_ending] {
+      draft = "Notice to {near.text(low)}{remark} to {far.text(high)} shall issue."
+      expect (draft, is_read_past(remark, draft, between)) == (draft, true)
+    }
+
+    expect is_read_past(remark, "The {low.ordinal}{remark} to {high.ordinal} defendants", between)
+  }
+}
+
+test "a list of ordinals keeps everyone, whatever is said of each" (first: Party, rest: Items) {
+  if rest.is_empty() { return }
+  later = rest.map(item => "{item.link.text}{item.party.ordinal}").join("")
+  parties = [first] + rest.map(item => item.party)
+  for remark in remarks {
+    link = if rest[0].link.text.starts_with(",") { remark.trim_suffix(",") } else { remark }
+    expect is_read_past(remark, "The {first.ordinal}{link}{later} defendants", parties)
+  }
+}
+
+test "if only its last number is an ordinal, a list still reports whoever is gone" (
+  first: Party,
+  link: Link,
+  last: Party,
+) {
+  for joiner in [link.text, " to "] {
+    [found] = findings("The {first.figure}{joiner}{last.ordinal} defendants") else panic("not one")
+    expect [first, last].all(
+      party => not party.is_gone or found.gone.any(line => line.number.label() == party.figure)
+    )
+  }
+}
