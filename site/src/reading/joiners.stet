@@ -61,6 +61,14 @@ pub fn after_aside(tokens: Tokens, at: Int) -> Int {
   if next > start and tokens.text(next) != "-" { next } else { tokens.skip(at, ["herein"]) }
 }
 
+// The joiner here, and the one after a remark that's set off, as in "3rd (since served) to 6th".
+pub fn joiners_from(tokens: Tokens, at: Int) -> List<Joiner> {
+  end = after_aside(tokens, at)
+  is_set_off =
+    tokens.is_any(end - 1, [")", "herein"]) or [at, end].all(it => tokens.text(it) == ",")
+  [at, if is_set_off { end } else { at }].filter_map(it => joiner_at(tokens, it))
+}
+
 pub fn is_part_of_name(tokens: Tokens, at: Int) -> Bool {
   tokens.is_capitalized(at) and joiner_at(tokens, at) is none
 }

@@ -3,7 +3,7 @@ import ../rules/case { Case, Proceeding }
 import ../rules/number { Side, Span }
 import ../rules/reference { Form, Reference }
 import ./initials { after_exhibits, short_form_at }
-import ./joiners { after_marker, joiner_at }
+import ./joiners { after_marker, joiner_at, joiners_from }
 import ./labels { number_at }
 import ./markers { changes_subject, loose_marker_at }
 import ./names { named_references }
@@ -12,6 +12,9 @@ import ./spans { Listing, numbered_list, ordinal_list }
 import ./titles { Title, title_at }
 import ./tokens { Tokens }
 
+// The most tokens between a range's ends, which leaves room for the longest remark in brackets.
+const longest_gap = 32
+
 // In the order that they begin. One may be inside another, as in "defendants 1 (Ram Lal) and 2".
 pub fn references_in(draft: Str, case: Case) -> List<Reference> {
   tokens = Tokens(draft)
@@ -19,31 +22,34 @@ pub fn references_in(draft: Str, case: Case) -> List<Reference> {
   found.sorted_by(reference => reference.start)
 }
 
-// A reference whose ends are positions among the tokens. The search goes on from `resume`, which
-// is just after its title, so that it also finds a reference inside this one.
+// A reference whose ends are positions among the tokens. `title_end` is just after its title.
 data Mention {
   first: Int,
   next: Int,
-  resume: Int,
+  title_end: Int,
   form: Form,
   spans: List<Span> = [],
   has_others: Bool = false,
 }
 
+// The search goes on inside a reference, whose remarks may hold another. Each title is used once.
 fn titled_references(tokens: Tokens, proceeding: Proceeding) -> List<Reference> {
-  var mentions = List<Mention>(), at = 0
+  var mentions = List<Mention>(), title_ends = Set<Int>(), at = 0
   while at < tokens.all.size {
     if after_exhibits(tokens, at) is some(next) {
       at = next
-    } else if mentions.last() is some(last) and at < last.next and is_heirs_letter(tokens, at) {
-      at += 1
-    } else if (mention_at(tokens, at, proceeding) else loose_mention(tokens, at, mentions))
-        is some(mention) {
-      at = mention.resume
-      add_mention(edit mentions, mention, tokens)
-    } else {
-      at += 1
+      continue
     }
+
+    if not (mentions.last() is some(last) and is_in_number(tokens, at, last))
+        and (mention_at(tokens, at, proceeding) else loose_mention(tokens, at, mentions))
+          is some(mention)
+        and not title_ends.has(mention.title_end) {
+      title_ends.add(mention.title_end)
+      add_mention(edit mentions, mention, tokens)
+    }
+
+    at += 1
   }
 
   mentions.map(it => Reference {
@@ -53,6 +59,13 @@ fn titled_references(tokens: Tokens, proceeding: Proceeding) -> List<Reference> 
     spans: it.spans,
     has_others: it.has_others,
   })
+}
+
+// Whether the token is part of one of the mention's numbers, as in "Nos. 3rd", and so begins
+// nothing.
+fn is_in_number(tokens: Tokens, at: Int, mention: Mention) -> Bool {
+  at < mention.next
+    and (at == after_marker(tokens, mention.title_end) or is_heirs_letter(tokens, at))
 }
 
 // Inside a list, the "A-2" of "2A-2C" or "2-A – 2-C" isn't an appellant.
@@ -68,8 +81,8 @@ fn is_heirs_letter(tokens: Tokens, at: Int) -> Bool {
 // "D2 to D5" and "the 2nd defendant to the 5th defendant" are each one range. So is "sold by D2 to
 // D5", which the words alone can't tell from them.
 fn add_mention(edit mentions: List<Mention>, mention: Mention, tokens: Tokens) {
-  if mentions.last() is some(last) and continues_range(last, mention, tokens) {
-    edit range = mentions[mentions.size - 1]
+  if mentions.find_last_where(it => continues_range(it, mention, tokens)) is some(at) {
+    edit range = mentions[at]
     range.spans[range.spans.size - 1].to = mention.spans[0].to
     range.spans.extend(mention.spans[1..])
     range.next = mention.next
@@ -83,10 +96,10 @@ fn add_mention(edit mentions: List<Mention>, mention: Mention, tokens: Tokens) {
 
 fn continues_range(before: Mention, after: Mention, tokens: Tokens) -> Bool {
   if before.form != :numbered or after.form != :numbered { return false }
-  joiner = joiner_at(tokens, before.next) else return false
+  if after.first - before.next > longest_gap { return false }
   (low, high) = (before.spans[before.spans.size - 1], after.spans[0])
-  joiner.is_range
-    and tokens.skip(joiner.next, ["the"]) == after.first
+  joiners_from(tokens, before.next)
+      .any(it => it.is_range and tokens.skip(it.next, ["the"]) == after.first)
     and low.from == low.to
     and not high.is_backwards()
     and low.to.side == high.from.side
@@ -114,11 +127,11 @@ fn mention_at(tokens: Tokens, at: Int, proceeding: Proceeding) -> Mention? {
 }
 
 // `side` is none for a title that the case doesn't use.
-fn numbered_mention(first: Int, resume: Int, side: Side?, listing: Listing) -> Mention {
+fn numbered_mention(first: Int, title_end: Int, side: Side?, listing: Listing) -> Mention {
   mention = Mention {
     first,
     next: listing.next,
-    resume,
+    title_end,
     form: :numbered,
     spans: listing.spans,
     has_others: listing.has_others,
@@ -152,8 +165,10 @@ fn numbers_around(tokens: Tokens, at: Int, title: Title) -> Listing? {
     return Listing { ..after, spans: before.spans + after.spans }
   }
 
-  var listing = Listing { ..before, next: title.end }
-  _ = listing.take_others(tokens, side)
+  // "6th defendants" is only the end of a list, as in "3 to 6th defendants".
+  is_cut_short = title.is_plural and before.spans is [only] and only.from == only.to
+  var listing = Listing { ..before, next: title.end, is_cut_short }
+  listing.take_after_title(tokens, side)
   listing
 }
 
@@ -180,7 +195,7 @@ fn bare_mention(tokens: Tokens, at: Int, title: Title, proceeding: Proceeding) -
   mention = Mention {
     first: at,
     next: title.end,
-    resume: title.end,
+    title_end: title.end,
     form: :general,
     spans: [Span.whole(side)],
   }

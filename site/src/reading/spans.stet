@@ -3,7 +3,7 @@
 // one.
 import ../rules/number { Number, Side, Span, last_place }
 import ./amounts { after_count, after_thousands, is_date_or_amount }
-import ./joiners { Joiner, after_aside, after_marker, is_part_of_name, joiner_at }
+import ./joiners { Joiner, after_aside, after_marker, is_part_of_name, joiner_at, joiners_from }
 import ./labels { later_number, number_at, ordinal_number, range_of_heirs }
 import ./numerals { is_longer_figure, is_roman, is_unit, ordinal }
 import ./titles { is_title }
@@ -21,16 +21,29 @@ pub data Listing {
 pub fn numbered_list(tokens: Tokens, at: Int, side: Side, is_plural: Bool) -> Listing? {
   if is_longer_figure(tokens, at) { return none }
   (first, after_first) = try number_at(tokens, at, side)
-  var listing = Listing { spans: [Span.only(first)], next: after_first }
+  var listing = Listing { spans: [Span.only(first)], next: after_ending(tokens, after_first) }
+  listing.take_rest(tokens, side, is_plural)
+  listing
+}
+
+fn Listing.take_rest(edit self, tokens: Tokens, side: Side, is_plural: Bool) {
   loop {
-    listing.take_range_of_heirs(tokens)
-    if listing.take_others(tokens, side) { return listing }
-    if listing.take_number(tokens, listing.next, is_plural) { continue }
-    if not listing.take_number(tokens, after_aside(tokens, listing.next), is_plural) { break }
+    @take_range_of_heirs(tokens)
+    if @take_others(tokens, side) { return }
+    if @take_number(tokens, @next, is_plural) { continue }
+    if not @take_number(tokens, after_aside(tokens, @next), is_plural) { break }
   }
 
-  listing.take_ending(tokens, side)
-  listing
+  @take_ending(tokens, side)
+}
+
+// What goes on from "the 3rd defendant", such as "to the 6th", "onwards" or "and others".
+pub fn Listing.take_after_title(edit self, tokens: Tokens, side: Side) {
+  if joiners_from(tokens, @next).any(joiner => joiner.is_range) {
+    @take_rest(tokens, side, false)
+  } else if not @take_others(tokens, side) {
+    @take_ending(tokens, side)
+  }
 }
 
 fn Listing.last(self) -> Span { @spans[@spans.size - 1] }
@@ -64,8 +77,7 @@ fn Listing.take_number(edit self, tokens: Tokens, at: Int, is_plural: Bool) -> B
     joiner_at(tokens, at) else return false
   }
 
-  start = after_marker(tokens, joiner.next)
-  (number, next) = later_number(tokens, start, @last().to) else return false
+  (start, number, next) = number_after(tokens, joiner, @last().to) else return false
   if is_never_party(tokens, start, joiner) { return false }
   if joiner.is_range or not joiner.has_conjunction {
     // Orders speak of a sale "to one Ram Lal".
@@ -76,10 +88,26 @@ fn Listing.take_number(edit self, tokens: Tokens, at: Int, is_plural: Bool) -> B
     if is_unit(tokens, next) or tokens.text(at) == ";" { return false }
   }
 
-  // The "th" of "3 and 4th" goes with its figure.
-  has_ending = ordinal(tokens, start)?.1 == next + 1 and tokens.is_attached(next)
-  @join(joiner, number, if has_ending { next + 1 } else { next })
+  @join(joiner, number, after_ending(tokens, next))
   true
+}
+
+// The number that a joiner leads to, between its start and the position after it. A range may end
+// in any ordinal, as in "3 to the sixth".
+fn number_after(tokens: Tokens, joiner: Joiner, previous: Number) -> (Int, Number, Int)? {
+  ordinal_at = tokens.skip(joiner.next, ["the"])
+  if joiner.is_range and ordinal_number(tokens, ordinal_at, previous.side) is some((number, next)) {
+    return (ordinal_at, number, next)
+  }
+
+  start = after_marker(tokens, joiner.next)
+  (number, next) = try later_number(tokens, start, previous)
+  (start, number, next)
+}
+
+// The "th" of "3 and 4th" goes with its figure.
+fn after_ending(tokens: Tokens, at: Int) -> Int {
+  if tokens.is_attached(at) and ordinal(tokens, at - 1)?.1 == at + 1 { at + 1 } else { at }
 }
 
 // Whether the number here is no part of the list, even after "and".
@@ -95,7 +123,7 @@ fn is_never_party(tokens: Tokens, at: Int, joiner: Joiner) -> Bool {
 }
 
 // "And others" could be anyone on the side, however many it says there are.
-pub fn Listing.take_others(edit self, tokens: Tokens, side: Side) -> Bool {
+fn Listing.take_others(edit self, tokens: Tokens, side: Side) -> Bool {
   @next = after_others(tokens, @next)
     else (after_others(tokens, after_aside(tokens, @next)) else return false)
   @spans.push(Span.whole(side))
@@ -142,7 +170,7 @@ fn breaks_off(tokens: Tokens, joiner: Joiner) -> Bool {
 pub fn ordinal_list(tokens: Tokens, at: Int, side: Side) -> Listing? {
   (first, after_first) = try ordinal_number(tokens, at, side)
   var listing = Listing { spans: [Span.only(first)], next: after_first }
-  while joiner_at(tokens, listing.next) is some(joiner) {
+  while joiners_from(tokens, listing.next).last() is some(joiner) {
     (number, next) = ordinal_number(tokens, tokens.skip(joiner.next, ["the"]), side) else break
     listing.join(joiner, number, next)
   }
