@@ -189,3 +189,27 @@ test "a list of ordinals isn't taken for its last one alone" {
     == ["4th (since deleted) and 6th defendants: 4"]
   expect reviewed(each("The 3 to 6th defendants", "The 4 and 6th defendants")).count(:flagged) == 1
 }
+
+test "a list that breaks off isn't in order" {
+  draft = each(
+    "Defendants 1, 3 and\n\n4 shall pay.",
+    "Defendants 3\n\nto 6 shall pay.",
+    "Defendants 3 through\n\n6 shall pay.",
+    "Defendants 3 to ... shall pay.",
+    "Defendants 3 to [ ] shall pay.",
+    "Defendants 3 to the last shall pay.",
+    "Defendants 1 and 2.1 to 2.3 shall pay.",
+    "Defendants 1 and 3.1 and 4 shall pay.",
+  )
+  expect reviewed(draft).tally() == "1 reference checked: 1 needs attention."
+}
+
+test "but one may end with its paragraph, or before a measure" {
+  draft = each(
+    "Notice to defendants 1 and 3; and\n\n4. Costs are reserved.",
+    "Notice to defendants 1 and 3\n\n4 weeks are granted.",
+    "It directs defendants 1 and 3\n\nto pay.",
+    "Allot to defendant 3, 4.5 acres.",
+  )
+  expect reviewed(draft).tally() == "1 reference checked: 1 is in order."
+}
