@@ -4,7 +4,7 @@ import ../rules/case { Case, Proceeding }
 import ../rules/check { Concern, Finding, Verdict }
 import ../rules/english { listed }
 import ../rules/example { example_case }
-import ../rules/fixtures { day }
+import ../rules/fixtures { day, defendant }
 import ../rules/heading { Line }
 import ./review { review }
 
@@ -311,5 +311,47 @@ test "if only its last number is an ordinal, a list still reports whoever is gon
     expect [first, last].all(
       party => not party.is_gone or found.gone.any(line => line.number.label() == party.figure)
     )
+  }
+}
+
+// Whether each of these who's gone is reported, by some reference.
+fn reports_the_gone(draft: Str, parties: [Party]) -> Bool {
+  gone = findings(draft).flat_map(finding => finding.gone.map(line => line.number))
+  parties.all(party => not party.is_gone or gone.has(defendant(Int(party) + 1)))
+}
+
+// The words, once for each of their spaces with a blank line in its place.
+fn with_each_break(words: Str) -> List<Text> {
+  var broken = List<Text>()
+  for at, byte in words.bytes {
+    if byte == ' ' { broken.push("{words[..at]}\n\n{words[at + 1..]}") }
+  }
+
+  broken
+}
+
+test "wherever a blank line falls in a list, whoever is gone is still reported" (list: Written) {
+  if list.opening == :short { return }
+  for broken in with_each_break(list.text()) {
+    expect (broken, reports_the_gone("{broken} shall pay.", list.parties())) == (broken, true)
+  }
+}
+
+test "so are they in a range" (near: End, far: End) {
+  if near is not :titled | :short | :ordinal { return }
+  for dash in ["to", "through", "-"] {
+    for broken in with_each_break("{near.text(:kamala)} {dash} {far.text(:bank)}") {
+      expect (broken, reports_the_gone("{broken} shall pay.", [:tahsildar, :yusuf]))
+        == (broken, true)
+    }
+  }
+}
+
+test "a list that goes on to something unreadable could mean anyone" (list: Written) {
+  for joiner in [" to ", " and ", " as well as No. "] {
+    for gap in ["___", "...", "…", "[ ]", "(___)", "?", "IV", "3.1"] {
+      draft = "{list.text()}{joiner}{gap} shall pay."
+      expect (draft, reports_the_gone(draft, Party.all)) == (draft, true)
+    }
   }
 }
