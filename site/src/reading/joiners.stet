@@ -33,6 +33,40 @@ pub fn joiner_at(tokens: Tokens, at: Int, is_of_parties: Bool = true) -> Joiner?
   if joiner.next > at { joiner } else { none }
 }
 
+// The same if a blank line comes in the middle, as it may anywhere in a double-spaced draft.
+pub fn broken_joiner_at(tokens: Tokens, at: Int) -> Joiner? {
+  var next = at, passed = List<Str>()
+  loop {
+    if tokens.has_shape(next, :blank_line) or is_joining(tokens.text(next)) {
+      passed.push(tokens.text(next))
+      next += 1
+    } else {
+      next = after_padding(tokens, next) else break
+    }
+  }
+
+  if not passed.has("\n") or not passed.any(word => is_joining(word)) { return none }
+  Joiner { is_range: passed.any(word => range_words.has(word)), next }
+}
+
+// Whether it's a word of any joiner, such as the "well" of "as well as".
+fn is_joining(word: Str) -> Bool {
+  lists: [[Str]] = [range_words, list_words, party_list_words]
+  lists.any(phrases => phrases.any(phrase => phrase.words().any(part => part == word)))
+}
+
+// The position after "the", "No." or a remark in brackets that's longer than an heir's "(b)".
+fn after_padding(tokens: Tokens, at: Int) -> Int? {
+  is_remark = tokens.text(at) == "(" and tokens.text(at + 2) != ")"
+  next = if is_remark {
+    after_aside(tokens, at)
+  } else {
+    after_marker(tokens, tokens.skip(at, ["the"]))
+  }
+
+  if next > at { next } else { none }
+}
+
 // Whether there's more to it than punctuation.
 pub fn Joiner.is_worded(self, tokens: Tokens) -> Bool {
   @has_conjunction or tokens.has_shape(@next - 1, :word)

@@ -78,6 +78,15 @@ pub fn is_joined_to_figure(tokens: Tokens, at: Int) -> Bool {
   tokens.is_attached(at + 1) and tokens.is_attached(at + 2) and tokens.has_shape(at + 2, :figure)
 }
 
+// Whether the figure here begins a line as the "4" of "4. Costs" does.
+pub fn is_paragraph_number(tokens: Tokens, at: Int) -> Bool {
+  tokens.has_shape(at, :figure)
+    and tokens.all[at].begins_line
+    and tokens.is_any(at + 1, [".", ")"])
+    and tokens.has_shape(at + 2, :word)
+    and not tokens.all[at + 2].begins_line
+}
+
 const units = "% percent per acre acres guntas gunthas bighas cents hectare hectares sq square feet rupees lakh lakhs thousand crore crores day days week weeks month months year years share half third fourth other others"
 
 // Whether what comes after a number makes it a quantity, as in "two acres", "1/3rd" or "one-half".

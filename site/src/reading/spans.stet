@@ -3,9 +3,13 @@
 // one.
 import ../rules/number { Number, Side, Span, last_place }
 import ./amounts { after_count, after_thousands, is_date_or_amount }
-import ./joiners { Joiner, after_aside, after_marker, is_part_of_name, joiner_at, joiners_from }
-import ./labels { later_number, number_at, ordinal_number, range_of_heirs }
-import ./numerals { is_longer_figure, is_roman, is_unit, ordinal }
+import ./joiners {
+  Joiner, after_aside, after_marker, broken_joiner_at, is_part_of_name, joiner_at, joiners_from,
+}
+import ./labels { is_initial, later_number, number_at, ordinal_number, range_of_heirs }
+import ./numerals {
+  is_joined_to_figure, is_longer_figure, is_paragraph_number, is_roman, is_unit, ordinal,
+}
 import ./titles { is_title }
 import ./tokens { Tokens }
 
@@ -153,24 +157,55 @@ fn Listing.take_ending(edit self, tokens: Tokens, side: Side) {
     @spans[@spans.size - 1].to = Number { side, serial: last_place }
     @next = next
     _ = @take_others(tokens, side)
-  } else if joiner_at(tokens, @next) is some(joiner) and breaks_off(tokens, joiner) {
+  } else if joiners_from(tokens, @next).first_where(it => breaks_off(tokens, it)) is some(joiner) {
     @is_cut_short = true
     @next = joiner.next
+  } else if is_decimal(tokens, @next - 1) or goes_on_after_blank_line(tokens, @next, @last().to) {
+    @is_cut_short = true
   }
 }
 
-// Whether a list goes on to a blank or a Roman numeral, or a range is broken by a paragraph's end.
+// What's typed where a number has yet to be filled in.
+const blanks: [Str; 5] = [". .", "…", "?", "( )", "( _"]
+
+// Whether a list goes on to a blank, a Roman numeral or a number such as 2.1, or a range is broken
+// by a paragraph's end.
 fn breaks_off(tokens: Tokens, joiner: Joiner) -> Bool {
   at = after_marker(tokens, joiner.next)
   is_broken = tokens.text(at - 1) == "to" and tokens.has_shape(at, :blank_line)
-  tokens.text(at) == "_" or is_roman(tokens, at) or is_broken
+  is_blank =
+    (joiner.is_range or joiner.is_worded(tokens)) and tokens.after_any(at, blanks) is not none
+  is_open = joiner.is_range and tokens.after_any(at, ["last", "the last"]) is not none
+  tokens.text(at) == "_"
+    or is_blank
+    or is_open
+    or is_roman(tokens, at)
+    or is_decimal(tokens, at)
+    or is_broken
+}
+
+// Some courts number heirs as 2.1, which isn't read. A date, a sum or a measure is no such number.
+fn is_decimal(tokens: Tokens, at: Int) -> Bool {
+  tokens.text(at + 1) == "."
+    and is_joined_to_figure(tokens, at)
+    and not is_date_or_amount(tokens, at)
+    and not is_unit(tokens, at + 3)
+}
+
+fn goes_on_after_blank_line(tokens: Tokens, at: Int, previous: Number) -> Bool {
+  joiner = broken_joiner_at(tokens, at) else return false
+  start = joiner.next
+  if is_paragraph_number(tokens, start) or is_date_or_amount(tokens, start) { return false }
+  number_after(tokens, joiner, previous) is not none
+    or (joiner.is_range and (is_title(tokens, start) or is_initial(tokens, start)))
 }
 
 // The list that comes before a title, as in "the 2nd, 4th and sixth to ninth defendants".
 pub fn ordinal_list(tokens: Tokens, at: Int, side: Side) -> Listing? {
   (first, after_first) = try ordinal_number(tokens, at, side)
   var listing = Listing { spans: [Span.only(first)], next: after_first }
-  while joiners_from(tokens, listing.next).last() is some(joiner) {
+  while (broken_joiner_at(tokens, listing.next) else joiners_from(tokens, listing.next).last())
+      is some(joiner) {
     (number, next) = ordinal_number(tokens, tokens.skip(joiner.next, ["the"]), side) else break
     listing.join(joiner, number, next)
   }

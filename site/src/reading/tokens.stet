@@ -6,7 +6,14 @@ pub type Shape = word | figure | mark | blank_line
 
 // `text` is in lower case, with any kind of dash as "-" and any script's digits in ASCII. Its
 // letters are taken apart, so that a PDF's ligature "ﬁ" is "fi".
-pub data Token { shape: Shape, text: Text, start: Size, end: Size, is_lower: Bool = false }
+pub data Token {
+  shape: Shape,
+  text: Text,
+  start: Size,
+  end: Size,
+  is_lower: Bool = false,
+  begins_line: Bool = false,
+}
 
 pub type Tokens { pub readonly all: List<Token> }
 
@@ -26,7 +33,8 @@ pub fn Tokens.new(draft: Str) -> Tokens {
       continue
     }
 
-    add_piece(edit all, token_for(char, start, end), is_adjacent)
+    piece = Token { ..token_for(char, start, end), begins_line: line_breaks > 0 }
+    add_piece(edit all, piece, is_adjacent)
     (line_breaks, is_adjacent) = (0, true)
   }
 

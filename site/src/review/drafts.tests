@@ -337,9 +337,18 @@ test "wherever a blank line falls in a list, whoever is gone is still reported" 
   }
 }
 
+test "so are they in a list of ordinals" (first: Party, rest: Items) {
+  later = rest.map(item => "{item.link.text}the {item.party.ordinal}").join("")
+  for broken in with_each_break("The {first.ordinal}{later} defendant") {
+    expect (broken, reports_the_gone(broken, [first] + rest.map(it => it.party))) == (broken, true)
+  }
+}
+
 test "so are they in a range" (near: End, far: End) {
   if near is not :titled | :short | :ordinal { return }
   for dash in ["to", "through", "-"] {
+    // "Defendant - 6" is one defendant, so a dash after a title doesn't begin a range.
+    if near == :ordinal and dash == "-" { continue }
     for broken in with_each_break("{near.text(:kamala)} {dash} {far.text(:bank)}") {
       expect (broken, reports_the_gone("{broken} shall pay.", [:tahsildar, :yusuf]))
         == (broken, true)
