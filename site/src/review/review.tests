@@ -213,3 +213,8 @@ test "but one may end with its paragraph, or before a measure" {
   )
   expect reviewed(draft).tally() == "1 reference checked: 1 is in order."
 }
+
+test "heirs whose letters are run together are each read" {
+  list = each("Defendants 2(a)(b)(c)", "Defendants 2(a) (b) and (c)", "Defendants 2(a)/(b)")
+  expect reported("{list} shall pay.") == ["{list}: 2(b)"]
+}
