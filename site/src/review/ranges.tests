@@ -243,3 +243,32 @@ test "everyone in five generations is found by name" {
     expect_finding(finding, passage, last_year)
   }
 }
+
+// What may stand between one heir's letter and the next one's.
+table Beside | text: Str {
+  nothing    | ""
+  space      | " "
+  slash      | "/"
+  comma      | ","
+  joined     | " and "
+}
+
+type Letters = List<(Beside, Bool)> where 1 <= it.size <= 3
+
+test "heirs who are listed by their letters alone are all taken in" (letters: Letters) {
+  // Each generation of the long line has two heirs. The third has figures in place of letters, and
+  // a figure in brackets always means someone beneath the number before it.
+  (drawn, generation) = (long_line(), each(1, 2, 4, 5))
+  heirs = drawn.members.filter(it => it.path.size == generation + 1)
+  var text = "defendants {heirs[1].label()}", chosen: List<Member> = [heirs[1]]
+  for (beside, is_first) in letters {
+    heir = heirs[if is_first { 0 } else { 1 }]
+    text.add("{beside.text}({heir.letter(generation)})")
+    chosen.push(heir)
+  }
+
+  members = drawn.members.filter(it => chosen.any(heir => it.is_beneath(heir.side, heir.path)))
+  findings = review(drawn.case, date_in(last_year), "Notice to {text} shall issue.").findings
+  expect findings.size == 1
+  expect_finding(findings[0], Passage { text, members }, last_year)
+}
