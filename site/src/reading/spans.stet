@@ -72,11 +72,13 @@ fn Listing.take_range_of_heirs(edit self, tokens: Tokens) {
 }
 
 // Takes in the end of a range or another item, if one follows `at`. After a plural title, a comma
-// may have been left out. After a singular one, "3, 5 acres" is one party and an area.
+// may have been left out, and so it may between heirs, as in "2(a)(b)". After a singular title,
+// "3, 5 acres" is one party and an area.
 fn Listing.take_number(edit self, tokens: Tokens, at: Int, is_plural: Bool) -> Bool {
-  is_run_on = is_plural and at == @next and tokens.has_shape(at, :figure)
-  joiner = if is_run_on {
-    Joiner { is_range: false, next: at }
+  letter_at = tokens.skip(at, ["/"])
+  is_run_on = (is_plural and tokens.has_shape(at, :figure)) or tokens.text(letter_at) == "("
+  joiner = if is_run_on and at == @next {
+    Joiner { is_range: false, next: letter_at }
   } else {
     joiner_at(tokens, at) else return false
   }
