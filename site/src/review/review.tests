@@ -218,3 +218,19 @@ test "heirs whose letters are run together are each read" {
   list = each("Defendants 2(a)(b)(c)", "Defendants 2(a) (b) and (c)", "Defendants 2(a)/(b)")
   expect reported("{list} shall pay.") == ["{list}: 2(b)"]
 }
+
+test "a quantity or a paragraph's number after a title doesn't hide the rest of the side" {
+  draft = each(
+    "Give the defendants one last opportunity.",
+    "Allot the defendants one-sixth share.",
+    "Call the defendants one by one.",
+    "Costs on the defendants\n3. Decree be drawn.",
+  )
+  expect reported(draft) == ["defendants: 2 2(b) 4 5"]
+}
+
+test "nor does a bracket that isn't an heir's pass a dead party off as a living heir" {
+  draft =
+    each("Plaintiff one (1) shall pay.", "Serve defendant No.2\n(a) by post, and\n(b) by hand.")
+  expect reviewed(draft).tally() == "1 reference checked: 1 needs attention."
+}
