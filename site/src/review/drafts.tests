@@ -364,3 +364,39 @@ test "a list that goes on to something unreadable could mean anyone" (list: Writ
     }
   }
 }
+
+test "a title with a quantity or the next paragraph after it means the whole side" (count: Party) {
+  title = each("defendants", "defendant")
+  quantities: List<Text> = [
+    "last opportunity", "final chance", "more hearings", "further adjournments", "opportunities",
+    "times", "copies", "each", "by {count.word}", "clear weeks", "acres",
+  ]
+  var following = quantities.flat_map(it => [" {count.word} {it}", " {count.figure} {it}"])
+  for part in ["half", "third", "thirds", "fifth", "sixths", "twelfth", "twenty-fourth"] {
+    following += [" {count.word}-{part} share", " {count.word} {part} of it"]
+  }
+
+  for end in ["", ":", ":-", " herein"] {
+    following += ["{end}\n{count.figure}. Costs", "{end}\r\n  {count.figure}) that costs"]
+  }
+
+  for words in following {
+    expect (words, is_one_reference("Give the {title}{words} follow.", Party.all)) == (words, true)
+  }
+}
+
+test "but a word that only might begin a quantity leaves a party's number as it is" (party: Party) {
+  words = each("further submits", "last appeared", "first filed", "shares it", "by seven deeds")
+  expect is_one_reference("Defendant {party.figure} {words}.", [party])
+}
+
+test "a party who's gone is reported whatever is in brackets after the number" (party: Party) {
+  for number in [party.figure, party.word] {
+    for bracket in ["\n(a) by post", "\n(1) by post", "\r\n\t(c) by post", " (a minor)", " (LR)"] {
+      expect (bracket, reports_the_gone("Serve defendant {number}{bracket}", [party]))
+        == (bracket, true)
+    }
+  }
+
+  expect is_one_reference("Defendant {party.word} ({party.figure}) shall pay.", [party])
+}
