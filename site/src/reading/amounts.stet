@@ -1,6 +1,8 @@
 // Tells a party's number in a list from a date, a percentage or a sum. Since any other word may
 // follow a party, as in "and 4 may appeal", each of these has to be unmistakable.
-import ./numerals { cardinal, is_joined_to_figure, is_longer_figure, ordinal }
+import ./numerals {
+  cardinal, is_joined_to_figure, is_longer_figure, is_paragraph_number, is_unit, ordinal,
+}
 import ./tokens { Tokens }
 
 const months: [Str; 12] = [
@@ -50,6 +52,32 @@ fn is_amount(tokens: Tokens, at: Int) -> Bool {
   next = if has_fraction { whole + 2 } else { whole }
   tokens.after_any(next, amount_words) is not none
     or (tokens.text(next) == "rupees" and cardinal(tokens, next + 1) is none)
+}
+
+const counted: [Str; 16] = [
+  "opportunity", "opportunities", "chance", "chances", "adjournment", "adjournments", "hearing",
+  "hearings", "times", "copy", "copies", "each", "last opportunity", "last chance",
+  "final opportunity", "final chance",
+]
+
+// Whether the number from `at` to `next` counts something, as in "the defendants two more weeks",
+// or is the next paragraph's. It's only asked straight after a title, which then means its whole
+// side, so a wrong guess hides nobody.
+pub fn is_count(tokens: Tokens, at: Int, next: Int) -> Bool {
+  noun_at = tokens.skip(next, ["more", "further", "clear"])
+  is_unit(tokens, noun_at)
+    or tokens.after_any(noun_at, counted) is not none
+    or is_denominator(tokens, tokens.skip(next, ["-"]))
+    or tokens.after(next, "by {tokens.text(at)}") is not none
+    or is_paragraph_number(tokens, at)
+}
+
+// The "sixth" of "one-sixth", or the "fifths" of "two fifths".
+fn is_denominator(tokens: Tokens, at: Int) -> Bool {
+  singular = Tokens(tokens.text(at).trim_suffix("s"))
+  tokens.has_shape(at, :word)
+    and (ordinal(tokens, at) else ordinal(singular, 0)) is some((parts, _))
+    and parts > 2
 }
 
 // The position after a whole number of any size, in figures or words.

@@ -9,7 +9,10 @@ const most_heirs = 99
 // A number with its branch, in any of the styles 2(a)(i), 2a, 2-A and 2/1.
 pub fn number_at(tokens: Tokens, at: Int, side: Side) -> (Number, Int)? {
   (serial, next) = try cardinal(tokens, at)
-  with_branch(tokens, next, Number { side, serial: try Place.of(serial) })
+
+  // "Two (2)" says the number twice.
+  end = if tokens.has_shape(at, :word) { tokens.skip(next, ["( {serial} )"]) } else { next }
+  with_branch(tokens, end, Number { side, serial: try Place.of(serial) })
 }
 
 fn with_branch(tokens: Tokens, at: Int, stem: Number) -> (Number, Int) {
@@ -51,7 +54,11 @@ pub fn range_of_heirs(tokens: Tokens, at: Int, stem: Number) -> (Span, Int)? {
 }
 
 fn place_at(tokens: Tokens, at: Int, depth: Size) -> (Place, Int)? {
-  if tokens.text(at) == "(" { return bracketed_place(tokens, at, depth) }
+  // An "(a)" that begins a line may be a clause's. The number without it takes in that heir too.
+  if tokens.text(at) == "(" {
+    return if tokens.all[at].begins_line { none } else { bracketed_place(tokens, at, depth) }
+  }
+
   mark = tokens.text(at)
   label_at = tokens.skip(at, ["/", "-"])
   if not tokens.is_attached(at) or not tokens.is_attached(label_at) { return none }

@@ -2,12 +2,12 @@
 import ../rules/case { Case, Proceeding }
 import ../rules/number { Side, Span }
 import ../rules/reference { Form, Reference }
+import ./amounts { is_count }
 import ./initials { after_exhibits, short_form_at }
 import ./joiners { after_marker, joiner_at, joiners_from }
 import ./labels { number_at }
 import ./markers { changes_subject, loose_marker_at }
 import ./names { named_references }
-import ./numerals { is_unit }
 import ./spans { Listing, numbered_list, ordinal_list }
 import ./titles { Title, title_at }
 import ./tokens { Tokens }
@@ -176,7 +176,7 @@ fn numbers_around(tokens: Tokens, at: Int, title: Title) -> Listing? {
 fn numbers_after(tokens: Tokens, title: Title, side: Side) -> Listing? {
   list_at = after_marker(tokens, title.number_at)
   (_, after_first) = try number_at(tokens, list_at, side)
-  if list_at == title.number_at and is_unit(tokens, after_first) { return none }
+  if list_at == title.number_at and is_count(tokens, list_at, after_first) { return none }
   numbered_list(tokens, list_at, side, title.is_plural)
 }
 

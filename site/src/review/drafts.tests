@@ -369,9 +369,10 @@ test "a title with a quantity or the next paragraph after it means the whole sid
   title = each("defendants", "defendant")
   quantities: List<Text> = [
     "last opportunity", "final chance", "more hearings", "further adjournments", "opportunities",
-    "times", "copies", "each", "by {count.word}", "clear weeks", "acres",
+    "times", "copies", "each", "clear weeks", "acres",
   ]
   var following = quantities.flat_map(it => [" {count.word} {it}", " {count.figure} {it}"])
+  following.push(" {count.word} by {count.word}")
   for part in ["half", "third", "thirds", "fifth", "sixths", "twelfth", "twenty-fourth"] {
     following += [" {count.word}-{part} share", " {count.word} {part} of it"]
   }
