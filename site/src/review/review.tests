@@ -234,3 +234,8 @@ test "nor does a bracket that isn't an heir's pass a dead party off as a living 
     each("Plaintiff one (1) shall pay.", "Serve defendant No.2\n(a) by post, and\n(b) by hand.")
   expect reviewed(draft).tally() == "1 reference checked: 1 needs attention."
 }
+
+test "a party who's given an exhibit isn't taken for another exhibit" {
+  exhibits = each("Ex. P1", "Exs. P1 to P4", "Exs. D1 to D3")
+  expect reported("Supply a copy of {exhibits} to D5.") == ["D5: 5"]
+}
