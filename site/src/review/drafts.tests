@@ -401,3 +401,29 @@ test "a party who's gone is reported whatever is in brackets after the number" (
 
   expect is_one_reference("Defendant {party.word} ({party.figure}) shall pay.", [party])
 }
+
+// One exhibit of the plaintiffs or the defendants, or a range of them.
+data Exhibits { is_defendants: Bool, is_range: Bool }
+
+fn Exhibits.text(self) -> Text {
+  letter = if @is_defendants { "D" } else { "P" }
+  if @is_range { "{letter}4 to {letter}-5" } else { "{letter}4" }
+}
+
+type MoreExhibits = List<Exhibits> where it.size <= 2
+
+test "exhibits are never parties, and those who are given them always are" (
+  earlier: MoreExhibits,
+  last: Exhibits,
+  first: Party,
+  rest: Items,
+) {
+  marks = (earlier + [last]).map(it => it.text()).join(" and ")
+  exhibits = "{if earlier.is_empty() { "Ex." } else { "Exs." }} {marks}"
+  expect findings("Supply {exhibits}.").is_empty()
+
+  // "Ex. D4 to D5" is a range of exhibits, whoever was meant.
+  if last.is_defendants and not last.is_range { return }
+  list = Written { opening: :short, first, rest }
+  expect is_one_reference("Supply {exhibits} to {list.text()}.", list.parties())
+}
