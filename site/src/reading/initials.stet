@@ -68,9 +68,14 @@ pub fn after_exhibits(tokens: Tokens, at: Int) -> Int? {
 
   start = after_marker(tokens, tokens.skip(at + 1, [".", "-"]))
   var end = try after_initial(tokens, start) + 1
-  while joiner_at(tokens, end, is_of_parties: false) is some(joiner)
-      and (is_plural or joiner.is_range) {
+
+  // A range has two ends with one letter, so the D5 of "give Exs. P1 to P4 to D5" is a party.
+  var range_letter = tokens.text(start)
+  while joiner_at(tokens, end, is_of_parties: false) is some(joiner) {
+    letter = tokens.text(joiner.next)
+    if not (if joiner.is_range { letter == range_letter } else { is_plural }) { break }
     end = (after_initial(tokens, joiner.next) else break) + 1
+    range_letter = if joiner.is_range { "" } else { letter }
   }
 
   end
