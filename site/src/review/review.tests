@@ -239,3 +239,9 @@ test "a party who's given an exhibit isn't taken for another exhibit" {
   exhibits = each("Ex. P1", "Exs. P1 to P4", "Exs. D1 to D3")
   expect reported("Supply a copy of {exhibits} to D5.") == ["D5: 5"]
 }
+
+test "“and the others” takes in the whole side, as “and others” does" {
+  list =
+    each("Defendant No.3 and the others", "Defendant No.3 and all others", "Defendant No.3 et al")
+  expect reported("{list} shall pay.") == ["{list}: 2 2(b) 4 5"]
+}
