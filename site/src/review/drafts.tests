@@ -115,7 +115,14 @@ test "a date, a percentage or a sum is never a party" (list: Written, link: Link
 }
 
 fn other_people(count: u16) -> List<Text> {
-  [
+  var qualified: List<Text> = ["et al.", "and the {count} others", "& all the three others"]
+  for link in ["and", "&", "along with"] {
+    for word in ["the", "all", "all the", "some", "several", "many", "certain", "a few"] {
+      qualified.push("{link} {word} others")
+    }
+  }
+
+  qualified + [
     "and others", "and another", "& Anr.", "and {count} others", "& {count} Ors.", "and one other",
     "and three others", "and twenty-one others", "and one hundred and five others",
     "and 1,200 others", "and two thousand others", "together with three others",
