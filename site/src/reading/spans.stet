@@ -137,8 +137,13 @@ fn Listing.take_others(edit self, tokens: Tokens, side: Side) -> Bool {
   true
 }
 
-// The position after "and others", "& Anr." or "along with two others", if that comes next.
+const qualifiers: [Str; 8] = [
+  "all the", "all", "the", "some", "several", "many", "certain", "a few",
+]
+
+// The position after "and others", "& Anr." or "along with the two others", if that comes next.
 fn after_others(tokens: Tokens, at: Int) -> Int? {
+  if tokens.after(tokens.skip(at, [","]), "et al") is some(next) { return next }
   joiner = try joiner_at(tokens, at)
   if joiner.is_range or not joiner.is_worded(tokens) { return none }
   if tokens.is_any(joiner.next - 1, ["and", "&"])
@@ -151,7 +156,9 @@ fn after_others(tokens: Tokens, at: Int) -> Int? {
     return next
   }
 
-  tokens.after_any(try after_count(tokens, joiner.next), ["others", "ors"])
+  count_at = tokens.skip(joiner.next, qualifiers)
+  others_at = after_count(tokens, count_at) else count_at
+  if others_at > joiner.next { tokens.after_any(others_at, ["others", "ors"]) } else { none }
 }
 
 fn Listing.take_ending(edit self, tokens: Tokens, side: Side) {
