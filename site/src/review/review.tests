@@ -245,3 +245,20 @@ test "“and the others” takes in the whole side, as “and others” does" {
     each("Defendant No.3 and the others", "Defendant No.3 and all others", "Defendant No.3 et al")
   expect reported("{list} shall pay.") == ["{list}: 2 2(b) 4 5"]
 }
+
+test "a dead party is found by name, whatever else was entered in the name's field" {
+  entered = each(
+    "Dr. (Mrs.) Gita Bai",
+    "1. Gita Bai",
+    "3(a). Gita Bai",
+    "Sau. Gita Bai",
+    "Gita Bai c/o Ram Lal",
+    "Gita Bai through LRs",
+    "Devamma (alias Gita Bai)",
+  )
+  expect reviewed("Gita Bai shall pay.", case: mourning(entered)).count(:flagged) == 1
+}
+
+test "or if her whole name is also an honorific" {
+  expect reviewed("Kumari shall pay.", case: mourning("Smt. Kumari")).count(:flagged) == 1
+}
