@@ -121,3 +121,42 @@ test "so is someone whose name was typed with a father or an age" {
   rows = List.filled_by(names.size, id => Row { id, name: "{names[id]}{phrase.text}" })
   expect_each_flagged(rows, each(true, false))
 }
+
+const leads: [Str; 12] = [
+  "", "1. ", "4 ", "(2) ", "3(a). ", "3/1 ", "2-A. ", "(a) ", "iv. ", "D4. ", "Defendant No. 4: ",
+  "• ",
+]
+
+const honorifics: [Str; 8] = [
+  "", "Sh. ", "Kum. ", "Late Thiru ", "(Smt.) ", "Dr. (Mrs.) ", "Lt. Col. (Retd.) ", "Miss ",
+]
+
+const tails: [Str; 9] = [
+  "",
+  " c/o Gopal",
+  " H/o Gita",
+  "; farmer",
+  " through LRs",
+  " since deceased",
+  " - minor",
+  " (dead)",
+  " represented by its manager",
+]
+
+test "whoever is gone is flagged by name, whatever was entered before and after it" (
+  lead: u8,
+  honorific: u8,
+  tail: u8,
+  has_died: Bool,
+) {
+  before = "{leads[Int(lead) % leads.size]}{honorifics[Int(honorific) % honorifics.size]}"
+  after = tails[Int(tail) % tails.size]
+  rows = List.filled_by(names.size, id => Row { id, name: "{before}{names[id]}{after}" })
+  expect_each_flagged(rows, has_died)
+}
+
+test "and by either name, however the alias is set off" {
+  (before, after) = each((" alias ", ""), (", alias ", ","), (" (alias ", ")"), (" (@ ", ")"))
+  (first, second) = each(("{names[0]}", "Bhima"), ("Bhima", "{names[0]}"))
+  expect_each_flagged([Row { id: 0, name: "{first}{before}{second}{after} s/o Gopal" }], true)
+}
