@@ -2,14 +2,23 @@
 import ../rules/number { Number, Span }
 import ../rules/reference { Reference }
 import ../rules/register { Register }
+import ./joiners { after_aside, after_marker }
 import ./labels { is_heir_label }
+import ./titles { is_title }
 import ./tokens { Tokens }
 
-const prefixes: [Str; 13] = [
-  "the", "shri", "sri", "smt", "shrimati", "kumari", "km", "mr", "mrs", "ms", "dr", "late", "m / s",
+const prefixes: [Str; 27] = [
+  "the", "shri", "sri", "sh", "smt", "shrimati", "sau", "sou", "kumari", "kum", "km", "thiru",
+  "tmt", "mst", "mr", "mrs", "ms", "miss", "master", "dr", "prof", "adv", "lt", "col", "capt",
+  "late", "m / s",
 ]
 
 const name_endings: [Str; 6] = ["(", ",", "s / o", "d / o", "w / o", "r / o"]
+
+// A draft may leave out what these begin. It may also keep it, to tell two parties apart.
+const asides: [Str; 6] = [";", "c / o", "h / o", "through", "since", "represented by"]
+
+const alias_words: [Str; 3] = ["alias", "@", "urf"]
 
 const relations: [Str; 5] = ["son", "daughter", "wife", "widow", "resident"]
 
@@ -69,7 +78,7 @@ fn spellings_by_first_word(register: Register) -> Map<Text, List<Spelling>> {
   for order in register.orders {
     if order.is_cancelled { continue }
     for party in order.newcomers {
-      for words in aliases(party.person.name) {
+      for words in spellings_of(party.person.name) {
         spellings.get_or_insert(words[0], []).push(Spelling { words, number: party.number })
       }
     }
@@ -78,18 +87,30 @@ fn spellings_by_first_word(register: Register) -> Map<Text, List<Spelling>> {
   spellings
 }
 
-// "Smt. Devi Bai alias Devamma (widow)" is known as "devi bai" and as "devamma".
-fn aliases(name: Str) -> List<List<Text>> {
+// The ways to write a name: as it was entered, and without what's around it.
+fn spellings_of(name: Str) -> Set<List<Text>> {
   tokens = Tokens(name)
-  end = description_at(tokens) else tokens.all.size
-  var found = List<List<Text>>(), words = List<Text>(), at = 0
-  while at < end and tokens.after_any(at, name_endings) is none {
+  (start, end) = (first_word_at(tokens), description_at(tokens) else tokens.all.size)
+  found = aliases(tokens, 0, end) + aliases(tokens, start, aside_at(tokens, start, end))
+  if not found.is_empty() { return Set.of(found) }
+
+  // What looked like an honorific was the name, as in "Smt. Kumari".
+  var ending = 0
+  while ending < end and not ends_name(tokens, ending) { ending += 1 }
+  last = tokens.all[..ending].last_where(token => token.shape == :word) else return Set()
+  Set.of([[last.text]])
+}
+
+// "Smt. Devi Bai alias Devamma (widow)" is known as "devi bai" and as "devamma".
+fn aliases(tokens: Tokens, start: Int, end: Int) -> List<List<Text>> {
+  var found = List<List<Text>>(), words = List<Text>(), at = start
+  while at < end and not ends_name(tokens, at) {
     if words.is_empty() and tokens.after_any(at, prefixes) is some(next) {
       at = next
       continue
     }
 
-    if tokens.is_any(at, ["alias", "@", "urf"]) {
+    if tokens.is_any(at, alias_words) {
       found.push(replace(edit words, []))
     } else if not tokens.has_shape(at, :mark) {
       words.push(tokens.text(at))
@@ -102,6 +123,20 @@ fn aliases(name: Str) -> List<List<Text>> {
   found.filter(alias => not alias.is_empty())
 }
 
+fn ends_name(tokens: Tokens, at: Int) -> Bool {
+  tokens.after_any(at, name_endings) is some(next) and not tokens.is_any(next, alias_words)
+}
+
+// Where "through LRs", " - minor" or the like begins, or else `end`.
+fn aside_at(name: Tokens, start: Int, end: Int) -> Int {
+  for at in start + 1..end {
+    is_dash = name.text(at) == "-" and not name.is_attached(at)
+    if is_dash or name.after_any(at, asides) is not none { return at }
+  }
+
+  end
+}
+
 // Where "son of", "aged 45" or the like follows a name. At its start, as in "Widow of Ram Lal",
 // such words are all the name that there is.
 pub fn description_at(name: Tokens) -> Int? {
@@ -112,12 +147,15 @@ pub fn description_at(name: Tokens) -> Int? {
   none
 }
 
-// Steps over what only leads up to a name, such as "The", "Smt.", "3." or "(a)".
+// Steps over what only leads up to a name, such as "The", "Smt.", "3.", "D3" or "(Retd.)".
 fn first_word_at(name: Tokens) -> Int {
   var at = 0
   while at < name.all.size {
-    is_label = name.text(at + 1) == ")" and is_heir_label(name.text(at))
-    if is_label or not name.has_shape(at, :word) {
+    if name.text(at) == "(" {
+      at = max(at + 1, after_aside(name, at))
+    } else if is_title(name, at) and name.has_shape(after_marker(name, at + 1), :figure) {
+      at = after_marker(name, at + 1)
+    } else if is_in_number(name, at) or not name.has_shape(at, :word) {
       at += 1
     } else {
       at = name.after_any(at, prefixes) else break
@@ -125,6 +163,14 @@ fn first_word_at(name: Tokens) -> Int {
   }
 
   at
+}
+
+// Whether it's a letter of "a)", "iv.", "2-A." or "D3". That of "A. Rohan" is an initial.
+fn is_in_number(name: Tokens, at: Int) -> Bool {
+  is_label = name.text(at + 1) == ")"
+    or (name.text(at + 1) == "." and (name.is_attached(at) or not name.is_capitalized(at)))
+  (is_label and is_heir_label(name.text(at)))
+    or (name.text(at).size == 1 and name.has_shape(name.skip(at + 1, ["-"]), :figure))
 }
 
 fn begins_description(tokens: Tokens, at: Int) -> Bool {
