@@ -262,3 +262,8 @@ test "a dead party is found by name, whatever else was entered in the name's fie
 test "or if her whole name is also an honorific" {
   expect reviewed("Kumari shall pay.", case: mourning("Smt. Kumari")).count(:flagged) == 1
 }
+
+test "two people in a list aren't taken for a third who has both their names" {
+  draft = each("Bhim, Rao and Asha shall pay.", "Notice has gone to Bhim. Rao shall prove it.")
+  expect reviewed(draft, case: mourning(each("Bhim", "Rao"))).count(:flagged) == 1
+}
