@@ -160,3 +160,39 @@ test "and by either name, however the alias is set off" {
   (first, second) = each(("{names[0]}", "Bhima"), ("Bhima", "{names[0]}"))
   expect_each_flagged([Row { id: 0, name: "{first}{before}{second}{after} s/o Gopal" }], true)
 }
+
+// Some of these are parts of others.
+table Namesake | name: Str {
+  sita         | "Sita"
+  ram          | "Ram"
+  sita_ram     | "Sita Ram"
+  ram_lal      | "Ram Lal"
+  sita_ram_lal | "Sita Ram Lal"
+}
+
+table Parting | text: Str {
+  comma       | ", "
+  semicolon   | "; "
+  stop        | ". "
+  sign        | " & "
+  slash       | "/"
+  joined      | " and "
+}
+
+type Namesakes = List<(Namesake, Parting)> where it.size <= 4
+
+test "whoever is named in a list is flagged, even among names that overlap" (named: Namesakes) {
+  gone = each(Namesake.all)
+  parties = entrants(:first, ["Asha"]) + entrants(:second, Namesake.all.map(it => it.name))
+  var register = Register.file(day("2000-01-01"), parties)
+  register.record(day("2001-01-01"), :death(defendant(Int(gone) + 1), none), "", [])
+  case = Case { court: "", case_number: "", proceeding: :suit, register }
+  draft = named.map(((who, parting)) => "{who.name}{parting.text}").join("")
+  flagged = review(case, day("2002-01-01"), draft).count(:flagged)
+  expect flagged >= named.count(((who, _)) => who == gone)
+
+  // A longer name that stands alone is still only its owner's.
+  if named is [(who, _)] {
+    expect flagged == if who == gone { 1 } else { 0 }
+  }
+}
