@@ -25,26 +25,34 @@ const relations: [Str; 5] = ["son", "daughter", "wife", "widow", "resident"]
 data Spelling { words: List<Text>, number: Number }
 
 // Where two names fit, the longer is meant. If several parties have that name, it refers to all.
+// But "Sita, Ram" may be one person or two, so it's read in both ways.
 pub fn named_references(tokens: Tokens, register: Register) -> List<Reference> {
   spellings = spellings_by_first_word(register)
   var found = List<Reference>(), at = 0
   while at < tokens.all.size {
     fitting = fitting_at(tokens, at, spellings)
-    next = fitting.map(fit => fit.1).max() else at + 1
-    spans = fitting.filter(fit => fit.1 == next).map(fit => Span.only(fit.0))
-    if not spans.is_empty() {
+    longest = fitting.map(fit => fit.1).max() else at + 1
+    meant = fitting.filter(fit => fit.1 == longest or parts_names(tokens, fit.1))
+    if not meant.is_empty() {
       found.push(Reference {
         start: tokens.all[at].start,
-        end: tokens.all[next - 1].end,
+        end: tokens.all[longest - 1].end,
         form: :named,
-        spans,
+        spans: meant.map(fit => Span.only(fit.0)),
       })
     }
 
-    at = next
+    at += 1
+    while at < longest and not parts_names(tokens, at) { at += 1 }
   }
 
   found
+}
+
+// Whether the mark here may stand between two people's names. The stop after an initial doesn't.
+fn parts_names(tokens: Tokens, at: Int) -> Bool {
+  tokens.is_any(at, [",", ";", "&", "/"])
+    or (tokens.text(at) == "." and tokens.text(at - 1).size > 1)
 }
 
 // The parties whose names begin here, each with the position after the name.
