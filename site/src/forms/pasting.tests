@@ -153,3 +153,24 @@ test "the longest list is checked to its last line" {
   expect outcome("{list}\n9999\tZoya").ends_with("|Villager|Zoya")
   expect outcome("{list}\n9998. Zoya") == "At “9998. Zoya”, the number 9999 was expected."
 }
+
+test "a line that begins with a date or a measure goes on with the person above" {
+  expect pasted_people("1. Asha, born on\n12.03.1960\n2. Bhim")
+    == ["Asha|born on 12.03.1960", "Bhim|"]
+  expect pasted_people("1. Asha, holding\n2.5 acres\n2. Bhim")
+    == ["Asha|holding 2.5 acres", "Bhim|"]
+  expect outcome("2. Chandan, born on\n3.04.1960") == "Chandan"
+}
+
+test "a number after a word processor's line break begins a person" {
+  mark = each("\r", "\u{b}", "\u{2028}")
+  expect outcome("2. Chandan{mark}3. Devi") == "Chandan|Devi"
+  expect outcome("2. Chandan{mark}4. Devi") == "At “4. Devi”, the number 3 was expected."
+}
+
+test "a number with a title before it is checked in the original list" {
+  title = each("D", "Defendant No.", "No. ")
+  expect outcome("{title}2. Chandan\n{title}3\tDevi") == "Chandan|Devi"
+  expect outcome("{title}2. Chandan\n{title}4. Devi")
+    == "At “{title}4. Devi”, the number 3 was expected."
+}
