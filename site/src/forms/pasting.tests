@@ -2,14 +2,17 @@ import ../rules/example { example_case }
 import ../rules/fixtures { day, defendant }
 import ./case_form { CaseForm }
 
-table Style | before: Str | after: Str {
-  stop      | ""          | ". "
-  tight     | ""          | "."
-  bracket   | ""          | ") "
-  enclosed  | "("         | ") "
-  padded    | " 0"        | ".\t"
-  tab       | ""          | "\t"
-  indented  | "\t"        | "\t"
+table Style | before: Str      | after: Str {
+  stop      | ""               | ". "
+  tight     | ""               | "."
+  bracket   | ""               | ") "
+  enclosed  | "("              | ") "
+  padded    | " 0"             | ".\t"
+  tab       | ""               | "\t"
+  indented  | "\t"             | "\t"
+  short     | "D-"             | ". "
+  titled    | "Defendant No. " | "\t"
+  marked    | "Sr. No."        | ") "
 }
 
 table Branch | text: Str {

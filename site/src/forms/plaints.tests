@@ -196,3 +196,42 @@ test "whoever is named in a list is flagged, even among names that overlap" (nam
     expect flagged == if who == gone { 1 } else { 0 }
   }
 }
+
+table Break | text: Str {
+  unix      | "\n"
+  windows   | "\r\n"
+  bare      | "\r"
+  soft      | "\u{b}"
+  separator | "\u{2028}"
+}
+
+// Each begins with a figure that could be the next person's.
+table Figures | text: Str {
+  missing     | ""
+  date        | "2.03.1960"
+  short_date  | "3.4.60, r/o Wadgaon"
+  acres       | "2.5 acres"
+  hectares    | "3.25 Hectares of land"
+  door        | "2/1, Temple Road"
+  street      | "3 Temple Road"
+}
+
+type Entries = List<(Break, Figures)> where 2 <= it.size <= 8
+
+test "every form finds the same people in a numbered list, whatever its lines end or begin with" (
+  entries: Entries,
+) {
+  (kind, next) = each(
+    (ListKind.originals, defendant(1)),
+    (ListKind.additions, defendant(7)),
+    (ListKind.heirs(:suit), defendant(3, branch: [1])),
+  )
+  var pasted = "", expected = List<Text>()
+  for at, (ending, figures) in entries {
+    pasted.add("{at + 1}. {names[at]}{ending.text}{figures.text}{ending.text}")
+    expected.push("{names[at]}|{figures.text}")
+  }
+
+  filled = after_paste([Row { id: 0 }], Paste { text: pasted, at: 0 }, kind, next) else []
+  expect filled.map(row => "{row.name}|{row.particulars}") == expected
+}
