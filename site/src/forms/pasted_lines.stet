@@ -1,10 +1,12 @@
-// Reads the number at the start of a pasted line, such as "4.", "(4)", "4" and a tab, or "3(a)".
+// Reads the number at the start of a pasted line, such as "4.", "(4)", "4" and a tab, "D4." or
+// "3(a)".
+import ../reading/joiners { after_marker }
 import ../reading/labels { is_heir_label }
-import ../reading/numerals { is_joined_to_figure }
+import ../reading/numerals { is_joined_to_figure, is_unit }
 import ../reading/tokens { Tokens }
 import ../rules/number { Number, last_place }
 import ./pasted_names { with_breaks_as }
-import ./pasted_numbers { HeirsNumber, end_of_number, last_part, whole_number }
+import ./pasted_numbers { HeirsNumber, after_title, end_of_number, last_part, whole_number }
 import ./people { tidy }
 
 // `text` is for quoting. `written` still has its tabs, and `rest` is that without its number. A
@@ -27,12 +29,12 @@ pub fn heirs_lines(pasted: Str, next: Number?) -> List<PastedLine> {
   without_doubtful_numbers(read_lines(pasted, written => read_heirs_line(written, next)))
 }
 
-// A word processor's other breaks only begin a line if an heir's number comes next.
+// A word processor's other breaks only begin a line if a number comes next.
 fn read_lines(pasted: Str, read_one: fn(Str) -> PastedLine) -> List<PastedLine> {
   var found = List<Text>()
   for line in pasted.lines() {
     for at, piece in with_breaks_as(line, "\u{b}").split_text("\u{b}") {
-      if at == 0 or read_one(piece).heirs_number is not none {
+      if at == 0 or read_one(piece).is_numbered() {
         found.push(piece)
       } else {
         found[found.size - 1].add("\u{b}{piece}")
@@ -56,7 +58,7 @@ fn unnumbered(written: Str) -> PastedLine {
   PastedLine { text: tidy(written), written, rest: written }
 }
 
-// Among heirs, a last part is a number too, and so is a figure in any script, but not a date.
+// Among heirs, a last part is a number too, and so is an untitled figure in any script.
 fn read_heirs_line(written: Str, next: Number?) -> PastedLine {
   tokens = Tokens(written)
   line = read_line(written, tokens)
@@ -65,10 +67,10 @@ fn read_heirs_line(written: Str, next: Number?) -> PastedLine {
     return PastedLine { ..unnumbered(written), rest, heirs_number }
   }
 
-  is_date = is_joined_to_figure(tokens, 0) and is_joined_to_figure(tokens, 2)
+  is_untitled = tokens.has_shape(tokens.skip(0, ["("]), :figure)
   PastedLine {
     ..line,
-    has_short_number: line.serial is some(serial) and serial < 1000 and not is_date,
+    has_short_number: line.serial is some(serial) and serial < 1000 and is_untitled,
   }
 }
 
@@ -78,21 +80,29 @@ fn read_line(written: Str, tokens: Tokens) -> PastedLine {
     return PastedLine { ..line, rest, heirs_number }
   }
 
-  at = tokens.skip(0, ["("])
-  if not tokens.has_shape(at, :figure) { return line }
+  first = tokens.skip(0, ["("])
+  at = after_marker(tokens, after_title(tokens, first))
+  if not tokens.has_shape(at, :figure) or is_date_or_measure(tokens, at) { return line }
   end = end_of_number(written, tokens, at + 1) else return line
 
   // A longer figure is a PIN code.
   figure = tokens.text(at)
   serial = figure.to_int() else return line
   if serial > last_place { return line }
-  if heir_after_serial(written, tokens, serial, end) is some((heirs_number, rest)) {
+  if at == first and heir_after_serial(written, tokens, serial, end) is some((heirs_number, rest)) {
     return PastedLine { ..line, rest, heirs_number }
   }
 
   has_short_number =
     figure.size <= 3 and (line.text.strip_prefix("(") else line.text).starts_with(figure)
   PastedLine { ..line, rest: written[end..], serial, has_short_number }
+}
+
+// As in "12.03.1960" or "2.5 acres".
+fn is_date_or_measure(tokens: Tokens, at: Int) -> Bool {
+  is_joined_to_figure(tokens, at)
+    and (is_joined_to_figure(tokens, at + 2)
+      or (is_unit(tokens, at + 3) and not tokens.is_attached(at + 3)))
 }
 
 // "3. (a)" is 3(a), and so is the "3(a)" after a table's own serial number.

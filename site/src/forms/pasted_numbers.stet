@@ -26,7 +26,8 @@ fn last_label(heir: Number) -> Text { place_label(heir.branch.size - 1, heir.pla
 // A number in any form that a draft may use. With nothing to close it, "12/1" or "2-B" is a door.
 pub fn whole_number(written: Str, tokens: Tokens, start: Int) -> (HeirsNumber, Text)? {
   first = tokens.skip(start, ["("])
-  at = after_title(tokens, first)
+  title_end = after_title(tokens, first)
+  at = after_marker(tokens, title_end)
   (_, reach) = try number_at(tokens, at, :first)
 
   // It's read again without the name, which would make an initial of the "A" in "3-A.Gita".
@@ -36,7 +37,7 @@ pub fn whole_number(written: Str, tokens: Tokens, start: Int) -> (HeirsNumber, T
       else if last.text == ")" { last.end } else { continue }
     (number, after) = number_at(Tokens(written[..last.end]), at, :first) else continue
     if after == next and not number.branch.is_empty() {
-      initial = if at > first { "{tokens.text(first)[..1]}" } else { none }
+      initial = if title_end > first { "{tokens.text(first)[..1]}" } else { none }
       return (:whole(initial, number.serial, number.branch), written[end..])
     }
   }
@@ -44,9 +45,9 @@ pub fn whole_number(written: Str, tokens: Tokens, start: Int) -> (HeirsNumber, T
   none
 }
 
-// Steps over "Defendant No." or "D-", whichever kind of case has that title.
-fn after_title(tokens: Tokens, at: Int) -> Int {
-  if title_at(tokens, at, :suit) is some(title) { return after_marker(tokens, title.number_at) }
+// Steps over "Defendant" or "D-", whichever kind of case has that title.
+pub fn after_title(tokens: Tokens, at: Int) -> Int {
+  if title_at(tokens, at, :suit) is some(title) { return title.number_at }
   Proceeding.all.filter_map(it => short_form_at(tokens, at, it)).first()?.1 else at
 }
 
