@@ -295,6 +295,7 @@ test "a range takes in all between its ends, however each is written and whateve
     }
 
     expect is_read_past(remark, "The {low.ordinal}{remark} to {high.ordinal} defendants", between)
+    expect is_read_past(remark, "Defendants {low.figure}{remark} onwards", Party.all[Int(low)..])
   }
 }
 
@@ -365,7 +366,7 @@ test "so are they in a range" (near: End, far: End) {
 
 test "a list that goes on to something unreadable could mean anyone" (list: Written) {
   for joiner in [" to ", " and ", " as well as No. "] {
-    for gap in ["___", "...", "…", "[ ]", "(___)", "?", "IV", "3.1"] {
+    for gap in ["___", "...", "…", "[ ]", "(___)", "?", "IV", "3.1", "(6)"] {
       draft = "{list.text()}{joiner}{gap} shall pay."
       expect (draft, reports_the_gone(draft, Party.all)) == (draft, true)
     }

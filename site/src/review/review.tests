@@ -179,6 +179,7 @@ test "a range is read to its end, past a remark or a change of style" {
     "Defendants 3 to the 6th",
     "3rd defendant to No.6",
     "3rd defendant onwards",
+    "Defendants 3 (since served) onwards",
     "3rd (since served) to 6th defendants",
   )
   expect reported("{range} shall pay.") == ["{range}: 4 5"]
@@ -197,6 +198,7 @@ test "a list that breaks off isn't in order" {
     "Defendants 3 through\n\n6 shall pay.",
     "Defendants 3 to ... shall pay.",
     "Defendants 3 to [ ] shall pay.",
+    "Defendants 3 to (6) shall pay.",
     "Defendants 3 to the last shall pay.",
     "Defendants 1 and 2.1 to 2.3 shall pay.",
     "Defendants 1 and 3.1 and 4 shall pay.",
