@@ -161,8 +161,12 @@ fn after_others(tokens: Tokens, at: Int) -> Int? {
   if others_at > joiner.next { tokens.after_any(others_at, ["others", "ors"]) } else { none }
 }
 
+const open_endings: [Str; 3] = ["onwards", "onward", "et seq"]
+
 fn Listing.take_ending(edit self, tokens: Tokens, side: Side) {
-  if tokens.after_any(@next, ["onwards", "onward", "et seq"]) is some(next) {
+  after_remark = tokens.skip(after_aside(tokens, @next), [","])
+  if (tokens.after_any(@next, open_endings) else tokens.after_any(after_remark, open_endings))
+      is some(next) {
     @spans[@spans.size - 1].to = Number { side, serial: last_place }
     @next = next
     _ = @take_others(tokens, side)
@@ -177,20 +181,21 @@ fn Listing.take_ending(edit self, tokens: Tokens, side: Side) {
 // What's typed where a number has yet to be filled in.
 const blanks: [Str; 5] = [". .", "…", "?", "( )", "( _"]
 
-// Whether a list goes on to a blank, a Roman numeral or a number such as 2.1, or a range is broken
-// by a paragraph's end.
+// Whether a list goes on to a blank, or to a number such as IV, (4) or 2.1. A range also breaks off
+// at "the last", or at a paragraph's end.
 fn breaks_off(tokens: Tokens, joiner: Joiner) -> Bool {
   at = after_marker(tokens, joiner.next)
-  is_broken = tokens.text(at - 1) == "to" and tokens.has_shape(at, :blank_line)
-  is_blank =
-    (joiner.is_range or joiner.is_worded(tokens)) and tokens.after_any(at, blanks) is not none
-  is_open = joiner.is_range and tokens.after_any(at, ["last", "the last"]) is not none
-  tokens.text(at) == "_"
-    or is_blank
-    or is_open
-    or is_roman(tokens, at)
-    or is_decimal(tokens, at)
-    or is_broken
+  if tokens.text(at) == "_" or is_roman(tokens, at) or is_decimal(tokens, at) { return true }
+  if tokens.text(at - 1) == "to" and tokens.has_shape(at, :blank_line) { return true }
+  if joiner.is_range and tokens.after_any(at, ["last", "the last"]) is not none { return true }
+
+  // After only a comma, these may begin the next clause.
+  is_bracketed = tokens.text(at) == "("
+    and tokens.has_shape(at + 1, :figure)
+    and tokens.text(at + 2) == ")"
+    and not tokens.all[at].begins_line
+  (joiner.is_range or joiner.is_worded(tokens))
+    and (is_bracketed or tokens.after_any(at, blanks) is not none)
 }
 
 // Some courts number heirs as 2.1, which isn't read. A date, a sum or a measure is no such number.

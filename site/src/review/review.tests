@@ -179,6 +179,7 @@ test "a range is read to its end, past a remark or a change of style" {
     "Defendants 3 to the 6th",
     "3rd defendant to No.6",
     "3rd defendant onwards",
+    "DEFENDANTS 3 ONWARDS",
     "Defendants 3 (since served) onwards",
     "3rd (since served) to 6th defendants",
   )
