@@ -183,6 +183,15 @@ table Piece | text: Str {
   space     | " "
   gap       | "\n\n"
   hindi     | "वादी"
+  line      | "\n"
+  stop      | "."
+  slash     | "/"
+  article   | "the"
+  ending    | "th"
+  joined    | "and"
+  others    | "others"
+  honorific | "Smt"
+  alias     | "alias"
 }
 
 test "no mention of a side is ever passed over" (pieces: List<(Piece, Bool)>) {
@@ -199,6 +208,14 @@ test "no mention of a side is ever passed over" (pieces: List<(Piece, Bool)>) {
         or (it.start >= token.end and draft[it.start..].starts_with("D"))
     })
   }
+}
+
+test "any name can be looked for in any draft" (name: List<Piece>, draft: List<Piece>) {
+  var case = suit()
+  entered = "{name.map(piece => piece.text).join(" ")} ."
+  case.register.record(day("2001-01-01"), :addition, "", entrants(:second, [entered]))
+  text = (name + draft).map(piece => piece.text).join(" ")
+  expect references_in(text, case).all(it => it.start < it.end <= text.size)
 }
 
 test "any text can be read" (draft: Text) {
