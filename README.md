@@ -7,10 +7,29 @@ draft for references that the judge should see. It runs in the browser and sends
 It's written in Stet, whose pages are experimental. It has only been tried in Chromium, and its
 RTF files haven't been opened in Word itself.
 
+## Open questions for the owner
+
+1. **Should a correction be able to give a number to somebody else?** It can put any name beside a
+   number, even a dead or struck-out party's, and every earlier heading then has the new name. The
+   page can't tell that from mending a spelling. It could ask first, or keep the old name on view.
+2. **Should a doubtful list be flagged when no rule covers it?** The forms under "It still doesn't
+   follow" leave a green mark on the part that was read, and in "defendants 1 (and 4) and 3" the
+   mark covers the 4. Flagging any unread number in the same sentence, and any plural title with a
+   single number, would catch most of them, at the cost of many needless flags.
+3. **Should "4 Devi Bai", "4: Devi Bai" and "4 - Devi Bai" count as numbered in a paste?** They
+   don't, so in the original list she may become defendant 3, with the 4 in her name. Counting them
+   would refuse a list that has an address such as "12 Temple Road" on a line of its own.
+4. **Do your courts write 2.1 for 2(a), or "defendants 2/3" for two people?** The first is flagged
+   as unreadable, and the second is read as 2(c).
+5. **Should more be outstanding?** A minor whose guardian has died is still shown with that
+   guardian, and a dead party whose only heir was struck out still counts as succeeded. Neither is
+   listed.
+
 ## Using it
 
 The first visit opens a made-up partition suit. Press **New case** for your own, where a whole list
-of parties can be pasted into a name field, as "Pasting a list" says. Dates are typed with the day first.
+of parties can be pasted into a name field, as "Pasting a list" says. Dates are typed with the day
+first.
 
 - **As on** sets the date for everything below it. Type one, or drag the timeline.
 - **Heading and orders** has the memo of parties, to copy, print or download for Word (as RTF).
@@ -20,16 +39,20 @@ of parties can be pasted into a name field, as "Pasting a list" says. Dates are 
 - **Lifelines** charts who was on record when.
 - **Cases** switches between cases and downloads backups. Cases are kept only in this browser.
 
+A half-typed form isn't saved, so the browser asks before a reload would lose it. If the browser is
+killed, a draft may lose its last minute of typing. If the saved cases are damaged, the page opens
+none of them, so keep backups.
+
 ## The rules, and how far they're checked
 
 **A number is never reused.** It's proved that no two people in a case's register share a number,
-counting the dead, the struck out and those in cancelled orders, and that anyone who's added gets the
-one after the highest ever given on their side. It's proved that recording an order leaves
-all earlier entries as they were, and that once a case has an order, saving either form or
-cancelling an order keeps every number. The compiler checks that the function which saves a change
-to a case is reached only from the two forms and an order's menu. A saved case or a backup that has a
-number twice is refused as it's read. That a form shows the numbers which people then get is only
-tested.
+counting the dead, the struck out and those in cancelled orders, and that anyone who's added gets
+the one after the highest ever given on their side. It's proved that recording an order leaves all
+earlier entries as they were, and that once a case has an order, saving either form or cancelling an
+order keeps every number. That each name stays beside its number is only tested, and a correction
+may retype any name. The compiler checks that the function which saves a change to a case is reached
+only from the two forms and an order's menu. A saved case or a backup that has a number twice is
+refused as it's read. That a form shows the numbers which people then get is only tested.
 
 Two things replace the register itself, so that a typing slip can't put it out of step with the
 court's file. Undo goes back to before an entry was typed, which frees that entry's numbers. And the
@@ -75,9 +98,10 @@ read, all this is proved:
 
 **Finding the references in a draft, and reading their numbers, is only tested,** on examples and on
 generated drafts. Those have lists, ranges, heirs and names, on both sides of generated suits,
-appeals and petitions. What a sentence says beyond the party's number and name is only tested, and so
-are the paragraph numbers, the tally, the order of the points and what's outstanding in the case. So
-is all that the page draws, with up to 120 points.
+appeals and petitions. A sentence about someone who's gone is proved to give their number and name.
+The rest of it is only tested, and so are all the words of the other sentences, the paragraph
+numbers, the tally, the order of the points and what's outstanding in the case. So is all that the
+page draws, with up to 120 points.
 
 **The check never changes a word of the draft.** The compiler checks that the one function that sets
 a draft is reached only from the typing box, from Clear with its "Put it back", and from adding a
@@ -100,23 +124,32 @@ flags a number that isn't a party's on that date, a backwards range, a minor wit
 someone who had died by the date though the order came later.
 
 - A list of numbers or ordinals goes on after a comma, "and", "&", "or", "nor", "also", "so also",
-  "as well as", "along with", "alongwith" and "together with".
+  "as well as", "along with", "alongwith" and "together with". Heirs' letters may be run together,
+  as in "2(a)(b)(c)".
+- A range's ends may be in different styles, as in "the 3rd defendant to No. 6". A remark in
+  brackets or between commas may follow its first end, or any of a list of ordinals.
+- A list is flagged as unreadable if it goes on to a blank such as "___" or "...", to a number such
+  as "IV", "(4)" or "2.1", or past a blank line. So are "3 to the last" and "3 to 6th defendants". A
+  figure that begins a line as "4. Costs" does is a paragraph's, after a blank line or a bare title.
 - In a list, a number after "and", "&", "or" or "nor" is a party whatever word follows, even in
   "defendant 3 and two acres" or "and one Ram Lal". A date, a percentage or a sum never is, as in
   "4.05.2020", "4th March", "4 per cent", "50,000", "5 lakh" or "500 rupees". A figure that only
   might be one is still a party, as in "and 4 May" with no year, or "and 5000".
-- "And others", "and another" and "and two others", with any number, take in the whole side. So does
-  "along with two others".
+- "And others", "and another" and "and two others", with any number, take in the whole side. So do
+  "along with two others", "and the others", "and several others" and "et al".
 - A "No." or "Nos." outside any list begins a reference if it's straight after a comma, a semicolon,
   "and", "but" or "while". It's to the side of the last numbered reference, unless a blank line or
   the "No." of something else, such as "Gat No. 88", has come between them.
 - A suit has no respondents, so "Respondent No.4", "R4" and "R3 to R6" are flagged as numbers that
   couldn't be checked. "Ex.R4" and rules such as "O.22 R.4" are passed over.
 - A name that was typed or saved with "s/o", "son of", "aged 45" or the like in it stays as it is in
-  the heading, and is found by the part before those words. "Pasting a list" has them all.
+  the heading, and is found by the part before those words. "Pasting a list" has them all. It's
+  also found without a number, a common honorific or a bracket before it, without "c/o", "through",
+  "since" or a spaced dash after it, and by any alias. "Sita, Ram" is read as one person and as two.
 - A dash after an heir's letter begins a range, as in "2-A – 2-C" or "2A-4". If the letter repeats
   the list's own initial, as in "A2-A-4", it's read as appellants 2 to 4, which takes in more.
-- "The defendants" includes the whole side, so it gets a milder flag once anyone on it is gone.
+- "The defendants" includes the whole side, so it gets a milder flag once anyone on it is gone. So
+  does "the defendants one last opportunity", "two more weeks" or "one-sixth".
 - Where words could be read two ways, it prefers a needless flag. "Sold by D2 to D5" is taken as a
   range, and "the heirs of defendant 2" is flagged.
 
@@ -130,7 +163,14 @@ refused to copy was only tried by hand.
 Every reference that it did read is marked, so read the unmarked words yourself. It still doesn't
 follow:
 
-- "he", "the parties", part of a name, or "or others";
+- "he", "the parties", part of a name, "or others", "with others", "and the rest" or "etc.";
+- a word that's split at a line's end or run into the next, as in "DefendantNo.4", or the short
+  forms "d-4", "Ds 3 to 6" and "D.No.4";
+- a quantity that isn't among the words it knows, so "the defendants one room" is defendant 1;
+- a list after a remark in small letters with no brackets, as in "defendants 1, s/o Ram, and 4";
+- a range with a bare name between two titles, as in "defendant 3 Devi Bai to defendant 6";
+- a party who could be one more exhibit, as in "give Ex. D1 to D5" or "Exs. P1 and P2, D4 has
+  signed";
 - a number that's cut off from its list and has no "No.", as in "defendant 3 is served and 4 is
   not", "defendant 3 and the 4th" or "the 3rd defendant nor the 4th";
 - any other "No.", as in "No. 4 is absent" at the start of a sentence, "against No. 4", or "he has
@@ -144,8 +184,9 @@ follow:
 
 A list that's pasted into a blank line of a form fills a row for each person. A line's number is a
 figure followed by a full stop, a bracket or a tab. A space alone isn't enough, since "4 Devi Bai"
-can't be told from "12 Temple Road". In a numbered list, a line without a number goes on with the
-address above it. If a number is alone on its line, the name is on the next.
+can't be told from "12 Temple Road". Nor is a colon or a dash, and a date or a measure such as "2.5
+acres" is no number. In a numbered list, a line without a number goes on with the address above it.
+If a number is alone on its line, the name is on the next.
 
 **A pasted name ends at the end of its line or at a tab,** or sooner at a comma, "s/o", "d/o", "w/o"
 or "r/o". It also ends before "son of", "daughter of", "wife of", "widow of" and "resident of", and
@@ -164,13 +205,15 @@ into part of a name. Move any address out of such a name, or a draft may not fin
 **In the original list, a paste is refused if anyone would get a number other than the one beside
 them,** or if a line is an heir's, such as "2(a). Gita", or "(a) Gita" beneath a number. Nothing is
 filled in, and the form quotes the first such line. That goes for a single line too, and for a paste
-into a name that's in use. This is only tested. Inserting or removing a line afterwards renumbers
-those below it, as the form shows.
+into a name that's in use. A number may have a title, as in "D4." or "No. 4.", so an address that
+begins "No. 12." has to be joined to the line above. This is only tested. Inserting or removing a
+line afterwards renumbers those below it, as the form shows.
 
 In the form for an order, people with plain figures get the next free numbers, whatever the figures
-are. A doubtful figure, such as one of four digits or one in a list whose first line has no number,
-stays in the text, even with a tab after it. Delete it from a name, or a draft won't find that name.
-The form for adding parties refuses a line with a whole heir's number, as the original list does.
+are. A doubtful figure, such as one of four digits, one with a title or one in a list whose first
+line has no number, stays in the text, even with a tab after it. Delete it from a name, or it will
+be in the heading. The form for adding parties refuses a line with a whole heir's number, as the
+original list does.
 
 ### Pasting heirs
 
@@ -197,7 +240,7 @@ These are its limits:
   is one after a bullet, or in the middle of a line. Such a line stays in a name, or goes on with
   the heir above, and isn't checked. In a list, "3.1 Gita" has the plain figure 3, and leaves the 1.
 - A capital and a full stop, as in "A. Rohan", is an initial, even in a list that's lettered A., B.
-  and C. "p.o. Wadgaon" has no number either, and nor has a date such as "12.03.1960".
+  and C. "p.o. Wadgaon" has no number either.
 - Any other line that begins as a number does is taken for one, such as "12/1. Temple Road" or
   "(M)". Join it to the line above, and paste again.
 - A single line with a plain figure, such as "1. Gita", goes into the name as it is.
@@ -230,12 +273,14 @@ These are its limits:
 Each claim is beside the code that it's about, and the two about the whole page are in app.stet.
 `stet prove --list-claims` lists them. Longer definitions are in rules/numbering.stet,
 rules/memo_wording.stet and review/showing.stet. They're written apart from the code on purpose, so
-change both when a rule changes. rules/drawn_cases.tests generates cases for any test that needs one.
+change both when a rule changes. rules/drawn_cases.tests generates cases for any test that needs
+one.
 
 It uses Stet's look, icons, dialogs, menus, tabs, toasts, tooltips, combobox, file button and undo.
 These parts were left:
 
-- extra/tree_view and extra/data_table, since a heading is a document whose lines never fold or sort.
+- extra/tree_view and extra/data_table, since a heading is a document whose lines never fold or
+  sort.
 - extra/code_view's field, since it doesn't wrap lines and has only one kind of mark.
 - extra/diff_view, since a court wants each amendment as a dated remark, and not as a comparison.
 - extra/panes, since the columns scroll with the page, and stack on a phone.
