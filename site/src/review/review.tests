@@ -270,3 +270,39 @@ test "two people in a list aren't taken for a third who has both their names" {
   draft = each("Bhim, Rao and Asha shall pay.", "Notice has gone to Bhim. Rao shall prove it.")
   expect reviewed(draft, case: mourning(each("Bhim", "Rao"))).count(:flagged) == 1
 }
+
+test "a short form with a full stop isn't a number such as 2.1" {
+  draft = each(
+    "D.1 and D.3 are present.",
+    "Pltf.2 and Deft.3 are present.",
+    "P.1(a), P.1(b) and P.2 are present.",
+    "The 1st defendant and PW.2 were present.",
+  )
+  expect reviewed(draft).points.is_empty()
+}
+
+test "nor is an exhibit, a section or a sum" {
+  party = each("No.1", "No.2(a)")
+  clause = each(
+    "Exh.45 is a will",
+    "Sec.6 applies",
+    "O.22 R.4 applies",
+    "Rs.50,000 was paid",
+    "S. 6 applies",
+    "P. W. 2 lied",
+  )
+  expect reported("According to defendant {party}, {clause}.") == ["defendant {party}: in order"]
+}
+
+test "short forms with full stops make ranges and lists" {
+  [point] = reviewed("D.3 to D.6 called absent.").points else panic("not one point")
+  expect (point.quote, point.remainder) == ("D.3 to D.6", "defendants 3 and 6")
+  expect point.reasons.map(it => copy it.cut(',').0) == ["Defendant 4", "Defendant 5"]
+  expect reported("D.1 and D.4 are present.") == ["D.1: in order", "D.4: 4"]
+}
+
+test "a number such as 2.1 is unreadable however it's introduced" {
+  list = each("Defendants 1 and 2.1", "Defendants 1 and two.1", "D.1 and D.2.1", "D1 and D2.1")
+  expect reviewed("{list} are absent.").points.map(point => point.reasons.last())
+    == [some("The number couldn't be read, so it could be anyone on that side.")]
+}
