@@ -22,6 +22,7 @@ table Opening | text: Str {
   bare        | "defendant "
   plural      | "Defendants "
   short       | "D"
+  stopped     | "D."
 }
 
 // After a conjunction, a number is a party whatever word follows it.
@@ -251,6 +252,8 @@ test "R4 is checked just as “respondent No.4” is, in any kind of case" (
 table End       | before: Str       | after: Str {
   titled        | "defendant No."   | ""
   short         | "D"               | ""
+  stopped       | "D."              | ""
+  abbreviated   | "Deft."           | ""
   ordinal       | "the "            | " defendant"
   titled_ending | "defendant Nos. " | ""
   figure        | ""                | ""
@@ -289,7 +292,7 @@ test "a range takes in all between its ends, however each is written and whateve
   if Int(low) >= Int(high) { return }
   between = Party.all.filter(party => Int(low) <= Int(party) <= Int(high))
   for remark in remarks {
-    for near in [End.titled, :short, :ordinal, :titled_ending] {
+    for near in [End.titled, :short, :stopped, :abbreviated, :ordinal, :titled_ending] {
       draft = "Notice to {near.text(low)}{remark} to {far.text(high)} shall issue."
       expect (draft, is_read_past(remark, draft, between)) == (draft, true)
     }
@@ -339,7 +342,7 @@ fn with_each_break(words: Str) -> List<Text> {
 }
 
 test "wherever a blank line falls in a list, whoever is gone is still reported" (list: Written) {
-  if list.opening == :short { return }
+  if list.opening is :short | :stopped { return }
   for broken in with_each_break(list.text()) {
     expect (broken, reports_the_gone("{broken} shall pay.", list.parties())) == (broken, true)
   }
@@ -353,7 +356,7 @@ test "so are they in a list of ordinals" (first: Party, rest: Items) {
 }
 
 test "so are they in a range" (near: End, far: End) {
-  if near is not :titled | :short | :ordinal { return }
+  if near is not :titled | :short | :stopped | :ordinal { return }
   for dash in ["to", "through", "-"] {
     // "Defendant - 6" is one defendant, so a dash after a title doesn't begin a range.
     if near == :ordinal and dash == "-" { continue }
@@ -434,4 +437,58 @@ test "exhibits are never parties, and those who are given them always are" (
   if last.is_defendants and not last.is_range { return }
   list = Written { opening: :short, first, rest }
   expect is_one_reference("Supply {exhibits} to {list.text()}.", list.parties())
+}
+
+// One of several short forms in a row. `is_range` puts "to" before it, in place of the link.
+data Short { link: Link, is_range: Bool, is_plaintiff: Bool, party: Party, is_heir: Bool }
+
+fn Short.text(self, stop: Str) -> Text {
+  "{if @is_range { " to " } else { @link.text }}{if @is_plaintiff { "P" } else { "D" }}{stop}"
+    + "{@party.figure}{if @is_heir { "(b)" } else { "" }}"
+}
+
+type Shorts = List<(Short, Bool)> where it.size <= 4
+
+test "D.3 is read as D3 is, anywhere in a list" (list: Written, shorts: Shorts) {
+  plain = shorts.map(((short, _)) => short.text("")).join("")
+  mixed = shorts.map(((short, has_stop)) => short.text(if has_stop { "." } else { "" })).join("")
+  for before in [list.text(), "The {list.first.ordinal} defendant"] {
+    expect outcomes("{before}{mixed} shall pay.", :suit)
+      == outcomes("{before}{plain} shall pay.", :suit)
+  }
+}
+
+// What a draft cites or pays, with "#" for a figure.
+const citations: [Str; 24] = [
+  "Exh.#", "Exh. #", "Exh-#", "Ex.P#", "Ex.D.#", "Exh.#.1", "PW.#", "DW-#", "P.W.#", "D. W. #",
+  "Sec.#", "S.#", "S. #", "ss. # and 5", "u/s.#", "Art.#", "Cl.#.2", "O.# R.4", "O. # R. 4",
+  "Rs.#", "Rs. #", "Rs.#,000", "Rs.#.50", "₹.#",
+]
+
+test "an exhibit, a witness, a section or a sum leaves the reference before it as it was" (
+  list: Written,
+  link: Link,
+  figure: u8,
+) {
+  for words in [
+    list.text(),
+    "The {list.first.ordinal} defendant",
+    "Defendant 2(a)",
+    "{list.text()} (served)",
+  ] {
+    alone = outcomes("{words} is so.", :suit)
+    for citation in citations {
+      for gap in [link.text, " to ", " "] {
+        draft = "{words}{gap}{citation.replace("#", "{figure}")} is so."
+        expect (draft, outcomes(draft, :suit) == alone) == (draft, true)
+      }
+    }
+  }
+}
+
+test "a number such as 2.1 hides nobody, whatever title it has" (list: Written, link: Link) {
+  for title in ["", "No.", "D", "D.", "D-", "Deft.", "defendant "] {
+    draft = "{list.text()}{link.text}{title}2.1 shall pay."
+    expect (draft, reports_the_gone(draft, Party.all)) == (draft, true)
+  }
 }
