@@ -119,9 +119,10 @@ only tested.
 ## What the check reads
 
 It reads English: "defendants two to five", "Deft. Nos. 1, 3 & 4", "the 2nd defendant", "D2–D5",
-"2(a) to (c)", "2/1", and parties' full names. It passes over exhibits such as "Ex. D2". It also
-flags a number that isn't a party's on that date, a backwards range, a minor with no guardian, and
-someone who had died by the date though the order came later.
+"D.3", "2(a) to (c)", "2/1", and parties' full names. It passes over exhibits such as "Ex. D2", and
+an exhibit, a witness, a section or a sum such as "Rs.500" leaves the reference before it as it was.
+It also flags a number that isn't a party's on that date, a backwards range, a minor with no
+guardian, and someone who had died by the date though the order came later.
 
 - A list of numbers or ordinals goes on after a comma, "and", "&", "or", "nor", "also", "so also",
   "as well as", "along with", "alongwith" and "together with". Heirs' letters may be run together,
@@ -151,7 +152,8 @@ someone who had died by the date though the order came later.
 - "The defendants" includes the whole side, so it gets a milder flag once anyone on it is gone. So
   does "the defendants one last opportunity", "two more weeks" or "one-sixth".
 - Where words could be read two ways, it prefers a needless flag. "Sold by D2 to D5" is taken as a
-  range, and "the heirs of defendant 2" is flagged.
+  range, and "the heirs of defendant 2" is flagged. A letter and a spaced figure may be taken for an
+  heir, as in "defendant 2A, S. 6" or "defendant 2(a) and D. 3".
 
 Where a numbered reference includes someone who's gone, "Those who remain" lists the rest, and its
 **Copy** button puts those words on the clipboard. **It only tells who's on record, and the sentence
@@ -165,7 +167,7 @@ follow:
 
 - "he", "the parties", part of a name, "or others", "with others", "and the rest" or "etc.";
 - a word that's split at a line's end or run into the next, as in "DefendantNo.4", or the short
-  forms "d-4", "Ds 3 to 6" and "D.No.4";
+  forms "d-4", "d.4", "Ds 3 to 6" and "D.No.4";
 - a quantity that isn't among the words it knows, so "the defendants one room" is defendant 1;
 - a list after a remark in small letters with no brackets, as in "defendants 1, s/o Ram, and 4";
 - a range with a bare name between two titles, as in "defendant 3 Devi Bai to defendant 6";

@@ -1,7 +1,7 @@
 // Reads one party's number. Each reader returns the position after it too.
 import ../rules/number { Number, Place, Side, Span, place_label }
 import ./joiners { joiner_at }
-import ./numerals { cardinal, ordinal }
+import ./numerals { cardinal, is_paragraph_number, ordinal }
 import ./tokens { Tokens }
 
 const most_heirs = 99
@@ -91,11 +91,20 @@ fn bare_place(tokens: Tokens, at: Int, depth: Size) -> (Place, Int)? {
   (try read_place(tokens.text(at), depth), at + 1)
 }
 
-// Whether the letter only begins something, such as "D-5", "P.W.1" or "s/o".
+// Whether the letter only begins something, such as "D-5", "P.W.1", "P. W. 1" or "s/o".
 pub fn is_initial(tokens: Tokens, at: Int) -> Bool {
   tokens.has_shape(at, :word)
     and (tokens.has_shape(tokens.skip(at + 1, ["-"]), :figure)
-      or (tokens.is_any(at + 1, [".", "/"]) and tokens.is_attached(at + 2)))
+      or (tokens.is_any(at + 1, [".", "/"]) and tokens.is_attached(at + 2))
+      or (tokens.after(at + 1, ". w .") is not none and tokens.has_shape(at + 4, :figure)))
+}
+
+// Whether the word leads to a figure of its own, as in "S. 6", "Rs.500", "Ex.P1" or "P.W.2".
+pub fn is_citation(tokens: Tokens, at: Int) -> Bool {
+  next = tokens.skip(at + 1, [".", "-"])
+  is_letter = tokens.has_shape(next, :word) and tokens.text(next).size == 1
+  figure_at = if is_letter { tokens.skip(next + 1, [".", "-"]) } else { next }
+  tokens.has_shape(figure_at, :figure) and not is_paragraph_number(tokens, figure_at)
 }
 
 // Whether it could be the "a" of 2(a), or the "iv" of 2(a)(iv).

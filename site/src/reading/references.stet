@@ -8,7 +8,7 @@ import ./joiners { after_marker, joiner_at, joiners_from }
 import ./labels { number_at }
 import ./markers { changes_subject, loose_marker_at }
 import ./names { named_references }
-import ./spans { Listing, numbered_list, ordinal_list }
+import ./spans { Listing, is_decimal, numbered_list, ordinal_list }
 import ./titles { Title, title_at }
 import ./tokens { Tokens }
 
@@ -116,6 +116,11 @@ fn continues_respondents(before: Mention, after: Mention, tokens: Tokens) -> Boo
 
 fn mention_at(tokens: Tokens, at: Int, proceeding: Proceeding) -> Mention? {
   if short_form_at(tokens, at, proceeding) is some((side, figure_at)) {
+    if side is some(known) and is_decimal(tokens, figure_at) {
+      unread = Listing { spans: [Span.whole(known)], next: figure_at + 3, is_cut_short: true }
+      return numbered_mention(at, figure_at, side, unread)
+    }
+
     listing = try numbered_list(tokens, figure_at, side else :first, false)
     return numbered_mention(at, figure_at, side, listing)
   }

@@ -6,9 +6,9 @@ import ./amounts { after_count, after_thousands, is_date_or_amount }
 import ./joiners {
   Joiner, after_aside, after_marker, broken_joiner_at, is_part_of_name, joiner_at, joiners_from,
 }
-import ./labels { is_initial, later_number, number_at, ordinal_number, range_of_heirs }
+import ./labels { is_citation, is_initial, later_number, number_at, ordinal_number, range_of_heirs }
 import ./numerals {
-  is_joined_to_figure, is_longer_figure, is_paragraph_number, is_roman, is_unit, ordinal,
+  cardinal, is_joined_to_figure, is_longer_figure, is_paragraph_number, is_roman, is_unit, ordinal,
 }
 import ./titles { is_title }
 import ./tokens { Tokens }
@@ -85,9 +85,18 @@ fn Listing.take_number(edit self, tokens: Tokens, at: Int, is_plural: Bool) -> B
 
   (start, number, next) = number_after(tokens, joiner, @last().to) else return false
   if is_never_party(tokens, start, joiner) { return false }
+
+  // After "2(a)", "S. 6" is a section. After "2A", its S may be an heir who ends a sentence.
+  is_section =
+    tokens.after_any(start, ["s .", "ss .", "o ."]) is not none and is_citation(tokens, start)
+  if is_section and tokens.text(@next - 1) == ")" { return false }
   if joiner.is_range or not joiner.has_conjunction {
     // Orders speak of a sale "to one Ram Lal".
-    if tokens.text(start) == "one" and is_part_of_name(tokens, start + 1) { return false }
+    if tokens.text(start) == "one"
+        and is_part_of_name(tokens, start + 1)
+        and not is_citation(tokens, start + 1) {
+      return false
+    }
   }
 
   if not (is_plural or joiner.is_range or joiner.has_conjunction) {
@@ -173,7 +182,8 @@ fn Listing.take_ending(edit self, tokens: Tokens, side: Side) {
   } else if joiners_from(tokens, @next).first_where(it => breaks_off(tokens, it)) is some(joiner) {
     @is_cut_short = true
     @next = joiner.next
-  } else if is_decimal(tokens, @next - 1) or goes_on_after_blank_line(tokens, @next, @last().to) {
+  } else if has_decimal_part(tokens, @next - 1)
+      or goes_on_after_blank_line(tokens, @next, @last().to) {
     @is_cut_short = true
   }
 }
@@ -198,8 +208,14 @@ fn breaks_off(tokens: Tokens, joiner: Joiner) -> Bool {
     and (is_bracketed or tokens.after_any(at, blanks) is not none)
 }
 
-// Some courts number heirs as 2.1, which isn't read. A date, a sum or a measure is no such number.
-fn is_decimal(tokens: Tokens, at: Int) -> Bool {
+// Some courts number heirs as 2.1, which isn't read. "D.3" and "Rs.500" are no such numbers.
+pub fn is_decimal(tokens: Tokens, at: Int) -> Bool {
+  cardinal(tokens, at) is not none and has_decimal_part(tokens, at)
+}
+
+// Whether a number that ends with this token goes on as 2.1 does, and isn't a date, a sum or a
+// measure.
+fn has_decimal_part(tokens: Tokens, at: Int) -> Bool {
   tokens.text(at + 1) == "."
     and is_joined_to_figure(tokens, at)
     and not is_date_or_amount(tokens, at)

@@ -306,3 +306,13 @@ test "a number such as 2.1 is unreadable however it's introduced" {
   expect reviewed("{list} are absent.").points.map(point => point.reasons.last())
     == [some("The number couldn't be read, so it could be anyone on that side.")]
 }
+
+test "an heir's letter that ends a sentence isn't taken for a section" {
+  draft = each("Serve defendants 2A to S. 6 weeks are granted.", "Serve D2(a) to S.\n6. Costs")
+  expect reviewed(draft).findings[0].gone.map(line => line.number.label()) == ["2(b)"]
+}
+
+test "a sum after “one” isn't taken for a name, as in “one Ram Lal”" {
+  expect reported("Pay plaintiffs two along with one Rs.500 each.")
+    == ["plaintiffs two along with one: 1"]
+}
