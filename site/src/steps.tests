@@ -32,6 +32,12 @@ pub fn add_defendant(tab: BrowserTab, date: Str, number: Int, name: Str) {
   tab.click("Save order")
 }
 
+// Opens the form that corrects an order, given as in "Case filed, 20.04.1998".
+pub fn correct(tab: BrowserTab, order: Str) {
+  tab.click("Change: {order}")
+  tab.click("Correct…")
+}
+
 pub fn problem(tab: BrowserTab) -> Text { tab.texts(css("form [role=alert]")).join("") }
 
 // Asha against Bhim and Chandan, filed in 2010.

@@ -1,14 +1,9 @@
 import test_tabs { BrowserTab, css, open_tab }
-import ../steps { add_defendant, begin_order, defendants, problem, start_case }
+import ../steps { add_defendant, begin_order, correct, defendants, problem, start_case }
 
 with test_tabs
 
 const example = "Regular Civil Suit No. 214 of 1998"
-
-fn correct_filing(tab: BrowserTab, date: Str) {
-  tab.click("Change: Case filed, {date}")
-  tab.click("Correct…")
-}
 
 test "a new case opens with its own heading, and is the one open after a reload" {
   tab = open_tab("/")
@@ -39,13 +34,13 @@ test "a half-filled case says what's missing, in its own titles" {
 test "the original list can be retyped until the first order, and not after" {
   tab = open_tab("/")
   start_case(tab)
-  correct_filing(tab, "01.02.2010")
+  correct(tab, "Case filed, 01.02.2010")
   tab.click("Remove defendant 1")
   tab.click("Save case")
   expect tab.texts(css(".side-second li")) == ["1. Chandan"]
 
   add_defendant(tab, "01.01.2011", 2, "Devi")
-  correct_filing(tab, "01.02.2010")
+  correct(tab, "Case filed, 01.02.2010")
   tab.click("Another defendant")
   expect tab.is_visible("Remove defendant 3") and not tab.is_visible("Remove defendant 1")
   tab.type("Name of defendant 1", "Chandan Lal")
@@ -56,7 +51,7 @@ test "the original list can be retyped until the first order, and not after" {
 
 test "the filing can't be moved to after an order" {
   tab = open_tab("/")
-  correct_filing(tab, "20.04.1998")
+  correct(tab, "Case filed, 20.04.1998")
   tab.type("Date of filing", "01.01.2002")
   tab.click("Save case")
   expect problem(tab) == "The case can't have been filed after its order dated 16.07.2001."
@@ -65,7 +60,7 @@ test "the filing can't be moved to after an order" {
 test "retyping the list can't erase an order that another tab has just recorded" {
   one = open_tab("/")
   start_case(one)
-  correct_filing(one, "01.02.2010")
+  correct(one, "Case filed, 01.02.2010")
   other = open_tab("/")
   add_defendant(other, "01.01.2011", 3, "Devi")
   one.click("Save case")
