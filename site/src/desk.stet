@@ -5,6 +5,7 @@ import extra/undo
 import ./calendar
 import ./forms/people { Problem }
 import ./forms/refusals { changed_elsewhere }
+import ./forms/renaming { amend }
 import ./rules/case { Case }
 import ./rules/example { example_case }
 
@@ -59,7 +60,9 @@ pub fn change(make_change: pure fn(edit Case) fails Problem) {
   before = @shelf.change(it => {
     edit changing = it.cases.get(id) else fail Problem { text: changed_elsewhere }
     was = copy changing
-    make_change(edit changing)
+    var amended = copy changing
+    make_change(edit amended)
+    amend(edit changing, amended, [])
     was
   })
 
