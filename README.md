@@ -9,19 +9,16 @@ RTF files haven't been opened in Word itself.
 
 ## Open questions for the owner
 
-1. **Should a correction be able to give a number to somebody else?** It can put any name beside a
-   number, even a dead or struck-out party's, and every earlier heading then has the new name. The
-   page can't tell that from mending a spelling. It could ask first, or keep the old name on view.
-2. **Should a doubtful list be flagged when no rule covers it?** The forms under "It still doesn't
+1. **Should a doubtful list be flagged when no rule covers it?** The forms under "It still doesn't
    follow" leave a green mark on the part that was read, and in "defendants 1 (and 4) and 3" the
    mark covers the 4. Flagging any unread number in the same sentence, and any plural title with a
    single number, would catch most of them, at the cost of many needless flags.
-3. **Should "4 Devi Bai", "4: Devi Bai" and "4 - Devi Bai" count as numbered in a paste?** They
+2. **Should "4 Devi Bai", "4: Devi Bai" and "4 - Devi Bai" count as numbered in a paste?** They
    don't, so in the original list she may become defendant 3, with the 4 in her name. Counting them
    would refuse a list that has an address such as "12 Temple Road" on a line of its own.
-4. **Do your courts write 2.1 for 2(a), or "defendants 2/3" for two people?** The first is flagged
+3. **Do your courts write 2.1 for 2(a), or "defendants 2/3" for two people?** The first is flagged
    as unreadable, and the second is read as 2(c).
-5. **Should more be outstanding?** A minor whose guardian has died is still shown with that
+4. **Should more be outstanding?** A minor whose guardian has died is still shown with that
    guardian, and a dead party whose only heir was struck out still counts as succeeded. Neither is
    listed.
 
@@ -49,10 +46,16 @@ none of them, so keep backups.
 counting the dead, the struck out and those in cancelled orders, and that anyone who's added gets
 the one after the highest ever given on their side. It's proved that recording an order leaves all
 earlier entries as they were, and that once a case has an order, saving either form or cancelling an
-order keeps every number. That each name stays beside its number is only tested, and a correction
-may retype any name. The compiler checks that the function which saves a change to a case is reached
-only from the two forms and an order's menu. A saved case or a backup that has a number twice is
-refused as it's read. That a form shows the numbers which people then get is only tested.
+order keeps every number. The compiler checks that the function which saves a change to a case is
+reached only from the two forms and an order's menu. A saved case or a backup that has a number
+twice is refused as it's read. That a form shows the numbers which people then get is only tested.
+
+**Once a case has an order, no correction changes the name beside a number until you confirm it.**
+The question gives each such number with its old and new names. Going back saves nothing and keeps
+the form as it was typed. It's proved that the check on names holds back just the corrections with
+an unconfirmed change of name, and that nothing counts as confirmed without a yes. That saving goes
+through that check, what the question says, and that the yes is for the names that it showed are
+only tested. Undo and Redo don't ask.
 
 Two things replace the register itself, so that a typing slip can't put it out of step with the
 court's file. Undo goes back to before an entry was typed, which frees that entry's numbers. And the

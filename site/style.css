@@ -22,6 +22,9 @@
 /* The look narrows paragraphs for reading, which would put centered ones off center. */
 p { max-width: none }
 
+/* A question about several names gives each a line. */
+dialog.confirm p { white-space: pre-line }
+
 /* Two columns, each under a bar with its title and its buttons. */
 .spread { display: grid; grid-template-columns: minmax(0, 7fr) minmax(0, 5fr); gap: 2rem; align-items: start }
 .spread.even { grid-template-columns: repeat(2, minmax(0, 1fr)) }

@@ -22,6 +22,10 @@ claim never uses drafting.set_draft except [
 // Apart from Undo and Redo, a case is changed only by these, through forms that keep its numbers.
 claim never uses desk.change except [case_dialog.store, OrderDialog, orders.set_cancelled]
 
+// No change of name counts as confirmed until the typist has said yes.
+claim before desk.commit(_, confirmed) { confirmed.is_empty() or dialog.confirm returned true }
+claim never uses desk.commit except [desk.change]
+
 view Page() {
   var is_starting_case = false
 

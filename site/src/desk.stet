@@ -2,10 +2,11 @@
 import json { Json }
 import storage
 import extra/undo
+import widgets/dialog
 import ./calendar
 import ./forms/people { Problem }
 import ./forms/refusals { changed_elsewhere }
-import ./forms/renaming { amend }
+import ./forms/renaming { Renaming, Unconfirmed, amend }
 import ./rules/case { Case }
 import ./rules/example { example_case }
 
@@ -55,14 +56,35 @@ pub fn remove(id: Int) {
   if id == @open_id { @history.clear() }
 }
 
-pub fn change(make_change: pure fn(edit Case) fails Problem) {
+// Asks first if the change would put another name beside a number. It's false if the typist goes
+// back, and then nothing is saved.
+pub fn change(make_change: pure fn(edit Case) fails Problem) -> Bool {
+  commit(make_change, []) catch Unconfirmed(question) {
+    is_one = question.renamings.size == 1
+    is_sure = await dialog.confirm(
+      if is_one { "Change this party's name?" } else { "Change these parties' names?" },
+      detail: question.warning(),
+      accept: if is_one { "Change the name" } else { "Change the names" },
+      decline: "Go back",
+      is_destructive: true,
+    )
+    if not is_sure { return false }
+    commit(make_change, question.renamings) catch Unconfirmed(_) {
+      fail Problem { text: changed_elsewhere }
+    }
+  }
+
+  true
+}
+
+fn commit(make_change: pure fn(edit Case) fails Problem, confirmed: [Renaming]) {
   id = @open_id
   before = @shelf.change(it => {
     edit changing = it.cases.get(id) else fail Problem { text: changed_elsewhere }
     was = copy changing
     var amended = copy changing
     make_change(edit amended)
-    amend(edit changing, amended, [])
+    amend(edit changing, amended, confirmed)
     was
   })
 

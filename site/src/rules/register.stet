@@ -71,6 +71,12 @@ pub fn Register.file(date: Date, parties: [Entrant]) -> Register {
 pub fn Register.filed_on(self) -> Date { @orders[0].date }
 
 pub fn Register.party(self, number: Number) -> Party? {
+  claim every order in @orders {
+    every party in order.newcomers {
+      if party.number == number { result == party }
+    }
+  }
+
   for order in @orders {
     if order.newcomers.first_where(party => party.number == number) is some(party) { return party }
   }

@@ -16,14 +16,17 @@ pub view CaseDialog(initial: CaseForm, on.close) {
   var problem: Text? = none
   var refused_paste: Text? = none
 
-  fn save() {
+  action save() {
+    skip if running
+
+    @problem = none
     @refused_paste = none
-    store(@form) catch refused {
+    is_done = await store(@form) catch refused {
       @problem = refused.text
       return
     }
 
-    on.close()
+    if is_done { await on.close() }
   }
 
   <FormDialog
@@ -72,13 +75,14 @@ pub view CaseDialog(initial: CaseForm, on.close) {
   </FormDialog>
 }
 
-fn store(form: CaseForm) {
+fn store(form: CaseForm) -> Bool {
   today = calendar.today
-  if form.original is none {
-    drafting.add_with_draft(form.read(today), "")
-  } else {
-    desk.change(case => form.save(edit case, today))
+  if form.original is not none {
+    return await desk.change(case => form.save(edit case, today))
   }
+
+  drafting.add_with_draft(form.read(today), "")
+  true
 }
 
 view SideFields(form: CaseForm, side: Side, edit rows: List<Row>, on.check_paste: Text?) {

@@ -46,6 +46,7 @@ test "the original list can be retyped until the first order, and not after" {
   tab.type("Name of defendant 1", "Chandan Lal")
   tab.type("Name of defendant 3", "Bhim")
   tab.click("Save case")
+  tab.click("Change the name")
   expect tab.texts(css(".side-second .who")) == ["Chandan Lal", "Devi", "Bhim"]
 }
 

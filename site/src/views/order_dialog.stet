@@ -41,19 +41,24 @@ pub view OrderDialog(case: Case, initial: OrderForm, on.close) {
     @refused_paste = none
   }
 
-  fn save() {
+  action save() {
+    skip if running
+
+    @problem = none
     @refused_paste = none
     (filled, today) = (@form, calendar.today)
-    desk.change(it => filled.save(edit it, today)) catch refused {
+    is_done = await desk.change(it => filled.save(edit it, today)) catch refused {
       @problem = refused.text
       return
     }
+
+    if not is_done { return }
 
     // Otherwise the heading on the screen wouldn't have the order that was just saved.
     date = read_date(filled.date) else today
     if date > calendar.as_on { calendar.go_to_today() }
     toasts.show("Saved the order dated {dotted(date)}.", kind: :success)
-    on.close()
+    await on.close()
   }
 
   <FormDialog

@@ -60,11 +60,11 @@ view OrderMenu(original: Original, on.correct: Original) {
     view label() { <Icon name={icons.ellipsis}/> }
     <MenuItem on.click={on.correct(original)}><Icon name={icons.pencil}/>"Correct…"</MenuItem>
     if order.is_cancelled {
-      <MenuItem on.click={set_cancelled(original, false)}>
+      <MenuItem on.click={await set_cancelled(original, false)}>
         <Icon name={icons.rotate_ccw}/>"Restore"
       </MenuItem>
     } else if order.kind() != :filing {
-      <MenuItem on.click={set_cancelled(original, true)}>
+      <MenuItem on.click={await set_cancelled(original, true)}>
         <Icon name={icons.ban}/>"Cancel this order"
       </MenuItem>
     }
@@ -72,7 +72,7 @@ view OrderMenu(original: Original, on.correct: Original) {
 }
 
 fn set_cancelled(original: Original, is_cancelled: Bool) {
-  desk.change(
+  _ = await desk.change(
     case => revise(edit case, original, Order { ..original.order, is_cancelled }, [])
   ) catch refused {
     toasts.show(refused.text, kind: :error, duration: 12s)

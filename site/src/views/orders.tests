@@ -16,6 +16,7 @@ test "a correction changes a name and adds a forgotten heir, and moves no number
   expect tab.is_visible("Remove heir 2(d)")
   tab.type("Name of heir 2(d)", "Usha More")
   tab.click("Save order")
+  tab.click("Change the name")
   expect defendants(tab)[1..8]
     == ["2.", "2(a).", "2(b).", "2(b)(i).", "2(b)(ii).", "2(c).", "2(d)."]
   expect tab.is_visible("Parvatibai Patil, widow, r/o Wadgaon")

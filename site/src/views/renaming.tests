@@ -1,12 +1,12 @@
 // A correction that changes a party's name asks first, in either form.
 import test_tabs { BrowserTab, css, open_tab }
-import ../steps { correct, start_case }
+import ../steps { correct, problem, start_case }
 
 with test_tabs
 
 const warning = "Earlier headings will change too. A different person needs a new number."
 
-fn question(tab: BrowserTab) -> List<Text> { tab.texts(css("dialog:not(.form-dialog) p")) }
+fn question(tab: BrowserTab) -> List<Text> { tab.texts(css("dialog.confirm p")) }
 
 // The names in the heading that are beside these defendants' numbers.
 fn names(tab: BrowserTab, labels: [Str]) -> List<Text> {
@@ -75,4 +75,32 @@ test "other corrections don't ask" {
   tab.click("Save case")
   expect tab.count(css("dialog")) == 0
   expect tab.texts(css(".side-second .who")) == ["Ganesh More", "Chandan"]
+}
+
+test "a correction that's refused doesn't ask" {
+  tab = open_tab("/")
+  correct(tab, "Case filed, 20.04.1998")
+  tab.type("Name of defendant 2", "Ganesh More")
+  tab.type("Date of filing", "01.01.2002")
+  tab.click("Save case")
+  expect question(tab).is_empty() and problem(tab).starts_with("The case can't have been filed")
+
+  tab.type("Date of filing", "01.01.1998")
+  tab.click("Save case")
+  tab.click("Go back")
+  expect problem(tab) == ""
+}
+
+test "a yes doesn't cover a name that another tab has changed since the question" {
+  (one, other) = (open_tab("/"), open_tab("/"))
+  for (tab, name) in [(one, "Ganesh More"), (other, "Parvatibai Patil")] {
+    correct(tab, "Heirs substituted, 10.06.2004")
+    tab.type("Name of heir 2(a)", name)
+    tab.click("Save order")
+  }
+
+  other.click("Change the name")
+  one.click("Change the name")
+  expect problem(one).starts_with("This case has been changed in another tab.")
+  expect names(one, ["2(a)"]) == ["Parvatibai Patil"]
 }
