@@ -1,5 +1,5 @@
 import test_tabs { css, open_tab }
-import ../steps { look_at }
+import ../steps { begin_order, look_at }
 
 with test_tabs
 
@@ -24,4 +24,22 @@ test "a bar and the cursor are drawn at their dates" {
   expect (bar.x - axis.x - axis.width * 2243.0 / 10542.0).abs() < 1.0
   expect (bar.width - axis.width * 6325.0 / 10542.0).abs() < 1.0
   expect (tab.bounding_box(css(".cursor")).x + 1.0 - axis.x - axis.width / 2.0).abs() < 1.0
+}
+
+test "a dead party isn't charted as succeeded while their only heir stands struck out" {
+  tab = open_tab("/")
+  begin_order(tab, "Substitute heirs", "01.02.2025", "D5")
+  tab.type("Name of heir 5(a)", "Salma Shaikh")
+  tab.click("Save order")
+  tab.click("Lifelines")
+  expect tab.count(css(".track .end.deceased")) == 4
+
+  tab.click("Heading and orders")
+  begin_order(tab, "Strike out", "01.06.2025", "Salma")
+  tab.click("Save order")
+  tab.click("Lifelines")
+  expect tab.count(css(".track .end.deceased")) == 3
+  expect tab.is_visible(
+    "Yusuf Shaikh: Deceased, with no heirs on record, from 01.06.2025 to 01.03.2027"
+  )
 }
