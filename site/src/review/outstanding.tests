@@ -1,10 +1,17 @@
 // What's outstanding in a case on a date, and what a draft is told about it.
+import json
+import time { Date }
 import ../output/documents { note_paragraphs, plain_text }
 import ../rules/case { Case }
+import ../rules/drawn_cases { date_in }
+import ../rules/english { capitalized }
 import ../rules/example { example_case }
 import ../rules/fixtures { day, defendant, entrants }
+import ../rules/lifelines { lifelines }
 import ../rules/memo { memo_on }
-import ../rules/order { Act }
+import ../rules/number { Number }
+import ../rules/order { Act, Order }
+import ../rules/register { Register }
 import ./review { Review, review }
 
 fn outstanding(case: Case, date: Str, party: Str) -> List<Text> {
@@ -30,4 +37,92 @@ test "a dead party whose only heir is struck out has no legal representative, un
     == [sentence, "Defendant 5(a), Salma Shaikh, was struck out by order dated 01.06.2025."]
   note = plain_text(note_paragraphs(memo_on(case, day("2025-06-01")), checked))
   expect note.lines().count(line => line.trim() == sentence) == 2
+}
+
+// The drawn cases below have one small family, so that their orders often meet. `back` counts from
+// the newest person, and the order is dated `delay` years after they joined. One order in six
+// is cancelled.
+type Upto = Int where 0 <= it <= 2
+type Move = heirs(are_two: Bool) | death | striking_out
+type Die = Int where 1 <= it <= 6
+data Entry { move: Move, back: Upto, delay: Upto, die: Die }
+type Entries = List<Entry> where it.size <= 10
+
+const names: [Str; 3] = ["Gita Rao", "Hari Rao", "Indu Rao"]
+
+fn family(entries: Entries) -> Case {
+  var register = Register.file(date_in(0), entrants(:first, ["Asha"]) + entrants(:second, ["Bhim"]))
+  for entry in entries {
+    people =
+      register.orders.flat_map(it => it.numbers().map(number => (number, it.date.year - 2000)))
+    (subject, joined) = people[people.size - 1 - entry.back % people.size]
+    (act, count) = match entry.move {
+      :heirs(are_two) => (Act.substitution(subject, none), if are_two { 2 } else { 1 })
+      :death => (Act.death(subject, none), 0)
+      :striking_out => (Act.striking_out(subject), 0)
+    }
+
+    heirs = entrants(subject.side, List.filled_by(count, i => names[(people.size + i) % 3]))
+    register.record(date_in(joined + entry.delay), act, "", heirs) catch _ { continue }
+    last = register.orders.size - 1
+    if entry.die == 3 {
+      register.revise(last, Order { ..register.orders[last], is_cancelled: true }, [])
+    }
+  }
+
+  Case { ..example_case(), register }
+}
+
+// Each date on which something changes, and the day before it.
+fn turning_points(case: Case) -> List<Date> {
+  case.register.dates().flat_map(date => [date.plus_days(-1) else panic("too early"), date])
+}
+
+fn made_by(case: Case, date: Date) -> List<Order> {
+  case.register.orders.filter(order => not order.is_cancelled and order.date <= date)
+}
+
+fn is_struck_out(party: Number, orders: [Order]) -> Bool {
+  orders.any(order => order.act == :striking_out(party))
+}
+
+fn records_death(order: Order, party: Number) -> Bool {
+  (order.act is :death(dead, _) | :substitution(dead, _)) and dead == party
+}
+
+fn is_unrepresented(party: Number, orders: [Order]) -> Bool {
+  heirs = orders.filter(order => records_death(order, party)).flat_map(order => order.numbers())
+  orders.any(order => records_death(order, party))
+    and not is_struck_out(party, orders)
+    and heirs.all(heir => is_struck_out(heir, orders))
+}
+
+test "just the dead whom no heir represents are outstanding, in a point and on the chart" (
+  entries: Entries,
+) {
+  case = family(entries)
+  chart = lifelines(case.register, date_in(99))
+  for date in turning_points(case) {
+    orders = made_by(case, date)
+    checked = review(case, date, "The plaintiffs and the defendants")
+    for party in orders.flat_map(order => order.numbers()) {
+      is_due = is_unrepresented(party, orders)
+      sentence =
+        "{capitalized(case.identify(party))}, has died, and no legal representative is on record."
+      expect (party, date, checked.loose_ends.has(sentence)) == (party, date, is_due)
+      expect reasons(checked).has(sentence) == is_due
+      stretches = chart.filter(it => it.line.number == party).flat_map(it => it.stretches)
+      expect stretches.count(it => it.phase == :unrepresented and it.from <= date < it.to)
+        == if is_due { 1 } else { 0 }
+    }
+  }
+}
+
+test "what's outstanding is the same without later or cancelled orders" (entries: Entries) {
+  case = family(entries)
+  for date in case.register.dates() {
+    register = json.decode<Register>("\{\"orders\":{json.encode(made_by(case, date))}}")
+    expect review(Case { ..case, register }, date, "").loose_ends
+      == review(case, date, "").loose_ends
+  }
 }
