@@ -19,8 +19,7 @@ RTF files haven't been opened in Word itself.
 3. **Do your courts write 2.1 for 2(a), or "defendants 2/3" for two people?** The first is flagged
    as unreadable, and the second is read as 2(c).
 4. **Should more be outstanding?** A minor whose guardian has died is still shown with that
-   guardian, and a dead party whose only heir was struck out still counts as succeeded. Neither is
-   listed.
+   guardian, and isn't listed.
 
 ## Using it
 
@@ -103,8 +102,15 @@ read, all this is proved:
 generated drafts. Those have lists, ranges, heirs and names, on both sides of generated suits,
 appeals and petitions. A sentence about someone who's gone is proved to give their number and name.
 The rest of it is only tested, and so are all the words of the other sentences, the paragraph
-numbers, the tally, the order of the points and what's outstanding in the case. So is all that the
-page draws, with up to 120 points.
+numbers, the tally and the order of the points. So is all that the page draws, with up to 120 points.
+
+**What's outstanding on a date depends only on the uncancelled orders made by then.** It's listed
+beside the heading and in the note. All this is only tested, on examples and on generated families:
+
+- A dead party is outstanding while no heir is directly beneath them, or all who are stand struck
+  out. The points then say that no legal representative is on record, and so does the chart of
+  lifelines. An heir who has died is outstanding in their own right.
+- A minor is outstanding while they have no guardian.
 
 **The check never changes a word of the draft.** The compiler checks that the one function that sets
 a draft is reached only from the typing box, from Clear with its "Put it back", and from adding a

@@ -32,12 +32,11 @@ fn fate(line: Line, case: Case, lines: [Line]) -> Text {
   }
 
   died = if line.died_on() is some(date) { "died on {dotted(date)}" } else { "has died" }
-  heirs = lines.filter(it => it.number.predecessor() == line.number).map(it => it.number.label())
-  if heirs.is_empty() {
+  if line.lacks_heirs(lines) {
     return "{who}, {died}, and no legal representative is on record."
   }
 
-  "{who}, {died}, and was succeeded by {listed(heirs)}."
+  "{who}, {died}, and was succeeded by {listed(line.heirs(lines).map(it => it.number.label()))}."
 }
 
 fn describe(concern: Concern, case: Case) -> Text {
@@ -64,7 +63,7 @@ pub fn loose_ends(case: Case, lines: [Line]) -> List<Text> {
       return capitalized(describe(:no_guardian(line.number), case))
     }
 
-    if line.lacks_heirs() { capitalized(fate(line, case, lines)) } else { none }
+    if line.lacks_heirs(lines) { capitalized(fate(line, case, lines)) } else { none }
   })
 }
 

@@ -196,8 +196,14 @@ pub fn Line.capacity(self) -> Capacity {
   capacity
 }
 
-pub fn Line.lacks_heirs(self) -> Bool {
-  @standing() == :deceased and @first_step(:substitution) is none
+// Those in the heading who are directly beneath this party, whatever has become of them.
+pub fn Line.heirs(self, lines: [Line]) -> List<Line> {
+  lines.filter(line => line.number.predecessor() == @number)
+}
+
+// An heir who has died still counts, since it's then that heir who has to be succeeded.
+pub fn Line.lacks_heirs(self, lines: [Line]) -> Bool {
+  @standing() == :deceased and @heirs(lines).all(heir => heir.standing() == :struck_out)
 }
 
 pub fn Line.lacks_guardian(self) -> Bool {

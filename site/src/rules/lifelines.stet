@@ -3,15 +3,21 @@ import time { Date }
 import ./heading { Line, lines_on }
 import ./register { Register }
 
-// `unrepresented` runs from a recorded death until heirs are substituted.
+// `unrepresented` runs from a recorded death until heirs are substituted, and again while they all
+// stand struck out.
 pub type Phase = adult | minor | unrepresented
 
 pub data Stretch { from: Date, to: Date, phase: Phase }
 
-pub data Lifeline { line: Line, stretches: List<Stretch> }
+pub data Lifeline { line: Line, stretches: List<Stretch>, lacks_heirs: Bool }
 
 pub fn lifelines(register: Register, today: Date) -> List<Lifeline> {
-  lines_on(register, today).map(line => Lifeline { line, stretches: stretches(line, today) })
+  lines = lines_on(register, today)
+  lines.map(line => Lifeline {
+    line,
+    stretches: stretches(line, today) + relapses(line, lines, today),
+    lacks_heirs: line.lacks_heirs(lines),
+  })
 }
 
 fn stretches(line: Line, today: Date) -> List<Stretch> {
@@ -30,9 +36,26 @@ fn stretches(line: Line, today: Date) -> List<Stretch> {
   found
 }
 
+// Each runs from the striking out of the last heir on record until another is brought on.
+fn relapses(line: Line, lines: [Line], today: Date) -> List<Stretch> {
+  if line.standing() != :deceased { return [] }
+  terms = line.heirs(lines).map(heir => (heir.arrival.date, heir.first_step(:striking_out)?.date))
+  Set.of(terms.filter_map(((_, left)) => left)).keys().sorted().filter_map(from => {
+    if terms.any(((joined, left)) => joined <= from and not (left is some(date) and date <= from)) {
+      return none
+    }
+
+    to = terms.map(((joined, _)) => joined).filter(joined => joined > from).min() else today
+    Stretch { from, to, phase: :unrepresented }
+  })
+}
+
 // It's none once the party has left the case.
 fn phase_of(line: Line) -> Phase? {
-  if line.lacks_heirs() { return :unrepresented }
+  if line.standing() == :deceased and line.first_step(:substitution) is none {
+    return :unrepresented
+  }
+
   if line.is_gone() { return none }
   if line.capacity() == :adult { :adult } else { :minor }
 }

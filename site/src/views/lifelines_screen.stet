@@ -81,7 +81,9 @@ view Rows(lifelines: List<Lifeline>, scale: Scale, current: List<Line>) {
           for i, stretch in lifeline.stretches key i {
             <Bar stretch={stretch} name={line.person.name} scale={scale}/>
           }
-          if line.is_gone() and not line.lacks_heirs() and lifeline.stretches.last() is some(last) {
+          if line.is_gone()
+              and not lifeline.lacks_heirs
+              and lifeline.stretches.last() is some(last) {
             <i class="end {line.standing().name}" style.left="{scale.percent(last.to)}%"></i>
           }
         </div>
