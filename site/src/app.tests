@@ -1,5 +1,5 @@
 import test_tabs { css, open_tab, wait }
-import ./steps { defendants, look_at, marked, start_case }
+import ./steps { begin_order, defendants, look_at, marked, start_case }
 
 with test_tabs
 
@@ -70,6 +70,24 @@ test "what's outstanding follows the date" {
     == ["Defendant 2(c), Anil Patil, is a minor with no guardian ad litem on record."]
   tab.click("Next order")
   expect tab.count(css(".loose-ends")) == 0
+}
+
+test "a minor whose guardian has died is outstanding, and stays in the heading as before" {
+  tab = open_tab("/")
+  begin_order(tab, "Appoint a guardian", "01.02.2022", "Aarav")
+  tab.type("Guardian's name", "Rekha Patil")
+  tab.click("Save order")
+  before = tab.texts(css(".side-second li")).filter(it => it.starts_with("2(b)(ii)."))
+  expect before.size == 1 and tab.count(css(".loose-ends p")) == 1
+
+  begin_order(tab, "Record a death", "01.02.2025", "Rekha")
+  tab.click("Save order")
+  expect tab.texts(css(".side-second li")).has(before[0])
+  expect tab.texts(css(".loose-ends p")) == [
+    "Defendant 2(b)(i), Rekha Patil, has died, and no legal representative is on record.",
+    "Defendant 2(b)(ii), Aarav Patil, is a minor whose guardian ad litem, defendant 2(b)(i), Rekha Patil, has died.",
+    "Defendant 5, Yusuf Shaikh, died on 27.01.2024, and no legal representative is on record.",
+  ]
 }
 
 test "only the example is called one" {

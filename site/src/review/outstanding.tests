@@ -39,6 +39,62 @@ test "a dead party whose only heir is struck out has no legal representative, un
   expect note.lines().count(line => line.trim() == sentence) == 2
 }
 
+const aarav = defendant(2, branch: [2, 2])
+const rekha = defendant(2, branch: [2, 1])
+const orphaned = "Defendant 2(b)(ii), Aarav Patil, is a minor whose guardian ad litem, defendant 2(b)(i), Rekha Patil, has died."
+
+// The example, with these orders too.
+fn example_with(orders: [(Str, Act)]) -> Case {
+  var case = example_case()
+  for (date, act) in orders { case.register.record(day(date), act, "", []) }
+  case
+}
+
+// What's outstanding about Aarav, which a draft about him has to be told as well.
+fn about_aarav(case: Case, date: Str) -> List<Text> {
+  checked = review(case, day(date), "Defendant No.2(b)(ii) shall pay.")
+  expect reasons(checked) == outstanding(case, date, "2(b)(ii)")
+  expect checked.count(:flagged) == reasons(checked).size
+  reasons(checked)
+}
+
+test "a minor is outstanding from the order that records the guardian's death, until another is appointed" {
+  var case = example_with([
+    ("2022-02-01", :guardianship(aarav, each("Rekha Patil", "REKHA  patil", "RekhaPatil"))),
+    ("2025-02-01", :death(rekha, day("2024-12-01"))),
+    ("2025-06-01", each(Act.guardianship(aarav, "Anil Patil"), :majority(aarav))),
+  ])
+  expect about_aarav(case, each("2025-01-31", "2025-06-01")).is_empty()
+  expect about_aarav(case, each("2025-02-01", "2025-05-31")) == [orphaned]
+
+  case.register.revise(10, Order { ..case.register.orders[10], is_cancelled: true }, [])
+  expect about_aarav(case, "2025-02-01").is_empty()
+}
+
+test "a guardian who's named after a namesake's death was recorded is somebody else" {
+  case = example_with([("2022-02-01", :guardianship(aarav, "Ramrao Patil"))])
+  expect about_aarav(case, "2027-03-01").is_empty()
+}
+
+test "but one who's named on the day of that order counts as dead" {
+  case = example_with([
+    ("2025-02-01", :death(rekha, none)),
+    ("2025-02-01", :guardianship(aarav, "Rekha Patil")),
+  ])
+  expect about_aarav(case, "2025-02-01") == [orphaned]
+}
+
+test "a dead guardian doesn't take the minor out of those who remain" {
+  case = example_with([
+    ("2022-02-01", :guardianship(aarav, "Rekha Patil")),
+    ("2025-02-01", :death(rekha, none)),
+  ])
+  [point] =
+    review(case, day("2025-02-01"), "defendants 2(a) to (c)").points else panic("not one point")
+  expect point.reasons.last() == orphaned
+    and point.remainder == "defendants 2(a), 2(b)(ii) and 2(c)"
+}
+
 // The drawn cases below have one small family, so that their orders often meet. `back` counts from
 // the newest person, and the order is dated `delay` years after they joined. One order in six
 // is cancelled.
