@@ -99,10 +99,18 @@ test "a dead guardian doesn't take the minor out of those who remain" {
 // the newest person, and the order is dated `delay` years after they joined. One order in six
 // is cancelled.
 type Upto = Int where 0 <= it <= 2
-type Move = heirs(are_two: Bool) | death | striking_out
+
+type Move =
+  | heirs(are_two: Bool)
+  | adult_and_minor(guardian: Upto)
+  | death
+  | striking_out
+  | guardian(Upto)
+  | majority
+
 type Die = Int where 1 <= it <= 6
 data Entry { move: Move, back: Upto, delay: Upto, die: Die }
-type Entries = List<Entry> where it.size <= 10
+type Entries = List<Entry> where it.size <= 12
 
 const names: [Str; 3] = ["Gita Rao", "Hari Rao", "Indu Rao"]
 
@@ -114,11 +122,15 @@ fn family(entries: Entries) -> Case {
     (subject, joined) = people[people.size - 1 - entry.back % people.size]
     (act, count) = match entry.move {
       :heirs(are_two) => (Act.substitution(subject, none), if are_two { 2 } else { 1 })
+      :adult_and_minor(_) => (Act.substitution(subject, none), 2)
+      :guardian(name) => (Act.guardianship(subject, names[name].upper_ascii()), 0)
+      :majority => (Act.majority(subject), 0)
       :death => (Act.death(subject, none), 0)
       :striking_out => (Act.striking_out(subject), 0)
     }
 
-    heirs = entrants(subject.side, List.filled_by(count, i => names[(people.size + i) % 3]))
+    var heirs = entrants(subject.side, List.filled_by(count, i => names[(people.size + i) % 3]))
+    if entry.move is :adult_and_minor(name) { heirs[1].person.capacity = :minor(names[name]) }
     register.record(date_in(joined + entry.delay), act, "", heirs) catch _ { continue }
     last = register.orders.size - 1
     if entry.die == 3 {
@@ -170,6 +182,57 @@ test "just the dead whom no heir represents are outstanding, in a point and on t
       stretches = chart.filter(it => it.line.number == party).flat_map(it => it.stretches)
       expect stretches.count(it => it.phase == :unrepresented and it.from <= date < it.to)
         == if is_due { 1 } else { 0 }
+    }
+  }
+}
+
+// Goes through the orders by date, with the guardian whom the minor has at each and the first death
+// under each name.
+fn dead_guardian(minor: Number, case: Case, date: Date) -> Number? {
+  var guardian: (Text, Date)? = none, deaths = Map<Text, (Number, Date)>()
+  for order in made_by(case, date).sorted_by(it => it.date) {
+    for party in order.newcomers {
+      if party.number == minor and party.person.capacity is :minor(name) {
+        guardian = (name.lower_ascii(), order.date)
+      }
+    }
+
+    if order.act.subject() == minor {
+      guardian = if order.act is :guardianship(_, name) {
+        (name.lower_ascii(), order.date)
+      } else {
+        none
+      }
+    }
+
+    if (order.act is :death(dead, _) | :substitution(dead, _))
+        and case.register.party(dead) is some(party) {
+      _ = deaths.get_or_insert(party.person.name.lower_ascii(), (dead, order.date))
+    }
+  }
+
+  (name, named_on) = try guardian
+  (dead, recorded_on) = try deaths.get(name)
+  if named_on > recorded_on { none } else { dead }
+}
+
+test "just the minors whose guardians count as dead are outstanding, and flagged for it" (
+  entries: Entries,
+) {
+  case = family(entries)
+  for date in turning_points(case) {
+    for minor in made_by(case, date).flat_map(order => order.numbers()) {
+      opening = "{capitalized(case.identify(minor))}, is a minor whose"
+      role = if minor.side == :first { "next friend" } else { "guardian ad litem" }
+      due: List<Text> = if dead_guardian(minor, case, date) is some(guardian) {
+        ["{opening} {role}, {case.identify(guardian)}, has died."]
+      } else {
+        []
+      }
+
+      checked = review(case, date, case.proceeding.cite(minor))
+      expect checked.loose_ends.filter(it => it.starts_with(opening)) == due
+      expect reasons(checked).filter(it => it.starts_with(opening)) == due
     }
   }
 }

@@ -1,5 +1,6 @@
 // Decides what a judge has to be told about a reference.
 import time { Date }
+import ./guardians { has_dead_guardian }
 import ./heading { Line, is_gone, lines_on }
 import ./number { Number, Place, Span, last_place }
 import ./order { Order }
@@ -56,7 +57,8 @@ pub fn check(register: Register, date: Date, references: [Reference]) -> List<Fi
   }
 
   // Nor is it in order if it includes someone who had died by the date, though the order came
-  // later, or a minor with no guardian, or if its numbers are wrong or couldn't be checked.
+  // later, or a minor with no guardian or a dead one, or if its numbers are wrong or couldn't be
+  // checked.
   claim every finding in result {
     if is_doubtful(finding.reference, listed, register.orders, date) { finding.verdict() != :clear }
   }
@@ -83,7 +85,7 @@ pub fn check(register: Register, date: Date, references: [Reference]) -> List<Fi
 spec fn is_doubtful(reference: Reference, lines: [Line], orders: [Order], date: Date) -> Bool {
   is_miswritten(reference, orders) or any line in lines {
     reference.includes(line.number)
-      and (line.is_gone() or had_died(line.number, orders, date) or has_no_guardian(line))
+      and (line.is_gone() or had_died(line.number, orders, date) or has_no_guardian(line) or has_dead_guardian(line, lines, orders, date))
   }
 }
 
