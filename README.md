@@ -18,8 +18,6 @@ RTF files haven't been opened in Word itself.
    would refuse a list that has an address such as "12 Temple Road" on a line of its own.
 3. **Do your courts write 2.1 for 2(a), or "defendants 2/3" for two people?** The first is flagged
    as unreadable, and the second is read as 2(c).
-4. **Should more be outstanding?** A minor whose guardian has died is still shown with that
-   guardian, and isn't listed.
 
 ## Using it
 
@@ -88,7 +86,7 @@ read, all this is proved:
 - The parties reported as gone are just those whom it includes and who have died or been struck out
   by an order made by the date. Each is named in a point for the judge, and in the note.
 - It isn't in order if it includes anyone who's gone, anyone who had died by the date though the
-  order came later, or a minor with no guardian. Nor is it if a range runs backwards, or if a number
+  order came later, or a minor with no guardian or a dead one. Nor is it if a range runs backwards, or if a number
   that's written couldn't be checked, was never given, or isn't a party's on that date. Flagging
   someone who isn't yet or never was a party, inside a range or in "3 onwards", is only tested.
 - It is in order if there's none of that, and it includes nobody who joined later or whose order was
@@ -110,7 +108,16 @@ beside the heading and in the note. All this is only tested, on examples and on 
 - A dead party is outstanding while no heir is directly beneath them, or all who are stand struck
   out. The points then say that no legal representative is on record, and so does the chart of
   lifelines. An heir who has died is outstanding in their own right.
-- A minor is outstanding while they have no guardian.
+- A minor is outstanding while they have no guardian, or a dead one.
+
+**A guardian is only a name,** so one simple rule says who has died. Take the first order, which may
+be a substitution, that records the death of a party with just that name, apart from capitals and
+spacing. The guardian counts as dead from that order's date, unless named on a later date. It lasts
+until a new guardian is appointed, or the minor is declared major or is gone. The heading stays as
+the orders have it. **A guardian who isn't a party, or is spelt otherwise, isn't followed.** Nor is
+one who was named after a namesake's death had been recorded, even if they later die as a party.
+It's proved that the check finds just the minors whom this rule describes. Comparing the names,
+finding the date on which a guardian was named, and the guardian's number are only tested.
 
 **The check never changes a word of the draft.** The compiler checks that the one function that sets
 a draft is reached only from the typing box, from Clear with its "Put it back", and from adding a
@@ -131,7 +138,7 @@ It reads English: "defendants two to five", "Deft. Nos. 1, 3 & 4", "the 2nd defe
 "D.3", "2(a) to (c)", "2/1", and parties' full names. It passes over exhibits such as "Ex. D2", and
 an exhibit, a witness, a section or a sum such as "Rs.500" leaves the reference before it as it was.
 It also flags a number that isn't a party's on that date, a backwards range, a minor with no
-guardian, and someone who had died by the date though the order came later.
+guardian or a dead one, and someone who had died by the date though the order came later.
 
 - A list of numbers or ordinals goes on after a comma, "and", "&", "or", "nor", "also", "so also",
   "as well as", "along with", "alongwith" and "together with". Heirs' letters may be run together,

@@ -1,7 +1,9 @@
 // Puts a finding into sentences for the judge.
+import time { Date }
 import ../rules/case { Case }
 import ../rules/check { Concern, Finding }
 import ../rules/english { capitalized, dotted, listed }
+import ../rules/guardians { bereavements }
 import ../rules/heading { Line }
 import ../rules/memo { protector }
 import ../rules/number { Number }
@@ -45,6 +47,7 @@ fn describe(concern: Concern, case: Case) -> Text {
     :died_unrecorded(number, died_on, recorded_on) => "{case.identify(number)}, died on {dotted(died_on)}, though that wasn't recorded until {dotted(recorded_on)}."
     :no_guardian(number) =>
       "{case.identify(number)}, is a minor with no {protector(number.side)} on record."
+    :dead_guardian(it) => "{case.identify(it.minor)}, is a minor whose {protector(it.minor.side)}, {case.identify(it.guardian)}, has died."
     :not_yet_party(number, date) =>
       "{case.identify(number)}, didn't become a party until {dotted(date)}."
     :retired(number) => "the order that brought in {case.identify(number)}, has been cancelled."
@@ -57,10 +60,15 @@ fn describe(concern: Concern, case: Case) -> Text {
 }
 
 // What's unsettled in the heading itself, whether or not a draft mentions it.
-pub fn loose_ends(case: Case, lines: [Line]) -> List<Text> {
+pub fn loose_ends(case: Case, lines: [Line], date: Date) -> List<Text> {
+  bereaved = bereavements(lines, case.register.orders, date)
   lines.filter_map(line => {
     if line.lacks_guardian() {
       return capitalized(describe(:no_guardian(line.number), case))
+    }
+
+    if bereaved.first_where(it => it.minor == line.number) is some(bereavement) {
+      return capitalized(describe(:dead_guardian(bereavement), case))
     }
 
     if line.lacks_heirs(lines) { capitalized(fate(line, case, lines)) } else { none }
@@ -73,7 +81,10 @@ pub fn loose_ends(case: Case, lines: [Line]) -> List<Text> {
 pub fn remainder(finding: Finding, case: Case) -> Text? {
   if finding.reference.form != :numbered or finding.gone.is_empty() { return none }
   if finding.reference.has_others { return none }
-  if finding.concerns.any(concern => concern is not :no_guardian(_)) { return none }
+  if finding.concerns.any(concern => concern is not :no_guardian(_) | :dead_guardian(_)) {
+    return none
+  }
+
   remaining = finding.covered.filter(line => not line.is_gone()).map(line => line.number)
   title = case.proceeding.title((try remaining.first()).side)
   "{title}{if remaining.size == 1 { "" } else { "s" }} {listed(runs(remaining).flat_map(run => run_labels(run)))}"

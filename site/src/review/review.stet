@@ -66,7 +66,7 @@ pub fn review(case: Case, date: Date, draft: Str) -> Review {
     caution: caution(case, date),
     points: points(findings, draft, case, lines),
     pieces: pieces(findings, draft),
-    loose_ends: loose_ends(case, lines),
+    loose_ends: loose_ends(case, lines, date),
     findings,
   }
 }

@@ -1,6 +1,6 @@
 // Decides what a judge has to be told about a reference.
 import time { Date }
-import ./guardians { has_dead_guardian }
+import ./guardians { Bereavement, are_bereavements, bereavements, has_dead_guardian }
 import ./heading { Line, is_gone, lines_on }
 import ./number { Number, Place, Span, last_place }
 import ./order { Order }
@@ -12,6 +12,7 @@ pub type Concern =
   // The party had died by the date, though the order that says so came later.
   | died_unrecorded(Number, died_on: Date, recorded_on: Date)
   | no_guardian(Number)
+  | dead_guardian(Bereavement)
   | not_yet_party(Number, joins_on: Date)
   | retired(Number)
   | no_such_party(Number)
@@ -79,13 +80,17 @@ pub fn check(register: Register, date: Date, references: [Reference]) -> List<Fi
   }
 
   lines = lines_on(register, date)
-  references.map(reference => finding_for(reference, lines, register.orders, date))
+  bereaved = bereavements(lines, register.orders, date)
+  references.map(reference => finding_for(reference, lines, bereaved, register.orders, date))
 }
 
 spec fn is_doubtful(reference: Reference, lines: [Line], orders: [Order], date: Date) -> Bool {
   is_miswritten(reference, orders) or any line in lines {
     reference.includes(line.number)
-      and (line.is_gone() or had_died(line.number, orders, date) or has_no_guardian(line) or has_dead_guardian(line, lines, orders, date))
+      and (line.is_gone()
+        or had_died(line.number, orders, date)
+        or has_no_guardian(line)
+        or has_dead_guardian(line, lines, orders, date))
   }
 }
 
@@ -167,7 +172,15 @@ pub proof fn no_range_of_heirs_hides_anyone(
   claim check(register, date, [range]).all(finding => finding.verdict() != :clear)
 }
 
-fn finding_for(reference: Reference, lines: [Line], orders: [Order], date: Date) -> Finding {
+fn finding_for(
+  reference: Reference,
+  lines: [Line],
+  bereaved: [Bereavement],
+  orders: [Order],
+  date: Date,
+) -> Finding {
+  proved require are_bereavements(bereaved, lines, orders, date)
+
   claim result.reference == reference
   claim every line in result.gone {
     lines.has(line) and reference.includes(line.number) and line.is_gone()
@@ -187,6 +200,7 @@ fn finding_for(reference: Reference, lines: [Line], orders: [Order], date: Date)
 
   covered = lines.filter(line => reference.includes(line.number))
   doubts = covered.filter_map(line => doubt_about(line, orders, date))
+    + bereaved.filter(it => reference.includes(it.minor)).map(it => Concern.dead_guardian(it))
   concerns = doubts + absences(reference, orders, date) + slips(reference, orders)
   Finding { reference, covered, gone: covered.filter(line => line.is_gone()), concerns }
 }
