@@ -102,8 +102,9 @@ appeals and petitions. A sentence about someone who's gone is proved to give the
 The rest of it is only tested, and so are all the words of the other sentences, the paragraph
 numbers, the tally and the order of the points. So is all that the page draws, with up to 120 points.
 
-**What's outstanding on a date depends only on the uncancelled orders made by then.** It's listed
-beside the heading and in the note. All this is only tested, on examples and on generated families:
+**What's outstanding on a date depends only on the uncancelled orders made by then.** That's proved
+of who is outstanding and why, and only tested of the sentences beside the heading and in the note.
+That the list has just these people is only tested, on examples and on generated families:
 
 - A dead party is outstanding while no heir is directly beneath them, or all who are stand struck
   out. The points then say that no legal representative is on record, and so does the chart of

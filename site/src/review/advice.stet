@@ -3,10 +3,10 @@ import time { Date }
 import ../rules/case { Case }
 import ../rules/check { Concern, Finding }
 import ../rules/english { capitalized, dotted, listed }
-import ../rules/guardians { bereavements }
 import ../rules/heading { Line }
 import ../rules/memo { protector }
 import ../rules/number { Number }
+import ../rules/outstanding { outstanding }
 
 // `lines` is the whole heading, since a party's heirs may be outside the reference.
 pub fn reasons(finding: Finding, case: Case, lines: [Line]) -> List<Text> {
@@ -59,20 +59,12 @@ fn describe(concern: Concern, case: Case) -> Text {
   }
 }
 
-// What's unsettled in the heading itself, whether or not a draft mentions it.
+// A sentence for each thing that's outstanding.
 pub fn loose_ends(case: Case, lines: [Line], date: Date) -> List<Text> {
-  bereaved = bereavements(lines, case.register.orders, date)
-  lines.filter_map(line => {
-    if line.lacks_guardian() {
-      return capitalized(describe(:no_guardian(line.number), case))
-    }
-
-    if bereaved.first_where(it => it.minor == line.number) is some(bereavement) {
-      return capitalized(describe(:dead_guardian(bereavement), case))
-    }
-
-    if line.lacks_heirs(lines) { capitalized(fate(line, case, lines)) } else { none }
-  })
+  outstanding(lines, case.register.orders, date).map(loose_end => capitalized(match loose_end {
+    :no_heirs(line) => fate(line, case, lines)
+    :minor(concern) => describe(concern, case)
+  }))
 }
 
 // Those who remain within a numbered reference, as in "defendants 1, 2(a) to 2(c) and 5". It's none
