@@ -1,5 +1,6 @@
 import test_tabs { BrowserTab, css, open_tab }
 import ./rules/example { example_case }
+import ./rules/fixtures { defendant }
 import ./steps { add_defendant, defendants }
 
 with test_tabs
@@ -39,6 +40,32 @@ test "a backup that has been edited to reuse a number is refused" {
   tab = open_elsewhere(downloaded().replace(`"serial":7`, `"serial":4`))
   expect tab.is_visible("“case.json” isn't a backup from this page, or it's damaged.")
   expect tab.count(css(".choice")) == 1
+}
+
+fn is_told_to_back_up(tab: BrowserTab) -> Bool {
+  tab.texts(css("[role=alert]"))
+    .any(it => it.contains("Download a backup") and it.contains("before you close the page"))
+}
+
+test "with storage full, an order isn't called saved, and a backup has it" {
+  tab = open_tab("/")
+  tab.set_storage_full(true)
+  add_defendant(tab, "01.01.2026", 7, "Chandan Rao")
+  expect not tab.has_text(css("body"), "Saved") and is_told_to_back_up(tab)
+  tab.click("Download a backup")
+  backup = json.decode<Backup>(tab.downloads()[0].text())
+  expect backup.case.identify(defendant(7)) == "defendant 7, Chandan Rao"
+}
+
+test "with room in storage it's called saved, and any that failed before is stored with it" {
+  tab = open_tab("/")
+  tab.set_storage_full(each(true, false))
+  add_defendant(tab, "01.01.2026", 7, "Chandan Rao")
+  tab.set_storage_full(false)
+  add_defendant(tab, "02.01.2026", 8, "Hari Rao")
+  expect tab.is_visible("Saved the order dated 02.01.2026.") and not is_told_to_back_up(tab)
+  tab.reload()
+  expect defendants(tab)[11..] == ["7.", "8."]
 }
 
 // Cases are kept for decades. This file has every kind of order, as it was saved in January 2027.
