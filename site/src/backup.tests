@@ -1,7 +1,7 @@
-import test_tabs { BrowserTab, css, open_tab }
+import test_tabs { BrowserTab, css, open_tab, wait }
 import ./rules/example { example_case }
 import ./rules/fixtures { defendant }
-import ./steps { add_defendant, defendants }
+import ./steps { add_defendant, correct, defendants, start_case }
 
 with test_tabs
 
@@ -66,6 +66,62 @@ test "with room in storage it's called saved, and any that failed before is stor
   expect tab.is_visible("Saved the order dated 02.01.2026.") and not is_told_to_back_up(tab)
   tab.reload()
   expect defendants(tab)[11..] == ["7.", "8."]
+}
+
+type Change = order | correction | cancellation | undo | filing | new_case | opened_backup | draft
+
+fn make(tab: BrowserTab, change: Change) {
+  match change {
+    :order => add_defendant(tab, "02.01.2026", 8, "Hari Rao")
+    :correction => {
+      correct(tab, "Party added, 01.01.2026")
+      tab.type("Note (optional)", "I.A. No. 40")
+      tab.click("Save order")
+    }
+    :cancellation => {
+      tab.click("Change: Party added, 01.01.2026")
+      tab.click("Cancel this order")
+    }
+    :undo => tab.click("Undo")
+    :filing => {
+      correct(tab, "Case filed, 20.04.1998")
+      tab.type("Case number", "R.C.S. 214/1998")
+      tab.click("Save case")
+    }
+    :new_case => start_case(tab)
+    :opened_backup => {
+      tab.add_file("case.json", "application/json", old_backup)
+      tab.click("Cases")
+      tab.type(css("input[type=file]"), "case.json")
+    }
+    :draft => {
+      tab.click("Check a draft")
+      tab.type("Draft order", "Notice to D7.")
+    }
+  }
+}
+
+// The open case's orders and draft.
+fn work(tab: BrowserTab) -> (List<Text>, Text) {
+  tab.click("Heading and orders")
+  orders = tab.texts(css(".case b, .order"))
+  tab.click("Check a draft")
+  (orders, tab.value("Draft order"))
+}
+
+test "after any change, the page says to back up just if a reload would lose it, and then promises nothing" {
+  (change, is_full) = (each(Change.all), each(true, false))
+  tab = open_tab("/")
+  add_defendant(tab, "01.01.2026", 7, "Chandan Rao")
+  wait(1m)
+  tab.set_storage_full(is_full)
+  make(tab, change)
+  promises = tab.count(css(".toast"))
+  wait(1m)
+  (is_warned, shown) = (is_told_to_back_up(tab), work(tab))
+  tab.reload()
+  is_lost = work(tab) != shown
+  expect (is_warned, is_lost and promises > 0) == (is_lost, false)
 }
 
 // Cases are kept for decades. This file has every kind of order, as it was saved in January 2027.
