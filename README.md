@@ -35,7 +35,8 @@ first.
 
 A half-typed form isn't saved, so the browser asks before a reload would lose it. If the browser is
 killed, a draft may lose its last minute of typing. If the saved cases are damaged, the page opens
-none of them, so keep backups.
+none of them, so keep backups. If the browser's storage is full, a change stays on the page but
+isn't called saved, and a notice says to download a backup until a later change is stored.
 
 ## The rules, and how far they're checked
 

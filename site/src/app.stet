@@ -10,6 +10,7 @@ import ./views/draft_screen { Editor }
 import ./views/order_dialog { OrderDialog }
 import ./views/orders
 import ./views/top_bar { TopBar }
+import ./views/unsaved_notice { UnsavedNotice }
 import ./views/workspace { Workspace }
 
 // The wording is the judge's. Once a case has been added, only typing and Clear change its draft.
@@ -51,4 +52,5 @@ view Page() {
     <toasts.ToastList/>
     <tooltips.Tooltips/>
   </main>
+  <UnsavedNotice/>
 }

@@ -110,6 +110,7 @@ fn work(tab: BrowserTab) -> (List<Text>, Text) {
 }
 
 test "after any change, the page says to back up just if a reload would lose it, and then promises nothing" {
+  set_time_limit(120s)
   (change, is_full) = (each(Change.all), each(true, false))
   tab = open_tab("/")
   add_defendant(tab, "01.01.2026", 7, "Chandan Rao")

@@ -17,7 +17,7 @@ Shelf is Json
 
 // Undo would erase what another tab has entered, so a change there ends the history.
 live shelf =
-  storage.slot("cases", first_shelf(), area: :unsent, on.outside_change: @history.clear())
+  storage.slot("cases", first_shelf(), area: :unsent, shows_notice: false, on.outside_change: @history.clear())
 
 var history = undo.History<Case>.new(max_steps: 100)
 
@@ -28,6 +28,7 @@ pub var open_id = @last_opened.value
 pub live cases = @shelf.value.cases
 pub live case: Case? = @cases.get(@open_id)
 pub live is_damaged = @shelf.is_unreadable
+pub live is_unsaved = @shelf.has_failed
 pub live can_undo = @history.can_undo()
 pub live can_redo = @history.can_redo()
 

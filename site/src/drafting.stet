@@ -11,9 +11,10 @@ data Drafts { by_case: Map<Int, Text> }
 Drafts is Json
 
 // Drafts are kept apart from the cases, so that typing doesn't rewrite every register.
-live drafts = storage.slot("drafts", first_drafts())
+live drafts = storage.slot("drafts", first_drafts(), shows_notice: false)
 
 pub live draft = draft_of(desk.open_id)
+pub live is_unsaved = @drafts.has_failed
 pub live checked: Review? = desk.case.map(case => review(case, calendar.as_on, @draft))
 
 fn first_drafts() -> Drafts {

@@ -79,7 +79,7 @@ fn set_cancelled(original: Original, is_cancelled: Bool) {
     return
   }
 
-  if is_cancelled and not original.order.newcomers.is_empty() {
+  if is_cancelled and not original.order.newcomers.is_empty() and not desk.is_unsaved {
     toasts.show("Cancelled. The numbers that it gave won't be given to anyone else.")
   }
 }
