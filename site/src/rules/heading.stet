@@ -198,7 +198,8 @@ pub fn Line.capacity(self) -> Capacity {
 
 // Those in the heading who are directly beneath this party, whatever has become of them.
 pub fn Line.heirs(self, lines: [Line]) -> List<Line> {
-  lines.filter(line => line.number.predecessor() == @number)
+  // The serial rules out most lines, and is far cheaper to compare.
+  lines.filter(line => line.number.serial == @number.serial and line.number.predecessor() == @number)
 }
 
 // An heir who has died still counts, since it's then that heir who has to be succeeded.
