@@ -16,8 +16,14 @@ data Shelf { cases: Map<Int, Case>, next_id: Int }
 Shelf is Json
 
 // Undo would erase what another tab has entered, so a change there ends the history.
-live shelf =
-  storage.slot("cases", first_shelf(), area: :unsent, shows_notice: false, on.outside_change: @history.clear())
+// UnsavedNotice reports a save that fails.
+live shelf = storage.slot(
+  "cases",
+  first_shelf(),
+  area: :unsent,
+  shows_notice: false,
+  on.outside_change: @history.clear(),
+)
 
 var history = undo.History<Case>.new(max_steps: 100)
 

@@ -84,6 +84,16 @@ test "but one who's named on the day of that order counts as dead" {
   expect about_aarav(case, "2025-02-01") == [orphaned]
 }
 
+test "only the first order that records a death counts, whichever was typed first" {
+  var case = example_with([("2025-03-01", :guardianship(aarav, "Rekha Patil"))])
+  case.register.record(day("2025-04-01"), :substitution(rekha, none), "", entrants(:second, [
+    "Isha",
+  ]))
+  expect about_aarav(case, "2025-04-01") == [orphaned]
+  case.register.record(day("2025-02-01"), :death(rekha, none), "", [])
+  expect about_aarav(case, "2025-04-01").is_empty()
+}
+
 test "a dead guardian doesn't take the minor out of those who remain" {
   case = example_with([
     ("2022-02-01", :guardianship(aarav, "Rekha Patil")),

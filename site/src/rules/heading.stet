@@ -199,7 +199,9 @@ pub fn Line.capacity(self) -> Capacity {
 // Those in the heading who are directly beneath this party, whatever has become of them.
 pub fn Line.heirs(self, lines: [Line]) -> List<Line> {
   // The serial rules out most lines, and is far cheaper to compare.
-  lines.filter(line => line.number.serial == @number.serial and line.number.predecessor() == @number)
+  lines.filter(
+    line => line.number.serial == @number.serial and line.number.predecessor() == @number
+  )
 }
 
 // An heir who has died still counts, since it's then that heir who has to be succeeded.

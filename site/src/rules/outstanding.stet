@@ -26,6 +26,8 @@ pub proof fn later_orders_settle_nothing(one: Register, other: Register, date: D
   require one.orders.filter(order => not order.is_cancelled and order.date <= date)
     == other.orders.filter(order => not order.is_cancelled and order.date <= date)
 
-  claim outstanding(lines_on(one, date), one.orders, date) == outstanding(lines_on(other, date), other.orders, date)
+  claim outstanding(lines_on(one, date), one.orders, date)
+    == outstanding(lines_on(other, date), other.orders, date)
+
   later_orders_change_nothing(one, other, date)
 }

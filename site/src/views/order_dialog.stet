@@ -57,7 +57,10 @@ pub view OrderDialog(case: Case, initial: OrderForm, on.close) {
     // Otherwise the heading on the screen wouldn't have the order that was just saved.
     date = read_date(filled.date) else today
     if date > calendar.as_on { calendar.go_to_today() }
-    if not desk.is_unsaved { toasts.show("Saved the order dated {dotted(date)}.", kind: :success) }
+    if not desk.is_unsaved {
+      toasts.show("Saved the order dated {dotted(date)}.", kind: :success)
+    }
+
     await on.close()
   }
 
