@@ -7,18 +7,6 @@ draft for references that the judge should see. It runs in the browser and sends
 It's written in Stet, whose pages are experimental. It has only been tried in Chromium, and its
 RTF files haven't been opened in Word itself.
 
-## Open questions for the owner
-
-1. **Should a doubtful list be flagged when no rule covers it?** The forms under "It still doesn't
-   follow" leave a green mark on the part that was read, and in "defendants 1 (and 4) and 3" the
-   mark covers the 4. Flagging any unread number in the same sentence, and any plural title with a
-   single number, would catch most of them, at the cost of many needless flags.
-2. **Should "4 Devi Bai", "4: Devi Bai" and "4 - Devi Bai" count as numbered in a paste?** They
-   don't, so in the original list she may become defendant 3, with the 4 in her name. Counting them
-   would refuse a list that has an address such as "12 Temple Road" on a line of its own.
-3. **Do your courts write 2.1 for 2(a), or "defendants 2/3" for two people?** The first is flagged
-   as unreadable, and the second is read as 2(c).
-
 ## Using it
 
 The first visit opens a made-up partition suit. Press **New case** for your own, where a whole list
@@ -36,7 +24,8 @@ first.
 A half-typed form isn't saved, so the browser asks before a reload would lose it. If the browser is
 killed, a draft may lose its last minute of typing. If the saved cases are damaged, the page opens
 none of them, so keep backups. If the browser's storage is full, a change stays on the page but
-isn't called saved, and a notice says to download a backup until a later change is stored.
+isn't called saved. A notice says to download a backup, and stays until the change has been stored
+with a later one. That's only tested.
 
 ## The rules, and how far they're checked
 
@@ -48,16 +37,16 @@ order keeps every number. The compiler checks that the function which saves a ch
 reached only from the two forms and an order's menu. A saved case or a backup that has a number
 twice is refused as it's read. That a form shows the numbers which people then get is only tested.
 
+Two things replace the register itself, so that a typing slip can't put it out of step with the
+court's file. Undo goes back to before an entry was typed, which frees that entry's numbers. And the
+original list can be retyped until the first order is recorded. Both are only tested.
+
 **Once a case has an order, no correction changes the name beside a number until you confirm it.**
 The question gives each such number with its old and new names. Going back saves nothing and keeps
 the form as it was typed. It's proved that the check on names holds back just the corrections with
 an unconfirmed change of name, and that nothing counts as confirmed without a yes. That saving goes
 through that check, what the question says, and that the yes is for the names that it showed are
 only tested. Undo and Redo don't ask.
-
-Two things replace the register itself, so that a typing slip can't put it out of step with the
-court's file. Undo goes back to before an entry was typed, which frees that entry's numbers. And the
-original list can be retyped until the first order is recorded. Both are only tested.
 
 **Successors are numbered beneath the one they replace,** as 2(a) and then 2(a)(i). It's proved that
 each heir takes the next place directly beneath the deceased, that nobody else is beneath anyone,
@@ -87,9 +76,10 @@ read, all this is proved:
 - The parties reported as gone are just those whom it includes and who have died or been struck out
   by an order made by the date. Each is named in a point for the judge, and in the note.
 - It isn't in order if it includes anyone who's gone, anyone who had died by the date though the
-  order came later, or a minor with no guardian or a dead one. Nor is it if a range runs backwards, or if a number
-  that's written couldn't be checked, was never given, or isn't a party's on that date. Flagging
-  someone who isn't yet or never was a party, inside a range or in "3 onwards", is only tested.
+  order came later, or a minor with no guardian or a dead one. Nor is it if a range runs backwards,
+  or if a number that's written couldn't be checked, was never given, or isn't a party's on that
+  date. Flagging someone who isn't yet or never was a party, inside a range or in "3 onwards", is
+  only tested.
 - It is in order if there's none of that, and it includes nobody who joined later or whose order was
   cancelled.
 - Every reference that isn't in order reaches the points, however many there are. Only general ones
@@ -101,7 +91,8 @@ read, all this is proved:
 generated drafts. Those have lists, ranges, heirs and names, on both sides of generated suits,
 appeals and petitions. A sentence about someone who's gone is proved to give their number and name.
 The rest of it is only tested, and so are all the words of the other sentences, the paragraph
-numbers, the tally and the order of the points. So is all that the page draws, with up to 120 points.
+numbers, the tally and the order of the points. So is all that the page draws, with up to 120
+points.
 
 **What's outstanding on a date depends only on the uncancelled orders made by then.** That's proved
 of who is outstanding and why, and only tested of the sentences beside the heading and in the note.
@@ -150,6 +141,8 @@ guardian or a dead one, and someone who had died by the date though the order ca
 - A list is flagged as unreadable if it goes on to a blank such as "___" or "...", to a number such
   as "IV", "(4)" or "2.1", or past a blank line. So are "3 to the last" and "3 to 6th defendants". A
   figure that begins a line as "4. Costs" does is a paragraph's, after a blank line or a bare title.
+- "2.1" is never read as 2(a), and "D2.1" is flagged as unreadable too. "Defendants 2/3" is read as
+  2(c), and not as two people.
 - In a list, a number after "and", "&", "or" or "nor" is a party whatever word follows, even in
   "defendant 3 and two acres" or "and one Ram Lal". A date, a percentage or a sum never is, as in
   "4.05.2020", "4th March", "4 per cent", "50,000", "5 lakh" or "500 rupees". A figure that only
@@ -180,8 +173,8 @@ judge's. A reference with "and others", in any of its forms, has no such list on
 note, since nobody knows who was meant. All this is only tested, and the notice that a browser
 refused to copy was only tried by hand.
 
-Every reference that it did read is marked, so read the unmarked words yourself. It still doesn't
-follow:
+Every reference that it did read is marked, so read the unmarked words yourself. A list that's only
+partly read can have a green mark on that part. It still doesn't follow:
 
 - "he", "the parties", part of a name, "or others", "with others", "and the rest" or "etc.";
 - a word that's split at a line's end or run into the next, as in "DefendantNo.4", or the short
@@ -196,7 +189,8 @@ follow:
 - any other "No.", as in "No. 4 is absent" at the start of a sentence, "against No. 4", or "he has
   not come, nor No. 4". "Against No. 4" looks like the "No." of something else, so those after it
   aren't followed either;
-- a bare number or "No." in brackets inside a list, though it's under the list's mark;
+- a bare number or "No." in brackets inside a list, as in "defendants 1 (and 4) and 3", though it's
+  under the list's mark;
 - after a singular title, a number that looks like a quantity and has no "and", "&", "or" or "nor"
   before it, as in "defendant 1 together with 4 share the well".
 
@@ -205,8 +199,9 @@ follow:
 A list that's pasted into a blank line of a form fills a row for each person. A line's number is a
 figure followed by a full stop, a bracket or a tab. A space alone isn't enough, since "4 Devi Bai"
 can't be told from "12 Temple Road". Nor is a colon or a dash, and a date or a measure such as "2.5
-acres" is no number. In a numbered list, a line without a number goes on with the address above it.
-If a number is alone on its line, the name is on the next.
+acres" is no number. So in the original list, "4 Devi Bai", "4: Devi Bai" or "4 - Devi Bai" may
+become defendant 3, with the 4 in her name. In a numbered list, a line without a number goes on with
+the address above it. If a number is alone on its line, the name is on the next.
 
 **A pasted name ends at the end of its line or at a tab,** or sooner at a comma, "s/o", "d/o", "w/o"
 or "r/o". It also ends before "son of", "daughter of", "wife of", "widow of" and "resident of", and
@@ -284,13 +279,13 @@ These are its limits:
 
 | In site/src | |
 |-|-|
-| rules/ | Numbers, the register, the heading and the check |
+| rules/ | Numbers, the register, the heading, the check and what's outstanding |
 | reading/ | From a draft's text to its references |
 | review/, output/ | The findings in words, and the documents that leave the page |
 | forms/ | From what's typed to a change in the register |
 | views/ | What's drawn. The state is in desk.stet, drafting.stet and calendar.stet |
 
-Each claim is beside the code that it's about, and the two about the whole page are in app.stet.
+Each claim is beside the code that it's about, and those about the whole page are in app.stet.
 `stet prove --list-claims` lists them. Longer definitions are in rules/numbering.stet,
 rules/memo_wording.stet and review/showing.stet. They're written apart from the code on purpose, so
 change both when a rule changes. rules/drawn_cases.tests generates cases for any test that needs
