@@ -2,7 +2,7 @@
 import time { Date }
 import ./check { Concern }
 import ./guardians { bereavements }
-import ./heading { Line, later_orders_change_nothing, lines_on }
+import ./heading { Line, lines_on }
 import ./order { Order }
 import ./register { Register }
 
@@ -28,6 +28,4 @@ pub proof fn later_orders_settle_nothing(one: Register, other: Register, date: D
 
   claim outstanding(lines_on(one, date), one.orders, date)
     == outstanding(lines_on(other, date), other.orders, date)
-
-  later_orders_change_nothing(one, other, date)
 }
