@@ -15,8 +15,9 @@ first.
 
 - **As on** sets the date for everything below it. Type one, or drag the timeline.
 - **Heading and orders** has the memo of parties, to copy, print or download for Word (as RTF).
-  Record an order that adds a party, strikes one out, records a death, substitutes heirs, appoints a
-  minor's guardian or declares a minor major. An order's menu corrects or cancels it.
+  Record an order that adds a party, strikes one out, records a death, substitutes heirs, closes a
+  death without heirs, appoints a minor's guardian or declares a minor major. An order's menu
+  corrects or cancels it.
 - **Check a draft** marks each reference as you type, and makes a note for the judge.
 - **Lifelines** charts who was on record when.
 - **Cases** switches between cases and downloads backups. Cases are kept only in this browser.
@@ -53,6 +54,16 @@ each heir takes the next place directly beneath the deceased, that nobody else i
 and that on any date an heir is listed only if the one they replace is listed as deceased. Writing
 those places as letters and Roman numerals is only tested.
 
+**Every representative was a living party on record when named.** A substitution may choose parties
+from either side as representatives, with or without new heirs, and needs at least one person.
+Naming one never gives, frees or changes a number. Who is living and on record goes by the orders
+before that one, with one day's orders taken as typed. A representative can't be the deceased, or
+already that party's heir or representative, and a dead party who's had one can't be struck out.
+
+**A death is closed only for a party on record, or a dead one who's outstanding.** The ground is
+that it has abated, or that substitution is dispensed with. The order records the death, if none
+has. A later substitution supersedes it from then on, and it doesn't prevent a striking out.
+
 **A heading reflects only the orders made by its date.** All this is proved:
 
 - The list for a date has just the people brought on record by then. Each is there once, in the
@@ -87,6 +98,10 @@ read, all this is proved:
   each thing that's wrong, and the note has every point with all of those sentences.
 - The marked copy is the whole draft, and each part has the worst verdict of the references it's in.
 
+**A numbered reference follows representatives** as it does the heirs beneath a number, through any
+number of later deaths. A dead party is flagged even if they're represented or the death is closed,
+and being a representative never flags anyone.
+
 **Finding the references in a draft, and reading their numbers, is only tested,** on examples and on
 generated drafts. Those have lists, ranges, heirs and names, on both sides of generated suits,
 appeals and petitions. A sentence about someone who's gone is proved to give their number and name.
@@ -98,17 +113,18 @@ points.
 of who is outstanding and why, and only tested of the sentences beside the heading and in the note.
 That the list has just these people is only tested, on examples and on generated families:
 
-- A dead party is outstanding while no heir is directly beneath them, or all who are stand struck
-  out. The points then say that no legal representative is on record, and so does the chart of
-  lifelines. An heir who has died is outstanding in their own right.
+- A dead party is outstanding while they have no heir or representative who isn't struck out, unless
+  a closing stands. The points then say that no legal representative is on record, and so does the
+  chart of lifelines. An heir or representative who has died is outstanding in their own right.
 - A minor is outstanding while they have no guardian, or a dead one.
 
 **A guardian is only a name,** so one simple rule says who has died. Take the first order, which may
-be a substitution, that records the death of a party with just that name, apart from capitals and
-spacing. The guardian counts as dead from that order's date, unless named on a later date. It lasts
-until a new guardian is appointed, or the minor is declared major or is gone. The heading stays as
-the orders have it. **A guardian who isn't a party, or is spelt otherwise, isn't followed.** Nor is
-one who was named after a namesake's death had been recorded, even if they later die as a party.
+be a substitution or a closing, that records the death of a party with just that name, apart from
+capitals and spacing. The guardian counts as dead from that order's date, unless named on a later
+date. It lasts until a new guardian is appointed, or the minor is declared major or is gone. The
+heading stays as the orders have it. **A guardian who isn't a party, or is spelt otherwise, isn't
+followed.** Nor is one who was named after a namesake's death had been recorded, even if they later
+die as a party.
 It's proved that the check finds just the minors whom this rule describes. Comparing the names,
 finding the date on which a guardian was named, and the guardian's number are only tested.
 
@@ -270,6 +286,15 @@ These are its limits:
 - A death shows in the heading from the date of the order that records it.
 - The dead and the struck out stay in the heading, with a remark in red.
 - An order can't be dated after today.
+- A party's heirs are those directly beneath them, so 2(b)(i) can be named to represent 2.
+- Who is living goes by the dates of the orders. So a representative stands even if a later order
+  says that they had already died, and a draft is told of that death as it is of an heir's.
+- A reference by name, or to "the defendants", names a dead party's representatives but doesn't
+  follow them.
+- The sentence about a dead party names all their heirs and representatives while any isn't struck
+  out. In a numbered reference, each who is has a sentence of their own.
+- The form points out a new heir's namesake who is living and on record on the order's date. The
+  names have to be the same, capitals included, once extra spaces are dropped.
 
 ## Working on it
 
