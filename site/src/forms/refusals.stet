@@ -1,8 +1,8 @@
 // Tells the typist why the register refused a change.
 import ../rules/case { Case }
-import ../rules/chronology { Conflict }
+import ../rules/chronology { Conflict, Unfitness }
 import ../rules/english { dotted }
-import ../rules/number { last_place }
+import ../rules/number { Number, last_place }
 import ../rules/order { Kind, Order }
 import ../rules/register { Refusal }
 import ./people { Problem }
@@ -34,14 +34,45 @@ fn describe(conflict: Conflict, case: Case, orders: [Order], is_own: Bool) -> Te
     :death_after_order => return "The date of death can't be after the date of the order."
     :not_on_record => "not on record"
     :not_a_minor => "not a minor"
-    :cannot_follow(at) =>
-      "already {outcome(orders[at].kind())} by the order dated {dotted(orders[at].date)}"
+    :cannot_follow(at) => already(orders[at])
+    :unfit(party, why) =>
+      return describe_unfit(party, why, orders[conflict.at], case, orders, is_own)
   }
 
   who = orders[conflict.at].act.subject().map(number => case.identify(number)) else "the party"
   if is_own { return "On {date}, {who}, was {state}." }
-  would_be = if state.strip_prefix("not ") is some(rest) { "not be {rest}" } else { "be {state}" }
-  "That conflicts with the order dated {date}, when {who}, would {would_be}."
+  "That conflicts with the order dated {date}, when {who}, would {to_be(state)}."
+}
+
+// `order` is the one that names the party as a representative.
+fn describe_unfit(
+  party: Number,
+  why: Unfitness,
+  order: Order,
+  case: Case,
+  orders: [Order],
+  is_own: Bool,
+) -> Text {
+  (date, who) = (dotted(order.date), case.identify(party))
+  deceased = order.act.subject().map(number => case.proceeding.cite(number)) else "the party"
+  state = match why {
+    :is_deceased => return "A party can't be their own representative."
+    :is_heir => "already an heir of {deceased}"
+    :not_on_record => "not on record"
+    :gone(at) => already(orders[at])
+    :already_named => "already a representative of {deceased}"
+  }
+
+  if is_own { return "On {date}, {who}, was {state}." }
+  "That conflicts with the order dated {date}, which names a representative for {deceased}. By then {who}, would {to_be(state)}."
+}
+
+fn already(order: Order) -> Text {
+  "already {outcome(order.kind())} by the order dated {dotted(order.date)}"
+}
+
+fn to_be(state: Str) -> Text {
+  if state.strip_prefix("not ") is some(rest) { "not be {rest}" } else { "be {state}" }
 }
 
 table outcome(kind: Kind) -> Str {

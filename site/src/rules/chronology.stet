@@ -12,6 +12,10 @@ pub type Flaw =
   | not_on_record
   | not_a_minor
   | cannot_follow(earlier: Size)
+  | unfit(representative: Number, Unfitness)
+
+// Why a party can't be named to represent the deceased.
+pub type Unfitness = is_deceased | is_heir | not_on_record | gone(earlier: Size) | already_named
 
 pub data Conflict { at: Size, flaw: Flaw }
 
@@ -44,8 +48,39 @@ spec fn is_sound(orders: [Order], at: Int) -> Bool {
   require 0 <= at < orders.size
 
   order = orders[at]
-  (not order.kind().brings_parties() or order.newcomers.size > 0)
+  (not order.kind().brings_parties() or order.newcomers.size + order.representatives.size > 0)
     and can_be_made(orders, at, order.date, order.act)
+    and has_fit_representatives(orders, at)
+}
+
+spec fn has_fit_representatives(orders: [Order], at: Int) -> Bool {
+  require 0 <= at < orders.size
+
+  order = orders[at]
+  every x, party in order.representatives {
+    not order.representatives[..x].has(party)
+      and can_represent(orders, at, order.date, party, order.act.subject())
+  }
+}
+
+// Whether the preceding orders have the party living and on record, and not yet standing for the
+// deceased.
+spec fn can_represent(
+  orders: [Order],
+  at: Int,
+  date: Date,
+  party: Number,
+  deceased: Number?,
+) -> Bool {
+  party != deceased
+    and (deceased is none or party.predecessor() != deceased)
+    and (any i, order in orders { precedes(order, i, date, at) and order.brings(party) })
+    and every i, order in orders {
+      if precedes(order, i, date, at) {
+        order.act.removed() != party
+          and not (order.act.subject() == deceased and order.representatives.has(party))
+      }
+    }
 }
 
 // Whether the act makes sense after the orders that precede it: those with an earlier date, and
@@ -78,18 +113,6 @@ spec fn precedes(order: Order, position: Int, date: Date, at: Int) -> Bool {
   not order.is_cancelled and (order.date < date or (order.date == date and position < at))
 }
 
-// Whether a new order makes sense on its date, and any later ones about its party still do.
-pub spec fn fits(orders: [Order], date: Date, act: Act) -> Bool {
-  can_be_made(orders, orders.size, date, act) and every later in orders {
-    if act.subject() is some(subject)
-        and later.act.subject() == subject
-        and not later.is_cancelled
-        and later.date > date {
-      may_follow(kind_of(act), later.kind())
-    }
-  }
-}
-
 pub proof fn succeeded_are_never_struck_out(orders: [Order], at: Int, party: Number) {
   require every i in 0..orders.size { flaw_at(orders, i) is none }
   require 0 <= at < orders.size
@@ -101,9 +124,10 @@ pub proof fn succeeded_are_never_struck_out(orders: [Order], at: Int, party: Num
   }
 }
 
-// Orders of one date count in the order that they were entered.
-fn is_earlier(orders: [Order], first: Size, second: Size) -> Bool {
-  not orders[first].is_cancelled and (orders[first].date, first) < (orders[second].date, second)
+// Whether the order at `first` comes before one with that date and position. Orders of one date
+// count in the order that they were entered.
+fn is_earlier(orders: [Order], first: Size, date: Date, at: Size) -> Bool {
+  not orders[first].is_cancelled and (orders[first].date, first) < (date, at)
 }
 
 pub fn first_conflict(orders: [Order]) -> Conflict? {
@@ -124,7 +148,12 @@ pub fn flaw_at(orders: [Order], at: Size) -> Flaw? {
   order = orders[at]
   if order.is_cancelled { return none }
   if order.date < orders[0].date { return :before_filing }
-  if order.kind().brings_parties() and order.newcomers.is_empty() { return :brings_nobody }
+  if order.kind().brings_parties()
+      and order.newcomers.is_empty()
+      and order.representatives.is_empty() {
+    return :brings_nobody
+  }
+
   if order.act.died_on() is some(died_on) and died_on > order.date { return :death_after_order }
 
   subject = try order.act.subject()
@@ -145,10 +174,57 @@ pub fn flaw_at(orders: [Order], at: Size) -> Flaw? {
           and precedes(orders[i], i, order.date, at)
       })
 
-    if other.act.subject() != subject or not is_earlier(orders, earlier, at) { continue }
+    if other.act.subject() != subject or not is_earlier(orders, earlier, order.date, at) {
+      continue
+    }
+
     if not may_follow(other.kind(), order.kind()) { return :cannot_follow(earlier) }
     if other.kind() == :guardianship { is_minor = true }
   }
 
-  if order.kind() == :majority and not is_minor { :not_a_minor } else { none }
+  if order.kind() == :majority and not is_minor { return :not_a_minor }
+  unfit_representative(orders, at)
+}
+
+fn unfit_representative(orders: [Order], at: Size) -> Flaw? {
+  require at < orders.size
+  claim (result is none) == has_fit_representatives(orders, at)
+
+  order = orders[at]
+  for x, party in order.representatives {
+    if order.representatives[..x].has(party) { return :unfit(party, :already_named) }
+    if unfitness(orders, at, order.date, party, order.act.subject()) is some(why) {
+      return :unfit(party, why)
+    }
+  }
+
+  none
+}
+
+// What keeps an order with that position and date from naming the party. `deceased` is none on a
+// form where they have yet to be chosen.
+pub fn unfitness(
+  orders: [Order],
+  at: Size,
+  date: Date,
+  party: Number,
+  deceased: Number?,
+) -> Unfitness? {
+  claim (result is none) == can_represent(orders, at, date, party, deceased)
+
+  if party == deceased { return :is_deceased }
+  if deceased is not none and party.predecessor() == deceased { return :is_heir }
+
+  var has_joined = false
+  for earlier, other in orders {
+    if not is_earlier(orders, earlier, date, at) { continue }
+    if other.act.removed() == party { return :gone(earlier) }
+    if other.act.subject() == deceased and other.representatives.has(party) {
+      return :already_named
+    }
+
+    if other.brings(party) { has_joined = true }
+  }
+
+  if has_joined { none } else { :not_on_record }
 }

@@ -29,13 +29,16 @@ pub type Act =
 pub type Kind = filing | addition | substitution | death | striking_out | guardianship | majority
 
 // An order that's cancelled has no effect on any heading, but it keeps its numbers.
+// `representatives` are parties already on record, who stand for the deceased under their own
+// numbers.
 pub data Order {
   date: Date,
   act: Act,
   note: Text = "",
   newcomers: List<Party> = [],
+  representatives: List<Number> = [],
   is_cancelled: Bool = false,
-}
+} where representatives.is_empty() or act is :substitution(_, _)
 
 pub Order is Json
 
@@ -66,6 +69,11 @@ pub fn Act.subject(self) -> Number? {
 
 pub fn Act.replaced(self) -> Number? {
   if self is :substitution(deceased, _) { deceased } else { none }
+}
+
+// The party whose death the act records, or whom it strikes out.
+pub fn Act.removed(self) -> Number? {
+  if kind_of(self).records_death() or self is :striking_out(_) { @subject() } else { none }
 }
 
 pub fn Act.died_on(self) -> Date? {

@@ -2,7 +2,7 @@
 // the only place where numbers are given, and nothing is ever taken out of it.
 import json { Json }
 import time { Date }
-import ./chronology { Conflict, first_conflict, fits, flaw_at, makes_sense }
+import ./chronology { Conflict, first_conflict, flaw_at, makes_sense }
 import ./number { Number, Place, Side, last_place }
 import ./numbering { are_numbered_in_turn, has_room, is_in_series, last_after, last_given }
 import ./order { Act, Entrant, Order, Party, kind_of }
@@ -94,25 +94,42 @@ pub fn Register.dates(self) -> List<Date> {
   dates.keys().sorted()
 }
 
-// Enters a new order, and numbers the people that it brings.
-pub fn Register.record(edit self, date: Date, act: Act, note: Str, entrants: [Entrant]) {
+// Enters a new order, and numbers the people that it brings. Its representatives get no number.
+pub fn Register.record(
+  edit self,
+  date: Date,
+  act: Act,
+  note: Str,
+  entrants: [Entrant],
+  representatives: [Number] = [],
+) {
   // Every sensible order is accepted, even an old one that's typed in late, and no other is.
-  claim succeeds
-    == (act != :filing
-      and kind_of(act).brings_parties() == (entrants.size > 0)
-      and has_room(old @orders, act.replaced(), entrants)
-      and fits(old @orders, date, act))
+  spec is_well_formed = act != :filing
+    and (entrants.is_empty() or kind_of(act).brings_parties())
+    and (representatives.is_empty() or kind_of(act) == :substitution)
+    and has_room(old @orders, act.replaced(), entrants)
+  claim if not is_well_formed { fails }
+  claim every made: Order {
+    if (made.date, made.act, made.note, made.is_cancelled) == (date, act, note, false)
+        and made.representatives == representatives
+        and are_numbered_in_turn(made.newcomers, old @orders, act.replaced(), entrants) {
+      succeeds == (is_well_formed and makes_sense(old @orders + [made]))
+    }
+  }
+
   claim if fails { identical(self, old self) }
   claim if succeeds {
     @orders.last() is some(made)
       and @orders == old @orders + [made]
       and (made.date, made.act, made.is_cancelled) == (date, act, false)
+      and made.representatives == representatives
       and made.newcomers.map(party => party.person) == entrants.map(entrant => entrant.person)
       and are_numbered_in_turn(made.newcomers, old @orders, act.replaced(), entrants)
   }
 
   if act == :filing { fail Refusal.malformed }
-  var orders = @orders + [Order { date, act, note }]
+  if kind_of(act) != :substitution and not representatives.is_empty() { fail Refusal.malformed }
+  var orders = @orders + [Order { date, act, note, representatives }]
   bring_in(edit orders, @orders.size, entrants)
   check(orders)
   @orders = orders

@@ -1,5 +1,5 @@
 import json
-import ./chronology { Flaw }
+import ./chronology { Flaw, Unfitness }
 import ./fixtures { day, defendant, entrants, plain_suit, plaintiff }
 
 fn Register.add(edit self, date: Str, name: Str) {
@@ -150,4 +150,106 @@ test "the last number is given, and then a side is full" {
   register.substitute("2002-01-01", defendant(9999), ["Hari"])
   register.record(day("2002-01-01"), :addition, "", entrants(:first, ["Indu"]))
   expect (register.labels(2), register.labels(3)) == (["9999(a)"], ["2"])
+}
+
+fn Register.represent(edit self, date: Str, deceased: Number, parties: [Number]) {
+  @record(day(date), :substitution(deceased, none), "", [], representatives: parties)
+}
+
+fn unfit(at: Size, party: Number, why: Unfitness) -> Refusal {
+  :conflict(Conflict { at, flaw: :unfit(party, why) })
+}
+
+test "representatives get no number, and take none from a new heir" {
+  var register = plain_suit()
+  register.represent("2001-01-01", defendant(2), [defendant(3), plaintiff(1)])
+  register.substitute("2002-01-01", defendant(2), ["Gita"])
+  register.add("2003-01-01", "Hari")
+  expect [register.labels(1), register.labels(2), register.labels(3)] == [[], ["2(a)"], ["6"]]
+  expect json.try_decode<Register>(json.encode(register)) == register
+}
+
+test "a representative is living, on record and new to the deceased" {
+  var register = plain_suit()
+  register.substitute("2001-01-01", defendant(2), ["Gita"])
+  register.represent("2002-01-01", defendant(2), [defendant(1)])
+  register.record(day("2002-01-01"), :death(defendant(3), none), "", [])
+  register.record(day("2002-01-01"), :striking_out(defendant(4)), "", [])
+  register.add("2004-01-01", "Hari")
+  (party, why) = each(
+    (defendant(2), Unfitness.is_deceased),
+    (defendant(2, branch: [1]), Unfitness.is_heir),
+    (defendant(1), Unfitness.already_named),
+    (defendant(3), Unfitness.gone(3)),
+    (defendant(4), Unfitness.gone(4)),
+    (defendant(5), Unfitness.already_named),
+    (defendant(6), Unfitness.not_on_record),
+    (defendant(7), Unfitness.not_on_record),
+  )
+  expect refusal(register, it => it.represent("2003-01-01", defendant(2), [defendant(5), party]))
+    == unfit(6, party, why)
+}
+
+// Why the change is refused, which has to leave the register as it was.
+fn refusal(register: Register, change: fn(edit Register) fails Refusal) -> Refusal? {
+  var changed = copy register
+  change(edit changed) catch refused {
+    expect changed == register
+    return refused
+  }
+
+  none
+}
+
+test "only a substitution has representatives, and it needs somebody" {
+  var register = plain_suit()
+  expect register.represent("2001-01-01", defendant(2), []) fails Refusal.conflict(Conflict {
+    at: 1,
+    flaw: :brings_nobody,
+  })
+
+  expect register.record(day("2001-01-01"), :addition, "", [], representatives: [
+    defendant(1),
+  ]) fails Refusal.malformed
+}
+
+test "one day's orders are taken as typed" {
+  var register = plain_suit()
+  register.represent("2001-01-01", defendant(1), [defendant(2)])
+  register.represent("2001-01-01", defendant(2), [defendant(3)])
+  expect refusal(register, it => it.represent("2001-01-01", defendant(3), [defendant(1)]))
+    == unfit(3, defendant(1), :gone(1))
+
+  register.add("2001-01-01", "Gopal")
+  register.represent("2001-01-01", defendant(3), [defendant(6)])
+  corrected = Order { ..register.orders[1], representatives: [defendant(6)] }
+  expect refusal(register, it => it.revise(1, corrected, []))
+    == unfit(1, defendant(6), :not_on_record)
+}
+
+test "no other change can take a representative off the record before they were named" {
+  var register = plain_suit()
+  register.add("2001-01-01", "Gopal")
+  register.record(day("2002-01-01"), :striking_out(defendant(6)), "", [])
+  register.cancel(2)
+  register.represent("2003-01-01", defendant(1), [defendant(6)])
+  expect refusal(register, it => it.cancel(1)) == unfit(3, defendant(6), :not_on_record)
+  expect refusal(
+    register,
+    it => it.revise(1, Order { ..register.orders[1], date: day("2003-01-02") }, []),
+  ) == unfit(3, defendant(6), :not_on_record)
+  expect refusal(
+    register,
+    it => it.revise(2, Order { ..register.orders[2], is_cancelled: false }, []),
+  ) == unfit(3, defendant(6), :gone(2))
+  expect refusal(register, it => it.represent("2002-01-01", defendant(1), [defendant(6)]))
+    == unfit(3, defendant(6), :already_named)
+}
+
+test "a saved register is refused if a representative couldn't have been named" {
+  var register = plain_suit()
+  register.represent("2001-01-01", defendant(2), [defendant(3)])
+  named = `"representatives":[{"side":"second","serial":`
+  saved = json.encode(register).replace(named + "3", named + each("2", "9"))
+  expect json.try_decode<Register>(saved) is none
 }
