@@ -38,7 +38,12 @@ fn fate(line: Line, case: Case, lines: [Line]) -> Text {
     return "{who}, {died}, and no legal representative is on record."
   }
 
-  "{who}, {died}, and was succeeded by {listed(line.heirs(lines).map(it => it.number.label()))}."
+  (heirs, named) = (line.heirs(lines).map(it => it.number.label()), line.representatives())
+  succeeded = "was succeeded by {listed(heirs)}"
+  represented = "is represented by {case.proceeding.cite_all(named)}"
+  if named.is_empty() { return "{who}, {died}, and {succeeded}." }
+  if heirs.is_empty() { return "{who}, {died}, and {represented}." }
+  "{who}, {died}, {succeeded}, and {represented}."
 }
 
 fn describe(concern: Concern, case: Case) -> Text {

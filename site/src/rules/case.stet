@@ -1,5 +1,6 @@
 // A case: where it's pending, what its sides are called, and its register.
 import json { Json }
+import ./english { listed }
 import ./number { Number, Side }
 import ./register { Register }
 
@@ -18,6 +19,18 @@ pub fn Proceeding.title(self, side: Side) -> Text {
 
 // As in "defendant 2(a)".
 pub fn Proceeding.cite(self, number: Number) -> Text { "{@title(number.side)} {number.label()}" }
+
+// As in "plaintiff 2 and defendants 1 and 3(a)", in the order of a heading.
+pub fn Proceeding.cite_all(self, numbers: [Number]) -> Text {
+  in_order = numbers.sorted_by(number => number.sort_key())
+  Side.all
+    .filter_map(side => {
+      labels = in_order.filter(number => number.side == side).map(number => number.label())
+      if labels.is_empty() { return none }
+      "{@title(side)}{if labels.size == 1 { "" } else { "s" }} {listed(labels)}"
+    })
+    .join(" and ")
+}
 
 // As in "defendant 2(a), Parvati Patil".
 pub fn Case.identify(self, number: Number) -> Text {

@@ -10,10 +10,20 @@ part proofs/heading
 pub type Standing = on_record | deceased | struck_out
 
 // Something that an order did about a party.
-pub data Step { date: Date, act: Act }
+pub data Step { date: Date, act: Act, has_newcomers: Bool, representatives: List<Number> }
 
-// `arrival` brought the party on record, and `history` is what came after, oldest first.
-pub data Line { number: Number, person: Person, arrival: Step, history: List<Step> }
+// An order's naming of a party to represent someone who has died.
+pub data Duty { date: Date, deceased: Number }
+
+// `arrival` brought the party on record, and `history` is what came after. That and `duties` are
+// oldest first.
+pub data Line {
+  number: Number,
+  person: Person,
+  arrival: Step,
+  history: List<Step>,
+  duties: List<Duty>,
+}
 
 pub fn lines_on(register: Register, date: Date) -> List<Line> {
   // Everyone who was brought on record by that date is listed, and nobody else is.
@@ -37,7 +47,7 @@ pub fn lines_on(register: Register, date: Date) -> List<Line> {
   claim result.all_distinct(line => line.number)
 
   // Each has the name, particulars and date of the order that brought the party on record, and
-  // every order about them that was made by the date.
+  // every order made by the date that's about them or names them as a representative.
   claim every line in result {
     is_from_orders(
       line,
@@ -67,10 +77,18 @@ pub fn lines_on(register: Register, date: Date) -> List<Line> {
 spec fn is_from_orders(line: Line, orders: [Order]) -> Bool {
   has_arrival = any order in orders {
     order.newcomers.has(Party { number: line.number, person: line.person })
-      and line.arrival == Step { date: order.date, act: order.act }
+      and is_step_of(line.arrival, order)
   }
 
-  has_arrival and is_history(line.history, line.number, orders)
+  has_arrival
+    and is_history(line.history, line.number, orders)
+    and are_duties(line.duties, line.number, orders)
+}
+
+spec fn is_step_of(step: Step, order: Order) -> Bool {
+  (step.date, step.act) == (order.date, order.act)
+    and step.has_newcomers == (order.newcomers.size > 0)
+    and step.representatives == order.representatives
 }
 
 // The orders about a party, oldest first. Those of one date are in the order that they were
@@ -78,11 +96,15 @@ spec fn is_from_orders(line: Line, orders: [Order]) -> Bool {
 spec fn is_history(history: [Step], number: Number, orders: [Order]) -> Bool {
   keeps_ties(
     history,
-    orders
-      .filter(order => order.act.subject() == number)
-      .map(order => Step { date: order.date, act: order.act }),
+    orders.filter(order => order.act.subject() == number).map(step_of),
     (a, b) => a.date < b.date,
   ) and history.sorted((a, b) => a.date < b.date)
+}
+
+// The same for the orders that name the party as a representative.
+spec fn are_duties(duties: [Duty], number: Number, orders: [Order]) -> Bool {
+  keeps_ties(duties, orders.filter_map(order => duty_of(number, order)), (a, b) => a.date < b.date)
+    and duties.sorted((a, b) => a.date < b.date)
 }
 
 // Whether an order made by the date has recorded the party's death, or struck them out.
@@ -137,8 +159,9 @@ fn in_heading_order(take lines: List<Line>) -> List<Line> {
 fn line_for(party: Party, brought_by: Order, orders: [Order]) -> Line {
   claim result.is_gone() == orders.any(order => removes(order.act, party.number))
   claim (result.number, result.person) == (party.number, party.person)
-  claim result.arrival == Step { date: brought_by.date, act: brought_by.act }
+  claim is_step_of(result.arrival, brought_by)
   claim is_history(result.history, party.number, orders)
+  claim are_duties(result.duties, party.number, orders)
 
   history = orders.filter(order => order.act.subject() == party.number).map(step_of)
   Line {
@@ -146,10 +169,30 @@ fn line_for(party: Party, brought_by: Order, orders: [Order]) -> Line {
     person: party.person,
     arrival: step_of(brought_by),
     history: history.sorted_by(step => step.date),
+    duties: orders.filter_map(order => duty_of(party.number, order)).sorted_by(duty => duty.date),
   }
 }
 
-fn step_of(order: Order) -> Step { Step { date: order.date, act: order.act } }
+fn step_of(order: Order) -> Step {
+  claim is_step_of(result, order)
+
+  Step {
+    date: order.date,
+    act: order.act,
+    has_newcomers: not order.newcomers.is_empty(),
+    representatives: order.representatives,
+  }
+}
+
+fn duty_of(party: Number, order: Order) -> Duty? {
+  claim (result is not none) == order.representatives.has(party)
+  claim if result is some(duty) {
+    duty.date == order.date and duty.deceased == order.act.replaced()
+  }
+
+  if not order.representatives.has(party) { return none }
+  Duty { date: order.date, deceased: try order.act.replaced() }
+}
 
 pub fn Step.kind(self) -> Kind { kind_of(@act) }
 
@@ -157,6 +200,11 @@ pub fn Line.first_step(self, kind: Kind) -> Step? { @history.first_where(it => i
 
 // The first order that recorded the party's death.
 pub fn Line.death(self) -> Step? { @history.first_where(step => step.kind().records_death()) }
+
+// The first order that numbered anyone beneath the party.
+pub fn Line.succession(self) -> Step? {
+  @history.first_where(step => step.kind() == :substitution and step.has_newcomers)
+}
 
 // The date of the death itself, if an order gives it.
 pub fn Line.died_on(self) -> Date? { @history.filter_map(step => step.act.died_on()).last() }
@@ -204,9 +252,18 @@ pub fn Line.heirs(self, lines: [Line]) -> List<Line> {
   )
 }
 
-// An heir who has died still counts, since it's then that heir who has to be succeeded.
+// Those who have been named to represent this party, whatever has become of them.
+pub fn Line.representatives(self) -> List<Number> {
+  @history.filter(step => step.kind() == :substitution).flat_map(step => step.representatives)
+}
+
+// An heir or representative who has died still counts, since it's then they who have to be
+// succeeded.
 pub fn Line.lacks_heirs(self, lines: [Line]) -> Bool {
-  @standing() == :deceased and @heirs(lines).all(heir => heir.standing() == :struck_out)
+  if @standing() != :deceased { return false }
+  named = @representatives()
+  @heirs(lines).all(heir => heir.standing() == :struck_out)
+    and lines.all(line => not named.has(line.number) or line.standing() == :struck_out)
 }
 
 pub fn Line.lacks_guardian(self) -> Bool {

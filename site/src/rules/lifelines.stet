@@ -3,8 +3,8 @@ import time { Date }
 import ./heading { Line, lines_on }
 import ./register { Register }
 
-// `unrepresented` runs from a recorded death until heirs are substituted, and again while they all
-// stand struck out.
+// `unrepresented` runs from a recorded death until heirs or representatives are substituted, and
+// again while they all stand struck out.
 pub type Phase = adult | minor | unrepresented
 
 pub data Stretch { from: Date, to: Date, phase: Phase }
@@ -24,7 +24,7 @@ fn stretches(line: Line, today: Date) -> List<Stretch> {
   dates = [line.arrival.date] + line.history.map(step => step.date)
   var found = List<Stretch>()
   for at, from in dates {
-    phase = phase_of(Line { ..line, history: copy line.history[..at] }) else break
+    phase = phase_of(Line { ..line, history: copy line.history[..at], duties: [] }) else break
     to = dates.get(at + 1) else today
     if found.last()?.phase == phase {
       found[found.size - 1].to = to
@@ -36,10 +36,10 @@ fn stretches(line: Line, today: Date) -> List<Stretch> {
   found
 }
 
-// Each runs from the striking out of the last heir on record until another is brought on.
+// Each runs from the striking out of the last heir or representative until there's another.
 fn relapses(line: Line, lines: [Line], today: Date) -> List<Stretch> {
   if line.standing() != :deceased { return [] }
-  terms = line.heirs(lines).map(heir => (heir.arrival.date, heir.first_step(:striking_out)?.date))
+  terms = terms_of_office(line, lines)
   Set.of(terms.filter_map(((_, left)) => left)).keys().sorted().filter_map(from => {
     if terms.any(((joined, left)) => joined <= from and not (left is some(date) and date <= from)) {
       return none
@@ -48,6 +48,19 @@ fn relapses(line: Line, lines: [Line], today: Date) -> List<Stretch> {
     to = terms.map(((joined, _)) => joined).filter(joined => joined > from).min() else today
     Stretch { from, to, phase: :unrepresented }
   })
+}
+
+// When each heir and representative began to stand for the party, and when they were struck out.
+fn terms_of_office(line: Line, lines: [Line]) -> List<(Date, Date?)> {
+  var terms =
+    line.heirs(lines).map(heir => (heir.arrival.date, heir.first_step(:striking_out)?.date))
+  for other in lines {
+    if other.duties.first_where(duty => duty.deceased == line.number) is some(duty) {
+      terms.push((duty.date, other.first_step(:striking_out)?.date))
+    }
+  }
+
+  terms
 }
 
 // It's none once the party has left the case.

@@ -2,10 +2,12 @@
 // are all made from a Memo, so they say the same thing.
 import time { Date }
 import unicode
-import ./case { Case }
+import ./case { Case, Proceeding }
 import ./english { capitalized, dotted }
 import ./heading { Line, lines_on }
-import ./memo_wording { description_due, on_capacity, on_death, on_joining, remarks_due }
+import ./memo_wording {
+  description_due, after_death, on_capacity, on_death, on_duties, on_joining, remarks_due,
+}
 import ./number { Side }
 
 // `remarks` are what the orders have changed, which a typist would enter in red ink.
@@ -28,7 +30,7 @@ pub fn memo_on(case: Case, date: Date) -> Memo {
   claim every block in result.blocks {
     every entry in block.entries {
       entry.description == description_due(entry.line)
-        and entry.remarks == remarks_due(entry.line, listed)
+        and entry.remarks == remarks_due(entry.line, listed, case.proceeding)
     }
   }
 
@@ -50,11 +52,11 @@ fn block_for(case: Case, side: Side, lines: [Line]) -> Block {
   claim result.entries.map(entry => entry.line) == lines.filter(line => line.number.side == side)
   claim every entry in result.entries {
     entry.description == description_due(entry.line)
-      and entry.remarks == remarks_due(entry.line, lines)
+      and entry.remarks == remarks_due(entry.line, lines, case.proceeding)
   }
 
   entries = lines.filter(line => line.number.side == side).map(line => {
-    Entry { line, description: description(line), remarks: remarks(line, lines) }
+    Entry { line, description: description(line), remarks: remarks(line, lines, case.proceeding) }
   })
 
   ending = if entries.size == 1 { "" } else { "s" }
@@ -87,8 +89,8 @@ pub fn protector(side: Side) -> Text {
   if side == :first { "next friend" } else { "guardian ad litem" }
 }
 
-fn remarks(line: Line, lines: [Line]) -> List<Text> {
-  claim result == remarks_due(line, lines)
+fn remarks(line: Line, lines: [Line], titles: Proceeding) -> List<Text> {
+  claim result == remarks_due(line, lines, titles)
 
   var said = List<Text>()
   if line.arrival.act == :addition { said.push(by_order("Added", line.arrival.date)) }
@@ -96,8 +98,11 @@ fn remarks(line: Line, lines: [Line]) -> List<Text> {
   prove said == on_joining(line, lines)
   if capacity_remark(line) is some(remark) { said.push(remark) }
   prove said == on_joining(line, lines) + on_capacity(line)
+  said += duty_remarks(line, titles)
   if death_remark(line) is some(remark) { said.push(remark) }
-  prove said == on_joining(line, lines) + on_capacity(line) + on_death(line)
+  prove said
+    == on_joining(line, lines) + on_capacity(line) + on_duties(line, titles) + on_death(line)
+  said += sequel_remarks(line, titles)
   if line.first_step(:striking_out) is some(step) { said.push(by_order("Struck out", step.date)) }
   said
 }
@@ -107,8 +112,7 @@ fn by_order(what: Str, date: Date) -> Text { "{what} by order dated {dotted(date
 // The remark on the deceased gives the date for the first heirs, so only later ones need their own.
 fn is_late_heir(line: Line, lines: [Line]) -> Bool {
   lines.any(other => {
-    other.number == line.number.predecessor()
-      and other.first_step(:substitution)?.date != line.arrival.date
+    other.number == line.number.predecessor() and other.succession()?.date != line.arrival.date
   })
 }
 
@@ -121,16 +125,36 @@ fn capacity_remark(line: Line) -> Text? {
   by_order("{capitalized(protector(line.number.side))} appointed", step.date)
 }
 
+fn duty_remarks(line: Line, titles: Proceeding) -> List<Text> {
+  claim result == on_duties(line, titles)
+
+  line.duties.map(
+    duty => by_order("Also legal representative of {titles.cite(duty.deceased)}", duty.date)
+  )
+}
+
 fn death_remark(line: Line) -> Text? {
   claim on_death(line) == if result is some(remark) { [remark] } else { [] }
 
   death = try line.death()
   died = if line.died_on() is some(date) { "Died on {dotted(date)}" } else { "Since deceased" }
-  if line.first_step(:substitution) is some(step) {
+  if line.succession() is some(step) {
     return by_order("{died}; legal representatives substituted", step.date)
   }
 
   by_order("{died}; death recorded", death.date)
+}
+
+// What follows the remark on a death.
+fn sequel_remarks(line: Line, titles: Proceeding) -> List<Text> {
+  claim result == after_death(line, titles)
+
+  line.history.filter(step => not step.representatives.is_empty()).map(step => {
+    by_order(
+      "Represented by {titles.cite_all(step.representatives)}, already on record,",
+      step.date,
+    )
+  })
 }
 
 // The name and its description, as one run of text.

@@ -1,5 +1,6 @@
 // What a heading has to say beside a party's name, in the words of the memo's claims. None of this
 // is run. It reads each line's history for itself, so that a slip in the code can't change it too.
+import ./case { Proceeding }
 import ./english { dotted }
 import ./heading { Line, Step }
 
@@ -20,8 +21,13 @@ pub spec fn description_due(line: Line) -> [u8] {
   }
 }
 
-pub spec fn remarks_due(line: Line, lines: [Line]) -> [Text] {
-  on_joining(line, lines) + on_capacity(line) + on_death(line) + on_striking_out(line)
+pub spec fn remarks_due(line: Line, lines: [Line], titles: Proceeding) -> [Text] {
+  on_joining(line, lines)
+    + on_capacity(line)
+    + on_duties(line, titles)
+    + on_death(line)
+    + after_death(line, titles)
+    + on_striking_out(line)
 }
 
 spec fn has_left(line: Line) -> Bool {
@@ -30,15 +36,14 @@ spec fn has_left(line: Line) -> Bool {
   }
 }
 
-spec fn first_substitution(line: Line) -> Step? {
-  line.history.first_where(step => step.act is :substitution(_, _))
+spec fn first_heirs(line: Line) -> Step? {
+  line.history.first_where(step => step.act is :substitution(_, _) and step.has_newcomers)
 }
 
 // An heir has a date of their own unless the remark on the deceased already gives it.
 pub spec fn on_joining(line: Line, lines: [Line]) -> [Text] {
   is_late_heir = any above in lines {
-    above.number == line.number.predecessor()
-      and first_substitution(above)?.date != line.arrival.date
+    above.number == line.number.predecessor() and first_heirs(above)?.date != line.arrival.date
   }
 
   (if line.arrival.act == :addition {
@@ -64,16 +69,29 @@ pub spec fn on_capacity(line: Line) -> [Text] {
   }
 }
 
+// These stay whatever becomes of the representative.
+pub spec fn on_duties(line: Line, titles: Proceeding) -> [Text] {
+  line.duties.map(
+    duty => "Also legal representative of {titles.cite(duty.deceased)} by order dated {dotted(duty.date)}"
+  )
+}
+
 // The date of a death is from the latest order that gives one.
 pub spec fn on_death(line: Line) -> [Text] {
   died_on = line.history.filter_map(step => step.act.died_on()).last()
   died = if died_on is some(date) { "Died on {dotted(date)}" } else { "Since deceased" }
-  if first_substitution(line) is some(step) {
+  if first_heirs(line) is some(step) {
     return ["{died}; legal representatives substituted by order dated {dotted(step.date)}"]
   }
 
-  step = line.history.first_where(it => it.act is :death(_, _)) else return []
+  step = line.history.first_where(it => it.act is :death(_, _) | :substitution(_, _)) else return []
   ["{died}; death recorded by order dated {dotted(step.date)}"]
+}
+
+pub spec fn after_death(line: Line, titles: Proceeding) -> [Text] {
+  line.history.filter(step => step.representatives.size > 0).map(step => {
+    "Represented by {titles.cite_all(step.representatives)}, already on record, by order dated {dotted(step.date)}"
+  })
 }
 
 spec fn on_striking_out(line: Line) -> [Text] {

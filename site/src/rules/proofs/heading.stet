@@ -67,13 +67,13 @@ proof fn history_is_complete(register: Register, date: Date, line: Line) {
       not order.is_cancelled
         and order.date <= date
         and order.act.subject() == line.number
-        and step == Step { date: order.date, act: order.act }
+        and step == step_of(order)
     }
   }
 
   claim every order in register.orders {
     if not order.is_cancelled and order.date <= date and order.act.subject() == line.number {
-      line.history.has(Step { date: order.date, act: order.act })
+      line.history.has(step_of(order))
     }
   }
 

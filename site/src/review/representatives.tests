@@ -1,0 +1,143 @@
+// Parties who are already on record, and stand for one who has died.
+import ../rules/case { Case }
+import ../rules/example { example_case }
+import ../rules/fixtures { day, defendant, entrants, plaintiff }
+import ../rules/lifelines { lifelines }
+import ../rules/memo { memo_on }
+import ../rules/number { Number }
+import ../rules/order { Order }
+import ./review { review }
+
+const today = "2027-01-09"
+const parvati = defendant(2, branch: [1])
+const rekha = defendant(2, branch: [2, 1])
+const aarav = defendant(2, branch: [2, 2])
+const anil = defendant(2, branch: [3])
+
+pub fn substitute(edit case: Case, date: Str, deceased: Number, heirs: [Str], chosen: [Number]) {
+  case.register.record(
+    day(date),
+    :substitution(deceased, none),
+    "",
+    entrants(deceased.side, heirs),
+    representatives: chosen,
+  )
+}
+
+pub fn strike_out(edit case: Case, date: Str, party: Number) {
+  case.register.record(day(date), :striking_out(party), "", [])
+}
+
+pub fn remarks(case: Case, party: Number, date: Str = today) -> List<Text> {
+  entries = memo_on(case, day(date)).blocks.flat_map(block => block.entries)
+  entries.first_where(entry => entry.line.number == party)?.remarks else panic("not listed")
+}
+
+// The numbers of the defendants who are outstanding.
+pub fn outstanding(case: Case, date: Str = today) -> List<Text> {
+  review(case, day(date), "").loose_ends.map(it => copy it.cut(',').0.replace("Defendant ", ""))
+}
+
+// The example, once 2(a) has died and 2(c) and 2(b)(i) have been named for her.
+pub fn represented() -> Case {
+  var case = example_case()
+  case.register.record(
+    day("2025-02-01"),
+    :substitution(parvati, day("2025-01-10")),
+    "",
+    [],
+    representatives: [anil, rekha],
+  )
+  case
+}
+
+test "the heading names the representatives on both lines, and gives nobody a number" {
+  case = represented()
+  expect memo_on(case, day(today)).blocks.sum(block => block.entries.size) == 15
+  expect remarks(case, parvati) == [
+    "Died on 10.01.2025; death recorded by order dated 01.02.2025",
+    "Represented by defendants 2(b)(i) and 2(c), already on record, by order dated 01.02.2025",
+  ]
+
+  also = "Also legal representative of defendant 2(a) by order dated 01.02.2025"
+  expect remarks(case, rekha) == [also]
+  expect remarks(case, anil) == ["Declared major by order dated 06.02.2012", also]
+  expect outstanding(case) == ["2(b)(ii)", "5"]
+  expect memo_on(case, day("2025-01-31")) == memo_on(example_case(), day("2025-01-31"))
+}
+
+test "representatives may be from both sides, beside a new heir" {
+  var case = example_case()
+  substitute(
+    edit case,
+    "2025-02-01",
+    defendant(3),
+    ["Sachin Deshmukh"],
+    [defendant(1), plaintiff(2)],
+  )
+  expect case.identify(defendant(3, branch: [1])) == "defendant 3(a), Sachin Deshmukh"
+  expect remarks(case, defendant(3)) == [
+    "Since deceased; legal representatives substituted by order dated 01.02.2025",
+    "Represented by plaintiff 2 and defendant 1, already on record, by order dated 01.02.2025",
+  ]
+  expect remarks(case, plaintiff(2))
+    == ["Also legal representative of defendant 3 by order dated 01.02.2025"]
+}
+
+test "the remark on a death dates the first new heirs, and the rest follow it oldest first" {
+  var case = example_case()
+  substitute(edit case, "2025-06-01", defendant(5), ["Salma Shaikh"], [defendant(3)])
+  substitute(edit case, "2025-02-01", defendant(5), [], [defendant(6)])
+  first = "Represented by defendant 6, already on record, by order dated 01.02.2025"
+  expect remarks(case, defendant(5), date: "2025-05-31")
+    == ["Died on 27.01.2024; death recorded by order dated 11.03.2024", first]
+  expect remarks(case, defendant(5)) == [
+    "Died on 27.01.2024; legal representatives substituted by order dated 01.06.2025",
+    first,
+    "Represented by defendant 3, already on record, by order dated 01.06.2025",
+  ]
+  expect remarks(case, defendant(5, branch: [1])).is_empty()
+}
+
+test "a representative keeps a remark for each naming, even once struck out" {
+  var case = represented()
+  substitute(edit case, "2024-06-01", defendant(5), [], [anil])
+  strike_out(edit case, "2025-06-01", anil)
+  expect remarks(case, anil) == [
+    "Also legal representative of defendant 5 by order dated 01.06.2024",
+    "Also legal representative of defendant 2(a) by order dated 01.02.2025",
+    "Struck out by order dated 01.06.2025",
+  ]
+}
+
+test "a dead party is outstanding once all their representatives are struck out" {
+  var case = represented()
+  strike_out(edit case, "2025-06-01", rekha)
+  strike_out(edit case, "2025-08-01", anil)
+  expect outstanding(case, date: "2025-07-31") == ["2(b)(ii)", "5"]
+  expect outstanding(case, date: "2025-08-01") == ["2(a)", "2(b)(ii)", "5"]
+  line = lifelines(case.register, day(today)).first_where(it => it.line.number == parvati)
+  expect (line?.stretches else []).map(it => "{it.phase.name} {it.from} {it.to}")
+    == ["adult 2004-06-10 2025-02-01", "unrepresented 2025-08-01 2027-01-09"]
+
+  case.register.revise(
+    9,
+    Order { ..case.register.orders[9], representatives: [anil, rekha, defendant(1)] },
+    [],
+  )
+  expect outstanding(case) == ["2(b)(ii)", "5"]
+}
+
+test "a dead representative is outstanding, and not the party whom they represent" {
+  var case = example_case()
+  substitute(edit case, "2025-02-01", parvati, [], [anil])
+  case.register.record(day("2025-06-01"), :death(anil, none), "", [])
+  expect outstanding(case) == ["2(b)(ii)", "2(c)", "5"]
+}
+
+test "naming a representative records a guardian's death" {
+  var case = example_case()
+  case.register.record(day("2022-02-01"), :guardianship(aarav, "Rekha Patil"), "", [])
+  substitute(edit case, "2025-02-01", rekha, [], [anil])
+  expect (outstanding(case, date: "2025-01-31"), outstanding(case)) == (["5"], ["2(b)(ii)", "5"])
+}
