@@ -83,8 +83,8 @@ pub fn remainder(finding: Finding, case: Case) -> Text? {
   }
 
   remaining = finding.covered.filter(line => not line.is_gone()).map(line => line.number)
-  title = case.proceeding.title((try remaining.first()).side)
-  "{title}{if remaining.size == 1 { "" } else { "s" }} {listed(runs(remaining).flat_map(run => run_labels(run)))}"
+  if remaining.is_empty() { return none }
+  case.proceeding.cite_with(remaining, on_side => runs(on_side).flat_map(run => run_labels(run)))
 }
 
 // Groups the numbers that follow one another beneath one predecessor.

@@ -6,7 +6,7 @@ import ../rules/lifelines { lifelines }
 import ../rules/memo { memo_on }
 import ../rules/number { Number }
 import ../rules/order { Order }
-import ./review { review }
+import ./review { Point, review }
 
 const today = "2027-01-09"
 const parvati = defendant(2, branch: [1])
@@ -140,4 +140,95 @@ test "naming a representative records a guardian's death" {
   case.register.record(day("2022-02-01"), :guardianship(aarav, "Rekha Patil"), "", [])
   substitute(edit case, "2025-02-01", rekha, [], [anil])
   expect (outstanding(case, date: "2025-01-31"), outstanding(case)) == (["5"], ["2(b)(ii)", "5"])
+}
+
+pub fn point(case: Case, draft: Str, date: Str = today) -> Point {
+  [only] = review(case, day(date), draft).points else panic("not one point")
+  only
+}
+
+fn Point.gone(self) -> List<Text> { @finding.gone.map(line => line.number.label()) }
+
+const parvati_died = "Defendant 2(a), Parvati Patil, died on 10.01.2025, and is represented by defendants 2(b)(i) and 2(c)."
+
+test "a represented party is flagged, and their representatives aren't" {
+  found = point(represented(), "Defendant 2(a) shall pay.")
+  expect found.finding.verdict() == :flagged and found.reasons == [parvati_died]
+  expect found.remainder == "Defendants 2(b)(i) and 2(c)"
+  expect review(represented(), day(today), "Defendant 2(c) shall pay.").count(:clear) == 1
+}
+
+test "a reference follows representatives through later deaths, and has each person once" {
+  var case = represented()
+  draft = "Defendant 2(a) shall pay."
+  substitute(edit case, "2025-06-01", anil, ["Meena Patil"], [])
+  expect point(case, draft).gone() == ["2(a)", "2(c)"]
+  expect point(case, draft).remainder == "Defendants 2(b)(i) and 2(c)(i)"
+
+  substitute(edit case, "2025-08-01", rekha, [], [aarav, anil.heir(1)])
+  expect point(case, draft).reasons == [
+    parvati_died,
+    "Defendant 2(b)(i), Rekha Patil, has died, and is represented by defendants 2(b)(ii) and 2(c)(i).",
+    "Defendant 2(c), Anil Patil, has died, and was succeeded by 2(c)(i).",
+    "Defendant 2(b)(ii), Aarav Patil, is a minor with no guardian ad litem on record.",
+  ]
+  expect point(case, draft).remainder == "Defendants 2(b)(ii) and 2(c)(i)"
+  expect point(case, draft, date: "2025-05-31") == point(represented(), draft)
+}
+
+test "a reference follows the representatives of a representative's heir" {
+  var case = represented()
+  substitute(edit case, "2025-06-01", anil, ["Meena Patil"], [])
+  substitute(edit case, "2025-08-01", anil.heir(1), [], [plaintiff(2)])
+  expect point(case, "D2(a)").gone() == ["2(a)", "2(c)", "2(c)(i)"]
+  expect point(case, "D2(a)").remainder == "plaintiff 2 and defendant 2(b)(i)"
+}
+
+test "those who remain may be on both sides" {
+  var case = example_case()
+  substitute(
+    edit case,
+    "2025-02-01",
+    defendant(3),
+    ["Sachin Deshmukh"],
+    [defendant(1), plaintiff(2)],
+  )
+  found = point(case, "Defendants 3 to 4 shall pay.")
+  expect found.reasons == [
+    "Defendant 3, Kamala Deshmukh, has died, was succeeded by 3(a), and is represented by plaintiff 2 and defendant 1.",
+    "Defendant 4, The Tahsildar, was struck out by order dated 19.11.2008.",
+  ]
+  expect found.remainder == "Plaintiff 2 and defendants 1 and 3(a)"
+}
+
+test "a representative who's struck out is reported, and doesn't remain" {
+  var case = represented()
+  strike_out(edit case, "2025-06-01", rekha)
+  strike_out(edit case, "2025-08-01", anil)
+  before = point(case, "Defendant 2(a) shall pay.", date: "2025-07-31")
+  expect before.gone() == ["2(a)", "2(b)(i)"] and before.remainder == "Defendant 2(c)"
+  after = point(case, "Defendant 2(a) shall pay.", date: "2025-08-01")
+  expect after.reasons[0]
+    == "Defendant 2(a), Parvati Patil, died on 10.01.2025, and no legal representative is on record."
+  expect after.gone() == ["2(a)", "2(b)(i)", "2(c)"] and after.remainder is none
+}
+
+test "a representative whose guardian has died is reported, and so is one who had died by the date" {
+  var case = example_case()
+  case.register.record(day("2022-02-01"), :guardianship(aarav, "Rekha Patil"), "", [])
+  substitute(edit case, "2025-02-01", defendant(3), [], [aarav, defendant(1)])
+  case.register.record(day("2025-03-01"), :death(rekha, none), "", [])
+  case.register.record(day("2025-08-01"), :death(defendant(1), day("2025-01-01")), "", [])
+  expect point(case, "D3", date: "2025-06-01").reasons[1..] == [
+    "Defendant 1, Shankar Patil, died on 01.01.2025, though that wasn't recorded until 01.08.2025.",
+    "Defendant 2(b)(ii), Aarav Patil, is a minor whose guardian ad litem, defendant 2(b)(i), Rekha Patil, has died.",
+  ]
+}
+
+test "a name or a whole side doesn't follow representatives" {
+  var case = example_case()
+  substitute(edit case, "2025-02-01", plaintiff(2), [], [anil])
+  strike_out(edit case, "2025-06-01", anil)
+  expect point(case, "Mahadev Patil").gone() == ["2"]
+  expect point(case, "the plaintiffs").gone() == ["1", "2"]
 }

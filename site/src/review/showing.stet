@@ -94,8 +94,9 @@ pub proof fn gone_party_is_shown(
 ) {
   require checked.findings.has(finding)
   require every it in checked.findings {
-    it.gone.any(line => line.number == party)
-      == (it.reference.includes(party) and is_gone(case.register, party, date))
+    if it.reference.includes(party) and is_gone(case.register, party, date) {
+      it.gone.any(line => line.number == party)
+    }
   }
 
   require are_points_of(checked.points, checked.findings, case)

@@ -22,12 +22,17 @@ pub fn Proceeding.cite(self, number: Number) -> Text { "{@title(number.side)} {n
 
 // As in "plaintiff 2 and defendants 1 and 3(a)", in the order of a heading.
 pub fn Proceeding.cite_all(self, numbers: [Number]) -> Text {
+  @cite_with(numbers, on_side => on_side.map(number => number.label()))
+}
+
+// The same, with each side's numbers written by `labels`.
+pub fn Proceeding.cite_with(self, numbers: [Number], labels: fn([Number]) -> List<Text>) -> Text {
   in_order = numbers.sorted_by(number => number.sort_key())
   Side.all
     .filter_map(side => {
-      labels = in_order.filter(number => number.side == side).map(number => number.label())
-      if labels.is_empty() { return none }
-      "{@title(side)}{if labels.size == 1 { "" } else { "s" }} {listed(labels)}"
+      on_side = in_order.filter(number => number.side == side)
+      if on_side.is_empty() { return none }
+      "{@title(side)}{if on_side.size == 1 { "" } else { "s" }} {listed(labels(on_side))}"
     })
     .join(" and ")
 }

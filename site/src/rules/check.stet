@@ -1,5 +1,6 @@
 // Decides what a judge has to be told about a reference.
 import time { Date }
+import ./following { are_followed, follow, reaches }
 import ./guardians { Bereavement, are_bereavements, bereavements, has_dead_guardian }
 import ./heading { Line, is_gone, lines_on }
 import ./number { Number, Place, Span, last_place }
@@ -20,10 +21,11 @@ pub type Concern =
   | unreadable
   | other_title
 
-// `covered` has the lines of the heading that the reference includes, and `gone` has those of them
-// who have died or been struck out.
+// `covered` has the lines of the heading that the reference includes, or reaches through the
+// representatives in `followed`. `gone` has those of them who have died or been struck out.
 pub data Finding {
   reference: Reference,
+  followed: List<Number>,
   covered: List<Line>,
   gone: List<Line>,
   concerns: List<Concern>,
@@ -44,17 +46,19 @@ pub fn Finding.verdict(self) -> Verdict {
 pub fn check(register: Register, date: Date, references: [Reference]) -> List<Finding> {
   claim result.map(finding => finding.reference) == references
 
-  // A party is reported as gone just if the reference includes them, and an order says so.
+  // A numbered reference follows representatives through any number of deaths, and no other does.
+  spec listed = lines_on(register, date)
+  claim every finding in result { are_followed(finding.followed, finding.reference, listed) }
+  claim every finding in result {
+    finding.covered == listed.filter(line => reaches(finding.reference, finding.followed, line.number))
+  }
+
+  // A party is reported as gone just if the reference reaches them, and an order says so.
   claim every finding in result {
     every number: Number {
       finding.gone.any(line => line.number == number)
-        == (finding.reference.includes(number) and is_gone(register, number, date))
+        == (reaches(finding.reference, finding.followed, number) and is_gone(register, number, date))
     }
-  }
-
-  spec listed = lines_on(register, date)
-  claim every finding in result {
-    finding.covered == listed.filter(line => finding.reference.includes(line.number))
   }
 
   // Nor is it in order if it includes someone who had died by the date, though the order came
@@ -71,7 +75,8 @@ pub fn check(register: Register, date: Date, references: [Reference]) -> List<Fi
     }
   }
 
-  // If there's none of that, and everyone whom it could mean is on record, then it's in order.
+  // If there's none of that, and everyone whom it could mean is on record, then it's in order. So
+  // being a representative flags nobody.
   claim every finding in result {
     if not is_doubtful(finding.reference, listed, register.orders, date)
         and means_nobody_absent(finding.reference, register.orders, date) {
@@ -181,16 +186,16 @@ fn finding_for(
 ) -> Finding {
   proved require are_bereavements(bereaved, lines, orders, date)
 
-  claim result.reference == reference
+  claim result.reference == reference and are_followed(result.followed, reference, lines)
   claim every line in result.gone {
-    lines.has(line) and reference.includes(line.number) and line.is_gone()
+    lines.has(line) and reaches(reference, result.followed, line.number) and line.is_gone()
   }
 
   claim every line in lines {
-    if reference.includes(line.number) and line.is_gone() { result.gone.has(line) }
+    if reaches(reference, result.followed, line.number) and line.is_gone() { result.gone.has(line) }
   }
 
-  claim result.covered == lines.filter(line => reference.includes(line.number))
+  claim result.covered == lines.filter(line => reaches(reference, result.followed, line.number))
   claim if names_someone_absent(reference, orders, date) { result.verdict() != :clear }
   claim if is_doubtful(reference, lines, orders, date) { result.verdict() != :clear }
   claim if not is_doubtful(reference, lines, orders, date)
@@ -198,11 +203,12 @@ fn finding_for(
     result.verdict() == :clear
   }
 
-  covered = lines.filter(line => reference.includes(line.number))
+  followed = follow(reference, lines)
+  covered = lines.filter(line => reaches(reference, followed, line.number))
   doubts = covered.filter_map(line => doubt_about(line, orders, date))
-    + bereaved.filter(it => reference.includes(it.minor)).map(it => Concern.dead_guardian(it))
+    + bereaved.filter(it => reaches(reference, followed, it.minor)).map(it => Concern.dead_guardian(it))
   concerns = doubts + absences(reference, orders, date) + slips(reference, orders)
-  Finding { reference, covered, gone: covered.filter(line => line.is_gone()), concerns }
+  Finding { reference, followed, covered, gone: covered.filter(line => line.is_gone()), concerns }
 }
 
 // What may be wrong with a party who's still on record.

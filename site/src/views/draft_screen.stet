@@ -44,7 +44,7 @@ pub view DraftScreen(case: Case, checked: Review) {
       </p>
       // The keys are positions, since a key that held an offset would change at each keystroke.
       for i, point in checked.points key i {
-        <PointCard point={point} on.find={find(point)}/>
+        <PointCard point={point} titles={case.proceeding} on.find={find(point)}/>
       }
     </section>
   </div>

@@ -1,9 +1,12 @@
 // One reference that needs attention, with everyone whom it includes.
 import icons { Icon }
 import ../review/review { Point }
+import ../rules/case { Proceeding }
 import ./copying { copy_text }
 
-pub view PointCard(point: Point, on.find) {
+pub view PointCard(point: Point, titles: Proceeding, on.find) {
+  live spans = point.finding.reference.spans
+
   <article class="point" data-verdict={point.finding.verdict().name}>
     <header>
       <h3>
@@ -17,7 +20,12 @@ pub view PointCard(point: Point, on.find) {
       <ul class="covered" aria-label="Parties included">
         for line in point.finding.covered key line.number {
           <li data-standing={line.standing().name} data-tip={line.person.name}>
-            {line.number.label()}
+            // A representative may be on the other side, where the bare number is someone else's.
+            if @spans.any(span => span.from.side == line.number.side) {
+              {line.number.label()}
+            } else {
+              {titles.cite(line.number)}
+            }
           </li>
         }
       </ul>
