@@ -51,3 +51,22 @@ pub fn start_case(tab: BrowserTab) {
   tab.type("Name of defendant 2", "Chandan")
   tab.click("Save case")
 }
+
+pub fn pick_representative(tab: BrowserTab, typed: Str) {
+  tab.type("Parties already on record", typed)
+  tab.press("enter")
+}
+
+// Names 2(c) and 2(b)(i) for defendant 2(a) of the example.
+pub fn represent_parvati(tab: BrowserTab) {
+  begin_order(tab, "Substitute heirs", "01.02.2025", "Parvati")
+  tab.type("Date of death (optional)", "10.01.2025")
+  pick_representative(tab, "D2(c)")
+  pick_representative(tab, "Rekha")
+  tab.click("Save order")
+}
+
+// What's outstanding, as far as each one's number.
+pub fn outstanding(tab: BrowserTab) -> List<Text> {
+  tab.texts(css(".loose-ends p")).map(it => copy it.cut(',').0)
+}

@@ -23,6 +23,7 @@ pub data OrderForm {
   guardian: Text = "",
   side: Side = :second,
   rows: List<Row> = [Row { id: 0 }],
+  representatives: List<Number> = [],
   note: Text = "",
   original: Original? = none,
 }
@@ -35,7 +36,8 @@ pub fn OrderForm.correcting(at: Size, order: Order) -> OrderForm {
     died_on: order.act.died_on().map(date => dotted(date)) else "",
     guardian: if order.act is :guardianship(_, name) { name } else { "" },
     side: order.newcomers.first()?.number.side else :second,
-    rows: rows_of(order.newcomers),
+    rows: if order.newcomers.is_empty() { [Row { id: 0 }] } else { rows_of(order.newcomers) },
+    representatives: order.representatives,
     note: order.note,
     original: Original { at, order },
   }
@@ -64,11 +66,11 @@ pub fn OrderForm.save(self, edit case: Case, today: Date) {
 
   date = past_date(@date, "the date of the order", today)
   act = @act(today)
-  noun = if @kind == :substitution { "heir" } else { case.proceeding.title(@side) }
-  people = if @kind.brings_parties() { read_rows(@rows, noun) } else { People {} }
+  people = @people(case)
+  representatives: List<Number> = if @kind == :substitution { @representatives } else { [] }
   entrants =
     people.unnumbered.map(person => Entrant { side: act.subject()?.side else @side, person })
-  order = Order { date, act, note: tidy(@note), newcomers: people.numbered }
+  order = Order { date, act, note: tidy(@note), newcomers: people.numbered, representatives }
 
   if @original is some(original) {
     revise(
@@ -78,10 +80,27 @@ pub fn OrderForm.save(self, edit case: Case, today: Date) {
       entrants,
     )
   } else {
-    case.register.record(date, act, order.note, entrants) catch refusal {
+    case.register.record(
+      date,
+      act,
+      order.note,
+      entrants,
+      representatives: representatives,
+    ) catch refusal {
       fail explain(refusal, case, case.register.orders.size, order)
     }
   }
+}
+
+fn OrderForm.people(self, case: Case) -> People {
+  if not @kind.brings_parties() { return People {} }
+  if @kind != :substitution { return read_rows(@rows, case.proceeding.title(@side)) }
+  if @rows.any(row => not row.is_blank()) { return read_rows(@rows, "heir") }
+  if @representatives.is_empty() {
+    fail Problem { text: "Enter at least one heir, or choose a party who's already on record." }
+  }
+
+  People {}
 }
 
 fn OrderForm.act(self, today: Date) -> Act {

@@ -1,11 +1,16 @@
+import ../review/representatives { represented }
 import ../rules/example { example_case }
 import ../rules/fixtures { day, defendant }
 import ./people { labels }
 
-// What the typist is told when the form is saved on the example case.
-fn outcome(form: OrderForm) -> Text {
-  var case = example_case()
-  form.save(edit case, day("2027-03-01")) catch problem { return problem.text }
+// What the typist is told when the form is saved.
+fn outcome(form: OrderForm, before: Case = example_case()) -> Text {
+  var case = copy before
+  form.save(edit case, day("2027-03-01")) catch problem {
+    expect case == before
+    return problem.text
+  }
+
   "saved"
 }
 
@@ -91,4 +96,76 @@ test "correcting a cancelled order doesn't restore it" {
   form = OrderForm { ..OrderForm.correcting(1, case.register.orders[1]), note: "Recalled" }
   form.save(edit case, day("2027-03-01"))
   expect case.register.orders[1].is_cancelled and case.register.orders[1].note == "Recalled"
+}
+
+const parvati = defendant(2, branch: [1])
+const anil = defendant(2, branch: [3])
+
+fn naming(
+  representatives: List<Number>,
+  date: Str = "01.02.2025",
+  subject: Number = parvati,
+) -> OrderForm {
+  OrderForm { kind: :substitution, date, subject, representatives }
+}
+
+test "a substitution says why someone can't be a representative" {
+  expect outcome(naming([]))
+    == "Enter at least one heir, or choose a party who's already on record."
+  expect outcome(naming([parvati])) == "A party can't be their own representative."
+  expect outcome(naming([defendant(2, branch: [2])]))
+    == "On 01.02.2025, defendant 2(b), Vijay Patil, was already recorded as deceased by the order dated 04.10.2021."
+  expect outcome(naming([defendant(4)]))
+    == "On 01.02.2025, defendant 4, The Tahsildar, was already struck out by the order dated 19.11.2008."
+  expect outcome(naming([defendant(5)]))
+    == "On 01.02.2025, defendant 5, Yusuf Shaikh, was already recorded as deceased by the order dated 11.03.2024."
+  expect outcome(naming([anil], subject: defendant(2)))
+    == "On 01.02.2025, defendant 2(c), Anil Patil, was already an heir of defendant 2."
+  expect outcome(naming([defendant(2, branch: [2])], date: "01.01.2010", subject: defendant(3)))
+    == "saved"
+  expect outcome(naming([defendant(2, branch: [2, 1])], date: "01.01.2010", subject: defendant(3)))
+    == "On 01.01.2010, defendant 2(b)(i), Rekha Patil, was not on record."
+}
+
+test "a change that would undo a representative says which order named them" {
+  case = represented()
+  opening = "That conflicts with the order dated 01.02.2025, which names a representative for defendant 2(a). By then"
+  expect outcome(striking(anil, "15.01.2025"), before: case)
+    == "{opening} defendant 2(c), Anil Patil, would be already struck out by the order dated 15.01.2025."
+  expect outcome(OrderForm { kind: :death, date: "15.01.2025", subject: anil }, before: case)
+    == "{opening} defendant 2(c), Anil Patil, would be already recorded as deceased by the order dated 15.01.2025."
+  expect outcome(striking(parvati, "01.06.2025"), before: case)
+    == "On 01.06.2025, defendant 2(a), Parvati Patil, was already recorded as deceased by the order dated 01.02.2025."
+  expect outcome(naming([anil], date: "01.06.2025"), before: case)
+    == "On 01.06.2025, defendant 2(c), Anil Patil, was already a representative of defendant 2(a)."
+
+  var changed = copy case
+  original = Original { at: 7, order: case.register.orders[7] }
+  expect revise(
+    edit changed,
+    original,
+    Order { ..original.order, is_cancelled: true },
+    [],
+  ) fails Problem { text: "{opening} defendant 2(b)(i), Rekha Patil, would not be on record." }
+  expect changed == case
+}
+
+test "a correction can put a new heir in the place of the representatives" {
+  var case = represented()
+  var form = OrderForm.correcting(9, case.register.orders[9])
+  form.save(edit case, day("2027-03-01"))
+  expect case == represented()
+
+  form.representatives = []
+  expect outcome(form, before: case).starts_with("Enter at least one heir")
+  form.rows[0].name = "Usha"
+  form.save(edit case, day("2027-03-01"))
+  expect case.register.orders[9].numbers() == [parvati.heir(1)]
+  expect case.register.orders[9].representatives.is_empty()
+}
+
+test "representatives who were chosen before the kind of order was changed aren't saved" {
+  var case = example_case()
+  OrderForm { ..naming([anil]), kind: :death }.save(edit case, day("2027-03-01"))
+  expect case.register.orders[9].representatives.is_empty()
 }

@@ -50,14 +50,16 @@ pub fn check(register: Register, date: Date, references: [Reference]) -> List<Fi
   spec listed = lines_on(register, date)
   claim every finding in result { are_followed(finding.followed, finding.reference, listed) }
   claim every finding in result {
-    finding.covered == listed.filter(line => reaches(finding.reference, finding.followed, line.number))
+    finding.covered
+      == listed.filter(line => reaches(finding.reference, finding.followed, line.number))
   }
 
   // A party is reported as gone just if the reference reaches them, and an order says so.
   claim every finding in result {
     every number: Number {
       finding.gone.any(line => line.number == number)
-        == (reaches(finding.reference, finding.followed, number) and is_gone(register, number, date))
+        == (reaches(finding.reference, finding.followed, number)
+          and is_gone(register, number, date))
     }
   }
 
@@ -206,7 +208,9 @@ fn finding_for(
   followed = follow(reference, lines)
   covered = lines.filter(line => reaches(reference, followed, line.number))
   doubts = covered.filter_map(line => doubt_about(line, orders, date))
-    + bereaved.filter(it => reaches(reference, followed, it.minor)).map(it => Concern.dead_guardian(it))
+    + bereaved
+      .filter(it => reaches(reference, followed, it.minor))
+      .map(it => Concern.dead_guardian(it))
   concerns = doubts + absences(reference, orders, date) + slips(reference, orders)
   Finding { reference, followed, covered, gone: covered.filter(line => line.is_gone()), concerns }
 }

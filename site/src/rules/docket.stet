@@ -34,7 +34,12 @@ fn summary(case: Case, order: Order) -> Text {
     :addition => listed(order.numbers().map(number => case.identify(number)))
     :substitution(deceased, _) => {
       heirs = order.newcomers.map(heir => "{heir.number.label()} {heir.person.name}")
-      "{case.identify(deceased)}, by {listed(heirs)}"
+      named = order.representatives
+        .sorted_by(number => number.sort_key())
+        .map(number => case.identify(number))
+      var parts: List<Text> = if heirs.is_empty() { [] } else { ["by {listed(heirs)}"] }
+      if not named.is_empty() { parts.push("by {listed(named)}, already on record") }
+      "{case.identify(deceased)}, {parts.join(", and ")}"
     }
     :guardianship(minor, guardian) =>
       "{guardian}, as {protector(minor.side)} of {case.identify(minor)}"

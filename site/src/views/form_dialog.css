@@ -12,4 +12,7 @@ footer {
   background: var(--popover);
 }
 
+/* A field that's being typed in is scrolled clear of them. */
+.form-dialog { scroll-padding-bottom: 6rem }
+
 footer .alert { flex-basis: 100%; margin: 0 }

@@ -13,6 +13,7 @@ import ./form_dialog { FormDialog }
 import ./orders { KindIcon }
 import ./party_picker { PartyPicker }
 import ./people_fields { PeopleFields }
+import ./representative_fields { RepresentativeFields }
 
 pub const order_kinds: List<Kind> = [
   :substitution, :death, :addition, :striking_out, :guardianship, :majority,
@@ -147,6 +148,7 @@ view Details(case: Case, edit form: OrderForm, on.check_paste: Text?) {
         kind={if @form.kind == :addition { :additions } else { :heirs(case.proceeding) }}
         on.check_paste={on.check_paste(value)}
       />
+      if @form.kind == :substitution { <RepresentativeFields case={case} form={edit @form}/> }
     </fieldset>
   }
 }

@@ -29,7 +29,7 @@ pub view PartyPicker(case: Case, lines: List<Line>, edit chosen: Number?) {
   </label>
 }
 
-fn is_match(case: Case, line: Line, typed: Str) -> Bool {
+pub fn is_match(case: Case, line: Line, typed: Str) -> Bool {
   short_form = "{case.proceeding.title(line.number.side)[..1]}{line.number.label()}"
   words = "{short_form} {case.identify(line.number)}"
   typed.words().all(word => text_search.contains(words, word))
