@@ -35,6 +35,10 @@ fn describe(conflict: Conflict, case: Case, orders: [Order], is_own: Bool) -> Te
     :not_on_record => "not on record"
     :not_a_minor => "not a minor"
     :cannot_follow(at) => already(orders[at])
+    :has_successor(party) =>
+      "not outstanding, with {case.proceeding.cite(party)} as a legal representative"
+    :already_closed(at) =>
+      "not outstanding, since the order dated {dotted(orders[at].date)} had closed the death"
     :unfit(party, why) =>
       return describe_unfit(party, why, orders[conflict.at], case, orders, is_own)
   }

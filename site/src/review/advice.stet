@@ -34,6 +34,15 @@ fn fate(line: Line, case: Case, lines: [Line]) -> Text {
   }
 
   died = if line.died_on() is some(date) { "died on {dotted(date)}" } else { "has died" }
+  if line.closing() is some(step) and step.act is :closing(_, _, ground) {
+    closed = match ground {
+      :abated => "their part in the {case.proceeding.name} abated"
+      :dispensed_with => "substitution was dispensed with"
+    }
+
+    return "{who}, {died}, and {closed} by order dated {dotted(step.date)}."
+  }
+
   if line.lacks_heirs(lines) {
     return "{who}, {died}, and no legal representative is on record."
   }

@@ -13,6 +13,8 @@ pub type Flaw =
   | not_a_minor
   | cannot_follow(earlier: Size)
   | unfit(representative: Number, Unfitness)
+  | has_successor(Number)
+  | already_closed(earlier: Size)
 
 // Why a party can't be named to represent the deceased.
 pub type Unfitness = is_deceased | is_heir | not_on_record | gone(earlier: Size) | already_named
@@ -21,20 +23,22 @@ pub data Conflict { at: Size, flaw: Flaw }
 
 // For two orders about one party. More heirs can be brought on record after the first of them.
 pub table may_follow(earlier: Kind, later: Kind) -> Bool {
-  :striking_out           | _                          => false
-  :death or :substitution | :substitution              => true
-  :death                  | :striking_out              => true
-  :death or :substitution | _                          => false
-  :majority               | :guardianship or :majority => false
-  _                       | _                          => true
+  :striking_out                       | _                          => false
+  :death or :substitution or :closing | :substitution or :closing  => true
+  :death or :closing                  | :striking_out              => true
+  :death or :substitution or :closing | _                          => false
+  :majority                           | :guardianship or :majority => false
+  _                                   | _                          => true
 }
 
-// Nothing follows a striking out. The dead can only be succeeded, or struck out if they haven't
-// been. Any order can be made about the living, except to treat a declared major as a minor.
+// Nothing follows a striking out. The dead can only be succeeded, have their death closed, or be
+// struck out if they haven't been succeeded. Any order can be made about the living, except to
+// treat a declared major as a minor.
 claim every later: Kind {
   not may_follow(:striking_out, later)
-    and may_follow(:death, later) == (later is :substitution | :striking_out)
-    and may_follow(:substitution, later) == (later == :substitution)
+    and may_follow(:death, later) == (later is :substitution | :closing | :striking_out)
+    and may_follow(:closing, later) == may_follow(:death, later)
+    and may_follow(:substitution, later) == (later is :substitution | :closing)
     and may_follow(:guardianship, later)
     and may_follow(:majority, later) == (later is not :guardianship | :majority)
 }
@@ -51,6 +55,33 @@ spec fn is_sound(orders: [Order], at: Int) -> Bool {
   (not order.kind().brings_parties() or order.newcomers.size + order.representatives.size > 0)
     and can_be_made(orders, at, order.date, order.act)
     and has_fit_representatives(orders, at)
+    and (order.kind() != :closing or is_unsettled(orders, at))
+}
+
+// Whether the orders that precede this one leave its party with no heir or representative who
+// isn't struck out, and no closing that isn't superseded. That's so of anyone living.
+spec fn is_unsettled(orders: [Order], at: Int) -> Bool {
+  require 0 <= at < orders.size
+
+  (date, party) = (orders[at].date, orders[at].act.subject())
+  every i, order in orders {
+    if precedes(order, i, date, at) and order.act.subject() == party {
+      (every heir in order.newcomers { was_struck_out(orders, at, date, heir.number) })
+        and (every it in order.representatives { was_struck_out(orders, at, date, it) })
+        and (order.kind() != :closing or any j, later in orders {
+          later.kind() == :substitution
+            and later.act.subject() == party
+            and precedes(order, i, later.date, j)
+            and precedes(later, j, date, at)
+        })
+    }
+  }
+}
+
+spec fn was_struck_out(orders: [Order], at: Int, date: Date, party: Number) -> Bool {
+  any i, order in orders {
+    precedes(order, i, date, at) and order.act == :striking_out(party)
+  }
 }
 
 spec fn has_fit_representatives(orders: [Order], at: Int) -> Bool {
@@ -183,7 +214,55 @@ pub fn flaw_at(orders: [Order], at: Size) -> Flaw? {
   }
 
   if order.kind() == :majority and not is_minor { return :not_a_minor }
-  unfit_representative(orders, at)
+  if order.kind() == :closing { settlement(orders, at) } else { unfit_representative(orders, at) }
+}
+
+// What has already settled the death that this order would close.
+fn settlement(orders: [Order], at: Size) -> Flaw? {
+  require at < orders.size
+  claim (result is none) == is_unsettled(orders, at)
+
+  (date, party) = (orders[at].date, orders[at].act.subject())
+  for earlier, other in orders {
+    if other.act.subject() != party or not is_earlier(orders, earlier, date, at) { continue }
+    if other.kind() == :closing and not is_superseded(orders, earlier, at) {
+      return :already_closed(earlier)
+    }
+
+    successors = other.numbers() + other.representatives
+    if successors.first_where(it => not is_struck_out(orders, at, it)) is some(successor) {
+      return :has_successor(successor)
+    }
+  }
+
+  none
+}
+
+// Whether a substitution comes between the closing and the order at `at`.
+fn is_superseded(orders: [Order], closing: Size, at: Size) -> Bool {
+  for between, order in orders {
+    if order.kind() == :substitution
+        and order.act.subject() == orders[closing].act.subject()
+        and is_earlier(orders, closing, order.date, between)
+        and is_earlier(orders, between, orders[at].date, at) {
+      return true
+    }
+  }
+
+  false
+}
+
+// Whether the party was struck out before the order at `at`.
+fn is_struck_out(orders: [Order], at: Size, party: Number) -> Bool {
+  for earlier, order in orders {
+    if order.act is :striking_out(struck)
+        and struck == party
+        and is_earlier(orders, earlier, orders[at].date, at) {
+      return true
+    }
+  }
+
+  false
 }
 
 fn unfit_representative(orders: [Order], at: Size) -> Flaw? {

@@ -1,7 +1,7 @@
 // Puts a case's orders into words.
 import ./case { Case }
 import ./english { capitalized, listed }
-import ./memo { protector }
+import ./memo { ground_label, protector }
 import ./number { Side }
 import ./order { Kind, Order }
 
@@ -16,6 +16,7 @@ pub table caption(kind: Kind) -> Str {
   :striking_out => "Party struck out"
   :guardianship => "Guardian appointed"
   :majority     => "Minor declared major"
+  :closing      => "Closed without heirs"
 }
 
 // The orders by date, whichever was typed first.
@@ -43,6 +44,7 @@ fn summary(case: Case, order: Order) -> Text {
     }
     :guardianship(minor, guardian) =>
       "{guardian}, as {protector(minor.side)} of {case.identify(minor)}"
+    :closing(party, _, ground) => "{case.identify(party)}: {ground_label(ground).lower_ascii()}"
     :death(party, _) | :striking_out(party) | :majority(party) => case.identify(party)
   }
 }

@@ -98,7 +98,7 @@ pub spec fn has_dead_guardian(minor: Line, lines: [Line], orders: [Order], date:
 spec fn records_death_of(spelled: Str, order: Order, lines: [Line], date: Date) -> Bool {
   not order.is_cancelled
     and order.date <= date
-    and (order.act is :death(dead, _) | :substitution(dead, _))
+    and (order.act is :death(dead, _) | :substitution(dead, _) | :closing(dead, _, _))
     and any line in lines {
       line.number == dead and spelling(line.person.name) == spelled
     }

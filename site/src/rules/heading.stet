@@ -116,7 +116,8 @@ pub spec fn is_gone(register: Register, number: Number, date: Date) -> Bool {
 
 spec fn removes(act: Act, number: Number) -> Bool {
   match act {
-    :substitution(party, _) | :death(party, _) | :striking_out(party) => party == number
+    :substitution(party, _) | :death(party, _) | :closing(party, _, _) | :striking_out(party) =>
+      party == number
     else => false
   }
 }
@@ -206,6 +207,12 @@ pub fn Line.succession(self) -> Step? {
   @history.first_where(step => step.kind() == :substitution and step.has_newcomers)
 }
 
+// The order that closed the party's death, unless a substitution has superseded it.
+pub fn Line.closing(self) -> Step? {
+  step = try @history.last_where(it => it.kind() is :closing | :substitution)
+  if step.kind() == :closing { step } else { none }
+}
+
 // The date of the death itself, if an order gives it.
 pub fn Line.died_on(self) -> Date? { @history.filter_map(step => step.act.died_on()).last() }
 
@@ -260,7 +267,7 @@ pub fn Line.representatives(self) -> List<Number> {
 // An heir or representative who has died still counts, since it's then they who have to be
 // succeeded.
 pub fn Line.lacks_heirs(self, lines: [Line]) -> Bool {
-  if @standing() != :deceased { return false }
+  if @standing() != :deceased or @closing() is not none { return false }
   named = @representatives()
   @heirs(lines).all(heir => heir.standing() == :struck_out)
     and lines.all(line => not named.has(line.number) or line.standing() == :struck_out)

@@ -63,6 +63,7 @@ fn register_after(attempts: [Attempt]) -> Register {
       :striking_out => :striking_out(number)
       :guardianship => :guardianship(number, "Uma")
       :majority => :majority(number)
+      :closing => :closing(number, none, :abated)
     }
 
     people = if attempt.kind.brings_parties() { entrants(attempt.side, ["X", "Y"]) } else { [] }

@@ -4,11 +4,12 @@ import time { Date }
 import unicode
 import ./case { Case, Proceeding }
 import ./english { capitalized, dotted }
-import ./heading { Line, lines_on }
+import ./heading { Line, Step, lines_on }
 import ./memo_wording {
   description_due, after_death, on_capacity, on_death, on_duties, on_joining, remarks_due,
 }
 import ./number { Side }
+import ./order { Ground }
 
 // `remarks` are what the orders have changed, which a typist would enter in red ink.
 pub data Entry { line: Line, description: Text, remarks: List<Text> }
@@ -149,12 +150,28 @@ fn death_remark(line: Line) -> Text? {
 fn sequel_remarks(line: Line, titles: Proceeding) -> List<Text> {
   claim result == after_death(line, titles)
 
-  line.history.filter(step => not step.representatives.is_empty()).map(step => {
-    by_order(
-      "Represented by {titles.cite_all(step.representatives)}, already on record,",
-      step.date,
-    )
-  })
+  var said = List<Text>()
+  for at, step in line.history {
+    if sequel_remark(step, line.history[at + 1..], titles) is some(remark) { said.push(remark) }
+  }
+
+  said
+}
+
+fn sequel_remark(step: Step, later: [Step], titles: Proceeding) -> Text? {
+  if step.act is :closing(_, _, ground) {
+    closed = by_order(ground_label(ground), step.date)
+    substitution = later.first_where(it => it.kind() == :substitution) else return closed
+    return by_order("{closed}; superseded", substitution.date)
+  }
+
+  if step.representatives.is_empty() { return none }
+  by_order("Represented by {titles.cite_all(step.representatives)}, already on record,", step.date)
+}
+
+pub table ground_label(ground: Ground) -> Str {
+  :abated         => "Abated"
+  :dispensed_with => "Substitution dispensed with"
 }
 
 // The name and its description, as one run of text.

@@ -32,7 +32,7 @@ pub spec fn remarks_due(line: Line, lines: [Line], titles: Proceeding) -> [Text]
 
 spec fn has_left(line: Line) -> Bool {
   any step in line.history {
-    step.act is :substitution(_, _) | :death(_, _) | :striking_out(_)
+    step.act is :substitution(_, _) | :death(_, _) | :closing(_, _, _) | :striking_out(_)
   }
 }
 
@@ -84,14 +84,33 @@ pub spec fn on_death(line: Line) -> [Text] {
     return ["{died}; legal representatives substituted by order dated {dotted(step.date)}"]
   }
 
-  step = line.history.first_where(it => it.act is :death(_, _) | :substitution(_, _)) else return []
+  step = line.history.first_where(
+    it => it.act is :death(_, _) | :substitution(_, _) | :closing(_, _, _)
+  ) else return []
   ["{died}; death recorded by order dated {dotted(step.date)}"]
 }
 
+// One remark for each order that names representatives or closes the death.
 pub spec fn after_death(line: Line, titles: Proceeding) -> [Text] {
-  line.history.filter(step => step.representatives.size > 0).map(step => {
-    "Represented by {titles.cite_all(step.representatives)}, already on record, by order dated {dotted(step.date)}"
-  })
+  range_list(0, line.history.size).flat_map(at => on_step(line.history, at, titles))
+}
+
+pub spec fn on_step(history: [Step], at: Int, titles: Proceeding) -> [Text] {
+  step = history.get(at) else return []
+  date = dotted(step.date)
+  if step.act is :closing(_, _, ground) {
+    what = if ground == :abated { "Abated" } else { "Substitution dispensed with" }
+    if history[at + 1..].first_where(it => it.act is :substitution(_, _)) is some(later) {
+      return ["{what} by order dated {date}; superseded by order dated {dotted(later.date)}"]
+    }
+
+    return ["{what} by order dated {date}"]
+  }
+
+  if step.representatives.size == 0 { return [] }
+  [
+    "Represented by {titles.cite_all(step.representatives)}, already on record, by order dated {date}",
+  ]
 }
 
 spec fn on_striking_out(line: Line) -> [Text] {

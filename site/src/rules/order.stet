@@ -16,6 +16,9 @@ pub data Entrant { side: Side, person: Person }
 
 pub data Party { number: Number, person: Person }
 
+// Why a death needs no heir.
+pub type Ground = abated | dispensed_with
+
 // The filing isn't an order, but it's kept as the first one, since it too names parties on a date.
 pub type Act =
   | filing
@@ -25,8 +28,17 @@ pub type Act =
   | striking_out(party: Number)
   | guardianship(minor: Number, guardian: Name)
   | majority(party: Number)
+  | closing(deceased: Number, died_on: Date?, ground: Ground)
 
-pub type Kind = filing | addition | substitution | death | striking_out | guardianship | majority
+pub type Kind =
+  | filing
+  | addition
+  | substitution
+  | death
+  | striking_out
+  | guardianship
+  | majority
+  | closing
 
 // An order that's cancelled has no effect on any heading, but it keeps its numbers.
 // `representatives` are parties already on record, who stand for the deceased under their own
@@ -50,11 +62,12 @@ pub table kind_of(act: Act) -> Kind {
   :striking_out(_)    => :striking_out
   :guardianship(_, _) => :guardianship
   :majority(_)        => :majority
+  :closing(_, _, _)   => :closing
 }
 
 pub fn Kind.brings_parties(self) -> Bool { self is :filing | :addition | :substitution }
 
-pub fn Kind.records_death(self) -> Bool { self is :substitution | :death }
+pub fn Kind.records_death(self) -> Bool { self is :substitution | :death | :closing }
 
 pub fn Order.kind(self) -> Kind { kind_of(@act) }
 
@@ -63,7 +76,7 @@ pub fn Act.subject(self) -> Number? {
   match self {
     :filing | :addition => none
     :substitution(number, _) | :death(number, _) | :guardianship(number, _) => number
-    :striking_out(number) | :majority(number) => number
+    :striking_out(number) | :majority(number) | :closing(number, _, _) => number
   }
 }
 
@@ -73,18 +86,24 @@ pub fn Act.replaced(self) -> Number? {
 
 // The party whose death the act records, or whom it strikes out.
 pub fn Act.removed(self) -> Number? {
+  claim result == match self {
+    :substitution(party, _) | :death(party, _) | :closing(party, _, _) | :striking_out(party) =>
+      some(party)
+    else => none
+  }
+
   if kind_of(self).records_death() or self is :striking_out(_) { @subject() } else { none }
 }
 
 pub fn Act.died_on(self) -> Date? {
   match self {
-    :substitution(_, date) | :death(_, date) => date
+    :substitution(_, date) | :death(_, date) | :closing(_, date, _) => date
     else => none
   }
 }
 
 // The other claims are written in terms of these helpers, so each act's answers are pinned here.
-pub proof fn acts_say_what_they_hold(party: Number, date: Date?, guardian: Name) {
+pub proof fn acts_say_what_they_hold(party: Number, date: Date?, guardian: Name, ground: Ground) {
   claim facts(:filing) == (:filing, true, none, none, none)
   claim facts(:addition) == (:addition, true, none, none, none)
   claim facts(:substitution(party, date)) == (:substitution, true, party, party, date)
@@ -92,6 +111,7 @@ pub proof fn acts_say_what_they_hold(party: Number, date: Date?, guardian: Name)
   claim facts(:striking_out(party)) == (:striking_out, false, party, none, none)
   claim facts(:guardianship(party, guardian)) == (:guardianship, false, party, none, none)
   claim facts(:majority(party)) == (:majority, false, party, none, none)
+  claim facts(:closing(party, date, ground)) == (:closing, false, party, none, date)
 }
 
 spec fn facts(act: Act) -> (Kind, Bool, Number?, Number?, Date?) {

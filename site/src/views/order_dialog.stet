@@ -27,6 +27,7 @@ pub table command(kind: Kind) -> Str {
   :striking_out => "Strike out"
   :guardianship => "Appoint a guardian"
   :majority     => "Declare major"
+  :closing      => "Close without heirs"
 }
 
 pub view OrderDialog(case: Case, initial: OrderForm, on.close) {

@@ -23,7 +23,7 @@ li, p { margin: 0 }
   background: var(--green-wash);
 }
 
-.order:is([data-kind="substitution"], [data-kind="death"], [data-kind="striking_out"]) .symbol {
+.order:is([data-kind="substitution"], [data-kind="death"], [data-kind="closing"], [data-kind="striking_out"]) .symbol {
   color: var(--red-ink);
   background: var(--red-wash);
 }

@@ -93,5 +93,6 @@ pub view KindIcon(kind: Kind) {
     :striking_out => <Icon name={icons.strikethrough}/>
     :guardianship => <Icon name={icons.shield}/>
     :majority => <Icon name={icons.user_check}/>
+    :closing => <Icon name={icons.circle_slash}/>
   }
 }
