@@ -5,7 +5,7 @@ import ../rules/chronology { may_follow }
 import ../rules/english { dotted }
 import ../rules/heading { Line, lines_on }
 import ../rules/number { Number, Side }
-import ../rules/order { Act, Entrant, Kind, Name, Order }
+import ../rules/order { Act, Entrant, Ground, Kind, Name, Order }
 import ../rules/register { keeps_numbers, next_number }
 import ./dates { past_date, read_date }
 import ./people { People, Problem, Row, read_rows, rows_of, tidy }
@@ -20,6 +20,7 @@ pub data OrderForm {
   date: Text = "",
   subject: Number? = none,
   died_on: Text = "",
+  ground: Ground? = none,
   guardian: Text = "",
   side: Side = :second,
   rows: List<Row> = [Row { id: 0 }],
@@ -34,6 +35,7 @@ pub fn OrderForm.correcting(at: Size, order: Order) -> OrderForm {
     date: dotted(order.date),
     subject: order.act.subject(),
     died_on: order.act.died_on().map(date => dotted(date)) else "",
+    ground: if order.act is :closing(_, _, ground) { ground } else { none },
     guardian: if order.act is :guardianship(_, name) { name } else { "" },
     side: order.newcomers.first()?.number.side else :second,
     rows: if order.newcomers.is_empty() { [Row { id: 0 }] } else { rows_of(order.newcomers) },
@@ -43,15 +45,17 @@ pub fn OrderForm.correcting(at: Size, order: Order) -> OrderForm {
   }
 }
 
-// Whether an order of this kind could be made about the party next.
-pub fn can_apply(kind: Kind, line: Line) -> Bool {
+// Whether an order of this kind could be made about the party next. `lines` is their heading.
+pub fn can_apply(kind: Kind, line: Line, lines: [Line]) -> Bool {
   if kind is :filing | :addition { return false }
   line.history.all(step => may_follow(step.kind(), kind))
     and (kind != :majority or line.capacity() != :adult)
+    and (kind != :closing or not line.is_gone() or line.lacks_heirs(lines))
 }
 
 pub fn OrderForm.candidates(self, case: Case, today: Date) -> List<Line> {
-  lines_on(case.register, read_date(@date) else today).filter(line => can_apply(@kind, line))
+  lines = lines_on(case.register, read_date(@date) else today)
+  lines.filter(line => can_apply(@kind, line, lines))
 }
 
 // The number that the first new person on the form will get.
@@ -109,6 +113,8 @@ fn OrderForm.act(self, today: Date) -> Act {
   match @kind {
     :substitution => :substitution(subject, @date_of_death(today))
     :death => :death(subject, @date_of_death(today))
+    :closing => :closing(subject, @date_of_death(today), @ground
+      else fail Problem { text: "Choose the ground." })
     :striking_out => :striking_out(subject)
     :majority => :majority(subject)
     else => :guardianship(subject, Name.of(tidy(@guardian))

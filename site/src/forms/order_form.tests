@@ -1,3 +1,4 @@
+import ../review/closings { abated }
 import ../review/representatives { represented }
 import ../rules/example { example_case }
 import ../rules/fixtures { day, defendant }
@@ -168,4 +169,28 @@ test "representatives who were chosen before the kind of order was changed aren'
   var case = example_case()
   OrderForm { ..naming([anil]), kind: :death }.save(edit case, day("2027-03-01"))
   expect case.register.orders[9].representatives.is_empty()
+}
+
+fn closing(party: Number, date: Str) -> OrderForm {
+  OrderForm { kind: :closing, date, subject: party, ground: :abated }
+}
+
+test "a closing is offered for the living and the outstanding" {
+  form = OrderForm { kind: :closing, date: "01.02.2025" }
+  offered = form.candidates(example_case(), day("2027-03-01")).map(line => line.number.label())
+  expect offered == ["1(a)", "1(b)", "2", "1", "2(a)", "2(b)(i)", "2(b)(ii)", "2(c)", "3", "5", "6"]
+  expect form.candidates(abated(), day("2027-03-01")).map(line => line.number.label())
+    == offered.filter(label => label != "5")
+}
+
+test "a closing says why it can't be made" {
+  expect outcome(OrderForm { ..closing(anil, "01.02.2025"), ground: none }) == "Choose the ground."
+  expect outcome(OrderForm { ..closing(anil, "01.02.2025"), died_on: "02.02.2025" })
+    == "The date of death can't be after the date of the order."
+  expect outcome(closing(defendant(2), "01.06.2025"))
+    == "On 01.06.2025, defendant 2, Ramrao Patil, was not outstanding, with defendant 2(a) as a legal representative."
+  expect outcome(closing(defendant(5), "01.06.2025"), before: abated())
+    == "On 01.06.2025, defendant 5, Yusuf Shaikh, was not outstanding, since the order dated 01.02.2025 had closed the death."
+  expect outcome(naming([anil], date: "01.01.2025", subject: defendant(5)), before: abated())
+    == "That conflicts with the order dated 01.02.2025, when defendant 5, Yusuf Shaikh, would not be outstanding, with defendant 2(c) as a legal representative."
 }

@@ -9,6 +9,7 @@ import ../rules/case { Case }
 import ../rules/english { dotted }
 import ../rules/heading { Line }
 import ../rules/memo { memo_on }
+import ../rules/order { Kind }
 import ./case_dialog { CaseDialog }
 import ./order_dialog { OrderDialog, command, order_kinds }
 import ./orders { KindIcon, Orders }
@@ -19,6 +20,7 @@ pub view HeadingScreen(case: Case, loose_ends: List<Text>) {
   var order_form: OrderForm? = none
   var case_form: CaseForm? = none
   live memo = memo_on(case, calendar.as_on)
+  live lines = @memo.blocks.flat_map(block => block.entries.map(entry => entry.line))
   live filed_on = case.register.filed_on()
 
   fn correct(original: Original) {
@@ -46,7 +48,12 @@ pub view HeadingScreen(case: Case, loose_ends: List<Text>) {
       } else {
         <Paper memo={@memo}>
           view buttons(line) {
-            <PartyMenu case={case} line={line} on.begin={@order_form = value}/>
+            <PartyMenu
+              case={case}
+              line={line}
+              kinds={order_kinds.filter(kind => can_apply(kind, line, @lines))}
+              on.begin={@order_form = value}
+            />
           }
         </Paper>
       }
@@ -76,13 +83,11 @@ pub view HeadingScreen(case: Case, loose_ends: List<Text>) {
 }
 
 // Begins an order about one party, from their line of the heading.
-view PartyMenu(case: Case, line: Line, on.begin: OrderForm) {
-  live kinds = order_kinds.filter(kind => can_apply(kind, line))
-
-  if not @kinds.is_empty() {
+view PartyMenu(case: Case, line: Line, kinds: List<Kind>, on.begin: OrderForm) {
+  if not kinds.is_empty() {
     <Menu class="ghost icon small" aria-label="Order about {case.proceeding.cite(line.number)}">
       view label() { <Icon name={icons.ellipsis}/> }
-      for kind in @kinds {
+      for kind in kinds {
         <MenuItem on.click={on.begin(OrderForm { kind, subject: line.number })}>
           <KindIcon kind={kind}/>"{command(kind)}…"
         </MenuItem>

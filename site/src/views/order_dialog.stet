@@ -6,8 +6,9 @@ import ../forms/dates { read_date }
 import ../forms/order_form { OrderForm }
 import ../rules/case { Case }
 import ../rules/english { capitalized, dotted }
+import ../rules/memo { ground_label }
 import ../rules/number { Side }
-import ../rules/order { Kind }
+import ../rules/order { Ground, Kind }
 import ./date_field { DateField }
 import ./form_dialog { FormDialog }
 import ./orders { KindIcon }
@@ -16,7 +17,7 @@ import ./people_fields { PeopleFields }
 import ./representative_fields { RepresentativeFields }
 
 pub const order_kinds: List<Kind> = [
-  :substitution, :death, :addition, :striking_out, :guardianship, :majority,
+  :substitution, :death, :addition, :striking_out, :guardianship, :majority, :closing,
 ]
 
 pub table command(kind: Kind) -> Str {
@@ -106,6 +107,19 @@ view KindChoice(edit kind: Kind, on.choose) {
   </fieldset>
 }
 
+// Neither is chosen at first, since they differ in law.
+view GroundChoice(edit ground: Ground?) {
+  <fieldset>
+    <legend>"Ground"</legend>
+    for choice in Ground.all {
+      <label>
+        <input type="radio" name="ground" checked={@ground == choice} on.change={@ground = choice}/>
+        {ground_label(choice)}
+      </label>
+    }
+  </fieldset>
+}
+
 // The fields that depend on the kind of order.
 view Details(case: Case, edit form: OrderForm, on.check_paste: Text?) {
   live side = if @form.kind == :addition { @form.side } else { @form.subject?.side else :second }
@@ -136,6 +150,7 @@ view Details(case: Case, edit form: OrderForm, on.check_paste: Text?) {
       <label>"Guardian's name" <input value={edit @form.guardian}/></label>
     }
   </div>
+  if @form.kind == :closing { <GroundChoice ground={edit @form.ground}/> }
   if @form.kind.brings_parties() {
     <fieldset>
       <legend>

@@ -1,5 +1,7 @@
 import test_tabs { css, open_tab }
-import ../steps { add_defendant, begin_order, defendants, look_at, marked, problem }
+import ../steps {
+  add_defendant, begin_order, correct, defendants, look_at, marked, outstanding, problem,
+}
 
 with test_tabs
 
@@ -149,4 +151,25 @@ test "a pasted name ends with its line, though the rest of its row was filled in
   expect tab.value("Name of defendant 7") == "Gopal Naik"
   expect tab.value("Particulars of defendant 7") == "student, Wadgaon"
   expect tab.is_checked("Defendant 7 is a minor") and tab.count(css(".person")) == 1
+}
+
+test "a death is closed on a ground, which a correction can change" {
+  tab = open_tab("/")
+  begin_order(tab, "Close without heirs", "01.02.2025", "Kamala")
+  tab.type("Date of death (optional)", "10.01.2025")
+  tab.click("Abated")
+  tab.click("Save order")
+  expect tab.is_visible("Died on 10.01.2025; death recorded by order dated 01.02.2025")
+  expect tab.is_visible("Abated by order dated 01.02.2025")
+  expect marked(tab, "deceased").has("3.") and not outstanding(tab).has("Defendant 3")
+
+  correct(tab, "Closed without heirs, 01.02.2025")
+  expect tab.is_checked("Abated") and tab.value("Date of death (optional)") == "10.01.2025"
+  tab.click("Substitution dispensed with")
+  tab.click("Save order")
+  expect tab.is_visible("Substitution dispensed with by order dated 01.02.2025")
+  expect tab.texts(css(".order .summary")).last()
+    == "Defendant 3, Kamala Deshmukh: substitution dispensed with"
+  tab.click("Undo")
+  expect tab.texts(css(".order .summary")).last() == "Defendant 3, Kamala Deshmukh: abated"
 }

@@ -55,7 +55,8 @@ test "an order can be begun from a party's line" {
   tab = open_tab("/")
   expect not tab.is_visible("Order about defendant 4")
   tab.click("Order about defendant 5")
-  expect tab.texts(css("[role=menuitem]")) == ["Substitute heirs…", "Strike out…"]
+  expect tab.texts(css("[role=menuitem]"))
+    == ["Substitute heirs…", "Strike out…", "Close without heirs…"]
   tab.click("Substitute heirs…")
   tab.type("Date of the order", "03.06.2024")
   tab.type("Name of heir 5(a)", "Salma Shaikh")
