@@ -1,7 +1,9 @@
 import test_tabs { BrowserTab, css, open_tab, wait }
 import ./rules/example { example_case }
 import ./rules/fixtures { defendant }
-import ./steps { add_defendant, correct, defendants, start_case }
+import ./steps {
+  add_defendant, close_yusuf, correct, defendants, outstanding, represent_parvati, start_case,
+}
 
 with test_tabs
 
@@ -34,6 +36,20 @@ test "a backup opens on another computer, beside the cases there" {
     "Savitribai Jadhav v. Shankar Patil · 8 orders",
     "Savitribai Jadhav v. Shankar Patil · 9 orders",
   ]
+}
+
+test "representatives and closings are the same after a reload, and from a backup" {
+  tab = open_tab("/")
+  represent_parvati(tab)
+  close_yusuf(tab)
+  heading = tab.texts(css(".paper li"))
+  expect heading.count(line => line.contains("01.02.2025")) == 4
+  tab.reload()
+  tab.click("Cases")
+  tab.click("Back up Regular Civil Suit No. 214 of 1998")
+  for shown in [open_elsewhere(tab.downloads()[0].text()), open_tab("/"), tab] {
+    expect shown.texts(css(".paper li")) == heading and outstanding(shown) == ["Defendant 2(b)(ii)"]
+  }
 }
 
 test "a backup that has been edited to reuse a number is refused" {

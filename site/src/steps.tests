@@ -66,6 +66,12 @@ pub fn represent_parvati(tab: BrowserTab) {
   tab.click("Save order")
 }
 
+pub fn close_yusuf(tab: BrowserTab) {
+  begin_order(tab, "Close without heirs", "01.02.2025", "Yusuf")
+  tab.click("Abated")
+  tab.click("Save order")
+}
+
 // What's outstanding, as far as each one's number.
 pub fn outstanding(tab: BrowserTab) -> List<Text> {
   tab.texts(css(".loose-ends p")).map(it => copy it.cut(',').0)

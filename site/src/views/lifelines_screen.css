@@ -46,6 +46,7 @@ li { display: grid; grid-template-columns: var(--names) minmax(0, 1fr); height: 
 .end { z-index: 1; display: inline-block; width: 14px; height: 14px; pointer-events: none }
 .track > .end { translate: -50% -50% }
 .end.deceased { border: 3px solid var(--red-ink); border-radius: 50%; background: var(--paper) }
+.end.closed { background: var(--red-ink) }
 
 .end.struck_out {
   --stroke: transparent 40%, var(--red-ink) 42% 58%, transparent 60%;

@@ -3,7 +3,7 @@ import ../calendar
 import ../rules/case { Case }
 import ../rules/english { capitalized, dotted, listed }
 import ../rules/heading { Line, Standing, lines_on }
-import ../rules/lifelines { Lifeline, Phase, Stretch, lifelines }
+import ../rules/lifelines { Lifeline, Mark, Phase, Stretch, lifelines }
 import ../rules/number { Side }
 import ./scale { Scale }
 
@@ -11,6 +11,12 @@ table phase_label(phase: Phase) -> Str {
   :adult         => "On record"
   :minor         => "A minor"
   :unrepresented => "Deceased, with no heirs on record"
+}
+
+table mark_label(mark: Mark) -> Str {
+  :deceased   => "Succeeded"
+  :closed     => "Closed without heirs"
+  :struck_out => "Struck out"
 }
 
 pub view LifelinesScreen(case: Case) {
@@ -38,8 +44,9 @@ pub view LifelinesScreen(case: Case) {
       for phase in Phase.all {
         <span><i class="swatch {phase.name}"></i>{phase_label(phase)}</span>
       }
-      <span><i class="end deceased"></i>"Succeeded"</span>
-      <span><i class="end struck_out"></i>"Struck out"</span>
+      for mark in Mark.all {
+        <span><i class="end {mark.name}"></i>{mark_label(mark)}</span>
+      }
     </p>
   </section>
 }
@@ -81,10 +88,8 @@ view Rows(lifelines: List<Lifeline>, scale: Scale, current: List<Line>) {
           for i, stretch in lifeline.stretches key i {
             <Bar stretch={stretch} name={line.person.name} scale={scale}/>
           }
-          if line.is_gone()
-              and not lifeline.lacks_heirs
-              and lifeline.stretches.last() is some(last) {
-            <i class="end {line.standing().name}" style.left="{scale.percent(last.to)}%"></i>
+          if lifeline.ending is some(ending) {
+            <i class="end {ending.mark.name}" style.left="{scale.percent(ending.date)}%"></i>
           }
         </div>
       </li>

@@ -1,5 +1,5 @@
 import test_tabs { css, open_tab }
-import ../steps { begin_order, look_at }
+import ../steps { begin_order, close_yusuf, look_at, represent_parvati }
 
 with test_tabs
 
@@ -42,4 +42,14 @@ test "a dead party isn't charted as succeeded while their only heir stands struc
   expect tab.is_visible(
     "Yusuf Shaikh: Deceased, with no heirs on record, from 01.06.2025 to 01.03.2027"
   )
+}
+
+test "a represented party is charted as succeeded, and a closed death has a mark of its own" {
+  tab = open_tab("/")
+  represent_parvati(tab)
+  close_yusuf(tab)
+  tab.click("Lifelines")
+  expect tab.texts(css("li:has(.end.deceased) b")) == ["1", "2", "2(a)", "2(b)"]
+  expect tab.texts(css("li:has(.end.closed) b")) == ["5"]
+  expect tab.texts(css(".legend span:has(.end.closed)")) == ["Closed without heirs"]
 }

@@ -1,5 +1,5 @@
 import test_tabs { css, open_tab }
-import ../steps { look_at, start_case }
+import ../steps { close_yusuf, look_at, represent_parvati, start_case }
 
 with test_tabs
 
@@ -23,6 +23,23 @@ test "the heading is downloaded for Word" {
   [file] = tab.downloads() else panic("not one download")
   expect file.name == "O.S. 5-2010 heading 01.03.2027.rtf"
   expect file.text().starts_with(`{\rtf1`) and file.text().contains(`{\b 2. }Chandan\par`)
+}
+
+test "the copied heading and the one for Word have the remarks on representatives and closings" {
+  tab = open_tab("/")
+  represent_parvati(tab)
+  close_yusuf(tab)
+  tab.click("Copy the heading")
+  tab.click("Download the heading for Word")
+  remarks = [
+    "(Died on 10.01.2025; death recorded by order dated 01.02.2025)",
+    "(Represented by defendants 2(b)(i) and 2(c), already on record, by order dated 01.02.2025)",
+    "(Also legal representative of defendant 2(a) by order dated 01.02.2025)",
+    "(Abated by order dated 01.02.2025)",
+  ]
+  for text in [tab.copied() else "", tab.downloads()[0].text()] {
+    expect remarks.map(remark => text.split_text(remark).list().size - 1) == [1, 1, 2, 1]
+  }
 }
 
 test "the note has each point, and what's outstanding in the case" {
