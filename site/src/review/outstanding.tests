@@ -117,6 +117,8 @@ type Move =
   | striking_out
   | guardian(Upto)
   | majority
+  | representative(back: Upto)
+  | closing
 
 type Die = Int where 1 <= it <= 6
 data Entry { move: Move, back: Upto, delay: Upto, die: Die }
@@ -135,13 +137,24 @@ fn family(entries: Entries) -> Case {
       :adult_and_minor(_) => (Act.substitution(subject, none), 2)
       :guardian(name) => (Act.guardianship(subject, names[name].upper_ascii()), 0)
       :majority => (Act.majority(subject), 0)
+      :representative(_) => (Act.substitution(subject, none), 0)
+      :closing => (Act.closing(subject, none, :abated), 0)
       :death => (Act.death(subject, none), 0)
       :striking_out => (Act.striking_out(subject), 0)
     }
 
     var heirs = entrants(subject.side, List.filled_by(count, i => names[(people.size + i) % 3]))
     if entry.move is :adult_and_minor(name) { heirs[1].person.capacity = :minor(names[name]) }
-    register.record(date_in(joined + entry.delay), act, "", heirs) catch _ { continue }
+    named: List<Number> = if entry.move is :representative(back) {
+      [people[people.size - 1 - back % people.size].0]
+    } else {
+      []
+    }
+
+    register.record(date_in(joined + entry.delay), act, "", heirs, representatives: named) catch _ {
+      continue
+    }
+
     last = register.orders.size - 1
     if entry.die == 3 {
       register.revise(last, Order { ..register.orders[last], is_cancelled: true }, [])
@@ -165,12 +178,14 @@ fn is_struck_out(party: Number, orders: [Order]) -> Bool {
 }
 
 fn records_death(order: Order, party: Number) -> Bool {
-  (order.act is :death(dead, _) | :substitution(dead, _)) and dead == party
+  (order.act is :death(dead, _) | :substitution(dead, _) | :closing(dead, _, _)) and dead == party
 }
 
 fn is_unrepresented(party: Number, orders: [Order]) -> Bool {
-  heirs = orders.filter(order => records_death(order, party)).flat_map(order => order.numbers())
-  orders.any(order => records_death(order, party))
+  deaths = orders.filter(order => records_death(order, party)).sorted_by(order => order.date)
+  heirs = deaths.flat_map(order => order.numbers() + order.representatives)
+  deaths.last() is some(latest)
+    and latest.kind() != :closing
     and not is_struck_out(party, orders)
     and heirs.all(heir => is_struck_out(heir, orders))
 }
@@ -215,7 +230,7 @@ fn dead_guardian(minor: Number, case: Case, date: Date) -> Number? {
       }
     }
 
-    if (order.act is :death(dead, _) | :substitution(dead, _))
+    if (order.act is :death(dead, _) | :substitution(dead, _) | :closing(dead, _, _))
         and case.register.party(dead) is some(party) {
       _ = deaths.get_or_insert(party.person.name.lower_ascii(), (dead, order.date))
     }
