@@ -1,6 +1,6 @@
 // Decides what a judge has to be told about a reference.
 import time { Date }
-import ./following { are_followed, follow, reaches }
+import ./following { are_followed, follow, only_the_dead_are_followed, reaches }
 import ./guardians { Bereavement, are_bereavements, bereavements, has_dead_guardian }
 import ./heading { Line, is_gone, lines_on }
 import ./number { Number, Place, Span, last_place }
@@ -206,6 +206,7 @@ fn finding_for(
   }
 
   followed = follow(reference, lines)
+  proof only_the_dead_are_followed(followed, reference, lines)
   covered = lines.filter(line => reaches(reference, followed, line.number))
   doubts = covered.filter_map(line => doubt_about(line, orders, date))
     + bereaved

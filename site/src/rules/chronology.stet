@@ -68,13 +68,19 @@ spec fn is_unsettled(orders: [Order], at: Int) -> Bool {
     if precedes(order, i, date, at) and order.act.subject() == party {
       (every heir in order.newcomers { was_struck_out(orders, at, date, heir.number) })
         and (every it in order.representatives { was_struck_out(orders, at, date, it) })
-        and (order.kind() != :closing or any j, later in orders {
-          later.kind() == :substitution
-            and later.act.subject() == party
-            and precedes(order, i, later.date, j)
-            and precedes(later, j, date, at)
-        })
+        and (order.kind() != :closing or was_superseded(orders, i, at))
     }
+  }
+}
+
+spec fn was_superseded(orders: [Order], closing: Int, at: Int) -> Bool {
+  require 0 <= closing < orders.size and 0 <= at < orders.size
+
+  any i, order in orders {
+    order.kind() == :substitution
+      and order.act.subject() == orders[closing].act.subject()
+      and precedes(orders[closing], closing, order.date, i)
+      and precedes(order, i, orders[at].date, at)
   }
 }
 
@@ -155,6 +161,22 @@ pub proof fn succeeded_are_never_struck_out(orders: [Order], at: Int, party: Num
   }
 }
 
+pub proof fn representatives_are_fit(orders: [Order], at: Size, party: Number) {
+  require at < orders.size and flaw_at(orders, at) is none
+  require not orders[at].is_cancelled and orders[at].representatives.has(party)
+
+  claim any order in orders {
+    not order.is_cancelled and order.date <= orders[at].date and order.brings(party)
+  }
+
+  claim every order in orders {
+    if not order.is_cancelled and order.date < orders[at].date { order.act.removed() != party }
+  }
+
+  prove has_fit_representatives(orders, at)
+  prove can_represent(orders, at, orders[at].date, party, orders[at].act.subject())
+}
+
 // Whether the order at `first` comes before one with that date and position. Orders of one date
 // count in the order that they were entered.
 fn is_earlier(orders: [Order], first: Size, date: Date, at: Size) -> Bool {
@@ -229,9 +251,12 @@ fn settlement(orders: [Order], at: Size) -> Flaw? {
       return :already_closed(earlier)
     }
 
-    successors = other.numbers() + other.representatives
-    if successors.first_where(it => not is_struck_out(orders, at, it)) is some(successor) {
-      return :has_successor(successor)
+    for heir in other.newcomers {
+      if not is_struck_out(orders, at, heir.number) { return :has_successor(heir.number) }
+    }
+
+    for named in other.representatives {
+      if not is_struck_out(orders, at, named) { return :has_successor(named) }
     }
   }
 
@@ -240,6 +265,9 @@ fn settlement(orders: [Order], at: Size) -> Flaw? {
 
 // Whether a substitution comes between the closing and the order at `at`.
 fn is_superseded(orders: [Order], closing: Size, at: Size) -> Bool {
+  require closing < orders.size and at < orders.size
+  claim result == was_superseded(orders, closing, at)
+
   for between, order in orders {
     if order.kind() == :substitution
         and order.act.subject() == orders[closing].act.subject()
@@ -254,6 +282,9 @@ fn is_superseded(orders: [Order], closing: Size, at: Size) -> Bool {
 
 // Whether the party was struck out before the order at `at`.
 fn is_struck_out(orders: [Order], at: Size, party: Number) -> Bool {
+  require at < orders.size
+  claim result == was_struck_out(orders, at, orders[at].date, party)
+
   for earlier, order in orders {
     if order.act is :striking_out(struck)
         and struck == party

@@ -1,6 +1,6 @@
 // The list of parties as it stood on a date.
 import time { Date }
-import ./chronology { succeeded_are_never_struck_out }
+import ./chronology { representatives_are_fit, succeeded_are_never_struck_out }
 import ./number { Number, Side, keys_are_in_heading_order }
 import ./order { Act, Capacity, Kind, Name, Order, Party, Person, kind_of }
 import ./register { Register, has_unique_numbers }
@@ -261,6 +261,20 @@ pub fn Line.heirs(self, lines: [Line]) -> List<Line> {
 
 // Those who have been named to represent this party, whatever has become of them.
 pub fn Line.representatives(self) -> List<Number> {
+  claim every party in result {
+    any step in @history {
+      step.act is :substitution(_, _) and step.representatives.has(party)
+    }
+  }
+
+  claim every step in @history {
+    if step.act is :substitution(_, _) {
+      every party in step.representatives { result.has(party) }
+    }
+  }
+
+  claim result.is_empty() or @is_gone()
+
   @history.filter(step => step.kind() == :substitution).flat_map(step => step.representatives)
 }
 

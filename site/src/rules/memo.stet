@@ -6,7 +6,7 @@ import ./case { Case, Proceeding }
 import ./english { capitalized, dotted }
 import ./heading { Line, Step, lines_on }
 import ./memo_wording {
-  description_due, after_death, on_capacity, on_death, on_duties, on_joining, remarks_due,
+  description_due, after_death, on_capacity, on_death, on_duties, on_joining, on_step, remarks_due,
 }
 import ./number { Side }
 import ./order { Ground }
@@ -151,14 +151,20 @@ fn sequel_remarks(line: Line, titles: Proceeding) -> List<Text> {
   claim result == after_death(line, titles)
 
   var said = List<Text>()
-  for at, step in line.history {
-    if sequel_remark(step, line.history[at + 1..], titles) is some(remark) { said.push(remark) }
+  for at in 0..line.history.size {
+    invariant said == range_list(0, at).flat_map(i => on_step(line.history, i, titles))
+
+    if sequel_remark(line.history, at, titles) is some(remark) { said.push(remark) }
   }
 
   said
 }
 
-fn sequel_remark(step: Step, later: [Step], titles: Proceeding) -> Text? {
+fn sequel_remark(history: [Step], at: Size, titles: Proceeding) -> Text? {
+  require at < history.size
+  claim on_step(history, at, titles) == if result is some(remark) { [remark] } else { [] }
+
+  (step, later) = (history[at], history[at + 1..])
   if step.act is :closing(_, _, ground) {
     closed = by_order(ground_label(ground), step.date)
     substitution = later.first_where(it => it.kind() == :substitution) else return closed

@@ -4,7 +4,9 @@ import json { Json }
 import time { Date }
 import ./chronology { Conflict, first_conflict, flaw_at, makes_sense }
 import ./number { Number, Place, Side, last_place }
-import ./numbering { are_numbered_in_turn, has_room, is_in_series, last_after, last_given }
+import ./numbering {
+  are_numbered_in_turn, has_room, is_in_series, last_after, last_given, numbering_is_unique,
+}
 import ./order { Act, Entrant, Order, Party, kind_of }
 
 pub type Refusal =
@@ -131,6 +133,16 @@ pub fn Register.record(
   if kind_of(act) != :substitution and not representatives.is_empty() { fail Refusal.malformed }
   var orders = @orders + [Order { date, act, note, representatives }]
   bring_in(edit orders, @orders.size, entrants)
+  spec entered = orders[@orders.size]
+  prove orders == @orders + [entered]
+  prove every made: Order {
+    if are_numbered_in_turn(made.newcomers, @orders, act.replaced(), entrants) {
+      made.newcomers == entered.newcomers
+    }
+  } by {
+    numbering_is_unique(entered.newcomers, made.newcomers, @orders, act.replaced(), entrants)
+  }
+
   check(orders)
   @orders = orders
 }
@@ -140,17 +152,20 @@ pub fn Register.record(
 pub fn Register.revise(edit self, at: Size, revised: Order, omitted: [Entrant]) {
   require at < @orders.size
 
-  // A correction is accepted if it keeps its party and numbers, and the orders still make sense.
+  // A correction is accepted if it keeps its party and numbers, and the orders still make sense
+  // with anyone whom it adds. Another heir can unsettle a later closing.
   spec was = (old @orders)[at]
-  claim if revised.kind() == was.kind()
-      and revised.act.subject() == was.act.subject()
-      and revised.numbers() == was.numbers()
-      and not (at == 0 and revised.is_cancelled)
-      and makes_sense((old @orders).with_item_at(at, revised))
-      and (omitted.is_empty()
-        or (revised.kind().brings_parties()
-          and has_room(old @orders, revised.act.replaced(), omitted))) {
-    succeeds
+  claim every made: Order {
+    if revised.kind() == was.kind()
+        and revised.act.subject() == was.act.subject()
+        and revised.numbers() == was.numbers()
+        and not (at == 0 and revised.is_cancelled)
+        and (omitted.is_empty()
+          or (revised.kind().brings_parties()
+            and has_room(old @orders, revised.act.replaced(), omitted)))
+        and is_completion(made, revised, old @orders, omitted) {
+      succeeds == makes_sense((old @orders).with_item_at(at, made))
+    }
   }
 
   claim if fails { identical(self, old self) }
@@ -160,18 +175,7 @@ pub fn Register.revise(edit self, at: Size, revised: Order, omitted: [Entrant]) 
     @orders[at].newcomers.get(x)?.number == party.number
   }
 
-  claim if succeeds {
-    kept = revised.newcomers.size
-    @orders[at] == Order { ..revised, newcomers: @orders[at].newcomers }
-      and @orders[at].newcomers.size >= kept
-      and @orders[at].newcomers[..kept] == revised.newcomers
-      and are_numbered_in_turn(
-        @orders[at].newcomers[kept..],
-        old @orders,
-        revised.act.replaced(),
-        omitted,
-      )
-  }
+  claim if succeeds { is_completion(@orders[at], revised, old @orders, omitted) }
 
   if not is_revision(revised, @orders[at]) { fail Refusal.malformed }
   var orders = @orders
@@ -181,11 +185,18 @@ pub fn Register.revise(edit self, at: Size, revised: Order, omitted: [Entrant]) 
       == last_given(@orders, side, revised.act.replaced())
   }
 
-  spec corrected = orders
   bring_in(edit orders, at, omitted)
-  proof more_parties_still_make_sense(corrected, orders, at)
   check(orders)
   @orders = orders
+}
+
+// Whether `made` is the order with the entrants numbered at the end of its list.
+spec fn is_completion(made: Order, order: Order, orders: [Order], entrants: [Entrant]) -> Bool {
+  kept = order.newcomers.size
+  made == Order { ..order, newcomers: made.newcomers }
+    and made.newcomers.size >= kept
+    and made.newcomers[..kept] == order.newcomers
+    and are_numbered_in_turn(made.newcomers[kept..], orders, order.act.replaced(), entrants)
 }
 
 fn is_revision(revised: Order, original: Order) -> Bool {
@@ -206,15 +217,6 @@ spec fn only_adds_parties(before: [Order], after: [Order], at: Size) -> Bool {
     and after[at] == Order { ..before[at], newcomers: after[at].newcomers }
     and after[at].newcomers.size >= before[at].newcomers.size
     and after[at].newcomers[..before[at].newcomers.size] == before[at].newcomers
-}
-
-proof fn more_parties_still_make_sense(before: [Order], after: [Order], at: Size) {
-  require only_adds_parties(before, after, at)
-
-  claim if makes_sense(before) { makes_sense(after) }
-  prove every i, order in before {
-    every x, party in order.newcomers { after[i].newcomers[x] == party }
-  }
 }
 
 fn bring_in(edit orders: List<Order>, at: Size, entrants: [Entrant]) {

@@ -1,4 +1,4 @@
-// Two harms that a heading never does, whatever order its entries were typed in.
+// Three harms that a heading never does, whatever order its entries were typed in.
 part of heading
 
 // The harm to prevent: a child shown with a guardian whom a later order has replaced, because the
@@ -53,6 +53,21 @@ pub proof fn heirs_follow_a_death(register: Register, date: Date, heir: Line, ab
   } by {
     succeeded_are_never_struck_out(register.orders, at, above)
   }
+}
+
+// Nor may someone stand for the dead who wasn't in that day's heading, or was gone before that day.
+pub proof fn representatives_were_living(
+  register: Register,
+  at: Size,
+  party: Number,
+  before: Date,
+) {
+  require at < register.orders.size and not register.orders[at].is_cancelled
+  require register.orders[at].representatives.has(party) and before < register.orders[at].date
+
+  claim lines_on(register, register.orders[at].date).any(line => line.number == party)
+  claim not is_gone(register, party, before)
+  proof representatives_are_fit(register.orders, at, party)
 }
 
 proof fn history_is_complete(register: Register, date: Date, line: Line) {
