@@ -172,9 +172,6 @@ pub proof fn representatives_are_fit(orders: [Order], at: Size, party: Number) {
   claim every order in orders {
     if not order.is_cancelled and order.date < orders[at].date { order.act.removed() != party }
   }
-
-  prove has_fit_representatives(orders, at)
-  prove can_represent(orders, at, orders[at].date, party, orders[at].act.subject())
 }
 
 // Whether the order at `first` comes before one with that date and position. Orders of one date

@@ -40,6 +40,7 @@ pub fn follow(reference: Reference, lines: [Line]) -> List<Number> {
         or every party in line.representatives() { followed.has(party) }
     }
 
+    // Nobody is followed whom the reference doesn't reach.
     invariant are_reached(followed, reference, lines)
 
     named = reached.flat_map(line => line.representatives())

@@ -77,19 +77,6 @@ pub spec fn are_numbered_in_turn(
   }
 }
 
-// There's only one way to number them.
-pub proof fn numbering_is_unique(
-  one: [Party],
-  other: [Party],
-  orders: [Order],
-  predecessor: Number?,
-  entrants: [Entrant],
-) {
-  require are_numbered_in_turn(one, orders, predecessor, entrants)
-
-  claim if are_numbered_in_turn(other, orders, predecessor, entrants) { other == one }
-}
-
 // Whether there are enough numbers left for all of the entrants.
 pub spec fn has_room(orders: [Order], predecessor: Number?, entrants: [Entrant]) -> Bool {
   every side: Side {

@@ -4,9 +4,7 @@ import json { Json }
 import time { Date }
 import ./chronology { Conflict, first_conflict, flaw_at, makes_sense }
 import ./number { Number, Place, Side, last_place }
-import ./numbering {
-  are_numbered_in_turn, has_room, is_in_series, last_after, last_given, numbering_is_unique,
-}
+import ./numbering { are_numbered_in_turn, has_room, is_in_series, last_after, last_given }
 import ./order { Act, Entrant, Order, Party, kind_of }
 
 pub type Refusal =
@@ -135,12 +133,12 @@ pub fn Register.record(
   bring_in(edit orders, @orders.size, entrants)
   spec entered = orders[@orders.size]
   prove orders == @orders + [entered]
+
+  // There's only one way to number them.
   prove every made: Order {
     if are_numbered_in_turn(made.newcomers, @orders, act.replaced(), entrants) {
       made.newcomers == entered.newcomers
     }
-  } by {
-    numbering_is_unique(entered.newcomers, made.newcomers, @orders, act.replaced(), entrants)
   }
 
   check(orders)
