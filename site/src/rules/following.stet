@@ -22,7 +22,7 @@ pub fn follow(reference: Reference, lines: [Line]) -> List<Number> {
   if reference.form != :numbered { return followed }
 
   // Each dead party is taken up once, as soon as the reference is known to reach them.
-  var waiting = lines.filter(line => not line.representatives().is_empty())
+  var waiting = lines.filter(line => line.history.any(step => not step.representatives.is_empty()))
   var reached = waiting.filter(line => reference.includes(line.number))
   waiting.retain(line => not reference.includes(line.number))
   while not reached.is_empty() {

@@ -282,9 +282,9 @@ pub fn Line.representatives(self) -> List<Number> {
 // succeeded.
 pub fn Line.lacks_heirs(self, lines: [Line]) -> Bool {
   if @standing() != :deceased or @closing() is not none { return false }
-  named = @representatives()
   @heirs(lines).all(heir => heir.standing() == :struck_out)
-    and lines.all(line => not named.has(line.number) or line.standing() == :struck_out)
+    and @representatives()
+      .all(party => lines.any(it => it.number == party and it.standing() == :struck_out))
 }
 
 pub fn Line.lacks_guardian(self) -> Bool {
