@@ -25,6 +25,8 @@ pub data OrderForm {
   side: Side = :second,
   rows: List<Row> = [Row { id: 0 }],
   representatives: List<Number> = [],
+  // What's typed in the box for representatives, until someone is picked.
+  search: Text = "",
   note: Text = "",
   original: Original? = none,
 }
@@ -99,6 +101,12 @@ pub fn OrderForm.save(self, edit case: Case, today: Date) {
 fn OrderForm.people(self, case: Case) -> People {
   if not @kind.brings_parties() { return People {} }
   if @kind != :substitution { return read_rows(@rows, case.proceeding.title(@side)) }
+  if not @search.is_blank() {
+    fail Problem {
+      text: "Choose “{tidy(@search)}” from the list of parties already on record, or delete it.",
+    }
+  }
+
   if @rows.any(row => not row.is_blank()) { return read_rows(@rows, "heir") }
   if @representatives.is_empty() {
     fail Problem { text: "Enter at least one heir, or choose a party who's already on record." }

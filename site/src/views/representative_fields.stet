@@ -11,13 +11,16 @@ import ../rules/number { Number }
 import ./party_picker { is_match }
 
 pub view RepresentativeFields(case: Case, edit form: OrderForm) {
-  var typed = ""
+  live typed = @form.search
   live date = read_date(@form.date) else calendar.today
   live deceased = @form.subject
   live correcting = @form.original?.at
   live lines = lines_on(case.register, @date)
   live offered = choices(case, @lines, @date, @deceased, @correcting)
   live notices = namesakes(case, @lines, @deceased, @form.rows)
+
+  // The box is empty again after a visit to another kind of order.
+  task forget_search { @form.search = "" }
 
   fn choose(options: [Option]) {
     known = @form.representatives + @offered.map(line => line.number)
@@ -43,7 +46,7 @@ pub view RepresentativeFields(case: Case, edit form: OrderForm) {
       options={@offered
         .filter(line => is_match(case, line, @typed))
         .map(line => option(case, line.number))}
-      on.search={@typed = value}
+      on.search={@form.search = value}
       on.change={choose(value)}
     />
     <small>"They keep their own numbers, and get no other."</small>

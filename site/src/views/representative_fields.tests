@@ -76,6 +76,25 @@ test "a representative whom another tab strikes out meanwhile is refused, and ca
   )
 }
 
+test "a name that's typed but not picked isn't dropped in silence" {
+  tab = open_tab("/")
+  begin_order(tab, "Substitute heirs", "01.02.2025", "Kamala")
+  tab.type("Parties already on record", "Anil")
+  tab.type("Name of heir 3(a)", "Sachin Deshmukh")
+  tab.click("Save order")
+  expect problem(tab) == "Choose “Anil” from the list of parties already on record, or delete it."
+
+  match each(0, 1, 2) {
+    0 => tab.type("Parties already on record", "")
+    1 => pick_representative(tab, "Anil P")
+    else => for kind in ["Record a death", "Substitute heirs"] { tab.click(kind) }
+  }
+
+  expect tab.value("Parties already on record") == ""
+  tab.click("Save order")
+  expect defendants(tab).has("3(a).")
+}
+
 test "the form can be filled in by keyboard alone, and fits a phone" {
   tab = open_tab("/")
   tab.resize(360, 740)
