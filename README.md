@@ -58,11 +58,16 @@ those places as letters and Roman numerals is only tested.
 from either side as representatives, with or without new heirs, and needs at least one person.
 Naming one never gives, frees or changes a number. Who is living and on record goes by the orders
 before that one, with one day's orders taken as typed. A representative can't be the deceased, or
-already that party's heir or representative, and a dead party who's had one can't be struck out.
+already that party's heir or representative, and a dead party who's had one can't be struck out. It's
+proved that every register keeps these rules, after any order, correction, cancelling or restoring.
+Whom the form offers, its notice of a namesake, and the words of a refusal are only tested.
 
 **A death is closed only for a party on record, or a dead one who's outstanding.** The ground is
 that it has abated, or that substitution is dispensed with. The order records the death, if none
-has. A later substitution supersedes it from then on, and it doesn't prevent a striking out.
+has. A later substitution supersedes it from then on, and it doesn't prevent a striking out. It's
+proved that in every register, the orders before a closing leave its party with no heir or
+representative who isn't struck out, and no closing that stands. That this agrees with the list of
+what's outstanding is only tested.
 
 **A heading reflects only the orders made by its date.** All this is proved:
 
@@ -71,36 +76,40 @@ has. A later substitution supersedes it from then on, and it doesn't prevent a s
 - Each line has the name and particulars that its order gives. It shows someone as gone just if an
   order made by the date says so, and later or cancelled orders make no difference to it.
 - A living minor has the guardian whom the latest order appoints, whichever was typed first. Each
-  line has the remarks that its orders call for, with their dates, and no others.
+  line has the remarks that its orders call for, with their dates, and no others. That includes
+  those on representatives, on both lines, and on closings.
 - The memo has every line under its own side, to any number of generations, and so do the paragraphs
   that are copied or downloaded, each with its remarks.
 
 The proofs stop at those paragraphs, and at the memo that the page draws. Drawing it, writing it as
-plain text or RTF, the way a date is written, and the titles are only tested. The tests compare
-generated cases with a plain list of their people, and read five generations back from the page.
+plain text or RTF, the way a date or a list of representatives is written, and the titles are only
+tested. The tests compare generated cases with a plain list of their people, and read five
+generations back from the page.
 
 **Any reference that includes a deceased or removed party is flagged.** Once a reference has been
 read, all this is proved:
 
 - A range such as "two to five", "2(a) to (c)" or "2(b)(ii) to 4" includes its ends, all who stand
   between them in a heading, and all who are numbered beneath either end. It includes nobody else.
-- The parties reported as gone are just those whom it includes and who have died or been struck out
-  by an order made by the date. Each is named in a point for the judge, and in the note.
+- A numbered reference also follows the representatives of anyone it includes, with all who are
+  beneath them, through any number of later deaths. It follows nobody else.
+- The parties reported as gone are just those whom it includes or follows, and who have died or been
+  struck out by an order made by the date. That's so even if they're represented or the death is
+  closed. Each is named in a point for the judge, and in the note.
 - It isn't in order if it includes anyone who's gone, anyone who had died by the date though the
   order came later, or a minor with no guardian or a dead one. Nor is it if a range runs backwards,
   or if a number that's written couldn't be checked, was never given, or isn't a party's on that
   date. Flagging someone who isn't yet or never was a party, inside a range or in "3 onwards", is
   only tested.
 - It is in order if there's none of that, and it includes nobody who joined later or whose order was
-  cancelled.
+  cancelled. So being a representative never flags anyone.
 - Every reference that isn't in order reaches the points, however many there are. Only general ones
   such as "the defendants" may share a point. Each point quotes its words and has a sentence for
   each thing that's wrong, and the note has every point with all of those sentences.
 - The marked copy is the whole draft, and each part has the worst verdict of the references it's in.
 
-**A numbered reference follows representatives** as it does the heirs beneath a number, through any
-number of later deaths. A dead party is flagged even if they're represented or the death is closed,
-and being a representative never flags anyone.
+A point also reports anyone who's followed and is a minor with no guardian or a dead one, and "Those
+who remain" takes in the living among them. Both are only tested.
 
 **Finding the references in a draft, and reading their numbers, is only tested,** on examples and on
 generated drafts. Those have lists, ranges, heirs and names, on both sides of generated suits,
@@ -136,7 +145,8 @@ case. What each of those puts there is only tested.
 be struck out before they joined, or succeeded after they were struck out. It's proved that the
 register accepts a new order just if it makes sense on its date, leaves the later ones making sense,
 and needs no number past 9,999. It's proved that it accepts any correction that does the same and
-keeps its kind, party and numbers. Turning what's typed into an order is only tested.
+keeps its kind, party and numbers. So an heir can't be added to an old substitution if a later
+closing relies on there being none. Turning what's typed into an order is only tested.
 
 The proofs are about calls that finish. That no draft or case makes the page stop with an error is
 only tested.
@@ -295,6 +305,8 @@ These are its limits:
   out. In a numbered reference, each who is has a sentence of their own.
 - The form points out a new heir's namesake who is living and on record on the order's date. The
   names have to be the same, capitals included, once extra spaces are dropped.
+- Lifelines has one mark for each party, for how things stand today. So a closing that has been
+  superseded, or followed by a striking out, isn't marked.
 
 ## Working on it
 
@@ -314,7 +326,7 @@ Each claim is beside the code that it's about, and those about the whole page ar
 `stet prove --list-claims` lists them. Longer definitions are in rules/numbering.stet,
 rules/memo_wording.stet and review/showing.stet. They're written apart from the code on purpose, so
 change both when a rule changes. rules/drawn_cases.tests generates cases for any test that needs
-one.
+one, and review/successions.tests has a plain model of representatives and closings.
 
 It uses Stet's look, icons, dialogs, menus, tabs, toasts, tooltips, combobox, file button and undo.
 These parts were left:

@@ -141,7 +141,8 @@ test "after any change, the page says to back up just if a reload would lose it,
   expect (is_warned, is_lost and promises > 0) == (is_lost, false)
 }
 
-// Cases are kept for decades. This file has every kind of order, as it was saved in January 2027.
+// Cases are kept for decades. This file was saved before there were representatives or closings,
+// and has every other kind of order.
 const old_backup: [u8] = embed "golden/backup.json"
 
 test "a backup that was made by an earlier version still opens as the same case" {
