@@ -145,8 +145,8 @@ case. What each of those puts there is only tested.
 be struck out before they joined, or succeeded after they were struck out. It's proved that the
 register accepts a new order just if it makes sense on its date, leaves the later ones making sense,
 and needs no number past 9,999. It's proved that it accepts any correction that does the same and
-keeps its kind, party and numbers. So an heir can't be added to an old substitution if a later
-closing relies on there being none. Turning what's typed into an order is only tested.
+keeps its kind, party and numbers. Any heir whom it adds counts too, since a later closing may rely
+on there being none. Turning what's typed into an order is only tested.
 
 The proofs are about calls that finish. That no draft or case makes the page stop with an error is
 only tested.

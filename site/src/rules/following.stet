@@ -6,6 +6,8 @@ import ./reference { Reference }
 
 // Whether the reference includes the party, or they're one of those `followed` or beneath one.
 pub fn reaches(reference: Reference, followed: [Number], party: Number) -> Bool {
+  claim result == (reference.includes(party) or any it in followed { party.is_within(it) })
+
   reference.includes(party) or is_within_any(party, followed)
 }
 
