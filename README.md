@@ -17,7 +17,7 @@ first.
 - **Heading and orders** has the memo of parties, to copy, print or download for Word (as RTF).
   Record an order that adds a party, strikes one out, records a death, substitutes heirs, closes a
   death without heirs, appoints a minor's guardian or declares a minor major. An order's menu
-  corrects or cancels it.
+  corrects or cancels it, and restores or deletes one that's cancelled.
 - **Check a draft** marks each reference as you type, and makes a note for the judge.
 - **Lifelines** charts who was on record when.
 - **Cases** switches between cases and downloads backups. Cases are kept only in this browser.
@@ -41,6 +41,12 @@ twice is refused as it's read. That a form shows the numbers which people then g
 Two things replace the register itself, so that a typing slip can't put it out of step with the
 court's file. Undo goes back to before an entry was typed, which frees that entry's numbers. And the
 original list can be retyped until the first order is recorded. Both are only tested.
+
+**Only a cancelled order is ever deleted, and only the one that you said yes to.** The question gives
+its caption, date and summary. The order leaves the list, the count under Cases and later backups,
+with its note and the names that it brought, and only Undo brings it back. The other orders keep
+their sequence. Deleting changes no heading and nothing that's outstanding, on any date. Any numbers
+that the order gave are still never given again.
 
 **Once a case has an order, no correction changes the name beside a number until you confirm it.**
 The question gives each such number with its old and new names. Going back saves nothing and keeps
@@ -307,6 +313,16 @@ These are its limits:
   names have to be the same, capitals included, once extra spaces are dropped.
 - Lifelines has one mark for each party, for how things stand today. So a closing that has been
   superseded, or followed by a striking out, isn't marked.
+- Of a deleted order, a case and its backups keep only the bare numbers that it gave and its position
+  in the register. A draft that uses such a number is told that there's no such party, even inside a
+  range.
+- Deleting a case's only order doesn't free the original list to be retyped.
+- A cancelled order about someone whose own order has been deleted stays listed, with their number
+  but no name, and can't be restored.
+- If another tab deletes any order of the case, an open correction or "Delete…" question is refused,
+  and has to be begun again.
+- A party's number stays on one line in the points, the note, the heading's remarks and Outstanding,
+  unless it's wider than the line.
 
 ## Working on it
 
