@@ -22,7 +22,12 @@ pub data CaseForm {
 }
 
 // Until its first order, a case's list is only a copy of the plaint, and can be retyped freely.
-pub fn has_fixed_numbers(case: Case) -> Bool { case.register.orders.size > 1 }
+// Deleting that order doesn't free the list again, since retyping it would forget retired numbers.
+pub fn has_fixed_numbers(case: Case) -> Bool {
+  claim result == (case.register.orders.size + case.register.deletions.size > 1)
+
+  case.register.orders.size > 1 or not case.register.deletions.is_empty()
+}
 
 pub fn CaseForm.correcting(case: Case) -> CaseForm {
   CaseForm {
@@ -43,7 +48,7 @@ fn original_rows(case: Case, side: Side) -> List<Row> {
 
 pub fn CaseForm.next_number(self, side: Side) -> Number? {
   if @original is some(case) and has_fixed_numbers(case) {
-    return next_number(case.register.orders, side, none)
+    return next_number(case.register.orders, case.register.retired, side, none)
   }
 
   Number { side, serial: 1 }
@@ -89,7 +94,7 @@ fn with_corrected_filing(
 
 // Saves a correction over the case that it was begun from.
 pub fn CaseForm.save(self, edit case: Case, today: Date) {
-  claim if (old case).register.orders.size > 1 { keeps_numbers((old case).register, case.register) }
+  claim if has_fixed_numbers(old case) { keeps_numbers((old case).register, case.register) }
   claim if fails { identical(case, old case) }
 
   if @original != case { fail Problem { text: changed_elsewhere } }

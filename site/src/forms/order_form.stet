@@ -62,8 +62,12 @@ pub fn OrderForm.candidates(self, case: Case, today: Date) -> List<Line> {
 
 // The number that the first new person on the form will get.
 pub fn OrderForm.next_number(self, case: Case) -> Number? {
-  if @kind != :substitution { return next_number(case.register.orders, @side, none) }
-  if @subject is none { none } else { next_number(case.register.orders, @side, @subject) }
+  if @kind != :substitution {
+    return next_number(case.register.orders, case.register.retired, @side, none)
+  }
+
+  if @subject is none { return none }
+  next_number(case.register.orders, case.register.retired, @side, @subject)
 }
 
 pub fn OrderForm.save(self, edit case: Case, today: Date) {

@@ -12,10 +12,9 @@ pub data Unconfirmed { proceeding: Proceeding, renamings: List<Renaming> }
 
 // Puts the amended case in the place of the other.
 pub fn amend(edit case: Case, amended: Case, confirmed: [Renaming]) {
-  // Once a case has an order, every name stays beside its number unless that change was confirmed.
-  // Nothing else is refused.
-  claim succeeds
-    == ((old case).register.orders.size == 1 or keeps_names(old case, amended, confirmed))
+  // Once a case has had an order, every name stays beside its number unless that change was
+  // confirmed. Nothing else is refused.
+  claim succeeds == (not has_fixed_numbers(old case) or keeps_names(old case, amended, confirmed))
   claim if fails { identical(case, old case) } else { case == amended }
 
   waiting = renamings(case, amended).filter(it => not confirmed.has(it))

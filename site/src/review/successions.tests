@@ -109,7 +109,8 @@ fn tried(attempts: [Attempt]) -> Case {
     var due = copy register.orders
     if at == due.size { due.push(order) } else { due[at] = order }
     if has_heir {
-      number = next_number(register.orders, subject.side, subject) else panic("no number")
+      number = next_number(register.orders, register.retired, subject.side, subject)
+        else panic("no number")
       due[at].newcomers.push(Party { number, person: Person { name: "Gita" } })
     }
 

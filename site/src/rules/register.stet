@@ -1,5 +1,6 @@
 // The register of a case: its filing and its orders, in the order that they were entered. This is
-// the only place where numbers are given, and nothing is ever taken out of it.
+// the only place where numbers are given. Only a cancelled order is ever taken out of it, and its
+// numbers stay behind.
 import json { Json }
 import time { Date }
 import ./chronology { Conflict, first_conflict, flaw_at, makes_sense }
@@ -13,13 +14,25 @@ pub type Refusal =
   // A second filing, a cancelled one, people on an order that brings none, or a changed number.
   | malformed
 
-pub type Register { pub readonly orders: List<Order> }
+// `retired` has the numbers that deleted orders gave, and `deletions` has the position that each of
+// those orders had when it went.
+pub type Register {
+  pub readonly orders: List<Order>,
+  pub readonly retired: List<Number> = [],
+  pub readonly deletions: List<Size> = [],
+}
   claim begins_with_filing(@orders)
   // allow(slow-guard): Even a very large suit has only some hundreds of parties.
   claim has_unique_numbers(@orders)
   claim has_heirs_beneath(@orders)
+  // allow(slow-guard): There are fewer still of these.
+  claim are_unused(@retired, @orders)
+  claim @retired.is_empty() or not @deletions.is_empty()
   claim every at in 0..@orders.size { flaw_at(@orders, at) is none }
-  claim every method { keeps_numbers(old self, self) }
+  claim every method {
+    keeps_numbers(old self, self)
+      or any at in 0..(old self).orders.size { is_deletion(old self, self, at) }
+  }
 
 pub Register is Json
 
@@ -39,6 +52,13 @@ pub spec fn has_unique_numbers(orders: [Order]) -> Bool {
   }
 }
 
+// Nobody has any of these numbers.
+spec fn are_unused(numbers: [Number], orders: [Order]) -> Bool {
+  every order in orders {
+    every party in order.newcomers { not numbers.has(party.number) }
+  }
+}
+
 // A successor is directly beneath the one they replace, and nobody else is beneath anyone.
 spec fn has_heirs_beneath(orders: [Order]) -> Bool {
   every order in orders {
@@ -46,24 +66,37 @@ spec fn has_heirs_beneath(orders: [Order]) -> Bool {
   }
 }
 
-// Whether every number that has been given is still where it was, in the order that gave it. Since
-// no number appears twice, it then can't have gone to anyone else's entry.
+// Whether every number that has been given is still where it was, in the order that gave it or
+// among the retired. Since no number appears twice, it then can't have gone to anyone else's entry.
 pub spec fn keeps_numbers(before: Register, after: Register) -> Bool {
-  after.orders.size >= before.orders.size and every at, order in before.orders {
-    every x, party in order.newcomers { after.orders[at].newcomers.get(x)?.number == party.number }
-  }
+  (after.retired, after.deletions) == (before.retired, before.deletions)
+    and after.orders.size >= before.orders.size
+    and every at, order in before.orders {
+      every x, party in order.newcomers {
+        after.orders[at].newcomers.get(x)?.number == party.number
+      }
+    }
+}
+
+// Whether the one difference is that a cancelled order has gone from `at`, leaving its numbers.
+pub spec fn is_deletion(before: Register, after: Register, at: Int) -> Bool {
+  0 <= at < before.orders.size
+    and before.orders[at].is_cancelled
+    and after.orders == before.orders[..at] + before.orders[at + 1..]
+    and after.retired == before.retired + before.orders[at].numbers()
+    and after.deletions == before.deletions + [at]
 }
 
 pub fn Register.file(date: Date, parties: [Entrant]) -> Register {
-  claim succeeds == (parties.size > 0 and has_room([], none, parties))
+  claim succeeds == (parties.size > 0 and has_room([], [], none, parties))
   claim if succeeds {
     result.orders is [filing]
       and filing.date == date
-      and are_numbered_in_turn(filing.newcomers, [], none, parties)
+      and are_numbered_in_turn(filing.newcomers, [], [], none, parties)
   }
 
   var orders: List<Order> = [Order { date, act: :filing }]
-  bring_in(edit orders, 0, parties)
+  bring_in(edit orders, [], 0, parties)
   check(orders)
   Register { orders }
 }
@@ -107,12 +140,18 @@ pub fn Register.record(
   spec is_well_formed = act != :filing
     and (entrants.is_empty() or kind_of(act).brings_parties())
     and (representatives.is_empty() or kind_of(act) == :substitution)
-    and has_room(old @orders, act.replaced(), entrants)
+    and has_room(old @orders, old @retired, act.replaced(), entrants)
   claim if not is_well_formed { fails }
   claim every made: Order {
     if (made.date, made.act, made.note, made.is_cancelled) == (date, act, note, false)
         and made.representatives == representatives
-        and are_numbered_in_turn(made.newcomers, old @orders, act.replaced(), entrants) {
+        and are_numbered_in_turn(
+          made.newcomers,
+          old @orders,
+          old @retired,
+          act.replaced(),
+          entrants,
+        ) {
       succeeds == (is_well_formed and makes_sense(old @orders + [made]))
     }
   }
@@ -124,19 +163,19 @@ pub fn Register.record(
       and (made.date, made.act, made.is_cancelled) == (date, act, false)
       and made.representatives == representatives
       and made.newcomers.map(party => party.person) == entrants.map(entrant => entrant.person)
-      and are_numbered_in_turn(made.newcomers, old @orders, act.replaced(), entrants)
+      and are_numbered_in_turn(made.newcomers, old @orders, old @retired, act.replaced(), entrants)
   }
 
   if act == :filing { fail Refusal.malformed }
   if kind_of(act) != :substitution and not representatives.is_empty() { fail Refusal.malformed }
   var orders = @orders + [Order { date, act, note, representatives }]
-  bring_in(edit orders, @orders.size, entrants)
+  bring_in(edit orders, @retired, @orders.size, entrants)
   spec entered = orders[@orders.size]
   prove orders == @orders + [entered]
 
   // There's only one way to number them.
   prove every made: Order {
-    if are_numbered_in_turn(made.newcomers, @orders, act.replaced(), entrants) {
+    if are_numbered_in_turn(made.newcomers, @orders, @retired, act.replaced(), entrants) {
       made.newcomers == entered.newcomers
     }
   }
@@ -160,8 +199,8 @@ pub fn Register.revise(edit self, at: Size, revised: Order, omitted: [Entrant]) 
         and not (at == 0 and revised.is_cancelled)
         and (omitted.is_empty()
           or (revised.kind().brings_parties()
-            and has_room(old @orders, revised.act.replaced(), omitted)))
-        and is_completion(made, revised, old @orders, omitted) {
+            and has_room(old @orders, old @retired, revised.act.replaced(), omitted)))
+        and is_completion(made, revised, old self, omitted) {
       succeeds == makes_sense((old @orders).with_item_at(at, made))
     }
   }
@@ -173,28 +212,44 @@ pub fn Register.revise(edit self, at: Size, revised: Order, omitted: [Entrant]) 
     @orders[at].newcomers.get(x)?.number == party.number
   }
 
-  claim if succeeds { is_completion(@orders[at], revised, old @orders, omitted) }
+  claim if succeeds { is_completion(@orders[at], revised, old self, omitted) }
 
   if not is_revision(revised, @orders[at]) { fail Refusal.malformed }
   var orders = @orders
   orders[at] = revised
   prove every side: Side {
-    last_given(orders, side, revised.act.replaced())
-      == last_given(@orders, side, revised.act.replaced())
+    last_given(orders, @retired, side, revised.act.replaced())
+      == last_given(@orders, @retired, side, revised.act.replaced())
   }
 
-  bring_in(edit orders, at, omitted)
+  bring_in(edit orders, @retired, at, omitted)
   check(orders)
   @orders = orders
 }
 
+// Takes a cancelled order out for good.
+pub fn Register.delete(edit self, at: Size) {
+  require at < @orders.size and @orders[at].is_cancelled
+  claim is_deletion(old self, self, at)
+
+  @retired += @orders[at].numbers()
+  @deletions.push(at)
+  _ = @orders.remove(at)
+}
+
 // Whether `made` is the order with the entrants numbered at the end of its list.
-spec fn is_completion(made: Order, order: Order, orders: [Order], entrants: [Entrant]) -> Bool {
+spec fn is_completion(made: Order, order: Order, register: Register, entrants: [Entrant]) -> Bool {
   kept = order.newcomers.size
   made == Order { ..order, newcomers: made.newcomers }
     and made.newcomers.size >= kept
     and made.newcomers[..kept] == order.newcomers
-    and are_numbered_in_turn(made.newcomers[kept..], orders, order.act.replaced(), entrants)
+    and are_numbered_in_turn(
+      made.newcomers[kept..],
+      register.orders,
+      register.retired,
+      order.act.replaced(),
+      entrants,
+    )
 }
 
 fn is_revision(revised: Order, original: Order) -> Bool {
@@ -217,18 +272,26 @@ spec fn only_adds_parties(before: [Order], after: [Order], at: Size) -> Bool {
     and after[at].newcomers[..before[at].newcomers.size] == before[at].newcomers
 }
 
-fn bring_in(edit orders: List<Order>, at: Size, entrants: [Entrant]) {
+fn bring_in(edit orders: List<Order>, retired: [Number], at: Size, entrants: [Entrant]) {
   require at < orders.size
   spec predecessor = (old orders)[at].act.replaced()
   spec kept = (old orders)[at].newcomers.size
   claim succeeds
     == (entrants.is_empty()
-      or ((old orders)[at].kind().brings_parties() and has_room(old orders, predecessor, entrants)))
+      or ((old orders)[at].kind().brings_parties()
+        and has_room(old orders, retired, predecessor, entrants)))
   claim if has_unique_numbers(old orders) { has_unique_numbers(orders) }
   claim if has_heirs_beneath(old orders) { has_heirs_beneath(orders) }
+  claim if are_unused(retired, old orders) { are_unused(retired, orders) }
   claim if succeeds {
     only_adds_parties(old orders, orders, at)
-      and are_numbered_in_turn(orders[at].newcomers[kept..], old orders, predecessor, entrants)
+      and are_numbered_in_turn(
+        orders[at].newcomers[kept..],
+        old orders,
+        retired,
+        predecessor,
+        entrants,
+      )
   }
 
   for x, entrant in entrants {
@@ -236,41 +299,49 @@ fn bring_in(edit orders: List<Order>, at: Size, entrants: [Entrant]) {
     invariant orders[at].newcomers.size == kept + x
     invariant x == 0 or orders[at].kind().brings_parties()
     invariant every side: Side {
-      last_given(orders, side, predecessor)
-        == last_after(old orders, side, predecessor, entrants[..x])
+      last_given(orders, retired, side, predecessor)
+        == last_after(old orders, retired, side, predecessor, entrants[..x])
     }
 
     invariant are_numbered_in_turn(
       orders[at].newcomers[kept..],
       old orders,
+      retired,
       predecessor,
       entrants[..x],
     )
     invariant if has_unique_numbers(old orders) { has_unique_numbers(orders) }
     invariant if has_heirs_beneath(old orders) { has_heirs_beneath(orders) }
+    invariant if are_unused(retired, old orders) { are_unused(retired, orders) }
 
     if not orders[at].kind().brings_parties() { fail Refusal.malformed }
-    number =
-      next_number(orders, entrant.side, orders[at].act.replaced()) else fail Refusal.out_of_numbers
+    number = next_number(orders, retired, entrant.side, orders[at].act.replaced())
+      else fail Refusal.out_of_numbers
     orders[at].newcomers.push(Party { number, person: entrant.person })
   }
 }
 
 // The number after the highest that has ever been given on a side, or beneath a predecessor.
-pub fn next_number(orders: [Order], side: Side, predecessor: Number?) -> Number? {
+pub fn next_number(
+  orders: [Order],
+  retired: [Number],
+  side: Side,
+  predecessor: Number?,
+) -> Number? {
   claim if result is some(number) {
-    number.predecessor() == predecessor and orders.all(order => not order.brings(number))
+    number.predecessor() == predecessor
+      and orders.all(order => not order.brings(number))
+      and not retired.has(number)
   }
 
   claim if result is some(number) {
     is_in_series(number, side, predecessor)
-      and number.place() == last_given(orders, side, predecessor) + 1
+      and number.place() == last_given(orders, retired, side, predecessor) + 1
   }
 
-  claim (result is none) == (last_given(orders, side, predecessor) == last_place)
+  claim (result is none) == (last_given(orders, retired, side, predecessor) == last_place)
 
-  highest = orders
-      .flat_map(order => order.numbers())
+  highest = (orders.flat_map(order => order.numbers()) + retired)
       .filter(
         given => given.predecessor() == predecessor
           and (predecessor is not none or given.side == side)

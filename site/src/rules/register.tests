@@ -253,3 +253,55 @@ test "a saved register is refused if a representative couldn't have been named" 
   saved = json.encode(register).replace(named + "3", named + each("2", "9"))
   expect json.try_decode<Register>(saved) is none
 }
+
+fn Register.cancel_and_delete(edit self, at: Size) {
+  @cancel(at)
+  @delete(at)
+}
+
+test "a deleted order leaves the others in their sequence" {
+  var register = plain_suit()
+  register.record(day("2001-01-01"), :striking_out(defendant(1)), "", [])
+  for name in ["Gopal", "Hari"] { register.add("2001-01-01", name) }
+  before = copy register.orders
+  register.cancel_and_delete(1)
+  expect register.orders == [before[0], before[2], before[3]]
+}
+
+test "the numbers of a deleted order aren't given again, even once it has been saved and read" {
+  var register = plain_suit()
+  register.add("2001-01-01", "Gopal")
+  register.substitute("2001-01-01", defendant(2), ["Gita", "Hari"])
+  for _ in 0..2 { register.cancel_and_delete(1) }
+  saved = json.encode(register)
+  expect ["Gopal", "Gita", "Hari", "2001", "addition"].all(word => not saved.contains(word))
+
+  register = json.try_decode<Register>(saved) else panic("not read")
+  register.revise(0, copy register.orders[0], entrants(:second, ["Indu"]))
+  register.substitute("2002-01-01", defendant(2), ["Jai"])
+  register.substitute("2002-01-01", defendant(3), ["Kamla"])
+  register.record(day("2002-01-01"), :addition, "", entrants(:first, ["Lata"]))
+  expect register.labels(0).last() == "7"
+  expect [register.labels(1), register.labels(2), register.labels(3)] == [["2(c)"], ["3(a)"], ["2"]]
+}
+
+test "a saved register is refused if someone has a retired number" {
+  var register = plain_suit()
+  register.add("2001-01-01", "Gopal")
+  register.cancel_and_delete(1)
+  saved = json.encode(register)
+  expect json.try_decode<Register>(saved) == register
+  expect json.try_decode<Register>(saved.replace(`"serial":5`, `"serial":6`)) is none
+  expect json.try_decode<Register>(saved.replace(`"deletions":[1]`, `"deletions":[]`)) is none
+}
+
+test "an order about someone whose own order was deleted can't be restored" {
+  var register = plain_suit()
+  register.add("2001-01-01", "Gopal")
+  register.record(day("2002-01-01"), :death(defendant(6), none), "", [])
+  register.cancel(2)
+  register.cancel_and_delete(1)
+  restored = Order { ..register.orders[1], is_cancelled: false }
+  expect refusal(register, it => it.revise(1, restored, []))
+    == Refusal.conflict(Conflict { at: 1, flaw: :not_on_record })
+}

@@ -67,7 +67,7 @@ pub view CaseDialog(initial: CaseForm, on.close) {
     />
     <p class="muted">
       if initial.original is some(case) and has_fixed_numbers(case) {
-        "This case has orders, so its numbers are fixed. Anyone who was left out takes the next one that's free."
+        "An order has been recorded in this case, so its numbers are fixed. Anyone who was left out takes the next one that's free."
       } else {
         "Enter the parties as they were on the day of filing. Their numbers are fixed once you record an order."
       }
