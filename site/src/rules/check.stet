@@ -77,18 +77,26 @@ pub fn check(register: Register, date: Date, references: [Reference]) -> List<Fi
     }
   }
 
+  // Nor if a range passes over the whole number of someone whose order was deleted.
+  claim every finding in result {
+    if spans_any(finding.reference, register.retired) { finding.verdict() != :clear }
+  }
+
   // If there's none of that, and everyone whom it could mean is on record, then it's in order. So
   // being a representative flags nobody.
   claim every finding in result {
     if not is_doubtful(finding.reference, listed, register.orders, date)
-        and means_nobody_absent(finding.reference, register.orders, date) {
+        and means_nobody_absent(finding.reference, register.orders, date)
+        and includes_none(finding.reference, register.retired) {
       finding.verdict() == :clear
     }
   }
 
   lines = lines_on(register, date)
   bereaved = bereavements(lines, register.orders, date)
-  references.map(reference => finding_for(reference, lines, bereaved, register.orders, date))
+  references.map(
+    reference => finding_for(reference, lines, bereaved, register.orders, register.retired, date)
+  )
 }
 
 spec fn is_doubtful(reference: Reference, lines: [Line], orders: [Order], date: Date) -> Bool {
@@ -142,6 +150,17 @@ spec fn means_nobody_absent(reference: Reference, orders: [Order], date: Date) -
   }
 }
 
+spec fn spans_any(reference: Reference, numbers: [Number]) -> Bool {
+  any span in reference.spans {
+    span.to.serial != last_place
+      and any number in numbers { number.branch.is_empty() and span.includes(number) }
+  }
+}
+
+spec fn includes_none(reference: Reference, numbers: [Number]) -> Bool {
+  every number in numbers { not reference.includes(number) }
+}
+
 // The harm to prevent: a range such as "two to five" passing as clear with someone gone inside it.
 pub proof fn no_range_hides_anyone(
   register: Register,
@@ -184,6 +203,7 @@ fn finding_for(
   lines: [Line],
   bereaved: [Bereavement],
   orders: [Order],
+  retired: [Number],
   date: Date,
 ) -> Finding {
   proved require are_bereavements(bereaved, lines, orders, date)
@@ -199,9 +219,11 @@ fn finding_for(
 
   claim result.covered == lines.filter(line => reaches(reference, result.followed, line.number))
   claim if names_someone_absent(reference, orders, date) { result.verdict() != :clear }
+  claim if spans_any(reference, retired) { result.verdict() != :clear }
   claim if is_doubtful(reference, lines, orders, date) { result.verdict() != :clear }
   claim if not is_doubtful(reference, lines, orders, date)
-      and means_nobody_absent(reference, orders, date) {
+      and means_nobody_absent(reference, orders, date)
+      and includes_none(reference, retired) {
     result.verdict() == :clear
   }
 
@@ -212,7 +234,9 @@ fn finding_for(
     + bereaved
       .filter(it => reaches(reference, followed, it.minor))
       .map(it => Concern.dead_guardian(it))
-  concerns = doubts + absences(reference, orders, date) + slips(reference, orders)
+  miswritten = slips(reference, orders)
+  concerns =
+    doubts + absences(reference, orders, date) + gaps(reference, retired, miswritten) + miswritten
   Finding { reference, followed, covered, gone: covered.filter(line => line.is_gone()), concerns }
 }
 
@@ -244,6 +268,17 @@ fn absences(reference: Reference, orders: [Order], date: Date) -> List<Concern> 
       if order.is_cancelled { Concern.retired(number) } else { :not_yet_party(number, order.date) }
     })
   })
+}
+
+// The same for the numbers of deleted orders. One at the end of a range is already among the slips.
+fn gaps(reference: Reference, retired: [Number], miswritten: [Concern]) -> List<Concern> {
+  claim if includes_none(reference, retired) { result.is_empty() }
+  claim if spans_any(reference, retired) and miswritten.is_empty() { not result.is_empty() }
+
+  retired
+    .filter(number => reference.spans.any(it => is_singled_out(number, it)))
+    .map(number => Concern.no_such_party(number))
+    .filter(concern => not miswritten.has(concern))
 }
 
 fn is_singled_out(number: Number, span: Span) -> Bool {

@@ -59,6 +59,20 @@ test "a retired number is flagged inside a range" {
   expect finding("defendants 5 to 7", case: case).concerns == [:retired(defendant(6))]
 }
 
+test "a deleted order's number is flagged once as nobody's, even inside a range" {
+  var case = example_case()
+  case.register.record(day("2020-01-01"), :addition, "", entrants(:second, ["Gopal"]))
+  case.register.revise(1, Order { ..case.register.orders[1], is_cancelled: true }, [])
+  case.register.delete(1)
+  for draft in ["defendants 5 to 7", "defendant 6", "defendants 6 to 7", "defendants 6 onwards"] {
+    expect finding(draft, case: case).concerns == [:no_such_party(defendant(6))]
+  }
+
+  for draft in ["defendant 7", "the defendants", "plaintiffs 1 to 2"] {
+    expect finding(draft, date: "2020-01-01", case: case).concerns.is_empty()
+  }
+}
+
 test "a backwards range is flagged, and still checked" {
   found = finding("defendants 6 to 3")
   expect found.gone_labels() == ["4", "5"]
