@@ -83,12 +83,7 @@ fn with_corrected_filing(
   newcomers =
     filing.newcomers.map(was => corrected.first_where(it => it.number == was.number) else was)
   var revised = copy case
-  revise(
-    edit revised,
-    Original { at: 0, order: filing },
-    Order { ..filing, date, newcomers },
-    omitted,
-  )
+  revise(edit revised, Original(case.register, 0), Order { ..filing, date, newcomers }, omitted)
   revised.register
 }
 

@@ -6,13 +6,25 @@ import ../rules/english { dotted }
 import ../rules/heading { Line, lines_on }
 import ../rules/number { Number, Side }
 import ../rules/order { Act, Entrant, Ground, Kind, Name, Order }
-import ../rules/register { keeps_numbers, next_number }
+import ../rules/register { Register, keeps_numbers, next_number }
 import ./dates { past_date, read_date }
 import ./people { People, Problem, Row, read_rows, rows_of, tidy }
 import ./refusals { changed_elsewhere, explain }
 
-// The order that a form is correcting, as it was when the form opened.
-pub data Original { at: Size, order: Order }
+// An order as the typist saw it, when a form or a question about it opened. A deletion moves the
+// later orders up, perhaps putting one just like it at `at`, so the register's are noted too.
+pub data Original { at: Size, order: Order, deletions: List<Size> }
+
+pub fn Original.new(register: Register, at: Size) -> Original {
+  require at < register.orders.size
+  claim result.at == at and result.is_still_in(register)
+
+  Original { at, order: register.orders[at], deletions: register.deletions }
+}
+
+pub fn Original.is_still_in(self, register: Register) -> Bool {
+  register.deletions == @deletions and register.orders.get(@at) == @order
+}
 
 // Fields that the kind of order doesn't use are kept, in case the typist goes back, but not saved.
 pub data OrderForm {
@@ -31,7 +43,8 @@ pub data OrderForm {
   original: Original? = none,
 }
 
-pub fn OrderForm.correcting(at: Size, order: Order) -> OrderForm {
+pub fn OrderForm.correcting(original: Original) -> OrderForm {
+  order = original.order
   OrderForm {
     kind: order.kind(),
     date: dotted(order.date),
@@ -43,7 +56,7 @@ pub fn OrderForm.correcting(at: Size, order: Order) -> OrderForm {
     rows: if order.newcomers.is_empty() { [Row { id: 0 }] } else { rows_of(order.newcomers) },
     representatives: order.representatives,
     note: order.note,
-    original: Original { at, order },
+    original,
   }
 }
 
@@ -143,9 +156,7 @@ pub fn revise(edit case: Case, original: Original, revised: Order, omitted: [Ent
   claim keeps_numbers((old case).register, case.register)
   claim if fails { identical(case, old case) }
 
-  if case.register.orders.get(original.at) != original.order {
-    fail Problem { text: changed_elsewhere }
-  }
+  if not original.is_still_in(case.register) { fail Problem { text: changed_elsewhere } }
 
   case.register.revise(original.at, revised, omitted) catch refusal {
     fail explain(refusal, case, original.at, revised)

@@ -19,9 +19,7 @@ fn striking(number: Number, date: Str) -> OrderForm {
   OrderForm { kind: :striking_out, date, subject: number }
 }
 
-fn correcting(at: Size) -> OrderForm {
-  OrderForm.correcting(at, example_case().register.orders[at])
-}
+fn correcting(at: Size) -> OrderForm { OrderForm.correcting(Original(example_case().register, at)) }
 
 test "a form that's half filled says what's missing" {
   date = "01.03.2027"
@@ -77,6 +75,23 @@ test "a correction is refused if the order has changed since the form opened" {
   expect correcting(1).save(edit case, day("2027-03-01")) fails Problem { text: changed_elsewhere }
 }
 
+test "a correction is refused if a deletion has moved a twin into its order's place" {
+  var case = example_case()
+  twin = OrderForm {
+    kind: :guardianship,
+    date: "01.02.2022",
+    subject: defendant(1),
+    guardian: "Uma",
+  }
+
+  for _ in 0..3 { twin.save(edit case, day("2027-03-01")) }
+  form = OrderForm { ..OrderForm.correcting(Original(case.register, 10)), guardian: "Gita" }
+  case.register.revise(9, Order { ..case.register.orders[9], is_cancelled: true }, [])
+  expect outcome(form, before: case) == "saved"
+  case.register.delete(9)
+  expect outcome(form, before: case) == changed_elsewhere
+}
+
 test "people get the numbers that the form showed" {
   var case = example_case(), form = correcting(2)
   form.rows += [Row { id: 8, name: "Usha" }, Row { id: 9, name: "Vinod" }]
@@ -94,7 +109,7 @@ test "only those whom an order could be about are offered" {
 test "correcting a cancelled order doesn't restore it" {
   var case = example_case()
   case.register.revise(1, Order { ..case.register.orders[1], is_cancelled: true }, [])
-  form = OrderForm { ..OrderForm.correcting(1, case.register.orders[1]), note: "Recalled" }
+  form = OrderForm { ..OrderForm.correcting(Original(case.register, 1)), note: "Recalled" }
   form.save(edit case, day("2027-03-01"))
   expect case.register.orders[1].is_cancelled and case.register.orders[1].note == "Recalled"
 }
@@ -141,7 +156,7 @@ test "a change that would undo a representative says which order named them" {
     == "On 01.06.2025, defendant 2(c), Anil Patil, was already a representative of defendant 2(a)."
 
   var changed = copy case
-  original = Original { at: 7, order: case.register.orders[7] }
+  original = Original(case.register, 7)
   expect revise(
     edit changed,
     original,
@@ -153,7 +168,7 @@ test "a change that would undo a representative says which order named them" {
 
 test "a correction can put a new heir in the place of the representatives" {
   var case = represented()
-  var form = OrderForm.correcting(9, case.register.orders[9])
+  var form = OrderForm.correcting(Original(case.register, 9))
   form.save(edit case, day("2027-03-01"))
   expect case == represented()
 

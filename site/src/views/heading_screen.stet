@@ -27,7 +27,7 @@ pub view HeadingScreen(case: Case, loose_ends: List<Text>) {
     if original.order.kind() == :filing {
       @case_form = CaseForm.correcting(case)
     } else {
-      @order_form = OrderForm.correcting(original.at, original.order)
+      @order_form = OrderForm.correcting(original)
     }
   }
 

@@ -19,12 +19,16 @@ pub view Orders(case: Case, on.correct: Original) {
       if item.at == @first_later {
         <li class="divider">"After {dotted(calendar.as_on)}, so not in this heading"</li>
       }
-      <OrderRow item={item} on.correct={on.correct(value)}/>
+      <OrderRow
+        item={item}
+        original={Original { at: item.at, order: item.order, deletions: case.register.deletions }}
+        on.correct={on.correct(value)}
+      />
     }
   </ol>
 }
 
-view OrderRow(item: Item, on.correct: Original) {
+view OrderRow(item: Item, original: Original, on.correct: Original) {
   order = item.order
 
   <li
@@ -49,7 +53,7 @@ view OrderRow(item: Item, on.correct: Original) {
       <p class="summary">{item.summary}</p>
       if not order.note.is_empty() { <p class="note">{order.note}</p> }
     </div>
-    <OrderMenu original={Original { at: item.at, order }} on.correct={on.correct(value)}/>
+    <OrderMenu original={original} on.correct={on.correct(value)}/>
   </li>
 }
 
