@@ -4,6 +4,8 @@ import widgets/tooltips
 import ./desk
 import ./drafting
 import ./forms/case_form { CaseForm }
+import ./forms/deletion
+import ./rules/register { Register }
 import ./views/case_dialog { CaseDialog }
 import ./views/case_list { CaseList }
 import ./views/draft_screen { Editor }
@@ -20,8 +22,18 @@ claim never uses drafting.set_draft except [
   drafting.add_with_draft,
 ]
 
-// Apart from Undo and Redo, a case is changed only by these, through forms that keep its numbers.
-claim never uses desk.change except [case_dialog.store, OrderDialog, orders.set_cancelled]
+// Apart from Undo and Redo, a case is changed only by these, which never free a number.
+claim never uses desk.change except [
+  case_dialog.store,
+  OrderDialog,
+  orders.set_cancelled,
+  orders.delete,
+]
+
+// No order is deleted until the typist has said yes.
+claim before orders.delete(_) { last dialog.confirm returned true }
+claim never uses deletion.delete_order except [orders.delete]
+claim never uses Register.delete except [deletion.delete_order]
 
 // No change of name counts as confirmed until the typist has said yes.
 claim before desk.commit(_, confirmed) { confirmed.is_empty() or dialog.confirm returned true }

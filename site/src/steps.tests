@@ -38,6 +38,23 @@ pub fn correct(tab: BrowserTab, order: Str) {
   tab.click("Correct…")
 }
 
+// These take an order in the same way.
+pub fn cancel(tab: BrowserTab, order: Str) {
+  tab.click("Change: {order}")
+  tab.click("Cancel this order")
+}
+
+pub fn ask_to_delete(tab: BrowserTab, order: Str) {
+  tab.click("Change: {order}")
+  tab.click("Delete…")
+}
+
+pub fn cancel_and_delete(tab: BrowserTab, order: Str) {
+  cancel(tab, order)
+  ask_to_delete(tab, order)
+  tab.click("Delete")
+}
+
 pub fn problem(tab: BrowserTab) -> Text { tab.texts(css("form [role=alert]")).join("") }
 
 // Asha against Bhim and Chandan, filed in 2010.

@@ -1,4 +1,4 @@
-.orders { margin: 0; padding: 0; list-style: none }
+.orders { margin: 0; padding: 0; list-style: none; outline: none }
 li, p { margin: 0 }
 
 .order { position: relative; display: flex; align-items: start; gap: 0.75rem; padding-bottom: 1rem }

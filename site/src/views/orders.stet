@@ -1,9 +1,11 @@
 // The case's orders, from the filing down.
 import icons { Icon }
+import widgets/dialog
 import widgets/menus { Menu, MenuItem }
 import widgets/toasts
 import ../calendar
 import ../desk
+import ../forms/deletion { delete_order, deletion_warning }
 import ../forms/order_form { Original, revise }
 import ../rules/case { Case }
 import ../rules/docket { Item, caption, docket }
@@ -14,8 +16,9 @@ pub view Orders(case: Case, on.correct: Original) {
   live items = docket(case)
   live first_later = @items.first_where(item => item.order.date > calendar.as_on)?.at
 
-  <ol class="orders" aria-label="Orders">
-    for item in @items {
+  <ol class="orders" tabindex="-1" aria-label="Orders">
+    // A deletion moves orders up, and an open menu mustn't pass from one order to another.
+    for item in @items key (case.register.deletions.size, item.at) {
       if item.at == @first_later {
         <li class="divider">"After {dotted(calendar.as_on)}, so not in this heading"</li>
       }
@@ -53,11 +56,11 @@ view OrderRow(item: Item, original: Original, on.correct: Original) {
       <p class="summary">{item.summary}</p>
       if not order.note.is_empty() { <p class="note">{order.note}</p> }
     </div>
-    <OrderMenu original={original} on.correct={on.correct(value)}/>
+    <OrderMenu item={item} original={original} on.correct={on.correct(value)}/>
   </li>
 }
 
-view OrderMenu(original: Original, on.correct: Original) {
+view OrderMenu(item: Item, original: Original, on.correct: Original) {
   order = original.order
 
   <Menu class="ghost icon" aria-label="Change: {caption(order.kind())}, {dotted(order.date)}">
@@ -66,6 +69,9 @@ view OrderMenu(original: Original, on.correct: Original) {
     if order.is_cancelled {
       <MenuItem on.click={await set_cancelled(original, false)}>
         <Icon name={icons.rotate_ccw}/>"Restore"
+      </MenuItem>
+      <MenuItem on.click={await ask_to_delete(item, original)}>
+        <Icon name={icons.trash}/>"Delete…"
       </MenuItem>
     } else if order.kind() != :filing {
       <MenuItem on.click={await set_cancelled(original, true)}>
@@ -85,6 +91,23 @@ fn set_cancelled(original: Original, is_cancelled: Bool) {
 
   if is_cancelled and not original.order.newcomers.is_empty() and not desk.is_unsaved {
     toasts.show("Cancelled. The numbers that it gave won't be given to anyone else.")
+  }
+}
+
+fn ask_to_delete(item: Item, original: Original) {
+  is_sure = await dialog.confirm(
+    "Delete this cancelled order?",
+    detail: deletion_warning(item),
+    accept: "Delete",
+    decline: "Keep it",
+    is_destructive: true,
+  )
+  if is_sure { await delete(original) }
+}
+
+fn delete(original: Original) {
+  _ = await desk.change(case => delete_order(edit case, original)) catch refused {
+    toasts.show(refused.text, kind: :error, duration: 12s)
   }
 }
 
