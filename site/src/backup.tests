@@ -2,7 +2,8 @@ import test_tabs { BrowserTab, css, open_tab, wait }
 import ./rules/example { example_case }
 import ./rules/fixtures { defendant }
 import ./steps {
-  add_defendant, close_yusuf, correct, defendants, outstanding, represent_parvati, start_case,
+  add_defendant, ask_to_delete, cancel, cancel_and_delete, close_yusuf, correct, defendants,
+  outstanding, represent_parvati, start_case,
 }
 
 with test_tabs
@@ -84,7 +85,27 @@ test "with room in storage it's called saved, and any that failed before is stor
   expect defendants(tab)[11..] == ["7.", "8."]
 }
 
-type Change = order | correction | cancellation | undo | filing | new_case | opened_backup | draft
+test "with storage full, a deletion stays on the page, which says to back up" {
+  tab = open_tab("/")
+  cancel(tab, "Death recorded, 11.03.2024")
+  tab.set_storage_full(true)
+  ask_to_delete(tab, "Death recorded, 11.03.2024")
+  tab.click("Delete")
+  expect is_told_to_back_up(tab) and tab.count(css(".cancelled")) == 0
+  tab.click("Download a backup")
+  expect not tab.downloads()[0].text().contains("On counsel's memo")
+}
+
+type Change =
+  | order
+  | correction
+  | cancellation
+  | deletion
+  | undo
+  | filing
+  | new_case
+  | opened_backup
+  | draft
 
 fn make(tab: BrowserTab, change: Change) {
   match change {
@@ -98,6 +119,7 @@ fn make(tab: BrowserTab, change: Change) {
       tab.click("Change: Party added, 01.01.2026")
       tab.click("Cancel this order")
     }
+    :deletion => cancel_and_delete(tab, "Death recorded, 11.03.2024")
     :undo => tab.click("Undo")
     :filing => {
       correct(tab, "Case filed, 20.04.1998")

@@ -2,7 +2,7 @@
 import test_tabs { BrowserTab, css, open_tab }
 import ../steps {
   add_defendant, ask_to_delete, begin_order, cancel, cancel_and_delete, close_yusuf, correct,
-  defendants, outstanding, start_case,
+  defendants, marked, outstanding, problem, start_case,
 }
 
 with test_tabs
@@ -171,4 +171,80 @@ test "deleting a case's only order doesn't free its list to be retyped" {
   tab.click("Save case")
   tab.click("Change the name")
   expect defendants(tab) == ["1.", "2.", "4."]
+}
+
+const yusuf_died = "Death recorded, 11.03.2024"
+
+const changed =
+  "This case has been changed in another tab, so nothing was deleted. Check the list and try again."
+
+test "an order that another tab has restored isn't deleted" {
+  (one, other) = (open_tab("/"), open_tab("/"))
+  at_start = listed(one)
+  cancel(one, yusuf_died)
+  ask_to_delete(one, yusuf_died)
+  other.click("Change: {yusuf_died}")
+  other.click("Restore")
+  one.click("Delete")
+  expect one.is_visible("That order has been restored in another tab, so it wasn't deleted.")
+  for tab in [one, other] {
+    expect listed(tab) == at_start and marked(tab, "deceased").has("5.")
+  }
+}
+
+test "nor is one that another tab has corrected, though a new order is no obstacle" {
+  (one, other) = (open_tab("/"), open_tab("/"))
+  cancel(one, yusuf_died)
+  ask_to_delete(one, yusuf_died)
+  correct(other, yusuf_died)
+  other.type("Note (optional)", "Recalled")
+  other.click("Save order")
+  one.click("Delete")
+  expect one.is_visible(changed) and one.texts(css(".cancelled .note")) == ["Recalled"]
+
+  ask_to_delete(one, yusuf_died)
+  add_defendant(other, "01.01.2026", 7, "Gopal Naik")
+  one.click("Delete")
+  expect one.count(css(".cancelled")) == 0 and defendants(one).last() == "7."
+}
+
+test "two tabs that say yes to one order don't delete its twin as well" {
+  (one, other) = (open_tab("/"), open_tab("/"))
+  for _ in 0..2 {
+    record_death(one, "01.02.2025", "D3")
+    one.click(css(".order:last-child [aria-haspopup]"))
+    one.click("Cancel this order")
+  }
+
+  for tab in [one, other] {
+    tab.click(css(".order:nth-child(10) [aria-haspopup]"))
+    tab.click("Delete…")
+  }
+
+  for tab in [other, one] { tab.click("Delete") }
+  expect one.is_visible(changed) and one.count(css(".cancelled")) == 1
+}
+
+test "a correction doesn't land on another order after a deletion in another tab" {
+  (one, other) = (open_tab("/"), open_tab("/"))
+  record_death(one, "01.01.2025", "D1")
+  cancel(one, "Death recorded, 01.01.2025")
+  record_death(one, "01.02.2025", "D3")
+  record_death(one, "01.03.2025", "P2")
+  last_two = copy listed(one)[10..]
+  correct(one, slip)
+  one.type("Note (optional)", "I.A. No. 30")
+  ask_to_delete(other, "Death recorded, 01.01.2025")
+  other.click("Delete")
+  one.click("Save order")
+  expect problem(one) == "This case has been changed in another tab. Close this form and try again."
+  expect listed(other)[9..] == last_two
+}
+
+test "an open menu doesn't pass to another order after a deletion in another tab" {
+  (one, other) = (open_tab("/"), open_tab("/"))
+  one.click("Change: Minor declared major, 06.02.2012")
+  expect one.is_visible("Cancel this order")
+  cancel_and_delete(other, "Party struck out, 19.11.2008")
+  expect not one.is_visible("Cancel this order")
 }
