@@ -8,7 +8,7 @@ import ../rules/fixtures { entrants }
 import ../rules/lifelines { lifelines }
 import ../rules/number { Number }
 import ../rules/order { Act, Order, Party, Person }
-import ../rules/register { Register, next_number }
+import ../rules/register { Register }
 import ./review { review }
 
 // `successors` are the party's heirs and representatives.
@@ -93,6 +93,7 @@ type Move =
   | redate
   | choose_again(Picks)
   | omitted_heir
+  | deletion
 
 data Attempt { move: Move, target: Pick, year: Year }
 type Attempts = List<Attempt> where it.size <= 24
@@ -101,7 +102,13 @@ type Attempts = List<Attempt> where it.size <= 24
 fn tried(attempts: [Attempt]) -> Case {
   var register =
     Register.file(date_in(0), entrants(:first, ["Asha"]) + entrants(:second, ["Bhim", "Devi"]))
+  var heirs_given = Map<Number, Int>()
   for attempt in attempts {
+    if attempt.move == :deletion {
+      try_deleting(edit register, attempt.target)
+      continue
+    }
+
     (at, order, has_heir) = proposed(attempt, register.orders) else continue
     subject = order.act.subject() else continue
     heirs = entrants(subject.side, if has_heir { ["Gita"] } else { [] })
@@ -109,12 +116,16 @@ fn tried(attempts: [Attempt]) -> Case {
     var due = copy register.orders
     if at == due.size { due.push(order) } else { due[at] = order }
     if has_heir {
-      number = next_number(register.orders, register.retired, subject.side, subject)
-        else panic("no number")
+      number = subject.heir((heirs_given.get(subject) else 0) + 1)
       due[at].newcomers.push(Party { number, person: Person { name: "Gita" } })
     }
 
-    if played(due, date_in(9)) is none { due = copy register.orders }
+    if played(due, date_in(9)) is none {
+      due = copy register.orders
+    } else if has_heir {
+      heirs_given.get_or_insert(subject, 0) += 1
+    }
+
     {
       if at == register.orders.size {
         register.record(order.date, order.act, "", heirs, representatives: order.representatives)
@@ -127,6 +138,16 @@ fn tried(attempts: [Attempt]) -> Case {
   }
 
   Case { ..example_case(), register }
+}
+
+// Cancels an order if it can be, and then deletes it.
+fn try_deleting(edit register: Register, target: Pick) {
+  at = register.orders.size - 1 - target % register.orders.size
+  register.revise(at, Order { ..register.orders[at], is_cancelled: true }, []) catch _ { return }
+  var due = copy register.orders
+  _ = due.remove(at)
+  register.delete(at)
+  expect register.orders == due
 }
 
 // The order's position, what it's to say, and whether it gains an heir.
