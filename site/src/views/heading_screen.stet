@@ -15,6 +15,7 @@ import ./order_dialog { OrderDialog, command, order_kinds }
 import ./orders { KindIcon, Orders }
 import ./output_buttons { OutputButtons }
 import ./paper { Paper }
+import ./sentence { Sentence }
 
 pub view HeadingScreen(case: Case, loose_ends: List<Text>) {
   var order_form: OrderForm? = none
@@ -68,7 +69,7 @@ pub view HeadingScreen(case: Case, loose_ends: List<Text>) {
       if not loose_ends.is_empty() {
         <div class="loose-ends">
           <h3>"Outstanding on {dotted(calendar.as_on)}"</h3>
-          for text in loose_ends { <p>{text}</p> }
+          for text in loose_ends { <p><Sentence text={text}/></p> }
         </div>
       }
       <Orders case={case} on.correct={correct(value)}/>

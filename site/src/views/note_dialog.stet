@@ -8,6 +8,7 @@ import ../rules/case { Case }
 import ../rules/english { dotted }
 import ../rules/memo { memo_on }
 import ./output_buttons { OutputButtons }
+import ./sentence { Sentence }
 
 pub view NoteDialog(case: Case, checked: Review, on.close) {
   live paragraphs = note_paragraphs(memo_on(case, calendar.as_on), checked)
@@ -31,8 +32,8 @@ pub view NoteDialog(case: Case, checked: Review, on.close) {
           class.red={paragraph.is_red}
           class.detail={paragraph.depth > 0}
         >
-          if not paragraph.bold.is_empty() { <b>{paragraph.bold}</b> }
-          {paragraph.text}
+          if not paragraph.bold.is_empty() { <b><Sentence text={paragraph.bold}/></b> }
+          <Sentence text={paragraph.text}/>
         </p>
       }
     </article>

@@ -1,6 +1,7 @@
 // The heading, as it would be typed.
 import ../rules/heading { Line }
 import ../rules/memo { Entry, Memo }
+import ./sentence { Sentence }
 
 // `buttons` is drawn at the end of each party's line, and isn't printed.
 pub view Paper(memo: Memo, buttons: view(Line)) {
@@ -36,7 +37,7 @@ view Party(entry: Entry, children: view()) {
         <b>{line.person.name}</b>
         if not entry.description.is_empty() { ", {entry.description}" }
       </p>
-      for i, remark in entry.remarks key i { <p class="remark">{remark}</p> }
+      for i, remark in entry.remarks key i { <p class="remark"><Sentence text={remark}/></p> }
     </div>
     <span class="buttons screen-only">children()</span>
   </li>

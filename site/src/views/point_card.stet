@@ -3,6 +3,7 @@ import icons { Icon }
 import ../review/review { Point }
 import ../rules/case { Proceeding }
 import ./copying { copy_text }
+import ./sentence { Sentence }
 
 pub view PointCard(point: Point, titles: Proceeding, on.find) {
   live spans = point.finding.reference.spans
@@ -11,7 +12,7 @@ pub view PointCard(point: Point, titles: Proceeding, on.find) {
     <header>
       <h3>
         <button class="plain" aria-label="Find “{point.quote}” in the draft" on.click={on.find()}>
-          "“{point.quote}”"
+          <Sentence text="“{point.quote}”"/>
         </button>
       </h3>
       <small>{point.whereabouts()}</small>
@@ -31,11 +32,11 @@ pub view PointCard(point: Point, titles: Proceeding, on.find) {
       </ul>
     }
     <ul class="reasons">
-      for i, reason in point.reasons key i { <li>{reason}</li> }
+      for i, reason in point.reasons key i { <li><Sentence text={reason}/></li> }
     </ul>
     if point.remainder is some(remainder) {
       <footer>
-        <p>"Those who remain: " <b>{remainder}</b></p>
+        <p>"Those who remain: " <b><Sentence text={remainder}/></b></p>
         <button
           class="small"
           aria-label="Copy those who remain in “{point.quote}”"
