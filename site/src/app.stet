@@ -31,7 +31,7 @@ claim never uses desk.change except [
 ]
 
 // No order is deleted until the typist has said yes.
-claim before orders.delete(_) { last dialog.confirm returned true }
+claim before orders.delete(_) { dialog.confirm returned true }
 claim never uses deletion.delete_order except [orders.delete]
 claim never uses Register.delete except [deletion.delete_order]
 

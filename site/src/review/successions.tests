@@ -145,7 +145,7 @@ fn try_deleting(edit register: Register, target: Pick) {
   at = register.orders.size - 1 - target % register.orders.size
   register.revise(at, Order { ..register.orders[at], is_cancelled: true }, []) catch _ { return }
   var due = copy register.orders
-  _ = due.remove(at)
+  due.remove(at)
   register.delete(at)
   expect register.orders == due
 }

@@ -174,6 +174,45 @@ pub proof fn representatives_are_fit(orders: [Order], at: Size, party: Number) {
   }
 }
 
+// No order relies on a cancelled one, so each still makes sense once that one has been taken out.
+pub proof fn stays_sound_without(orders: [Order], gone: Int, rest: [Order], at: Int) {
+  require 0 < gone < orders.size and orders[gone].is_cancelled
+  require rest == orders[..gone] + orders[gone + 1..] and 0 <= at < rest.size
+  require every party in orders[gone].newcomers {
+    every order in orders { order.is_cancelled or not order.brings(party.number) }
+  }
+
+  require makes_sense(orders)
+
+  claim rest[at].is_cancelled or is_sound(rest, at)
+
+  if rest[at].is_cancelled { return }
+  was = if at < gone { at } else { at + 1 }
+  order = rest[at]
+  prove order == orders[was] and is_sound(orders, was)
+  prove every i, other in rest {
+    other == orders[if i < gone { i } else { i + 1 }]
+  }
+
+  prove every i, other in orders {
+    i == gone or other == rest[if i < gone { i } else { i - 1 }]
+  }
+
+  prove can_be_made(rest, at, order.date, order.act)
+  prove has_fit_representatives(rest, at)
+  prove every party: Number {
+    if was_struck_out(orders, was, order.date, party) {
+      was_struck_out(rest, at, order.date, party)
+    }
+  }
+
+  prove every i in 0..rest.size {
+    if was_superseded(orders, if i < gone { i } else { i + 1 }, was) { was_superseded(rest, i, at) }
+  }
+
+  prove order.kind() != :closing or is_unsettled(rest, at)
+}
+
 // Whether the order at `first` comes before one with that date and position. Orders of one date
 // count in the order that they were entered.
 fn is_earlier(orders: [Order], first: Size, date: Date, at: Size) -> Bool {

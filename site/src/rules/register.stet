@@ -3,7 +3,7 @@
 // numbers stay behind.
 import json { Json }
 import time { Date }
-import ./chronology { Conflict, first_conflict, flaw_at, makes_sense }
+import ./chronology { Conflict, first_conflict, flaw_at, makes_sense, stays_sound_without }
 import ./number { Number, Place, Side, last_place }
 import ./numbering { are_numbered_in_turn, has_room, is_in_series, last_after, last_given }
 import ./order { Act, Entrant, Order, Party, kind_of }
@@ -232,9 +232,14 @@ pub fn Register.delete(edit self, at: Size) {
   require at < @orders.size and @orders[at].is_cancelled
   claim is_deletion(old self, self, at)
 
+  spec before = @orders
+  prove makes_sense(before)
   @retired += @orders[at].numbers()
   @deletions.push(at)
-  _ = @orders.remove(at)
+  @orders.remove(at)
+  prove every i in 0..@orders.size { flaw_at(@orders, i) is none } by {
+    stays_sound_without(before, at, @orders, i)
+  }
 }
 
 // Whether `made` is the order with the entrants numbered at the end of its list.
@@ -341,7 +346,17 @@ pub fn next_number(
 
   claim (result is none) == (last_given(orders, retired, side, predecessor) == last_place)
 
-  highest = (orders.flat_map(order => order.numbers()) + retired)
+  numbers = orders.flat_map(order => order.numbers()) + retired
+  prove every number in retired { numbers.has(number) }
+  prove every order in orders {
+    every party in order.newcomers { numbers.has(party.number) }
+  }
+
+  prove every number in numbers {
+    retired.has(number) or any order in orders { order.brings(number) }
+  }
+
+  highest = numbers
       .filter(
         given => given.predecessor() == predecessor
           and (predecessor is not none or given.side == side)
