@@ -190,13 +190,6 @@ pub proof fn stays_sound_without(orders: [Order], gone: Int, rest: [Order], at: 
   was = if at < gone { at } else { at + 1 }
   order = rest[at]
   prove order == orders[was] and is_sound(orders, was)
-  prove every i, other in rest {
-    other == orders[if i < gone { i } else { i + 1 }]
-  }
-
-  prove every i, other in orders {
-    i == gone or other == rest[if i < gone { i } else { i - 1 }]
-  }
 
   prove can_be_made(rest, at, order.date, order.act)
   prove has_fit_representatives(rest, at)
@@ -209,8 +202,6 @@ pub proof fn stays_sound_without(orders: [Order], gone: Int, rest: [Order], at: 
   prove every i in 0..rest.size {
     if was_superseded(orders, if i < gone { i } else { i + 1 }, was) { was_superseded(rest, i, at) }
   }
-
-  prove order.kind() != :closing or is_unsettled(rest, at)
 }
 
 // Whether the order at `first` comes before one with that date and position. Orders of one date

@@ -233,7 +233,6 @@ pub fn Register.delete(edit self, at: Size) {
   claim is_deletion(old self, self, at)
 
   spec before = @orders
-  prove makes_sense(before)
   @retired += @orders[at].numbers()
   @deletions.push(at)
   @orders.remove(at)
@@ -347,7 +346,6 @@ pub fn next_number(
   claim (result is none) == (last_given(orders, retired, side, predecessor) == last_place)
 
   numbers = orders.flat_map(order => order.numbers()) + retired
-  prove every number in retired { numbers.has(number) }
   prove every order in orders {
     every party in order.newcomers { numbers.has(party.number) }
   }
