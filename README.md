@@ -32,23 +32,32 @@ with a later one. That's only tested.
 
 **A number is never reused.** It's proved that no two people in a case's register share a number,
 counting the dead, the struck out and those in cancelled orders, and that anyone who's added gets
-the one after the highest ever given on their side. It's proved that recording an order leaves all
-earlier entries as they were, and that once a case has an order, saving either form or cancelling an
-order keeps every number. The compiler checks that the function which saves a change to a case is
-reached only from the two forms and an order's menu. A saved case or a backup that has a number
-twice is refused as it's read. That a form shows the numbers which people then get is only tested.
+the one after the highest ever given on their side, even by an order that has since been deleted.
+It's proved that recording an order leaves all earlier entries as they were, that once a case has
+had an order, saving either form or cancelling an order keeps every number, and that deleting one
+retires its numbers, which nobody then has. The compiler checks that the function which saves a
+change to a case is reached only from the two forms and an order's menu. A saved case or a backup
+that gives a number twice, or gives a retired one, is refused as it's read. That a form shows the
+numbers which people then get is only tested.
 
 Two things replace the register itself, so that a typing slip can't put it out of step with the
 court's file. Undo goes back to before an entry was typed, which frees that entry's numbers. And the
 original list can be retyped until the first order is recorded. Both are only tested.
 
-**Only a cancelled order is ever deleted, and only the one that you said yes to.** The question gives
-its caption, date and summary. The order leaves the list, the count under Cases and later backups,
-with its note and the names that it brought, and only Undo brings it back. The other orders keep
-their sequence. Deleting changes no heading and nothing that's outstanding, on any date. Any numbers
-that the order gave are still never given again.
+**Only a cancelled order is ever deleted, and only the one that you said yes to.** The question
+gives its caption, date and summary. The order leaves the list, the count under Cases and later
+backups, with its note and the names that it brought, and only Undo brings it back. This is proved:
 
-**Once a case has an order, no correction changes the name beside a number until you confirm it.**
+- Nothing is deleted without a yes, apart from Redo, which doesn't ask again.
+- An order is deleted just if it's cancelled, is still as and where it was seen, and no other has
+  been deleted or brought back since. Otherwise the case stays as it was.
+- The other orders stay as they were, in their sequence, and still make sense.
+- On every date, the heading has the same lines as before, and the same things are outstanding.
+
+That the yes is for the order which the question showed is only tested. So are the question's words,
+the refusals, the list, the count, backups, Undo and Redo, and that a draft's marks stay the same.
+
+**Once a case has had an order, no correction changes the name beside a number until you confirm.**
 The question gives each such number with its old and new names. Going back saves nothing and keeps
 the form as it was typed. It's proved that the check on names holds back just the corrections with
 an unconfirmed change of name, and that nothing counts as confirmed without a yes. That saving goes
@@ -105,10 +114,10 @@ read, all this is proved:
 - It isn't in order if it includes anyone who's gone, anyone who had died by the date though the
   order came later, or a minor with no guardian or a dead one. Nor is it if a range runs backwards,
   or if a number that's written couldn't be checked, was never given, or isn't a party's on that
-  date. Flagging someone who isn't yet or never was a party, inside a range or in "3 onwards", is
-  only tested.
+  date, or if a range passes over the number of an added party whose order was deleted. Flagging
+  anyone else who isn't yet or never was a party, inside a range or in "3 onwards", is only tested.
 - It is in order if there's none of that, and it includes nobody who joined later or whose order was
-  cancelled. So being a representative never flags anyone.
+  cancelled or deleted. So being a representative never flags anyone.
 - Every reference that isn't in order reaches the points, however many there are. Only general ones
   such as "the defendants" may share a point. Each point quotes its words and has a sentence for
   each thing that's wrong, and the note has every point with all of those sentences.
@@ -313,16 +322,17 @@ These are its limits:
   names have to be the same, capitals included, once extra spaces are dropped.
 - Lifelines has one mark for each party, for how things stand today. So a closing that has been
   superseded, or followed by a striking out, isn't marked.
-- Of a deleted order, a case and its backups keep only the bare numbers that it gave and its position
-  in the register. A draft that uses such a number is told that there's no such party, even inside a
-  range.
+- Of a deleted order, a case and its backups keep only the bare numbers that it gave, and its
+  position in the register. A draft that uses such a number is told that there's no such party, even
+  inside a range.
 - Deleting a case's only order doesn't free the original list to be retyped.
 - A cancelled order about someone whose own order has been deleted stays listed, with their number
   but no name, and can't be restored.
-- If another tab deletes any order of the case, an open correction or "Delete…" question is refused,
-  and has to be begun again.
+- If another tab deletes any order of the case, or undoes a deletion, an open correction or
+  "Delete…" question is refused, and has to be begun again.
 - A party's number stays on one line in the points, the note, the heading's remarks and Outstanding,
-  unless it's wider than the line.
+  unless it's wider than the line. That's only tested. A quoted number that's spelt out in words,
+  such as "twenty-one", may still break.
 
 ## Working on it
 
