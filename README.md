@@ -46,9 +46,10 @@ original list can be retyped until the first order is recorded. Both are only te
 
 **Only a cancelled order is ever deleted, and only the one that you said yes to.** The question
 gives its caption, date and summary. The order leaves the list, the count under Cases and later
-backups, with its note and the names that it brought, and only Undo brings it back. This is proved:
+backups, with its note and the names that it brought, and only Undo brings it back. Redo doesn't
+ask again. This is proved:
 
-- Nothing is deleted without a yes, apart from Redo, which doesn't ask again.
+- "Delete…" deletes nothing without a yes.
 - An order is deleted just if it's cancelled, is still as and where it was seen, and no other has
   been deleted or brought back since. Otherwise the case stays as it was.
 - The other orders stay as they were, in their sequence, and still make sense.
