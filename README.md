@@ -120,10 +120,12 @@ read, all this is proved:
 - It is in order if there's none of that, and it includes nobody who joined later or whose order was
   cancelled or deleted. So being a representative never flags anyone.
 - Every reference that isn't in order reaches the points, however many there are. Only general ones
-  such as "the defendants" may share a point. Each point quotes its words and has a sentence for
-  each thing that's wrong, and the note has every point with all of those sentences.
+  such as "the defendants" may share a point. Each point quotes the draft's words, and the note has
+  every point with all of its sentences.
 - The marked copy is the whole draft, and each part has the worst verdict of the references it's in.
 
+A point has a sentence for each thing that's wrong. That's proved for the parties who are gone, and
+only tested for the rest, such as a minor with no guardian in a range that also has a dead party.
 A point also reports anyone who's followed and is a minor with no guardian or a dead one, and "Those
 who remain" takes in the living among them. Both are only tested.
 
