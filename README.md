@@ -30,144 +30,147 @@ with a later one. That's only tested.
 
 ## The rules, and how far they're checked
 
-**A number is never reused.** It's proved that no two people in a case's register share a number,
-counting the dead, the struck out and those in cancelled orders, and that anyone who's added gets
-the one after the highest ever given on their side, even by an order that has since been deleted.
-It's proved that recording an order leaves all earlier entries as they were, that once a case has
-had an order, saving either form or cancelling an order keeps every number, and that deleting one
-retires its numbers, which nobody then has. The compiler checks that the function which saves a
-change to a case is reached only from the two forms and an order's menu. A saved case or a backup
-that gives a number twice, or gives a retired one, is refused as it's read. That a form shows the
-numbers which people then get is only tested.
+A case's *register* is its original parties and its orders. A party is *gone* once an order has
+recorded their death or struck them out.
 
-Two things replace the register itself, so that a typing slip can't put it out of step with the
-court's file. Undo goes back to before an entry was typed, which frees that entry's numbers. And the
-original list can be retyped until the first order is recorded. Both are only tested.
+The proofs are about the register and what's worked out from it. **For every rule below, these are
+only tested:**
+
+- turning what's typed into an order, and the numbers, choices and notices that a form shows;
+- finding the references in a draft, and reading their numbers;
+- what the page draws, prints, copies and downloads, and how it writes a number or a date;
+- the words of questions, refusals and points, unless a rule says otherwise;
+- saving, backups, Undo and Redo;
+- that no draft or case makes the page hang, or stop with an error.
+
+**A number is never reused.** This is proved:
+
+- No two people in a case share a number, counting those who are gone or in cancelled orders.
+- Anyone who's added gets the number after the highest ever given on their side.
+- Recording an order leaves all earlier entries as they were.
+- Once a case has had an order, correcting or cancelling keeps every number.
+- Deleting an order retires its numbers, which nobody then gets.
+
+The compiler checks that only the two forms and an order's menu use the code that saves these
+changes. A saved case or a backup that gives a number twice, or gives a retired one, is refused.
+
+Two things do free numbers, so that a typing slip can be put right. The original list can be retyped
+until the first order is recorded. And Undo goes back to before an entry was typed. Both are only
+tested. **Undo is lost** when you reload or open another case, or when another tab changes any case.
 
 **Only a cancelled order is ever deleted, and only the one that you said yes to.** The question
 gives its caption, date and summary. The order leaves the list, the count under Cases and later
-backups, with its note and the names that it brought, and only Undo brings it back. Redo doesn't
-ask again. This is proved:
+backups, with its note and the names that it brought. Only Undo brings it back, and Redo doesn't ask
+again. This is proved:
 
 - "Delete…" deletes nothing without a yes.
-- An order is deleted just if it's cancelled, is still as and where it was seen, and no other has
-  been deleted or brought back since. Otherwise the case stays as it was.
+- The order is deleted if it's cancelled, unless another tab has changed it, or has deleted or
+  brought back another order. Otherwise the case stays as it was.
 - The other orders stay as they were, in their sequence, and still make sense.
 - On every date, the heading has the same lines as before, and the same things are outstanding.
 
-That the yes is for the order which the question showed is only tested. So are the question's words,
-the refusals, the list, the count, backups, Undo and Redo, and that a draft's marks stay the same.
+That the yes is for the order which the question showed is only tested. So is that a draft's marks
+stay the same.
 
 **Once a case has had an order, no correction changes the name beside a number until you confirm.**
 The question gives each such number with its old and new names. Going back saves nothing and keeps
-the form as it was typed. It's proved that the check on names holds back just the corrections with
-an unconfirmed change of name, and that nothing counts as confirmed without a yes. That saving goes
-through that check, what the question says, and that the yes is for the names that it showed are
-only tested. Undo and Redo don't ask.
+the form as it was typed. Undo and Redo don't ask. It's proved that the check on names stops every
+unconfirmed change of name and nothing else, and that only a yes confirms one. That saving goes
+through that check, and that the yes is for the names that were shown, are only tested.
 
 **Successors are numbered beneath the one they replace,** as 2(a) and then 2(a)(i). It's proved that
-each heir takes the next place directly beneath the deceased, that nobody else is beneath anyone,
-and that on any date an heir is listed only if the one they replace is listed as deceased. Writing
-those places as letters and Roman numerals is only tested.
+each heir takes the next place directly beneath the deceased, and that nobody else is beneath
+anyone. It's also proved that a heading lists an heir only if it shows the one they replace as dead.
 
-**Every representative was a living party on record when named.** A substitution may choose parties
-from either side as representatives, with or without new heirs, and needs at least one person.
-Naming one never gives, frees or changes a number. Who is living and on record goes by the orders
-before that one, with one day's orders taken as typed. A representative can't be the deceased, or
-already that party's heir or representative, and a dead party who's had one can't be struck out. It's
-proved that every register keeps these rules, after any order, correction, cancelling or restoring.
-Whom the form offers, its notice of a namesake, and the words of a refusal are only tested.
+**Every representative was a living party on record when named.** A representative is someone who's
+already a party, on either side, and is named to stand for one who has died. This is proved, after
+any order, correction, cancelling or restoring:
 
-**A death is closed only for a party on record, or a dead one who's outstanding.** The ground is
-that it has abated, or that substitution is dispensed with. The order records the death, if none
-has. A later substitution supersedes it from then on, and it doesn't prevent a striking out. It's
-proved that in every register, the orders before a closing leave its party with no heir or
-representative who isn't struck out, and no closing that stands. That this agrees with the list of
-what's outstanding is only tested.
+- A substitution has at least one new heir or representative.
+- Naming a representative never gives, frees or changes a number.
+- They're living and on record by the orders before that one. One day's orders count as typed.
+- They aren't the deceased, or already that party's heir or representative.
+- A dead party who has had an heir or a representative can't be struck out.
 
-**A heading reflects only the orders made by its date.** All this is proved:
+**A death is closed only for a party on record, or a dead one who's outstanding.** Closing settles a
+death without heirs, because it has abated or substitution is dispensed with. The order also records
+the death, if none has. A later substitution supersedes it from then on, and the party can still be
+struck out. It's proved that a death can't be closed while an earlier closing stands, or while the
+party has an heir or representative who isn't struck out. That this agrees with the list of what's
+outstanding is only tested.
 
-- The list for a date has just the people brought on record by then. Each is there once, in the
-  order of their numbers, with heirs after the one they replace.
-- Each line has the name and particulars that its order gives. It shows someone as gone just if an
-  order made by the date says so, and later or cancelled orders make no difference to it.
-- A living minor has the guardian whom the latest order appoints, whichever was typed first. Each
-  line has the remarks that its orders call for, with their dates, and no others. That includes
-  those on representatives, on both lines, and on closings.
-- The memo has every line under its own side, to any number of generations, and so do the paragraphs
-  that are copied or downloaded, each with its remarks.
+**A heading reflects only the orders made by its date.** This is proved:
 
-The proofs stop at those paragraphs, and at the memo that the page draws. Drawing it, writing it as
-plain text or RTF, the way a date or a list of representatives is written, and the titles are only
-tested. The tests compare generated cases with a plain list of their people, and read five
-generations back from the page.
+- It lists just the people brought on record by then. Each is there once, on their own side and in
+  the order of their numbers, with heirs after the one they replace, to any number of generations.
+- Each line has the name and particulars that its order gives.
+- Someone is shown as gone if an order made by the date says so, and not otherwise. Later or
+  cancelled orders make no difference.
+- A living minor has the guardian whom the latest order appoints, whichever was typed first.
+- Each line has the dated remarks that its orders call for, and no others. That includes closings,
+  and representatives, who are noted on their own line and on the dead party's.
+- The paragraphs that are made for copying or for Word have all of those lines and remarks.
 
-**Any reference that includes a deceased or removed party is flagged.** Once a reference has been
-read, all this is proved:
+The sides' titles, and how a list of representatives is written, are only tested.
+
+**Any reference that includes a deceased or removed party is flagged, if it's read in full.** A list
+that's only partly read can pass as in order. "What the check reads" has the limits, and REVIEWS.md
+has some more that a review found. Once a reference has been read, this is proved:
 
 - A range such as "two to five", "2(a) to (c)" or "2(b)(ii) to 4" includes its ends, all who stand
   between them in a heading, and all who are numbered beneath either end. It includes nobody else.
-- A numbered reference also follows the representatives of anyone it includes, with all who are
-  beneath them, through any number of later deaths. It follows nobody else.
-- The parties reported as gone are just those whom it includes or follows, and who have died or been
-  struck out by an order made by the date. That's so even if they're represented or the death is
-  closed. Each is named in a point for the judge, and in the note.
-- It isn't in order if it includes anyone who's gone, anyone who had died by the date though the
-  order came later, or a minor with no guardian or a dead one. Nor is it if a range runs backwards,
-  or if a number that's written couldn't be checked, was never given, or isn't a party's on that
-  date, or if a range passes over the number of an added party whose order was deleted. Flagging
-  anyone else who isn't yet or never was a party, inside a range or in "3 onwards", is only tested.
-- It is in order if there's none of that, and it includes nobody who joined later or whose order was
+- A numbered reference to a dead party also reaches their representatives, and all who are beneath
+  those, through any number of later deaths. It reaches nobody else.
+- Everyone whom it includes or reaches, and who's gone by the date, is given by number and name in a
+  point for the judge and in the note. That's so even if they're represented or the death is closed.
+  Nobody else is reported as gone.
+- It's flagged if it includes someone who's gone, someone who had died by the date though the order
+  came later, or a minor with no guardian or a dead one.
+- It's flagged if a range runs backwards, or if a number that's written couldn't be checked, was
+  never given, or isn't a party's on that date. So is a range that passes over an added party whose
+  order was deleted.
+- It's in order if there's none of that, and it includes nobody who joined later or whose order was
   cancelled or deleted. So being a representative never flags anyone.
-- Every reference that isn't in order reaches the points, however many there are. Only general ones
-  such as "the defendants" may share a point. Each point quotes the draft's words, and the note has
-  every point with all of its sentences.
-- The marked copy is the whole draft, and each part has the worst verdict of the references it's in.
+- Every flagged reference has a point that quotes it, however many there are. Only general ones such
+  as "the defendants" may share a point. The note has every point, with all of its sentences.
+- The marked copy is the whole draft, and where references overlap, the more serious mark shows.
 
-A point has a sentence for each thing that's wrong. That's proved for the parties who are gone, and
-only tested for the rest, such as a minor with no guardian in a range that also has a dead party.
-A point also reports anyone who's followed and is a minor with no guardian or a dead one, and "Those
-who remain" takes in the living among them. Both are only tested.
+These are only tested:
 
-**Finding the references in a draft, and reading their numbers, is only tested,** on examples and on
-generated drafts. Those have lists, ranges, heirs and names, on both sides of generated suits,
-appeals and petitions. A sentence about someone who's gone is proved to give their number and name.
-The rest of it is only tested, and so are all the words of the other sentences, the paragraph
-numbers, the tally and the order of the points. So is all that the page draws, with up to 120
-points.
+- A point gives every other reason for its flag too, such as a minor with no guardian in a range
+  that also has a dead party.
+- Anyone else who isn't yet or never was a party is flagged inside a range, or as the 3 of "3
+  onwards".
+- Among those reached through a representative, a minor with no guardian or a dead one is reported,
+  and the living are in "Those who remain".
+- The paragraph numbers, the tally and the order of the points.
 
-**What's outstanding on a date depends only on the uncancelled orders made by then.** That's proved
-of who is outstanding and why, and only tested of the sentences beside the heading and in the note.
-That the list has just these people is only tested, on examples and on generated families:
+**What's outstanding on a date depends only on the uncancelled orders made by then.** That's proved.
+That the list has these people, and no others, is only tested:
 
 - A dead party is outstanding while they have no heir or representative who isn't struck out, unless
   a closing stands. The points then say that no legal representative is on record, and so does the
   chart of lifelines. An heir or representative who has died is outstanding in their own right.
 - A minor is outstanding while they have no guardian, or a dead one.
 
-**A guardian is only a name,** so one simple rule says who has died. Take the first order, which may
-be a substitution or a closing, that records the death of a party with just that name, apart from
-capitals and spacing. The guardian counts as dead from that order's date, unless named on a later
-date. It lasts until a new guardian is appointed, or the minor is declared major or is gone. The
-heading stays as the orders have it. **A guardian who isn't a party, or is spelt otherwise, isn't
-followed.** Nor is one who was named after a namesake's death had been recorded, even if they later
-die as a party.
-It's proved that the check finds just the minors whom this rule describes. Comparing the names,
-finding the date on which a guardian was named, and the guardian's number are only tested.
+**A guardian is only a name,** and counts as dead from the first order that records the death of a
+party with that name, apart from capitals and spacing. That order may be a substitution or a
+closing. The minor is flagged until a new guardian is appointed, or they're declared major or are
+gone. The heading stays as the orders have it. **A guardian's death is missed if they aren't a
+party, or are spelt otherwise,** even by a "Smt.". It's also missed if they were named on a date
+after a namesake's death was recorded. It's proved that the check finds the minors whom this rule
+describes, and no others. Comparing the names, finding the date on which a guardian was named, and
+the guardian's number are only tested.
 
-**The check never changes a word of the draft.** The compiler checks that the one function that sets
-a draft is reached only from the typing box, from Clear with its "Put it back", and from adding a
-case. What each of those puts there is only tested.
-
-**The orders make sense in the order of their dates.** That's checked on every change, so nobody can
-be struck out before they joined, or succeeded after they were struck out. It's proved that the
-register accepts a new order just if it makes sense on its date, leaves the later ones making sense,
-and needs no number past 9,999. It's proved that it accepts any correction that does the same and
-keeps its kind, party and numbers. Any heir whom it adds counts too, since a later closing may rely
-on there being none. Turning what's typed into an order is only tested.
-
-The proofs are about calls that finish. That no draft or case makes the page stop with an error is
+**The check never changes a word of the draft.** The compiler checks that a draft is set only by the
+typing box, by Clear with its "Put it back", and by adding a case. What each of those puts there is
 only tested.
+
+**The orders make sense in the order of their dates.** So nobody can be struck out before they
+joined, or succeeded after they were struck out. It's proved that a new order is accepted if it
+makes sense on its date, leaves the later ones making sense, and needs no number past 9,999, and
+that no other is. The same goes for a correction that keeps the order's kind, party and numbers. So
+adding a forgotten heir is refused if a later closing relies on there being none.
 
 ## What the check reads
 
