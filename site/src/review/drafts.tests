@@ -8,7 +8,7 @@ import ../rules/fixtures { day, defendant }
 import ../rules/heading { Line }
 import ./review { review }
 
-table Party | figure: Str | word: Str | ordinal: Str | is_gone: Bool {
+pub table Party | figure: Str | word: Str | ordinal: Str | is_gone: Bool {
   shankar   | "1"         | "one"     | "1st"        | false
   ramrao    | "2"         | "two"     | "second"     | true
   kamala    | "3"         | "three"   | "third"      | false
@@ -26,7 +26,7 @@ table Opening | text: Str {
 }
 
 // After a conjunction, a number is a party whatever word follows it.
-table Link | text: Str         | is_conjunction: Bool {
+pub table Link | text: Str         | is_conjunction: Bool {
   plain    | " and "           | true
   sign     | " & "             | true
   either   | " or "            | true
@@ -70,7 +70,7 @@ fn findings(draft: Str) -> List<Finding> {
 }
 
 // Whether it takes in just these parties, and is in order just if none of them is gone.
-fn is_about(finding: Finding, parties: [Party]) -> Bool {
+pub fn is_about(finding: Finding, parties: [Party]) -> Bool {
   covered = finding.covered.filter(line => line.number.branch.is_empty())
   covered.all(line => line.number.side == :second)
     and covered.map(line => line.number.label())

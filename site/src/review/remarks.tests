@@ -2,6 +2,7 @@
 import ../rules/case { Case }
 import ../rules/example { example_case }
 import ../rules/fixtures { day }
+import ./drafts { Link, Party, is_about }
 import ./review { review }
 
 // Each point, as far as the number in each of its sentences, and then those who remain.
@@ -33,4 +34,69 @@ test "a remark whose bracket was left open doesn't take the rest of the list wit
   later = each("", "\n2) Costs are reserved.", "\n\nb) Costs.", " They owe: a) costs; b) interest.")
   expect points("Defendants 3 (guardian of 2(c) to 6 shall pay.{later}")
     == ["Defendant 4, Defendant 5; remain: Defendants 3 and 6"]
+}
+
+// Every way to go on from defendant 3, with `said` in place of what's said of her.
+fn sequels(said: Str, link: Link, other: Party) -> List<(Text, List<Party>)> {
+  linked = "{if link.text.starts_with(",") { said.trim_suffix(",") } else { said }}{link.text}"
+  onwards: List<Party> = Party.all[2..]
+  [
+    ("Defendants 3{linked}{other.figure}", [:kamala, other]),
+    ("Defendant No.3{linked}No.{other.figure}", [:kamala, other]),
+    ("Defendants 1 and 3{linked}{other.word}", [:shankar, :kamala, other]),
+    ("The 3rd{linked}{other.ordinal} defendants", [:kamala, other]),
+    ("Defendants 3{said} to 6", onwards),
+    ("Defendant No.3{said} to defendant No.6", onwards),
+    ("D3{said} to D6", onwards),
+    ("The 3rd defendant{said} to the 6th", onwards),
+    ("The 3rd{said} to 6th defendants", onwards),
+    ("Defendants 3{said} onwards", onwards),
+    ("Defendants 3{said} and others", Party.all),
+    ("Defendants 3{said} and ___", Party.all),
+    ("Defendants 3{said}\n\nto 6", Party.all),
+    ("Defendant 3{said}", [:kamala]),
+  ]
+}
+
+// Whether the first reference takes in just these, and the next sentence has its own.
+fn is_read_as(words: Str, parties: [Party], case: Case) -> Bool {
+  found = review(case, day("2027-03-01"), "{words} shall pay. Call D1 (in person).").findings
+  is_about(found[0], parties) and is_about(found[found.size - 1], [:shankar])
+}
+
+fn expect_read_past(said: Str, link: Link, other: Party, case: Case = example_case()) {
+  for (words, parties) in sequels(said, link, other) {
+    expect (words, is_read_as(words, parties, case)) == (words, true)
+  }
+}
+
+table Phrase | text: Str {
+  plain      | " since served"
+  heir       | " guardian of 2(b)(ii)"
+  party      | " through plaintiffs 1(a) and 2"
+  section    | " under sections 6(1) and 4"
+  square     | " [see Ex. P1]"
+  wrapped    | " as in para\n2"
+  spaced     | " now\n\nabroad"
+  long       | " who was served by post at the address in the plaint on the 4th of May, and has not appeared since then, either in person or through counsel, though called thrice"
+}
+
+// Each phrase is inside `depth` more brackets than the remark's own.
+type Depth = Int where 0 <= it <= 3
+type Remark = List<(Phrase, Depth)> where it.size <= 3
+
+fn bracketed(remark: Remark) -> Text {
+  inside = remark.map(((phrase, depth)) => " (or".repeat(depth) + phrase.text + ")".repeat(depth))
+  " (a widow{inside.join("")})"
+}
+
+test "no remark in brackets changes whom a list takes in, whatever it holds and however long it is" (
+  remark: Remark,
+  second: Remark?,
+  has_comma: Bool,
+  link: Link,
+  other: Party,
+) {
+  said = "{if has_comma { "," } else { "" }}{bracketed(remark)}{second.map(bracketed) else ""}"
+  expect_read_past(said, link, other)
 }
