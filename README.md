@@ -183,8 +183,10 @@ guardian or a dead one, and someone who had died by the date though the order ca
 - A list of numbers or ordinals goes on after a comma, "and", "&", "or", "nor", "also", "so also",
   "as well as", "along with", "alongwith" and "together with". Heirs' letters may be run together,
   as in "2(a)(b)(c)".
-- A range's ends may be in different styles, as in "the 3rd defendant to No. 6". A remark in
-  brackets or between commas may follow its first end, or any of a list of ordinals.
+- A range's ends may be in different styles, as in "the 3rd defendant to No. 6".
+- A list or a range goes on after remarks in brackets, which may be of any length and have brackets
+  of their own, as in "3 (guardian of 2(c)) to 6". A reference inside one is checked by itself. It
+  also goes on after capitalized words between commas, as in "3, Smt. Devi Bai, to 6".
 - A list is flagged as unreadable if it goes on to a blank such as "___" or "...", to a number such
   as "IV", "(4)" or "2.1", or past a blank line. So are "3 to the last" and "3 to 6th defendants". A
   figure that begins a line as "4. Costs" does is a paragraph's, after a blank line or a bare title.
@@ -236,8 +238,8 @@ partly read can have a green mark on that part. It still doesn't follow:
 - any other "No.", as in "No. 4 is absent" at the start of a sentence, "against No. 4", or "he has
   not come, nor No. 4". "Against No. 4" looks like the "No." of something else, so those after it
   aren't followed either;
-- a bare number or "No." in brackets inside a list, as in "defendants 1 (and 4) and 3", though it's
-  under the list's mark;
+- a bare number or "No." in brackets inside a list, as in "defendants 1 (and 4) and 3" or "3
+  (guardian of 2(a) and 2(b)) and 6", though it's under the list's mark;
 - after a singular title, a number that looks like a quantity and has no "and", "&", "or" or "nor"
   before it, as in "defendant 1 together with 4 share the well".
 

@@ -1,4 +1,5 @@
 // The words that come between and around the numbers of a list.
+import ./labels { is_heir_label }
 import ./tokens { Tokens }
 
 const range_words: [Str; 9] = ["to", "-", "~", "through", "thru", "till", "until", "upto", "up to"]
@@ -12,7 +13,8 @@ const party_list_words: [Str; 4] = ["nor", "so also", "together with", "alongwit
 
 const conjunctions: [Str; 4] = ["and", "&", "or", "nor"]
 
-const longest_aside = 24
+// How far a remark may run if its own closing bracket was left out.
+const longest_open_remark = 24
 
 // A run of such words, as in ", and also". `next` is the position after it.
 pub data Joiner { is_range: Bool, next: Int, has_conjunction: Bool = false }
@@ -57,13 +59,8 @@ fn is_joining(word: Str) -> Bool {
 
 // The position after "the", "No." or a remark in brackets that's longer than an heir's "(b)".
 fn after_padding(tokens: Tokens, at: Int) -> Int? {
-  is_remark = tokens.text(at) == "(" and tokens.text(at + 2) != ")"
-  next = if is_remark {
-    after_aside(tokens, at)
-  } else {
-    after_marker(tokens, tokens.skip(at, ["the"]))
-  }
-
+  if tokens.text(at) == "(" and tokens.text(at + 2) != ")" { return after_brackets(tokens, at) }
+  next = after_marker(tokens, tokens.skip(at, ["the"]))
   if next > at { next } else { none }
 }
 
@@ -79,28 +76,58 @@ pub fn after_marker(tokens: Tokens, at: Int) -> Int {
   tokens.skip(tokens.skip(tokens.skip(next, ["( s )", "' s", ". s"]), ["."]), [": -", ":", "-"])
 }
 
-// Steps over what's said of one party, as in "2 (since deceased) and 3" or "2, Ram Lal, and 3".
-pub fn after_aside(tokens: Tokens, at: Int) -> Int {
-  if tokens.text(at) == "(" {
-    for close in at..at + longest_aside {
-      if tokens.text(close) == ")" { return close + 1 }
-    }
+// Where a list may go on: here, or after each thing that's said of one party, as in "2 (since
+// deceased) and 3" or "2, Ram Lal (served), and 3".
+pub fn resumptions(tokens: Tokens, at: Int) -> List<Int> {
+  var found: List<Int> = [at]
+  while after_aside(tokens, found[found.size - 1], found.size == 1) is some(next) {
+    found.push(next)
   }
 
-  start = tokens.skip(at, [",", "-"])
+  found
+}
+
+// After the first aside, a comma and a capital are likelier to begin an address or a clause.
+fn after_aside(tokens: Tokens, at: Int, is_first: Bool) -> Int? {
+  if after_brackets(tokens, tokens.skip(at, [","])) is some(next) { return next }
+  start = if is_first { tokens.skip(at, [",", "-"]) } else { at }
   var next = start
   while is_part_of_name(tokens, next) { next = tokens.skip(next + 1, ["."]) }
 
   // The dash of "Annexure-5" or "D-5" doesn't begin a range.
-  if next > start and tokens.text(next) != "-" { next } else { tokens.skip(at, ["herein"]) }
+  if next > start and tokens.text(next) != "-" { next } else { tokens.after(at, "herein") }
 }
 
-// The joiner here, and the one after a remark that's set off, as in "3rd (since served) to 6th".
+// The position after the brackets that open here, with any that are inside them.
+pub fn after_brackets(tokens: Tokens, at: Int) -> Int? {
+  if tokens.text(at) != "(" { return none }
+  close = tokens.all[at].closed_at
+  if close is some(matching) and not closes_label(tokens, matching) { return matching + 1 }
+  for nearest in at..at + longest_open_remark {
+    if tokens.text(nearest) == ")" { return nearest + 1 }
+  }
+
+  try close + 1
+}
+
+// Whether the bracket may be a later clause's, as in "b) costs", and the remark was left open.
+fn closes_label(tokens: Tokens, at: Int) -> Bool {
+  begins_clause = tokens.is_any(at - 2, [":", ";"])
+    or (tokens.is_any(at - 2, [".", "\n"]) and tokens.all[at - 1].begins_line)
+  begins_clause and is_heir_label(tokens.text(at - 1)) and joiner_at(tokens, at + 1) is none
+}
+
+// The joiner here, and those after remarks that are set off, as in "3rd (since served) to 6th".
 pub fn joiners_from(tokens: Tokens, at: Int) -> List<Joiner> {
-  end = after_aside(tokens, at)
-  is_set_off =
-    tokens.is_any(end - 1, [")", "herein"]) or [at, end].all(it => tokens.text(it) == ",")
-  [at, if is_set_off { end } else { at }].filter_map(it => joiner_at(tokens, it))
+  var found = List<Joiner>(), has_comma = false
+  for end in resumptions(tokens, at) {
+    is_comma = tokens.text(end) == ","
+    is_set_off = end == at or tokens.is_any(end - 1, [")", "herein"]) or (has_comma and is_comma)
+    if is_set_off and joiner_at(tokens, end) is some(joiner) { found.push(joiner) }
+    has_comma = has_comma or is_comma
+  }
+
+  found
 }
 
 pub fn is_part_of_name(tokens: Tokens, at: Int) -> Bool {

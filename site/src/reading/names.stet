@@ -2,7 +2,7 @@
 import ../rules/number { Number, Span }
 import ../rules/reference { Reference }
 import ../rules/register { Register }
-import ./joiners { after_aside, after_marker }
+import ./joiners { after_brackets, after_marker }
 import ./labels { is_heir_label }
 import ./titles { is_title }
 import ./tokens { Tokens }
@@ -160,7 +160,7 @@ fn first_word_at(name: Tokens) -> Int {
   var at = 0
   while at < name.all.size {
     if name.text(at) == "(" {
-      at = max(at + 1, after_aside(name, at))
+      at = after_brackets(name, at) else at + 1
     } else if is_title(name, at) and name.has_shape(after_marker(name, at + 1), :figure) {
       at = after_marker(name, at + 1)
     } else if is_in_number(name, at) or not name.has_shape(at, :word) {

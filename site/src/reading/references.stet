@@ -12,9 +12,6 @@ import ./spans { Listing, is_decimal, numbered_list, ordinal_list }
 import ./titles { Title, title_at }
 import ./tokens { Tokens }
 
-// The most tokens between a range's ends, which leaves room for the longest remark in brackets.
-const longest_gap = 32
-
 // In the order that they begin. One may be inside another, as in "defendants 1 (Ram Lal) and 2".
 pub fn references_in(draft: Str, case: Case) -> List<Reference> {
   tokens = Tokens(draft)
@@ -22,7 +19,8 @@ pub fn references_in(draft: Str, case: Case) -> List<Reference> {
   found.sorted_by(reference => reference.start)
 }
 
-// A reference whose ends are positions among the tokens. `title_end` is just after its title.
+// A reference whose ends are positions among the tokens. `title_end` is just after its title, and
+// `far_ends` are where another would begin if the two were a range.
 data Mention {
   first: Int,
   next: Int,
@@ -30,6 +28,7 @@ data Mention {
   form: Form,
   spans: List<Span> = [],
   has_others: Bool = false,
+  far_ends: List<Int> = [],
 }
 
 // The search goes on inside a reference, whose remarks may hold another. Each title is used once.
@@ -81,26 +80,28 @@ fn is_heirs_letter(tokens: Tokens, at: Int) -> Bool {
 // "D2 to D5" and "the 2nd defendant to the 5th defendant" are each one range. So is "sold by D2 to
 // D5", which the words alone can't tell from them.
 fn add_mention(edit mentions: List<Mention>, mention: Mention, tokens: Tokens) {
-  if mentions.find_last_where(it => continues_range(it, mention, tokens)) is some(at) {
+  far_ends = joiners_from(tokens, mention.next)
+    .filter(joiner => joiner.is_range)
+    .map(joiner => tokens.skip(joiner.next, ["the"]))
+  if mentions.find_last_where(it => continues_range(it, mention)) is some(at) {
     edit range = mentions[at]
     range.spans[range.spans.size - 1].to = mention.spans[0].to
     range.spans.extend(mention.spans[1..])
     range.next = mention.next
     range.has_others = mention.has_others
+    range.far_ends = far_ends
   } else if mentions.last() is some(last) and continues_respondents(last, mention, tokens) {
     mentions[mentions.size - 1].next = mention.next
   } else {
-    mentions.push(mention)
+    mentions.push(Mention { ..mention, far_ends })
   }
 }
 
-fn continues_range(before: Mention, after: Mention, tokens: Tokens) -> Bool {
+fn continues_range(before: Mention, after: Mention) -> Bool {
   if before.form != :numbered or after.form != :numbered { return false }
-  if after.first - before.next > longest_gap { return false }
+  if not before.far_ends.has(after.first) { return false }
   (low, high) = (before.spans[before.spans.size - 1], after.spans[0])
-  joiners_from(tokens, before.next)
-      .any(it => it.is_range and tokens.skip(it.next, ["the"]) == after.first)
-    and low.from == low.to
+  low.from == low.to
     and not high.is_backwards()
     and low.to.side == high.from.side
     and low.to.sort_key() < high.from.sort_key()

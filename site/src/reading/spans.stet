@@ -4,7 +4,7 @@
 import ../rules/number { Number, Side, Span, last_place }
 import ./amounts { after_count, after_thousands, is_date_or_amount }
 import ./joiners {
-  Joiner, after_aside, after_marker, broken_joiner_at, is_part_of_name, joiner_at, joiners_from,
+  Joiner, after_marker, broken_joiner_at, is_part_of_name, joiner_at, joiners_from, resumptions,
 }
 import ./labels { is_citation, is_initial, later_number, number_at, ordinal_number, range_of_heirs }
 import ./numerals {
@@ -33,19 +33,26 @@ pub fn numbered_list(tokens: Tokens, at: Int, side: Side, is_plural: Bool) -> Li
 fn Listing.take_rest(edit self, tokens: Tokens, side: Side, is_plural: Bool) {
   loop {
     @take_range_of_heirs(tokens)
-    if @take_others(tokens, side) { return }
-    if @take_number(tokens, @next, is_plural) { continue }
-    if not @take_number(tokens, after_aside(tokens, @next), is_plural) { break }
+    if not @take_item(tokens, side, is_plural) { break }
+    if @has_others { return }
   }
 
   @take_ending(tokens, side)
+}
+
+fn Listing.take_item(edit self, tokens: Tokens, side: Side, is_plural: Bool) -> Bool {
+  for at in resumptions(tokens, @next) {
+    if @take_others(tokens, [at], side) or @take_number(tokens, at, is_plural) { return true }
+  }
+
+  false
 }
 
 // What goes on from "the 3rd defendant", such as "to the 6th", "onwards" or "and others".
 pub fn Listing.take_after_title(edit self, tokens: Tokens, side: Side) {
   if joiners_from(tokens, @next).any(joiner => joiner.is_range) {
     @take_rest(tokens, side, false)
-  } else if not @take_others(tokens, side) {
+  } else if not @take_others(tokens, resumptions(tokens, @next), side) {
     @take_ending(tokens, side)
   }
 }
@@ -138,9 +145,8 @@ fn is_never_party(tokens: Tokens, at: Int, joiner: Joiner) -> Bool {
 }
 
 // "And others" could be anyone on the side, however many it says there are.
-fn Listing.take_others(edit self, tokens: Tokens, side: Side) -> Bool {
-  @next = after_others(tokens, @next)
-    else (after_others(tokens, after_aside(tokens, @next)) else return false)
+fn Listing.take_others(edit self, tokens: Tokens, starts: [Int], side: Side) -> Bool {
+  @next = starts.filter_map(at => after_others(tokens, at)).first() else return false
   @spans.push(Span.whole(side))
   @has_others = true
   true
@@ -173,12 +179,11 @@ fn after_others(tokens: Tokens, at: Int) -> Int? {
 const open_endings: [Str; 3] = ["onwards", "onward", "et seq"]
 
 fn Listing.take_ending(edit self, tokens: Tokens, side: Side) {
-  after_remark = tokens.skip(after_aside(tokens, @next), [","])
-  if (tokens.after_any(@next, open_endings) else tokens.after_any(after_remark, open_endings))
-      is some(next) {
+  starts = resumptions(tokens, @next).map(at => tokens.skip(at, [","]))
+  if starts.filter_map(at => tokens.after_any(at, open_endings)).first() is some(next) {
     @spans[@spans.size - 1].to = Number { side, serial: last_place }
     @next = next
-    _ = @take_others(tokens, side)
+    _ = @take_others(tokens, resumptions(tokens, @next), side)
   } else if joiners_from(tokens, @next).first_where(it => breaks_off(tokens, it)) is some(joiner) {
     @is_cut_short = true
     @next = joiner.next

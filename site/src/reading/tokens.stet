@@ -5,7 +5,8 @@ import unicode
 pub type Shape = word | figure | mark | blank_line
 
 // `text` is in lower case, with any kind of dash as "-" and any script's digits in ASCII. Its
-// letters are taken apart, so that a PDF's ligature "ﬁ" is "fi".
+// letters are taken apart, so that a PDF's ligature "ﬁ" is "fi". An opening bracket's `closed_at` is
+// the position of the bracket that matches it.
 pub data Token {
   shape: Shape,
   text: Text,
@@ -13,6 +14,7 @@ pub data Token {
   end: Size,
   is_lower: Bool = false,
   begins_line: Bool = false,
+  closed_at: Int? = none,
 }
 
 pub type Tokens { pub readonly all: List<Token> }
@@ -38,7 +40,16 @@ pub fn Tokens.new(draft: Str) -> Tokens {
     (line_breaks, is_adjacent) = (0, true)
   }
 
+  match_brackets(edit all)
   Tokens { all }
+}
+
+fn match_brackets(edit all: List<Token>) {
+  var open = List<Int>()
+  for at in 0..all.size {
+    if all[at].text == "(" { open.push(at) }
+    if all[at].text == ")" and open.pop() is some(start) { all[start].closed_at = at }
+  }
 }
 
 fn add_piece(edit all: List<Token>, piece: Token, is_adjacent: Bool) {

@@ -9,12 +9,12 @@ import ../rules/heading { Line }
 import ./review { review }
 
 pub table Party | figure: Str | word: Str | ordinal: Str | is_gone: Bool {
-  shankar   | "1"         | "one"     | "1st"        | false
-  ramrao    | "2"         | "two"     | "second"     | true
-  kamala    | "3"         | "three"   | "third"      | false
-  tahsildar | "4"         | "four"    | "4th"        | true
-  yusuf     | "5"         | "five"    | "5th"        | true
-  bank      | "6"         | "six"     | "sixth"      | false
+  shankar       | "1"         | "one"     | "1st"        | false
+  ramrao        | "2"         | "two"     | "second"     | true
+  kamala        | "3"         | "three"   | "third"      | false
+  tahsildar     | "4"         | "four"    | "4th"        | true
+  yusuf         | "5"         | "five"    | "5th"        | true
+  bank          | "6"         | "six"     | "sixth"      | false
 }
 
 table Opening | text: Str {
@@ -27,17 +27,17 @@ table Opening | text: Str {
 
 // After a conjunction, a number is a party whatever word follows it.
 pub table Link | text: Str         | is_conjunction: Bool {
-  plain    | " and "           | true
-  sign     | " & "             | true
-  either   | " or "            | true
-  neither  | " nor "           | true
-  serial   | ", and "          | true
-  clause   | "; and "          | true
-  comma    | ", "              | false
-  also     | ", so also "      | false
-  together | " together with " | false
-  along    | " along with "    | false
-  closed   | " alongwith "     | false
+  plain        | " and "           | true
+  sign         | " & "             | true
+  either       | " or "            | true
+  neither      | " nor "           | true
+  serial       | ", and "          | true
+  clause       | "; and "          | true
+  comma        | ", "              | false
+  also         | ", so also "      | false
+  together     | " together with " | false
+  along        | " along with "    | false
+  closed       | " alongwith "     | false
 }
 
 type Style = figure | word | marked | named

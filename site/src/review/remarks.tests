@@ -36,6 +36,12 @@ test "a remark whose bracket was left open doesn't take the rest of the list wit
     == ["Defendant 4, Defendant 5; remain: Defendants 3 and 6"]
 }
 
+test "what wraps onto a new line may still end a remark" {
+  ending = each("para\n2", "the\n\nplaint")
+  expect points("Defendants 3 (see [Ex. P1] in {ending}) onwards shall pay.")
+    == ["Defendant 4, Defendant 5; remain: Defendants 3 and 6"]
+}
+
 // Every way to go on from defendant 3, with `said` in place of what's said of her.
 fn sequels(said: Str, link: Link, other: Party) -> List<(Text, List<Party>)> {
   linked = "{if link.text.starts_with(",") { said.trim_suffix(",") } else { said }}{link.text}"
