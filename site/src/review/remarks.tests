@@ -1,7 +1,7 @@
 // A list or a range goes on after what's said of one of its parties.
 import ../rules/case { Case }
 import ../rules/example { example_case }
-import ../rules/fixtures { day }
+import ../rules/fixtures { day, entrants }
 import ./drafts { Link, Party, is_about }
 import ./review { review }
 
@@ -40,6 +40,30 @@ test "what wraps onto a new line may still end a remark" {
   ending = each("para\n2", "the\n\nplaint")
   expect points("Defendants 3 (see [Ex. P1] in {ending}) onwards shall pay.")
     == ["Defendant 4, Defendant 5; remain: Defendants 3 and 6"]
+}
+
+// The example, with a defendant 7 of this name.
+fn joined_by(name: Str) -> Case {
+  var case = example_case()
+  case.register.record(day("2025-02-01"), :addition, "", entrants(:second, [name]))
+  case
+}
+
+test "a list goes on after a party's own name" {
+  bank = "6, Devgaon Farmers' Co-operative Bank,"
+  expect points("Defendant Nos. {bank} and 5 shall pay.") == ["Defendant 5; remain: Defendant 6"]
+  expect points("Defendant Nos. {bank} and 3 shall pay.").is_empty()
+  expect points("Defendant No. {bank} shall pay in 5 days.").is_empty()
+
+  draft = "Defendant Nos. 7, {each("", "the ")}State of Maharashtra, and 4 shall pay."
+  expect points(draft, case: joined_by("State of Maharashtra"))
+    == ["Defendant 4; remain: Defendant 7"]
+}
+
+test "but not after other words that follow the name" {
+  expect points("Defendant 3, Kamala Deshmukh shall pay in March, and 5 copies are due.").is_empty()
+  expect points("Defendant 3, Kamala Deshmukh, Temple Road, 4 Cross, shall pay.").is_empty()
+  expect points("Defendants 1 (through plaintiff 2, Mahadev Patil) and 3 shall pay.").is_empty()
 }
 
 // Every way to go on from defendant 3, with `said` in place of what's said of her.
