@@ -1,5 +1,6 @@
 // A list or a range goes on after what's said of one of its parties.
 import ../rules/case { Case }
+import ../rules/check { Finding }
 import ../rules/example { example_case }
 import ../rules/fixtures { day, entrants }
 import ./drafts { Link, Party, is_about }
@@ -88,10 +89,12 @@ fn sequels(said: Str, link: Link, other: Party) -> List<(Text, List<Party>)> {
   ]
 }
 
-// Whether the first reference takes in just these, and the next sentence has its own.
+// Whether the first reference takes in just these of the six, and the next sentence has its own.
 fn is_read_as(words: Str, parties: [Party], case: Case) -> Bool {
   found = review(case, day("2027-03-01"), "{words} shall pay. Call D1 (in person).").findings
-  is_about(found[0], parties) and is_about(found[found.size - 1], [:shankar])
+  six = found[0].covered.filter(line => line.number.serial <= 6)
+  is_about(Finding { ..found[0], covered: six }, parties)
+    and is_about(found[found.size - 1], [:shankar])
 }
 
 fn expect_read_past(said: Str, link: Link, other: Party, case: Case = example_case()) {
@@ -129,4 +132,57 @@ test "no remark in brackets changes whom a list takes in, whatever it holds and 
 ) {
   said = "{if has_comma { "," } else { "" }}{bracketed(remark)}{second.map(bracketed) else ""}"
   expect_read_past(said, link, other)
+}
+
+// What may follow the first word of a name.
+table Part   | text: Str {
+  surname    | " Rao"
+  small      | " of India"
+  hyphened   | " Co-operative"
+  possessive | " Farmers'"
+  conjoined  | " and Sons"
+  signed     | " & Co."
+  directed   | " to Home"
+  numbered   | " Ward No. 4"
+  slashed    | " A/c"
+  hindi      | " पाटील"
+  bracketed  | " (India)"
+  office     | ", bank of India"
+  father     | " s/o Gopal"
+  aged       | " aged 45"
+  agent      | " through its manager"
+  alias      | " alias Ummi"
+}
+
+table Honorific | text: Str {
+  missing       | ""
+  article       | "the "
+  firm          | "M/s. "
+  late          | "late Smt. "
+  doctor        | "Dr. (Mrs.) "
+}
+
+table Layout | before: Str           | after: Str {
+  commas     | ", "                  | ","
+  wrapped    | ",\n"                 | ","
+  remarked   | " (served), "         | ","
+  explained  | ", "                  | " (served),"
+  second     | ", Kamala Deshmukh, " | ","
+}
+
+type Parts = List<Part> where 1 <= it.size <= 3
+
+test "no party's name changes whom a list takes in, however the name is made up" (
+  parts: Parts,
+  entered_with: Honorific,
+  written_with: Honorific,
+  layout: Layout,
+  is_small: Bool,
+  link: Link,
+  other: Party,
+) {
+  name = "Uma Devi{parts.map(part => part.text).join("")}"
+  written = "{written_with.text}{if is_small { name.lower_ascii() } else { name }}"
+  case = joined_by("{entered_with.text}{name}")
+  expect_read_past("{layout.before}{written}{layout.after}", link, other, case: case)
 }
