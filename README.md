@@ -185,8 +185,9 @@ guardian or a dead one, and someone who had died by the date though the order ca
   as in "2(a)(b)(c)".
 - A range's ends may be in different styles, as in "the 3rd defendant to No. 6".
 - A list or a range goes on after remarks in brackets, which may be of any length and have brackets
-  of their own, as in "3 (guardian of 2(c)) to 6". A reference inside one is checked by itself. It
-  also goes on after capitalized words between commas, as in "3, Smt. Devi Bai, to 6".
+  of their own, as in "3 (guardian of 2(c)) to 6". A reference inside one is checked by itself.
+- It also goes on after any party's name between commas, if the check finds that name, as in "7, the
+  State of Maharashtra, and 4". Anyone else's name has to be all in capitalized words.
 - A list is flagged as unreadable if it goes on to a blank such as "___" or "...", to a number such
   as "IV", "(4)" or "2.1", or past a blank line. So are "3 to the last" and "3 to 6th defendants". A
   figure that begins a line as "4. Costs" does is a paragraph's, after a blank line or a bare title.

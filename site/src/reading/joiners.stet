@@ -57,9 +57,11 @@ fn is_joining(word: Str) -> Bool {
   lists.any(phrases => phrases.any(phrase => phrase.words().any(part => part == word)))
 }
 
-// The position after "the", "No." or a remark in brackets that's longer than an heir's "(b)".
+// The position after "the", "No.", a word of a party's name, or any brackets but an heir's "(b)".
 fn after_padding(tokens: Tokens, at: Int) -> Int? {
-  if tokens.text(at) == "(" and tokens.text(at + 2) != ")" { return after_brackets(tokens, at) }
+  if tokens.is_in_name(at) { return at + 1 }
+  is_label = tokens.text(at + 2) == ")" and is_heir_label(tokens.text(at + 1))
+  if tokens.text(at) == "(" and not is_label { return after_brackets(tokens, at) }
   next = after_marker(tokens, tokens.skip(at, ["the"]))
   if next > at { next } else { none }
 }
@@ -87,12 +89,15 @@ pub fn resumptions(tokens: Tokens, at: Int) -> List<Int> {
   found
 }
 
-// After the first aside, a comma and a capital are likelier to begin an address or a clause.
+// Any capitalized words may be a name. But after the first aside, a comma is likelier to begin an
+// address or a clause, unless they're a party's.
 fn after_aside(tokens: Tokens, at: Int, is_first: Bool) -> Int? {
   if after_brackets(tokens, tokens.skip(at, [","])) is some(next) { return next }
-  start = if is_first { tokens.skip(at, [",", "-"]) } else { at }
+  start = if is_first or tokens.is_in_name(at + 1) { tokens.skip(at, [",", "-"]) } else { at }
   var next = start
-  while is_part_of_name(tokens, next) { next = tokens.skip(next + 1, ["."]) }
+  while tokens.is_in_name(next) or is_part_of_name(tokens, next) {
+    next = tokens.skip(next + 1, ["."])
+  }
 
   // The dash of "Annexure-5" or "D-5" doesn't begin a range.
   if next > start and tokens.text(next) != "-" { next } else { tokens.after(at, "herein") }

@@ -2,7 +2,7 @@
 import ../rules/number { Number, Span }
 import ../rules/reference { Reference }
 import ../rules/register { Register }
-import ./joiners { after_brackets, after_marker }
+import ./joiners { after_brackets, after_marker, joiner_at }
 import ./labels { is_heir_label }
 import ./titles { is_title }
 import ./tokens { Tokens }
@@ -22,24 +22,31 @@ const alias_words: [Str; 3] = ["alias", "@", "urf"]
 
 const relations: [Str; 5] = ["son", "daughter", "wife", "widow", "resident"]
 
-data Spelling { words: List<Text>, number: Number }
+// `entered` is the whole name, as the register has it.
+data Spelling { words: List<Text>, number: Number, entered: Text }
+
+// `end` is the position after the spelling.
+data Fit { spelling: Spelling, end: Int }
 
 // Where two names fit, the longer is meant. If several parties have that name, it refers to all.
-// But "Sita, Ram" may be one person or two, so it's read in both ways.
-pub fn named_references(tokens: Tokens, register: Register) -> List<Reference> {
+// But "Sita, Ram" may be one person or two, so it's read in both ways. Each name is marked among
+// the tokens, so that a list can go on after it.
+pub fn named_references(edit tokens: Tokens, register: Register) -> List<Reference> {
   spellings = spellings_by_first_word(register)
   var found = List<Reference>(), at = 0
   while at < tokens.all.size {
     fitting = fitting_at(tokens, at, spellings)
-    longest = fitting.map(fit => fit.1).max() else at + 1
-    meant = fitting.filter(fit => fit.1 == longest or parts_names(tokens, fit.1))
+    longest = fitting.map(fit => fit.end).max() else at + 1
+    meant = fitting.filter(fit => fit.end == longest or parts_names(tokens, fit.end))
     if not meant.is_empty() {
       found.push(Reference {
         start: tokens.all[at].start,
         end: tokens.all[longest - 1].end,
         form: :named,
-        spans: meant.map(fit => Span.only(fit.0)),
+        spans: meant.map(fit => Span.only(fit.spelling.number)),
       })
+      end = meant.filter_map(fit => after_entered(tokens, at, fit.spelling.entered)).max()
+      tokens.mark_name(before_honorifics(tokens, at), max(longest, end else longest))
     }
 
     at += 1
@@ -49,23 +56,44 @@ pub fn named_references(tokens: Tokens, register: Register) -> List<Reference> {
   found
 }
 
+// Steps back over "the", "late Smt.", "Dr. (Mrs.)" or "alias".
+fn before_honorifics(tokens: Tokens, at: Int) -> Int {
+  var start = at
+  loop {
+    var end = start
+    while tokens.is_any(end - 1, [".", "(", ")"]) { end -= 1 }
+    start = [end - 1, end - 3].first_where(it => {
+      tokens.after_any(it, prefixes) == end or tokens.after_any(it, alias_words) == end
+    }) else return start
+  }
+}
+
+// The position after all that was entered in the name's field, if the draft gives that too.
+fn after_entered(tokens: Tokens, at: Int, entered: Str) -> Int? {
+  name = Tokens(entered)
+  var next = at
+  for token in name.all[first_word_at(name)..] {
+    if tokens.text(next) != token.text { return none }
+    next += 1
+  }
+
+  // A comma that was left at its end is the list's.
+  if joiner_at(tokens, next - 1) is none { next } else { next - 1 }
+}
+
 // Whether the mark here may stand between two people's names. The stop after an initial doesn't.
 fn parts_names(tokens: Tokens, at: Int) -> Bool {
   tokens.is_any(at, [",", ";", "&", "/"])
     or (tokens.text(at) == "." and tokens.text(at - 1).size > 1)
 }
 
-// The parties whose names begin here, each with the position after the name.
-fn fitting_at(
-  tokens: Tokens,
-  at: Int,
-  spellings: Map<Text, List<Spelling>>,
-) -> List<(Number, Int)> {
+// The parties' names that begin here.
+fn fitting_at(tokens: Tokens, at: Int, spellings: Map<Text, List<Spelling>>) -> List<Fit> {
   candidates = spellings.get(tokens.text(at)) else return []
   candidates.filter_map(spelling => {
     // A name of one word needs its capital, so that "State" isn't found in "state the facts".
     if spelling.words.size == 1 and not tokens.is_capitalized(at) { return none }
-    (spelling.number, try after_words(tokens, at, spelling.words))
+    Fit { end: try after_words(tokens, at, spelling.words), spelling }
   })
 }
 
@@ -87,7 +115,8 @@ fn spellings_by_first_word(register: Register) -> Map<Text, List<Spelling>> {
     if order.is_cancelled { continue }
     for party in order.newcomers {
       for words in spellings_of(party.person.name) {
-        spellings.get_or_insert(words[0], []).push(Spelling { words, number: party.number })
+        spelling = Spelling { words, number: party.number, entered: party.person.name }
+        spellings.get_or_insert(words[0], []).push(spelling)
       }
     }
   }

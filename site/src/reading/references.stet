@@ -14,8 +14,9 @@ import ./tokens { Tokens }
 
 // In the order that they begin. One may be inside another, as in "defendants 1 (Ram Lal) and 2".
 pub fn references_in(draft: Str, case: Case) -> List<Reference> {
-  tokens = Tokens(draft)
-  found = titled_references(tokens, case.proceeding) + named_references(tokens, case.register)
+  var tokens = Tokens(draft)
+  named = named_references(edit tokens, case.register)
+  found = titled_references(tokens, case.proceeding) + named
   found.sorted_by(reference => reference.start)
 }
 

@@ -15,6 +15,7 @@ pub data Token {
   is_lower: Bool = false,
   begins_line: Bool = false,
   closed_at: Int? = none,
+  is_in_name: Bool = false,
 }
 
 pub type Tokens { pub readonly all: List<Token> }
@@ -84,6 +85,13 @@ table plain_mark(char: Char) -> Char {
   ']'                      => ')'
   else                     => char
 }
+
+// Notes that a party's name stands here, which only the register can tell.
+pub fn Tokens.mark_name(edit self, start: Int, end: Int) {
+  for at in start..end { @all[at].is_in_name = true }
+}
+
+pub fn Tokens.is_in_name(self, at: Int) -> Bool { @all.get(at)?.is_in_name else false }
 
 // Past either end of the draft, this is empty.
 pub fn Tokens.text(self, at: Int) -> Str {

@@ -61,7 +61,12 @@ test "a list goes on after a party's own name" {
     == ["Defendant 4; remain: Defendant 7"]
 }
 
-test "but not after other words that follow the name" {
+test "a blank line after a name or a remark of one word doesn't hide the rest" {
+  said = each(", Kamala Deshmukh,", " (served)", ", Kamala Deshmukh (served),")
+  expect points("Defendants 3{said}\n\nto 6 shall pay.")[0].contains("Defendant 4, Defendant 5")
+}
+
+test "a list doesn't go on after other words that follow a name" {
   expect points("Defendant 3, Kamala Deshmukh shall pay in March, and 5 copies are due.").is_empty()
   expect points("Defendant 3, Kamala Deshmukh, Temple Road, 4 Cross, shall pay.").is_empty()
   expect points("Defendants 1 (through plaintiff 2, Mahadev Patil) and 3 shall pay.").is_empty()
