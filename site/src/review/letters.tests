@@ -1,5 +1,10 @@
 // Which letters after a party's number are heirs', and which are words or initials.
+import ../rules/case { Case, Proceeding }
+import ../rules/check { Concern }
+import ../rules/example { example_case }
+import ../rules/fixtures { day, defendant, entrants }
 import ./remarks { points }
+import ./review { review }
 
 const vijay = "Defendant 2(b), Defendant 2(b)(ii)"
 
@@ -30,4 +35,73 @@ test "nor is a side's initial before a party's number" {
   verb = each("shall pay", "share the well", "each pay", "may appeal")
   expect points("Defendant 2A and D 4 {verb}.") == ["Defendant 4"]
   expect points("D 3-D 6 {verb}.") == ["Defendant 4, Defendant 5; remain: defendants 3 and 6"]
+}
+
+const alphabet = "ABCDEFGHIJKLMNOPQRS"
+
+// The example, in which defendant 3 has left an heir for each of those letters.
+fn large_family(proceeding: Proceeding) -> Case {
+  var case = Case { ..example_case(), proceeding }
+  heirs = entrants(:second, List<Str>.filled(alphabet.size, "Villager"))
+  case.register.record(day("2025-02-01"), :substitution(defendant(3), none), "", heirs)
+  case
+}
+
+// Whom each reference covers, and anything else that's wrong with it.
+fn covered(draft: Str, case: Case) -> List<(List<Text>, List<Concern>)> {
+  review(case, day("2027-03-01"), draft).findings
+    .map(finding => (finding.covered.map(line => line.number.label()), finding.concerns))
+}
+
+table Between | text: Str | repeats_number: Bool {
+  range       | " to "    | false
+  joined      | " and "   | false
+  comma       | ", "      | false
+  slash       | "/"       | false
+  spaced      | " / "     | false
+  whole       | " & "     | true
+  slashed     | "/"       | true
+}
+
+// How many letters further on the next heir is.
+type Stride = Int where 1 <= it <= 3
+type Strides = List<(Between, Stride)> where it.size <= 3
+type First = Int where 0 <= it <= 4
+
+const sequels: [Str; 14] = [
+  " shall pay", " 15 days' time", " 4 more weeks", " 2 acres each", "\n5 weeks", " 1/4th share",
+  " 5,000", " 500 rupees", " 4%", " 1 last opportunity", " 4.05.2027", "/judgment debtors", ".”",
+  ".)",
+]
+
+test "heirs who are written by their letters are all taken in, whatever comes next" (
+  proceeding: Proceeding,
+  first: First,
+  strides: Strides,
+  has_hyphen: Bool,
+  is_small: Bool,
+  is_plural: Bool,
+) {
+  stem = if has_hyphen { "3-" } else { "3" }
+  var written = "{stem}{alphabet[first..first + 1]}", chosen: List<Int> = [first]
+  for at, (between, stride) in strides {
+    last = chosen[chosen.size - 1]
+
+    // A range has only two ends, and "I" and "L" are Roman numerals too.
+    if between == :range and at > 0 and strides[at - 1].0 == :range { break }
+    if alphabet[last + stride] is 'I' | 'L' { break }
+    lead = if between.repeats_number { stem } else { "" }
+    written.add("{between.text}{lead}{alphabet[last + stride..last + stride + 1]}")
+    for place in last + 1..=last + stride {
+      if between == :range or place == last + stride { chosen.push(place) }
+    }
+  }
+
+  case = large_family(proceeding)
+  title = "{proceeding.second}{if is_plural { "s" } else { "" }}"
+  labels = chosen.map(place => "3({alphabet[place..place + 1].lower_ascii()})")
+  for sequel in sequels {
+    draft = "Give {title} {if is_small { written.lower_ascii() } else { written }}{sequel}"
+    expect (draft, covered(draft, case)) == (draft, [(labels, List<Concern>())])
+  }
 }
