@@ -182,7 +182,7 @@ guardian or a dead one, and someone who had died by the date though the order ca
 
 - A list of numbers or ordinals goes on after a comma, "and", "&", "or", "nor", "also", "so also",
   "as well as", "along with", "alongwith" and "together with". Heirs' letters may be run together,
-  as in "2(a)(b)(c)".
+  as in "2(a)(b)(c)", "2A/B" or "2A/2B".
 - A range's ends may be in different styles, as in "the 3rd defendant to No. 6".
 - A list or a range goes on after remarks in brackets, which may be of any length and have brackets
   of their own, as in "3 (guardian of 2(c)) to 6". A reference inside one is checked by itself.
@@ -208,6 +208,9 @@ guardian or a dead one, and someone who had died by the date though the order ca
   the heading, and is found by the part before those words. "Pasting a list" has them all. It's
   also found without a number, a common honorific or a bracket before it, without "c/o", "through",
   "since" or a spaced dash after it, and by any alias. "Sita, Ram" is read as one person and as two.
+- A figure may follow an heir's letter, as in "2A to C 15 days". But in "2A and D 4", a side's
+  initial begins a party's number unless the figure reads as a quantity, and "D 4 copies" is read
+  in both ways. "B-15" and "s/o" aren't heirs.
 - A dash after an heir's letter begins a range, as in "2-A – 2-C" or "2A-4". If the letter repeats
   the list's own initial, as in "A2-A-4", it's read as appellants 2 to 4, which takes in more.
 - "The defendants" includes the whole side, so it gets a milder flag once anyone on it is gone. So
@@ -230,6 +233,7 @@ partly read can have a green mark on that part. It still doesn't follow:
 - a word that's split at a line's end or run into the next, as in "DefendantNo.4", or the short
   forms "d-4", "d.4", "Ds 3 to 6" and "D.No.4";
 - a quantity that isn't among the words it knows, so "the defendants one room" is defendant 1;
+- a bare "A" or "I" that's an heir's, as in "defendants 2A to I";
 - a list after a remark in small letters with no brackets, as in "defendants 1, s/o Ram, and 4";
 - a range with a bare name between two titles, as in "defendant 3 Devi Bai to defendant 6";
 - a party who could be one more exhibit, as in "give Ex. D1 to D5" or "Exs. P1 and P2, D4 has

@@ -72,6 +72,26 @@ pub fn is_count(tokens: Tokens, at: Int, next: Int) -> Bool {
     or is_paragraph_number(tokens, at)
 }
 
+// Whether the figure here reads as a quantity, as in "15 days" or "2 copies". "4 share the well"
+// doesn't.
+pub fn is_quantity(tokens: Tokens, at: Int) -> Bool {
+  if not tokens.has_shape(at, :figure) or is_paragraph_number(tokens, at) { return false }
+  is_measure(tokens, at)
+    or (is_count(tokens, at, at + 1)
+      and ordinal(tokens, at) is none
+      and not tokens.is_any(at + 1, ["share", "per", "each", "other", "others"]))
+}
+
+const measures: [Str; 8] = ["day", "days", "week", "weeks", "month", "months", "acre", "acres"]
+
+// Whether it can't be a party's number, as it could in "give D 4 copies".
+pub fn is_measure(tokens: Tokens, at: Int) -> Bool {
+  tokens.has_shape(at, :figure)
+    and (is_date_or_amount(tokens, at)
+      or (tokens.text(at + 1) == "/" and ordinal(tokens, at + 2) is not none)
+      or tokens.is_any(tokens.skip(at + 1, ["more", "further", "clear"]), measures))
+}
+
 // The "sixth" of "one-sixth", or the "fifths" of "two fifths".
 fn is_denominator(tokens: Tokens, at: Int) -> Bool {
   singular = Tokens(tokens.text(at).trim_suffix("s"))

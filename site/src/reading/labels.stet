@@ -1,5 +1,6 @@
 // Reads one party's number. Each reader returns the position after it too.
 import ../rules/number { Number, Place, Side, Span, place_label }
+import ./amounts { is_quantity }
 import ./joiners { joiner_at }
 import ./numerals { cardinal, is_paragraph_number, ordinal }
 import ./tokens { Tokens }
@@ -63,18 +64,35 @@ fn place_at(tokens: Tokens, at: Int, depth: Size) -> (Place, Int)? {
   label_at = tokens.skip(at, ["/", "-"])
   if not tokens.is_attached(at) or not tokens.is_attached(label_at) { return none }
 
-  // "2-5" is a range, and in "D2-D5" or "D2/D5" the letter begins another number.
+  // "2-5" is a range, and in "D2-D5" or "D2/D5" the letter begins another number. So does the
+  // second figure of "2A/2B".
   if tokens.has_shape(label_at, :figure) and mark != "/" { return none }
+  if mark == "/" and not tokens.has_shape(at - 1, :figure) and is_lettered(tokens, label_at) {
+    return none
+  }
+
   begins_range = depth == 0 and mark == "-" and is_heir_before_dash(tokens, label_at)
-  if label_at > at and is_initial(tokens, label_at) and not begins_range { return none }
+  if label_at > at and is_other_letter(tokens, label_at) and not begins_range { return none }
   (try read_place(tokens.text(label_at), depth), label_at + 1)
 }
 
 // The first "A" of "2-A – 2-C" or "2-A-4". The second "D" of "D-2-D-5" only repeats the first.
 fn is_heir_before_dash(tokens: Tokens, at: Int) -> Bool {
+  tokens.text(at + 1) == "-" and not (repeats_initial(tokens, at) and tokens.is_attached(at + 1))
+}
+
+fn repeats_initial(tokens: Tokens, at: Int) -> Bool {
   initial_at = if tokens.is_any(at - 3, ["-", "."]) { at - 4 } else { at - 3 }
-  is_repeated = tokens.text(initial_at) == tokens.text(at) and tokens.is_attached(at + 1)
-  tokens.text(at + 1) == "-" and not is_repeated
+  tokens.text(initial_at) == tokens.text(at)
+}
+
+// Whether the figure here has an heir's letter, as in "2B", "2-B" or "2(b)".
+pub fn is_lettered(tokens: Tokens, at: Int) -> Bool {
+  letter_at = tokens.skip(at + 1, ["-", "("])
+  tokens.has_shape(at, :figure)
+    and tokens.has_shape(letter_at, :word)
+    and tokens.is_attached(letter_at)
+    and read_place(tokens.text(letter_at), 0) is not none
 }
 
 fn bracketed_place(tokens: Tokens, at: Int, depth: Size) -> (Place, Int)? {
@@ -82,13 +100,35 @@ fn bracketed_place(tokens: Tokens, at: Int, depth: Size) -> (Place, Int)? {
   (try read_place(tokens.text(at + 1), depth), at + 3)
 }
 
-// The "c" of "2a to c". An "a" or an "I" there is an ordinary word.
+// The "c" of "2a to c". An "a" or an "I" there is an ordinary word, but not in "2B/A".
 fn bare_place(tokens: Tokens, at: Int, depth: Size) -> (Place, Int)? {
-  if not tokens.has_shape(at, :word) or tokens.is_any(at, ["a", "i"]) or is_initial(tokens, at) {
-    return none
+  is_slashed = tokens.text(at - 1) == "/" and tokens.is_attached(at)
+  is_word = tokens.is_any(at, ["a", "i"]) and not is_slashed
+  if not tokens.has_shape(at, :word) or is_word or is_other_letter(tokens, at) { return none }
+  (try read_place(tokens.text(at), depth), at + 1)
+}
+
+const slashed_words: [Str; 14] = [
+  "s / o", "d / o", "w / o", "r / o", "c / o", "h / o", "f / o", "m / o", "m / s", "u / s", "r / w",
+  "a / w", "l / r", "l / rs",
+]
+
+// Whether a letter that stands where an heir's could is the start of something else. An heir's may
+// have a figure or a slash after it too, as in "2A to C 15 days" or "2A/B/C".
+fn is_other_letter(tokens: Tokens, at: Int) -> Bool {
+  if not is_initial(tokens, at) { return false }
+  figure_at = tokens.skip(at + 1, ["-"])
+  if tokens.has_shape(figure_at, :figure) {
+    if tokens.is_attached(at + 1) and tokens.is_attached(figure_at) { return true }
+
+    // "D 4" is a party. "A" is the commonest heir, so it's only an appellant's in "A 2-A 4".
+    is_short_form = tokens.is_any(at, ["d", "p", "r"]) or repeats_initial(tokens, at)
+    return is_short_form and not is_quantity(tokens, figure_at)
   }
 
-  (try read_place(tokens.text(at), depth), at + 1)
+  if tokens.text(at + 1) != "/" { return not tokens.has_shape(at + 2, :mark) }
+  tokens.after_any(at, slashed_words) is not none
+    or (tokens.has_shape(at + 2, :figure) and not is_lettered(tokens, at + 2))
 }
 
 // Whether the letter only begins something, such as "D-5", "P.W.1", "P. W. 1" or "s/o".

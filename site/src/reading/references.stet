@@ -2,7 +2,7 @@
 import ../rules/case { Case, Proceeding }
 import ../rules/number { Side, Span }
 import ../rules/reference { Form, Reference }
-import ./amounts { is_count }
+import ./amounts { is_count, is_measure }
 import ./initials { after_exhibits, short_form_at }
 import ./joiners { after_marker, joiner_at, joiners_from }
 import ./labels { number_at }
@@ -42,6 +42,7 @@ fn titled_references(tokens: Tokens, proceeding: Proceeding) -> List<Reference> 
     }
 
     if not (mentions.last() is some(last) and is_in_number(tokens, at, last))
+        and not is_last_heir(tokens, at, mentions)
         and (mention_at(tokens, at, proceeding) else loose_mention(tokens, at, mentions))
           is some(mention)
         and not title_ends.has(mention.title_end) {
@@ -76,6 +77,11 @@ fn is_heirs_letter(tokens: Tokens, at: Int) -> Bool {
     and tokens.has_shape(joined_at - 1, :figure)
     and tokens.is_attached(joined_at)
     and tokens.is_attached(at)
+}
+
+// Nor is the "A 15" of "respondent 2-A 15 days".
+fn is_last_heir(tokens: Tokens, at: Int, mentions: [Mention]) -> Bool {
+  is_measure(tokens, at + 1) and mentions.any(mention => mention.next == at + 1)
 }
 
 // "D2 to D5" and "the 2nd defendant to the 5th defendant" are each one range. So is "sold by D2 to

@@ -2,11 +2,13 @@
 // ways, it takes the one that covers more parties, since a needless flag costs less than a missed
 // one.
 import ../rules/number { Number, Side, Span, last_place }
-import ./amounts { after_count, after_thousands, is_date_or_amount }
+import ./amounts { after_count, after_thousands, is_date_or_amount, is_quantity }
 import ./joiners {
   Joiner, after_marker, broken_joiner_at, is_part_of_name, joiner_at, joiners_from, resumptions,
 }
-import ./labels { is_citation, is_initial, later_number, number_at, ordinal_number, range_of_heirs }
+import ./labels {
+  is_citation, is_initial, is_lettered, later_number, number_at, ordinal_number, range_of_heirs,
+}
 import ./numerals {
   cardinal, is_joined_to_figure, is_longer_figure, is_paragraph_number, is_roman, is_unit, ordinal,
 }
@@ -78,14 +80,11 @@ fn Listing.take_range_of_heirs(edit self, tokens: Tokens) {
   @next = next
 }
 
-// Takes in the end of a range or another item, if one follows `at`. After a plural title, a comma
-// may have been left out, and so it may between heirs, as in "2(a)(b)". After a singular title,
-// "3, 5 acres" is one party and an area.
+// Takes in the end of a range or another item, if one follows `at`. After a singular title, "3, 5
+// acres" is one party and an area.
 fn Listing.take_number(edit self, tokens: Tokens, at: Int, is_plural: Bool) -> Bool {
-  letter_at = tokens.skip(at, ["/"])
-  is_run_on = (is_plural and tokens.has_shape(at, :figure)) or tokens.text(letter_at) == "("
-  joiner = if is_run_on and at == @next {
-    Joiner { is_range: false, next: letter_at }
+  joiner = if at == @next and @runs_on(tokens, is_plural) {
+    Joiner { is_range: false, next: tokens.skip(at, ["/"]) }
   } else {
     joiner_at(tokens, at) else return false
   }
@@ -112,6 +111,20 @@ fn Listing.take_number(edit self, tokens: Tokens, at: Int, is_plural: Bool) -> B
 
   @join(joiner, number, after_ending(tokens, next))
   true
+}
+
+// Whether an item may come next with no joiner. After a plural title, a comma may have been left
+// out, and so it may between heirs, as in "2(a)(b)" or "2A/B".
+fn Listing.runs_on(self, tokens: Tokens, is_plural: Bool) -> Bool {
+  is_heir = not @last().to.branch.is_empty()
+  if tokens.has_shape(@next, :figure) {
+    is_after_letter = is_heir and tokens.has_shape(@next - 1, :word)
+    return is_plural and not (is_after_letter and is_quantity(tokens, @next))
+  }
+
+  at = tokens.skip(@next, ["/"])
+  tokens.text(at) == "("
+    or (is_heir and at > @next and (tokens.has_shape(at, :word) or is_lettered(tokens, at)))
 }
 
 // The number that a joiner leads to, between its start and the position after it. A range may end

@@ -37,6 +37,13 @@ test "nor is a side's initial before a party's number" {
   expect points("D 3-D 6 {verb}.") == ["Defendant 4, Defendant 5; remain: defendants 3 and 6"]
 }
 
+test "a letter that may be either is read in both ways" {
+  found = points("Give defendants 2A and D 4 {each("copies", "rupees 500", "half the land")}.")
+  expect found == ["There is no defendant 2(d) in this case.", "Defendant 4"]
+  expect points("Give defendants 2A to C 4 copies.")
+    == ["{vijay}; remain: defendants 2(a), 2(b)(i), 2(b)(ii) and 2(c)"]
+}
+
 const alphabet = "ABCDEFGHIJKLMNOPQRS"
 
 // The example, in which defendant 3 has left an heir for each of those letters.
@@ -68,9 +75,9 @@ type Stride = Int where 1 <= it <= 3
 type Strides = List<(Between, Stride)> where it.size <= 3
 type First = Int where 0 <= it <= 4
 
-const sequels: [Str; 14] = [
+const sequels: [Str; 13] = [
   " shall pay", " 15 days' time", " 4 more weeks", " 2 acres each", "\n5 weeks", " 1/4th share",
-  " 5,000", " 500 rupees", " 4%", " 1 last opportunity", " 4.05.2027", "/judgment debtors", ".”",
+  " 5,000", " 500 rupees", " 4%", " 4.05.2027", "/judgment debtors", ".”",
   ".)",
 ]
 
