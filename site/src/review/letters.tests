@@ -44,6 +44,33 @@ test "a letter that may be either is read in both ways" {
     == ["{vijay}; remain: defendants 2(a), 2(b)(i), 2(b)(ii) and 2(c)"]
 }
 
+fn sentences(draft: Str) -> List<List<Text>> {
+  review(example_case(), day("2027-03-01"), draft).points.map(point => point.reasons)
+}
+
+test "after a long dash, “a” and a word are English" {
+  draft = each("Defendant No.2—a farmer—shall pay.", "D2—a farmer—shall pay.")
+  expect sentences(draft) == sentences("Defendant No.2 shall pay.")
+  expect points("Plaintiff No.1–a widow–is heard.")
+    == ["Plaintiff 1; remain: Plaintiffs 1(a) and 1(b)"]
+  expect points("Defendant No.3—a sister—shall pay.").is_empty()
+}
+
+test "but it's an heir after a hyphen, as a capital, or if the list goes on" {
+  draft = each(
+    "Defendant No.2-a shall pay.",
+    "Defendant No.2–A shall pay.",
+    "Serve defendant 2–a.",
+    "Serve defendant 2–a\n\nCosts are reserved.",
+    "Give defendant 2–a 15 days' time.",
+  )
+  expect points(draft).is_empty()
+  expect points("Defendants 2–a and 4 shall pay.") == ["Defendant 4; remain: Defendant 2(a)"]
+  expect points("Defendants 2–a to 4 shall pay.") == [
+    "Defendant 2(b), Defendant 4, Defendant 2(b)(ii); remain: Defendants 2(a), 2(b)(i), 2(b)(ii), 2(c) and 3",
+  ]
+}
+
 const alphabet = "ABCDEFGHIJKLMNOPQRS"
 
 // The example, in which defendant 3 has left an heir for each of those letters.
