@@ -3,7 +3,8 @@ import ../rules/case { Case, Proceeding }
 import ../rules/check { Concern }
 import ../rules/example { example_case }
 import ../rules/fixtures { day, defendant, entrants }
-import ./remarks { points }
+import ./drafts { Link, Party }
+import ./remarks { expect_read_past, points }
 import ./review { review }
 
 const vijay = "Defendant 2(b), Defendant 2(b)(ii)"
@@ -137,5 +138,58 @@ test "heirs who are written by their letters are all taken in, whatever comes ne
   for sequel in sequels {
     draft = "Give {title} {if is_small { written.lower_ascii() } else { written }}{sequel}"
     expect (draft, covered(draft, case)) == (draft, [(labels, List<Concern>())])
+  }
+}
+
+table Dash | text: Str {
+  em       | "—"
+  en       | "–"
+}
+
+// Some begin as a joiner, a number or a quantity does.
+const descriptions: [Str; 11] = [
+  " farmer", " Hindu widow", "\nfarmer", "\n\nfarmer", " “purchaser”", " to-be-examined witness",
+  " through and through farmer", " one-time tenant", " 60-year-old farmer", " 3 months old child",
+  " 50% partner",
+]
+
+test "words between long dashes that begin with “a” leave a reference as it was" (
+  party: Party,
+  dash: Dash,
+  link: Link,
+  other: Party,
+) {
+  for description in descriptions {
+    said = "{dash.text}a{description}{dash.text}"
+    for title in ["Defendant No.", "defendants ", "D", "D-", "Plaintiff "] {
+      draft = "{title}{party.figure}{said}shall pay."
+      expect (draft, covered(draft, example_case()))
+        == (draft, covered("{title}{party.figure} shall pay.", example_case()))
+    }
+
+    expect_read_past(said, link, other)
+  }
+}
+
+test "wherever a list goes on from it, “2–a” is read as 2(a) is" (
+  dash: Dash,
+  link: Link,
+  to: Party,
+) {
+  var endings: List<Text> = [" onwards", " et seq", " et al.", " and all others", " and ___"]
+  for joiner in [link.text, " to ", " up to ", " and\n\n"] {
+    for next in ["", "No.", "D", "defendant ", "the plaintiff ", "2–a, "] {
+      endings.push("{joiner}{next}{to.figure}")
+    }
+
+    for next in [to.word, "c", "(c)", "Anil Patil", "the {to.ordinal} defendant"] {
+      endings.push("{joiner}{next}")
+    }
+  }
+
+  for ending in endings {
+    draft = "Defendants 2{dash.text}a{ending} shall pay."
+    expect (draft, covered(draft, example_case()))
+      == (draft, covered("Defendants 2(a){ending} shall pay.", example_case()))
   }
 }

@@ -102,7 +102,7 @@ fn is_read_as(words: Str, parties: [Party], case: Case) -> Bool {
     and is_about(found[found.size - 1], [:shankar])
 }
 
-fn expect_read_past(said: Str, link: Link, other: Party, case: Case = example_case()) {
+pub fn expect_read_past(said: Str, link: Link, other: Party, case: Case = example_case()) {
   for (words, parties) in sequels(said, link, other) {
     expect (words, is_read_as(words, parties, case)) == (words, true)
   }
