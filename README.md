@@ -211,6 +211,10 @@ guardian or a dead one, and someone who had died by the date though the order ca
 - A figure may follow an heir's letter, as in "2A to C 15 days". But in "2A and D 4", a side's
   initial begins a party's number unless the figure reads as a quantity, and "D 4 copies" is read
   in both ways. "B-15" and "s/o" aren't heirs.
+- After a long dash (— or –), a small "a" with a space and a word after it is the English word, unless
+  that word goes on with a list or range. So "2—a farmer—" and "2—a 60-year-old" are defendant 2,
+  and so is "2–a shall pay". A list goes on after the remark's closing dash. **A hyphen still gives
+  the heir, so "2-a farmer" passes as 2(a),** and so does a capital, as in "2—A farmer".
 - A dash after an heir's letter begins a range, as in "2-A – 2-C" or "2A-4". If the letter repeats
   the list's own initial, as in "A2-A-4", it's read as appellants 2 to 4, which takes in more.
 - "The defendants" includes the whole side, so it gets a milder flag once anyone on it is gone. So

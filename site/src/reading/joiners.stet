@@ -1,4 +1,5 @@
 // The words that come between and around the numbers of a list.
+import ./article { is_article }
 import ./labels { is_heir_label }
 import ./tokens { Tokens }
 
@@ -57,9 +58,10 @@ fn is_joining(word: Str) -> Bool {
   lists.any(phrases => phrases.any(phrase => phrase.words().any(part => part == word)))
 }
 
-// The position after "the", "No.", a word of a party's name, or any brackets but an heir's "(b)".
+// The position after "the", "No.", a word of a party's name, or a remark. An heir's "(b)" is none.
 fn after_padding(tokens: Tokens, at: Int) -> Int? {
   if tokens.is_in_name(at) { return at + 1 }
+  if is_article(tokens, at) { return after_dashes(tokens, at - 1) }
   is_label = tokens.text(at + 2) == ")" and is_heir_label(tokens.text(at + 1))
   if tokens.text(at) == "(" and not is_label { return after_brackets(tokens, at) }
   next = after_marker(tokens, tokens.skip(at, ["the"]))
@@ -93,6 +95,7 @@ pub fn resumptions(tokens: Tokens, at: Int) -> List<Int> {
 // address or a clause, unless they're a party's.
 fn after_aside(tokens: Tokens, at: Int, is_first: Bool) -> Int? {
   if after_brackets(tokens, tokens.skip(at, [","])) is some(next) { return next }
+  if is_article(tokens, at + 1) { return after_dashes(tokens, at) }
   start = if is_first or tokens.is_in_name(at + 1) { tokens.skip(at, [",", "-"]) } else { at }
   var next = start
   while tokens.is_in_name(next) or is_part_of_name(tokens, next) {
@@ -122,12 +125,22 @@ fn closes_label(tokens: Tokens, at: Int) -> Bool {
   begins_clause and is_heir_label(tokens.text(at - 1)) and joiner_at(tokens, at + 1) is none
 }
 
+// The position after the long dash that closes a remark such as "—a farmer—", in the same paragraph.
+fn after_dashes(tokens: Tokens, at: Int) -> Int? {
+  for next in at + 1..tokens.all.size {
+    if tokens.text(next - 1) == "." and tokens.has_shape(next, :blank_line) { break }
+    if tokens.is_long_dash(next) and not tokens.has_shape(next + 1, :figure) { return next + 1 }
+  }
+
+  none
+}
+
 // The joiner here, and those after remarks that are set off, as in "3rd (since served) to 6th".
 pub fn joiners_from(tokens: Tokens, at: Int) -> List<Joiner> {
   var found = List<Joiner>(), has_comma = false
   for end in resumptions(tokens, at) {
     is_comma = tokens.text(end) == ","
-    is_set_off = end == at or tokens.is_any(end - 1, [")", "herein"]) or (has_comma and is_comma)
+    is_set_off = end == at or tokens.is_any(end - 1, [")", "-", "herein"]) or (has_comma and is_comma)
     if is_set_off and joiner_at(tokens, end) is some(joiner) { found.push(joiner) }
     has_comma = has_comma or is_comma
   }

@@ -1,6 +1,7 @@
 // Reads one party's number. Each reader returns the position after it too.
 import ../rules/number { Number, Place, Side, Span, place_label }
 import ./amounts { is_quantity }
+import ./article { is_article }
 import ./joiners { joiner_at }
 import ./numerals { cardinal, is_paragraph_number, ordinal }
 import ./tokens { Tokens }
@@ -63,6 +64,7 @@ fn place_at(tokens: Tokens, at: Int, depth: Size) -> (Place, Int)? {
   mark = tokens.text(at)
   label_at = tokens.skip(at, ["/", "-"])
   if not tokens.is_attached(at) or not tokens.is_attached(label_at) { return none }
+  if is_article(tokens, label_at) { return none }
 
   // "2-5" is a range, and in "D2-D5" or "D2/D5" the letter begins another number. So does the
   // second figure of "2A/2B".

@@ -170,7 +170,7 @@ const qualifiers: [Str; 8] = [
 ]
 
 // The position after "and others", "& Anr." or "along with the two others", if that comes next.
-fn after_others(tokens: Tokens, at: Int) -> Int? {
+pub fn after_others(tokens: Tokens, at: Int) -> Int? {
   if tokens.after(tokens.skip(at, [","]), "et al") is some(next) { return next }
   joiner = try joiner_at(tokens, at)
   if joiner.is_range or not joiner.is_worded(tokens) { return none }
@@ -189,7 +189,7 @@ fn after_others(tokens: Tokens, at: Int) -> Int? {
   if others_at > joiner.next { tokens.after_any(others_at, ["others", "ors"]) } else { none }
 }
 
-const open_endings: [Str; 3] = ["onwards", "onward", "et seq"]
+pub const open_endings: [Str; 3] = ["onwards", "onward", "et seq"]
 
 fn Listing.take_ending(edit self, tokens: Tokens, side: Side) {
   starts = resumptions(tokens, @next).map(at => tokens.skip(at, [","]))

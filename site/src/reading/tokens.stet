@@ -13,6 +13,7 @@ pub data Token {
   start: Size,
   end: Size,
   is_lower: Bool = false,
+  is_long_dash: Bool = false,
   begins_line: Bool = false,
   closed_at: Int? = none,
   is_in_name: Bool = false,
@@ -74,7 +75,7 @@ fn token_for(char: Char, start: Size, end: Size) -> Token {
   }
 
   mark = if unicode.category(char) == :dash_punctuation { '-' } else { plain_mark(char) }
-  Token { shape: :mark, text: "{mark}", start, end }
+  Token { shape: :mark, text: "{mark}", start, end, is_long_dash: char is '—' | '–' }
 }
 
 // Word processors swap these marks for others as people type.
@@ -105,6 +106,10 @@ pub fn Tokens.is_any(self, at: Int, texts: [Str]) -> Bool { texts.has(@text(at))
 pub fn Tokens.is_capitalized(self, at: Int) -> Bool {
   @has_shape(at, :word) and not @all[at].is_lower
 }
+
+pub fn Tokens.is_small(self, at: Int) -> Bool { @all.get(at)?.is_lower else false }
+
+pub fn Tokens.is_long_dash(self, at: Int) -> Bool { @all.get(at)?.is_long_dash else false }
 
 // Whether there's no space between this token and the one before it.
 pub fn Tokens.is_attached(self, at: Int) -> Bool {

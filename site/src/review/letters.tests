@@ -147,28 +147,35 @@ table Dash | text: Str {
 }
 
 // Some begin as a joiner, a number or a quantity does.
-const descriptions: [Str; 11] = [
-  " farmer", " Hindu widow", "\nfarmer", "\n\nfarmer", " “purchaser”", " to-be-examined witness",
-  " through and through farmer", " one-time tenant", " 60-year-old farmer", " 3 months old child",
-  " 50% partner",
-]
+table Description | text: Str {
+  plain           | " farmer"
+  capital         | " Hindu widow"
+  wrapped         | "\nfarmer"
+  spaced          | "\n\nfarmer"
+  quoted          | " “purchaser”"
+  hyphened        | " to-be-examined witness"
+  joined          | " through and through farmer"
+  counted         | " one-time tenant"
+  aged            | " 60-year-old farmer"
+  young           | " 3 months old child"
+  sharing         | " 50% partner"
+}
 
 test "words between long dashes that begin with “a” leave a reference as it was" (
   party: Party,
   dash: Dash,
+  description: Description,
   link: Link,
   other: Party,
 ) {
-  for description in descriptions {
-    said = "{dash.text}a{description}{dash.text}"
-    for title in ["Defendant No.", "defendants ", "D", "D-", "Plaintiff "] {
-      draft = "{title}{party.figure}{said}shall pay."
-      expect (draft, covered(draft, example_case()))
-        == (draft, covered("{title}{party.figure} shall pay.", example_case()))
-    }
-
-    expect_read_past(said, link, other)
+  said = "{dash.text}a{description.text}{dash.text}"
+  for title in ["Defendant No.", "defendants ", "D", "D-", "Plaintiff "] {
+    draft = "{title}{party.figure}{said}shall pay."
+    expect (draft, covered(draft, example_case()))
+      == (draft, covered("{title}{party.figure} shall pay.", example_case()))
   }
+
+  expect_read_past(said, link, other)
 }
 
 test "wherever a list goes on from it, “2–a” is read as 2(a) is" (
