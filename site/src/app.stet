@@ -30,6 +30,9 @@ claim never uses desk.change except [
   orders.delete,
 ]
 
+// Undo and Redo never change a case without a message.
+claim before desk.put_back(_) { toasts.show called }
+
 // No order is deleted until the typist has said yes.
 claim before orders.delete(_) { dialog.confirm returned true }
 claim never uses deletion.delete_order except [orders.delete]

@@ -125,7 +125,8 @@ fn closes_label(tokens: Tokens, at: Int) -> Bool {
   begins_clause and is_heir_label(tokens.text(at - 1)) and joiner_at(tokens, at + 1) is none
 }
 
-// The position after the long dash that closes a remark such as "—a farmer—", in the same paragraph.
+// The position after the long dash that closes a remark such as "—a farmer—", in the same
+// paragraph.
 fn after_dashes(tokens: Tokens, at: Int) -> Int? {
   for next in at + 1..tokens.all.size {
     if tokens.text(next - 1) == "." and tokens.has_shape(next, :blank_line) { break }
@@ -140,7 +141,8 @@ pub fn joiners_from(tokens: Tokens, at: Int) -> List<Joiner> {
   var found = List<Joiner>(), has_comma = false
   for end in resumptions(tokens, at) {
     is_comma = tokens.text(end) == ","
-    is_set_off = end == at or tokens.is_any(end - 1, [")", "-", "herein"]) or (has_comma and is_comma)
+    is_set_off =
+      end == at or tokens.is_any(end - 1, [")", "-", "herein"]) or (has_comma and is_comma)
     if is_set_off and joiner_at(tokens, end) is some(joiner) { found.push(joiner) }
     has_comma = has_comma or is_comma
   }

@@ -45,6 +45,7 @@ pub fn named_references(edit tokens: Tokens, register: Register) -> List<Referen
         form: :named,
         spans: meant.map(fit => Span.only(fit.spelling.number)),
       })
+
       end = meant.filter_map(fit => after_entered(tokens, at, fit.spelling.entered)).max()
       tokens.mark_name(before_honorifics(tokens, at), max(longest, end else longest))
     }

@@ -5,8 +5,8 @@ import unicode
 pub type Shape = word | figure | mark | blank_line
 
 // `text` is in lower case, with any kind of dash as "-" and any script's digits in ASCII. Its
-// letters are taken apart, so that a PDF's ligature "ﬁ" is "fi". An opening bracket's `closed_at` is
-// the position of the bracket that matches it.
+// letters are taken apart, so that a PDF's ligature "ﬁ" is "fi". An opening bracket's `closed_at`
+// is the position of the bracket that matches it.
 pub data Token {
   shape: Shape,
   text: Text,
