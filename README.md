@@ -40,7 +40,7 @@ only tested:**
 - finding the references in a draft, and reading their numbers;
 - what the page draws, prints, copies and downloads, and how it writes a number or a date;
 - the words of questions, refusals and points, unless a rule says otherwise;
-- saving, backups, Undo and Redo;
+- saving, backups, and what Undo and Redo put back;
 - that no draft or case makes the page hang, or stop with an error.
 
 **A number is never reused.** This is proved:
@@ -57,6 +57,12 @@ changes. A saved case or a backup that gives a number twice, or gives a retired 
 Two things do free numbers, so that a typing slip can be put right. The original list can be retyped
 until the first order is recorded. And Undo goes back to before an entry was typed. Both are only
 tested. **Undo is lost** when you reload or open another case, or when another tab changes any case.
+**A number then stays used up,** even if its order is cancelled and deleted.
+
+**Undo and Redo never change a case without saying so,** on any screen, and they leave the draft
+alone. The message says which was done, and gives the caption and date of the order or the filing.
+After Undo, it says that Redo brings the change back. It's proved that they show a message whenever
+they put a case back. Its words are only tested.
 
 **Only a cancelled order is ever deleted, and only the one that you said yes to.** The question
 gives its caption, date and summary. The order leaves the list, the count under Cases and later

@@ -3,7 +3,7 @@ import ./rules/example { example_case }
 import ./rules/fixtures { defendant }
 import ./steps {
   add_defendant, ask_to_delete, cancel, cancel_and_delete, close_yusuf, correct, defendants,
-  outstanding, represent_parvati, start_case,
+  messages, outstanding, represent_parvati, start_case,
 }
 
 with test_tabs
@@ -155,7 +155,11 @@ test "after any change, the page says to back up just if a reload would lose it,
   wait(1m)
   tab.set_storage_full(is_full)
   make(tab, change)
-  promises = tab.count(css(".toast"))
+
+  // Undo says what it did even then, which isn't to call it saved.
+  undone = "“Party added”, 01.01.2026, was undone. Redo brings it back."
+  expect messages(tab).has(undone) == (change == :undo)
+  promises = messages(tab).count(said => said != undone)
   wait(1m)
   (is_warned, shown) = (is_told_to_back_up(tab), work(tab))
   tab.reload()

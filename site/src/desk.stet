@@ -3,11 +3,13 @@ import json { Json }
 import storage
 import extra/undo
 import widgets/dialog
+import widgets/toasts
 import ./calendar
 import ./forms/people { Problem }
 import ./forms/refusals { changed_elsewhere }
 import ./forms/renaming { Renaming, Unconfirmed, amend }
 import ./rules/case { Case }
+import ./rules/changes { redone, undone }
 import ./rules/example { example_case }
 
 pub const example_id = 1
@@ -98,14 +100,23 @@ fn commit(make_change: pure fn(edit Case) fails Problem, confirmed: [Renaming]) 
   if before != @case { @history.record(before) }
 }
 
+// Long enough to read a change that wasn't expected.
+const message_time = 10s
+
 pub fn undo_change() {
-  var restored = copy (@case else return)
-  if @history.undo(edit restored) { put_back(restored) }
+  current = @case else return
+  var restored = copy current
+  if not @history.undo(edit restored) { return }
+  toasts.show(undone(restored, current), duration: message_time)
+  put_back(restored)
 }
 
 pub fn redo_change() {
-  var restored = copy (@case else return)
-  if @history.redo(edit restored) { put_back(restored) }
+  current = @case else return
+  var restored = copy current
+  if not @history.redo(edit restored) { return }
+  toasts.show(redone(current, restored), duration: message_time)
+  put_back(restored)
 }
 
 fn put_back(restored: Case) {

@@ -55,6 +55,11 @@ pub fn cancel_and_delete(tab: BrowserTab, order: Str) {
   tab.click("Delete")
 }
 
+// Each toast's words, without its button to dismiss it.
+pub fn messages(tab: BrowserTab) -> List<Text> {
+  tab.texts(css(".toast")).map(said => copy said.trim_suffix(" ×"))
+}
+
 pub fn problem(tab: BrowserTab) -> Text { tab.texts(css("form [role=alert]")).join("") }
 
 // Asha against Bhim and Chandan, filed in 2010.

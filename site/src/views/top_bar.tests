@@ -1,6 +1,6 @@
 // Undo and Redo say what they did.
-import test_tabs { BrowserTab, css, open_tab, wait }
-import ../steps { begin_order, cancel, cancel_and_delete, correct, marked }
+import test_tabs { BrowserTab, open_tab, wait }
+import ../steps { begin_order, cancel, cancel_and_delete, correct, marked, messages }
 
 with test_tabs
 
@@ -10,7 +10,7 @@ const striking = "Party struck out, 19.11.2008"
 fn said_on(tab: BrowserTab, button: Str) -> List<Text> {
   wait(1m)
   tab.click(button)
-  tab.texts(css(".toast"))
+  messages(tab)
 }
 
 test "Undo after clearing a draft says which order it took out, and leaves the draft alone" {
