@@ -1,0 +1,87 @@
+// A date of death that differs from another order's is only saved after a yes.
+import test_tabs { BrowserTab, css, open_tab }
+import ../steps { begin_order, cancel, correct, defendants, problem }
+
+with test_tabs
+
+const died_on = "Date of death (optional)"
+const death = "Death recorded, 11.03.2024"
+const substitution = "Heirs substituted, 01.02.2025"
+
+fn question(tab: BrowserTab) -> List<Text> { tab.texts(css("dialog.confirm p")) }
+
+// The first remark on defendant 5.
+fn remark(tab: BrowserTab) -> Text {
+  line = tab.texts(css(".side-second li")).first_where(it => it.starts_with("5. ")) else ""
+  line.cut_text("Wadgaon ").1 else ""
+}
+
+fn substitute_salma(tab: BrowserTab, date: Str) {
+  begin_order(tab, "Substitute heirs", "01.02.2025", "Yusuf")
+  tab.type(died_on, date)
+  tab.type("Name of heir 5(a)", "Salma Shaikh")
+  tab.click("Save order")
+}
+
+fn close_as_abated(tab: BrowserTab, date: Str) {
+  begin_order(tab, "Close without heirs", "01.02.2025", "Yusuf")
+  tab.type(died_on, date)
+  tab.click("Abated")
+  tab.click("Save order")
+}
+
+fn redate(tab: BrowserTab, order: Str, date: Str) {
+  correct(tab, order)
+  tab.type(died_on, date)
+  tab.click("Save order")
+}
+
+test "a second date of death is asked about, and going back saves nothing" {
+  tab = open_tab("/")
+  substitute_salma(tab, "27.01.2014")
+  expect question(tab) == [
+    "Defendant 5, Yusuf Shaikh This order gives 27.01.2014. The order dated 11.03.2024 gives 27.01.2024. A heading shows the date from the latest of them.",
+  ]
+
+  tab.click("Go back")
+  expect tab.value(died_on) == "27.01.2014" and tab.value("Name of heir 5(a)") == "Salma Shaikh"
+  expect problem(tab) == "" and tab.is_disabled("Undo")
+  other = open_tab("/")
+  other.click("Cases")
+  expect other.texts(css(".choice small"))[0].ends_with("8 orders")
+
+  tab.type(died_on, each("27.01.2024", ""))
+  tab.click("Save order")
+  expect tab.count(css("dialog")) == 0 and defendants(tab).has("5(a).")
+}
+
+test "a correction asks too, but only while it changes that date" {
+  tab = open_tab("/")
+  substitute_salma(tab, "27.01.2024")
+  redate(tab, substitution, "27.01.2014")
+  tab.click("Save this date")
+  expect remark(tab).starts_with("Died on 27.01.2014")
+
+  correct(tab, substitution)
+  tab.type("Note (optional)", "I.A. No. 40")
+  tab.click("Save order")
+  expect tab.count(css("dialog")) == 0 and tab.is_visible("I.A. No. 40")
+}
+
+test "so does a closing, unless the other order has been cancelled" {
+  (tab, is_cancelled) = (open_tab("/"), each(false, true))
+  if is_cancelled { cancel(tab, death) }
+  close_as_abated(tab, "01.01.2020")
+  expect question(tab).is_empty() == is_cancelled
+}
+
+test "restoring, Undo and Redo don't ask" {
+  tab = open_tab("/")
+  cancel(tab, death)
+  close_as_abated(tab, "01.01.2020")
+  tab.click("Change: {death}")
+  tab.click("Restore")
+  tab.click("Undo")
+  tab.click("Redo")
+  expect tab.count(css("dialog")) == 0 and tab.count(css(".cancelled")) == 0
+}
