@@ -85,3 +85,30 @@ test "restoring, Undo and Redo don't ask" {
   tab.click("Redo")
   expect tab.count(css("dialog")) == 0 and tab.count(css(".cancelled")) == 0
 }
+
+// Every way to type a date of death beside another order that may have one.
+type Way = substituting | closing | correcting_later | correcting_earlier | correcting_cancelled
+
+test "however a date of death is typed, it's saved unasked just if no order in force gives another" {
+  set_time_limit(120s)
+  (way, typed) = (each(Way.all), each("27.01.2024", "27.01.2014", "28.01.2024", ""))
+  tab = open_tab("/")
+  if way is not :substituting | :closing { substitute_salma(tab, "27.01.2024") }
+  if way == :correcting_cancelled { cancel(tab, substitution) }
+  before = remark(tab)
+  match way {
+    :substituting => substitute_salma(tab, typed)
+    :closing => close_as_abated(tab, typed)
+    :correcting_later | :correcting_cancelled => redate(tab, substitution, typed)
+    :correcting_earlier => redate(tab, death, typed)
+  }
+
+  if typed is "27.01.2024" | "" {
+    expect tab.count(css("dialog")) == 0
+    return
+  }
+
+  other = if way == :correcting_earlier { "01.02.2025" } else { "11.03.2024" }
+  expect question(tab).join("").contains("{typed}. The order dated {other} gives 27.01.2024.")
+  expect remark(tab) == before
+}
