@@ -84,6 +84,14 @@ the form as it was typed. Undo and Redo don't ask. It's proved that the check on
 unconfirmed change of name and nothing else, and that only a yes confirms one. That saving goes
 through that check, and that the yes is for the names that were shown, are only tested.
 
+**A second date of death isn't saved until you confirm.** Saving asks if a newly typed date of death
+differs from one in another uncancelled order about that party, and gives both dates and that
+order's. Going back saves nothing and keeps the form. After a yes, a heading shows the date from
+its latest order that gives one. Restoring, Undo and Redo don't ask, but correcting the date in a
+cancelled order does. It's proved that the check on dates stops every such date that wasn't
+confirmed and nothing else, and that only a yes confirms one. That saving goes through that check,
+and that the yes is for the dates that were shown, are only tested.
+
 **Successors are numbered beneath the one they replace,** as 2(a) and then 2(a)(i). It's proved that
 each heir takes the next place directly beneath the deceased, and that nobody else is beneath
 anyone. It's also proved that a heading lists an heir only if it shows the one they replace as dead.

@@ -38,8 +38,12 @@ claim before orders.delete(_) { dialog.confirm returned true }
 claim never uses deletion.delete_order except [orders.delete]
 claim never uses Register.delete except [deletion.delete_order]
 
-// No change of name counts as confirmed until the typist has said yes.
-claim before desk.commit(_, confirmed) { confirmed.is_empty() or dialog.confirm returned true }
+// No change of name, and no second date of death, counts as confirmed until the typist has said yes
+// to its own question.
+claim before desk.commit(_, confirmed, accepted) {
+  (confirmed.is_empty() or desk.ask_about_names returned true)
+    and (accepted.is_empty() or desk.ask_about_dates returned true)
+}
 claim never uses desk.commit except [desk.change]
 
 view Page() {

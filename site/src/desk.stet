@@ -5,6 +5,7 @@ import extra/undo
 import widgets/dialog
 import widgets/toasts
 import ./calendar
+import ./forms/death_dates { Discrepancy, Disputed, check_death_dates }
 import ./forms/people { Problem }
 import ./forms/refusals { changed_elsewhere }
 import ./forms/renaming { Renaming, Unconfirmed, amend }
@@ -65,20 +66,24 @@ pub fn remove(id: Int) {
   if id == @open_id { @history.clear() }
 }
 
-// Asks first if the change would put another name beside a number. It's false if the typist goes
-// back, and then nothing is saved.
+// Asks first if the change would give a party a second date of death, or put another name beside a
+// number. It's false if the typist goes back from either question, and then nothing is saved.
 pub fn change(make_change: pure fn(edit Case) fails Problem) -> Bool {
-  commit(make_change, []) catch Unconfirmed(question) {
-    is_one = question.renamings.size == 1
-    is_sure = await dialog.confirm(
-      if is_one { "Change this party's name?" } else { "Change these parties' names?" },
-      detail: question.warning(),
-      accept: if is_one { "Change the name" } else { "Change the names" },
-      decline: "Go back",
-      is_destructive: true,
-    )
-    if not is_sure { return false }
-    commit(make_change, question.renamings) catch Unconfirmed(_) {
+  await change_accepting(make_change, []) catch Disputed(question) {
+    if not await ask_about_dates(question) { return false }
+    await change_accepting(make_change, question.discrepancies) catch Disputed(_) {
+      fail Problem { text: changed_elsewhere }
+    }
+  }
+}
+
+fn change_accepting(
+  make_change: pure fn(edit Case) fails Problem,
+  accepted: [Discrepancy],
+) -> Bool {
+  commit(make_change, [], accepted) catch Unconfirmed(question) {
+    if not await ask_about_names(question) { return false }
+    commit(make_change, question.renamings, accepted) catch Unconfirmed(_) {
       fail Problem { text: changed_elsewhere }
     }
   }
@@ -86,13 +91,43 @@ pub fn change(make_change: pure fn(edit Case) fails Problem) -> Bool {
   true
 }
 
-fn commit(make_change: pure fn(edit Case) fails Problem, confirmed: [Renaming]) {
+fn ask_about_dates(question: Disputed) -> Bool {
+  claim if result { dialog.confirm returned true }
+
+  await dialog.confirm(
+    "Save a different date of death?",
+    detail: question.warning(),
+    accept: "Save this date",
+    decline: "Go back",
+    is_destructive: true,
+  )
+}
+
+fn ask_about_names(question: Unconfirmed) -> Bool {
+  claim if result { dialog.confirm returned true }
+
+  is_one = question.renamings.size == 1
+  await dialog.confirm(
+    if is_one { "Change this party's name?" } else { "Change these parties' names?" },
+    detail: question.warning(),
+    accept: if is_one { "Change the name" } else { "Change the names" },
+    decline: "Go back",
+    is_destructive: true,
+  )
+}
+
+fn commit(
+  make_change: pure fn(edit Case) fails Problem,
+  confirmed: [Renaming],
+  accepted: [Discrepancy],
+) {
   id = @open_id
   before = @shelf.change(it => {
     edit changing = it.cases.get(id) else fail Problem { text: changed_elsewhere }
     was = copy changing
     var amended = copy changing
     make_change(edit amended)
+    check_death_dates(changing, amended, accepted)
     amend(edit changing, amended, confirmed)
     was
   })

@@ -1,6 +1,6 @@
 // A date of death that differs from another order's is only saved after a yes.
 import test_tabs { BrowserTab, css, open_tab }
-import ../steps { begin_order, cancel, correct, defendants, problem }
+import ../steps { begin_order, cancel, cancel_and_delete, correct, defendants, problem }
 
 with test_tabs
 
@@ -84,6 +84,39 @@ test "restoring, Undo and Redo don't ask" {
   tab.click("Undo")
   tab.click("Redo")
   expect tab.count(css("dialog")) == 0 and tab.count(css(".cancelled")) == 0
+}
+
+test "nor does deleting an earlier order, which moves the others up" {
+  tab = open_tab("/")
+  close_as_abated(tab, "01.01.2020")
+  tab.click("Save this date")
+  cancel_and_delete(tab, "Party struck out, 19.11.2008")
+  expect tab.count(css("dialog")) == 0 and tab.count(css(".cancelled")) == 0
+}
+
+test "a correction of both a date of death and a name needs a yes to each" {
+  tab = open_tab("/")
+  substitute_salma(tab, "")
+  correct(tab, substitution)
+  tab.type(died_on, "27.01.2014")
+  tab.type("Name of heir 5(a)", "Salma Khan")
+  for answer in ["Go back", "Change the name"] {
+    expect remark(tab).starts_with("Died on 27.01.2024")
+    tab.click("Save order")
+    tab.click("Save this date")
+    tab.click(answer)
+  }
+
+  expect remark(tab).starts_with("Died on 27.01.2014") and tab.is_visible("Salma Khan")
+}
+
+test "a yes doesn't cover a date that another tab has changed since the question" {
+  (one, other) = (open_tab("/"), open_tab("/"))
+  substitute_salma(one, "27.01.2014")
+  redate(other, death, "28.01.2024")
+  one.click("Save this date")
+  expect problem(one).starts_with("This case has been changed in another tab.")
+  expect not defendants(one).has("5(a).")
 }
 
 // Every way to type a date of death beside another order that may have one.
