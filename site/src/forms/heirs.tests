@@ -225,6 +225,10 @@ test "the rarer ways to write a number are read too" {
   expect outcome(pasting("{number} Gita")) == "Gita|"
 }
 
+test "a colon or a dash after an heir's number goes with it" {
+  expect outcome(pasting("3(a): Gita Bai\n3(b) - Hari Rao")) == "Gita Bai|; Hari Rao|"
+}
+
 test "a title has to be that of the heir's side" {
   expect outcome(pasting("R3(a). Gita"), proceeding: :appeal) == "Gita|"
   line = each("P3(a). Gita", "Plaintiff 3(a). Gita", "R3(a). Gita")
