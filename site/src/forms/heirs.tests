@@ -68,6 +68,17 @@ table Closer | text: Str {
   space      | " "
 }
 
+// What may stand between a closed number and the name.
+table Separator | text: Str {
+  missing       | ""
+  colon         | ": "
+  tight         | ":"
+  both          | ":- "
+  hyphen        | " - "
+  long          | " — "
+  column        | "–\t"
+}
+
 table Address | text: Str {
   missing     | ""
   relation    | ", widow"
@@ -83,7 +94,7 @@ table Address | text: Str {
 // Most lines have the right number, or hardly any list would be accepted.
 type Slip = Int where 0 <= it <= 30
 
-data Written { style: Style, closer: Closer, address: Address, slip: Slip }
+data Written { style: Style, closer: Closer, separator: Separator, address: Address, slip: Slip }
 
 // A slip in the serial can only be seen in a whole number, and none in a plain figure.
 fn Written.number(self, due: Number) -> Number {
@@ -103,7 +114,13 @@ fn Written.is_wrong(self, due: Number) -> Bool {
 // A space only closes a number that ends in a bracket.
 fn Written.entry(self, due: Number, name: Str) -> Text {
   closer = if @closer == :space and @style.after.is_empty() { Closer.stop } else { @closer }
-  "{@style.write(@number(due))}{closer.text}{name}{@address.text}"
+  closing = match closer {
+    :alone => ".{@separator.text}\r\n"
+    :space => if @separator == :missing { " " } else { "{@separator.text}" }
+    else => "{closer.text}{@separator.text}"
+  }
+
+  "{@style.write(@number(due))}{closing}{name}{@address.text}"
 }
 
 fn Written.particulars(self) -> Text { tidy(@address.text.trim_prefix(",")) }

@@ -21,6 +21,8 @@ table Numbering | before: Str | after: Str {
   column        | "\t"        | "\t\t"
   alone         | ""          | ".\n"
   spaced        | ""          | "\t\r\n \r\n"
+  colon         | "("         | "): "
+  dashed        | ""          | ". – "
 }
 
 table Gap | text: Str {
