@@ -272,7 +272,8 @@ A list that's pasted into a blank line of a form fills a row for each person. A 
 figure followed by a full stop, a bracket or a tab. A space alone isn't enough, since "4 Devi Bai"
 can't be told from "12 Temple Road". Nor is a colon or a dash, and a date or a measure such as "2.5
 acres" is no number. So in the original list, "4 Devi Bai", "4: Devi Bai" or "4 - Devi Bai" may
-become defendant 3, with the 4 in her name. In a numbered list, a line without a number goes on with
+become defendant 3, with the 4 in her name. A colon or a dash after a closed number goes with it, as
+in "(4): Devi Bai" or "3(a) - Gita Bai". In a numbered list, a line without a number goes on with
 the address above it. If a number is alone on its line, the name is on the next.
 
 **A pasted name ends at the end of its line or at a tab,** or sooner at a comma, "s/o", "d/o", "w/o"
@@ -322,10 +323,10 @@ only tested, on examples and on generated lists that are followed to the registe
 
 These are its limits:
 
-- "3/1 Gita" and "3A Gita", with only a space, aren't taken as numbers, since "12/1 Temple Road" is
-  an address. Nor is one that a draft couldn't use, such as "3(iv)" or an heir after the 99th. Nor
-  is one after a bullet, or in the middle of a line. Such a line stays in a name, or goes on with
-  the heir above, and isn't checked. In a list, "3.1 Gita" has the plain figure 3, and leaves the 1.
+- "3/1 Gita" and "3A Gita", with only a space, a colon or a dash, aren't taken as numbers, since
+  "12/1 Temple Road" is an address. Nor is one that a draft couldn't use, such as "3(iv)" or an heir
+  after the 99th. Nor is one after a bullet, or in the middle of a line. Such a line stays in a
+  name, or goes on with the heir above, and isn't checked. In a list, "3.1 Gita" has the plain figure 3, and leaves the 1.
 - A capital and a full stop, as in "A. Rohan", is an initial, even in a list that's lettered A., B.
   and C. "p.o. Wadgaon" has no number either.
 - Any other line that begins as a number does is taken for one, such as "12/1. Temple Road" or

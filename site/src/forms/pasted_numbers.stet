@@ -34,7 +34,7 @@ pub fn whole_number(written: Str, tokens: Tokens, start: Int) -> (HeirsNumber, T
   for next in reverse at + 2..=min(reach + 2, tokens.all.size) {
     last = tokens.all[next - 1]
     end = end_of_number(written, tokens, next)
-      else if last.text == ")" { last.end } else { continue }
+      else if last.text == ")" { end_of_separator(tokens, next) } else { continue }
     (number, after) = number_at(Tokens(written[..last.end]), at, :first) else continue
     if after == next and not number.branch.is_empty() {
       initial = if title_end > first { "{tokens.text(first)[..1]}" } else { none }
@@ -80,7 +80,13 @@ fn is_letter_and_stop(tokens: Tokens, at: Int) -> Bool {
 pub fn end_of_number(written: Str, tokens: Tokens, next: Int) -> Size? {
   var after = next
   while tokens.is_any(after, [".", ")"]) and tokens.is_attached(after) { after += 1 }
-  end = tokens.all[after - 1].end
-  if after > next { return end }
-  if written[end..tokens.all.get(next)?.start else written.size].has('\t') { end } else { none }
+  gap = written[tokens.all[next - 1].end..tokens.all.get(next)?.start else written.size]
+  if after > next or gap.has('\t') { end_of_separator(tokens, after) } else { none }
+}
+
+// A colon or a dash doesn't close a number, but goes with one that's closed, as in "3(a): Gita".
+fn end_of_separator(tokens: Tokens, next: Int) -> Size {
+  var after = next
+  while tokens.is_any(after, [":", "-"]) { after += 1 }
+  tokens.all[after - 1].end
 }
