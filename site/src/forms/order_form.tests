@@ -1,7 +1,7 @@
 import ../review/closings { abated }
 import ../review/representatives { represented }
 import ../rules/example { example_case }
-import ../rules/fixtures { day, defendant }
+import ../rules/fixtures { day, defendant, entrants }
 import ./people { labels }
 
 // What the typist is told when the form is saved.
@@ -208,4 +208,31 @@ test "a closing says why it can't be made" {
     == "On 01.06.2025, defendant 5, Yusuf Shaikh, was not outstanding, since the order dated 01.02.2025 had closed the death."
   expect outcome(naming([anil], date: "01.01.2025", subject: defendant(5)), before: abated())
     == "That conflicts with the order dated 01.02.2025, when defendant 5, Yusuf Shaikh, would not be outstanding, with defendant 2(c) as a legal representative."
+}
+
+// Adds defendant 7 and saves the form. It then cancels both orders, deletes the addition, and gives
+// what the typist is told on restoring the other.
+fn restored_without_seven(form: OrderForm) -> Text {
+  var case = example_case()
+  case.register.record(day("2025-02-01"), :addition, "", entrants(:second, ["Gopal Naik"]))
+  form.save(edit case, day("2027-03-01"))
+  for at in [10, 9] {
+    case.register.revise(at, Order { ..case.register.orders[at], is_cancelled: true }, [])
+  }
+
+  case.register.delete(9)
+  original = Original(case.register, 9)
+  revise(edit case, original, Order { ..original.order, is_cancelled: false }, []) catch problem {
+    return problem.text
+  }
+
+  "restored"
+}
+
+test "a party whose order was deleted has no name, and no comma to set one off" {
+  expect restored_without_seven(OrderForm {
+    kind: :death,
+    date: "01.02.2026",
+    subject: defendant(7),
+  }) == "On 01.02.2026, defendant 7 was not on record."
 }
