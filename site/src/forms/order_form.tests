@@ -236,3 +236,15 @@ test "a party whose order was deleted has no name, and no comma to set one off" 
     subject: defendant(7),
   }) == "On 01.02.2026, defendant 7 was not on record."
 }
+
+test "that's so in every order that could be about them or name them" {
+  (date, subject) = ("01.02.2026", defendant(7))
+  form = each(
+    naming([subject], date: date),
+    naming([anil], date: date, subject: subject),
+    striking(subject, date),
+    closing(subject, date),
+    OrderForm { kind: :guardianship, date, subject, guardian: "Uma" },
+  )
+  expect restored_without_seven(form) == "On 01.02.2026, defendant 7 was not on record."
+}
