@@ -43,9 +43,9 @@ fn describe(conflict: Conflict, case: Case, orders: [Order], is_own: Bool) -> Te
       return describe_unfit(party, why, orders[conflict.at], case, orders, is_own)
   }
 
-  who = orders[conflict.at].act.subject().map(number => case.identify(number)) else "the party"
-  if is_own { return "On {date}, {who}, was {state}." }
-  "That conflicts with the order dated {date}, when {who}, would {to_be(state)}."
+  who = orders[conflict.at].act.subject().map(number => set_off(case, number)) else "the party"
+  if is_own { return "On {date}, {who} was {state}." }
+  "That conflicts with the order dated {date}, when {who} would {to_be(state)}."
 }
 
 // `order` is the one that names the party as a representative.
@@ -57,7 +57,7 @@ fn describe_unfit(
   orders: [Order],
   is_own: Bool,
 ) -> Text {
-  (date, who) = (dotted(order.date), case.identify(party))
+  (date, who) = (dotted(order.date), set_off(case, party))
   deceased = order.act.subject().map(number => case.proceeding.cite(number)) else "the party"
   state = match why {
     :is_deceased => return "A party can't be their own representative."
@@ -67,8 +67,13 @@ fn describe_unfit(
     :already_named => "already a representative of {deceased}"
   }
 
-  if is_own { return "On {date}, {who}, was {state}." }
-  "That conflicts with the order dated {date}, which names a representative for {deceased}. By then {who}, would {to_be(state)}."
+  if is_own { return "On {date}, {who} was {state}." }
+  "That conflicts with the order dated {date}, which names a representative for {deceased}. By then {who} would {to_be(state)}."
+}
+
+// A party in the middle of a sentence. One whose order was deleted has no name to put between commas.
+fn set_off(case: Case, number: Number) -> Text {
+  "{case.identify(number)}{if case.register.party(number) is none { "" } else { "," }}"
 }
 
 fn already(order: Order) -> Text {
