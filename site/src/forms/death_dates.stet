@@ -23,6 +23,14 @@ pub fn check_death_dates(before: Case, after: Case, accepted: [Discrepancy]) {
 }
 
 fn discrepancies(before: [Order], after: [Order]) -> List<Discrepancy> {
+  claim are_accepted(before, after, result)
+  claim every it in result {
+    after.size >= before.size and any at, order in after {
+      order.act.died_on() != before.get(at)?.act.died_on()
+        and any other in after { discrepancy(order, other) == it }
+    }
+  }
+
   // A deletion moves the later orders up, and types nothing.
   var found = List<Discrepancy>()
   if after.size < before.size { return found }
