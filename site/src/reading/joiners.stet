@@ -95,7 +95,7 @@ pub fn resumptions(tokens: Tokens, at: Int) -> List<Int> {
 // address or a clause, unless they're a party's.
 fn after_aside(tokens: Tokens, at: Int, is_first: Bool) -> Int? {
   if after_brackets(tokens, tokens.skip(at, [","])) is some(next) { return next }
-  if is_article(tokens, at + 1) { return after_dashes(tokens, at) }
+  if is_article(tokens, at + 1) { return after_dashes(tokens, at) else at + 2 }
   start = if is_first or tokens.is_in_name(at + 1) { tokens.skip(at, [",", "-"]) } else { at }
   var next = start
   while tokens.is_in_name(next) or is_part_of_name(tokens, next) {

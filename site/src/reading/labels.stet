@@ -69,10 +69,8 @@ fn place_at(tokens: Tokens, at: Int, depth: Size) -> (Place, Int)? {
   // "2-5" is a range, and in "D2-D5" or "D2/D5" the letter begins another number. So does the
   // second figure of "2A/2B".
   if tokens.has_shape(label_at, :figure) and mark != "/" { return none }
-  if mark == "/" and not tokens.has_shape(at - 1, :figure) and is_lettered(tokens, label_at) {
-    return none
-  }
-
+  follows_letter = depth > 0 and not tokens.has_shape(at - 1, :figure)
+  if mark == "/" and follows_letter and is_lettered(tokens, label_at) { return none }
   begins_range = depth == 0 and mark == "-" and is_heir_before_dash(tokens, label_at)
   if label_at > at and is_other_letter(tokens, label_at) and not begins_range { return none }
   (try read_place(tokens.text(label_at), depth), label_at + 1)

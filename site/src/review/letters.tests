@@ -72,6 +72,12 @@ test "but it's an heir after a hyphen, as a capital, or if the list goes on" {
   ]
 }
 
+test "if it was an heir after all, and has a name or “herein” after it, the list still goes on" {
+  [found] = points("Defendants 2–a {each("herein", "Parvati Patil")} and 4 shall pay.")
+    else panic("not one point")
+  expect found.starts_with("Defendant 2, Defendant 2(b), Defendant 4,")
+}
+
 const alphabet = "ABCDEFGHIJKLMNOPQRS"
 
 // The example, in which defendant 3 has left an heir for each of those letters.
