@@ -72,6 +72,12 @@ test "a list doesn't go on after other words that follow a name" {
   expect points("Defendants 1 (through plaintiff 2, Mahadev Patil) and 3 shall pay.").is_empty()
 }
 
+test "a number between commas isn't stepped over as a name" {
+  expect points("The Third, Fourth, and Sixth Defendants shall pay.")
+    == ["Defendant 4; remain: defendants 3 and 6"]
+  expect points("Defendants 1, IV, and 3 shall pay.")[0].contains("The number couldn't be read")
+}
+
 // Every way to go on from defendant 3, with `said` in place of what's said of her.
 fn sequels(said: Str, link: Link, other: Party) -> List<(Text, List<Party>)> {
   linked = "{if link.text.starts_with(",") { said.trim_suffix(",") } else { said }}{link.text}"
