@@ -93,6 +93,15 @@ test "a list of ordinals does too" (first: Party, rest: Items, has_articles: Boo
   expect is_one_reference("The {first.ordinal}{later} defendant shall pay.", parties)
 }
 
+test "capitals leave nobody out of either" (list: Written, has_articles: Bool) {
+  article = if has_articles { "the " } else { "" }
+  later = list.rest.map(item => "{item.link.text}{article}{item.party.ordinal}").join("")
+  for words in [list.text(), "The {list.first.ordinal}{later} defendant"] {
+    expect (words, is_one_reference("{words.upper_ascii()} SHALL PAY.", list.parties()))
+      == (words, true)
+  }
+}
+
 test "after a conjunction, a number is a party whatever word follows" (list: Written, last: Item) {
   if not last.link.is_conjunction { return }
   for following in [
