@@ -1,6 +1,7 @@
 // The words that come between and around the numbers of a list.
 import ./article { is_article }
 import ./labels { is_heir_label }
+import ./numerals { is_roman, ordinal }
 import ./tokens { Tokens }
 
 const range_words: [Str; 9] = ["to", "-", "~", "through", "thru", "till", "until", "upto", "up to"]
@@ -101,6 +102,11 @@ fn after_aside(tokens: Tokens, at: Int, is_first: Bool) -> Int? {
   while tokens.is_in_name(next) or is_part_of_name(tokens, next) {
     next = tokens.skip(next + 1, ["."])
   }
+
+  // "Fourth" or "IV" is no name by itself, though it has a capital.
+  is_numeral = ordinal(tokens, tokens.skip(start, ["the"]))?.1 == next
+    or (is_roman(tokens, start) and next == start + 1)
+  if start > at and is_numeral { return none }
 
   // The dash of "Annexure-5" or "D-5" doesn't begin a range.
   if next > start and tokens.text(next) != "-" { next } else { tokens.after(at, "herein") }

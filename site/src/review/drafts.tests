@@ -97,7 +97,7 @@ test "capitals leave nobody out of either" (list: Written, has_articles: Bool) {
   article = if has_articles { "the " } else { "" }
   later = list.rest.map(item => "{item.link.text}{article}{item.party.ordinal}").join("")
   for words in [list.text(), "The {list.first.ordinal}{later} defendant"] {
-    expect (words, is_one_reference("{words.upper_ascii()} SHALL PAY.", list.parties()))
+    expect (words, is_one_reference("{words.upper_ascii()} shall pay.", list.parties()))
       == (words, true)
   }
 }

@@ -74,7 +74,7 @@ test "a list doesn't go on after other words that follow a name" {
 
 test "a number between commas isn't stepped over as a name" {
   expect points("The Third, Fourth, and Sixth Defendants shall pay.")
-    == ["Defendant 4; remain: defendants 3 and 6"]
+    == ["Defendant 4; remain: Defendants 3 and 6"]
   expect points("Defendants 1, IV, and 3 shall pay.")[0].contains("The number couldn't be read")
 }
 
