@@ -61,6 +61,12 @@ test "a list goes on after a party's own name" {
     == ["Defendant 4; remain: Defendant 7"]
 }
 
+test "a party's name may begin as an heir's letter or a number does" {
+  name = each("K. R. Rao", "B Naik", "Five Star Traders")
+  expect points("Defendants 2(a), {name}, and 4 shall pay.", case: joined_by(name))
+    == ["Defendant 4; remain: Defendant 2(a)"]
+}
+
 test "a blank line after a name or a remark of one word doesn't hide the rest" {
   said = each(", Kamala Deshmukh,", " (served)", ", Kamala Deshmukh (served),")
   expect points("Defendants 3{said}\n\nto 6 shall pay.")[0].contains("Defendant 4, Defendant 5")
