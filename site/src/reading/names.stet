@@ -46,8 +46,7 @@ pub fn named_references(edit tokens: Tokens, register: Register) -> List<Referen
         spans: meant.map(fit => Span.only(fit.spelling.number)),
       })
 
-      end = meant.filter_map(fit => after_entered(tokens, at, fit.spelling.entered)).max()
-      tokens.mark_name(before_honorifics(tokens, at), max(longest, end else longest))
+      for fit in meant { mark_whole_name(edit tokens, at, fit) }
     }
 
     at += 1
@@ -55,6 +54,16 @@ pub fn named_references(edit tokens: Tokens, register: Register) -> List<Referen
   }
 
   found
+}
+
+const quotes: [Str; 4] = ["\"", "“", "”", "'"]
+
+// A name takes in what leads up to it, the rest of what was entered, and any quotation marks.
+fn mark_whole_name(edit tokens: Tokens, at: Int, fit: Fit) {
+  start = before_honorifics(tokens, at)
+  end = max(fit.end, after_entered(tokens, at, fit.spelling.entered) else at)
+  margin = if tokens.is_any(start - 1, quotes) and tokens.is_any(end, quotes) { 1 } else { 0 }
+  tokens.mark_name(start - margin, end + margin)
 }
 
 // Steps back over "the", "late Smt.", "Dr. (Mrs.)" or "alias".

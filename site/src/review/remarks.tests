@@ -182,6 +182,7 @@ table Honorific | text: Str {
 table Layout | before: Str           | after: Str {
   commas     | ", "                  | ","
   wrapped    | ",\n"                 | ","
+  quoted     | ", “"                 | "”,"
   remarked   | " (served), "         | ","
   explained  | ", "                  | " (served),"
   second     | ", Kamala Deshmukh, " | ","
