@@ -24,9 +24,11 @@ first.
 
 A half-typed form isn't saved, so the browser asks before a reload would lose it. If the browser is
 killed, a draft may lose its last minute of typing. If the saved cases are damaged, the page opens
-none of them, so keep backups. If the browser's storage is full, a change stays on the page but
-isn't called saved. A notice says to download a backup, and stays until the change has been stored
-with a later one. That's only tested.
+none of them, and the next case that's added ends the warning and may overwrite a lost case's draft.
+So keep backups. If the browser's storage is full, a change stays on the page but isn't called
+saved. A notice says to download a backup, and stays until the change has been stored with a later
+one. That's only tested. If it was another tab that made room, this one stores nothing more, so a
+backup is the only way to keep its work.
 
 ## The rules, and how far they're checked
 
@@ -128,8 +130,9 @@ outstanding is only tested.
 The sides' titles, and how a list of representatives is written, are only tested.
 
 **Any reference that includes a deceased or removed party is flagged, if it's read in full.** A list
-that's only partly read can pass as in order. "What the check reads" has the limits, and REVIEWS.md
-has some more that a review found. Once a reference has been read, this is proved:
+that's only partly read can pass as in order. "What the check reads" has the limits. That a list
+goes on after a remark or a party's name is only tested. Once a reference has been read, this is
+proved:
 
 - A range such as "two to five", "2(a) to (c)" or "2(b)(ii) to 4" includes its ends, all who stand
   between them in a heading, and all who are numbered beneath either end. It includes nobody else.
@@ -221,14 +224,15 @@ guardian or a dead one, and someone who had died by the date though the order ca
 - A name that was typed or saved with "s/o", "son of", "aged 45" or the like in it stays as it is in
   the heading, and is found by the part before those words. "Pasting a list" has them all. It's
   also found without a number, a common honorific or a bracket before it, without "c/o", "through",
-  "since" or a spaced dash after it, and by any alias. "Sita, Ram" is read as one person and as two.
+  "since" or a spaced dash after it, and by an alias that follows "alias", "@" or "urf". "Sita, Ram"
+  is read as one person and as two.
 - A figure may follow an heir's letter, as in "2A to C 15 days". But in "2A and D 4", a side's
   initial begins a party's number unless the figure reads as a quantity, and "D 4 copies" is read
   in both ways. "B-15" and "s/o" aren't heirs.
-- After a long dash (— or –), a small "a" with a space and a word after it is the English word, unless
-  that word goes on with a list or range. So "2—a farmer—" and "2—a 60-year-old" are defendant 2,
-  and so is "2–a shall pay". A list goes on after the remark's closing dash. **A hyphen still gives
-  the heir, so "2-a farmer" passes as 2(a),** and so does a capital, as in "2—A farmer".
+- After a long dash (— or –), a small "a" with a space and a word after it is the English word,
+  unless that word goes on with a list or range. So "2—a farmer—" and "2—a 60-year-old" are
+  defendant 2, and so is "2–a shall pay". A list goes on after the remark's closing dash. **A hyphen
+  still gives the heir, so "2-a farmer" passes as 2(a),** and so does a capital, as in "2—A farmer".
 - A dash after an heir's letter begins a range, as in "2-A – 2-C" or "2A-4". If the letter repeats
   the list's own initial, as in "A2-A-4", it's read as appellants 2 to 4, which takes in more.
 - "The defendants" includes the whole side, so it gets a milder flag once anyone on it is gone. So
@@ -241,19 +245,33 @@ Where a numbered reference includes someone who's gone, "Those who remain" lists
 **Copy** button puts those words on the clipboard. **It only tells who's on record, and the sentence
 may rightly be about the dead,** as in "notice to the LRs of defendant No.2". The wording is the
 judge's. A reference with "and others", in any of its forms, has no such list on the page or in the
-note, since nobody knows who was meant. All this is only tested, and the notice that a browser
-refused to copy was only tried by hand.
+note, since nobody knows who was meant. The list can have people whom the draft leaves out, such as
+3 for "1 to 6 except 3", or 2(c) for "2(a & b)". All this is only tested, and the notice that a
+browser refused to copy was only tried by hand.
 
 Every reference that it did read is marked, so read the unmarked words yourself. A list that's only
 partly read can have a green mark on that part. It still doesn't follow:
 
 - "he", "the parties", part of a name, "or others", "with others", "and the rest" or "etc.";
-- a word that's split at a line's end or run into the next, as in "DefendantNo.4", or the short
-  forms "d-4", "d.4", "Ds 3 to 6" and "D.No.4";
+- "3 to and including 6", "3 / 4 / 5", "3 and onwards", or the 4 of "the 4 to 6th defendant";
+- a word that's split at a line's end or run into the next, as in "DefendantNo.4" or "i.e.D5", or
+  the short forms "d-4", "d.4", "Ds 3 to 6" and "D.No.4";
+- "D3" or "RR 2 to 4" in an appeal, or the titles "Respt.", "Opponent" and "Applicant";
+- a name that a blank line splits, a name of one word in small letters, as in "the tahsildar", or
+  "Patil and Sons" for "Patil & Sons";
+- a name that was entered with "also known as", "a.k.a." or "wd/o", unless the draft has all of it,
+  or an alias that was pasted after a comma, which goes into the particulars;
 - a quantity that isn't among the words it knows, so "the defendants one room" is defendant 1;
-- a bare "A" or "I" that's an heir's, as in "defendants 2A to I";
-- a list after a remark in small letters with no brackets, as in "defendants 1, s/o Ram, and 4";
-- a range with a bare name between two titles, as in "defendant 3 Devi Bai to defendant 6";
+- a bare "A" or "I" that's an heir's, as in "defendants 2A to I", or an heir's D, P or R before a
+  quantity that it doesn't know, as in "defendants 3A to D 1 room each";
+- a list or a range after a remark in small letters with no brackets, as in "defendants 1, s/o Ram,
+  and 4", "3, the purchaser, to 6", "the 5th, the purchaser, and the 6th defendant", "3—the
+  purchaser—and 5" or "3—a sister, and 5", or after such a name that's no party's, as in "6, Bank of
+  India, and 4";
+- a list after both a name and an address, as in "defendants 3, Kamala Deshmukh, Nimbhore, and 5";
+- a range with a bare name between two titles, as in "defendant 3 Devi Bai to defendant 6", one that
+  a page's footer interrupts, or a backwards one with two titles, as in "defendant 6 to defendant 3";
+- a clause's letter straight after a number, so "defendant 2 (a) shall vacate" is 2(a);
 - a party who could be one more exhibit, as in "give Ex. D1 to D5" or "Exs. P1 and P2, D4 has
   signed";
 - a number that's cut off from its list and has no "No.", as in "defendant 3 is served and 4 is
@@ -274,7 +292,8 @@ can't be told from "12 Temple Road". Nor is a colon or a dash, and a date or a m
 acres" is no number. So in the original list, "4 Devi Bai", "4: Devi Bai" or "4 - Devi Bai" may
 become defendant 3, with the 4 in her name. A colon or a dash after a closed number goes with it, as
 in "(4): Devi Bai" or "3(a) - Gita Bai". In a numbered list, a line without a number goes on with
-the address above it. If a number is alone on its line, the name is on the next.
+the address above it, so a "3 Devi Bai" there joins defendant 2's particulars with no question. If a
+number is alone on its line, the name is on the next.
 
 **A pasted name ends at the end of its line or at a tab,** or sooner at a comma, "s/o", "d/o", "w/o"
 or "r/o". It also ends before "son of", "daughter of", "wife of", "widow of" and "resident of", and
@@ -298,10 +317,10 @@ begins "No. 12." has to be joined to the line above. This is only tested. Insert
 line afterwards renumbers those below it, as the form shows.
 
 In the form for an order, people with plain figures get the next free numbers, whatever the figures
-are. A doubtful figure, such as one of four digits, one with a title or one in a list whose first
-line has no number, stays in the text, even with a tab after it. Delete it from a name, or it will
-be in the heading. The form for adding parties refuses a line with a whole heir's number, as the
-original list does.
+are. So once 7 is used up, "7. Gita Bai" becomes 8 with no warning. A doubtful figure, such as one
+of four digits, one with a title or one in a list whose first line has no number, stays in the text,
+even with a tab after it. Delete it from a name, or it will be in the heading. The form for adding
+parties refuses a line with a whole heir's number, as the original list does.
 
 ### Pasting heirs
 
@@ -335,6 +354,21 @@ These are its limits:
 - Numbers are checked as they're pasted. Choosing another party afterwards, or inserting or removing
   a line above, renumbers the heirs, as the form shows.
 - Typed and saved names stay as they are, so correct one that has a number in it by hand.
+
+## Other limits
+
+- A point's paragraph is the nearest line above that begins as "2. " does. So it gives the one
+  before for "2.Defendant", or if a no-break space or a line's end follows the stop, and it gives 88
+  if "Gat No. 88." wraps before the figure.
+- If two orders are about one death, "that wasn't recorded until …" may give the later one's date.
+- Someone who's pasted as "aged 9, minor" isn't treated as a minor until the box is ticked.
+- Appointing a guardian makes any party a minor in the heading, with no question.
+- A date of death before the filing isn't queried.
+- Typing "D2" as an order's party and pressing Enter picks 2(a) if 2 can't have that order, so check
+  the name that shows.
+- Three messages at once can cover a form's Save button, until one goes or is dismissed.
+- A very large case is slow. With 1,700 parties and a draft of 40 paragraphs that each cover a whole
+  side, a keystroke takes about 3 seconds.
 
 ## Choices where the brief is silent
 
