@@ -345,7 +345,8 @@ These are its limits:
 - "3/1 Gita" and "3A Gita", with only a space, a colon or a dash, aren't taken as numbers, since
   "12/1 Temple Road" is an address. Nor is one that a draft couldn't use, such as "3(iv)" or an heir
   after the 99th. Nor is one after a bullet, or in the middle of a line. Such a line stays in a
-  name, or goes on with the heir above, and isn't checked. In a list, "3.1 Gita" has the plain figure 3, and leaves the 1.
+  name, or goes on with the heir above, and isn't checked. In a list, "3.1 Gita" has the plain
+  figure 3, and leaves the 1.
 - A capital and a full stop, as in "A. Rohan", is an initial, even in a list that's lettered A., B.
   and C. "p.o. Wadgaon" has no number either.
 - Any other line that begins as a number does is taken for one, such as "12/1. Temple Road" or

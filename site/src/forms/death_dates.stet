@@ -55,7 +55,7 @@ pub fn Disputed.warning(self) -> Text {
     .sorted_by(it => it.recorded_on)
     .map(it => "The order dated {dotted(it.recorded_on)} gives {dotted(it.recorded)}.\n")
   "{capitalized(@who)}\nThis order gives {dotted(@discrepancies[0].typed)}.\n{others.join("")}"
-    + "\nA heading shows the date from the latest of them."
+    + "\nA heading takes the date of death from the latest order."
 }
 
 spec fn are_accepted(before: [Order], after: [Order], accepted: [Discrepancy]) -> Bool {

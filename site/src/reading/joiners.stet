@@ -44,6 +44,10 @@ pub fn broken_joiner_at(tokens: Tokens, at: Int) -> Joiner? {
     if tokens.has_shape(next, :blank_line) or is_joining(tokens.text(next)) {
       passed.push(tokens.text(next))
       next += 1
+    } else if tokens.is_in_name(next) or is_article(tokens, next) {
+      // The comma or dash before these only sets them off.
+      passed.retain(word => word == "\n")
+      next = if tokens.is_in_name(next) { next + 1 } else { after_dashes(tokens, next) else break }
     } else {
       next = after_padding(tokens, next) else break
     }
@@ -59,10 +63,8 @@ fn is_joining(word: Str) -> Bool {
   lists.any(phrases => phrases.any(phrase => phrase.words().any(part => part == word)))
 }
 
-// The position after "the", "No.", a word of a party's name, or a remark. An heir's "(b)" is none.
+// The position after "the", "No." or any brackets but an heir's "(b)".
 fn after_padding(tokens: Tokens, at: Int) -> Int? {
-  if tokens.is_in_name(at) { return at + 1 }
-  if is_article(tokens, at) { return after_dashes(tokens, at - 1) }
   is_label = tokens.text(at + 2) == ")" and is_heir_label(tokens.text(at + 1))
   if tokens.text(at) == "(" and not is_label { return after_brackets(tokens, at) }
   next = after_marker(tokens, tokens.skip(at, ["the"]))
@@ -136,6 +138,7 @@ fn closes_label(tokens: Tokens, at: Int) -> Bool {
 fn after_dashes(tokens: Tokens, at: Int) -> Int? {
   for next in at + 1..tokens.all.size {
     if tokens.text(next - 1) == "." and tokens.has_shape(next, :blank_line) { break }
+    if is_article(tokens, next + 1) { break }
     if tokens.is_long_dash(next) and not tokens.has_shape(next + 1, :figure) { return next + 1 }
   }
 

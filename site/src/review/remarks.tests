@@ -72,6 +72,11 @@ test "a blank line after a name or a remark of one word doesn't hide the rest" {
   expect points("Defendants 3{said}\n\nto 6 shall pay.")[0].contains("Defendant 4, Defendant 5")
 }
 
+test "but parties who are set out one to a paragraph aren't a range" {
+  said = each(" - Shankar Patil", "—a farmer—", "—a farmer")
+  expect points("Defendant No. 1{said}\n\nDefendant No. 3{said}\n\nDefendant No. 6").is_empty()
+}
+
 test "a list doesn't go on after other words that follow a name" {
   expect points("Defendant 3, Kamala Deshmukh shall pay in March, and 5 copies are due.").is_empty()
   expect points("Defendant 3, Kamala Deshmukh, Temple Road, 4 Cross, shall pay.").is_empty()

@@ -40,7 +40,7 @@ test "a second date of death is asked about, and going back saves nothing" {
   tab = open_tab("/")
   substitute_salma(tab, "27.01.2014")
   expect question(tab) == [
-    "Defendant 5, Yusuf Shaikh This order gives 27.01.2014. The order dated 11.03.2024 gives 27.01.2024. A heading shows the date from the latest of them.",
+    "Defendant 5, Yusuf Shaikh This order gives 27.01.2014. The order dated 11.03.2024 gives 27.01.2024. A heading takes the date of death from the latest order.",
   ]
 
   tab.click("Go back")
