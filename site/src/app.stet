@@ -44,6 +44,7 @@ claim before desk.commit(_, confirmed, accepted) {
   (confirmed.is_empty() or desk.ask_about_names returned true)
     and (accepted.is_empty() or desk.ask_about_dates returned true)
 }
+
 claim never uses desk.commit except [desk.change]
 
 view Page() {

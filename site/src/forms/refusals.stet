@@ -71,7 +71,8 @@ fn describe_unfit(
   "That conflicts with the order dated {date}, which names a representative for {deceased}. By then {who} would {to_be(state)}."
 }
 
-// A party in the middle of a sentence. One whose order was deleted has no name to put between commas.
+// A party in the middle of a sentence. One whose order was deleted has no name to put between
+// commas.
 fn set_off(case: Case, number: Number) -> Text {
   "{case.identify(number)}{if case.register.party(number) is none { "" } else { "," }}"
 }
