@@ -268,6 +268,9 @@ partly read can have a green mark on that part. It still doesn't follow:
   and 4", "3, the purchaser, to 6", "the 5th, the purchaser, and the 6th defendant", "3—the
   purchaser—and 5" or "3—a sister, and 5", or after such a name that's no party's, as in "6, Bank of
   India, and 4";
+- a number in another style in the middle of a list, so "Defendants 3, Fourth, and 5" passes as in
+  order;
+- a list with only semicolons after a singular title, so "Defendant No.1; 3; 4" passes as in order;
 - a list after both a name and an address, as in "defendants 3, Kamala Deshmukh, Nimbhore, and 5";
 - a range with a bare name between two titles, as in "defendant 3 Devi Bai to defendant 6", one that
   a page's footer interrupts, or a backwards one with two titles, as in "defendant 6 to defendant 3";
