@@ -89,6 +89,31 @@ test "a number between commas isn't stepped over as a name" {
   expect points("Defendants 1, IV, and 3 shall pay.")[0].contains("The number couldn't be read")
 }
 
+test "a list goes on after remarks and names of several kinds in a row" {
+  expect points(
+    "Defendants 1 (served) (absent), Shankar Patil, and 3—a sister—to 6 shall pay Rs.5,000 in 15 days."
+  ) == ["Defendant 4, Defendant 5; remain: Defendants 1, 3 and 6"]
+  expect points("The 3rd (served), Kamala Deshmukh, and 5th defendants shall pay.")
+    == ["Defendant 5; remain: defendant 3"]
+  [broken] = points("Defendants 3 (served), Kamala Deshmukh,\n\nand 6 shall pay.")
+    else panic("not one point")
+  expect broken.ends_with("The number couldn't be read")
+}
+
+test "a list inside a remark is only read if it has a title" {
+  draft = "Defendants 3 (guardian of defendants 2(a) and 2(b)) and 6 shall pay."
+  expect review(example_case(), day("2027-03-01"), draft).points.map(point => point.quote)
+    == ["defendants 2(a) and 2(b)"]
+  expect points(draft.replace("defendants ", "")).is_empty()
+}
+
+// README.md gives these as limits, so change it if one of them is ever read in full.
+test "some lists are only half read, and pass as in order" {
+  list = each("Defendants 3, Fourth, and 5", "Defendant No.1; 3; 4", "Defendants 3—a sister, and 5")
+  expect review(example_case(), day("2027-03-01"), "{list} shall pay.").tally()
+    == "1 reference checked: 1 is in order."
+}
+
 // Every way to go on from defendant 3, with `said` in place of what's said of her.
 fn sequels(said: Str, link: Link, other: Party) -> List<(Text, List<Party>)> {
   linked = "{if link.text.starts_with(",") { said.trim_suffix(",") } else { said }}{link.text}"

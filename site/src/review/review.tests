@@ -92,6 +92,28 @@ test "a death that was entered by mistake and cancelled raises no flag or cautio
   expect found.count(:clear) == 1 and found.caution is none
 }
 
+test "a range is told of a cancelled order, then of a later one, and then of a deleted one" {
+  var case = example_case()
+  for (date, name) in [("2025-02-01", "Gopal"), ("2025-03-01", "Hari"), ("2026-02-01", "Indu")] {
+    case.register.record(day(date), :addition, "", entrants(:second, ["{name} Rao"]))
+  }
+
+  for at in [9, 10] {
+    case.register.revise(at, Order { ..case.register.orders[at], is_cancelled: true }, [])
+  }
+
+  case.register.delete(10)
+  cancelled = "The order that brought in defendant 7, Gopal Rao, has been cancelled."
+  later = "Defendant 9, Indu Rao, didn't become a party until 01.02.2026."
+  deleted = "There is no defendant 8 in this case."
+  found = ["6 to 9", "6 to 8", "6 onwards"].map(
+    range => review(case, day("2026-01-01"), "Defendants {range} shall pay.")
+  )
+  expect found[0].points.map(point => point.reasons) == [[cancelled, later, deleted]]
+  expect found[1].points.map(point => point.reasons) == [[cancelled, deleted]]
+  expect found[2].tally() == "1 reference checked: 1 is in order."
+}
+
 // Each reference, with the gone parties that it reports.
 fn reported(draft: Str) -> List<Text> {
   reviewed(draft).findings.map(finding => {

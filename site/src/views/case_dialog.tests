@@ -136,6 +136,21 @@ test "a pasted list is refused if anyone would get another number" {
   expect problem(tab) == "" and tab.value("Name of plaintiff 1") == "Asha"
 }
 
+test "a refused paste hides what saving said, until a paste is taken" {
+  tab = new_case()
+  tab.click("Save case")
+  expect problem(tab) == "Enter the case number."
+  tab.paste("Name of defendant 1", "1. Bhim\n3. Devi")
+  expect problem(tab) == "Nothing was pasted. At “3. Devi”, the number 2 was expected."
+  tab.paste("Name of defendant 1", "1. Bhim\n2. Devi")
+  expect problem(tab) == "Enter the case number."
+
+  // Saving again has the last word.
+  tab.paste("Name of plaintiff 1", "2. Asha")
+  tab.click("Save case")
+  expect problem(tab) == "Enter the case number."
+}
+
 test "a list from a table has a tab after each number" {
   tab = new_case()
   tab.paste("Name of defendant 1", "1\tBhim Rao\nr/o Wadgaon\n2\tChandan Lal\nr/o Devgaon")

@@ -110,6 +110,35 @@ test "a correction of both a date of death and a name needs a yes to each" {
   expect remark(tab).starts_with("Died on 27.01.2014") and tab.is_visible("Salma Khan")
 }
 
+test "one Undo takes back both of those" {
+  tab = open_tab("/")
+  substitute_salma(tab, "")
+  correct(tab, substitution)
+  tab.type(died_on, "27.01.2014")
+  tab.type("Name of heir 5(a)", "Salima Shaikh")
+  for button in ["Save order", "Save this date", "Change the name", "Undo"] { tab.click(button) }
+  expect remark(tab).starts_with("Died on 27.01.2024") and tab.is_visible("Salma Shaikh")
+  expect tab.is_visible(
+    "The correction of “Heirs substituted”, 01.02.2025, was undone. Redo brings the change back."
+  )
+}
+
+test "if another tab disputes the date while the name is being asked about, both are asked afresh" {
+  (one, other) = (open_tab("/"), open_tab("/"))
+  substitute_salma(one, "")
+  correct(one, substitution)
+  one.type(died_on, "27.01.2024")
+  one.type("Name of heir 5(a)", "Salma Khan")
+  one.click("Save order")
+  redate(other, death, "28.01.2024")
+  for answer in ["Change the name", "Save this date", "Change the name"] {
+    expect not other.is_visible("Salma Khan")
+    one.click(answer)
+  }
+
+  expect one.count(css("dialog")) == 0 and other.is_visible("Salma Khan")
+}
+
 test "a yes doesn't cover a date that another tab has changed since the question" {
   (one, other) = (open_tab("/"), open_tab("/"))
   substitute_salma(one, "27.01.2014")

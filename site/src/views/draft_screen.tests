@@ -1,5 +1,5 @@
 import test_tabs { BrowserTab, css, open_tab }
-import ../steps { begin_order, look_at, start_case }
+import ../steps { begin_order, close_yusuf, correct, look_at, start_case }
 
 with test_tabs
 
@@ -25,6 +25,37 @@ test "the example draft is marked, counted and listed" {
   expect tab.texts(css("[role=tab] .badge")) == ["4"]
   expect tab.texts(css(".point small"))
     == ["Paragraph 2", "Paragraph 2", "Paragraph 3", "Paragraph 4", "Paragraph 5"]
+}
+
+test "general references to one side share a point, which counts them" {
+  tab = open_draft()
+  tab.type(
+    "Draft order",
+    "1. The defendants shall reply.\n2. The defendants shall pay.\n3. Call the defendants.",
+  )
+  expect tab.is_visible("3 references checked: 3 mean a whole side.")
+  expect tab.texts(css(".point small")) == ["Paragraph 1, and 2 more times"]
+  tab.click("Make the note")
+  expect tab.texts(css("dialog .note p")).has("1. “defendants” (paragraph 1, and 2 more times)")
+  tab.click("Download the note for Word")
+  expect tab.downloads()[0].name == "Regular Civil Suit No. 214 of 1998 note 01.03.2027.rtf"
+
+  tab.click("Close")
+  tab.type(
+    "Draft order",
+    "The defendants shall reply.\nThe defendants shall pay.\nCall the defendants.",
+  )
+  expect tab.texts(css(".point small")) == ["3 times"]
+}
+
+test "a quantity isn't marked, after an heir's letter or after a title" {
+  tab = open_draft()
+  tab.type(
+    "Draft order",
+    "Give defendants 2A to C 15 days' time, and the plaintiffs two more weeks.",
+  )
+  expect tab.is_visible("2 references checked: 1 needs attention and 1 means a whole side.")
+  expect tab.texts(css(".marked [data-verdict]")) == ["defendants 2A to C", "plaintiffs"]
 }
 
 test "someone gone from the middle of a range is flagged" {
@@ -53,6 +84,25 @@ test "a new order is checked against the draft at once" {
   tab.click("Check a draft")
   expect marks(tab, "flagged")[0] == "Defendants 1 and 3"
   expect tab.texts(css("[role=tab] .badge")) == ["5"]
+}
+
+test "a petition's points have its own titles" {
+  tab = open_tab("/")
+  correct(tab, "Case filed, 20.04.1998")
+  tab.type("Kind of case", "Petition")
+  tab.click("Save case")
+  close_yusuf(tab)
+  tab.click("Check a draft")
+  tab.type("Draft order", "R3 to R6 shall pay.")
+  expect tab.texts(css(".reasons li, .point footer p")) == [
+    "Respondent 4, The Tahsildar, was struck out by order dated 19.11.2008.",
+    "Respondent 5, Yusuf Shaikh, died on 27.01.2024, and their part in the petition abated by order dated 01.02.2025.",
+    "Those who remain: respondents 3 and 6",
+  ]
+
+  tab.type("Draft order", "Defendant No.5 shall pay.")
+  expect tab.texts(css(".reasons li"))
+    == ["This case has petitioners and respondents, so that number couldn't be checked."]
 }
 
 test "a cleared draft can be put back" {

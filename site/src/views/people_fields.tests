@@ -108,6 +108,23 @@ test "an heir can't be pasted into the form for adding parties" {
   expect problem(tab) == ""
 }
 
+test "a refused paste hides what saving said, and another kind of order clears both" {
+  tab = open_tab("/")
+  begin_order(tab, "Substitute heirs", "01.02.2025", "D3")
+  tab.click("Save order")
+  no_heir = "Enter at least one heir, or choose a party who's already on record."
+  expect problem(tab) == no_heir
+  tab.paste("Name of heir 3(a)", "3(b). Gita Bai")
+  expect problem(tab) == "Nothing was pasted. At “3(b). Gita Bai”, the number 3(a) was due."
+  tab.paste("Name of heir 3(a)", "3(a). Gita Bai")
+  expect problem(tab) == no_heir
+
+  tab.paste("Name of heir 3(a)", "3(b). Gita Bai")
+  expect problem(tab).starts_with("Nothing was pasted.")
+  tab.click("Record a death")
+  expect problem(tab) == ""
+}
+
 test "a paste over a whole name is checked too, when an order is corrected" {
   tab = open_tab("/")
   tab.click("Change: Heirs substituted, 10.06.2004")
