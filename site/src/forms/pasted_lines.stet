@@ -1,8 +1,8 @@
 // Reads the number at the start of a pasted line, such as "4.", "(4)", "4" and a tab, "D4." or
 // "3(a)".
 import ../reading/joiners { after_marker }
-import ../reading/labels { is_heir_label }
 import ../reading/numerals { is_joined_to_figure, is_unit }
+import ../reading/places { is_heir_label }
 import ../reading/tokens { Tokens }
 import ../rules/number { Number, last_place }
 import ./pasted_names { with_breaks_as }

@@ -1,6 +1,6 @@
 // Tells a pasted person's name from the particulars that follow it.
-import ../reading/labels { is_heir_label }
 import ../reading/names { description_at }
+import ../reading/places { is_heir_label }
 import ../reading/tokens { Tokens }
 import ./people { tidy }
 

@@ -1,7 +1,8 @@
 // Reads an heir's number in a pasted line. Each reader returns the rest of the line too.
 import ../reading/initials { short_form_at }
 import ../reading/joiners { after_marker }
-import ../reading/labels { is_heir_label, number_at }
+import ../reading/labels { number_at }
+import ../reading/places { is_heir_label }
 import ../reading/titles { title_at }
 import ../reading/tokens { Tokens }
 import ../rules/case { Proceeding }

@@ -1,9 +1,9 @@
 // Tells the English word in "2—a farmer—" from the heir in "2–a and 4".
 import ./amounts { is_measure }
+import ./endings { after_others, open_endings }
 import ./joiners { after_marker, joiner_at }
-import ./labels { is_heir_label }
 import ./numerals { cardinal, ordinal }
-import ./spans { after_others, open_endings }
+import ./places { is_heir_label }
 import ./titles { is_title }
 import ./tokens { Tokens }
 

@@ -1,12 +1,11 @@
 // Reads one party's number. Each reader returns the position after it too.
-import ../rules/number { Number, Place, Side, Span, place_label }
+import ../rules/number { Number, Place, Side, Span }
 import ./amounts { is_quantity }
 import ./article { is_article }
 import ./joiners { joiner_at }
 import ./numerals { cardinal, is_paragraph_number, ordinal }
+import ./places { is_lettered, read_place }
 import ./tokens { Tokens }
-
-const most_heirs = 99
 
 // A number with its branch, in any of the styles 2(a)(i), 2a, 2-A and 2/1.
 pub fn number_at(tokens: Tokens, at: Int, side: Side) -> (Number, Int)? {
@@ -86,15 +85,6 @@ fn repeats_initial(tokens: Tokens, at: Int) -> Bool {
   tokens.text(initial_at) == tokens.text(at)
 }
 
-// Whether the figure here has an heir's letter, as in "2B", "2-B" or "2(b)".
-pub fn is_lettered(tokens: Tokens, at: Int) -> Bool {
-  letter_at = tokens.skip(at + 1, ["-", "("])
-  tokens.has_shape(at, :figure)
-    and tokens.has_shape(letter_at, :word)
-    and tokens.is_attached(letter_at)
-    and read_place(tokens.text(letter_at), 0) is not none
-}
-
 fn bracketed_place(tokens: Tokens, at: Int, depth: Size) -> (Place, Int)? {
   if tokens.text(at) != "(" or tokens.text(at + 2) != ")" { return none }
   (try read_place(tokens.text(at + 1), depth), at + 3)
@@ -145,18 +135,4 @@ pub fn is_citation(tokens: Tokens, at: Int) -> Bool {
   is_letter = tokens.has_shape(next, :word) and tokens.text(next).size == 1
   figure_at = if is_letter { tokens.skip(next + 1, [".", "-"]) } else { next }
   tokens.has_shape(figure_at, :figure) and not is_paragraph_number(tokens, figure_at)
-}
-
-// Whether it could be the "a" of 2(a), or the "iv" of 2(a)(iv).
-pub fn is_heir_label(label: Str) -> Bool {
-  read_place(label, 0) is not none or read_place(label, 1) is not none
-}
-
-// Figures are accepted at any depth, since some courts write 2(1) or 2/1 for 2(a).
-fn read_place(label: Str, depth: Size) -> Place? {
-  for place in 1..=most_heirs {
-    if label == place_label(depth, place) or label == "{place}" { return place }
-  }
-
-  none
 }

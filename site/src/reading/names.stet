@@ -2,8 +2,9 @@
 import ../rules/number { Number, Span }
 import ../rules/reference { Reference }
 import ../rules/register { Register }
-import ./joiners { after_brackets, after_marker, joiner_at }
-import ./labels { is_heir_label }
+import ./joiners { after_marker, joiner_at }
+import ./places { is_heir_label }
+import ./remarks { after_brackets }
 import ./titles { is_title }
 import ./tokens { Tokens }
 

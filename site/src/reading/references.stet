@@ -3,8 +3,9 @@ import ../rules/case { Case, Proceeding }
 import ../rules/number { Side, Span }
 import ../rules/reference { Form, Reference }
 import ./amounts { is_count, is_measure }
+import ./asides { joiners_from }
 import ./initials { after_exhibits, short_form_at }
-import ./joiners { after_marker, joiner_at, joiners_from }
+import ./joiners { after_marker, joiner_at }
 import ./labels { number_at }
 import ./markers { changes_subject, loose_marker_at }
 import ./names { named_references }

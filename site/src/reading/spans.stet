@@ -2,16 +2,16 @@
 // ways, it takes the one that covers more parties, since a needless flag costs less than a missed
 // one.
 import ../rules/number { Number, Side, Span, last_place }
-import ./amounts { after_count, after_thousands, is_date_or_amount, is_quantity }
-import ./joiners {
-  Joiner, after_marker, broken_joiner_at, is_part_of_name, joiner_at, joiners_from, resumptions,
-}
-import ./labels {
-  is_citation, is_initial, is_lettered, later_number, number_at, ordinal_number, range_of_heirs,
-}
+import ./amounts { after_thousands, is_date_or_amount, is_quantity }
+import ./asides { is_part_of_name, joiners_from, resumptions }
+import ./blank_lines { broken_joiner_at }
+import ./endings { after_others, open_endings }
+import ./joiners { Joiner, after_marker, joiner_at }
+import ./labels { is_citation, is_initial, later_number, number_at, ordinal_number, range_of_heirs }
 import ./numerals {
   cardinal, is_joined_to_figure, is_longer_figure, is_paragraph_number, is_roman, is_unit, ordinal,
 }
+import ./places { is_lettered }
 import ./titles { is_title }
 import ./tokens { Tokens }
 
@@ -167,32 +167,6 @@ fn Listing.take_others(edit self, tokens: Tokens, starts: [Int], side: Side) -> 
   @has_others = true
   true
 }
-
-const qualifiers: [Str; 8] = [
-  "all the", "all", "the", "some", "several", "many", "certain", "a few",
-]
-
-// The position after "and others", "& Anr." or "along with the two others", if that comes next.
-pub fn after_others(tokens: Tokens, at: Int) -> Int? {
-  if tokens.after(tokens.skip(at, [","]), "et al") is some(next) { return next }
-  joiner = try joiner_at(tokens, at)
-  if joiner.is_range or not joiner.is_worded(tokens) { return none }
-  if tokens.is_any(joiner.next - 1, ["and", "&"])
-      and tokens.is_any(joiner.next, ["others", "ors", "another", "anr"]) {
-    return joiner.next + 1
-  }
-
-  if tokens.after_any(joiner.next, ["one other", "1 other"]) is some(next)
-      and tokens.text(next) != "than" {
-    return next
-  }
-
-  count_at = tokens.skip(joiner.next, qualifiers)
-  others_at = after_count(tokens, count_at) else count_at
-  if others_at > joiner.next { tokens.after_any(others_at, ["others", "ors"]) } else { none }
-}
-
-pub const open_endings: [Str; 3] = ["onwards", "onward", "et seq"]
 
 fn Listing.take_ending(edit self, tokens: Tokens, side: Side) {
   starts = resumptions(tokens, @next).map(at => tokens.skip(at, [","]))
