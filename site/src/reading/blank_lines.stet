@@ -1,12 +1,16 @@
-// Follows a list past a blank line, which may fall anywhere in a double-spaced draft.
+// Finds a joiner that a blank line has broken, as one may anywhere in a double-spaced draft.
+//
+// Asides can't do this. The blank line may fall inside the joiner, as in "as well⏎⏎as", or on
+// either side of a remark. And a real paragraph begins with a capital, so capitalized words aren't
+// taken for a name here unless they're a party's.
 import ./article { is_article }
 import ./joiners { Joiner, after_marker, is_joining, is_range_word }
 import ./places { is_heir_label }
 import ./remarks { after_brackets, after_dashes }
 import ./tokens { Tokens }
 
-// The joiner here, if a blank line comes in the middle of it.
-pub fn broken_joiner_at(tokens: Tokens, at: Int) -> Joiner? {
+// Its `next` is the position of the number that it may lead to, after any "the" or "No.".
+pub fn joiner_across_blank_line(tokens: Tokens, at: Int) -> Joiner? {
   var next = at, passed = List<Str>()
   loop {
     if tokens.has_shape(next, :blank_line) or is_joining(tokens.text(next)) {

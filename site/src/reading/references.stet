@@ -3,7 +3,7 @@ import ../rules/case { Case, Proceeding }
 import ../rules/number { Side, Span }
 import ../rules/reference { Form, Reference }
 import ./amounts { is_count, is_measure }
-import ./asides { joiners_from }
+import ./asides { Asides }
 import ./initials { after_exhibits, short_form_at }
 import ./joiners { after_marker, joiner_at }
 import ./labels { number_at }
@@ -88,7 +88,8 @@ fn is_last_heir(tokens: Tokens, at: Int, mentions: [Mention]) -> Bool {
 // "D2 to D5" and "the 2nd defendant to the 5th defendant" are each one range. So is "sold by D2 to
 // D5", which the words alone can't tell from them.
 fn add_mention(edit mentions: List<Mention>, mention: Mention, tokens: Tokens) {
-  far_ends = joiners_from(tokens, mention.next)
+  far_ends = Asides(tokens, mention.next)
+    .set_off_joiners(tokens)
     .filter(joiner => joiner.is_range)
     .map(joiner => tokens.skip(joiner.next, ["the"]))
   if mentions.find_last_where(it => continues_range(it, mention)) is some(at) {

@@ -3,8 +3,8 @@
 // one.
 import ../rules/number { Number, Side, Span, last_place }
 import ./amounts { after_thousands, is_date_or_amount, is_quantity }
-import ./asides { is_part_of_name, joiners_from, resumptions }
-import ./blank_lines { broken_joiner_at }
+import ./asides { Asides, may_be_in_name }
+import ./blank_lines { joiner_across_blank_line }
 import ./endings { after_others, open_endings }
 import ./joiners { Joiner, after_marker, joiner_at }
 import ./labels { is_citation, is_initial, later_number, number_at, ordinal_number, range_of_heirs }
@@ -43,7 +43,7 @@ fn Listing.take_rest(edit self, tokens: Tokens, side: Side, is_plural: Bool) {
 }
 
 fn Listing.take_item(edit self, tokens: Tokens, side: Side, is_plural: Bool) -> Bool {
-  for at in resumptions(tokens, @next) {
+  for at in Asides(tokens, @next).stops {
     if @take_others(tokens, [at], side) or @take_number(tokens, at, is_plural) { return true }
   }
 
@@ -52,9 +52,10 @@ fn Listing.take_item(edit self, tokens: Tokens, side: Side, is_plural: Bool) -> 
 
 // What goes on from "the 3rd defendant", such as "to the 6th", "onwards" or "and others".
 pub fn Listing.take_after_title(edit self, tokens: Tokens, side: Side) {
-  if joiners_from(tokens, @next).any(joiner => joiner.is_range) {
+  asides = Asides(tokens, @next)
+  if asides.set_off_joiners(tokens).any(joiner => joiner.is_range) {
     @take_rest(tokens, side, false)
-  } else if not @take_others(tokens, resumptions(tokens, @next), side) {
+  } else if not @take_others(tokens, asides.stops, side) {
     @take_ending(tokens, side)
   }
 }
@@ -99,7 +100,7 @@ fn Listing.take_number(edit self, tokens: Tokens, at: Int, is_plural: Bool) -> B
   if joiner.is_range or not joiner.has_conjunction {
     // Orders speak of a sale "to one Ram Lal".
     if tokens.text(start) == "one"
-        and is_part_of_name(tokens, start + 1)
+        and may_be_in_name(tokens, start + 1)
         and not is_citation(tokens, start + 1) {
       return false
     }
@@ -169,12 +170,14 @@ fn Listing.take_others(edit self, tokens: Tokens, starts: [Int], side: Side) -> 
 }
 
 fn Listing.take_ending(edit self, tokens: Tokens, side: Side) {
-  starts = resumptions(tokens, @next).map(at => tokens.skip(at, [","]))
+  asides = Asides(tokens, @next)
+  starts = asides.stops.map(at => tokens.skip(at, [","]))
   if starts.filter_map(at => tokens.after_any(at, open_endings)).first() is some(next) {
     @spans[@spans.size - 1].to = Number { side, serial: last_place }
     @next = next
-    _ = @take_others(tokens, resumptions(tokens, @next), side)
-  } else if joiners_from(tokens, @next).first_where(it => breaks_off(tokens, it)) is some(joiner) {
+    _ = @take_others(tokens, Asides(tokens, @next).stops, side)
+  } else if asides.set_off_joiners(tokens).first_where(it => breaks_off(tokens, it))
+      is some(joiner) {
     @is_cut_short = true
     @next = joiner.next
   } else if has_decimal_part(tokens, @next - 1)
@@ -218,7 +221,7 @@ fn has_decimal_part(tokens: Tokens, at: Int) -> Bool {
 }
 
 fn goes_on_after_blank_line(tokens: Tokens, at: Int, previous: Number) -> Bool {
-  joiner = broken_joiner_at(tokens, at) else return false
+  joiner = joiner_across_blank_line(tokens, at) else return false
   start = joiner.next
   if is_paragraph_number(tokens, start) or is_date_or_amount(tokens, start) { return false }
   number_after(tokens, joiner, previous) is not none
@@ -229,8 +232,9 @@ fn goes_on_after_blank_line(tokens: Tokens, at: Int, previous: Number) -> Bool {
 pub fn ordinal_list(tokens: Tokens, at: Int, side: Side) -> Listing? {
   (first, after_first) = try ordinal_number(tokens, at, side)
   var listing = Listing { spans: [Span.only(first)], next: after_first }
-  while (broken_joiner_at(tokens, listing.next) else joiners_from(tokens, listing.next).last())
-      is some(joiner) {
+  loop {
+    joiner = joiner_across_blank_line(tokens, listing.next)
+      else (Asides(tokens, listing.next).set_off_joiners(tokens).last() else break)
     (number, next) = ordinal_number(tokens, tokens.skip(joiner.next, ["the"]), side) else break
     listing.join(joiner, number, next)
   }

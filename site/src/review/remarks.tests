@@ -100,6 +100,17 @@ test "a list goes on after remarks and names of several kinds in a row" {
   expect broken.ends_with("The number couldn't be read")
 }
 
+test "capitalized words after an ordinal are only a name if they're set off" {
+  expect points("The 2nd Plaintiff and 3rd Defendant shall pay.").is_empty()
+  expect points("The 2nd, Ram Lal, and 3rd Defendants shall pay.")[0].starts_with("Defendant 2,")
+}
+
+test "only a party's name is stepped over at the start of a paragraph" {
+  expect points("Serve defendant 3,\n\nRam Lal and 2 clerks shall attend.").is_empty()
+  expect points("Serve defendant 3,\n\nKamala Deshmukh and 2 shall attend.")[0]
+    .ends_with("The number couldn't be read")
+}
+
 test "a list inside a remark is only read if it has a title" {
   draft = "Defendants 3 (guardian of defendants 2(a) and 2(b)) and 6 shall pay."
   expect review(example_case(), day("2027-03-01"), draft).points.map(point => point.quote)
