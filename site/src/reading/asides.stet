@@ -1,5 +1,6 @@
 // Steps over what's said of one party in a list, as in "2 (since deceased) and 3" or "2, Ram Lal
-// (served), and 3". Each such aside is a remark, a name or "herein".
+// (served), and 3". Each such aside is a remark, a name or "herein". A party's own name is known
+// by the marks that `references_in` puts on the tokens before it reads any list.
 import ./article { is_article }
 import ./joiners { Joiner, joiner_at }
 import ./numerals { is_roman, ordinal }
@@ -49,9 +50,9 @@ fn after_aside(tokens: Tokens, at: Int, is_first: Bool) -> Int? {
 // A party's name may have any words, and anyone else's has capitalized ones. But after the first
 // aside, a comma is likelier to begin an address or a clause, unless a party's name comes next.
 fn after_name(tokens: Tokens, at: Int, is_first: Bool) -> Int? {
-  start = if is_first or tokens.is_in_name(at + 1) { tokens.skip(at, [",", "-"]) } else { at }
+  start = if is_first or tokens.is_in_party_name(at + 1) { tokens.skip(at, [",", "-"]) } else { at }
   var next = start
-  while tokens.is_in_name(next) or may_be_in_name(tokens, next) {
+  while tokens.is_in_party_name(next) or may_be_in_name(tokens, next) {
     next = tokens.skip(next + 1, ["."])
   }
 

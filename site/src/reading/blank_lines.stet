@@ -16,10 +16,14 @@ pub fn joiner_across_blank_line(tokens: Tokens, at: Int) -> Joiner? {
     if tokens.has_shape(next, :blank_line) or is_joining(tokens.text(next)) {
       passed.push(tokens.text(next))
       next += 1
-    } else if tokens.is_in_name(next) or is_article(tokens, next) {
+    } else if tokens.is_in_party_name(next) or is_article(tokens, next) {
       // The comma or dash before these only sets them off.
       passed.retain(word => word == "\n")
-      next = if tokens.is_in_name(next) { next + 1 } else { after_dashes(tokens, next) else break }
+      next = if tokens.is_in_party_name(next) {
+        next + 1
+      } else {
+        after_dashes(tokens, next) else break
+      }
     } else {
       next = after_padding(tokens, next) else break
     }

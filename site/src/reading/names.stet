@@ -6,7 +6,7 @@ import ./joiners { after_marker, joiner_at }
 import ./places { is_heir_label }
 import ./remarks { after_brackets }
 import ./titles { is_title }
-import ./tokens { Tokens }
+import ./tokens { Extent, Tokens }
 
 const prefixes: [Str; 27] = [
   "the", "shri", "sri", "sh", "smt", "shrimati", "sau", "sou", "kumari", "kum", "km", "thiru",
@@ -17,7 +17,7 @@ const prefixes: [Str; 27] = [
 const name_endings: [Str; 6] = ["(", ",", "s / o", "d / o", "w / o", "r / o"]
 
 // A draft may leave out what these begin. It may also keep it, to tell two parties apart.
-const asides: [Str; 6] = [";", "c / o", "h / o", "through", "since", "represented by"]
+const trailers: [Str; 6] = [";", "c / o", "h / o", "through", "since", "represented by"]
 
 const alias_words: [Str; 3] = ["alias", "@", "urf"]
 
@@ -29,25 +29,27 @@ data Spelling { words: List<Text>, number: Number, entered: Text }
 // `end` is the position after the spelling.
 data Fit { spelling: Spelling, end: Int }
 
+// A party's name in a draft. `extents` are the tokens of each way to read it, with any honorifics.
+pub data FoundName { reference: Reference, extents: List<Extent> }
+
 // Where two names fit, the longer is meant. If several parties have that name, it refers to all.
-// But "Sita, Ram" may be one person or two, so it's read in both ways. Each name is marked among
-// the tokens, so that a list can go on after it.
-pub fn named_references(edit tokens: Tokens, register: Register) -> List<Reference> {
+// But "Sita, Ram" may be one person or two, so it's read in both ways.
+pub fn names_in(tokens: Tokens, register: Register) -> List<FoundName> {
   spellings = spellings_by_first_word(register)
-  var found = List<Reference>(), at = 0
+  var found = List<FoundName>(), at = 0
   while at < tokens.all.size {
     fitting = fitting_at(tokens, at, spellings)
     longest = fitting.map(fit => fit.end).max() else at + 1
     meant = fitting.filter(fit => fit.end == longest or parts_names(tokens, fit.end))
     if not meant.is_empty() {
-      found.push(Reference {
+      reference = Reference {
         start: tokens.all[at].start,
         end: tokens.all[longest - 1].end,
         form: :named,
         spans: meant.map(fit => Span.only(fit.spelling.number)),
-      })
+      }
 
-      for fit in meant { mark_whole_name(edit tokens, at, fit) }
+      found.push(FoundName { reference, extents: meant.map(fit => whole_name(tokens, at, fit)) })
     }
 
     at += 1
@@ -60,11 +62,11 @@ pub fn named_references(edit tokens: Tokens, register: Register) -> List<Referen
 const quotes: [Str; 4] = ["\"", "“", "”", "'"]
 
 // A name takes in what leads up to it, the rest of what was entered, and any quotation marks.
-fn mark_whole_name(edit tokens: Tokens, at: Int, fit: Fit) {
+fn whole_name(tokens: Tokens, at: Int, fit: Fit) -> Extent {
   start = before_honorifics(tokens, at)
   end = max(fit.end, after_entered(tokens, at, fit.spelling.entered) else at)
   margin = if tokens.is_any(start - 1, quotes) and tokens.is_any(end, quotes) { 1 } else { 0 }
-  tokens.mark_name(start - margin, end + margin)
+  Extent { first: start - margin, next: end + margin }
 }
 
 // Steps back over "the", "late Smt.", "Dr. (Mrs.)" or "alias".
@@ -139,7 +141,7 @@ fn spellings_by_first_word(register: Register) -> Map<Text, List<Spelling>> {
 fn spellings_of(name: Str) -> Set<List<Text>> {
   tokens = Tokens(name)
   (start, end) = (first_word_at(tokens), description_at(tokens) else tokens.all.size)
-  found = aliases(tokens, 0, end) + aliases(tokens, start, aside_at(tokens, start, end))
+  found = aliases(tokens, 0, end) + aliases(tokens, start, trailer_at(tokens, start, end))
   if not found.is_empty() { return Set.of(found) }
 
   // What looked like an honorific was the name, as in "Smt. Kumari".
@@ -176,10 +178,10 @@ fn ends_name(tokens: Tokens, at: Int) -> Bool {
 }
 
 // Where "through LRs", " - minor" or the like begins, or else `end`.
-fn aside_at(name: Tokens, start: Int, end: Int) -> Int {
+fn trailer_at(name: Tokens, start: Int, end: Int) -> Int {
   for at in start + 1..end {
     is_dash = name.text(at) == "-" and not name.is_attached(at)
-    if is_dash or name.after_any(at, asides) is not none { return at }
+    if is_dash or name.after_any(at, trailers) is not none { return at }
   }
 
   end

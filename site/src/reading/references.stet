@@ -8,7 +8,7 @@ import ./initials { after_exhibits, short_form_at }
 import ./joiners { after_marker, joiner_at }
 import ./labels { number_at }
 import ./markers { changes_subject, loose_marker_at }
-import ./names { named_references }
+import ./names { names_in }
 import ./spans { Listing, is_decimal, numbered_list, ordinal_list }
 import ./titles { Title, title_at }
 import ./tokens { Tokens }
@@ -16,8 +16,11 @@ import ./tokens { Tokens }
 // In the order that they begin. One may be inside another, as in "defendants 1 (Ram Lal) and 2".
 pub fn references_in(draft: Str, case: Case) -> List<Reference> {
   var tokens = Tokens(draft)
-  named = named_references(edit tokens, case.register)
-  found = titled_references(tokens, case.proceeding) + named
+  names = names_in(tokens, case.register)
+
+  // Names come first, so that a list can go on after one, as in "7, the State of Goa, and 4".
+  tokens.mark_party_names(names.flat_map(name => name.extents))
+  found = titled_references(tokens, case.proceeding) + names.map(name => name.reference)
   found.sorted_by(reference => reference.start)
 }
 

@@ -154,7 +154,9 @@ fn is_never_party(tokens: Tokens, at: Int, joiner: Joiner) -> Bool {
   if joiner.is_range { return false }
 
   // A party's name may begin as "K. R. Rao" or "Five Star Traders" does.
-  if tokens.has_shape(at, :word) and [at, at + 1].all(it => tokens.is_in_name(it)) { return true }
+  if tokens.has_shape(at, :word) and [at, at + 1].all(it => tokens.is_in_party_name(it)) {
+    return true
+  }
 
   // "And 4,500" is a sum, but "1,4,120" and "Nos.4,120" are lists.
   is_longer_figure(tokens, at)

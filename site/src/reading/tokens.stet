@@ -16,7 +16,7 @@ pub data Token {
   is_long_dash: Bool = false,
   begins_line: Bool = false,
   closed_at: Int? = none,
-  is_in_name: Bool = false,
+  is_in_party_name: Bool = false,
 }
 
 pub type Tokens { pub readonly all: List<Token> }
@@ -87,12 +87,18 @@ table plain_mark(char: Char) -> Char {
   else                     => char
 }
 
-// Notes that a party's name stands here, which only the register can tell.
-pub fn Tokens.mark_name(edit self, start: Int, end: Int) {
-  for at in start..end { @all[at].is_in_name = true }
+// The tokens from `first` up to `next`.
+pub data Extent { first: Int, next: Int }
+
+// Notes where the parties' names stand, which only the register can tell.
+pub fn Tokens.mark_party_names(edit self, names: [Extent]) {
+  for name in names {
+    for at in name.first..name.next { @all[at].is_in_party_name = true }
+  }
 }
 
-pub fn Tokens.is_in_name(self, at: Int) -> Bool { @all.get(at)?.is_in_name else false }
+// It's false everywhere until `mark_party_names` has been called.
+pub fn Tokens.is_in_party_name(self, at: Int) -> Bool { @all.get(at)?.is_in_party_name else false }
 
 // Past either end of the draft, this is empty.
 pub fn Tokens.text(self, at: Int) -> Str {
