@@ -1,8 +1,8 @@
 // Reads the number at the start of a pasted line, such as "4.", "(4)", "4" and a tab, "D4." or
 // "3(a)".
 import ../reading/joiners { after_marker }
-import ../reading/numerals { is_joined_to_figure, is_unit }
 import ../reading/places { is_heir_label }
+import ../reading/quantities { is_dotted_quantity }
 import ../reading/tokens { Tokens }
 import ../rules/number { Number, last_place }
 import ./pasted_names { with_breaks_as }
@@ -82,7 +82,7 @@ fn read_line(written: Str, tokens: Tokens) -> PastedLine {
 
   first = tokens.skip(0, ["("])
   at = after_marker(tokens, after_title(tokens, first))
-  if not tokens.has_shape(at, :figure) or is_date_or_measure(tokens, at) { return line }
+  if not tokens.has_shape(at, :figure) or is_dotted_quantity(tokens, at) { return line }
   end = end_of_number(written, tokens, at + 1) else return line
 
   // A longer figure is a PIN code.
@@ -96,13 +96,6 @@ fn read_line(written: Str, tokens: Tokens) -> PastedLine {
   has_short_number =
     figure.size <= 3 and (line.text.strip_prefix("(") else line.text).starts_with(figure)
   PastedLine { ..line, rest: written[end..], serial, has_short_number }
-}
-
-// As in "12.03.1960" or "2.5 acres".
-fn is_date_or_measure(tokens: Tokens, at: Int) -> Bool {
-  is_joined_to_figure(tokens, at)
-    and (is_joined_to_figure(tokens, at + 2)
-      or (is_unit(tokens, at + 3) and not tokens.is_attached(at + 3)))
 }
 
 // "3. (a)" is 3(a), and so is the "3(a)" after a table's own serial number.

@@ -1,9 +1,9 @@
 // Tells the English word in "2—a farmer—" from the heir in "2–a and 4".
-import ./amounts { is_measure }
 import ./endings { after_others, open_endings }
 import ./joiners { after_marker, joiner_at }
 import ./numerals { cardinal, ordinal }
 import ./places { is_heir_label }
+import ./quantities { is_surely_quantity }
 import ./titles { is_title }
 import ./tokens { Tokens }
 
@@ -15,7 +15,7 @@ pub fn is_article(tokens: Tokens, at: Int) -> Bool {
   // "2—a 60-year-old farmer" is no heir either, but "2–a 15 days' time" is.
   if tokens.has_shape(at + 1, :figure) {
     is_plural = tokens.text(at + 2).ends_with("s") and tokens.text(at + 3) != "old"
-    return not (is_measure(tokens, at + 1) and is_plural)
+    return not (is_surely_quantity(tokens, at + 1) and is_plural)
   }
 
   // In a double-spaced draft, the space may be a blank line.

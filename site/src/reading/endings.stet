@@ -1,6 +1,6 @@
 // The words that end a list without giving all of its numbers, such as "onwards" or "and others".
-import ./amounts { after_count }
 import ./joiners { joiner_at }
+import ./numerals { after_count }
 import ./tokens { Tokens }
 
 pub const open_endings: [Str; 3] = ["onwards", "onward", "et seq"]

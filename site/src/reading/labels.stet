@@ -1,10 +1,10 @@
 // Reads one party's number. Each reader returns the position after it too.
 import ../rules/number { Number, Place, Side, Span }
-import ./amounts { is_quantity }
 import ./article { is_article }
 import ./joiners { joiner_at }
 import ./numerals { cardinal, is_paragraph_number, ordinal }
 import ./places { is_lettered, read_place }
+import ./quantities { is_probably_quantity }
 import ./tokens { Tokens }
 
 // A number with its branch, in any of the styles 2(a)(i), 2a, 2-A and 2/1.
@@ -113,7 +113,7 @@ fn is_other_letter(tokens: Tokens, at: Int) -> Bool {
 
     // "D 4" is a party. "A" is the commonest heir, so it's only an appellant's in "A 2-A 4".
     is_short_form = tokens.is_any(at, ["d", "p", "r"]) or repeats_initial(tokens, at)
-    return is_short_form and not is_quantity(tokens, figure_at)
+    return is_short_form and not is_probably_quantity(tokens, figure_at)
   }
 
   if tokens.text(at + 1) != "/" { return not tokens.has_shape(at + 2, :mark) }

@@ -1,7 +1,8 @@
 // Reads a "No." that has no title before it, as in "Defendant 3 is served, but No. 4 is not".
 import ./joiners { after_marker, joiner_at }
 import ./labels { is_initial }
-import ./numerals { cardinal, is_roman, is_unit }
+import ./numerals { cardinal, is_roman }
+import ./quantities { is_unit }
 import ./tokens { Tokens }
 
 const leads: [Str; 5] = [",", ";", "and", "but", "while"]

@@ -42,6 +42,8 @@ pub fn ordinal(tokens: Tokens, at: Int) -> (Int, Int)? {
   below_hundred(tokens, at, small_ordinals, tens_ordinals)
 }
 
+pub fn is_ordinal_ending(word: Str) -> Bool { ordinal_endings.has(word) }
+
 // Only the last word of an ordinal differs from a cardinal's, so the caller says how it may end.
 fn below_hundred(tokens: Tokens, at: Int, last_small: [Str], last_tens: [Str]) -> (Int, Int)? {
   unit_at = tokens.skip(at + 1, ["-"])
@@ -54,26 +56,49 @@ fn below_hundred(tokens: Tokens, at: Int, last_small: [Str], last_tens: [Str]) -
   (try last_small.find(tokens.text(at)) + 1, at + 1)
 }
 
+// The position after a whole number of any size, in figures or words.
+pub fn after_count(tokens: Tokens, at: Int) -> Int? {
+  if tokens.has_shape(at, :figure) { return after_thousands(tokens, at) else at + 1 }
+  (_, next) = try cardinal(tokens, at)
+  rest_at = tokens.after_any(next, ["thousand and", "thousand"]) else return next
+  cardinal(tokens, rest_at)?.1 else next + 1
+}
+
+// The position after a figure with commas in it, such as "4,500" or "1,25,500".
+pub fn after_thousands(tokens: Tokens, at: Int) -> Int? {
+  if not tokens.has_shape(at, :figure) or tokens.text(at).size > 2 { return none }
+  for group in [at, at + 2, at + 4] {
+    if tokens.text(group + 1) != "," or not is_joined_to_figure(tokens, group) { return none }
+    digits = tokens.text(group + 2).size
+    if digits == 3 { return group + 3 }
+    if digits != 2 { return none }
+  }
+
+  none
+}
+
 // A lone "I" is an ordinary word.
 pub fn is_roman(tokens: Tokens, at: Int) -> Bool {
   text = tokens.text(at)
   tokens.is_capitalized(at) and text != "i" and text.bytes.all(it => it is 'i' | 'v' | 'x')
 }
 
-// Whether the figure here only begins a date, a decimal or a sum such as 50,000.
+// Whether the figure here only begins a date, a decimal or a sum such as 50,000. Since "99,100" and
+// "2-5" may be parties, a sum needs its noughts and a date needs its year in full.
 pub fn is_longer_figure(tokens: Tokens, at: Int) -> Bool {
   if not is_joined_to_figure(tokens, at) { return false }
-  following = tokens.text(at + 2)
+  (second, third) = (tokens.text(at + 2), tokens.text(at + 4))
   match tokens.text(at + 1) {
     "." => true
-    "," => following.starts_with("00")
-      or (following.size == 3 and following.starts_with("0"))
-      or (is_joined_to_figure(tokens, at + 2) and tokens.text(at + 4) == "000")
-    "-" | "/" => is_joined_to_figure(tokens, at + 2) and tokens.text(at + 4).size == 4
+    "," => second.starts_with("00")
+      or (second.size == 3 and second.starts_with("0"))
+      or (is_joined_to_figure(tokens, at + 2) and third == "000")
+    "-" | "/" => is_joined_to_figure(tokens, at + 2) and third.size == 4
     else => false
   }
 }
 
+// Whether one mark and then a figure come next, with no spaces. That figure is at `at + 2`.
 pub fn is_joined_to_figure(tokens: Tokens, at: Int) -> Bool {
   tokens.is_attached(at + 1) and tokens.is_attached(at + 2) and tokens.has_shape(at + 2, :figure)
 }
@@ -87,14 +112,6 @@ pub fn is_paragraph_number(tokens: Tokens, at: Int) -> Bool {
     and not tokens.all[at + 2].begins_line
 }
 
-const units = "% percent per acre acres guntas gunthas bighas cents hectare hectares sq square feet rupees lakh lakhs thousand crore crores day days week weeks month months year years share half third fourth other others"
-
-// Whether what comes after a number makes it a quantity, as in "two acres", "1/3rd" or "one-half".
-pub fn is_unit(tokens: Tokens, at: Int) -> Bool {
-  word = tokens.text(tokens.skip(at, ["-"]))
-  ordinal_endings.has(word) or units.words().any(unit => unit == word)
-}
-
 expect cardinal(Tokens("Twenty-one"), 0) == (21, 3)
 expect cardinal(Tokens("twenty to"), 0) == (20, 1)
 expect cardinal(Tokens("one hundred and five"), 0) == (105, 4)
@@ -104,3 +121,5 @@ expect ordinal(Tokens("11th"), 0) == (11, 2)
 expect ordinal(Tokens("twenty"), 0) is none
 expect is_longer_figure(Tokens(each("12.03.2020", "1-3-2020", "50,000", "1,25,000", "2.5")), 0)
 expect not is_longer_figure(Tokens(each("2,3,4", "99,100", "2-5", "2/1", "2. 3")), 0)
+expect after_thousands(Tokens("1,25,500 each"), 0) == 5
+expect after_thousands(Tokens(each("1,4,120", "101,102", "4, 500", "10,11,12,13,100")), 0) is none

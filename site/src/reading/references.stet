@@ -2,13 +2,13 @@
 import ../rules/case { Case, Proceeding }
 import ../rules/number { Side, Span }
 import ../rules/reference { Form, Reference }
-import ./amounts { is_count, is_measure }
 import ./asides { Asides }
 import ./initials { after_exhibits, short_form_at }
 import ./joiners { after_marker, joiner_at }
 import ./labels { number_at }
 import ./markers { changes_subject, loose_marker_at }
 import ./names { names_in }
+import ./quantities { is_possibly_quantity, is_surely_quantity }
 import ./spans { Listing, is_decimal, numbered_list, ordinal_list }
 import ./titles { Title, title_at }
 import ./tokens { Tokens }
@@ -85,7 +85,7 @@ fn is_heirs_letter(tokens: Tokens, at: Int) -> Bool {
 
 // Nor is the "A 15" of "respondent 2-A 15 days".
 fn is_last_heir(tokens: Tokens, at: Int, mentions: [Mention]) -> Bool {
-  is_measure(tokens, at + 1) and mentions.any(mention => mention.next == at + 1)
+  is_surely_quantity(tokens, at + 1) and mentions.any(mention => mention.next == at + 1)
 }
 
 // "D2 to D5" and "the 2nd defendant to the 5th defendant" are each one range. So is "sold by D2 to
@@ -194,7 +194,10 @@ fn numbers_around(tokens: Tokens, at: Int, title: Title) -> Listing? {
 fn numbers_after(tokens: Tokens, title: Title, side: Side) -> Listing? {
   list_at = after_marker(tokens, title.number_at)
   (_, after_first) = try number_at(tokens, list_at, side)
-  if list_at == title.number_at and is_count(tokens, list_at, after_first) { return none }
+  if list_at == title.number_at and is_possibly_quantity(tokens, list_at, after_first) {
+    return none
+  }
+
   numbered_list(tokens, list_at, side, title.is_plural)
 }
 

@@ -2,16 +2,17 @@
 // ways, it takes the one that covers more parties, since a needless flag costs less than a missed
 // one.
 import ../rules/number { Number, Side, Span, last_place }
-import ./amounts { after_thousands, is_date_or_amount, is_quantity }
 import ./asides { Asides, may_be_in_name }
 import ./blank_lines { joiner_across_blank_line }
 import ./endings { after_others, open_endings }
 import ./joiners { Joiner, after_marker, joiner_at }
 import ./labels { is_citation, is_initial, later_number, number_at, ordinal_number, range_of_heirs }
 import ./numerals {
-  cardinal, is_joined_to_figure, is_longer_figure, is_paragraph_number, is_roman, is_unit, ordinal,
+  after_thousands, cardinal, is_joined_to_figure, is_longer_figure, is_paragraph_number, is_roman,
+  ordinal,
 }
 import ./places { is_lettered }
+import ./quantities { is_date_or_sum, is_probably_quantity, is_unit }
 import ./titles { is_title }
 import ./tokens { Tokens }
 
@@ -120,7 +121,7 @@ fn Listing.runs_on(self, tokens: Tokens, is_plural: Bool) -> Bool {
   is_heir = not @last().to.branch.is_empty()
   if tokens.has_shape(@next, :figure) {
     is_after_letter = is_heir and tokens.has_shape(@next - 1, :word)
-    return is_plural and not (is_after_letter and is_quantity(tokens, @next))
+    return is_plural and not (is_after_letter and is_probably_quantity(tokens, @next))
   }
 
   at = tokens.skip(@next, ["/"])
@@ -150,7 +151,7 @@ fn after_ending(tokens: Tokens, at: Int) -> Int {
 fn is_never_party(tokens: Tokens, at: Int, joiner: Joiner) -> Bool {
   // The ordinals of "to 2nd plaintiff" have a title of their own.
   if ordinal_list(tokens, at, :first) is some(list) and is_title(tokens, list.next) { return true }
-  if is_date_or_amount(tokens, at) { return true }
+  if is_date_or_sum(tokens, at) { return true }
   if joiner.is_range { return false }
 
   // A party's name may begin as "K. R. Rao" or "Five Star Traders" does.
@@ -216,16 +217,17 @@ pub fn is_decimal(tokens: Tokens, at: Int) -> Bool {
 // Whether a number that ends with this token goes on as 2.1 does, and isn't a date, a sum or a
 // measure.
 fn has_decimal_part(tokens: Tokens, at: Int) -> Bool {
+  decimals_at = at + 2
   tokens.text(at + 1) == "."
     and is_joined_to_figure(tokens, at)
-    and not is_date_or_amount(tokens, at)
-    and not is_unit(tokens, at + 3)
+    and not is_date_or_sum(tokens, at)
+    and not is_unit(tokens, decimals_at + 1)
 }
 
 fn goes_on_after_blank_line(tokens: Tokens, at: Int, previous: Number) -> Bool {
   joiner = joiner_across_blank_line(tokens, at) else return false
   start = joiner.next
-  if is_paragraph_number(tokens, start) or is_date_or_amount(tokens, start) { return false }
+  if is_paragraph_number(tokens, start) or is_date_or_sum(tokens, start) { return false }
   number_after(tokens, joiner, previous) is not none
     or (joiner.is_range and (is_title(tokens, start) or is_initial(tokens, start)))
 }
