@@ -14,7 +14,8 @@ pub fn is_article(tokens: Tokens, at: Int) -> Bool {
 
   // "2—a 60-year-old farmer" is no heir either, but "2–a 15 days' time" is.
   if tokens.has_shape(at + 1, :figure) {
-    is_plural = tokens.text(at + 2).ends_with("s") and tokens.text(at + 3) != "old"
+    noun_at = at + 2
+    is_plural = tokens.text(noun_at).ends_with("s") and tokens.text(noun_at + 1) != "old"
     return not (is_surely_quantity(tokens, at + 1) and is_plural)
   }
 

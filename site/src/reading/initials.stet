@@ -39,23 +39,28 @@ fn is_in_citation(tokens: Tokens, at: Int) -> Bool {
 
 // Whether this comes straight after "O.22" or "Order XXII", and not "order against".
 fn follows_order(tokens: Tokens, at: Int) -> Bool {
-  has_number = cardinal(tokens, at - 1) is not none
-    or (tokens.has_shape(at - 1, :word)
-      and tokens.text(at - 1).bytes.all(it => it is 'i' | 'v' | 'x' | 'l' | 'a'))
-  has_number and (tokens.is_any(at - 2, ["o", "order"]) or tokens.after(at - 3, "o .") is not none)
+  number_at = at - 1
+  has_number = cardinal(tokens, number_at) is not none
+    or (tokens.has_shape(number_at, :word)
+      and tokens.text(number_at).bytes.all(it => it is 'i' | 'v' | 'x' | 'l' | 'a'))
+  has_number and ["o", "o .", "order"].any(word => tokens.is_before(number_at, word))
 }
 
 // The looser citations "O.22, R.4", "Or.22 R.4" and "O.39 R.1 and R.2". They're only passed over
 // in a suit, since elsewhere that could hide a respondent who has died.
 fn may_be_rule(tokens: Tokens, at: Int) -> Bool {
   if tokens.text(at + 1) != "." { return false }
+
+  // Each earlier rule is four tokens, such as "R", ".", "1" and "and".
   var first = at
   while tokens.is_any(first - 1, ["and", "&"]) and tokens.after(first - 4, "r .") is not none {
     first -= 4
   }
 
-  next = if tokens.text(first - 1) == "," { first - 1 } else { first }
-  follows_order(tokens, next) or tokens.after_any(next - 3, ["or .", "ord ."]) is not none
+  order_end = tokens.skip_back(first, [","])
+  number_at = order_end - 1
+  follows_order(tokens, order_end)
+    or ["or .", "ord ."].any(word => tokens.is_before(number_at, word))
 }
 
 // Exhibits are marked as parties are, as in "Ex. D2" and "Exs. P1 to P4 and D3". Only a plural

@@ -1,6 +1,6 @@
 // Reads a "No." that has no title before it, as in "Defendant 3 is served, but No. 4 is not".
 import ./joiners { after_marker, joiner_at }
-import ./labels { is_initial }
+import ./letters { is_initial }
 import ./numerals { cardinal, is_roman }
 import ./quantities { is_unit }
 import ./tokens { Tokens }

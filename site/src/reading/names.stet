@@ -75,6 +75,8 @@ fn before_honorifics(tokens: Tokens, at: Int) -> Int {
   loop {
     var end = start
     while tokens.is_any(end - 1, [".", "(", ")"]) { end -= 1 }
+
+    // Each of them is one token, apart from the three of "M/s".
     start = [end - 1, end - 3].first_where(it => {
       tokens.after_any(it, prefixes) == end or tokens.after_any(it, alias_words) == end
     }) else return start
@@ -205,7 +207,7 @@ fn first_word_at(name: Tokens) -> Int {
       at = after_brackets(name, at) else at + 1
     } else if is_title(name, at) and name.has_shape(after_marker(name, at + 1), :figure) {
       at = after_marker(name, at + 1)
-    } else if is_in_number(name, at) or not name.has_shape(at, :word) {
+    } else if is_letter_of_serial(name, at) or not name.has_shape(at, :word) {
       at += 1
     } else {
       at = name.after_any(at, prefixes) else break
@@ -215,8 +217,9 @@ fn first_word_at(name: Tokens) -> Int {
   at
 }
 
-// Whether it's a letter of "a)", "iv.", "2-A." or "D3". That of "A. Rohan" is an initial.
-fn is_in_number(name: Tokens, at: Int) -> Bool {
+// Whether it's a letter of a number that was typed before the name, such as "a)", "iv.", "2-A." or
+// "D3". That of "A. Rohan" is an initial.
+fn is_letter_of_serial(name: Tokens, at: Int) -> Bool {
   is_label = name.text(at + 1) == ")"
     or (name.text(at + 1) == "." and (name.is_attached(at) or not name.is_capitalized(at)))
   (is_label and is_heir_label(name.text(at)))

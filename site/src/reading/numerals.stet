@@ -67,6 +67,8 @@ pub fn after_count(tokens: Tokens, at: Int) -> Int? {
 // The position after a figure with commas in it, such as "4,500" or "1,25,500".
 pub fn after_thousands(tokens: Tokens, at: Int) -> Int? {
   if not tokens.has_shape(at, :figure) or tokens.text(at).size > 2 { return none }
+
+  // A group and its comma are two tokens. Up to three short groups lead to the last three digits.
   for group in [at, at + 2, at + 4] {
     if tokens.text(group + 1) != "," or not is_joined_to_figure(tokens, group) { return none }
     digits = tokens.text(group + 2).size

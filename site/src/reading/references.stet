@@ -6,6 +6,7 @@ import ./asides { Asides }
 import ./initials { after_exhibits, short_form_at }
 import ./joiners { after_marker, joiner_at }
 import ./labels { number_at }
+import ./letters { is_heir_before_dash }
 import ./markers { changes_subject, loose_marker_at }
 import ./names { names_in }
 import ./quantities { is_possibly_quantity, is_surely_quantity }
@@ -45,8 +46,7 @@ fn titled_references(tokens: Tokens, proceeding: Proceeding) -> List<Reference> 
       continue
     }
 
-    if not (mentions.last() is some(last) and is_in_number(tokens, at, last))
-        and not is_last_heir(tokens, at, mentions)
+    if not is_already_read(tokens, at, mentions)
         and (mention_at(tokens, at, proceeding) else loose_mention(tokens, at, mentions))
           is some(mention)
         and not title_ends.has(mention.title_end) {
@@ -66,26 +66,16 @@ fn titled_references(tokens: Tokens, proceeding: Proceeding) -> List<Reference> 
   })
 }
 
-// Whether the token is part of one of the mention's numbers, as in "Nos. 3rd", and so begins
-// nothing.
-fn is_in_number(tokens: Tokens, at: Int, mention: Mention) -> Bool {
-  at < mention.next
-    and (at == after_marker(tokens, mention.title_end) or is_heirs_letter(tokens, at))
-}
+// Whether the token has been read as part of a number, and so begins no reference of its own.
+fn is_already_read(tokens: Tokens, at: Int, mentions: [Mention]) -> Bool {
+  last = mentions.last() else return false
 
-// Inside a list, the "A-2" of "2A-2C" or "2-A – 2-C" isn't an appellant.
-fn is_heirs_letter(tokens: Tokens, at: Int) -> Bool {
-  joined_at = if tokens.text(at - 1) == "-" { at - 1 } else { at }
-  tokens.text(at).size == 1
-    and tokens.text(at + 1) == "-"
-    and tokens.has_shape(joined_at - 1, :figure)
-    and tokens.is_attached(joined_at)
-    and tokens.is_attached(at)
-}
+  // As with the ordinal in "Nos. 3rd", or the "A-2" of "2A-2C".
+  is_inside_list = at < last.next
+    and (at == after_marker(tokens, last.title_end) or is_heir_before_dash(tokens, at))
 
-// Nor is the "A 15" of "respondent 2-A 15 days".
-fn is_last_heir(tokens: Tokens, at: Int, mentions: [Mention]) -> Bool {
-  is_surely_quantity(tokens, at + 1) and mentions.any(mention => mention.next == at + 1)
+  // A list's last letter may begin a short form too, unless it's as in "respondent 2-A 15 days".
+  is_inside_list or (is_surely_quantity(tokens, at + 1) and mentions.any(it => it.next == at + 1))
 }
 
 // "D2 to D5" and "the 2nd defendant to the 5th defendant" are each one range. So is "sold by D2 to
@@ -130,7 +120,8 @@ fn continues_respondents(before: Mention, after: Mention, tokens: Tokens) -> Boo
 fn mention_at(tokens: Tokens, at: Int, proceeding: Proceeding) -> Mention? {
   if short_form_at(tokens, at, proceeding) is some((side, figure_at)) {
     if side is some(known) and is_decimal(tokens, figure_at) {
-      unread = Listing { spans: [Span.whole(known)], next: figure_at + 3, is_cut_short: true }
+      decimals_at = figure_at + 2
+      unread = Listing { spans: [Span.whole(known)], next: decimals_at + 1, is_cut_short: true }
       return numbered_mention(at, figure_at, side, unread)
     }
 

@@ -6,7 +6,8 @@ import ./asides { Asides, may_be_in_name }
 import ./blank_lines { joiner_across_blank_line }
 import ./endings { after_others, open_endings }
 import ./joiners { Joiner, after_marker, joiner_at }
-import ./labels { is_citation, is_initial, later_number, number_at, ordinal_number, range_of_heirs }
+import ./labels { later_number, number_at, ordinal_number, range_of_heirs }
+import ./letters { is_citation, is_initial }
 import ./numerals {
   after_thousands, cardinal, is_joined_to_figure, is_longer_figure, is_paragraph_number, is_roman,
   ordinal,

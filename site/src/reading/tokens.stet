@@ -141,8 +141,18 @@ pub fn Tokens.after_any(self, at: Int, phrases: [Str]) -> Int? {
   none
 }
 
+// Whether the phrase ends just before this position.
+pub fn Tokens.is_before(self, at: Int, phrase: Str) -> Bool {
+  @after(at - phrase.words().list().size, phrase) is not none
+}
+
 // Steps over one of the phrases, if there's one here.
 pub fn Tokens.skip(self, at: Int, phrases: [Str]) -> Int { @after_any(at, phrases) else at }
+
+// Steps back over one of the marks, if there's one just before this position.
+pub fn Tokens.skip_back(self, at: Int, marks: [Str]) -> Int {
+  if @is_any(at - 1, marks) { at - 1 } else { at }
+}
 
 fn texts(draft: Str) -> Text { Tokens(draft).all.map(token => token.text).join("|") }
 
