@@ -1,7 +1,7 @@
-import ../review/closings { abated }
-import ../review/representatives { represented }
 import ../rules/example { example_case }
-import ../rules/fixtures { day, defendant, entrants }
+import ../rules/fixtures {
+  abated, add_defendant, anil, cancel, day, defendant, parvati, represented,
+}
 import ./people { labels }
 
 // What the typist is told when the form is saved.
@@ -86,7 +86,7 @@ test "a correction is refused if a deletion has moved a twin into its order's pl
 
   for _ in 0..3 { twin.save(edit case, day("2027-03-01")) }
   form = OrderForm { ..OrderForm.correcting(Original(case.register, 10)), guardian: "Gita" }
-  case.register.revise(9, Order { ..case.register.orders[9], is_cancelled: true }, [])
+  cancel(edit case.register, 9)
   expect outcome(form, before: case) == "saved"
   case.register.delete(9)
   expect outcome(form, before: case) == changed_elsewhere
@@ -108,14 +108,11 @@ test "only those whom an order could be about are offered" {
 
 test "correcting a cancelled order doesn't restore it" {
   var case = example_case()
-  case.register.revise(1, Order { ..case.register.orders[1], is_cancelled: true }, [])
+  cancel(edit case.register, 1)
   form = OrderForm { ..OrderForm.correcting(Original(case.register, 1)), note: "Recalled" }
   form.save(edit case, day("2027-03-01"))
   expect case.register.orders[1].is_cancelled and case.register.orders[1].note == "Recalled"
 }
-
-const parvati = defendant(2, branch: [1])
-const anil = defendant(2, branch: [3])
 
 fn naming(
   representatives: List<Number>,
@@ -214,12 +211,9 @@ test "a closing says why it can't be made" {
 // what the typist is told on restoring the other.
 fn restored_without_seven(form: OrderForm) -> Text {
   var case = example_case()
-  case.register.record(day("2025-02-01"), :addition, "", entrants(:second, ["Gopal Naik"]))
+  add_defendant(edit case.register, "2025-02-01", "Gopal Naik")
   form.save(edit case, day("2027-03-01"))
-  for at in [10, 9] {
-    case.register.revise(at, Order { ..case.register.orders[at], is_cancelled: true }, [])
-  }
-
+  for at in [10, 9] { cancel(edit case.register, at) }
   case.register.delete(9)
   original = Original(case.register, 9)
   revise(edit case, original, Order { ..original.order, is_cancelled: false }, []) catch problem {

@@ -1,6 +1,5 @@
-import ../review/representatives { represented }
 import ../rules/example { example_case }
-import ../rules/fixtures { day, defendant }
+import ../rules/fixtures { day, defendant, parvati, represented }
 import ../rules/heading { lines_on }
 
 fn offered(case: Case, date: Str, deceased: Number, correcting: Size? = none) -> Text {
@@ -16,7 +15,6 @@ test "only those who are living and on record on the order's date are offered" {
 }
 
 test "a party's heirs and representatives aren't offered again, except by the order that named them" {
-  parvati = defendant(2, branch: [1])
   expect offered(example_case(), "2025-02-01", defendant(2))
     == "plaintiffs 1(a), 1(b) and 2 and defendants 1, 2(b)(i), 2(b)(ii), 3 and 6"
   expect offered(represented(), "2025-06-01", parvati)

@@ -1,4 +1,4 @@
-import ../rules/fixtures { day, entrants, plain_suit }
+import ../rules/fixtures { add_defendant, close, day, entrants, plain_suit }
 import ../rules/number { Number }
 
 fn suit() -> Case {
@@ -213,7 +213,7 @@ test "no mention of a side is ever passed over" (pieces: List<(Piece, Bool)>) {
 test "any name can be looked for in any draft" (name: List<Piece>, draft: List<Piece>) {
   var case = suit()
   entered = "{name.map(piece => piece.text).join(" ")} ."
-  case.register.record(day("2001-01-01"), :addition, "", entrants(:second, [entered]))
+  add_defendant(edit case.register, "2001-01-01", entered)
   text = (name + draft).map(piece => piece.text).join(" ")
   expect references_in(text, case).all(it => it.start < it.end <= text.size)
 }

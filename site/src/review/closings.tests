@@ -1,32 +1,15 @@
 // Deaths that need no heir.
-import ../rules/case { Case }
 import ../rules/chronology { Conflict, Flaw }
 import ../rules/example { example_case }
-import ../rules/fixtures { day, defendant, entrants }
-import ../rules/number { Number }
-import ../rules/order { Ground, Order }
+import ../rules/fixtures {
+  abated, cancel, close, day, defendant, entrants, parvati, rekha, represent, represented,
+  strike_out, substitute, yusuf,
+}
+import ../rules/order { Order }
 import ../rules/register { Refusal }
-import ./representatives { outstanding, point, remarks, represented, strike_out, substitute }
-
-const yusuf = defendant(5)
-const rekha = defendant(2, branch: [2, 1])
-
-pub fn close(edit case: Case, date: Str, party: Number, ground: Ground = :abated) {
-  case.register.record(day(date), :closing(party, none, ground), "", [])
-}
-
-fn cancel(edit case: Case, at: Size) {
-  case.register.revise(at, Order { ..case.register.orders[at], is_cancelled: true }, [])
-}
+import ./representatives { outstanding, point, remarks }
 
 fn conflict(at: Size, flaw: Flaw) -> Refusal { :conflict(Conflict { at, flaw }) }
-
-// The example, once defendant 5 has been closed as abated.
-pub fn abated() -> Case {
-  var case = example_case()
-  close(edit case, "2025-02-01", yusuf)
-  case
-}
 
 test "a closed death isn't outstanding, but is still flagged" {
   case = abated()
@@ -44,7 +27,7 @@ test "a closed death isn't outstanding, but is still flagged" {
 
 test "a substitution supersedes a closing, and the death can be closed again once it's outstanding" {
   var case = abated()
-  substitute(edit case, "2025-06-01", yusuf, ["Salma Shaikh"], [])
+  substitute(edit case.register, "2025-06-01", yusuf, ["Salma Shaikh"])
   superseded: List<Text> = [
     "Died on 27.01.2024; legal representatives substituted by order dated 01.06.2025",
     "Abated by order dated 01.02.2025; superseded by order dated 01.06.2025",
@@ -54,12 +37,12 @@ test "a substitution supersedes a closing, and the death can be closed again onc
   expect point(case, "D5").reasons
     == ["Defendant 5, Yusuf Shaikh, died on 27.01.2024, and was succeeded by 5(a)."]
 
-  strike_out(edit case, "2025-08-01", yusuf.heir(1))
+  strike_out(edit case.register, "2025-08-01", yusuf.heir(1))
   expect outstanding(case) == ["2(b)(ii)", "5"]
-  close(edit case, "2025-09-01", yusuf)
+  close(edit case.register, "2025-09-01", yusuf)
   expect outstanding(case) == ["2(b)(ii)"]
   expect remarks(case, yusuf) == superseded + ["Abated by order dated 01.09.2025"]
-  expect cancel(edit case, 11) fails conflict(12, :has_successor(yusuf.heir(1)))
+  expect cancel(edit case.register, 11) fails conflict(12, :has_successor(yusuf.heir(1)))
 
   // Nor can the substitution be given another heir, or a representative.
   was = copy case.register.orders[10]
@@ -81,7 +64,7 @@ test "closing a living party records their death, even as a guardian" {
     "",
     [],
   )
-  close(edit case, "2025-02-01", rekha, ground: :dispensed_with)
+  close(edit case.register, "2025-02-01", rekha, ground: :dispensed_with)
   expect remarks(case, rekha) == [
     "Since deceased; death recorded by order dated 01.02.2025",
     "Substitution dispensed with by order dated 01.02.2025",
@@ -91,45 +74,44 @@ test "closing a living party records their death, even as a guardian" {
     "Defendant 2(b)(i), Rekha Patil, has died, and substitution was dispensed with by order dated 01.02.2025.",
   ]
 
-  expect close(edit case, "2025-06-01", rekha) fails conflict(11, :already_closed(10))
-  expect close(edit case, "2025-06-01", defendant(2)) fails conflict(
+  expect close(edit case.register, "2025-06-01", rekha) fails conflict(11, :already_closed(10))
+  expect close(edit case.register, "2025-06-01", defendant(2)) fails conflict(
     11,
     :has_successor(defendant(2, branch: [1])),
   )
-  expect close(edit case, "2025-06-01", defendant(4)) fails conflict(11, :cannot_follow(4))
-  cancel(edit case, 10)
+  expect close(edit case.register, "2025-06-01", defendant(4)) fails conflict(11, :cannot_follow(4))
+  cancel(edit case.register, 10)
   expect remarks(case, rekha).is_empty() and outstanding(case) == ["5"]
 }
 
 test "an earlier order can't settle a death that a later one closes" {
   var case = abated()
-  expect close(edit case, "2025-01-01", yusuf) fails conflict(9, :already_closed(10))
-  expect substitute(edit case, "2025-01-01", yusuf, [], [rekha]) fails conflict(
+  expect close(edit case.register, "2025-01-01", yusuf) fails conflict(9, :already_closed(10))
+  expect represent(edit case.register, "2025-01-01", yusuf, [rekha]) fails conflict(
     9,
     :has_successor(rekha),
   )
-  expect strike_out(edit case, "2025-01-01", yusuf) fails conflict(9, :cannot_follow(10))
+  expect strike_out(edit case.register, "2025-01-01", yusuf) fails conflict(9, :cannot_follow(10))
   expect case == abated()
 }
 
 test "a party whose death is closed can be struck out, and can't be a representative" {
   var case = abated()
-  expect substitute(edit case, "2025-03-01", rekha, [], [yusuf]) fails conflict(
+  expect represent(edit case.register, "2025-03-01", rekha, [yusuf]) fails conflict(
     10,
     :unfit(yusuf, :gone(8)),
   )
-  strike_out(edit case, "2025-06-01", yusuf)
+  strike_out(edit case.register, "2025-06-01", yusuf)
   expect remarks(case, yusuf)[1..]
     == ["Abated by order dated 01.02.2025", "Struck out by order dated 01.06.2025"]
 }
 
 test "closings and representatives follow the remark on a death, with one day's as typed" {
   var case = represented()
-  parvati = defendant(2, branch: [1])
-  strike_out(edit case, "2025-06-01", rekha)
-  strike_out(edit case, "2025-06-01", defendant(2, branch: [3]))
-  close(edit case, "2025-06-01", parvati, ground: :dispensed_with)
-  substitute(edit case, "2025-06-01", parvati, [], [defendant(1)])
+  strike_out(edit case.register, "2025-06-01", rekha)
+  strike_out(edit case.register, "2025-06-01", defendant(2, branch: [3]))
+  close(edit case.register, "2025-06-01", parvati, ground: :dispensed_with)
+  represent(edit case.register, "2025-06-01", parvati, [defendant(1)])
   expect remarks(case, parvati)[1..] == [
     "Represented by defendants 2(b)(i) and 2(c), already on record, by order dated 01.02.2025",
     "Substitution dispensed with by order dated 01.06.2025; superseded by order dated 01.06.2025",

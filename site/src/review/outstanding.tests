@@ -6,7 +6,9 @@ import ../rules/case { Case }
 import ../rules/drawn_cases { date_in }
 import ../rules/english { capitalized }
 import ../rules/example { example_case }
-import ../rules/fixtures { day, defendant, entrants }
+import ../rules/fixtures {
+  aarav, cancel, day, defendant, entrants, rekha, strike_out, substitute, yusuf,
+}
 import ../rules/lifelines { lifelines }
 import ../rules/memo { memo_on }
 import ../rules/number { Number }
@@ -22,10 +24,9 @@ fn reasons(checked: Review) -> List<Text> { checked.points.flat_map(point => poi
 
 test "a dead party whose only heir is struck out has no legal representative, until the next" {
   var case = example_case()
-  replaced = Act.substitution(defendant(5), none)
-  case.register.record(day("2025-02-01"), replaced, "", entrants(:second, ["Salma Shaikh"]))
-  case.register.record(day("2025-06-01"), :striking_out(defendant(5, branch: [1])), "", [])
-  case.register.record(day("2025-08-01"), replaced, "", entrants(:second, ["Imran Shaikh"]))
+  substitute(edit case.register, "2025-02-01", yusuf, ["Salma Shaikh"])
+  strike_out(edit case.register, "2025-06-01", defendant(5, branch: [1]))
+  substitute(edit case.register, "2025-08-01", yusuf, ["Imran Shaikh"])
   expect case.identify(defendant(5, branch: [2])) == "defendant 5(b), Imran Shaikh"
   expect outstanding(case, each("2025-05-31", "2025-08-01"), "5").is_empty()
 
@@ -39,8 +40,6 @@ test "a dead party whose only heir is struck out has no legal representative, un
   expect note.lines().count(line => line.trim() == sentence) == 2
 }
 
-const aarav = defendant(2, branch: [2, 2])
-const rekha = defendant(2, branch: [2, 1])
 const orphaned = "Defendant 2(b)(ii), Aarav Patil, is a minor whose guardian ad litem, defendant 2(b)(i), Rekha Patil, has died."
 
 // The example, with these orders too.
@@ -67,7 +66,7 @@ test "a minor is outstanding from the order that records the guardian's death, u
   expect about_aarav(case, each("2025-01-31", "2025-06-01")).is_empty()
   expect about_aarav(case, each("2025-02-01", "2025-05-31")) == [orphaned]
 
-  case.register.revise(10, Order { ..case.register.orders[10], is_cancelled: true }, [])
+  cancel(edit case.register, 10)
   expect about_aarav(case, "2025-02-01").is_empty()
 }
 
@@ -86,9 +85,7 @@ test "but one who's named on the day of that order counts as dead" {
 
 test "only the first order that records a death counts, whichever was typed first" {
   var case = example_with([("2025-03-01", :guardianship(aarav, "Rekha Patil"))])
-  case.register.record(day("2025-04-01"), :substitution(rekha, none), "", entrants(:second, [
-    "Isha",
-  ]))
+  substitute(edit case.register, "2025-04-01", rekha, ["Isha"])
   expect about_aarav(case, "2025-04-01") == [orphaned]
   case.register.record(day("2025-02-01"), :death(rekha, none), "", [])
   expect about_aarav(case, "2025-04-01").is_empty()
@@ -155,10 +152,7 @@ fn family(entries: Entries) -> Case {
       continue
     }
 
-    last = register.orders.size - 1
-    if entry.die == 3 {
-      register.revise(last, Order { ..register.orders[last], is_cancelled: true }, [])
-    }
+    if entry.die == 3 { cancel(edit register, register.orders.size - 1) }
   }
 
   Case { ..example_case(), register }

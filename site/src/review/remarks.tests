@@ -2,7 +2,7 @@
 import ../rules/case { Case }
 import ../rules/check { Finding }
 import ../rules/example { example_case }
-import ../rules/fixtures { day, entrants }
+import ../rules/fixtures { add_defendant, day }
 import ./drafts { Link, Party, is_about }
 import ./review { review }
 
@@ -46,7 +46,7 @@ test "what wraps onto a new line may still end a remark" {
 // The example, with a defendant 7 of this name.
 fn joined_by(name: Str) -> Case {
   var case = example_case()
-  case.register.record(day("2025-02-01"), :addition, "", entrants(:second, [name]))
+  add_defendant(edit case.register, "2025-02-01", name)
   case
 }
 

@@ -1,7 +1,10 @@
 // Parties who are already on record, and stand for one who has died.
 import ../rules/case { Case }
 import ../rules/example { example_case }
-import ../rules/fixtures { day, defendant, entrants, plaintiff }
+import ../rules/fixtures {
+  aarav, anil, day, defendant, parvati, plaintiff, rekha, represent, represented, strike_out,
+  substitute,
+}
 import ../rules/lifelines { lifelines }
 import ../rules/memo { memo_on }
 import ../rules/number { Number }
@@ -9,24 +12,6 @@ import ../rules/order { Order }
 import ./review { Point, review }
 
 const today = "2027-01-09"
-const parvati = defendant(2, branch: [1])
-const rekha = defendant(2, branch: [2, 1])
-const aarav = defendant(2, branch: [2, 2])
-const anil = defendant(2, branch: [3])
-
-pub fn substitute(edit case: Case, date: Str, deceased: Number, heirs: [Str], chosen: [Number]) {
-  case.register.record(
-    day(date),
-    :substitution(deceased, none),
-    "",
-    entrants(deceased.side, heirs),
-    representatives: chosen,
-  )
-}
-
-pub fn strike_out(edit case: Case, date: Str, party: Number) {
-  case.register.record(day(date), :striking_out(party), "", [])
-}
 
 pub fn remarks(case: Case, party: Number, date: Str = today) -> List<Text> {
   entries = memo_on(case, day(date)).blocks.flat_map(block => block.entries)
@@ -36,19 +21,6 @@ pub fn remarks(case: Case, party: Number, date: Str = today) -> List<Text> {
 // The numbers of the defendants who are outstanding.
 pub fn outstanding(case: Case, date: Str = today) -> List<Text> {
   review(case, day(date), "").loose_ends.map(it => copy it.cut(',').0.replace("Defendant ", ""))
-}
-
-// The example, once 2(a) has died and 2(c) and 2(b)(i) have been named for her.
-pub fn represented() -> Case {
-  var case = example_case()
-  case.register.record(
-    day("2025-02-01"),
-    :substitution(parvati, day("2025-01-10")),
-    "",
-    [],
-    representatives: [anil, rekha],
-  )
-  case
 }
 
 test "the heading names the representatives on both lines, and gives nobody a number" {
@@ -68,13 +40,9 @@ test "the heading names the representatives on both lines, and gives nobody a nu
 
 test "representatives may be from both sides, beside a new heir" {
   var case = example_case()
-  substitute(
-    edit case,
-    "2025-02-01",
-    defendant(3),
-    ["Sachin Deshmukh"],
-    [defendant(1), plaintiff(2)],
-  )
+  substitute(edit case.register, "2025-02-01", defendant(3), ["Sachin Deshmukh"], representatives: [
+    defendant(1), plaintiff(2),
+  ])
   expect case.identify(defendant(3, branch: [1])) == "defendant 3(a), Sachin Deshmukh"
   expect remarks(case, defendant(3)) == [
     "Since deceased; legal representatives substituted by order dated 01.02.2025",
@@ -86,8 +54,10 @@ test "representatives may be from both sides, beside a new heir" {
 
 test "the remark on a death dates the first new heirs, and the rest follow it oldest first" {
   var case = example_case()
-  substitute(edit case, "2025-06-01", defendant(5), ["Salma Shaikh"], [defendant(3)])
-  substitute(edit case, "2025-02-01", defendant(5), [], [defendant(6)])
+  substitute(edit case.register, "2025-06-01", defendant(5), ["Salma Shaikh"], representatives: [
+    defendant(3),
+  ])
+  represent(edit case.register, "2025-02-01", defendant(5), [defendant(6)])
   first = "Represented by defendant 6, already on record, by order dated 01.02.2025"
   expect remarks(case, defendant(5), date: "2025-05-31")
     == ["Died on 27.01.2024; death recorded by order dated 11.03.2024", first]
@@ -101,8 +71,8 @@ test "the remark on a death dates the first new heirs, and the rest follow it ol
 
 test "a representative keeps a remark for each naming, even once struck out" {
   var case = represented()
-  substitute(edit case, "2024-06-01", defendant(5), [], [anil])
-  strike_out(edit case, "2025-06-01", anil)
+  represent(edit case.register, "2024-06-01", defendant(5), [anil])
+  strike_out(edit case.register, "2025-06-01", anil)
   expect remarks(case, anil) == [
     "Also legal representative of defendant 5 by order dated 01.06.2024",
     "Also legal representative of defendant 2(a) by order dated 01.02.2025",
@@ -112,8 +82,8 @@ test "a representative keeps a remark for each naming, even once struck out" {
 
 test "a dead party is outstanding once all their representatives are struck out" {
   var case = represented()
-  strike_out(edit case, "2025-06-01", rekha)
-  strike_out(edit case, "2025-08-01", anil)
+  strike_out(edit case.register, "2025-06-01", rekha)
+  strike_out(edit case.register, "2025-08-01", anil)
   expect outstanding(case, date: "2025-07-31") == ["2(b)(ii)", "5"]
   expect outstanding(case, date: "2025-08-01") == ["2(a)", "2(b)(ii)", "5"]
   line = lifelines(case.register, day(today)).first_where(it => it.line.number == parvati)
@@ -130,7 +100,7 @@ test "a dead party is outstanding once all their representatives are struck out"
 
 test "a dead representative is outstanding, and not the party whom they represent" {
   var case = example_case()
-  substitute(edit case, "2025-02-01", parvati, [], [anil])
+  represent(edit case.register, "2025-02-01", parvati, [anil])
   case.register.record(day("2025-06-01"), :death(anil, none), "", [])
   expect outstanding(case) == ["2(b)(ii)", "2(c)", "5"]
 }
@@ -138,7 +108,7 @@ test "a dead representative is outstanding, and not the party whom they represen
 test "naming a representative records a guardian's death" {
   var case = example_case()
   case.register.record(day("2022-02-01"), :guardianship(aarav, "Rekha Patil"), "", [])
-  substitute(edit case, "2025-02-01", rekha, [], [anil])
+  represent(edit case.register, "2025-02-01", rekha, [anil])
   expect (outstanding(case, date: "2025-01-31"), outstanding(case)) == (["5"], ["2(b)(ii)", "5"])
 }
 
@@ -161,11 +131,11 @@ test "a represented party is flagged, and their representatives aren't" {
 test "a reference follows representatives through later deaths, and has each person once" {
   var case = represented()
   draft = "Defendant 2(a) shall pay."
-  substitute(edit case, "2025-06-01", anil, ["Meena Patil"], [])
+  substitute(edit case.register, "2025-06-01", anil, ["Meena Patil"])
   expect point(case, draft).gone() == ["2(a)", "2(c)"]
   expect point(case, draft).remainder == "Defendants 2(b)(i) and 2(c)(i)"
 
-  substitute(edit case, "2025-08-01", rekha, [], [aarav, anil.heir(1)])
+  represent(edit case.register, "2025-08-01", rekha, [aarav, anil.heir(1)])
   expect point(case, draft).reasons == [
     parvati_died,
     "Defendant 2(b)(i), Rekha Patil, has died, and is represented by defendants 2(b)(ii) and 2(c)(i).",
@@ -178,21 +148,17 @@ test "a reference follows representatives through later deaths, and has each per
 
 test "a reference follows the representatives of a representative's heir" {
   var case = represented()
-  substitute(edit case, "2025-06-01", anil, ["Meena Patil"], [])
-  substitute(edit case, "2025-08-01", anil.heir(1), [], [plaintiff(2)])
+  substitute(edit case.register, "2025-06-01", anil, ["Meena Patil"])
+  represent(edit case.register, "2025-08-01", anil.heir(1), [plaintiff(2)])
   expect point(case, "D2(a)").gone() == ["2(a)", "2(c)", "2(c)(i)"]
   expect point(case, "D2(a)").remainder == "plaintiff 2 and defendant 2(b)(i)"
 }
 
 test "those who remain may be on both sides" {
   var case = example_case()
-  substitute(
-    edit case,
-    "2025-02-01",
-    defendant(3),
-    ["Sachin Deshmukh"],
-    [defendant(1), plaintiff(2)],
-  )
+  substitute(edit case.register, "2025-02-01", defendant(3), ["Sachin Deshmukh"], representatives: [
+    defendant(1), plaintiff(2),
+  ])
   found = point(case, "Defendants 3 to 4 shall pay.")
   expect found.reasons == [
     "Defendant 3, Kamala Deshmukh, has died, was succeeded by 3(a), and is represented by plaintiff 2 and defendant 1.",
@@ -203,8 +169,8 @@ test "those who remain may be on both sides" {
 
 test "a representative who's struck out is reported, and doesn't remain" {
   var case = represented()
-  strike_out(edit case, "2025-06-01", rekha)
-  strike_out(edit case, "2025-08-01", anil)
+  strike_out(edit case.register, "2025-06-01", rekha)
+  strike_out(edit case.register, "2025-08-01", anil)
   before = point(case, "Defendant 2(a) shall pay.", date: "2025-07-31")
   expect before.gone() == ["2(a)", "2(b)(i)"] and before.remainder == "Defendant 2(c)"
   after = point(case, "Defendant 2(a) shall pay.", date: "2025-08-01")
@@ -216,7 +182,7 @@ test "a representative who's struck out is reported, and doesn't remain" {
 test "a representative whose guardian has died is reported, and so is one who had died by the date" {
   var case = example_case()
   case.register.record(day("2022-02-01"), :guardianship(aarav, "Rekha Patil"), "", [])
-  substitute(edit case, "2025-02-01", defendant(3), [], [aarav, defendant(1)])
+  represent(edit case.register, "2025-02-01", defendant(3), [aarav, defendant(1)])
   case.register.record(day("2025-03-01"), :death(rekha, none), "", [])
   case.register.record(day("2025-08-01"), :death(defendant(1), day("2025-01-01")), "", [])
   expect point(case, "D3", date: "2025-06-01").reasons[1..] == [
@@ -227,8 +193,8 @@ test "a representative whose guardian has died is reported, and so is one who ha
 
 test "a name or a whole side doesn't follow representatives" {
   var case = example_case()
-  substitute(edit case, "2025-02-01", plaintiff(2), [], [anil])
-  strike_out(edit case, "2025-06-01", anil)
+  represent(edit case.register, "2025-02-01", plaintiff(2), [anil])
+  strike_out(edit case.register, "2025-06-01", anil)
   expect point(case, "Mahadev Patil").gone() == ["2"]
   expect point(case, "the plaintiffs").gone() == ["1", "2"]
 }

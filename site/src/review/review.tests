@@ -1,6 +1,5 @@
 import ../rules/example { example_case, example_draft }
-import ../rules/order { Order }
-import ../rules/fixtures { day, defendant, entrants, plain_suit }
+import ../rules/fixtures { add_defendant, cancel, day, defendant, entrants, plain_suit, strike_out }
 
 fn reviewed(draft: Str, case: Case = example_case()) -> Review {
   review(case, day("2025-01-01"), draft)
@@ -35,7 +34,7 @@ test "a general reference is listed once for each side" {
 
 test "three or more who remain in a row are given as a range" {
   var case = Case { ..example_case(), register: plain_suit() }
-  case.register.record(day("2001-01-01"), :striking_out(defendant(2)), "", [])
+  strike_out(edit case.register, "2001-01-01", defendant(2))
   expect reviewed("D1 to D5", case: case).points[0].remainder == "defendants 1 and 3 to 5"
   expect reviewed("D1 to D9", case: case).points[0].remainder is none
 }
@@ -87,7 +86,7 @@ test "a long draft in a suit against a whole village" {
 
 test "a death that was entered by mistake and cancelled raises no flag or caution" {
   var case = example_case()
-  case.register.revise(8, Order { ..case.register.orders[8], is_cancelled: true }, [])
+  cancel(edit case.register, 8)
   found = review(case, day("2024-02-01"), "defendant 5")
   expect found.count(:clear) == 1 and found.caution is none
 }
@@ -95,13 +94,10 @@ test "a death that was entered by mistake and cancelled raises no flag or cautio
 test "a range is told of a cancelled order, then of a later one, and then of a deleted one" {
   var case = example_case()
   for (date, name) in [("2025-02-01", "Gopal"), ("2025-03-01", "Hari"), ("2026-02-01", "Indu")] {
-    case.register.record(day(date), :addition, "", entrants(:second, ["{name} Rao"]))
+    add_defendant(edit case.register, date, "{name} Rao")
   }
 
-  for at in [9, 10] {
-    case.register.revise(at, Order { ..case.register.orders[at], is_cancelled: true }, [])
-  }
-
+  for at in [9, 10] { cancel(edit case.register, at) }
   case.register.delete(10)
   cancelled = "The order that brought in defendant 7, Gopal Rao, has been cancelled."
   later = "Defendant 9, Indu Rao, didn't become a party until 01.02.2026."
@@ -175,7 +171,7 @@ test "an R4 that's near the word “order” is still a party" {
 // A plain suit in which a sixth defendant, with this name, has died.
 fn mourning(name: Str) -> Case {
   var register = plain_suit()
-  register.record(day("2001-01-01"), :addition, "", entrants(:second, [name]))
+  add_defendant(edit register, "2001-01-01", name)
   register.record(day("2002-01-01"), :death(defendant(6), none), "", [])
   Case { ..example_case(), register }
 }

@@ -4,10 +4,10 @@ import time { Date }
 import ../rules/case { Case }
 import ../rules/drawn_cases { date_in }
 import ../rules/example { example_case }
-import ../rules/fixtures { entrants }
+import ../rules/fixtures { cancel, entrants }
 import ../rules/lifelines { lifelines }
 import ../rules/number { Number }
-import ../rules/order { Act, Order, Party, Person }
+import ../rules/order { Order, Party, Person }
 import ../rules/register { Register }
 import ./review { review }
 
@@ -143,7 +143,7 @@ fn tried(attempts: [Attempt]) -> Case {
 // Cancels an order if it can be, and then deletes it.
 fn try_deleting(edit register: Register, target: Pick) {
   at = register.orders.size - 1 - target % register.orders.size
-  register.revise(at, Order { ..register.orders[at], is_cancelled: true }, []) catch _ { return }
+  cancel(edit register, at) catch _ { return }
   var due = copy register.orders
   due.remove(at)
   register.delete(at)

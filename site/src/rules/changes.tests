@@ -1,5 +1,5 @@
 import ./drawn_cases { Pick, Story, date_in, last_year }
-import ./fixtures { entrants }
+import ./fixtures { cancel, entrants, restore }
 
 type Deed = entry | correction | cancelling | restoring | deletion
 
@@ -13,8 +13,8 @@ fn changed(before: Case, deed: Deed, at: Size) -> Case? {
     match deed {
       :entry => case.register.record(date_in(last_year), :addition, "", entrants(:first, ["Uma"]))
       :correction => case.register.revise(at, Order { ..order, note: "{order.note}." }, [])
-      :cancelling | :restoring =>
-        case.register.revise(at, Order { ..order, is_cancelled: deed == :cancelling }, [])
+      :cancelling => cancel(edit case.register, at)
+      :restoring => restore(edit case.register, at)
       :deletion => case.register.delete(at)
     }
   } catch _ {

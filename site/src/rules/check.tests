@@ -1,7 +1,7 @@
 import ../reading/references { references_in }
 import ./case { Case }
 import ./example { example_case }
-import ./fixtures { day, defendant, entrants }
+import ./fixtures { add_defendant, cancel, cancel_and_delete, day, defendant }
 
 fn finding(draft: Str, date: Str = "2025-01-01", case: Case = example_case()) -> Finding {
   [only] =
@@ -54,16 +54,15 @@ test "a number that isn't in the heading is flagged" {
 
 test "a retired number is flagged inside a range" {
   var case = example_case()
-  case.register.record(day("2020-01-01"), :addition, "", entrants(:second, ["Gopal"]))
-  case.register.revise(1, Order { ..case.register.orders[1], is_cancelled: true }, [])
+  add_defendant(edit case.register, "2020-01-01", "Gopal")
+  cancel(edit case.register, 1)
   expect finding("defendants 5 to 7", case: case).concerns == [:retired(defendant(6))]
 }
 
 test "a deleted order's number is flagged once as nobody's, even inside a range" {
   var case = example_case()
-  case.register.record(day("2020-01-01"), :addition, "", entrants(:second, ["Gopal"]))
-  case.register.revise(1, Order { ..case.register.orders[1], is_cancelled: true }, [])
-  case.register.delete(1)
+  add_defendant(edit case.register, "2020-01-01", "Gopal")
+  cancel_and_delete(edit case.register, 1)
   for draft in ["defendants 5 to 7", "defendant 6", "defendants 6 to 7", "defendants 6 onwards"] {
     expect finding(draft, case: case).concerns == [:no_such_party(defendant(6))]
   }

@@ -2,9 +2,9 @@
 // numbering, lettering and order, and takes nothing from the register but whether it refused.
 import time { Date }
 import ./case { Case, Proceeding }
-import ./fixtures { day, entrants }
+import ./fixtures { cancel, day, entrants }
 import ./number { Number, Place, Side }
-import ./order { Act, Order }
+import ./order { Act }
 import ./register { Register }
 
 // Years count from the filing. `path` is the serial, and then a place for each succession.
@@ -97,8 +97,7 @@ fn Drawn.apply(edit self, event: Event) {
 
   is_cancelled = event.change is :mistake(_)
   if is_cancelled {
-    last = @case.register.orders.size - 1
-    @case.register.revise(last, Order { ..@case.register.orders[last], is_cancelled }, [])
+    cancel(edit @case.register, @case.register.orders.size - 1)
   } else if act != :addition {
     @members[at].left = min(year, subject.left else year)
   }

@@ -1,4 +1,4 @@
-import ./fixtures { day, defendant, entrants, plain_suit }
+import ./fixtures { cancel, day, defendant, entrants, plain_suit, strike_out }
 import ./order { Entrant }
 
 fn standings(register: Register, date: Str) -> List<Text> {
@@ -27,9 +27,9 @@ test "an order counts from the day that it's made, and not from the day of the d
 
 test "a cancelled order has no effect" {
   var register = plain_suit()
-  register.record(day("2004-01-01"), :striking_out(defendant(1)), "", [])
+  strike_out(edit register, "2004-01-01", defendant(1))
   expect standings(register, "2005-01-01")[0] == "1 struck_out"
-  register.revise(1, Order { ..register.orders[1], is_cancelled: true }, [])
+  cancel(edit register, 1)
   expect standings(register, "2005-01-01")[0] == "1 on_record"
 }
 
@@ -69,7 +69,7 @@ fn register_after(attempts: [Attempt]) -> Register {
     people = if attempt.kind.brings_parties() { entrants(attempt.side, ["X", "Y"]) } else { [] }
     at = register.orders.size
     register.record(day("200{attempt.year}-01-01"), act, "", people) catch _ { continue }
-    register.revise(at, Order { ..register.orders[at], is_cancelled: attempt.is_cancelled }, [])
+    if attempt.is_cancelled { cancel(edit register, at) }
   }
 
   register

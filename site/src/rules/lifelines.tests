@@ -1,8 +1,6 @@
-import ../review/closings { abated, close }
-import ../review/representatives { strike_out, substitute }
 import ./case { Case }
 import ./example { example_case }
-import ./fixtures { day, defendant, entrants }
+import ./fixtures { abated, close, day, defendant, represent, strike_out, substitute }
 import ./number { Number }
 
 fn drawn(register: Register, number: Number) -> List<Text> {
@@ -23,9 +21,7 @@ test "a guardian's appointment doesn't break a minor's stretch" {
 test "a death without heirs stays open until they're substituted" {
   var register = example_case().register
   expect drawn(register, defendant(5))[1] == "unrepresented 2024-03-11 2027-01-01"
-  register.record(day("2025-01-01"), :substitution(defendant(5), none), "", entrants(:second, [
-    "S",
-  ]))
+  substitute(edit register, "2025-01-01", defendant(5), ["S"])
   expect drawn(register, defendant(5))[1..] == ["unrepresented 2024-03-11 2025-01-01"]
 }
 
@@ -37,11 +33,11 @@ fn marked(case: Case, number: Number) -> Text {
 test "the mark follows a death that's closed, succeeded, outstanding and closed again" {
   var case = abated()
   expect marked(case, defendant(5)) == "closed 2025-02-01"
-  substitute(edit case, "2025-06-01", defendant(5), [], [defendant(6)])
+  represent(edit case.register, "2025-06-01", defendant(5), [defendant(6)])
   expect marked(case, defendant(5)) == "deceased 2025-06-01"
-  strike_out(edit case, "2025-08-01", defendant(6))
+  strike_out(edit case.register, "2025-08-01", defendant(6))
   expect marked(case, defendant(5)) == ""
-  close(edit case, "2025-09-01", defendant(5))
+  close(edit case.register, "2025-09-01", defendant(5))
   expect marked(case, defendant(5)) == "closed 2025-09-01"
   expect drawn(case.register, defendant(5))[1..]
     == ["unrepresented 2024-03-11 2025-02-01", "unrepresented 2025-08-01 2025-09-01"]
@@ -49,7 +45,7 @@ test "the mark follows a death that's closed, succeeded, outstanding and closed 
 
 test "a striking out is marked on its own date, even after a closing" {
   var case = abated()
-  strike_out(edit case, "2025-06-01", defendant(5))
+  strike_out(edit case.register, "2025-06-01", defendant(5))
   expect marked(case, defendant(5)) == "struck_out 2025-06-01"
   expect marked(case, defendant(4)) == "struck_out 2008-11-19"
 }

@@ -1,7 +1,7 @@
 import ../output/documents { heading_paragraphs, plain_text }
 import ./drawn_cases { Drawn, Story, date_in, last_year, long_line }
 import ./example { example_case }
-import ./fixtures { day, defendant, entrants, plain_suit, plaintiff }
+import ./fixtures { day, defendant, plain_suit, plaintiff, substitute }
 
 fn example_text(date: Str) -> Text {
   plain_text(heading_paragraphs(memo_on(example_case(), day(date))))
@@ -57,12 +57,8 @@ test "a minor is shown with their guardian" {
 
 test "an heir who comes later has a date of their own" {
   var register = plain_suit()
-  register.record(day("2001-01-01"), :substitution(defendant(1), none), "", entrants(:second, [
-    "G",
-  ]))
-  register.record(day("2002-02-02"), :substitution(defendant(1), none), "", entrants(:second, [
-    "H",
-  ]))
+  substitute(edit register, "2001-01-01", defendant(1), ["G"])
+  substitute(edit register, "2002-02-02", defendant(1), ["H"])
   case = Case { court: "", case_number: "", proceeding: :appeal, register }
   blocks = memo_on(case, day("2003-01-01")).blocks
   expect blocks.map(block => block.title) == ["Appellant", "Respondents"]

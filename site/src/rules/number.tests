@@ -1,6 +1,4 @@
-fn defendant(serial: Place, branch: List<Place> = []) -> Number {
-  Number { side: :second, serial, branch }
-}
+import ./fixtures { defendant }
 
 test "each generation has its own style of label" {
   expect defendant(12).label() == "12"

@@ -1,17 +1,8 @@
 import json
 import ./chronology { Flaw, Unfitness }
-import ./fixtures { day, defendant, entrants, plain_suit, plaintiff }
-
-fn Register.add(edit self, date: Str, name: Str) {
-  @record(day(date), :addition, "", entrants(:second, [name]))
-}
-
-fn Register.substitute(edit self, date: Str, deceased: Number, heirs: [Str]) {
-  @record(day(date), :substitution(deceased, none), "", entrants(deceased.side, heirs))
-}
-
-fn Register.cancel(edit self, at: Size) {
-  @revise(at, Order { ..@orders[at], is_cancelled: true }, [])
+import ./fixtures {
+  add_defendant, cancel, cancel_and_delete, day, defendant, entrants, plain_suit, plaintiff,
+  represent, restore, strike_out, substitute,
 }
 
 fn Register.labels(self, at: Size) -> List<Text> { @orders[at].numbers().map(it => it.label()) }
@@ -34,32 +25,32 @@ test "each side is numbered from 1" {
 
 test "the number of someone who was struck out isn't given again" {
   var register = plain_suit()
-  register.record(day("2001-01-01"), :striking_out(defendant(5)), "", [])
-  register.add("2002-01-01", "Gopal")
+  strike_out(edit register, "2001-01-01", defendant(5))
+  add_defendant(edit register, "2002-01-01", "Gopal")
   expect register.labels(2) == ["6"]
 }
 
 test "the numbers of a cancelled order aren't given again" {
   var register = plain_suit()
-  register.add("2001-01-01", "Gopal")
-  register.cancel(1)
-  register.add("2002-01-01", "Hari")
+  add_defendant(edit register, "2001-01-01", "Gopal")
+  cancel(edit register, 1)
+  add_defendant(edit register, "2002-01-01", "Hari")
   expect register.labels(2) == ["7"]
 }
 
 test "an old order that's typed in late moves nobody's number" {
   var register = plain_suit()
-  register.add("2010-01-01", "Gopal")
-  register.add("2005-01-01", "Hari")
+  add_defendant(edit register, "2010-01-01", "Gopal")
+  add_defendant(edit register, "2005-01-01", "Hari")
   expect (register.labels(1), register.labels(2)) == (["6"], ["7"])
 }
 
 test "heirs go beneath the deceased, and later ones carry on the lettering" {
   var register = plain_suit()
-  register.substitute("2001-01-01", defendant(2), ["Gita", "Hari"])
-  register.substitute("2002-01-01", defendant(2, branch: [1]), ["Indu", "Jai"])
-  register.substitute("2003-01-01", defendant(2), ["Kamla"])
-  register.add("2004-01-01", "Lata")
+  substitute(edit register, "2001-01-01", defendant(2), ["Gita", "Hari"])
+  substitute(edit register, "2002-01-01", defendant(2, branch: [1]), ["Indu", "Jai"])
+  substitute(edit register, "2003-01-01", defendant(2), ["Kamla"])
+  add_defendant(edit register, "2004-01-01", "Lata")
   expect register.labels(1) == ["2(a)", "2(b)"]
   expect register.labels(2) == ["2(a)(i)", "2(a)(ii)"]
   expect (register.labels(3), register.labels(4)) == (["2(c)"], ["6"])
@@ -67,16 +58,16 @@ test "heirs go beneath the deceased, and later ones carry on the lettering" {
 
 test "someone left out of the filing takes the next number that's free" {
   var register = plain_suit()
-  register.add("2001-01-01", "Gopal")
+  add_defendant(edit register, "2001-01-01", "Gopal")
   register.revise(0, copy register.orders[0], entrants(:second, ["Hari"]))
   expect register.labels(0).last() == "7"
 }
 
 test "an order has to make sense on its date" {
   var register = plain_suit()
-  register.add("2005-01-01", "Gopal")
-  register.substitute("2006-01-01", defendant(2), ["Hari"])
-  register.record(day("2007-01-01"), :striking_out(defendant(3)), "", [])
+  add_defendant(edit register, "2005-01-01", "Gopal")
+  substitute(edit register, "2006-01-01", defendant(2), ["Hari"])
+  strike_out(edit register, "2007-01-01", defendant(3))
 
   expect conflict_after(register, "1999-12-31", :striking_out(defendant(1))) == (4, :before_filing)
   expect conflict_after(register, "2004-12-31", :striking_out(defendant(6))) == (4, :not_on_record)
@@ -93,7 +84,7 @@ test "an order has to make sense on its date" {
 
 test "an old order can't make nonsense of a later one" {
   var register = plain_suit()
-  register.substitute("2006-01-01", defendant(2), ["Hari"])
+  substitute(edit register, "2006-01-01", defendant(2), ["Hari"])
   expect conflict_after(register, "2003-01-01", :striking_out(defendant(2)))
     == (1, :cannot_follow(2))
   expect conflict_after(register, "2003-01-01", :death(defendant(2), none)) is none
@@ -101,12 +92,12 @@ test "an old order can't make nonsense of a later one" {
 
 test "an order that another depends on can't be cancelled" {
   var register = plain_suit()
-  register.add("2001-01-01", "Gopal")
-  register.substitute("2002-01-01", defendant(6), ["Hari"])
-  expect register.cancel(1) fails Refusal.conflict(Conflict { at: 2, flaw: :not_on_record })
-  expect register.cancel(0) fails Refusal.malformed
-  register.cancel(2)
-  register.cancel(1)
+  add_defendant(edit register, "2001-01-01", "Gopal")
+  substitute(edit register, "2002-01-01", defendant(6), ["Hari"])
+  expect cancel(edit register, 1) fails Refusal.conflict(Conflict { at: 2, flaw: :not_on_record })
+  expect cancel(edit register, 0) fails Refusal.malformed
+  cancel(edit register, 2)
+  cancel(edit register, 1)
 }
 
 test "a correction can't drop anyone or change a number" {
@@ -119,7 +110,7 @@ test "a correction can't drop anyone or change a number" {
 
 test "a saved register is only read if it keeps the rules" {
   var register = plain_suit()
-  register.substitute("2001-01-01", defendant(2), ["Gita"])
+  substitute(edit register, "2001-01-01", defendant(2), ["Gita"])
   saved = json.encode(register)
   expect json.try_decode<Register>(saved) == register
   expect json.try_decode<Register>(saved.replace(`"serial":5`, `"serial":4`)) is none
@@ -129,11 +120,10 @@ test "a saved register is only read if it keeps the rules" {
 
 test "a cancelled order doesn't stand in the way of another" {
   var register = plain_suit()
-  register.record(day("2001-01-01"), :striking_out(defendant(2)), "", [])
-  register.cancel(1)
-  register.substitute("2002-01-01", defendant(2), ["Gita"])
-  restored = Order { ..register.orders[1], is_cancelled: false }
-  expect register.revise(1, restored, []) fails Refusal.conflict(Conflict {
+  strike_out(edit register, "2001-01-01", defendant(2))
+  cancel(edit register, 1)
+  substitute(edit register, "2002-01-01", defendant(2), ["Gita"])
+  expect restore(edit register, 1) fails Refusal.conflict(Conflict {
     at: 2,
     flaw: :cannot_follow(1),
   })
@@ -144,16 +134,12 @@ test "the last number is given, and then a side is full" {
   var register = json.try_decode<Register>(saved) else panic("not read")
   two = entrants(:second, ["Gopal", "Hari"])
   expect register.record(day("2001-01-01"), :addition, "", two) fails Refusal.out_of_numbers
-  register.add("2001-01-01", "Gopal")
+  add_defendant(edit register, "2001-01-01", "Gopal")
   expect register.labels(1) == ["9999"]
-  expect register.add("2002-01-01", "Hari") fails Refusal.out_of_numbers
-  register.substitute("2002-01-01", defendant(9999), ["Hari"])
+  expect add_defendant(edit register, "2002-01-01", "Hari") fails Refusal.out_of_numbers
+  substitute(edit register, "2002-01-01", defendant(9999), ["Hari"])
   register.record(day("2002-01-01"), :addition, "", entrants(:first, ["Indu"]))
   expect (register.labels(2), register.labels(3)) == (["9999(a)"], ["2"])
-}
-
-fn Register.represent(edit self, date: Str, deceased: Number, parties: [Number]) {
-  @record(day(date), :substitution(deceased, none), "", [], representatives: parties)
 }
 
 fn unfit(at: Size, party: Number, why: Unfitness) -> Refusal {
@@ -162,20 +148,20 @@ fn unfit(at: Size, party: Number, why: Unfitness) -> Refusal {
 
 test "representatives get no number, and take none from a new heir" {
   var register = plain_suit()
-  register.represent("2001-01-01", defendant(2), [defendant(3), plaintiff(1)])
-  register.substitute("2002-01-01", defendant(2), ["Gita"])
-  register.add("2003-01-01", "Hari")
+  represent(edit register, "2001-01-01", defendant(2), [defendant(3), plaintiff(1)])
+  substitute(edit register, "2002-01-01", defendant(2), ["Gita"])
+  add_defendant(edit register, "2003-01-01", "Hari")
   expect [register.labels(1), register.labels(2), register.labels(3)] == [[], ["2(a)"], ["6"]]
   expect json.try_decode<Register>(json.encode(register)) == register
 }
 
 test "a representative is living, on record and new to the deceased" {
   var register = plain_suit()
-  register.substitute("2001-01-01", defendant(2), ["Gita"])
-  register.represent("2002-01-01", defendant(2), [defendant(1)])
+  substitute(edit register, "2001-01-01", defendant(2), ["Gita"])
+  represent(edit register, "2002-01-01", defendant(2), [defendant(1)])
   register.record(day("2002-01-01"), :death(defendant(3), none), "", [])
-  register.record(day("2002-01-01"), :striking_out(defendant(4)), "", [])
-  register.add("2004-01-01", "Hari")
+  strike_out(edit register, "2002-01-01", defendant(4))
+  add_defendant(edit register, "2004-01-01", "Hari")
   (party, why) = each(
     (defendant(2), Unfitness.is_deceased),
     (defendant(2, branch: [1]), Unfitness.is_heir),
@@ -186,8 +172,10 @@ test "a representative is living, on record and new to the deceased" {
     (defendant(6), Unfitness.not_on_record),
     (defendant(7), Unfitness.not_on_record),
   )
-  expect refusal(register, it => it.represent("2003-01-01", defendant(2), [defendant(5), party]))
-    == unfit(6, party, why)
+  expect refusal(register, it => represent(edit it, "2003-01-01", defendant(2), [
+    defendant(5),
+    party,
+  ])) == unfit(6, party, why)
 }
 
 // Why the change is refused, which has to leave the register as it was.
@@ -203,7 +191,7 @@ fn refusal(register: Register, change: fn(edit Register) fails Refusal) -> Refus
 
 test "only a substitution has representatives, and it needs somebody" {
   var register = plain_suit()
-  expect register.represent("2001-01-01", defendant(2), []) fails Refusal.conflict(Conflict {
+  expect represent(edit register, "2001-01-01", defendant(2), []) fails Refusal.conflict(Conflict {
     at: 1,
     flaw: :brings_nobody,
   })
@@ -215,13 +203,13 @@ test "only a substitution has representatives, and it needs somebody" {
 
 test "one day's orders are taken as typed" {
   var register = plain_suit()
-  register.represent("2001-01-01", defendant(1), [defendant(2)])
-  register.represent("2001-01-01", defendant(2), [defendant(3)])
-  expect refusal(register, it => it.represent("2001-01-01", defendant(3), [defendant(1)]))
+  represent(edit register, "2001-01-01", defendant(1), [defendant(2)])
+  represent(edit register, "2001-01-01", defendant(2), [defendant(3)])
+  expect refusal(register, it => represent(edit it, "2001-01-01", defendant(3), [defendant(1)]))
     == unfit(3, defendant(1), :gone(1))
 
-  register.add("2001-01-01", "Gopal")
-  register.represent("2001-01-01", defendant(3), [defendant(6)])
+  add_defendant(edit register, "2001-01-01", "Gopal")
+  represent(edit register, "2001-01-01", defendant(3), [defendant(6)])
   corrected = Order { ..register.orders[1], representatives: [defendant(6)] }
   expect refusal(register, it => it.revise(1, corrected, []))
     == unfit(1, defendant(6), :not_on_record)
@@ -229,57 +217,49 @@ test "one day's orders are taken as typed" {
 
 test "no other change can take a representative off the record before they were named" {
   var register = plain_suit()
-  register.add("2001-01-01", "Gopal")
-  register.record(day("2002-01-01"), :striking_out(defendant(6)), "", [])
-  register.cancel(2)
-  register.represent("2003-01-01", defendant(1), [defendant(6)])
-  expect refusal(register, it => it.cancel(1)) == unfit(3, defendant(6), :not_on_record)
+  add_defendant(edit register, "2001-01-01", "Gopal")
+  strike_out(edit register, "2002-01-01", defendant(6))
+  cancel(edit register, 2)
+  represent(edit register, "2003-01-01", defendant(1), [defendant(6)])
+  expect refusal(register, it => cancel(edit it, 1)) == unfit(3, defendant(6), :not_on_record)
   expect refusal(
     register,
     it => it.revise(1, Order { ..register.orders[1], date: day("2003-01-02") }, []),
   ) == unfit(3, defendant(6), :not_on_record)
-  expect refusal(
-    register,
-    it => it.revise(2, Order { ..register.orders[2], is_cancelled: false }, []),
-  ) == unfit(3, defendant(6), :gone(2))
-  expect refusal(register, it => it.represent("2002-01-01", defendant(1), [defendant(6)]))
+  expect refusal(register, it => restore(edit it, 2)) == unfit(3, defendant(6), :gone(2))
+  expect refusal(register, it => represent(edit it, "2002-01-01", defendant(1), [defendant(6)]))
     == unfit(3, defendant(6), :already_named)
 }
 
 test "a saved register is refused if a representative couldn't have been named" {
   var register = plain_suit()
-  register.represent("2001-01-01", defendant(2), [defendant(3)])
+  represent(edit register, "2001-01-01", defendant(2), [defendant(3)])
   named = `"representatives":[{"side":"second","serial":`
   saved = json.encode(register).replace(named + "3", named + each("2", "9"))
   expect json.try_decode<Register>(saved) is none
 }
 
-fn Register.cancel_and_delete(edit self, at: Size) {
-  @cancel(at)
-  @delete(at)
-}
-
 test "a deleted order leaves the others in their sequence" {
   var register = plain_suit()
-  register.record(day("2001-01-01"), :striking_out(defendant(1)), "", [])
-  for name in ["Gopal", "Hari"] { register.add("2001-01-01", name) }
+  strike_out(edit register, "2001-01-01", defendant(1))
+  for name in ["Gopal", "Hari"] { add_defendant(edit register, "2001-01-01", name) }
   before = copy register.orders
-  register.cancel_and_delete(1)
+  cancel_and_delete(edit register, 1)
   expect register.orders == [before[0], before[2], before[3]]
 }
 
 test "the numbers of a deleted order aren't given again, even once it has been saved and read" {
   var register = plain_suit()
-  register.add("2001-01-01", "Gopal")
-  register.substitute("2001-01-01", defendant(2), ["Gita", "Hari"])
-  for _ in 0..2 { register.cancel_and_delete(1) }
+  add_defendant(edit register, "2001-01-01", "Gopal")
+  substitute(edit register, "2001-01-01", defendant(2), ["Gita", "Hari"])
+  for _ in 0..2 { cancel_and_delete(edit register, 1) }
   saved = json.encode(register)
   expect ["Gopal", "Gita", "Hari", "2001", "addition"].all(word => not saved.contains(word))
 
   register = json.try_decode<Register>(saved) else panic("not read")
   register.revise(0, copy register.orders[0], entrants(:second, ["Indu"]))
-  register.substitute("2002-01-01", defendant(2), ["Jai"])
-  register.substitute("2002-01-01", defendant(3), ["Kamla"])
+  substitute(edit register, "2002-01-01", defendant(2), ["Jai"])
+  substitute(edit register, "2002-01-01", defendant(3), ["Kamla"])
   register.record(day("2002-01-01"), :addition, "", entrants(:first, ["Lata"]))
   expect register.labels(0).last() == "7"
   expect [register.labels(1), register.labels(2), register.labels(3)] == [["2(c)"], ["3(a)"], ["2"]]
@@ -287,8 +267,8 @@ test "the numbers of a deleted order aren't given again, even once it has been s
 
 test "a saved register is refused if someone has a retired number" {
   var register = plain_suit()
-  register.add("2001-01-01", "Gopal")
-  register.cancel_and_delete(1)
+  add_defendant(edit register, "2001-01-01", "Gopal")
+  cancel_and_delete(edit register, 1)
   saved = json.encode(register)
   expect json.try_decode<Register>(saved) == register
   expect json.try_decode<Register>(saved.replace(`"serial":5`, `"serial":6`)) is none
@@ -297,11 +277,10 @@ test "a saved register is refused if someone has a retired number" {
 
 test "an order about someone whose own order was deleted can't be restored" {
   var register = plain_suit()
-  register.add("2001-01-01", "Gopal")
+  add_defendant(edit register, "2001-01-01", "Gopal")
   register.record(day("2002-01-01"), :death(defendant(6), none), "", [])
-  register.cancel(2)
-  register.cancel_and_delete(1)
-  restored = Order { ..register.orders[1], is_cancelled: false }
-  expect refusal(register, it => it.revise(1, restored, []))
+  cancel(edit register, 2)
+  cancel_and_delete(edit register, 1)
+  expect refusal(register, it => restore(edit it, 1))
     == Refusal.conflict(Conflict { at: 1, flaw: :not_on_record })
 }
