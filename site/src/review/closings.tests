@@ -2,12 +2,12 @@
 import ../rules/chronology { Conflict, Flaw }
 import ../rules/example { example_case }
 import ../rules/fixtures {
-  abated, cancel, close, day, defendant, entrants, parvati, rekha, represent, represented,
+  abated, cancel, close, day, defendant, entrants, parvati, rekha, remarks, represent, represented,
   strike_out, substitute, yusuf,
 }
 import ../rules/order { Order }
 import ../rules/register { Refusal }
-import ./representatives { outstanding, point, remarks }
+import ./checking { only_point, outstanding }
 
 fn conflict(at: Size, flaw: Flaw) -> Refusal { :conflict(Conflict { at, flaw }) }
 
@@ -19,7 +19,7 @@ test "a closed death isn't outstanding, but is still flagged" {
   ]
   expect outstanding(case, date: "2025-01-31") == ["2(b)(ii)", "5"]
   expect outstanding(case, date: "2025-02-01") == ["2(b)(ii)"]
-  expect point(case, "Defendants 3 to 6 shall pay.").reasons == [
+  expect only_point("Defendants 3 to 6 shall pay.", case: case).reasons == [
     "Defendant 4, The Tahsildar, was struck out by order dated 19.11.2008.",
     "Defendant 5, Yusuf Shaikh, died on 27.01.2024, and their part in the suit abated by order dated 01.02.2025.",
   ]
@@ -34,7 +34,7 @@ test "a substitution supersedes a closing, and the death can be closed again onc
   ]
   expect remarks(case, yusuf) == superseded
   expect remarks(case, yusuf, date: "2025-05-31") == remarks(abated(), yusuf)
-  expect point(case, "D5").reasons
+  expect only_point("D5", case: case).reasons
     == ["Defendant 5, Yusuf Shaikh, died on 27.01.2024, and was succeeded by 5(a)."]
 
   strike_out(edit case.register, "2025-08-01", yusuf.heir(1))
@@ -70,7 +70,7 @@ test "closing a living party records their death, even as a guardian" {
     "Substitution dispensed with by order dated 01.02.2025",
   ]
   expect outstanding(case) == ["2(b)(ii)", "5"]
-  expect point(case, "D2(b)(i)").reasons == [
+  expect only_point("D2(b)(i)", case: case).reasons == [
     "Defendant 2(b)(i), Rekha Patil, has died, and substitution was dispensed with by order dated 01.02.2025.",
   ]
 

@@ -1,21 +1,13 @@
 // Writes drafts about parties who are chosen first, and expects the check to find just those. They
 // are for the example suit, where defendants 2, 4 and 5 are gone.
+import ../reading/drawn_lists { Link, Party, is_about }
 import ../rules/case { Case, Proceeding }
-import ../rules/check { Concern, Finding, Verdict }
+import ../rules/check { Concern, Verdict }
 import ../rules/english { listed }
 import ../rules/example { example_case }
-import ../rules/fixtures { day, defendant }
+import ../rules/fixtures { defendant }
 import ../rules/heading { Line }
-import ./review { review }
-
-pub table Party | figure: Str | word: Str | ordinal: Str | is_gone: Bool {
-  shankar       | "1"         | "one"     | "1st"        | false
-  ramrao        | "2"         | "two"     | "second"     | true
-  kamala        | "3"         | "three"   | "third"      | false
-  tahsildar     | "4"         | "four"    | "4th"        | true
-  yusuf         | "5"         | "five"    | "5th"        | true
-  bank          | "6"         | "six"     | "sixth"      | false
-}
+import ./checking { reviewed }
 
 table Opening | text: Str {
   singular    | "Defendant No."
@@ -23,21 +15,6 @@ table Opening | text: Str {
   plural      | "Defendants "
   short       | "D"
   stopped     | "D."
-}
-
-// After a conjunction, a number is a party whatever word follows it.
-pub table Link | text: Str         | is_conjunction: Bool {
-  plain        | " and "           | true
-  sign         | " & "             | true
-  either       | " or "            | true
-  neither      | " nor "           | true
-  serial       | ", and "          | true
-  clause       | "; and "          | true
-  comma        | ", "              | false
-  also         | ", so also "      | false
-  together     | " together with " | false
-  along        | " along with "    | false
-  closed       | " alongwith "     | false
 }
 
 type Style = figure | word | marked | named
@@ -65,21 +42,8 @@ fn Written.text(self) -> Text {
 
 fn Written.parties(self) -> List<Party> { [@first] + @rest.map(item => item.party) }
 
-fn findings(draft: Str) -> List<Finding> {
-  review(example_case(), day("2025-01-01"), draft).findings
-}
-
-// Whether it takes in just these parties, and is in order just if none of them is gone.
-pub fn is_about(finding: Finding, parties: [Party]) -> Bool {
-  covered = finding.covered.filter(line => line.number.branch.is_empty())
-  covered.all(line => line.number.side == :second)
-    and covered.map(line => line.number.label())
-      == Party.all.filter(party => parties.has(party)).map(party => "{party.figure}")
-    and (finding.verdict() == :clear) == parties.all(party => not party.is_gone)
-}
-
 fn is_one_reference(draft: Str, parties: [Party]) -> Bool {
-  findings(draft) is [only] and is_about(only, parties)
+  reviewed(draft).findings is [only] and is_about(only, parties)
 }
 
 test "a list takes in everyone who is written in it" (list: Written) {
@@ -154,7 +118,7 @@ fn Party.on_record(self) -> List<Text> {
 }
 
 fn remainders(draft: Str) -> List<Text> {
-  review(example_case(), day("2025-01-01"), draft).points.filter_map(point => point.remainder)
+  reviewed(draft).points.filter_map(point => point.remainder)
 }
 
 test "“those who remain” has only people whom the words point to" (list: Written) {
@@ -231,14 +195,14 @@ test "each later “No.” is a defendant's, until something else comes between"
   draft = "Plaintiff No.2 says {list.text()}{clauses.map(it => it.text()).join("")} did not."
   followed = clauses[..clauses.find_where(it => not it.between.keeps_side) else clauses.size]
   expected = [list.parties()] + followed.map(clause => clause.parties())
-  found = findings(draft).filter(finding => finding.reference.form != :general)
+  found = reviewed(draft).findings.filter(finding => finding.reference.form != :general)
   expect found.size == 1 + expected.size
   for at, parties in expected { expect is_about(found[at + 1], parties) }
 }
 
 // Each reference's verdict, with everyone whom it covers and anything else that's wrong with it.
 fn outcomes(draft: Str, proceeding: Proceeding) -> List<(Verdict, List<Line>, List<Concern>)> {
-  review(Case { ..example_case(), proceeding }, day("2025-01-01"), draft).findings
+  reviewed(draft, case: Case { ..example_case(), proceeding }).findings
     .map(finding => (finding.verdict(), finding.covered, finding.concerns))
 }
 
@@ -287,7 +251,7 @@ const remarks: [Str; 5] = ["", " (since served)", ", Smt. Devi Bai,", " herein",
 
 // Whether the first reference is about just these, and the only other is the one in the remark.
 fn is_read_past(remark: Str, draft: Str, parties: [Party]) -> Bool {
-  found = findings(draft)
+  found = reviewed(draft).findings
   is_about(found.first() else return false, parties)
     and found[1..].flat_map(it => it.covered.map(line => "{line.person.name}"))
       == if remark.contains("P2") { ["Mahadev Patil"] } else { [] }
@@ -327,7 +291,8 @@ test "if only its last number is an ordinal, a list still reports whoever is gon
   last: Party,
 ) {
   for joiner in [link.text, " to "] {
-    [found] = findings("The {first.figure}{joiner}{last.ordinal} defendants") else panic("not one")
+    [found] =
+      reviewed("The {first.figure}{joiner}{last.ordinal} defendants").findings else panic("not one")
     expect [first, last].all(
       party => not party.is_gone or found.gone.any(line => line.number.label() == party.figure)
     )
@@ -336,7 +301,7 @@ test "if only its last number is an ordinal, a list still reports whoever is gon
 
 // Whether each of these who's gone is reported, by some reference.
 fn reports_the_gone(draft: Str, parties: [Party]) -> Bool {
-  gone = findings(draft).flat_map(finding => finding.gone.map(line => line.number))
+  gone = reviewed(draft).findings.flat_map(finding => finding.gone.map(line => line.number))
   parties.all(party => not party.is_gone or gone.has(defendant(Int(party) + 1)))
 }
 
@@ -440,7 +405,7 @@ test "exhibits are never parties, and those who are given them always are" (
 ) {
   marks = (earlier + [last]).map(it => it.text()).join(" and ")
   exhibits = "{if earlier.is_empty() { "Ex." } else { "Exs." }} {marks}"
-  expect findings("Supply {exhibits}.").is_empty()
+  expect reviewed("Supply {exhibits}.").findings.is_empty()
 
   // "Ex. D4 to D5" is a range of exhibits, whoever was meant.
   if last.is_defendants and not last.is_range { return }

@@ -1,11 +1,10 @@
 // Which letters after a party's number are heirs', and which are words or initials.
+import ../reading/drawn_lists { Link, Party, expect_read_past }
 import ../rules/case { Case, Proceeding }
 import ../rules/check { Concern }
 import ../rules/example { example_case }
 import ../rules/fixtures { day, defendant, entrants }
-import ./drafts { Link, Party }
-import ./remarks { expect_read_past, points }
-import ./review { review }
+import ./checking { only_point, points, reviewed }
 
 const vijay = "Defendant 2(b), Defendant 2(b)(ii)"
 
@@ -45,13 +44,9 @@ test "a letter that may be either is read in both ways" {
     == ["{vijay}; remain: defendants 2(a), 2(b)(i), 2(b)(ii) and 2(c)"]
 }
 
-fn sentences(draft: Str) -> List<List<Text>> {
-  review(example_case(), day("2027-03-01"), draft).points.map(point => point.reasons)
-}
-
 test "after a long dash, “a” and a word are English" {
   draft = each("Defendant No.2—a farmer—shall pay.", "D2—a farmer—shall pay.")
-  expect sentences(draft) == sentences("Defendant No.2 shall pay.")
+  expect only_point(draft).reasons == only_point("Defendant No.2 shall pay.").reasons
   expect points("Plaintiff No.1–a widow–is heard.")
     == ["Plaintiff 1; remain: Plaintiffs 1(a) and 1(b)"]
   expect points("Defendant No.3—a sister—shall pay.").is_empty()
@@ -90,7 +85,7 @@ fn large_family(proceeding: Proceeding) -> Case {
 
 // Whom each reference covers, and anything else that's wrong with it.
 fn covered(draft: Str, case: Case) -> List<(List<Text>, List<Concern>)> {
-  review(case, day("2027-03-01"), draft).findings
+  reviewed(draft, case: case).findings
     .map(finding => (finding.covered.map(line => line.number.label()), finding.concerns))
 }
 

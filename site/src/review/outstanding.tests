@@ -14,10 +14,11 @@ import ../rules/memo { memo_on }
 import ../rules/number { Number }
 import ../rules/order { Act, Order }
 import ../rules/register { Register }
+import ./checking { only_point, reviewed }
 import ./review { Review, review }
 
-fn outstanding(case: Case, date: Str, party: Str) -> List<Text> {
-  review(case, day(date), "").loose_ends.filter(it => it.starts_with("Defendant {party},"))
+fn loose_ends_about(case: Case, date: Str, party: Str) -> List<Text> {
+  reviewed("", case: case, date: date).loose_ends.filter(it => it.starts_with("Defendant {party},"))
 }
 
 fn reasons(checked: Review) -> List<Text> { checked.points.flat_map(point => point.reasons) }
@@ -28,12 +29,12 @@ test "a dead party whose only heir is struck out has no legal representative, un
   strike_out(edit case.register, "2025-06-01", defendant(5, branch: [1]))
   substitute(edit case.register, "2025-08-01", yusuf, ["Imran Shaikh"])
   expect case.identify(defendant(5, branch: [2])) == "defendant 5(b), Imran Shaikh"
-  expect outstanding(case, each("2025-05-31", "2025-08-01"), "5").is_empty()
+  expect loose_ends_about(case, each("2025-05-31", "2025-08-01"), "5").is_empty()
 
   sentence =
     "Defendant 5, Yusuf Shaikh, died on 27.01.2024, and no legal representative is on record."
-  expect outstanding(case, "2025-06-01", "5") == [sentence]
-  checked = review(case, day("2025-06-01"), "Defendant No.5 shall pay.")
+  expect loose_ends_about(case, "2025-06-01", "5") == [sentence]
+  checked = reviewed("Defendant No.5 shall pay.", case: case, date: "2025-06-01")
   expect reasons(checked)
     == [sentence, "Defendant 5(a), Salma Shaikh, was struck out by order dated 01.06.2025."]
   note = plain_text(note_paragraphs(memo_on(case, day("2025-06-01")), checked))
@@ -51,8 +52,8 @@ fn example_with(orders: [(Str, Act)]) -> Case {
 
 // What's outstanding about Aarav, which a draft about him has to be told as well.
 fn about_aarav(case: Case, date: Str) -> List<Text> {
-  checked = review(case, day(date), "Defendant No.2(b)(ii) shall pay.")
-  expect reasons(checked) == outstanding(case, date, "2(b)(ii)")
+  checked = reviewed("Defendant No.2(b)(ii) shall pay.", case: case, date: date)
+  expect reasons(checked) == loose_ends_about(case, date, "2(b)(ii)")
   expect checked.count(:flagged) == reasons(checked).size
   reasons(checked)
 }
@@ -96,8 +97,7 @@ test "a dead guardian doesn't take the minor out of those who remain" {
     ("2022-02-01", :guardianship(aarav, "Rekha Patil")),
     ("2025-02-01", :death(rekha, none)),
   ])
-  [point] =
-    review(case, day("2025-02-01"), "defendants 2(a) to (c)").points else panic("not one point")
+  point = only_point("defendants 2(a) to (c)", case: case, date: "2025-02-01")
   expect point.reasons.last() == orphaned
     and point.remainder == "defendants 2(a), 2(b)(ii) and 2(c)"
 }

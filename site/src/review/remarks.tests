@@ -1,18 +1,9 @@
 // A list or a range goes on after what's said of one of its parties.
+import ../reading/drawn_lists { Link, Party, expect_read_past }
 import ../rules/case { Case }
-import ../rules/check { Finding }
 import ../rules/example { example_case }
-import ../rules/fixtures { add_defendant, day }
-import ./drafts { Link, Party, is_about }
-import ./review { review }
-
-// Each point, as far as the number in each of its sentences, and then those who remain.
-pub fn points(draft: Str, case: Case = example_case()) -> List<Text> {
-  review(case, day("2027-03-01"), draft).points.map(point => {
-    about = point.reasons.map(reason => copy reason.cut(',').0).join(", ")
-    if point.remainder is some(rest) { "{about}; remain: {rest}" } else { about }
-  })
-}
+import ../rules/fixtures { add_defendant }
+import ./checking { points, reviewed }
 
 test "a list or a range goes on after a remark that has brackets of its own" {
   remark = each("(guardian of 2(c))", "(a widow (since remarried))")
@@ -113,52 +104,14 @@ test "only a party's name is stepped over at the start of a paragraph" {
 
 test "a list inside a remark is only read if it has a title" {
   draft = "Defendants 3 (guardian of defendants 2(a) and 2(b)) and 6 shall pay."
-  expect review(example_case(), day("2027-03-01"), draft).points.map(point => point.quote)
-    == ["defendants 2(a) and 2(b)"]
+  expect reviewed(draft).points.map(point => point.quote) == ["defendants 2(a) and 2(b)"]
   expect points(draft.replace("defendants ", "")).is_empty()
 }
 
 // README.md gives these as limits, so change it if one of them is ever read in full.
 test "some lists are only half read, and pass as in order" {
   list = each("Defendants 3, Fourth, and 5", "Defendant No.1; 3; 4", "Defendants 3—a sister, and 5")
-  expect review(example_case(), day("2027-03-01"), "{list} shall pay.").tally()
-    == "1 reference checked: 1 is in order."
-}
-
-// Every way to go on from defendant 3, with `said` in place of what's said of her.
-fn sequels(said: Str, link: Link, other: Party) -> List<(Text, List<Party>)> {
-  linked = "{if link.text.starts_with(",") { said.trim_suffix(",") } else { said }}{link.text}"
-  onwards: List<Party> = Party.all[2..]
-  [
-    ("Defendants 3{linked}{other.figure}", [:kamala, other]),
-    ("Defendant No.3{linked}No.{other.figure}", [:kamala, other]),
-    ("Defendants 1 and 3{linked}{other.word}", [:shankar, :kamala, other]),
-    ("The 3rd{linked}{other.ordinal} defendants", [:kamala, other]),
-    ("Defendants 3{said} to 6", onwards),
-    ("Defendant No.3{said} to defendant No.6", onwards),
-    ("D3{said} to D6", onwards),
-    ("The 3rd defendant{said} to the 6th", onwards),
-    ("The 3rd{said} to 6th defendants", onwards),
-    ("Defendants 3{said} onwards", onwards),
-    ("Defendants 3{said} and others", Party.all),
-    ("Defendants 3{said} and ___", Party.all),
-    ("Defendants 3{said}\n\nto 6", Party.all),
-    ("Defendant 3{said}", [:kamala]),
-  ]
-}
-
-// Whether the first reference takes in just these of the six, and the next sentence has its own.
-fn is_read_as(words: Str, parties: [Party], case: Case) -> Bool {
-  found = review(case, day("2027-03-01"), "{words} shall pay. Call D1 (in person).").findings
-  six = found[0].covered.filter(line => line.number.serial <= 6)
-  is_about(Finding { ..found[0], covered: six }, parties)
-    and is_about(found[found.size - 1], [:shankar])
-}
-
-pub fn expect_read_past(said: Str, link: Link, other: Party, case: Case = example_case()) {
-  for (words, parties) in sequels(said, link, other) {
-    expect (words, is_read_as(words, parties, case)) == (words, true)
-  }
+  expect reviewed("{list} shall pay.").tally() == "1 reference checked: 1 is in order."
 }
 
 table Phrase | text: Str {

@@ -1,27 +1,14 @@
 // Parties who are already on record, and stand for one who has died.
-import ../rules/case { Case }
 import ../rules/example { example_case }
 import ../rules/fixtures {
-  aarav, anil, day, defendant, parvati, plaintiff, rekha, represent, represented, strike_out,
-  substitute,
+  aarav, anil, day, defendant, parvati, plaintiff, rekha, remarks, represent, represented,
+  strike_out, substitute, today,
 }
 import ../rules/lifelines { lifelines }
 import ../rules/memo { memo_on }
-import ../rules/number { Number }
 import ../rules/order { Order }
-import ./review { Point, review }
-
-const today = "2027-01-09"
-
-pub fn remarks(case: Case, party: Number, date: Str = today) -> List<Text> {
-  entries = memo_on(case, day(date)).blocks.flat_map(block => block.entries)
-  entries.first_where(entry => entry.line.number == party)?.remarks else panic("not listed")
-}
-
-// The numbers of the defendants who are outstanding.
-pub fn outstanding(case: Case, date: Str = today) -> List<Text> {
-  review(case, day(date), "").loose_ends.map(it => copy it.cut(',').0.replace("Defendant ", ""))
-}
+import ./checking { only_point, outstanding, reviewed }
+import ./review { Point }
 
 test "the heading names the representatives on both lines, and gives nobody a number" {
   case = represented()
@@ -88,7 +75,7 @@ test "a dead party is outstanding once all their representatives are struck out"
   expect outstanding(case, date: "2025-08-01") == ["2(a)", "2(b)(ii)", "5"]
   line = lifelines(case.register, day(today)).first_where(it => it.line.number == parvati)
   expect (line?.stretches else []).map(it => "{it.phase.name} {it.from} {it.to}")
-    == ["adult 2004-06-10 2025-02-01", "unrepresented 2025-08-01 2027-01-09"]
+    == ["adult 2004-06-10 2025-02-01", "unrepresented 2025-08-01 2027-03-01"]
 
   case.register.revise(
     9,
@@ -112,46 +99,41 @@ test "naming a representative records a guardian's death" {
   expect (outstanding(case, date: "2025-01-31"), outstanding(case)) == (["5"], ["2(b)(ii)", "5"])
 }
 
-pub fn point(case: Case, draft: Str, date: Str = today) -> Point {
-  [only] = review(case, day(date), draft).points else panic("not one point")
-  only
-}
-
 fn Point.gone(self) -> List<Text> { @finding.gone.map(line => line.number.label()) }
 
 const parvati_died = "Defendant 2(a), Parvati Patil, died on 10.01.2025, and is represented by defendants 2(b)(i) and 2(c)."
 
 test "a represented party is flagged, and their representatives aren't" {
-  found = point(represented(), "Defendant 2(a) shall pay.")
+  found = only_point("Defendant 2(a) shall pay.", case: represented())
   expect found.finding.verdict() == :flagged and found.reasons == [parvati_died]
   expect found.remainder == "Defendants 2(b)(i) and 2(c)"
-  expect review(represented(), day(today), "Defendant 2(c) shall pay.").count(:clear) == 1
+  expect reviewed("Defendant 2(c) shall pay.", case: represented()).count(:clear) == 1
 }
 
 test "a reference follows representatives through later deaths, and has each person once" {
   var case = represented()
   draft = "Defendant 2(a) shall pay."
   substitute(edit case.register, "2025-06-01", anil, ["Meena Patil"])
-  expect point(case, draft).gone() == ["2(a)", "2(c)"]
-  expect point(case, draft).remainder == "Defendants 2(b)(i) and 2(c)(i)"
+  expect only_point(draft, case: case).gone() == ["2(a)", "2(c)"]
+  expect only_point(draft, case: case).remainder == "Defendants 2(b)(i) and 2(c)(i)"
 
   represent(edit case.register, "2025-08-01", rekha, [aarav, anil.heir(1)])
-  expect point(case, draft).reasons == [
+  expect only_point(draft, case: case).reasons == [
     parvati_died,
     "Defendant 2(b)(i), Rekha Patil, has died, and is represented by defendants 2(b)(ii) and 2(c)(i).",
     "Defendant 2(c), Anil Patil, has died, and was succeeded by 2(c)(i).",
     "Defendant 2(b)(ii), Aarav Patil, is a minor with no guardian ad litem on record.",
   ]
-  expect point(case, draft).remainder == "Defendants 2(b)(ii) and 2(c)(i)"
-  expect point(case, draft, date: "2025-05-31") == point(represented(), draft)
+  expect only_point(draft, case: case).remainder == "Defendants 2(b)(ii) and 2(c)(i)"
+  expect only_point(draft, case: case, date: "2025-05-31") == only_point(draft, case: represented())
 }
 
 test "a reference follows the representatives of a representative's heir" {
   var case = represented()
   substitute(edit case.register, "2025-06-01", anil, ["Meena Patil"])
   represent(edit case.register, "2025-08-01", anil.heir(1), [plaintiff(2)])
-  expect point(case, "D2(a)").gone() == ["2(a)", "2(c)", "2(c)(i)"]
-  expect point(case, "D2(a)").remainder == "plaintiff 2 and defendant 2(b)(i)"
+  expect only_point("D2(a)", case: case).gone() == ["2(a)", "2(c)", "2(c)(i)"]
+  expect only_point("D2(a)", case: case).remainder == "plaintiff 2 and defendant 2(b)(i)"
 }
 
 test "those who remain may be on both sides" {
@@ -159,7 +141,7 @@ test "those who remain may be on both sides" {
   substitute(edit case.register, "2025-02-01", defendant(3), ["Sachin Deshmukh"], representatives: [
     defendant(1), plaintiff(2),
   ])
-  found = point(case, "Defendants 3 to 4 shall pay.")
+  found = only_point("Defendants 3 to 4 shall pay.", case: case)
   expect found.reasons == [
     "Defendant 3, Kamala Deshmukh, has died, was succeeded by 3(a), and is represented by plaintiff 2 and defendant 1.",
     "Defendant 4, The Tahsildar, was struck out by order dated 19.11.2008.",
@@ -171,9 +153,9 @@ test "a representative who's struck out is reported, and doesn't remain" {
   var case = represented()
   strike_out(edit case.register, "2025-06-01", rekha)
   strike_out(edit case.register, "2025-08-01", anil)
-  before = point(case, "Defendant 2(a) shall pay.", date: "2025-07-31")
+  before = only_point("Defendant 2(a) shall pay.", case: case, date: "2025-07-31")
   expect before.gone() == ["2(a)", "2(b)(i)"] and before.remainder == "Defendant 2(c)"
-  after = point(case, "Defendant 2(a) shall pay.", date: "2025-08-01")
+  after = only_point("Defendant 2(a) shall pay.", case: case, date: "2025-08-01")
   expect after.reasons[0]
     == "Defendant 2(a), Parvati Patil, died on 10.01.2025, and no legal representative is on record."
   expect after.gone() == ["2(a)", "2(b)(i)", "2(c)"] and after.remainder is none
@@ -185,7 +167,7 @@ test "a representative whose guardian has died is reported, and so is one who ha
   represent(edit case.register, "2025-02-01", defendant(3), [aarav, defendant(1)])
   case.register.record(day("2025-03-01"), :death(rekha, none), "", [])
   case.register.record(day("2025-08-01"), :death(defendant(1), day("2025-01-01")), "", [])
-  expect point(case, "D3", date: "2025-06-01").reasons[1..] == [
+  expect only_point("D3", case: case, date: "2025-06-01").reasons[1..] == [
     "Defendant 1, Shankar Patil, died on 01.01.2025, though that wasn't recorded until 01.08.2025.",
     "Defendant 2(b)(ii), Aarav Patil, is a minor whose guardian ad litem, defendant 2(b)(i), Rekha Patil, has died.",
   ]
@@ -195,6 +177,6 @@ test "a name or a whole side doesn't follow representatives" {
   var case = example_case()
   represent(edit case.register, "2025-02-01", plaintiff(2), [anil])
   strike_out(edit case.register, "2025-06-01", anil)
-  expect point(case, "Mahadev Patil").gone() == ["2"]
-  expect point(case, "the plaintiffs").gone() == ["1", "2"]
+  expect only_point("Mahadev Patil", case: case).gone() == ["2"]
+  expect only_point("the plaintiffs", case: case).gone() == ["1", "2"]
 }

@@ -1,9 +1,6 @@
 import ../rules/example { example_case, example_draft }
 import ../rules/fixtures { add_defendant, cancel, day, defendant, entrants, plain_suit, strike_out }
-
-fn reviewed(draft: Str, case: Case = example_case()) -> Review {
-  review(case, day("2025-01-01"), draft)
-}
+import ./checking { only_point, reported, reviewed }
 
 test "the example draft" {
   found = reviewed(example_draft)
@@ -87,7 +84,7 @@ test "a long draft in a suit against a whole village" {
 test "a death that was entered by mistake and cancelled raises no flag or caution" {
   var case = example_case()
   cancel(edit case.register, 8)
-  found = review(case, day("2024-02-01"), "defendant 5")
+  found = reviewed("defendant 5", case: case, date: "2024-02-01")
   expect found.count(:clear) == 1 and found.caution is none
 }
 
@@ -103,20 +100,11 @@ test "a range is told of a cancelled order, then of a later one, and then of a d
   later = "Defendant 9, Indu Rao, didn't become a party until 01.02.2026."
   deleted = "There is no defendant 8 in this case."
   found = ["6 to 9", "6 to 8", "6 onwards"].map(
-    range => review(case, day("2026-01-01"), "Defendants {range} shall pay.")
+    range => reviewed("Defendants {range} shall pay.", case: case, date: "2026-01-01")
   )
   expect found[0].points.map(point => point.reasons) == [[cancelled, later, deleted]]
   expect found[1].points.map(point => point.reasons) == [[cancelled, deleted]]
   expect found[2].tally() == "1 reference checked: 1 is in order."
-}
-
-// Each reference, with the gone parties that it reports.
-fn reported(draft: Str) -> List<Text> {
-  reviewed(draft).findings.map(finding => {
-    gone = finding.gone.map(line => line.number.label()).join(" ")
-    quote = draft[finding.reference.start..finding.reference.end]
-    "{quote}: {if finding.verdict() == :clear { "in order" } else { gone }}"
-  })
 }
 
 test "a list goes on after “nor”, in figures or ordinals" {
@@ -143,8 +131,7 @@ test "“and two others” needs attention for the same reasons as “and others
 test "a “Nos.” later in the sentence is a reference of its own" {
   draft = "Defendant Nos.1 and 3 are served and Nos.4 and 5 are not."
   expect reported(draft) == ["Defendant Nos.1 and 3: in order", "Nos.4 and 5: 4 5"]
-  expect review(example_case(), day("2008-01-01"), draft).tally()
-    == "2 references checked: 2 are in order."
+  expect reviewed(draft, date: "2008-01-01").tally() == "2 references checked: 2 are in order."
   expect reviewed("D1 is served, but Nos.3 to 6 are not.").points[0].remainder
     == "defendants 3 and 6"
 }
@@ -313,7 +300,7 @@ test "nor is an exhibit, a section or a sum" {
 }
 
 test "short forms with full stops make ranges and lists" {
-  [point] = reviewed("D.3 to D.6 called absent.").points else panic("not one point")
+  point = only_point("D.3 to D.6 called absent.")
   expect (point.quote, point.remainder) == ("D.3 to D.6", "defendants 3 and 6")
   expect point.reasons.map(it => copy it.cut(',').0) == ["Defendant 4", "Defendant 5"]
   expect reported("D.1 and D.4 are present.") == ["D.1: in order", "D.4: 4"]

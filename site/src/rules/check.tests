@@ -1,9 +1,9 @@
 import ../reading/references { references_in }
 import ./case { Case }
 import ./example { example_case }
-import ./fixtures { add_defendant, cancel, cancel_and_delete, day, defendant }
+import ./fixtures { add_defendant, cancel, cancel_and_delete, day, defendant, today }
 
-fn finding(draft: Str, date: Str = "2025-01-01", case: Case = example_case()) -> Finding {
+fn finding(draft: Str, date: Str = today, case: Case = example_case()) -> Finding {
   [only] =
     check(case.register, day(date), references_in(draft, case)) else panic("not one reference")
   only

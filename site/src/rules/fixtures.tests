@@ -2,9 +2,13 @@
 import time { Date }
 import ./case { Case }
 import ./example { example_case }
+import ./memo { memo_on }
 import ./number { Number, Place, Side }
 import ./order { Act, Entrant, Ground, Order, Person }
 import ./register { Register }
+
+// The day on which the page tests' clock begins. It's after every order in a test.
+pub const today = "2027-03-01"
 
 pub fn day(written: Str) -> Date { Date.parse(written) else panic("not a date") }
 
@@ -92,4 +96,10 @@ pub fn abated() -> Case {
   var case = example_case()
   close(edit case.register, "2025-02-01", yusuf)
   case
+}
+
+// What the heading says beneath a party's name.
+pub fn remarks(case: Case, party: Number, date: Str = today) -> List<Text> {
+  entries = memo_on(case, day(date)).blocks.flat_map(block => block.entries)
+  entries.first_where(entry => entry.line.number == party)?.remarks else panic("not listed")
 }
