@@ -1,3 +1,5 @@
+import ../review/checking { reported }
+
 // Which of the four tests take the words for a quantity, from the strictest to the loosest.
 fn passed(words: Str) -> Text {
   tokens = Tokens(words)
@@ -25,4 +27,14 @@ test passed {
   "4th"              => "possibly"
   "one-sixth"        => "possibly"
   "4 shall pay"      => ""
+}
+
+test "a quantity or a paragraph's number after a title doesn't hide the rest of the side" {
+  draft = each(
+    "Give the defendants one last opportunity.",
+    "Allot the defendants one-sixth share.",
+    "Call the defendants one by one.",
+    "Costs on the defendants\n3. Decree be drawn.",
+  )
+  expect reported(draft) == ["defendants: 2 2(b) 4 5"]
 }

@@ -1,4 +1,4 @@
-import ../rules/fixtures { add_defendant, close, day, entrants, plain_suit }
+import ../rules/fixtures { add_defendant, day, entrants, plain_suit }
 import ../rules/number { Number }
 
 fn suit() -> Case {

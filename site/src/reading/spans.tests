@@ -1,3 +1,4 @@
+import ../review/checking { reported, reviewed }
 import ../rules/number { Place }
 
 fn shown(listing: Listing?) -> Text {
@@ -82,4 +83,61 @@ type Early = Int where 1 <= it <= 99
 test "every label reads back as its number" (serial: Place, branch: List<Early>) {
   number = Number { side: :first, serial, branch: branch.map(place => Place(place)) }
   expect number_at(Tokens(number.label()), 0, :first)?.0 == number
+}
+
+test "a range is read to its end, past a remark or a change of style" {
+  range = each(
+    "Defendant No.3 (since served) to defendant No.6",
+    "Defendant No.3 herein to defendant No.6",
+    "Defendant Nos. 3rd to 6th",
+    "Defendants 3 to the 6th",
+    "3rd defendant to No.6",
+    "3rd defendant onwards",
+    "DEFENDANTS 3 ONWARDS",
+    "Defendants 3 (since served) onwards",
+    "3rd (since served) to 6th defendants",
+  )
+  expect reported("{range} shall pay.") == ["{range}: 4 5"]
+}
+
+test "a list of ordinals isn't taken for its last one alone" {
+  expect reported("The 4th (since deleted) and 6th defendants")
+    == ["4th (since deleted) and 6th defendants: 4"]
+  expect reviewed(each("The 3 to 6th defendants", "The 4 and 6th defendants")).count(:flagged) == 1
+}
+
+test "a list that breaks off isn't in order" {
+  draft = each(
+    "Defendants 1, 3 and\n\n4 shall pay.",
+    "Defendants 3\n\nto 6 shall pay.",
+    "Defendants 3 through\n\n6 shall pay.",
+    "Defendants 3 to ... shall pay.",
+    "Defendants 3 to [ ] shall pay.",
+    "Defendants 3 to (6) shall pay.",
+    "Defendants 3 to the last shall pay.",
+    "Defendants 1 and 2.1 to 2.3 shall pay.",
+    "Defendants 1 and 3.1 and 4 shall pay.",
+  )
+  expect reviewed(draft).tally() == "1 reference checked: 1 needs attention."
+}
+
+test "but one may end with its paragraph, or before a measure" {
+  draft = each(
+    "Notice to defendants 1 and 3; and\n\n4. Costs are reserved.",
+    "Notice to defendants 1 and 3\n\n4 weeks are granted.",
+    "It directs defendants 1 and 3\n\nto pay.",
+    "Allot to defendant 3, 4.5 acres.",
+  )
+  expect reviewed(draft).tally() == "1 reference checked: 1 is in order."
+}
+
+test "a number such as 2.1 is unreadable however it's introduced" {
+  list = each("Defendants 1 and 2.1", "Defendants 1 and two.1", "D.1 and D.2.1", "D1 and D2.1")
+  expect reviewed("{list} are absent.").points.map(point => point.reasons.last())
+    == [some("The number couldn't be read, so it could be anyone on that side.")]
+}
+
+test "a sum after “one” isn't taken for a name, as in “one Ram Lal”" {
+  expect reported("Pay plaintiffs two along with one Rs.500 each.")
+    == ["plaintiffs two along with one: 1"]
 }

@@ -83,6 +83,14 @@ pub fn plain_suit() -> Register {
   Register.file(day("2000-01-01"), entrants(:first, ["Asha"]) + defendants)
 }
 
+// A plain suit in which a sixth defendant, with this name, has died.
+pub fn mourning(name: Str) -> Case {
+  var register = plain_suit()
+  add_defendant(edit register, "2001-01-01", name)
+  register.record(day("2002-01-01"), :death(defendant(6), none), "", [])
+  Case { ..example_case(), register }
+}
+
 // The example, once 2(a) has died and 2(c) and 2(b)(i) have been named for her.
 pub fn represented() -> Case {
   var case = example_case()

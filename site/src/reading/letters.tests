@@ -1,10 +1,9 @@
-// Which letters after a party's number are heirs', and which are words or initials.
-import ../reading/drawn_lists { Link, Party, expect_read_past }
+import ../review/checking { only_point, points, reported, reviewed }
 import ../rules/case { Case, Proceeding }
 import ../rules/check { Concern }
 import ../rules/example { example_case }
 import ../rules/fixtures { day, defendant, entrants }
-import ./checking { only_point, points, reviewed }
+import ./drawn_lists { Link, Party, expect_read_past }
 
 const vijay = "Defendant 2(b), Defendant 2(b)(ii)"
 
@@ -200,4 +199,20 @@ test "wherever a list goes on from it, “2–a” is read as 2(a) is" (
     expect (draft, covered(draft, example_case()))
       == (draft, covered("Defendants 2(a){ending} shall pay.", example_case()))
   }
+}
+
+test "heirs whose letters are run together are each read" {
+  list = each("Defendants 2(a)(b)(c)", "Defendants 2(a) (b) and (c)", "Defendants 2(a)/(b)")
+  expect reported("{list} shall pay.") == ["{list}: 2(b)"]
+}
+
+test "a bracket that isn't an heir's doesn't pass a dead party off as a living heir" {
+  draft =
+    each("Plaintiff one (1) shall pay.", "Serve defendant No.2\n(a) by post, and\n(b) by hand.")
+  expect reviewed(draft).tally() == "1 reference checked: 1 needs attention."
+}
+
+test "an heir's letter that ends a sentence isn't taken for a section" {
+  draft = each("Serve defendants 2A to S. 6 weeks are granted.", "Serve D2(a) to S.\n6. Costs")
+  expect reviewed(draft).findings[0].gone.map(line => line.number.label()) == ["2(b)"]
 }

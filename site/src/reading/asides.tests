@@ -1,9 +1,8 @@
-// A list or a range goes on after what's said of one of its parties.
-import ../reading/drawn_lists { Link, Party, expect_read_past }
+import ../review/checking { points, reviewed }
 import ../rules/case { Case }
 import ../rules/example { example_case }
 import ../rules/fixtures { add_defendant }
-import ./checking { points, reviewed }
+import ./drawn_lists { Link, Party, expect_read_past }
 
 test "a list or a range goes on after a remark that has brackets of its own" {
   remark = each("(guardian of 2(c))", "(a widow (since remarried))")
