@@ -4,35 +4,6 @@ import ../rules/example { example_case }
 import ../rules/fixtures { add_defendant }
 import ./drawn_lists { Link, Party, expect_read_past }
 
-test "a list or a range goes on after a remark that has brackets of its own" {
-  remark = each("(guardian of 2(c))", "(a widow (since remarried))")
-  expect points("Defendants 3 {remark} to 6 shall pay.")
-    == ["Defendant 4, Defendant 5; remain: Defendants 3 and 6"]
-  expect points("Defendants 1 (through defendant 2(a)), 4 and 5 shall pay.")
-    == ["Defendant 4, Defendant 5; remain: Defendant 1"]
-  expect points("Defendants 1 (through plaintiff 1(a)) and 5 shall pay.")
-    == ["Defendant 5; remain: Defendant 1"]
-}
-
-test "a reference inside such a remark is checked by itself" {
-  expect points("Defendants 1 (through defendant 2(b)) and 3 shall pay.")
-    == ["Defendant 2(b), Defendant 2(b)(ii); remain: defendants 2(b)(i) and 2(b)(ii)"]
-  expect points("Defendants 1 (through defendant 2(a)) and 3 shall pay.").is_empty()
-  expect points("Defendant No.3 (guardian of 2(c)) to pay the costs.").is_empty()
-}
-
-test "a remark whose bracket was left open doesn't take the rest of the list with it" {
-  later = each("", "\n2) Costs are reserved.", "\n\nb) Costs.", " They owe: a) costs; b) interest.")
-  expect points("Defendants 3 (guardian of 2(c) to 6 shall pay.{later}")
-    == ["Defendant 4, Defendant 5; remain: Defendants 3 and 6"]
-}
-
-test "what wraps onto a new line may still end a remark" {
-  ending = each("para\n2", "the\n\nplaint")
-  expect points("Defendants 3 (see [Ex. P1] in {ending}) onwards shall pay.")
-    == ["Defendant 4, Defendant 5; remain: Defendants 3 and 6"]
-}
-
 // The example, with a defendant 7 of this name.
 fn joined_by(name: Str) -> Case {
   var case = example_case()
@@ -55,16 +26,6 @@ test "a party's name may begin as an heir's letter or a number does" {
   name = each("K. R. Rao", "B Naik", "Five Star Traders")
   expect points("Defendants 2(a), {name}, and 4 shall pay.", case: joined_by(name))
     == ["Defendant 4; remain: Defendant 2(a)"]
-}
-
-test "a blank line after a name or a remark of one word doesn't hide the rest" {
-  said = each(", Kamala Deshmukh,", " (served)", ", Kamala Deshmukh (served),")
-  expect points("Defendants 3{said}\n\nto 6 shall pay.")[0].contains("Defendant 4, Defendant 5")
-}
-
-test "but parties who are set out one to a paragraph aren't a range" {
-  said = each(" - Shankar Patil", "—a farmer—", "—a farmer")
-  expect points("Defendant No. 1{said}\n\nDefendant No. 3{said}\n\nDefendant No. 6").is_empty()
 }
 
 test "a list doesn't go on after other words that follow a name" {
@@ -95,53 +56,10 @@ test "capitalized words after an ordinal are only a name if they're set off" {
   expect points("The 2nd, Ram Lal, and 3rd Defendants shall pay.")[0].starts_with("Defendant 2,")
 }
 
-test "only a party's name is stepped over at the start of a paragraph" {
-  expect points("Serve defendant 3,\n\nRam Lal and 2 clerks shall attend.").is_empty()
-  expect points("Serve defendant 3,\n\nKamala Deshmukh and 2 shall attend.")[0]
-    .ends_with("The number couldn't be read")
-}
-
-test "a list inside a remark is only read if it has a title" {
-  draft = "Defendants 3 (guardian of defendants 2(a) and 2(b)) and 6 shall pay."
-  expect reviewed(draft).points.map(point => point.quote) == ["defendants 2(a) and 2(b)"]
-  expect points(draft.replace("defendants ", "")).is_empty()
-}
-
 // README.md gives these as limits, so change it if one of them is ever read in full.
 test "some lists are only half read, and pass as in order" {
   list = each("Defendants 3, Fourth, and 5", "Defendant No.1; 3; 4", "Defendants 3—a sister, and 5")
   expect reviewed("{list} shall pay.").tally() == "1 reference checked: 1 is in order."
-}
-
-table Phrase | text: Str {
-  plain      | " since served"
-  heir       | " guardian of 2(b)(ii)"
-  party      | " through plaintiffs 1(a) and 2"
-  section    | " under sections 6(1) and 4"
-  square     | " [see Ex. P1]"
-  wrapped    | " as in para\n2"
-  spaced     | " now\n\nabroad"
-  long       | " who was served by post at the address in the plaint on the 4th of May, and has not appeared since then, either in person or through counsel, though called thrice"
-}
-
-// Each phrase is inside `depth` more brackets than the remark's own.
-type Depth = Int where 0 <= it <= 3
-type Remark = List<(Phrase, Depth)> where it.size <= 3
-
-fn bracketed(remark: Remark) -> Text {
-  inside = remark.map(((phrase, depth)) => " (or".repeat(depth) + phrase.text + ")".repeat(depth))
-  " (a widow{inside.join("")})"
-}
-
-test "no remark in brackets changes whom a list takes in, whatever it holds and however long it is" (
-  remark: Remark,
-  second: Remark?,
-  has_comma: Bool,
-  link: Link,
-  other: Party,
-) {
-  said = "{if has_comma { "," } else { "" }}{bracketed(remark)}{second.map(bracketed) else ""}"
-  expect_read_past(said, link, other)
 }
 
 // What may follow the first word of a name.

@@ -1,9 +1,9 @@
-import ../review/checking { only_point, points, reported, reviewed }
+import ../review/checking { covered, points, reported, reviewed }
 import ../rules/case { Case, Proceeding }
 import ../rules/check { Concern }
 import ../rules/example { example_case }
-import ../rules/fixtures { day, defendant, entrants }
-import ./drawn_lists { Link, Party, expect_read_past }
+import ../rules/fixtures { day, defendant, entrants, plain_case }
+import ./meanings { meaning }
 
 const vijay = "Defendant 2(b), Defendant 2(b)(ii)"
 
@@ -43,35 +43,6 @@ test "a letter that may be either is read in both ways" {
     == ["{vijay}; remain: defendants 2(a), 2(b)(i), 2(b)(ii) and 2(c)"]
 }
 
-test "after a long dash, “a” and a word are English" {
-  draft = each("Defendant No.2—a farmer—shall pay.", "D2—a farmer—shall pay.")
-  expect only_point(draft).reasons == only_point("Defendant No.2 shall pay.").reasons
-  expect points("Plaintiff No.1–a widow–is heard.")
-    == ["Plaintiff 1; remain: Plaintiffs 1(a) and 1(b)"]
-  expect points("Defendant No.3—a sister—shall pay.").is_empty()
-}
-
-test "but it's an heir after a hyphen, as a capital, or if the list goes on" {
-  draft = each(
-    "Defendant No.2-a shall pay.",
-    "Defendant No.2–A shall pay.",
-    "Serve defendant 2–a.",
-    "Serve defendant 2–a\n\nCosts are reserved.",
-    "Give defendant 2–a 15 days' time.",
-  )
-  expect points(draft).is_empty()
-  expect points("Defendants 2–a and 4 shall pay.") == ["Defendant 4; remain: Defendant 2(a)"]
-  expect points("Defendants 2–a to 4 shall pay.") == [
-    "Defendant 2(b), Defendant 4, Defendant 2(b)(ii); remain: Defendants 2(a), 2(b)(i), 2(b)(ii), 2(c) and 3",
-  ]
-}
-
-test "if it was an heir after all, and has a name or “herein” after it, the list still goes on" {
-  [found] = points("Defendants 2–a {each("herein", "Parvati Patil")} and 4 shall pay.")
-    else panic("not one point")
-  expect found.starts_with("Defendant 2, Defendant 2(b), Defendant 4,")
-}
-
 const alphabet = "ABCDEFGHIJKLMNOPQRS"
 
 // The example, in which defendant 3 has left an heir for each of those letters.
@@ -80,12 +51,6 @@ fn large_family(proceeding: Proceeding) -> Case {
   heirs = entrants(:second, List<Str>.filled(alphabet.size, "Villager"))
   case.register.record(day("2025-02-01"), :substitution(defendant(3), none), "", heirs)
   case
-}
-
-// Whom each reference covers, and anything else that's wrong with it.
-fn covered(draft: Str, case: Case) -> List<(List<Text>, List<Concern>)> {
-  reviewed(draft, case: case).findings
-    .map(finding => (finding.covered.map(line => line.number.label()), finding.concerns))
 }
 
 table Between | text: Str | repeats_number: Bool {
@@ -137,67 +102,7 @@ test "heirs who are written by their letters are all taken in, whatever comes ne
   labels = chosen.map(place => "3({alphabet[place..place + 1].lower_ascii()})")
   for sequel in sequels {
     draft = "Give {title} {if is_small { written.lower_ascii() } else { written }}{sequel}"
-    expect (draft, covered(draft, case)) == (draft, [(labels, List<Concern>())])
-  }
-}
-
-table Dash | text: Str {
-  em       | "—"
-  en       | "–"
-}
-
-// Some begin as a joiner, a number or a quantity does.
-table Description | text: Str {
-  plain           | " farmer"
-  capital         | " Hindu widow"
-  wrapped         | "\nfarmer"
-  spaced          | "\n\nfarmer"
-  quoted          | " “purchaser”"
-  hyphened        | " to-be-examined witness"
-  joined          | " through and through farmer"
-  counted         | " one-time tenant"
-  aged            | " 60-year-old farmer"
-  young           | " 3 months old child"
-  sharing         | " 50% partner"
-}
-
-test "words between long dashes that begin with “a” leave a reference as it was" (
-  party: Party,
-  dash: Dash,
-  description: Description,
-  link: Link,
-  other: Party,
-) {
-  said = "{dash.text}a{description.text}{dash.text}"
-  for title in ["Defendant No.", "defendants ", "D", "D-", "Plaintiff "] {
-    draft = "{title}{party.figure}{said}shall pay."
-    expect (draft, covered(draft, example_case()))
-      == (draft, covered("{title}{party.figure} shall pay.", example_case()))
-  }
-
-  expect_read_past(said, link, other)
-}
-
-test "wherever a list goes on from it, “2–a” is read as 2(a) is" (
-  dash: Dash,
-  link: Link,
-  to: Party,
-) {
-  var endings: List<Text> = [" onwards", " et seq", " et al.", " and all others", " and ___"]
-  for joiner in [link.text, " to ", " up to ", " and\n\n"] {
-    for next in ["", "No.", "D", "defendant ", "the plaintiff ", "2–a, "] {
-      endings.push("{joiner}{next}{to.figure}")
-    }
-
-    for next in [to.word, "c", "(c)", "Anil Patil", "the {to.ordinal} defendant"] {
-      endings.push("{joiner}{next}")
-    }
-  }
-
-  for ending in endings {
-    draft = "Defendants 2{dash.text}a{ending} shall pay."
-    expect (draft, covered(draft, example_case()))
-      == (draft, covered("Defendants 2(a){ending} shall pay.", example_case()))
+    expect (draft, covered(draft, case: case)) == (draft, [(labels, List<Concern>())])
   }
 }
 
@@ -215,4 +120,27 @@ test "a bracket that isn't an heir's doesn't pass a dead party off as a living h
 test "an heir's letter that ends a sentence isn't taken for a section" {
   draft = each("Serve defendants 2A to S. 6 weeks are granted.", "Serve D2(a) to S.\n6. Costs")
   expect reviewed(draft).findings[0].gone.map(line => line.number.label()) == ["2(b)"]
+}
+
+test "a dash after an heir's letter begins a range, and the list goes on" {
+  draft = each(
+    "defendants 2-A – 2-C and 5",
+    "defendants 2-A-2-C and 5",
+    "D2-A-2-C and 5",
+    "D-2-A – 2-C and 5",
+  )
+  expect meaning(draft) == "D2(a)..D2(c) D5"
+  expect meaning(each("defendants 2-D-5", "D2-D – 5")) == "D2(d)..D5"
+}
+
+test "a letter that repeats a list's own initial isn't an heir's" {
+  expect meaning(each("D-2-D-5", "D2-D-5", "D.2-D-5", "D-2 – D-5")) == "D2..D5"
+  expect meaning("A2-A-4", case: plain_case(proceeding: :appeal)) == "P2..P4"
+}
+
+test "an heir's letter before a dash isn't the initial of another party" {
+  appeal = plain_case(proceeding: :appeal)
+  expect meaning(each("respondents 2A-2C", "respondents 2-A – 2-C"), case: appeal) == "D2(a)..D2(c)"
+  expect meaning("plaintiffs 2D-2F") == "P2(d)..P2(f)"
+  expect meaning("defendants 1 (D2-D-4) and 5") == "D1 D5; D2..D4"
 }

@@ -2,6 +2,7 @@
 // form that's short to write out. All are for the example suit as on `today`, unless told
 // otherwise.
 import ../rules/case { Case }
+import ../rules/check { Concern }
 import ../rules/example { example_case }
 import ../rules/fixtures { day, today }
 import ./review { Point, Review, review }
@@ -25,6 +26,12 @@ pub fn points(draft: Str, case: Case = example_case()) -> List<Text> {
     about = point.reasons.map(reason => copy reason.cut(',').0).join(", ")
     if point.remainder is some(rest) { "{about}; remain: {rest}" } else { about }
   })
+}
+
+// Whom each reference covers, and anything else that's wrong with it.
+pub fn covered(draft: Str, case: Case = example_case()) -> List<(List<Text>, List<Concern>)> {
+  reviewed(draft, case: case).findings
+    .map(finding => (finding.covered.map(line => line.number.label()), finding.concerns))
 }
 
 pub fn only_point(draft: Str, case: Case = example_case(), date: Str = today) -> Point {

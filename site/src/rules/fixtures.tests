@@ -1,6 +1,6 @@
 // Short ways to write a case in a test, and the cases that several files of tests share.
 import time { Date }
-import ./case { Case }
+import ./case { Case, Proceeding }
 import ./example { example_case }
 import ./memo { memo_on }
 import ./number { Number, Place, Side }
@@ -81,6 +81,10 @@ pub fn cancel_and_delete(edit register: Register, at: Size) {
 pub fn plain_suit() -> Register {
   defendants = entrants(:second, ["Bhim Rao", "Chandan Lal", "Devi Bai", "Eshwar", "Farid"])
   Register.file(day("2000-01-01"), entrants(:first, ["Asha"]) + defendants)
+}
+
+pub fn plain_case(proceeding: Proceeding = :suit) -> Case {
+  Case { court: "", case_number: "", proceeding, register: plain_suit() }
 }
 
 // A plain suit in which a sixth defendant, with this name, has died.
