@@ -2,8 +2,8 @@ import test_tabs { BrowserTab, css, open_tab, wait }
 import ./rules/example { example_case }
 import ./rules/fixtures { defendant }
 import ./steps {
-  add_defendant, ask_to_delete, cancel, cancel_and_delete, close_yusuf, correct, defendants,
-  messages, outstanding, represent_parvati, start_case,
+  add_defendant, ask_to_delete, cancel, cancel_and_delete, check_draft, close_yusuf, correct,
+  defendants, messages, open_backup_file, outstanding, represent_parvati, start_case,
 }
 
 with test_tabs
@@ -12,8 +12,7 @@ with test_tabs
 fn downloaded() -> Text {
   tab = open_tab("/")
   add_defendant(tab, "01.01.2026", 7, "Gopal Naik")
-  tab.click("Check a draft")
-  tab.type("Draft order", "Notice to D7.")
+  check_draft(tab, "Notice to D7.")
   tab.click("Cases")
   tab.click("Back up Regular Civil Suit No. 214 of 1998")
   tab.downloads()[0].text()
@@ -21,9 +20,7 @@ fn downloaded() -> Text {
 
 fn open_elsewhere(contents: Str) -> BrowserTab {
   tab = open_tab("/", browser: "another computer")
-  tab.add_file("case.json", "application/json", contents.bytes)
-  tab.click("Cases")
-  tab.type(css("input[type=file]"), "case.json")
+  open_backup_file(tab, contents.bytes)
   tab
 }
 
@@ -115,10 +112,7 @@ fn make(tab: BrowserTab, change: Change) {
       tab.type("Note (optional)", "I.A. No. 40")
       tab.click("Save order")
     }
-    :cancellation => {
-      tab.click("Change: Party added, 01.01.2026")
-      tab.click("Cancel this order")
-    }
+    :cancellation => cancel(tab, "Party added, 01.01.2026")
     :deletion => cancel_and_delete(tab, "Death recorded, 11.03.2024")
     :undo => tab.click("Undo")
     :filing => {
@@ -127,15 +121,8 @@ fn make(tab: BrowserTab, change: Change) {
       tab.click("Save case")
     }
     :new_case => start_case(tab)
-    :opened_backup => {
-      tab.add_file("case.json", "application/json", old_backup)
-      tab.click("Cases")
-      tab.type(css("input[type=file]"), "case.json")
-    }
-    :draft => {
-      tab.click("Check a draft")
-      tab.type("Draft order", "Notice to D7.")
-    }
+    :opened_backup => open_backup_file(tab, old_backup)
+    :draft => check_draft(tab, "Notice to D7.")
   }
 }
 

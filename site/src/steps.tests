@@ -44,6 +44,11 @@ pub fn cancel(tab: BrowserTab, order: Str) {
   tab.click("Cancel this order")
 }
 
+pub fn restore(tab: BrowserTab, order: Str) {
+  tab.click("Change: {order}")
+  tab.click("Restore")
+}
+
 pub fn ask_to_delete(tab: BrowserTab, order: Str) {
   tab.click("Change: {order}")
   tab.click("Delete…")
@@ -55,10 +60,24 @@ pub fn cancel_and_delete(tab: BrowserTab, order: Str) {
   tab.click("Delete")
 }
 
+pub fn check_draft(tab: BrowserTab, draft: Str) {
+  tab.click("Check a draft")
+  tab.type("Draft order", draft)
+}
+
+pub fn open_backup_file(tab: BrowserTab, contents: [u8]) {
+  tab.add_file("case.json", "application/json", contents)
+  tab.click("Cases")
+  tab.type(css("input[type=file]"), "case.json")
+}
+
 // Each toast's words, without its button to dismiss it.
 pub fn messages(tab: BrowserTab) -> List<Text> {
   tab.texts(css(".toast")).map(said => copy said.trim_suffix(" ×"))
 }
+
+// The words of the question that's waiting for an answer, if there is one.
+pub fn question(tab: BrowserTab) -> List<Text> { tab.texts(css("dialog.confirm p")) }
 
 pub fn problem(tab: BrowserTab) -> Text { tab.texts(css("form [role=alert]")).join("") }
 

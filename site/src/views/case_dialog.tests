@@ -1,5 +1,7 @@
 import test_tabs { BrowserTab, css, open_tab }
-import ../steps { add_defendant, begin_order, correct, defendants, problem, start_case }
+import ../steps {
+  add_defendant, begin_order, check_draft, correct, defendants, problem, start_case,
+}
 
 with test_tabs
 
@@ -186,8 +188,7 @@ test "a pasted name ends with its line, so a draft finds the dead man" {
   save_case(tab)
   begin_order(tab, "Record a death", "01.01.2026", "D1")
   tab.click("Save order")
-  tab.click("Check a draft")
-  tab.type("Draft order", "Bhim Rao shall hand over possession.")
+  check_draft(tab, "Bhim Rao shall hand over possession.")
   expect tab.is_visible("1 reference checked: 1 needs attention.")
   expect tab.texts(css(".reasons li"))
     == ["Defendant 1, Bhim Rao, has died, and no legal representative is on record."]
@@ -222,8 +223,7 @@ test "a name that's typed with a father or an age is kept, and found by the part
   }
 
   expect tab.texts(css(".side-second .who")) == typed
-  tab.click("Check a draft")
-  tab.type("Draft order", "Bhim Rao, Chandan Lal and Devi Bai are absent.")
+  check_draft(tab, "Bhim Rao, Chandan Lal and Devi Bai are absent.")
   expect tab.is_visible("3 references checked: 2 need attention and 1 is in order.")
   expect tab.texts(css(".marked [data-verdict=flagged]")) == ["Bhim Rao", "Chandan Lal"]
   expect tab.texts(css(".marked [data-verdict=clear]")) == ["Devi Bai"]

@@ -1,14 +1,14 @@
 // A date of death that differs from another order's is only saved after a yes.
 import test_tabs { BrowserTab, css, open_tab }
-import ../steps { begin_order, cancel, cancel_and_delete, correct, defendants, problem }
+import ../steps {
+  begin_order, cancel, cancel_and_delete, correct, defendants, problem, question, restore,
+}
 
 with test_tabs
 
 const died_on = "Date of death (optional)"
 const death = "Death recorded, 11.03.2024"
 const substitution = "Heirs substituted, 01.02.2025"
-
-fn question(tab: BrowserTab) -> List<Text> { tab.texts(css("dialog.confirm p")) }
 
 // The first remark on defendant 5.
 fn remark(tab: BrowserTab) -> Text {
@@ -79,8 +79,7 @@ test "restoring, Undo and Redo don't ask" {
   tab = open_tab("/")
   cancel(tab, death)
   close_as_abated(tab, "01.01.2020")
-  tab.click("Change: {death}")
-  tab.click("Restore")
+  restore(tab, death)
   tab.click("Undo")
   tab.click("Redo")
   expect tab.count(css("dialog")) == 0 and tab.count(css(".cancelled")) == 0

@@ -1,8 +1,8 @@
 // Deleting a cancelled order, from the page.
 import test_tabs { BrowserTab, css, open_tab }
 import ../steps {
-  add_defendant, ask_to_delete, begin_order, cancel, cancel_and_delete, close_yusuf, correct,
-  defendants, marked, outstanding, problem, start_case,
+  add_defendant, ask_to_delete, begin_order, cancel, cancel_and_delete, check_draft, close_yusuf,
+  correct, defendants, marked, outstanding, problem, restore, start_case,
 }
 
 with test_tabs
@@ -30,8 +30,7 @@ fn menu(tab: BrowserTab, order: Str) -> List<Text> {
 
 // The tally, and each point's sentences.
 fn checked(tab: BrowserTab, draft: Str) -> List<Text> {
-  tab.click("Check a draft")
-  tab.type("Draft order", draft)
+  check_draft(tab, draft)
   said = tab.texts(css(".tally, .reasons li, .point footer p"))
   tab.click("Heading and orders")
   said
@@ -183,8 +182,7 @@ test "an order that another tab has restored isn't deleted" {
   at_start = listed(one)
   cancel(one, yusuf_died)
   ask_to_delete(one, yusuf_died)
-  other.click("Change: {yusuf_died}")
-  other.click("Restore")
+  restore(other, yusuf_died)
   one.click("Delete")
   expect one.is_visible("That order has been restored in another tab, so it wasn't deleted.")
   for tab in [one, other] {

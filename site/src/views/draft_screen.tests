@@ -1,5 +1,5 @@
 import test_tabs { BrowserTab, css, open_tab }
-import ../steps { begin_order, close_yusuf, correct, look_at, start_case }
+import ../steps { begin_order, check_draft, close_yusuf, correct, look_at, start_case }
 
 with test_tabs
 
@@ -92,8 +92,7 @@ test "a petition's points have its own titles" {
   tab.type("Kind of case", "Petition")
   tab.click("Save case")
   close_yusuf(tab)
-  tab.click("Check a draft")
-  tab.type("Draft order", "R3 to R6 shall pay.")
+  check_draft(tab, "R3 to R6 shall pay.")
   expect tab.texts(css(".reasons li, .point footer p")) == [
     "Respondent 4, The Tahsildar, was struck out by order dated 19.11.2008.",
     "Respondent 5, Yusuf Shaikh, died on 27.01.2024, and their part in the petition abated by order dated 01.02.2025.",
@@ -144,8 +143,7 @@ test "each case keeps its own draft" {
 test "deleting a case erases its draft, and no other" {
   tab = open_tab("/")
   start_case(tab)
-  tab.click("Check a draft")
-  tab.type("Draft order", "Notice to D3.")
+  check_draft(tab, "Notice to D3.")
   tab.click("Cases")
   tab.click("Delete Regular Civil Suit No. 214 of 1998")
   tab.click("Delete")

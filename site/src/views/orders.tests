@@ -1,15 +1,16 @@
 import test_tabs { css, open_tab }
-import ../steps { add_defendant, begin_order, defendants, marked, problem }
+import ../steps {
+  add_defendant, begin_order, cancel, correct, defendants, marked, problem, restore,
+}
 
 with test_tabs
 
-const bank_added = "Change: Party added, 16.07.2001"
-const ramrao_replaced = "Change: Heirs substituted, 10.06.2004"
+const bank_added = "Party added, 16.07.2001"
+const ramrao_replaced = "Heirs substituted, 10.06.2004"
 
 test "a correction changes a name and adds a forgotten heir, and moves no number" {
   tab = open_tab("/")
-  tab.click(ramrao_replaced)
-  tab.click("Correct…")
+  correct(tab, ramrao_replaced)
   expect tab.is_disabled("Party") and not tab.is_visible("Remove heir 2(a)")
   tab.type("Name of heir 2(a)", "Parvatibai Patil")
   tab.click("Another heir")
@@ -24,8 +25,7 @@ test "a correction changes a name and adds a forgotten heir, and moves no number
 
 test "an order can't be moved to after one that depends on it" {
   tab = open_tab("/")
-  tab.click(ramrao_replaced)
-  tab.click("Correct…")
+  correct(tab, ramrao_replaced)
   tab.type("Date of the order", "01.01.2005")
   tab.click("Save order")
   expect problem(tab)
@@ -34,19 +34,16 @@ test "an order can't be moved to after one that depends on it" {
 
 test "a cancelled order leaves the heading but keeps its number" {
   tab = open_tab("/")
-  tab.click(bank_added)
-  tab.click("Cancel this order")
+  cancel(tab, bank_added)
   add_defendant(tab, "01.01.2026", 7, "Gopal Naik")
   expect defendants(tab)[9..] == ["5.", "7."]
-  tab.click(bank_added)
-  tab.click("Restore")
+  restore(tab, bank_added)
   expect defendants(tab)[9..] == ["5.", "6.", "7."]
 }
 
 test "an order that others depend on can't be cancelled" {
   tab = open_tab("/")
-  tab.click(ramrao_replaced)
-  tab.click("Cancel this order")
+  cancel(tab, ramrao_replaced)
   expect tab.has_text(css(".toast"), "That conflicts with the order dated 02.08.2004")
   expect defendants(tab).has("2(a).")
 }

@@ -1,5 +1,5 @@
 import test_tabs { css, open_tab }
-import ../steps { close_yusuf, look_at, represent_parvati, start_case }
+import ../steps { check_draft, close_yusuf, look_at, represent_parvati, start_case }
 
 with test_tabs
 
@@ -44,8 +44,7 @@ test "the copied heading and the one for Word have the remarks on representative
 
 test "the note has each point, and what's outstanding in the case" {
   tab = open_tab("/")
-  tab.click("Check a draft")
-  tab.type("Draft order", "1. Heard D1.\n2. Costs against defendants 3 and 4.")
+  check_draft(tab, "1. Heard D1.\n2. Costs against defendants 3 and 4.")
   look_at(tab, "01.01.2022")
   tab.click("Make the note")
   tab.click("Copy the note")

@@ -1,6 +1,6 @@
 // Heirs who are pasted into an order with their numbers.
 import test_tabs { BrowserTab, css, open_tab }
-import ../steps { begin_order, pick_party, problem }
+import ../steps { begin_order, check_draft, correct, pick_party, problem }
 
 with test_tabs
 
@@ -24,8 +24,7 @@ test "an heir's number is left out of the name, so a draft finds her" {
 
   tab.click("Save order")
   expect tab.texts(css(".side-second li"))[8] == "3(a). Gita Bai, widow"
-  tab.click("Check a draft")
-  tab.type("Draft order", "Gita Bai shall pay.")
+  check_draft(tab, "Gita Bai shall pay.")
   expect tab.is_visible("1 reference checked: 1 is in order.")
 }
 
@@ -127,8 +126,7 @@ test "a refused paste hides what saving said, and another kind of order clears b
 
 test "a paste over a whole name is checked too, when an order is corrected" {
   tab = open_tab("/")
-  tab.click("Change: Heirs substituted, 10.06.2004")
-  tab.click("Correct…")
+  correct(tab, "Heirs substituted, 10.06.2004")
   tab.press_in("Name of heir 2(b)", "ctrl+a")
   tab.paste("Name of heir 2(b)", "2(c). Vijayrao Patil")
   expect problem(tab) == "Nothing was pasted. At “2(c). Vijayrao Patil”, the number 2(b) was due."

@@ -1,12 +1,10 @@
 // A correction that changes a party's name asks first, in either form.
 import test_tabs { BrowserTab, css, open_tab }
-import ../steps { correct, problem, start_case }
+import ../steps { correct, problem, question, start_case }
 
 with test_tabs
 
 const warning = "Earlier headings will change too. A different person needs a new number."
-
-fn question(tab: BrowserTab) -> List<Text> { tab.texts(css("dialog.confirm p")) }
 
 // The names in the heading that are beside these defendants' numbers.
 fn names(tab: BrowserTab, labels: [Str]) -> List<Text> {

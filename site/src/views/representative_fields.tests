@@ -1,6 +1,7 @@
 import test_tabs { css, open_tab }
 import ../steps {
-  begin_order, correct, defendants, outstanding, pick_representative, problem, represent_parvati,
+  begin_order, cancel, check_draft, correct, defendants, outstanding, pick_representative, problem,
+  represent_parvati,
 }
 
 with test_tabs
@@ -16,8 +17,7 @@ test "representatives are in the heading and the list of orders" {
     == "Defendant 2(a), Parvati Patil, by defendant 2(b)(i), Rekha Patil and defendant 2(c), Anil Patil, already on record"
   expect outstanding(tab) == ["Defendant 2(b)(ii)", "Defendant 5"]
 
-  tab.click("Change: Heirs substituted, 01.02.2025")
-  tab.click("Cancel this order")
+  cancel(tab, "Heirs substituted, 01.02.2025")
   expect not tab.has_text(css(".paper"), "01.02.2025")
 }
 
@@ -36,8 +36,7 @@ test "the form says whose name a new heir has, and saves a namesake" {
   expect tab.texts(css(".order .summary")).last()
     == "Defendant 3, Kamala Deshmukh, by 3(a) Sachin Deshmukh and 3(b) Shankar Patil, and by plaintiff 2, Mahadev Patil and defendant 1, Shankar Patil, already on record"
 
-  tab.click("Check a draft")
-  tab.type("Draft order", "Defendants 3 to 4 shall pay.")
+  check_draft(tab, "Defendants 3 to 4 shall pay.")
   expect tab.texts(css(".covered li")) == ["plaintiff 2", "1", "3", "3(a)", "3(b)", "4"]
   expect tab.texts(css(".point footer b")) == ["Plaintiff 2 and defendants 1, 3(a) and 3(b)"]
 }

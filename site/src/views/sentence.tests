@@ -1,5 +1,5 @@
 import test_tabs { BrowserTab, css, open_tab }
-import ../steps { represent_parvati }
+import ../steps { check_draft, represent_parvati }
 
 with test_tabs
 
@@ -15,8 +15,7 @@ fn expect_unbroken(tab: BrowserTab, within: Str, numbers: [Text]) {
 
 fn checking(draft: Str) -> BrowserTab {
   tab = open_tab("/")
-  tab.click("Check a draft")
-  tab.type("Draft order", draft)
+  check_draft(tab, draft)
   tab
 }
 

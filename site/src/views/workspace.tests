@@ -3,15 +3,13 @@
 import json
 import test_tabs { BrowserTab, css, open_tab }
 import ../rules/drawn_cases { Drawn, long_line }
-import ../steps { marked }
+import ../steps { check_draft, marked, open_backup_file }
 
 with test_tabs
 
 fn open_case(drawn: Drawn) -> BrowserTab {
   tab = open_tab("/")
-  tab.add_file("case.json", "application/json", "\{\"case\":{json.encode(drawn.case)}}".bytes)
-  tab.click("Cases")
-  tab.type(css("input[type=file]"), "case.json")
+  open_backup_file(tab, "\{\"case\":{json.encode(drawn.case)}}".bytes)
   tab
 }
 
@@ -65,8 +63,7 @@ test "each of 120 points is marked, listed and in the note" {
 
 test "a point has a sentence for each of a whole line of the dead" {
   tab = open_case(long_line())
-  tab.click("Check a draft")
-  tab.type("Draft order", "Defendants one to twelve shall pay.")
+  check_draft(tab, "Defendants one to twelve shall pay.")
   expect tab.texts(css(".reasons li")).map(it => copy it.cut(',').0) == [
     "Defendant 2",
     "Defendant 2(a)",
