@@ -38,11 +38,18 @@ claim before orders.delete(_) { dialog.confirm returned true }
 claim never uses deletion.delete_order except [orders.delete]
 claim never uses Register.delete except [deletion.delete_order]
 
-// No change of name, and no second date of death, counts as confirmed until the typist has said yes
-// to its own question.
-claim before desk.commit(_, confirmed, accepted) {
-  (confirmed.is_empty() or desk.ask_about_names returned true)
-    and (accepted.is_empty() or desk.ask_about_dates returned true)
+// No second date of death, and no change of name, counts as confirmed until the typist has said yes
+// to a question about just that.
+claim before desk.commit(_, confirmed) {
+  confirmed.dates.is_empty() or any desk.ask(question) returned true {
+    question is :dates(asked) and asked.discrepancies == confirmed.dates
+  }
+}
+
+claim before desk.commit(_, confirmed) {
+  confirmed.names.is_empty() or any desk.ask(question) returned true {
+    question is :names(asked) and asked.renamings == confirmed.names
+  }
 }
 
 claim never uses desk.commit except [desk.change]

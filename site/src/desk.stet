@@ -5,10 +5,9 @@ import extra/undo
 import widgets/dialog
 import widgets/toasts
 import ./calendar
-import ./forms/death_dates { Discrepancy, Disputed, check_death_dates }
 import ./forms/people { Problem }
+import ./forms/questions { Confirmed, Question, amend }
 import ./forms/refusals { changed_elsewhere }
-import ./forms/renaming { Renaming, Unconfirmed, amend }
 import ./rules/case { Case }
 import ./rules/changes { redone, undone }
 import ./rules/example { example_case }
@@ -69,70 +68,57 @@ pub fn remove(id: Int) {
 // Asks first if the change would give a party a second date of death, or put another name beside a
 // number. It's false if the typist goes back from either question, and then nothing is saved.
 pub fn change(make_change: pure fn(edit Case) fails Problem) -> Bool {
-  await change_accepting(make_change, []) catch Disputed(question) {
-    if not await ask_about_dates(question) { return false }
-    await change_accepting(make_change, question.discrepancies) catch Disputed(_) {
-      fail Problem { text: changed_elsewhere }
+  var question = commit(make_change, Confirmed {}) else return true
+  loop {
+    var confirmed = Confirmed {}
+    if question is :dates(asked) {
+      if not await ask(question) { return false }
+      confirmed.dates = asked.discrepancies
+      question = commit(make_change, confirmed) else return true
     }
+
+    if question is :names(asked) {
+      if not await ask(question) { return false }
+      confirmed.names = asked.renamings
+      question = commit(make_change, confirmed) else return true
+    }
+
+    // Another tab has changed the case meanwhile. If that has raised the first question about
+    // dates, the questions begin again.
+    is_new = question is :dates(_) and confirmed.dates.is_empty()
+    if not is_new { fail Problem { text: changed_elsewhere } }
   }
 }
 
-fn change_accepting(
-  make_change: pure fn(edit Case) fails Problem,
-  accepted: [Discrepancy],
-) -> Bool {
-  commit(make_change, [], accepted) catch Unconfirmed(question) {
-    if not await ask_about_names(question) { return false }
-    commit(make_change, question.renamings, accepted) catch Unconfirmed(_) {
-      fail Problem { text: changed_elsewhere }
-    }
-  }
-
-  true
-}
-
-fn ask_about_dates(question: Disputed) -> Bool {
+fn ask(question: Question) -> Bool {
   claim if result { dialog.confirm returned true }
 
+  wording = question.wording()
   await dialog.confirm(
-    "Save a different date of death?",
-    detail: question.warning(),
-    accept: "Save this date",
+    wording.title,
+    detail: wording.detail,
+    accept: wording.yes,
     decline: "Go back",
     is_destructive: true,
   )
 }
 
-fn ask_about_names(question: Unconfirmed) -> Bool {
-  claim if result { dialog.confirm returned true }
-
-  is_one = question.renamings.size == 1
-  await dialog.confirm(
-    if is_one { "Change this party's name?" } else { "Change these parties' names?" },
-    detail: question.warning(),
-    accept: if is_one { "Change the name" } else { "Change the names" },
-    decline: "Go back",
-    is_destructive: true,
-  )
-}
-
-fn commit(
-  make_change: pure fn(edit Case) fails Problem,
-  confirmed: [Renaming],
-  accepted: [Discrepancy],
-) {
+// Saves the change, or else gives the question that has to be answered first.
+fn commit(make_change: pure fn(edit Case) fails Problem, confirmed: Confirmed) -> Question? {
   id = @open_id
   before = @shelf.change(it => {
     edit changing = it.cases.get(id) else fail Problem { text: changed_elsewhere }
     was = copy changing
     var amended = copy changing
     make_change(edit amended)
-    check_death_dates(changing, amended, accepted)
     amend(edit changing, amended, confirmed)
     was
-  })
+  }) catch Question(question) {
+    return question
+  }
 
   if before != @case { @history.record(before) }
+  none
 }
 
 // Long enough to read a change that wasn't expected.

@@ -4,22 +4,22 @@ import ../rules/case { Case }
 import ../rules/english { capitalized, dotted }
 import ../rules/number { Number }
 import ../rules/order { Order }
+import ./wording { Wording }
 
 // `recorded` is the date of death that another order gives, and `recorded_on` is that order's own.
 pub data Discrepancy { party: Number, typed: Date, recorded: Date, recorded_on: Date }
 
-// The typist has yet to accept some of these. They come from one order, so they're about one party.
-pub data Disputed { who: Text, discrepancies: List<Discrepancy> }
+// These come from one order, so they're about one party.
+pub data DatesQuestion { who: Text, discrepancies: List<Discrepancy> }
 
-pub fn check_death_dates(before: Case, after: Case, accepted: [Discrepancy]) {
-  // A newly typed date of death is stopped if another uncancelled order about that party gives a
-  // different one, unless just that was accepted. Nothing else is stopped.
-  claim succeeds == are_accepted(before.register.orders, after.register.orders, accepted)
+pub fn dates_question(before: Case, after: Case, confirmed: [Discrepancy]) -> DatesQuestion? {
+  // A newly typed date of death is asked about if another uncancelled order about that party gives
+  // a different one, unless just that was confirmed. Nothing else is asked about.
+  claim (result is none) == are_accepted(before.register.orders, after.register.orders, confirmed)
 
-  found = discrepancies(before.register.orders, after.register.orders)
-  if found.first_where(it => not accepted.has(it)) is some(first) {
-    fail Disputed { who: after.identify(first.party), discrepancies: found }
-  }
+  waiting =
+    discrepancies(before.register.orders, after.register.orders).filter(it => not confirmed.has(it))
+  DatesQuestion { who: after.identify((try waiting.first()).party), discrepancies: waiting }
 }
 
 fn discrepancies(before: [Order], after: [Order]) -> List<Discrepancy> {
@@ -49,16 +49,19 @@ fn discrepancy(order: Order, other: Order) -> Discrepancy? {
   Discrepancy { party, typed, recorded, recorded_on: other.date }
 }
 
-// What the typist is told before accepting.
-pub fn Disputed.warning(self) -> Text {
+pub fn DatesQuestion.wording(self) -> Wording {
   others = @discrepancies
     .sorted_by(it => it.recorded_on)
     .map(it => "The order dated {dotted(it.recorded_on)} gives {dotted(it.recorded)}.\n")
-  "{capitalized(@who)}\nThis order gives {dotted(@discrepancies[0].typed)}.\n{others.join("")}"
-    + "\nA heading takes the date of death from the latest order."
+  Wording {
+    title: "Save a different date of death?",
+    detail: "{capitalized(@who)}\nThis order gives {dotted(@discrepancies[0].typed)}.\n{others.join("")}"
+      + "\nA heading takes the date of death from the latest order.",
+    yes: "Save this date",
+  }
 }
 
-spec fn are_accepted(before: [Order], after: [Order], accepted: [Discrepancy]) -> Bool {
+pub spec fn are_accepted(before: [Order], after: [Order], accepted: [Discrepancy]) -> Bool {
   after.size < before.size or every at, order in after {
     every other in after {
       if order.act.died_on() is some(typed)

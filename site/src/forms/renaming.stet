@@ -4,25 +4,21 @@ import ../rules/english { capitalized }
 import ../rules/number { Number }
 import ../rules/order { Name, Party }
 import ./case_form { has_fixed_numbers }
+import ./wording { Wording }
 
 pub data Renaming { number: Number, was: Name, now: Name }
 
-// The changes of name that the typist has yet to confirm.
-pub data Unconfirmed { proceeding: Proceeding, renamings: List<Renaming> }
+pub data NamesQuestion { proceeding: Proceeding, renamings: List<Renaming> }
 
-// Puts the amended case in the place of the other.
-pub fn amend(edit case: Case, amended: Case, confirmed: [Renaming]) {
-  // Once a case has had an order, every name stays beside its number unless that change was
-  // confirmed. Nothing else is refused.
-  claim succeeds == (not has_fixed_numbers(old case) or keeps_names(old case, amended, confirmed))
-  claim if fails { identical(case, old case) } else { case == amended }
+pub fn names_question(before: Case, after: Case, confirmed: [Renaming]) -> NamesQuestion? {
+  // Once a case has had an order, a name that leaves its number is asked about, unless just that
+  // change was confirmed. Nothing else is asked about.
+  claim (result is none) == (not has_fixed_numbers(before) or keeps_names(before, after, confirmed))
 
-  waiting = renamings(case, amended).filter(it => not confirmed.has(it))
-  if has_fixed_numbers(case) and not waiting.is_empty() {
-    fail Unconfirmed { proceeding: amended.proceeding, renamings: waiting }
-  }
-
-  case = amended
+  if not has_fixed_numbers(before) { return none }
+  waiting = renamings(before, after).filter(it => not confirmed.has(it))
+  if waiting.is_empty() { return none }
+  NamesQuestion { proceeding: after.proceeding, renamings: waiting }
 }
 
 fn renamings(before: Case, after: Case) -> List<Renaming> {
@@ -54,14 +50,18 @@ fn renaming(party: Party, after: Case) -> Renaming? {
   Renaming { number: party.number, was: party.person.name, now }
 }
 
-// What the typist is told before confirming.
-pub fn Unconfirmed.warning(self) -> Text {
+pub fn NamesQuestion.wording(self) -> Wording {
   changes = @renamings
     .sorted_by(it => it.number.sort_key())
     .map(
       it => "{capitalized(@proceeding.cite(it.number))} will change from “{it.was}” to “{it.now}”.\n"
     )
-  "{changes.join("")}\nEarlier headings will change too. A different person needs a new number."
+  is_one = @renamings.size == 1
+  Wording {
+    title: if is_one { "Change this party's name?" } else { "Change these parties' names?" },
+    detail: "{changes.join("")}\nEarlier headings will change too. A different person needs a new number.",
+    yes: if is_one { "Change the name" } else { "Change the names" },
+  }
 }
 
 spec fn has_name(case: Case, number: Number, name: Name) -> Bool {
@@ -70,7 +70,7 @@ spec fn has_name(case: Case, number: Number, name: Name) -> Bool {
   }
 }
 
-spec fn keeps_names(before: Case, after: Case, confirmed: [Renaming]) -> Bool {
+pub spec fn keeps_names(before: Case, after: Case, confirmed: [Renaming]) -> Bool {
   every order in before.register.orders {
     every party in order.newcomers {
       every other in after.register.orders {
