@@ -124,19 +124,18 @@ fn commit(make_change: pure fn(edit Case) fails Problem, confirmed: Confirmed) -
 // Long enough to read a change that wasn't expected.
 const message_time = 10s
 
-pub fn undo_change() {
-  current = @case else return
-  var restored = copy current
-  if not @history.undo(edit restored) { return }
-  toasts.show(undone(restored, current), duration: message_time)
-  put_back(restored)
-}
+pub type Direction = undo | redo
 
-pub fn redo_change() {
+// Takes one step through the history of the open case, and says what that did.
+pub fn retrace(direction: Direction) {
   current = @case else return
   var restored = copy current
-  if not @history.redo(edit restored) { return }
-  toasts.show(redone(current, restored), duration: message_time)
+  message = match direction {
+    :undo => if @history.undo(edit restored) { undone(restored, current) } else { return }
+    :redo => if @history.redo(edit restored) { redone(current, restored) } else { return }
+  }
+
+  toasts.show(message, duration: message_time)
   put_back(restored)
 }
 

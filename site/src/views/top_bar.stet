@@ -25,7 +25,7 @@ pub view TopBar(on.new) {
       aria-label="Undo"
       data-tip="Undo"
       disabled={not desk.can_undo}
-      on.click={desk.undo_change()}
+      on.click={desk.retrace(:undo)}
     >
       <Icon name={icons.undo_2}/>
     </button>
@@ -34,7 +34,7 @@ pub view TopBar(on.new) {
       aria-label="Redo"
       data-tip="Redo"
       disabled={not desk.can_redo}
-      on.click={desk.redo_change()}
+      on.click={desk.retrace(:redo)}
     >
       <Icon name={icons.redo_2}/>
     </button>
