@@ -1,7 +1,7 @@
 // Turns a list of parties that's pasted from a plaint or an order into rows of the form.
 import ../rules/case { Proceeding }
 import ../rules/number { Number, last_place }
-import ./pasted_lines { PastedLine, heirs_lines, pasted_lines, without_doubtful_numbers }
+import ./pasted_lines { PastedLine, heirs_lines, pasted_lines, trusting }
 import ./pasted_names { cells_of, split_name }
 import ./people { Problem, Row, labels, row_numbers, tidy, unused_id }
 
@@ -31,14 +31,14 @@ pub fn after_paste(rows: [Row], paste: Paste, kind: ListKind, next: Number?) -> 
 fn with_additions(rows: [Row], paste: Paste, lines: [PastedLine]) -> List<Row>? {
   fills_rows = (try rows.get(paste.at)).is_blank() and is_list(lines, paste.is_in_name)
   if not fills_rows and not paste.is_in_name { return none }
-  if lines.first_where(line => line.heirs_number is not none) is some(heir) {
+  if lines.first_where(line => line.heirs_number() is not none) is some(heir) {
     fail Problem {
       text: "Nothing was pasted. “{heir.text}” has an heir's number, and heirs are entered by an order that substitutes them.",
     }
   }
 
   if not fills_rows { return none }
-  with_entries(rows, paste.at, entries(without_doubtful_numbers(lines)))
+  with_entries(rows, paste.at, entries(trusting(lines, [:plain])))
 }
 
 // The same for heirs, whose numbers are the order's own. So it's refused unless each of those is
@@ -58,7 +58,7 @@ fn with_heirs(
   var at = paste.at
   for index, line in lines {
     if fills_rows and index > 0 and begins_entry(lines, index) { at += 1 }
-    written = line.heirs_number else continue
+    written = line.heirs_number() else continue
     due = numbers[at] else fail Problem { text: "Nothing was pasted. {why_no_number(line, next)}" }
     if index > 0 and not fills_rows {
       fail Problem {
@@ -87,7 +87,7 @@ fn why_no_number(line: PastedLine, next: Number?) -> Text {
 // The same for the original list, where the numbers are the plaint's own. So it's refused if anyone
 // would get another, even from a single line or in a name that's in use.
 fn with_originals(rows: [Row], paste: Paste, lines: [PastedLine], next: Number?) -> List<Row>? {
-  has_number = (try lines.first()).serial is not none
+  has_number = (try lines.first()).serial() is not none
   fills_rows = (try rows.get(paste.at)).is_blank()
     and (is_list(lines, paste.is_in_name) or (paste.is_in_name and has_number))
   if not fills_rows and not paste.is_in_name { return none }
@@ -113,18 +113,18 @@ fn with_name(row: Row, lines: [PastedLine], selection: (Int, Int)?) -> Row? {
 // In a name, one row of a table is a list too, and so is one line with an heir's number.
 fn is_list(lines: [PastedLine], is_in_name: Bool) -> Bool {
   [only] = lines else return lines.size > 1
-  is_in_name and (only.heirs_number is not none or cells_of(only.written).size > 1)
+  is_in_name and (only.heirs_number() is not none or cells_of(only.written).size > 1)
 }
 
 fn check_number(line: PastedLine, due: Int, is_list_numbered: Bool) {
-  if line.heirs_number is not none
-      or (line.is_lettered() and (is_list_numbered or line.serial is not none)) {
+  if line.heirs_number() is not none
+      or (line.is_lettered() and (is_list_numbered or line.serial() is not none)) {
     fail Problem {
       text: "Nothing was pasted. “{line.text}” has an heir's number, and heirs are entered by an order.",
     }
   }
 
-  if line.serial is some(serial) and serial != due {
+  if line.serial() is some(serial) and serial != due {
     fail Problem { text: "Nothing was pasted. At “{line.text}”, the number {due} was expected." }
   }
 }
