@@ -3,7 +3,7 @@ import ../rules/case { Proceeding }
 import ../rules/number { Number, last_place }
 import ./pasted_lines { PastedLine, heirs_lines, pasted_lines, trusting }
 import ./pasted_names { cells_of, split_name }
-import ./people { Problem, Row, labels, row_numbers, tidy, unused_id }
+import ./people { Problem, Row, row_numbers, tidy, unused_id }
 
 // Whom a form lists.
 pub type ListKind = originals | additions | heirs(Proceeding)
@@ -14,66 +14,140 @@ pub data Paste { text: Text, at: Size, is_in_name: Bool = true, selection: (Int,
 // The rows after a paste, where `next` is the first number that's free. It's none if the paste
 // should go into the field as usual, and fails with a Problem if nothing may be filled in.
 pub fn after_paste(rows: [Row], paste: Paste, kind: ListKind, next: Number?) -> List<Row>? {
+  row = try rows.get(paste.at)
   lines = if kind is :heirs(_) { heirs_lines(paste.text, next) } else { pasted_lines(paste.text) }
-  filled = match kind {
-    :originals => with_originals(rows, paste, lines, next)
-    :additions => with_additions(rows, paste, lines)
-    :heirs(proceeding) => with_heirs(rows, paste, lines, next, proceeding)
+  fills_rows = row.is_blank() and is_for_rows(lines, kind, paste.is_in_name)
+  if lines.is_empty() or not (fills_rows or paste.is_in_name) { return none }
+
+  // A paste that fills no rows is all about the one person in whose name it is.
+  entries: List<Entry> = if not fills_rows {
+    [Entry { lines }]
+  } else if kind == :additions {
+    entries_of(trusting(lines, [:plain]))
+  } else {
+    entries_of(lines)
   }
 
-  if filled is not none or not paste.is_in_name { return filled }
-  renamed = try with_name(rows[paste.at], lines, paste.selection)
-  rows[..paste.at] + [renamed] + rows[paste.at + 1..]
+  first = row_numbers(rows, next)[paste.at]
+  match kind {
+    :originals => check_originals(entries, first)
+    :additions => check_additions(lines)
+    :heirs(proceeding) => check_heirs(entries, first, next, proceeding)
+  }
+
+  filled: List<Row> = if fills_rows {
+    new_rows(entries, unused_id(rows))
+  } else {
+    [try with_name(row, lines, paste.selection)]
+  }
+
+  rows[..paste.at] + filled + rows[paste.at + 1..]
 }
 
-// The rows with the pasted people in place of a blank one. It's none if the paste is not a list, or
-// the row is in use.
-fn with_additions(rows: [Row], paste: Paste, lines: [PastedLine]) -> List<Row>? {
-  fills_rows = (try rows.get(paste.at)).is_blank() and is_list(lines, paste.is_in_name)
-  if not fills_rows and not paste.is_in_name { return none }
-  if lines.first_where(line => line.heirs_number() is not none) is some(heir) {
-    fail Problem {
-      text: "Nothing was pasted. “{heir.text}” has an heir's number, and heirs are entered by an order that substitutes them.",
+// Whether it would take the place of a blank row. In the original list, a single line with a serial
+// does too, so that the serial is left out of the name.
+fn is_for_rows(lines: [PastedLine], kind: ListKind, is_in_name: Bool) -> Bool {
+  is_list(lines, is_in_name)
+    or (kind == :originals and is_in_name and lines.first()?.serial() is not none)
+}
+
+// In a name, one row of a table is a list too, and so is one line with an heir's number.
+fn is_list(lines: [PastedLine], is_in_name: Bool) -> Bool {
+  [only] = lines else return lines.size > 1
+  is_in_name and (only.heirs_number() is not none or cells_of(only.written).size > 1)
+}
+
+// The lines that are about one person. There's at least one.
+data Entry { lines: List<PastedLine> }
+
+// Only the first line's number is left out.
+fn Entry.text(self) -> Text {
+  var text = copy @lines[0].rest
+  for line in @lines[1..] { text.add("\n{line.written}") }
+  text
+}
+
+fn entries_of(lines: [PastedLine]) -> List<Entry> {
+  var found = List<Entry>()
+  for at, line in lines {
+    if begins_entry(lines, at) { found.push(Entry { lines: [] }) }
+    found[found.size - 1].lines.push(line)
+  }
+
+  found
+}
+
+// In a numbered list, a line without a number goes on with the address above it. In any list, a
+// number that's alone has its name on the next line.
+fn begins_entry(list: [PastedLine], at: Size) -> Bool {
+  if at == 0 or list[at].is_numbered() { return true }
+  not list[0].is_numbered() and not list[at - 1].is_lone_number()
+}
+
+fn new_rows(entries: [Entry], first_id: Int) -> List<Row> {
+  List.filled_by(entries.size, at => {
+    (name, particulars) = split_name(entries[at].text())
+    Row { id: first_id + at, name, particulars }
+  })
+}
+
+// A row that's in use holds one person. If a list takes the place of its whole name, what follows
+// the pasted name is added to its particulars.
+fn with_name(row: Row, lines: [PastedLine], selection: (Int, Int)?) -> Row? {
+  replaces_name = tidy(row.name).is_empty() or selection == (0, row.name.size)
+  if not replaces_name or not is_list(lines, true) { return none }
+  (name, rest) = split_name(Entry { lines }.text())
+  Row { ..row, name, particulars: tidy("{row.particulars} {rest}") }
+}
+
+// In the original list, the numbers are the plaint's own. So a paste is refused if anyone would get
+// another. `first` is the number of the row that it goes into.
+fn check_originals(entries: [Entry], first: Number?) {
+  is_numbered_list = entries[0].lines[0].serial() is not none
+  for offset, entry in entries {
+    due = (first.map(it => Int(it.serial)) else last_place + 1) + offset
+    for line in entry.lines {
+      if line.heirs_number() is not none
+          or (line.is_lettered() and (is_numbered_list or line.serial() is not none)) {
+        fail refusal("“{line.text}” has an heir's number, and heirs are entered by an order.")
+      }
+
+      if line.serial() is some(serial) and serial != due {
+        fail refusal("At “{line.text}”, the number {due} was expected.")
+      }
     }
   }
-
-  if not fills_rows { return none }
-  with_entries(rows, paste.at, entries(trusting(lines, [:plain])))
 }
 
-// The same for heirs, whose numbers are the order's own. So it's refused unless each of those is
-// the number that the form would show beside that heir.
-fn with_heirs(
-  rows: [Row],
-  paste: Paste,
-  lines: [PastedLine],
-  next: Number?,
-  proceeding: Proceeding,
-) -> List<Row>? {
-  fills_rows = (try rows.get(paste.at)).is_blank() and is_list(lines, paste.is_in_name)
-  if not fills_rows and not paste.is_in_name { return none }
+// Those who are added get the next free numbers, whatever their serials are.
+fn check_additions(lines: [PastedLine]) {
+  heir = lines.first_where(line => line.heirs_number() is not none) else return
+  fail refusal(
+    "“{heir.text}” has an heir's number, and heirs are entered by an order that substitutes them."
+  )
+}
 
-  filled = if fills_rows { with_entries(rows, paste.at, entries(lines)) } else { none }
-  numbers = row_numbers(filled else rows, next)
-  var at = paste.at
-  for index, line in lines {
-    if fills_rows and index > 0 and begins_entry(lines, index) { at += 1 }
-    written = line.heirs_number() else continue
-    due = numbers[at] else fail Problem { text: "Nothing was pasted. {why_no_number(line, next)}" }
-    if index > 0 and not fills_rows {
-      fail Problem {
-        text: "Nothing was pasted. “{line.text}” begins another heir, and only {due.label()} was due here. Paste a list into a blank line.",
+// Heirs' numbers are the order's own. So a paste is refused unless each is the number that the form
+// would show beside that heir.
+fn check_heirs(entries: [Entry], first: Number?, next: Number?, proceeding: Proceeding) {
+  var shown = copy first
+  for entry in entries {
+    for at, line in entry.lines {
+      written = line.heirs_number() else continue
+      due = shown else fail refusal(why_no_number(line, next))
+      if at > 0 {
+        fail refusal(
+          "“{line.text}” begins another heir, and only {due.label()} was due here. Paste a list into a blank line."
+        )
+      }
+
+      if not written.stands_for(due, proceeding) {
+        fail refusal("At “{line.text}”, the number {due.label()} was due.")
       }
     }
 
-    if not written.stands_for(due, proceeding) {
-      fail Problem {
-        text: "Nothing was pasted. At “{line.text}”, the number {due.label()} was due.",
-      }
-    }
+    shown = shown?.following()
   }
-
-  filled
 }
 
 fn why_no_number(line: PastedLine, next: Number?) -> Text {
@@ -84,80 +158,7 @@ fn why_no_number(line: PastedLine, next: Number?) -> Text {
   "At “{line.text}”, the list would be numbered past {last_place}."
 }
 
-// The same for the original list, where the numbers are the plaint's own. So it's refused if anyone
-// would get another, even from a single line or in a name that's in use.
-fn with_originals(rows: [Row], paste: Paste, lines: [PastedLine], next: Number?) -> List<Row>? {
-  has_number = (try lines.first()).serial() is not none
-  fills_rows = (try rows.get(paste.at)).is_blank()
-    and (is_list(lines, paste.is_in_name) or (paste.is_in_name and has_number))
-  if not fills_rows and not paste.is_in_name { return none }
-
-  var due = labels(rows, next)[paste.at].to_int() else last_place + 1
-  for index, line in lines {
-    if fills_rows and index > 0 and begins_entry(lines, index) { due += 1 }
-    check_number(line, due, has_number)
-  }
-
-  if fills_rows { with_entries(rows, paste.at, entries(lines)) } else { none }
-}
-
-// A row that's in use holds one person. If a list takes the place of its whole name, what follows
-// the pasted name is added to its particulars.
-fn with_name(row: Row, lines: [PastedLine], selection: (Int, Int)?) -> Row? {
-  replaces_name = tidy(row.name).is_empty() or selection == (0, row.name.size)
-  if not replaces_name or not is_list(lines, true) { return none }
-  (name, rest) = split_name("{lines[0].rest}\n{lines[1..].map(line => line.written).join("\n")}")
-  Row { ..row, name, particulars: tidy("{row.particulars} {rest}") }
-}
-
-// In a name, one row of a table is a list too, and so is one line with an heir's number.
-fn is_list(lines: [PastedLine], is_in_name: Bool) -> Bool {
-  [only] = lines else return lines.size > 1
-  is_in_name and (only.heirs_number() is not none or cells_of(only.written).size > 1)
-}
-
-fn check_number(line: PastedLine, due: Int, is_list_numbered: Bool) {
-  if line.heirs_number() is not none
-      or (line.is_lettered() and (is_list_numbered or line.serial() is not none)) {
-    fail Problem {
-      text: "Nothing was pasted. “{line.text}” has an heir's number, and heirs are entered by an order.",
-    }
-  }
-
-  if line.serial() is some(serial) and serial != due {
-    fail Problem { text: "Nothing was pasted. At “{line.text}”, the number {due} was expected." }
-  }
-}
-
-// In a numbered list, a line without a number goes on with the address above it. In any list, a
-// number that's alone has its name on the next line.
-fn begins_entry(list: [PastedLine], at: Size) -> Bool {
-  if at == 0 or list[at].is_numbered() { return true }
-  not list[0].is_numbered() and not list[at - 1].is_lone_number()
-}
-
-fn entries(lines: [PastedLine]) -> List<Text> {
-  var found = List<Text>()
-  for at, line in lines {
-    if begins_entry(lines, at) {
-      found.push(line.rest)
-    } else {
-      found[found.size - 1].add("\n{line.written}")
-    }
-  }
-
-  found
-}
-
-fn with_entries(rows: [Row], at: Size, pasted: [Text]) -> List<Row> {
-  var added = List<Row>()
-  for offset, entry in pasted {
-    (name, particulars) = split_name(entry)
-    added.push(Row { id: unused_id(rows) + offset, name, particulars })
-  }
-
-  rows[..at] + added + rows[at + 1..]
-}
+fn refusal(why: Str) -> Problem { Problem { text: "Nothing was pasted. {why}" } }
 
 fn pasted_people(pasted: Str) -> List<Text> {
   filled = after_paste([Row { id: 0 }], Paste { text: pasted, at: 0 }, :additions, none)
