@@ -8,21 +8,18 @@ import ../rules/case { Proceeding }
 import ../rules/english { capitalized }
 import ../rules/number { Side }
 import ./date_field { DateField }
-import ./form_dialog { FormDialog }
+import ./form_dialog { FormDialog, Refusals }
 import ./people_fields { PeopleFields }
 
 pub view CaseDialog(initial: CaseForm, on.close) {
   var form = initial
-  var problem: Text? = none
-  var refused_paste: Text? = none
+  var refusals = Refusals {}
 
   action save() {
     skip if running
 
-    @problem = none
-    @refused_paste = none
     is_done = await store(@form) catch refused {
-      @problem = refused.text
+      @refusals.of_saving = refused.text
       return
     }
 
@@ -32,7 +29,7 @@ pub view CaseDialog(initial: CaseForm, on.close) {
   <FormDialog
     title={if initial.original is none { "New case" } else { "Correct the filing" }}
     accept="Save case"
-    problem={if @refused_paste is none { @problem } else { @refused_paste }}
+    refusals={edit @refusals}
     is_changed={@form != initial}
     on.save={save()}
     on.close={on.close()}
@@ -57,13 +54,13 @@ pub view CaseDialog(initial: CaseForm, on.close) {
       form={@form}
       side={:first}
       rows={edit @form.first}
-      on.check_paste={@refused_paste = value}
+      refused_paste={edit @refusals.of_paste}
     />
     <SideFields
       form={@form}
       side={:second}
       rows={edit @form.second}
-      on.check_paste={@refused_paste = value}
+      refused_paste={edit @refusals.of_paste}
     />
     <p class="muted">
       if initial.original is some(case) and has_fixed_numbers(case) {
@@ -85,7 +82,7 @@ fn store(form: CaseForm) -> Bool {
   true
 }
 
-view SideFields(form: CaseForm, side: Side, edit rows: List<Row>, on.check_paste: Text?) {
+view SideFields(form: CaseForm, side: Side, edit rows: List<Row>, edit refused_paste: Text?) {
   title = form.proceeding.title(side)
 
   <fieldset>
@@ -96,7 +93,7 @@ view SideFields(form: CaseForm, side: Side, edit rows: List<Row>, on.check_paste
       side={side}
       next={form.next_number(side)}
       kind={:originals}
-      on.check_paste={on.check_paste(value)}
+      refused_paste={edit @refused_paste}
     />
   </fieldset>
 }

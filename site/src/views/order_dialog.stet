@@ -10,7 +10,7 @@ import ../rules/memo { ground_label }
 import ../rules/number { Side }
 import ../rules/order { Ground, Kind }
 import ./date_field { DateField }
-import ./form_dialog { FormDialog }
+import ./form_dialog { FormDialog, Refusals }
 import ./orders { KindIcon }
 import ./party_picker { PartyPicker }
 import ./people_fields { PeopleFields }
@@ -33,25 +33,22 @@ pub table command(kind: Kind) -> Str {
 
 pub view OrderDialog(case: Case, initial: OrderForm, on.close) {
   var form = initial
-  var problem: Text? = none
-  var refused_paste: Text? = none
+  var refusals = Refusals {}
   live is_new = initial.original is none
 
   // Another party or kind of order has other numbers.
   task forget_refused_paste {
     restart on @form.kind, @form.subject
 
-    @refused_paste = none
+    @refusals.of_paste = none
   }
 
   action save() {
     skip if running
 
-    @problem = none
-    @refused_paste = none
     (filled, today) = (@form, calendar.today)
     is_done = await desk.change(it => filled.save(edit it, today)) catch refused {
-      @problem = refused.text
+      @refusals.of_saving = refused.text
       return
     }
 
@@ -70,19 +67,19 @@ pub view OrderDialog(case: Case, initial: OrderForm, on.close) {
   <FormDialog
     title={if @is_new { "Record an order" } else { "Correct an order" }}
     accept="Save order"
-    problem={if @refused_paste is none { @problem } else { @refused_paste }}
+    refusals={edit @refusals}
     is_changed={OrderForm { ..@form, kind: initial.kind } != initial}
     on.save={save()}
     on.close={on.close()}
   >
     if @is_new {
-      <KindChoice kind={edit @form.kind} on.choose={@problem = none}/>
+      <KindChoice kind={edit @form.kind} on.choose={@refusals.of_saving = none}/>
     }
     <div class="pair">
       <DateField label="Date of the order" autofocus text={edit @form.date}/>
       <label>"Note (optional)" <input placeholder="I.A. No. 12" value={edit @form.note}/></label>
     </div>
-    <Details case={case} form={edit @form} on.check_paste={@refused_paste = value}/>
+    <Details case={case} form={edit @form} refused_paste={edit @refusals.of_paste}/>
   </FormDialog>
 }
 
@@ -121,7 +118,7 @@ view GroundChoice(edit ground: Ground?) {
 }
 
 // The fields that depend on the kind of order.
-view Details(case: Case, edit form: OrderForm, on.check_paste: Text?) {
+view Details(case: Case, edit form: OrderForm, edit refused_paste: Text?) {
   live side = if @form.kind == :addition { @form.side } else { @form.subject?.side else :second }
 
   <div class="pair">
@@ -162,7 +159,7 @@ view Details(case: Case, edit form: OrderForm, on.check_paste: Text?) {
         side={@side}
         next={@form.next_number(case)}
         kind={if @form.kind == :addition { :additions } else { :heirs(case.proceeding) }}
-        on.check_paste={on.check_paste(value)}
+        refused_paste={edit @refused_paste}
       />
       if @form.kind == :substitution { <RepresentativeFields case={case} form={edit @form}/> }
     </fieldset>

@@ -7,14 +7,14 @@ import ../rules/memo { protector }
 import ../rules/number { Number, Side }
 
 // `noun` is what one of these people is called, and `next` is the first number that's free.
-// `on.check_paste` hears why each paste was refused, or none if it wasn't.
+// `refused_paste` is set to why the latest paste was refused, or to none if it wasn't.
 pub view PeopleFields(
   edit rows: List<Row>,
   noun: Str,
   side: Side,
   next: Number?,
   kind: ListKind,
-  on.check_paste: Text?,
+  edit refused_paste: Text?,
 ) {
   var newest: Int? = none
   live numbers = labels(@rows, next)
@@ -30,11 +30,11 @@ pub view PeopleFields(
     pasted = Paste { text: event.text, at, is_in_name, selection: event.selection }
     filled = after_paste(@rows, pasted, kind, next) catch refused {
       event.prevent_default()
-      on.check_paste(refused.text)
+      @refused_paste = refused.text
       return
     }
 
-    on.check_paste(none)
+    @refused_paste = none
     @rows = filled else return
     event.prevent_default()
   }
