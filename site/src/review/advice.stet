@@ -64,7 +64,7 @@ fn describe(concern: Concern, case: Case) -> Text {
     :dead_guardian(it) => "{case.identify(it.minor)}, is a minor whose {protector(it.minor.side)}, {case.identify(it.guardian)}, has died."
     :not_yet_party(number, date) =>
       "{case.identify(number)}, didn't become a party until {dotted(date)}."
-    :retired(number) => "the order that brought in {case.identify(number)}, has been cancelled."
+    :cancelled(number) => "the order that brought in {case.identify(number)}, has been cancelled."
     :no_such_party(number) => "there is no {titles.cite(number)} in this case."
     :backwards(span) => "the range runs backwards, from {span.from.label()} to {span.to.label()}."
     :unreadable => "the number couldn't be read, so it could be anyone on that side."

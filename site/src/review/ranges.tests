@@ -147,7 +147,7 @@ fn expect_finding(finding: Finding, passage: Passage, year: Int) {
   expect finding.gone.map(line => "{line.person.name}") == passage.gone(year)
 
   // A range can also span the number of someone who joined later, or whose order was cancelled.
-  expect finding.concerns.all(concern => concern is :not_yet_party(_, _) | :retired(_))
+  expect finding.concerns.all(concern => concern is :not_yet_party(_, _) | :cancelled(_))
 }
 
 fn expect_read(drawn: Drawn, year: Int, written: Written) {

@@ -15,7 +15,9 @@ pub type Concern =
   | no_guardian(Number)
   | dead_guardian(Bereavement)
   | not_yet_party(Number, joins_on: Date)
-  | retired(Number)
+  // The order that brought the party in has been cancelled.
+  | cancelled(Number)
+  // The number was never given, or its order has been deleted.
   | no_such_party(Number)
   | backwards(Span)
   | unreadable
@@ -235,8 +237,10 @@ fn finding_for(
       .filter(it => reaches(reference, followed, it.minor))
       .map(it => Concern.dead_guardian(it))
   miswritten = slips(reference, orders)
-  concerns =
-    doubts + absences(reference, orders, date) + gaps(reference, retired, miswritten) + miswritten
+  concerns = doubts
+    + later_or_cancelled_parties(reference, orders, date)
+    + deleted_parties(reference, retired, miswritten)
+    + miswritten
   Finding { reference, followed, covered, gone: covered.filter(line => line.is_gone()), concerns }
 }
 
@@ -256,29 +260,41 @@ fn doubt_about(line: Line, orders: [Order], date: Date) -> Concern? {
   if line.lacks_guardian() { :no_guardian(line.number) } else { none }
 }
 
-// The numbers in a reference that have been given, but aren't in the heading. A party's future
-// heirs don't count, and nor do future parties when the words just mean everyone.
-fn absences(reference: Reference, orders: [Order], date: Date) -> List<Concern> {
+// Those in a reference whose order is in the register, but isn't in force on the date.
+fn later_or_cancelled_parties(reference: Reference, orders: [Order], date: Date) -> List<Concern> {
   claim if means_nobody_absent(reference, orders, date) { result.is_empty() }
   claim if names_someone_absent(reference, orders, date) { not result.is_empty() }
 
   orders.filter(order => not order.is_in_force(date)).flat_map(order => {
-    meant = order.numbers().filter(number => reference.spans.any(it => is_singled_out(number, it)))
-    meant.map(number => {
-      if order.is_cancelled { Concern.retired(number) } else { :not_yet_party(number, order.date) }
+    singled_out(order.numbers(), reference).map(number => {
+      if order.is_cancelled {
+        Concern.cancelled(number)
+      } else {
+        :not_yet_party(number, order.date)
+      }
     })
   })
 }
 
-// The same for the numbers of deleted orders. One at the end of a range is already among the slips.
-fn gaps(reference: Reference, retired: [Number], miswritten: [Concern]) -> List<Concern> {
+// Those in a reference whose order has been deleted, which leaves only their `retired` numbers. One
+// that's written out is already among the slips, as a number that no order gives.
+fn deleted_parties(
+  reference: Reference,
+  retired: [Number],
+  miswritten: [Concern],
+) -> List<Concern> {
   claim if includes_none(reference, retired) { result.is_empty() }
   claim if spans_any(reference, retired) and miswritten.is_empty() { not result.is_empty() }
 
-  retired
-    .filter(number => reference.spans.any(it => is_singled_out(number, it)))
+  singled_out(retired, reference)
     .map(number => Concern.no_such_party(number))
     .filter(concern => not miswritten.has(concern))
+}
+
+// Which of these numbers, that aren't in the heading, the reference may be taken to mean. A party's
+// future heirs don't count, and nor do future parties when the words just mean everyone.
+fn singled_out(numbers: [Number], reference: Reference) -> List<Number> {
+  numbers.filter(number => reference.spans.any(span => is_singled_out(number, span)))
 }
 
 fn is_singled_out(number: Number, span: Span) -> Bool {

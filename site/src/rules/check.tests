@@ -52,11 +52,11 @@ test "a number that isn't in the heading is flagged" {
   expect finding("defendants 6 onwards").verdict() == :clear
 }
 
-test "a retired number is flagged inside a range" {
+test "a cancelled order's number is flagged inside a range" {
   var case = example_case()
   add_defendant(edit case.register, "2020-01-01", "Gopal")
   cancel(edit case.register, 1)
-  expect finding("defendants 5 to 7", case: case).concerns == [:retired(defendant(6))]
+  expect finding("defendants 5 to 7", case: case).concerns == [:cancelled(defendant(6))]
 }
 
 test "a deleted order's number is flagged once as nobody's, even inside a range" {
