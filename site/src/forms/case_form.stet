@@ -4,11 +4,12 @@ import ../rules/case { Case, Proceeding }
 import ../rules/english { dotted }
 import ../rules/number { Number, Side }
 import ../rules/order { Entrant, Order, Party }
+import ../rules/original { Original }
 import ../rules/register { Register, keeps_numbers, next_number }
 import ./dates { past_date }
-import ./order_form { Original, revise }
 import ./people { Problem, Row, read_rows, rows_of, tidy }
 import ./refusals { changed_elsewhere }
+import ./revision { revise }
 
 // `original` is the case that's being corrected, as it was when the form opened.
 pub data CaseForm {

@@ -4,15 +4,16 @@ import ../rules/case { Case }
 import ../rules/docket { Item, caption }
 import ../rules/english { dotted }
 import ../rules/heading { lines_on }
+import ../rules/original { Original }
 import ../rules/outstanding { outstanding }
 import ../rules/register { is_deletion }
-import ./order_form { Original }
 import ./people { Problem }
 
 // What the typist is told before confirming.
 pub fn deletion_warning(item: Item) -> Text {
-  described = "{caption(item.order.kind())}, {dotted(item.order.date)}\n{item.summary}"
-  if item.order.newcomers.is_empty() { return described }
+  order = item.original.order
+  described = "{caption(order.kind())}, {dotted(order.date)}\n{item.summary}"
+  if order.newcomers.is_empty() { return described }
   "{described}\n\nThe numbers that it gave won't be given to anyone else."
 }
 

@@ -6,25 +6,12 @@ import ../rules/english { dotted }
 import ../rules/heading { Line, lines_on }
 import ../rules/number { Number, Side }
 import ../rules/order { Act, Entrant, Ground, Kind, Name, Order }
-import ../rules/register { Register, keeps_numbers, next_number }
+import ../rules/original { Original }
+import ../rules/register { keeps_numbers, next_number }
 import ./dates { past_date, read_date }
 import ./people { People, Problem, Row, read_rows, rows_of, tidy }
-import ./refusals { changed_elsewhere, explain }
-
-// An order as the typist saw it, when a form or a question about it opened. A deletion moves the
-// later orders up, perhaps putting one just like it at `at`, so the register's are noted too.
-pub data Original { at: Size, order: Order, deletions: List<Size> }
-
-pub fn Original.new(register: Register, at: Size) -> Original {
-  require at < register.orders.size
-  claim result.at == at and result.is_still_in(register)
-
-  Original { at, order: register.orders[at], deletions: register.deletions }
-}
-
-pub fn Original.is_still_in(self, register: Register) -> Bool {
-  register.deletions == @deletions and register.orders.get(@at) == @order
-}
+import ./refusals { explain }
+import ./revision { revise }
 
 // Fields that the kind of order doesn't use are kept, in case the typist goes back, but not saved.
 pub data OrderForm {
@@ -149,16 +136,4 @@ fn OrderForm.act(self, today: Date) -> Act {
 
 fn OrderForm.date_of_death(self, today: Date) -> Date? {
   if @died_on.is_blank() { none } else { past_date(@died_on, "the date of death", today) }
-}
-
-// It's refused if the order is no longer as the typist saw it.
-pub fn revise(edit case: Case, original: Original, revised: Order, omitted: [Entrant]) {
-  claim keeps_numbers((old case).register, case.register)
-  claim if fails { identical(case, old case) }
-
-  if not original.is_still_in(case.register) { fail Problem { text: changed_elsewhere } }
-
-  case.register.revise(original.at, revised, omitted) catch refusal {
-    fail explain(refusal, case, original.at, revised)
-  }
 }

@@ -3,6 +3,7 @@ import ../rules/fixtures {
   abated, add_defendant, anil, cancel, day, defendant, parvati, represented,
 }
 import ./people { labels }
+import ./refusals { changed_elsewhere }
 
 // What the typist is told when the form is saved.
 fn outcome(form: OrderForm, before: Case = example_case()) -> Text {

@@ -4,9 +4,9 @@ import ./english { capitalized, listed }
 import ./memo { ground_label, protector }
 import ./number { Side }
 import ./order { Kind, Order }
+import ./original { Original }
 
-// `at` is the order's position in the register.
-pub data Item { key at: Size, order: Order, summary: Text }
+pub data Item { original: Original, summary: Text }
 
 pub table caption(kind: Kind) -> Str {
   :filing       => "Case filed"
@@ -23,10 +23,10 @@ pub table caption(kind: Kind) -> Str {
 pub fn docket(case: Case) -> List<Item> {
   var items = List<Item>()
   for at, order in case.register.orders {
-    items.push(Item { at, order, summary: capitalized(summary(case, order)) })
+    items.push(Item { original: Original(case.register, at), summary: capitalized(summary(case, order)) })
   }
 
-  items.sorted_by(item => item.order.date)
+  items.sorted_by(item => item.original.order.date)
 }
 
 fn summary(case: Case, order: Order) -> Text {

@@ -3,13 +3,14 @@ import icons { Icon }
 import widgets/menus { Menu, MenuItem }
 import ../calendar
 import ../forms/case_form { CaseForm }
-import ../forms/order_form { OrderForm, Original, can_apply }
+import ../forms/order_form { OrderForm, can_apply }
 import ../output/documents { file_name, heading_paragraphs }
 import ../rules/case { Case }
 import ../rules/english { dotted }
 import ../rules/heading { Line }
 import ../rules/memo { memo_on }
 import ../rules/order { Kind }
+import ../rules/original { Original }
 import ./case_dialog { CaseDialog }
 import ./order_dialog { OrderDialog, command, order_kinds }
 import ./orders { KindIcon, Orders }

@@ -6,33 +6,30 @@ import widgets/toasts
 import ../calendar
 import ../desk
 import ../forms/deletion { delete_order, deletion_warning }
-import ../forms/order_form { Original, revise }
+import ../forms/revision { revise }
 import ../rules/case { Case }
 import ../rules/docket { Item, caption, docket }
 import ../rules/english { dotted }
 import ../rules/order { Kind, Order }
+import ../rules/original { Original }
 
 pub view Orders(case: Case, on.correct: Original) {
   live items = docket(case)
-  live first_later = @items.first_where(item => item.order.date > calendar.as_on)?.at
+  live first_later = @items.find_where(item => item.original.order.date > calendar.as_on)
 
   <ol class="orders" tabindex="-1" aria-label="Orders">
     // A deletion moves orders up, and an open menu mustn't pass from one order to another.
-    for item in @items key (case.register.deletions.size, item.at) {
-      if item.at == @first_later {
+    for index, item in @items key (case.register.deletions.size, item.original.at) {
+      if index == @first_later {
         <li class="divider">"After {dotted(calendar.as_on)}, so not in this heading"</li>
       }
-      <OrderRow
-        item={item}
-        original={Original { at: item.at, order: item.order, deletions: case.register.deletions }}
-        on.correct={on.correct(value)}
-      />
+      <OrderRow item={item} on.correct={on.correct(value)}/>
     }
   </ol>
 }
 
-view OrderRow(item: Item, original: Original, on.correct: Original) {
-  order = item.order
+view OrderRow(item: Item, on.correct: Original) {
+  order = item.original.order
 
   <li
     class="order"
@@ -56,12 +53,12 @@ view OrderRow(item: Item, original: Original, on.correct: Original) {
       <p class="summary">{item.summary}</p>
       if not order.note.is_empty() { <p class="note">{order.note}</p> }
     </div>
-    <OrderMenu item={item} original={original} on.correct={on.correct(value)}/>
+    <OrderMenu item={item} on.correct={on.correct(value)}/>
   </li>
 }
 
-view OrderMenu(item: Item, original: Original, on.correct: Original) {
-  order = original.order
+view OrderMenu(item: Item, on.correct: Original) {
+  (original, order) = (item.original, item.original.order)
 
   <Menu class="ghost icon" aria-label="Change: {caption(order.kind())}, {dotted(order.date)}">
     view label() { <Icon name={icons.ellipsis}/> }
@@ -70,7 +67,7 @@ view OrderMenu(item: Item, original: Original, on.correct: Original) {
       <MenuItem on.click={await set_cancelled(original, false)}>
         <Icon name={icons.rotate_ccw}/>"Restore"
       </MenuItem>
-      <MenuItem on.click={await ask_to_delete(item, original)}>
+      <MenuItem on.click={await ask_to_delete(item)}>
         <Icon name={icons.trash}/>"Delete…"
       </MenuItem>
     } else if order.kind() != :filing {
@@ -94,7 +91,7 @@ fn set_cancelled(original: Original, is_cancelled: Bool) {
   }
 }
 
-fn ask_to_delete(item: Item, original: Original) {
+fn ask_to_delete(item: Item) {
   is_sure = await dialog.confirm(
     "Delete this cancelled order?",
     detail: deletion_warning(item),
@@ -102,7 +99,7 @@ fn ask_to_delete(item: Item, original: Original) {
     decline: "Keep it",
     is_destructive: true,
   )
-  if is_sure { await delete(original) }
+  if is_sure { await delete(item.original) }
 }
 
 fn delete(original: Original) {
