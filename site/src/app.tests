@@ -1,5 +1,5 @@
 import test_tabs { css, open_tab, wait }
-import ./steps { begin_order, defendants, look_at, marked, start_case }
+import ./steps { begin_order, check_draft, defendants, look_at, marked, pick_party, start_case }
 
 with test_tabs
 
@@ -10,6 +10,27 @@ test "the page opens on the example's heading as it stands today" {
     == ["1.", "2.", "2(a).", "2(b).", "2(b)(i).", "2(b)(ii).", "2(c).", "3.", "4.", "5.", "6."]
   expect marked(tab, "deceased") == ["1.", "2.", "2(b).", "5."]
   expect marked(tab, "struck_out") == ["4."]
+}
+
+test "the example in README.md runs as shown" {
+  tab = open_tab("/")
+  tab.click("Record an order")
+  expect tab.is_checked("Substitute heirs")
+  tab.type("Date of the order", "01.02.2025")
+  pick_party(tab, "Kamala")
+  tab.type("Name of heir 3(a)", "Nitin Deshmukh")
+  tab.click("Save order")
+  expect tab.texts(css(".side-second li"))[7..9] == [
+    "3. Kamala Deshmukh, w/o Baburao Deshmukh, r/o Nimbhore Since deceased; legal representatives substituted by order dated 01.02.2025",
+    "3(a). Nitin Deshmukh",
+  ]
+
+  check_draft(tab, "Defendants 1 and 3 shall pay.")
+  expect tab.texts(css(".point h3, .reasons li, .point footer p")) == [
+    "“Defendants 1 and 3”",
+    "Defendant 3, Kamala Deshmukh, has died, and was succeeded by 3(a).",
+    "Those who remain: Defendants 1 and 3(a)",
+  ]
 }
 
 test "a heading has only the orders made by its date" {
