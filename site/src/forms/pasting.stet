@@ -15,19 +15,19 @@ pub data Paste { text: Text, at: Size, is_in_name: Bool = true, selection: (Int,
 // should go into the field as usual, and fails with a Problem if nothing may be filled in.
 pub fn after_paste(rows: [Row], paste: Paste, kind: ListKind, next: Number?) -> List<Row>? {
   row = try rows.get(paste.at)
-  lines = if kind is :heirs(_) { heirs_lines(paste.text, next) } else { pasted_lines(paste.text) }
+  var lines = if kind is :heirs(_) {
+    heirs_lines(paste.text, next)
+  } else {
+    pasted_lines(paste.text)
+  }
+
   fills_rows = row.is_blank() and is_for_rows(lines, kind, paste.is_in_name)
   if lines.is_empty() or not (fills_rows or paste.is_in_name) { return none }
 
-  // A paste that fills no rows is all about the one person in whose name it is.
-  entries: List<Entry> = if not fills_rows {
-    [Entry { lines }]
-  } else if kind == :additions {
-    entries_of(trusting(lines, [:plain]))
-  } else {
-    entries_of(lines)
-  }
+  if fills_rows and kind == :additions { lines = trusting(lines, [:plain]) }
 
+  // A paste that fills no rows is all about the one person in whose name it is.
+  entries: List<Entry> = if fills_rows { entries_of(lines) } else { [Entry { lines }] }
   first = row_numbers(rows, next)[paste.at]
   match kind {
     :originals => check_originals(entries, first)
@@ -58,7 +58,7 @@ fn is_list(lines: [PastedLine], is_in_name: Bool) -> Bool {
 }
 
 // The lines that are about one person. There's at least one.
-data Entry { lines: List<PastedLine> }
+data Entry { lines: [PastedLine] }
 
 // Only the first line's number is left out.
 fn Entry.text(self) -> Text {
@@ -68,10 +68,11 @@ fn Entry.text(self) -> Text {
 }
 
 fn entries_of(lines: [PastedLine]) -> List<Entry> {
-  var found = List<Entry>()
-  for at, line in lines {
-    if begins_entry(lines, at) { found.push(Entry { lines: [] }) }
-    found[found.size - 1].lines.push(line)
+  var found = List<Entry>(), start: Size = 0
+  for end in 1..=lines.size {
+    if end < lines.size and not begins_entry(lines, end) { continue }
+    found.push(Entry { lines: lines[start..end] })
+    start = end
   }
 
   found
