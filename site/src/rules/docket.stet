@@ -23,7 +23,10 @@ pub table caption(kind: Kind) -> Str {
 pub fn docket(case: Case) -> List<Item> {
   var items = List<Item>()
   for at, order in case.register.orders {
-    items.push(Item { original: Original(case.register, at), summary: capitalized(summary(case, order)) })
+    items.push(Item {
+      original: Original(case.register, at),
+      summary: capitalized(summary(case, order)),
+    })
   }
 
   items.sorted_by(item => item.original.order.date)

@@ -86,7 +86,7 @@ fn find(point: Point) {
   Window.scroll_into_view("piece-{reference.start}")
 }
 
-// "Put it back" does nothing once the draft has moved on, since it would erase what was typed since.
+// "Put it back" does nothing once the draft has moved on, since it would erase the new typing.
 pub action clear_draft() {
   restart if running
 

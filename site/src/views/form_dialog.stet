@@ -16,7 +16,11 @@ pub view FormDialog(
   on.save,
   on.close,
 ) {
-  live problem: Text? = if @refusals.of_paste is none { @refusals.of_saving } else { @refusals.of_paste }
+  live problem: Text? = if @refusals.of_paste is none {
+    @refusals.of_saving
+  } else {
+    @refusals.of_paste
+  }
 
   task guard_the_page {
     run while is_changed
